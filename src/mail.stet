@@ -1,0 +1,80 @@
+// Reads the header of one mail. Anyone can send mail to the inbox, so nothing in it is trusted.
+import extra/mime
+
+const max_id_size = 512
+const max_references = 100
+const max_text_size = 256
+
+// A message's identifier, without its angle brackets.
+pub type MessageId = Text where 1 <= it.size <= max_id_size and it.bytes.all(is_id_byte)
+
+// What staff are shown of a message. None of it has a say in threading.
+pub data Summary { date: Text, from: Text, subject: Text }
+
+pub data Mail {
+  id: MessageId,
+  references: List<MessageId>,  // The earlier messages, oldest first, so the last is its parent.
+  summary: Summary,
+}
+
+fn is_id_byte(byte: u8) -> Bool { byte is '!'..='~' and byte is not '<' | '>' }
+
+// Returns none if the header has no usable Message-ID.
+pub fn parse(header: [u8]) -> Mail? {
+  headers = mime.Headers.parse(header)
+  id = try parse_own_id(try headers.get("message-id"))
+  summary = Summary {
+    date: printable_field(headers, "date"),
+    from: printable_field(headers, "from"),
+    subject: printable_field(headers, "subject"),
+  }
+
+  Mail { id, references: parse_references(headers, id), summary }
+}
+
+// Returns the usable identifiers in a field. A byte outside ASCII becomes `%XX`, because decoding
+// invalid UTF-8 could make two different identifiers equal.
+fn parse_ids(value: [u8]) -> List<MessageId> {
+  var ascii = Text()
+  for byte in value {
+    if byte < 0x80 { ascii.push(byte) } else { ascii.add("%{byte.hex(2).upper_ascii()}") }
+  }
+
+  mime.parse_message_ids(ascii).filter_map(id => MessageId.of(id))
+}
+
+// Some mail programs leave out the angle brackets.
+fn parse_own_id(value: [u8]) -> MessageId? {
+  is_bare = value.has('@') and not value.has('<')
+  ids = if is_bare { parse_ids(concat(["<", value, ">"])) } else { parse_ids(value) }
+  ids.first()
+}
+
+fn parse_references(headers: mime.Headers, own_id: MessageId) -> List<MessageId> {
+  var references = parse_ids(headers.get("references") else []).filter(id => id != own_id)
+
+  // Only the first counts. Old programs put the sender's address after it, in angle brackets too,
+  // and that would join all the conversations in which someone answered that sender.
+  replied_to = parse_ids(headers.get("in-reply-to") else [])
+  if replied_to.first() is some(parent) and parent != own_id and references.last() != parent {
+    references.push(parent)
+  }
+
+  // Mail programs shorten a long list in the same way, keeping the first and the latest.
+  if references.size > max_references {
+    references.remove_range(1, references.size - max_references + 1)
+  }
+
+  references
+}
+
+// An encoded word can hold a line break or a terminal's escape code, so those become spaces.
+fn printable_field(headers: mime.Headers, name: Str) -> Text {
+  decoded = headers.get_text(name) else return ""
+  var text = Text()
+  for char in decoded.first_bytes(max_text_size).chars {
+    text.push_char(if char.is_unsafe_to_print() { ' ' } else { char })
+  }
+
+  text
+}

@@ -1,0 +1,77 @@
+fn references_in(fields: Str) -> List<MessageId> {
+  (parse("Message-ID: <me@x>\n{fields}\n\n") else panic("it has an identifier")).references
+}
+
+fn subject_of(value: Str) -> Text? {
+  parse("Message-ID: <me@x>\nSubject: {value}\n\n")?.summary.subject
+}
+
+test "a real header is read, with its folded lines and encoded words" {
+  header = [
+    "From ann@acme.example Thu Jan  7 09:00:00 2027",
+    "Received: from a by b;",
+    "\tThu, 7 Jan 2027 09:00:01 +0000",
+    "DATE: Thu, 7 Jan 2027 09:00:00 +0000",
+    "From: Ann <ann@acme.example>",
+    "Subject: Re: =?utf-8?Q?caf=C3=A9?= order",
+    "message-id: <c@acme.example> (added by the relay)",
+    "References: <a@acme.example>",
+    " <b@shop.example>",
+    "In-Reply-To: <b@shop.example>",
+    "\r\n",
+  ].join("\r\n")
+  expect parse(header) == Mail {
+    id: "c@acme.example",
+    references: ["a@acme.example", "b@shop.example"],
+    summary: Summary {
+      date: "Thu, 7 Jan 2027 09:00:00 +0000",
+      from: "Ann <ann@acme.example>",
+      subject: "Re: café order",
+    },
+  }
+}
+
+test "a mail needs an identifier" {
+  expect parse("Subject: hello\n\n") is none
+  expect parse("Message-ID: {each("", "<>", "null", "<a@x", "<{"a".repeat(513)}>")}\n\n") is none
+  expect parse("Message-ID: <{"a".repeat(512)}>\n\n") is not none
+  expect parse("Message-ID: a@x\n\n")?.id == "a@x"
+}
+
+test "identifiers that differ in case, or in bytes that aren't UTF-8, stay different" {
+  expect references_in("References: <A@x> <a@x>") == ["A@x", "a@x"]
+  expect parse(concat(["Message-ID: <", [0xe9], "@x>\n\n"]))?.id == "%E9@x"
+  expect parse(concat(["Message-ID: <", [0xe8], "@x>\n\n"]))?.id == "%E8@x"
+}
+
+test "In-Reply-To names the parent" {
+  expect references_in("In-Reply-To: <a@x>") == ["a@x"]
+  expect references_in("References: <a@x>\nIn-Reply-To: <b@x>") == ["a@x", "b@x"]
+  expect references_in("References: <b@x> <a@x>\nIn-Reply-To: <b@x>") == ["b@x", "a@x", "b@x"]
+  expect references_in("In-Reply-To: <a@x>; from Bo <bo@shop.example>") == ["a@x"]
+}
+
+test "references that are empty, unusable or to the mail itself are skipped" {
+  expect references_in("References: <> junk <a@x> <{"b".repeat(513)}> <me@x>") == ["a@x"]
+  expect references_in("In-Reply-To: <me@x>").is_empty()
+}
+
+test "of more than 100 references, the first and the last 99 are kept" {
+  count = each(100, 101, 500)
+  references = references_in("References: {List.filled_by(count, i => "<{i}>").join(" ")}")
+  expect references.size == 100
+  expect references[0] == "0" and references[1] == "{count - 99}"
+  expect references[99] == "{count - 1}"
+}
+
+test "a subject is cut short, and can't hold a line break or an escape code" {
+  expect subject_of("=?utf-8?Q?a=0D=0Ab=1B[2J?=") == "a  b [2J"
+  expect subject_of("a{"é".repeat(200)}") == "a{"é".repeat(127)}"
+}
+
+test "any bytes can be in a field" (value: List<u8>) {
+  header = concat(["Message-ID: <me@x>\nSubject: ", value, "\nReferences: ", value, "\n\n"])
+  mail = parse(header) else panic("it has an identifier")
+  expect not mail.references.has("me@x")
+  expect mail.summary.subject.chars.all(char => not char.is_unsafe_to_print())
+}
