@@ -1,4 +1,4 @@
-// broker --listen HOST:PORT [--data DIR]
+// FEEDERS=name:token,… STAFF=name:token,… broker --listen HOST:PORT [--data DIR]
 //
 // Threads mail headers into conversations, and notifies the staff who follow them. README.md
 // describes the protocol.
@@ -8,6 +8,7 @@ import system
 import tasks
 import server/listener
 import server/saved_state
+import ./access { Access }
 import ./state { database }
 import ./talk
 
@@ -16,13 +17,13 @@ data Options is cli.Cli {
   data: cli.File?,      // the folder that holds what's saved (data by default)
 }
 
-fn serve(address: net.Address) {
+fn serve(address: net.Address, allowed: Access) {
   has_listened = listener.serve(
     address.host,
     address.port,
     talk.options,
     port => Console.line("listening on {address.line_with_port(port)}"),
-    connection => talk.handle_connection(edit connection),
+    connection => talk.handle_connection(edit connection, allowed),
     talk.send_goodbye,
   )
   if not has_listened { tasks.quit(1) }
@@ -33,8 +34,9 @@ fn serve(address: net.Address) {
 fn main() {
   system.private_file_modes()  // so that this machine's other users can't read what it saves
   options = cli.read<Options>("broker")
+  allowed = access.from_env()
   data: Path = options.data?.path() else "data"
   with saved_state.Store = database.open_in(data) {
-    database.upkeep().run(() => serve(options.listen))
+    database.upkeep().run(() => serve(options.listen, allowed))
   }
 }

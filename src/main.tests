@@ -3,8 +3,19 @@ import server/scenarios { checkpoint, power_loss, send_sigterm, set_disk_fault, 
 
 with scenarios
 
+const server_settings: List<Text> = [
+  "--listen",
+  "127.0.0.1:8090",
+  "FEEDERS=inbox:inbox-0123456789abcdef",
+  "STAFF=ann:ann-0123456789abcdef,bob:bob-0123456789abcdef",
+]
+
+// Starts the server, with a feeder signed in on the connection "feeder".
 fn with_server(scenario: fn()) {
-  scenarios.run(main, settings: ["--listen", "127.0.0.1:8090"], scenario)
+  scenarios.run(main, settings: server_settings, () => {
+    sign_in_feeder("feeder")
+    scenario()
+  })
 }
 
 // Sends text on the named connection, which stays open, and returns what arrives.
@@ -13,6 +24,14 @@ fn send(connection: Str, text: Str) -> Text {
 }
 
 fn receive(connection: Str) -> Text { send(connection, "") }
+
+fn sign_in_feeder(connection: Str) {
+  expect send(connection, "FEEDER inbox-0123456789abcdef\n") == "OK\n"
+}
+
+fn sign_in(person: Str, on: Str) {
+  expect send(on, "STAFF {person}-0123456789abcdef\n") == "OK\n"
+}
 
 fn publish(id: Str, references: Str = "", on: Str = "feeder") -> Text {
   send(on, "PUBLISH\nMessage-ID: <{id}>\nReferences: {references}\n\n")
@@ -27,6 +46,7 @@ test "a message is published once, even after a power failure" {
 
     power_loss()
     start([])
+    sign_in_feeder("later")
     expect publish("a", on: "later") == "OK duplicate <a>\n"
   })
 }
@@ -36,6 +56,7 @@ test "a header may come in pieces, and one that's cut off isn't published" {
     expect send("feeder", "PUBLISH\r\nMessage-") == ""
     expect send("feeder", "ID: <a>\r\n\r\nPUBLISH\r\nMessage-ID: <b>\r\n") == "OK new <a>\n"
     scenarios.close("feeder")
+    sign_in_feeder("later")
     expect publish("b", on: "later") == "OK new <b>\n"
   })
 }
@@ -61,6 +82,48 @@ test "a mail that can't be saved can be published again" {
 
 // ## Connections
 
+test "nothing runs without the right token" {
+  with_server(() => {
+    greeting = each(
+      "PUBLISH",
+      "FEEDER",
+      "FEEDER wrong",
+      "FEEDER ann-0123456789abcdef",
+      "STAFF inbox-0123456789abcdef",
+    )
+    reply = write_bytes("stranger", "{greeting}\nPUBLISH\nMessage-ID: <a>\n\n", 1s)
+    expect reply.bytes() == "ERR denied\n"
+    expect reply.is_closed()
+    expect publish("a") == "OK new <a>\n"
+  })
+}
+
+test "staff can't publish" {
+  with_server(() => {
+    sign_in("ann", on: "ann")
+    expect publish("a", on: "ann") == "ERR unknown\n"
+    expect publish("a") == "OK new <a>\n"
+  })
+}
+
+test "a token can't be both a feeder's and a person's" {
+  with_server(() => {
+    send_sigterm()
+    since = checkpoint()
+    start(["STAFF=ann:inbox-0123456789abcdef"])
+    expect since.exit_codes() == [2]
+  })
+}
+
+test "only a client that has signed in may stay silent" {
+  with_server(() => {
+    expect receive("stranger") == ""
+    scenarios.wait(1h)
+    expect receive("stranger") == "BYE idle\n"
+    expect publish("a") == "OK new <a>\n"
+  })
+}
+
 test "QUIT, or a line that isn't a command, closes the connection" {
   with_server(() => {
     (line, answer) = each(
@@ -71,6 +134,7 @@ test "QUIT, or a line that isn't a command, closes the connection" {
     reply = write_bytes("feeder", "{line}\nPUBLISH\nMessage-ID: <a>\n\n", 1s)
     expect reply.bytes() == answer
     expect reply.is_closed()
+    sign_in_feeder("later")
     expect publish("a", on: "later") == "OK new <a>\n"
   })
 }

@@ -1,12 +1,35 @@
 // Parses a line into a request. README.md lists the commands.
 import ./rejection { Rejection }
 
-pub type Request = publish | quit
+pub const max_line_size = 2_048
 
-pub fn parse(line: [u8]) -> Request {
+pub type Greeting = feeder(token: Text) | staff(token: Text)
+
+// Each kind of caller has its own commands, so neither can run the other's.
+pub type FeederRequest = publish | quit
+pub type StaffRequest = quit
+
+pub fn parse_greeting(line: [u8]) -> Greeting {
+  text = line.utf8() else fail Rejection.denied
+  match text.words().list() {
+    ["FEEDER", token] => :feeder(token)
+    ["STAFF", token] => :staff(token)
+    else => fail Rejection.denied
+  }
+}
+
+pub fn parse_feeder_request(line: [u8]) -> FeederRequest {
   text = line.utf8() else fail Rejection.unknown
   match text.words().list() {
     ["PUBLISH"] => :publish
+    ["QUIT"] => :quit
+    else => fail Rejection.unknown
+  }
+}
+
+pub fn parse_staff_request(line: [u8]) -> StaffRequest {
+  text = line.utf8() else fail Rejection.unknown
+  match text.words().list() {
     ["QUIT"] => :quit
     else => fail Rejection.unknown
   }

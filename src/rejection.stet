@@ -1,5 +1,11 @@
-// Why a request was rejected. The client gets "ERR" and the case's name, and nothing has changed.
+// Why a request was rejected. The client gets "ERR" and the case's name. Nothing has changed,
+// except perhaps after `down`.
 pub type Rejection =
-  | unknown    // There's no such command.
+  | unknown    // There's no such command, or not for this caller.
+  | denied     // The first line doesn't sign in, or its token is wrong.
+  | try_later  // Too many wrong tokens have come from this address.
   | no_id      // The header has no usable Message-ID.
   | too_large  // The header is too large.
+  | down       // The change couldn't be confirmed as saved. It's safe to send it again.
+
+pub fn Rejection.reply(self) -> Text { "ERR {@name}\n" }

@@ -1,7 +1,10 @@
 // All that the broker saves, and the rules that every change to it has to follow.
+import error
+import server/rules
 import server/saved_state
 import server/store
 import ./mail { Mail, MessageId, Summary }
+import ./rejection { Rejection }
 
 // `arrival` counts the messages from 1, in the order that they were published.
 pub data Message { arrival: Int, summary: Summary }
@@ -17,6 +20,15 @@ pub State is saved_state.Stored {
   fn rules(before: State, after: State, edit tx: saved_state.Tx) {
     messages_are_fixed = after.messages.all_old_rows(before.messages, _ => false)
     tx.guard_rule("a message is never changed or removed", messages_are_fixed)
+  }
+}
+
+// Runs `apply` on a draft of the State, and waits until its edits are on disk. If it fails, they're
+// discarded.
+pub fn change<T: Copy + Owned>(apply: pure fn(edit State) -> T fails Rejection uses nothing) -> T {
+  database.change(rules.no_caller(), (draft, _) => apply(edit draft)) catch error.Error(failure) {
+    Log.line("can't save a change: {failure}")
+    fail Rejection.down
   }
 }
 

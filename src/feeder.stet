@@ -1,0 +1,54 @@
+// Serves a feeder that has signed in. A mail gets its reply only once it's safely on disk.
+import server/listener { Connection }
+import ./mail
+import ./protocol
+import ./rejection { Rejection }
+import ./state
+
+const max_header_size = 256 << 10
+
+// A line that isn't a command fails, and so ends the connection. The lines after it may be a
+// stranger's mail, which mustn't be run.
+pub fn serve(edit connection: Connection) {
+  connection.send("OK\n")
+  loop {
+    connection.mark_idle()  // A shutdown doesn't wait for a connection that is between requests.
+    match protocol.parse_feeder_request(connection.read_line(protocol.max_line_size)) {
+      :quit => return connection.send("OK\n")
+      :publish => {
+        reply = publish(edit connection) catch Rejection(reason) { reason.reply() }
+        connection.send(reply)
+      }
+    }
+  }
+}
+
+fn publish(edit connection: Connection) -> Text {
+  incoming = mail.parse(read_header(edit connection)) else fail Rejection.no_id
+  published = state.change(draft => draft.publish(incoming))
+  "OK {published.name} <{incoming.id}>\n"
+}
+
+// Reads through the empty line that ends a header. It does so even if the header is too large, so
+// that the next line is a command.
+fn read_header(edit connection: Connection) -> List<u8> {
+  var header = List<u8>(), is_too_large = false
+  loop {
+    line = connection.read_line(max_header_size) catch :too_long {
+      connection.skip_line()
+      is_too_large = true
+      continue
+    }
+
+    if line.is_empty() { break }
+    if header.size + line.size + 1 > max_header_size { is_too_large = true }
+    if not is_too_large {
+      header.extend(line)
+      header.push('\n')
+    }
+  }
+
+  if is_too_large { fail Rejection.too_large }
+  header.push('\n')
+  header
+}

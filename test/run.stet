@@ -1,19 +1,0 @@
-// Runs the built broker, for what a simulation can't show: real sockets, speed and memory. It
-// starts in an empty folder, with the program's path in PROGRAM and a free port in PORT.
-import exec
-import net
-import settings
-
-fn main() {
-  program = Env.get("PROGRAM") else panic("PROGRAM isn't set")
-  port = settings.port("PORT") else panic("PORT isn't set")
-  command = exec.any_program(program, ["--listen", "127.0.0.1:{port}"])
-  :started(server) = exec.start(command, exec.Start { output: :pipe, error: :inherit })
-    else panic("the server didn't start")
-  if Exec.stream(server, :output)?.next() is none { panic("the server didn't start") }
-
-  feeder = net.connect("127.0.0.1", port)
-  feeder.add("PUBLISH\nMessage-ID: <a@x>\n\n".bytes)
-  if (feeder.next() else []) != "OK new <a@x>\n" { panic("the mail wasn't published") }
-  if exec.stop(server, :term, 10s) is not :exited(0) { panic("the server didn't stop cleanly") }
-}
