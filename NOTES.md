@@ -8,6 +8,7 @@ SPEC.md is a brief, so these are our choices. The owner may want others.
 - **Who may connect?** Mail headers are private, and "one person" needs a name, so everyone signs in with a token. All staff may see all of the shared inbox.
 - **Two mails have the same Message-ID. Which counts?** The first. So a feeder can safely retry, and a later forgery can't rewrite a message.
 - **References disagree. Who is believed?** A message's own word about its parent beats what other messages say of it. If messages' own words form a loop, the last to arrive isn't believed.
+- **References have gaps. Is a message in a branch that it only might be in?** No. If one mail puts A somewhere above a missing message and another puts B there, the first stands until the order is known. A notice can come late, but can't be taken back.
 
 ## Rules that must always hold
 1. I'm never told about the same message twice.

@@ -32,15 +32,26 @@ pub fn parse(header: [u8]) -> Mail? {
   Mail { id, references: parse_references(headers, id), summary }
 }
 
-// Returns the usable identifiers in a field. A byte outside ASCII becomes `%XX`, because decoding
-// invalid UTF-8 could make two different identifiers equal.
+// Reads a word such as `<a@example.com>`, and nothing else.
+pub fn parse_bracketed_id(word: Str) -> MessageId? {
+  inside = try (try word.strip_prefix("<")).strip_suffix(">")
+  MessageId.of(escape_non_ascii(inside))
+}
+
+// Returns the usable identifiers in a field.
 fn parse_ids(value: [u8]) -> List<MessageId> {
+  mime.parse_message_ids(escape_non_ascii(value)).filter_map(id => MessageId.of(id))
+}
+
+// A byte outside ASCII becomes `%XX`, because decoding invalid UTF-8 could make two different
+// identifiers equal.
+fn escape_non_ascii(value: [u8]) -> Text {
   var ascii = Text()
   for byte in value {
     if byte < 0x80 { ascii.push(byte) } else { ascii.add("%{byte.hex(2).upper_ascii()}") }
   }
 
-  mime.parse_message_ids(ascii).filter_map(id => MessageId.of(id))
+  ascii
 }
 
 // Some mail programs leave out the angle brackets.

@@ -44,6 +44,11 @@ test "identifiers that differ in case, or in bytes that aren't UTF-8, stay diffe
   expect parse(concat(["Message-ID: <", [0xe8], "@x>\n\n"]))?.id == "%E8@x"
 }
 
+test "staff can name a message as its header does, or as the broker shows it" {
+  expect parse_bracketed_id(each("<é@x>", "<%C3%A9@x>")) == parse("Message-ID: <é@x>\n\n")?.id
+  expect parse_bracketed_id(each("a@x", "<a@x", "<>", "<a><b>")) is none
+}
+
 test "In-Reply-To names the parent" {
   expect references_in("In-Reply-To: <a@x>") == ["a@x"]
   expect references_in("References: <a@x>\nIn-Reply-To: <b@x>") == ["a@x", "b@x"]

@@ -80,6 +80,34 @@ test "a mail that can't be saved can be published again" {
   })
 }
 
+// ## Trees
+
+test "TREE shows a whole conversation, with the places that are held" {
+  with_server(() => {
+    header = "Message-ID: <c>\nReferences: <a> <b>\nDate: Monday\nFrom: \"Cy\" <cy@x>\nSubject: Hi"
+    expect send("feeder", "PUBLISH\n{header}\n\n") == "OK new <c>\n"
+    expect publish("a") == "OK new <a>\n"
+
+    sign_in("ann", on: "ann")
+    expect send("ann", "TREE <b>\n").lines()
+      == ["OK 3", `0 <a> "" "" ""`, "1 <b> missing", `2 <c> "Monday" "\"Cy\" <cy@x>" "Hi"`]
+    expect send("ann", "TREE b\nTREE\nTREE <z>\n") == "ERR args\nERR args\nOK 1\n0 <z> missing\n"
+  })
+}
+
+test "neither a shared subject nor a reused identifier joins two conversations" {
+  with_server(() => {
+    for (id, subject) in [("a", "Quote"), ("b", "Quote"), ("c", "Re: Quote")] {
+      header = "Message-ID: <{id}>\nSubject: {subject}"
+      expect send("feeder", "PUBLISH\n{header}\n\n") == "OK new <{id}>\n"
+    }
+
+    expect publish("b", "<a>") == "OK duplicate <b>\n"
+    sign_in("ann", on: "ann")
+    expect send("ann", "TREE <a>\n").lines() == ["OK 1", `0 <a> "" "" "Quote"`]
+  })
+}
+
 // ## Connections
 
 test "nothing runs without the right token" {

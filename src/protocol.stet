@@ -1,4 +1,5 @@
 // Parses a line into a request. README.md lists the commands.
+import ./mail { MessageId }
 import ./rejection { Rejection }
 
 pub const max_line_size = 2_048
@@ -7,7 +8,7 @@ pub type Greeting = feeder(token: Text) | staff(token: Text)
 
 // Each kind of caller has its own commands, so neither can run the other's.
 pub type FeederRequest = publish | quit
-pub type StaffRequest = quit
+pub type StaffRequest = tree(MessageId) | quit
 
 pub fn parse_greeting(line: [u8]) -> Greeting {
   text = line.utf8() else fail Rejection.denied
@@ -30,7 +31,11 @@ pub fn parse_feeder_request(line: [u8]) -> FeederRequest {
 pub fn parse_staff_request(line: [u8]) -> StaffRequest {
   text = line.utf8() else fail Rejection.unknown
   match text.words().list() {
+    ["TREE", id] => :tree(parse_id(id))
     ["QUIT"] => :quit
+    ["TREE" | "QUIT", ..] => fail Rejection.args
     else => fail Rejection.unknown
   }
 }
+
+fn parse_id(word: Str) -> MessageId { mail.parse_bracketed_id(word) else fail Rejection.args }

@@ -4,6 +4,7 @@ pub type Rejection =
   | unknown    // There's no such command, or not for this caller.
   | denied     // The first line doesn't sign in, or its token is wrong.
   | try_later  // Too many wrong tokens have come from this address.
+  | args       // The command has the wrong arguments.
   | no_id      // The header has no usable Message-ID.
   | too_large  // The header is too large.
   | down       // The change couldn't be confirmed as saved. It's safe to send it again.

@@ -3,13 +3,17 @@ import error
 import server/rules
 import server/saved_state
 import server/store
+import ./forest { Forest }
 import ./mail { Mail, MessageId, Summary }
 import ./rejection { Rejection }
 
 // `arrival` counts the messages from 1, in the order that they were published.
 pub data Message { arrival: Int, summary: Summary }
 
-pub type State { messages: store.Table<MessageId, Message> = store.Table() }
+pub type State {
+  pub readonly messages: store.Table<MessageId, Message> = store.Table(),
+  pub readonly forest: Forest = Forest.new(),
+}
 
 pub State is store.Tables
 
@@ -37,5 +41,6 @@ pub type Published = new | duplicate
 pub fn State.publish(edit self, mail: Mail) -> Published {
   if @messages.has(mail.id) { return :duplicate }
   @messages.insert(mail.id, Message { arrival: @messages.size() + 1, summary: mail.summary })
+  _ = @forest.thread(mail.id, mail.references)
   :new
 }
