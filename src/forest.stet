@@ -33,10 +33,6 @@ pub fn Forest.lineage(self, id: MessageId) -> List<MessageId> {
   lineage
 }
 
-pub fn Forest.root_of(self, id: MessageId) -> MessageId {
-  @lineage(id).last() else panic("a lineage has at least its own place")
-}
-
 // Whether `id` is `top` or is anywhere below it.
 fn Forest.is_in_branch(self, id: MessageId, top: MessageId) -> Bool {
   // This saves a walk for nearly all new mail, which has no replies yet.

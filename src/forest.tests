@@ -15,7 +15,8 @@ fn forest_of(mails: [Str]) -> Forest {
 // Draws the tree that has "a" in it, with a dot for each level.
 fn tree_after(mails: [Str]) -> Text {
   forest = forest_of(mails)
-  forest.branch(forest.root_of("a")).map(place => ".".repeat(place.depth) + place.id).join(" ")
+  root = forest.lineage("a").last() else panic("a lineage has at least its own place")
+  forest.branch(root).map(place => ".".repeat(place.depth) + place.id).join(" ")
 }
 
 test "replies go under their parents, whichever comes first" {

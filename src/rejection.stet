@@ -7,6 +7,7 @@ pub type Rejection =
   | args       // The command has the wrong arguments.
   | no_id      // The header has no usable Message-ID.
   | too_large  // The header is too large.
+  | too_many   // The conversation would have too many places.
   | down       // The change couldn't be confirmed as saved. It's safe to send it again.
 
 pub fn Rejection.reply(self) -> Text { "ERR {@name}\n" }

@@ -3,9 +3,12 @@ import json
 import ./mail { MessageId, Summary }
 import ./state { State }
 
-// The whole conversation that `id` is in.
+// The whole conversation that `id` is in. It's one tree, unless references leave it open how its
+// parts fit together.
 pub fn tree(state: State, id: MessageId) -> Text {
-  places = state.forest.branch(state.forest.root_of(id))
+  conversation = state.conversations.places(state.conversations.label_of(id))
+  roots = conversation.filter(place => state.forest.parent_of(place) is none).sorted()
+  places = roots.flat_map(root => state.forest.branch(root))
   var reply = "OK {places.size}\n"
   for place in places {
     details = if state.messages.get(place.id) is some(message) {

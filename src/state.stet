@@ -3,9 +3,13 @@ import error
 import server/rules
 import server/saved_state
 import server/store
+import ./conversations { Conversations }
 import ./forest { Forest }
 import ./mail { Mail, MessageId, Summary }
 import ./rejection { Rejection }
+
+// This bounds the work that one mail can cause, during which other writes wait.
+const max_conversation_places = 10_000
 
 // `arrival` counts the messages from 1, in the order that they were published.
 pub data Message { arrival: Int, summary: Summary }
@@ -13,6 +17,7 @@ pub data Message { arrival: Int, summary: Summary }
 pub type State {
   pub readonly messages: store.Table<MessageId, Message> = store.Table(),
   pub readonly forest: Forest = Forest.new(),
+  pub readonly conversations: Conversations = Conversations.new(),
 }
 
 pub State is store.Tables
@@ -38,9 +43,18 @@ pub fn change<T: Copy + Owned>(apply: pure fn(edit State) -> T fails Rejection u
 
 pub type Published = new | duplicate
 
-pub fn State.publish(edit self, mail: Mail) -> Published {
+pub fn State.publish(
+  edit self,
+  mail: Mail,
+  max_places: Int = max_conversation_places,
+) -> Published {
   if @messages.has(mail.id) { return :duplicate }
+  named = mail.references + [mail.id]
+  parts = @conversations.labels_of(named)
+  if parts.sum(part => @conversations.size(part)) > max_places { fail Rejection.too_many }
+
   @messages.insert(mail.id, Message { arrival: @messages.size() + 1, summary: mail.summary })
+  _ = @conversations.join(named)
   _ = @forest.thread(mail.id, mail.references)
   :new
 }

@@ -1,0 +1,62 @@
+// Which places are in the same conversation. References alone decide that, even those that are too
+// broken to be links in a tree, so it doesn't depend on the order of arrival and is never undone.
+import server/store
+import ./mail { MessageId }
+
+// A conversation goes by the identifier of one of its places. That can change in a merge, so staff
+// never see it.
+pub type Label = MessageId
+
+// The place that a conversation is named after has no row.
+data Member { label: Label }
+
+data MemberIndexes { label: store.Index<Label> }
+
+MemberIndexes is store.Indexes<MessageId, Member> {
+  fn add_keys(edit self, _id: MessageId, member: Member) { @label.add(member.label) }
+}
+
+pub type Conversations {
+  members: store.Table<MessageId, Member, store.InMemory, MemberIndexes> = store.Table(),
+}
+
+pub Conversations is store.Tables { may edit }
+
+pub fn Conversations.new() -> Conversations { Conversations {} }
+
+// A place that nothing has mentioned is a conversation by itself.
+pub fn Conversations.label_of(self, id: MessageId) -> Label { @members.get(id)?.label else id }
+
+// Returns each label once.
+pub fn Conversations.labels_of(self, ids: [MessageId]) -> List<Label> {
+  Set.of(ids.map(id => @label_of(id))).keys()
+}
+
+pub fn Conversations.places(self, label: Label) -> List<MessageId> {
+  var places = @members.all_with_key(it => it.label, label).keys()
+  places.push(label)
+  places
+}
+
+pub fn Conversations.size(self, label: Label) -> Int {
+  1 + @members.count_by(it => it.label, label)
+}
+
+// Merges the conversations that these places are in, and returns the label of the whole. The
+// largest keeps its label, so a place is seldom rewritten.
+pub fn Conversations.join(edit self, ids: [MessageId]) -> Label {
+  require not ids.is_empty()
+
+  largest = ids.max_by(id => @size(@label_of(id))) else panic("there's at least one place")
+  kept = @label_of(largest)
+  for id in ids {
+    label = @label_of(id)
+    if label != kept { @relabel(label, kept) }
+  }
+
+  kept
+}
+
+fn Conversations.relabel(edit self, from: Label, to: Label) {
+  for id in @places(from) { @members.put(id, Member { label: to }) }
+}

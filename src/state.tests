@@ -1,0 +1,57 @@
+import ./replies
+
+fn id_of(name: Str) -> MessageId { MessageId.of(name) else panic("it isn't an identifier") }
+
+// A mail is written as its references and then its own identifier. All have the same subject.
+fn mail_of(words: Str) -> Mail {
+  var references = words.words().map(id_of)
+  id = references.pop() else panic("a mail has an identifier")
+  Mail { id, references, summary: Summary { date: "", from: "", subject: "Deal" } }
+}
+
+fn State.publish_all(edit self, mails: [Str]) {
+  for words in mails { _ = @publish(mail_of(words)) }
+}
+
+fn State.conversation(self, id: MessageId) -> List<MessageId> {
+  @conversations.places(@conversations.label_of(id)).sorted()
+}
+
+// ## Conversations
+
+test "a linking message merges the conversations that it names, and no others" {
+  var state = State {}
+  state.publish_all(["a b", "c d", "e f", "g"])
+  expect state.conversation("b") == ["a", "b"]
+
+  state.publish_all(["b d g"])
+  expect state.conversation("b") == ["a", "b"]  // That identifier was taken.
+
+  state.publish_all(["b d g h"])
+  expect state.conversation(each("a", "d", "h")) == ["a", "b", "c", "d", "g", "h"]
+  expect state.conversation("e") == ["e", "f"]
+}
+
+test "a conversation is shown whole even if references don't say how its trees fit together" {
+  var state = State {}
+  state.publish_all(["a c d", "b c e"])
+  expect replies.tree(state, "b").lines() == [
+    "OK 5",
+    "0 <a> missing",
+    "1 <c> missing",
+    `2 <d> "" "" "Deal"`,
+    `2 <e> "" "" "Deal"`,
+    "0 <b> missing",
+  ]
+}
+
+test "a conversation can't outgrow its limit, but its missing messages can still arrive" {
+  var state = State {}
+  for words in ["a b c", "x y"] { _ = state.publish(mail_of(words), max_places: 4) }
+  expect state.publish(mail_of("c x"), max_places: 4) fails :too_many
+  expect state.publish(mail_of("c d"), max_places: 4) == :new
+  expect state.publish(mail_of("d e"), max_places: 4) fails :too_many
+  expect state.publish(mail_of("a b"), max_places: 4) == :new
+  expect state.conversation("a") == ["a", "b", "c", "d"]
+  expect not state.messages.has("e")
+}
