@@ -108,6 +108,30 @@ test "neither a shared subject nor a reused identifier joins two conversations" 
   })
 }
 
+// ## Following
+
+test "each person's follows are their own, and outlast a power failure" {
+  with_server(() => {
+    sign_in("ann", on: "ann")
+    expect send("ann", "FOLLOW CONVERSATION <a>\n") == "OK\n"
+    expect send("ann", "FOLLOW CONVERSATION <b>\n") == "OK\n"
+    expect send("ann", "FOLLOW BRANCH <b>\n") == "OK\n"
+    expect send("ann", "FOLLOW <c>\n") == "ERR args\n"
+
+    sign_in("bob", on: "bob")
+    expect send("bob", "FOLLOWING\n") == "OK 0\n"
+    expect send("bob", "UNFOLLOW <a>\n") == "ERR not_following\n"
+    expect send("feeder", "FOLLOWING\n") == "ERR unknown\n"
+
+    power_loss()
+    start([])
+    sign_in("ann", on: "later")
+    expect send("later", "FOLLOWING\n") == "OK 2\nconversation <a>\nbranch <b>\n"
+    expect send("later", "UNFOLLOW <a>\n") == "OK\n"
+    expect send("later", "FOLLOWING\n") == "OK 1\nbranch <b>\n"
+  })
+}
+
 // ## Connections
 
 test "nothing runs without the right token" {

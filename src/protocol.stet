@@ -1,4 +1,5 @@
 // Parses a line into a request. README.md lists the commands.
+import ./follows { Follow }
 import ./mail { MessageId }
 import ./rejection { Rejection }
 
@@ -8,7 +9,7 @@ pub type Greeting = feeder(token: Text) | staff(token: Text)
 
 // Each kind of caller has its own commands, so neither can run the other's.
 pub type FeederRequest = publish | quit
-pub type StaffRequest = tree(MessageId) | quit
+pub type StaffRequest = follow(Follow) | unfollow(MessageId) | following | tree(MessageId) | quit
 
 pub fn parse_greeting(line: [u8]) -> Greeting {
   text = line.utf8() else fail Rejection.denied
@@ -31,9 +32,13 @@ pub fn parse_feeder_request(line: [u8]) -> FeederRequest {
 pub fn parse_staff_request(line: [u8]) -> StaffRequest {
   text = line.utf8() else fail Rejection.unknown
   match text.words().list() {
+    ["FOLLOW", "CONVERSATION", id] => :follow(Follow { scope: :conversation, id: parse_id(id) })
+    ["FOLLOW", "BRANCH", id] => :follow(Follow { scope: :branch, id: parse_id(id) })
+    ["UNFOLLOW", id] => :unfollow(parse_id(id))
+    ["FOLLOWING"] => :following
     ["TREE", id] => :tree(parse_id(id))
     ["QUIT"] => :quit
-    ["TREE" | "QUIT", ..] => fail Rejection.args
+    ["FOLLOW" | "UNFOLLOW" | "FOLLOWING" | "TREE" | "QUIT", ..] => fail Rejection.args
     else => fail Rejection.unknown
   }
 }

@@ -1,13 +1,14 @@
 // Why a request was rejected. The client gets "ERR" and the case's name. Nothing has changed,
 // except perhaps after `down`.
 pub type Rejection =
-  | unknown    // There's no such command, or not for this caller.
-  | denied     // The first line doesn't sign in, or its token is wrong.
-  | try_later  // Too many wrong tokens have come from this address.
-  | args       // The command has the wrong arguments.
-  | no_id      // The header has no usable Message-ID.
-  | too_large  // The header is too large.
-  | too_many   // The conversation would have too many places.
-  | down       // The change couldn't be confirmed as saved. It's safe to send it again.
+  | unknown        // There's no such command, or not for this caller.
+  | denied         // The first line doesn't sign in, or its token is wrong.
+  | try_later      // Too many wrong tokens have come from this address.
+  | args           // The command has the wrong arguments.
+  | no_id          // The header has no usable Message-ID.
+  | too_large      // The header is too large.
+  | too_many       // The conversation would have too many places, or the person too many follows.
+  | not_following  // The person has no follow on that message.
+  | down           // The change couldn't be confirmed as saved. It's safe to send it again.
 
 pub fn Rejection.reply(self) -> Text { "ERR {@name}\n" }

@@ -1,5 +1,7 @@
 // Writes what staff are shown. README.md describes each line.
 import json
+import ./access { Person }
+import ./follows { Follow }
 import ./mail { MessageId, Summary }
 import ./state { State }
 
@@ -22,6 +24,15 @@ pub fn tree(state: State, id: MessageId) -> Text {
 
   reply
 }
+
+pub fn following(state: State, person: Person) -> Text {
+  listed = state.follows.of_person(person)
+  var reply = "OK {listed.size}\n"
+  for follow in listed { reply.add("{described(follow)}\n") }
+  reply
+}
+
+fn described(follow: Follow) -> Text { "{follow.scope.name} <{follow.id}>" }
 
 fn quoted(summary: Summary) -> Text {
   "{json.quote(summary.date)} {json.quote(summary.from)} {json.quote(summary.subject)}"

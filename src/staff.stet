@@ -4,10 +4,10 @@ import ./access { Person }
 import ./protocol
 import ./rejection { Rejection }
 import ./replies
-import ./state { database }
+import ./state { database, State }
 
 // A line that isn't a command fails, and so ends the connection.
-pub fn serve(edit connection: Connection, _person: Person) {
+pub fn serve(edit connection: Connection, person: Person) {
   connection.send("OK\n")
   loop {
     connection.mark_idle()  // A shutdown doesn't wait for a connection that is between requests.
@@ -17,9 +17,20 @@ pub fn serve(edit connection: Connection, _person: Person) {
       continue
     }
 
-    match request {
+    reply = match request {
+      :follow(follow) => save(draft => draft.follow(person, follow))
+      :unfollow(id) => save(draft => draft.unfollow(person, id))
+      :following => replies.following(database.state(), person)
+      :tree(id) => replies.tree(database.state(), id)
       :quit => return connection.send("OK\n")
-      :tree(id) => connection.send(replies.tree(database.state(), id))
     }
+
+    connection.send(reply)
   }
+}
+
+// Returns the reply, once the change is on disk or has been rejected.
+fn save(apply: pure fn(edit State) fails Rejection uses nothing) -> Text {
+  state.change(apply) catch reason { return reason.reply() }
+  "OK\n"
 }

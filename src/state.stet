@@ -3,7 +3,9 @@ import error
 import server/rules
 import server/saved_state
 import server/store
+import ./access { Person }
 import ./conversations { Conversations }
+import ./follows { Follow, Follows }
 import ./forest { Forest }
 import ./mail { Mail, MessageId, Summary }
 import ./rejection { Rejection }
@@ -18,6 +20,7 @@ pub type State {
   pub readonly messages: store.Table<MessageId, Message> = store.Table(),
   pub readonly forest: Forest = Forest.new(),
   pub readonly conversations: Conversations = Conversations.new(),
+  pub readonly follows: Follows = Follows.new(),
 }
 
 pub State is store.Tables
@@ -54,7 +57,18 @@ pub fn State.publish(
   if parts.sum(part => @conversations.size(part)) > max_places { fail Rejection.too_many }
 
   @messages.insert(mail.id, Message { arrival: @messages.size() + 1, summary: mail.summary })
-  _ = @conversations.join(named)
+  label = @conversations.join(named)
+  for part in parts {
+    if part != label { @follows.relabel(part, label) }
+  }
+
   _ = @forest.thread(mail.id, mail.references)
   :new
 }
+
+// The message needn't have arrived.
+pub fn State.follow(edit self, person: Person, follow: Follow) {
+  @follows.add(person, follow, @conversations.label_of(follow.id))
+}
+
+pub fn State.unfollow(edit self, person: Person, id: MessageId) { @follows.remove(person, id) }

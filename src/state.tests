@@ -55,3 +55,32 @@ test "a conversation can't outgrow its limit, but its missing messages can still
   expect state.conversation("a") == ["a", "b", "c", "d"]
   expect not state.messages.has("e")
 }
+
+// ## Follows
+
+fn whole(id: MessageId) -> Follow { Follow { scope: :conversation, id } }
+fn branch(id: MessageId) -> Follow { Follow { scope: :branch, id } }
+
+test "a merge keeps everyone's follows" {
+  var state = State {}
+  state.publish_all(["a b", "c d e"])
+  state.follow("ann", whole("a"))
+  state.follow("ann", whole("c"))
+  state.follow("bob", branch("b"))
+  state.follow("bob", whole("x"))
+  state.publish_all(["x b e f"])
+
+  expect state.follows.of_person("ann") == [whole("a"), whole("c")]
+  expect state.follows.of_person("bob") == [branch("b"), whole("x")]
+  expect state.follows.in_conversation(state.conversations.label_of("f")).size == 4
+}
+
+test "each person may have 1,000 follows" {
+  var state = State {}
+  for i in 0..1_000 { state.follow("ann", whole(id_of("{i}"))) }
+  expect state.follow("ann", whole("a")) fails :too_many
+  state.follow("ann", branch("7"))
+  state.follow("anna", whole("a"))
+  state.unfollow("ann", "7")
+  state.follow("ann", whole("a"))
+}
