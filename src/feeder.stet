@@ -18,6 +18,7 @@ pub fn serve(edit connection: Connection) {
       :publish => {
         reply = publish(edit connection) catch Rejection(reason) { reason.reply() }
         connection.send(reply)
+        connection.flush()  // Otherwise it would be held while the mails behind it are saved.
       }
     }
   }

@@ -132,6 +132,44 @@ test "each person's follows are their own, and outlast a power failure" {
   })
 }
 
+// ## Notices
+
+// The start of each line, which for a notice is its number, its reason and its message.
+fn headings(text: Str) -> List<Text> {
+  text.lines().map(line => line.words().list().first_items(4).join(" "))
+}
+
+test "a listener gets the notices after its number, and only its own" {
+  with_server(() => {
+    expect publish("a") == "OK new <a>\n"
+    expect publish("b", "<a>") == "OK new <b>\n"
+    sign_in("ann", on: "ann")
+    expect send("ann", "LISTEN 1\nLISTEN -1\nLISTEN 0\n") == "ERR ahead\nERR args\nOK 0\n"
+    expect send("ann", "FOLLOW BRANCH <b>\n").lines()
+      == ["OK", `NOTICE 1 existing <b> branch <b> "" "" ""`]
+
+    // This is the same person on another device.
+    sign_in("ann", on: "phone")
+    expect send("phone", "FOLLOW CONVERSATION <a>\n") == "OK\n"
+    expect headings(receive("ann")) == ["NOTICE 2 existing <a>"]
+    expect headings(send("phone", "LISTEN 1\n")) == ["OK 2", "NOTICE 2 existing <a>"]
+
+    sign_in("bob", on: "bob")
+    expect send("bob", "LISTEN 0\n") == "OK 0\n"
+  })
+}
+
+test "a long list of notices comes whole and in order" {
+  with_server(() => {
+    mails = List.filled_by(250, i => "PUBLISH\nMessage-ID: <{i}>\nIn-Reply-To: <a>\n\n")
+    expect send("feeder", mails.join("")).lines().size == 250
+    sign_in("ann", on: "ann")
+    expect send("ann", "FOLLOW CONVERSATION <a>\n") == "OK\n"
+    expect headings(send("ann", "LISTEN 0\n"))
+      == ["OK 250"] + List.filled_by(250, i => "NOTICE {i + 1} existing <{i}>")
+  })
+}
+
 // ## Connections
 
 test "nothing runs without the right token" {

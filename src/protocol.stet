@@ -9,7 +9,14 @@ pub type Greeting = feeder(token: Text) | staff(token: Text)
 
 // Each kind of caller has its own commands, so neither can run the other's.
 pub type FeederRequest = publish | quit
-pub type StaffRequest = follow(Follow) | unfollow(MessageId) | following | tree(MessageId) | quit
+
+pub type StaffRequest =
+  | follow(Follow)
+  | unfollow(MessageId)
+  | following
+  | listen(after: Int)
+  | tree(MessageId)
+  | quit
 
 pub fn parse_greeting(line: [u8]) -> Greeting {
   text = line.utf8() else fail Rejection.denied
@@ -36,9 +43,10 @@ pub fn parse_staff_request(line: [u8]) -> StaffRequest {
     ["FOLLOW", "BRANCH", id] => :follow(Follow { scope: :branch, id: parse_id(id) })
     ["UNFOLLOW", id] => :unfollow(parse_id(id))
     ["FOLLOWING"] => :following
+    ["LISTEN", number] => :listen(number.parse_digits(10) else fail Rejection.args)
     ["TREE", id] => :tree(parse_id(id))
     ["QUIT"] => :quit
-    ["FOLLOW" | "UNFOLLOW" | "FOLLOWING" | "TREE" | "QUIT", ..] => fail Rejection.args
+    ["FOLLOW" | "UNFOLLOW" | "FOLLOWING" | "LISTEN" | "TREE" | "QUIT", ..] => fail Rejection.args
     else => fail Rejection.unknown
   }
 }

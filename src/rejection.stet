@@ -9,6 +9,7 @@ pub type Rejection =
   | too_large      // The header is too large.
   | too_many       // The conversation would have too many places, or the person too many follows.
   | not_following  // The person has no follow on that message.
+  | ahead          // The person has no notice with that number yet.
   | down           // The change couldn't be confirmed as saved. It's safe to send it again.
 
 pub fn Rejection.reply(self) -> Text { "ERR {@name}\n" }

@@ -3,6 +3,7 @@ import json
 import ./access { Person }
 import ./follows { Follow }
 import ./mail { MessageId, Summary }
+import ./notices { Notice }
 import ./state { State }
 
 // The whole conversation that `id` is in. It's one tree, unless references leave it open how its
@@ -30,6 +31,12 @@ pub fn following(state: State, person: Person) -> Text {
   var reply = "OK {listed.size}\n"
   for follow in listed { reply.add("{described(follow)}\n") }
   reply
+}
+
+pub fn notice_line(state: State, id: MessageId, notice: Notice) -> Text {
+  message = state.messages.get(id) else panic("only a message that has arrived is announced")
+  heading = "NOTICE {notice.number} {notice.reason.name} <{id}>"
+  "{heading} {described(notice.follow)} {quoted(message.summary)}\n"
 }
 
 fn described(follow: Follow) -> Text { "{follow.scope.name} <{follow.id}>" }

@@ -8,6 +8,7 @@ import ./conversations { Conversations }
 import ./follows { Follow, Follows }
 import ./forest { Forest }
 import ./mail { Mail, MessageId, Summary }
+import ./notices { Notices, Reason }
 import ./rejection { Rejection }
 
 // This bounds the work that one mail can cause, during which other writes wait.
@@ -21,6 +22,7 @@ pub type State {
   pub readonly forest: Forest = Forest.new(),
   pub readonly conversations: Conversations = Conversations.new(),
   pub readonly follows: Follows = Follows.new(),
+  pub readonly notices: Notices = Notices.new(),
 }
 
 pub State is store.Tables
@@ -32,6 +34,9 @@ pub State is saved_state.Stored {
   fn rules(before: State, after: State, edit tx: saved_state.Tx) {
     messages_are_fixed = after.messages.all_old_rows(before.messages, _ => false)
     tx.guard_rule("a message is never changed or removed", messages_are_fixed)
+
+    notices_are_fixed = after.notices.told.all_old_rows(before.notices.told, _ => false)
+    tx.guard_rule("a notice is never changed or removed", notices_are_fixed)
   }
 }
 
@@ -68,7 +73,28 @@ pub fn State.publish(
 
 // The message needn't have arrived.
 pub fn State.follow(edit self, person: Person, follow: Follow) {
-  @follows.add(person, follow, @conversations.label_of(follow.id))
+  label = @conversations.label_of(follow.id)
+  @follows.add(person, follow, label)
+  places = match follow.scope {
+    :conversation => @conversations.places(label)
+    :branch => @forest.branch(follow.id).map(place => place.id)
+  }
+
+  @announce(person, Map.of(places, id => (id, follow)), _ => :existing)
 }
 
 pub fn State.unfollow(edit self, person: Person, id: MessageId) { @follows.remove(person, id) }
+
+// Tells a person about the messages in these places, in the order that they arrived. A place that's
+// only held is passed over, and gets its turn when its message comes.
+fn State.announce(
+  edit self,
+  person: Person,
+  places: Map<MessageId, Follow>,
+  reason_for: fn(MessageId) -> Reason,
+) {
+  arrived = places.filter_map((id, follow) => ((try @messages.get(id)).arrival, id, follow))
+  for (_, id, follow) in arrived.sorted_by(entry => entry.0) {
+    @notices.tell(person, id, reason_for(id), follow)
+  }
+}

@@ -84,3 +84,25 @@ test "each person may have 1,000 follows" {
   state.unfollow("ann", "7")
   state.follow("ann", whole("a"))
 }
+
+// ## Notices
+
+// Lists a person's notices after a number, as in "found b, new c".
+fn State.heard(self, person: Person, after: Int = 0) -> Text {
+  @notices.after(person, after, 1_000).map(((id, notice)) => "{notice.reason.name} {id}").join(", ")
+}
+
+test "a new follower hears once of the messages that are there, in the order that they came" {
+  var state = State {}
+  state.publish_all(["a b c", "a z", "a b", "x"])
+  state.follow("ann", branch("b"))
+  expect state.heard("ann") == "existing c, existing b"
+
+  state.follow("ann", whole("c"))
+  expect state.heard("ann", after: 2) == "existing z"
+
+  state.unfollow("ann", "c")
+  state.follow("ann", whole("a"))
+  expect state.heard("ann", after: 3) == ""
+  expect state.heard("an") == ""
+}

@@ -1,0 +1,50 @@
+// What each person has been told. A notice's key is the person and the message, so there's no room
+// for a second one, however many of their follows come to cover it.
+import server/store
+import ./access { Person }
+import ./follows { Follow }
+import ./mail { MessageId }
+
+pub type Reason =
+  | new       // The message has just arrived.
+  | found     // It arrived earlier, and later mail has shown that it belongs here.
+  | existing  // It was there when the person began to follow.
+
+// `number` counts each person's notices from 1, and `follow` is one that covered the message.
+pub data Notice { number: Int, reason: Reason, follow: Follow }
+
+data NoticeIndexes { number: store.Index<(Person, Int)> }
+
+NoticeIndexes is store.Indexes<(Person, MessageId), Notice> {
+  fn add_keys(edit self, key: (Person, MessageId), notice: Notice) {
+    @number.add_unique((key.0, notice.number))
+  }
+}
+
+pub type Notices {
+  pub readonly told: store.Table<(Person, MessageId), Notice, store.InMemory, NoticeIndexes> =
+    store.Table(),
+}
+
+pub Notices is store.Tables { may edit }
+
+pub fn Notices.new() -> Notices { Notices {} }
+
+// Returns 0 for a person who has had none.
+pub fn Notices.latest_number(self, person: Person) -> Int { @told.count_under(person) }
+
+// Returns the next few of a person's notices, in order.
+pub fn Notices.after(self, person: Person, number: Int, limit: Int) -> List<(MessageId, Notice)> {
+  @told
+    .all_by(it => it.number)
+    .under(person)
+    .after((person, number))
+    .limit(limit)
+    .map(row => (row.key().1, row.value()))
+}
+
+// Does nothing if the person has been told about that message.
+pub fn Notices.tell(edit self, person: Person, id: MessageId, reason: Reason, follow: Follow) {
+  if @told.has((person, id)) { return }
+  @told.insert((person, id), Notice { number: @latest_number(person) + 1, reason, follow })
+}
