@@ -159,6 +159,25 @@ test "a listener gets the notices after its number, and only its own" {
   })
 }
 
+test "a listener is pushed its news after a quiet day, and misses none while it's away" {
+  with_server(() => {
+    sign_in("ann", on: "ann")
+    expect send("ann", "FOLLOW CONVERSATION <c>\nLISTEN 0\n") == "OK\nOK 0\n"
+    expect publish("a") == "OK new <a>\n"
+    scenarios.wait(24h)
+    expect publish("c", "<b>") == "OK new <c>\n"
+    expect receive("ann").lines() == [`NOTICE 1 new <c> conversation <c> "" "" ""`]
+
+    scenarios.close("ann")
+    expect publish("b", "<a>") == "OK new <b>\n"
+    sign_in("ann", on: "ann")
+    expect headings(send("ann", "LISTEN 1\n")) == ["OK 3", "NOTICE 2 found <a>", "NOTICE 3 new <b>"]
+
+    send_sigterm()
+    expect receive("ann") == "BYE shutdown\n"
+  })
+}
+
 test "a long list of notices comes whole and in order" {
   with_server(() => {
     mails = List.filled_by(250, i => "PUBLISH\nMessage-ID: <{i}>\nIn-Reply-To: <a>\n\n")

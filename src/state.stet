@@ -4,6 +4,7 @@ import server/rules
 import server/saved_state
 import server/store
 import ./access { Person }
+import ./audience
 import ./conversations { Conversations }
 import ./follows { Follow, Follows }
 import ./forest { Forest }
@@ -62,12 +63,17 @@ pub fn State.publish(
   if parts.sum(part => @conversations.size(part)) > max_places { fail Rejection.too_many }
 
   @messages.insert(mail.id, Message { arrival: @messages.size() + 1, summary: mail.summary })
+  to_tell = audience.of_merge(@conversations, @follows, parts, mail.id)
   label = @conversations.join(named)
   for part in parts {
     if part != label { @follows.relabel(part, label) }
   }
 
   _ = @forest.thread(mail.id, mail.references)
+  for person, places in to_tell {
+    @announce(person, places, id => if id == mail.id { :new } else { :found })
+  }
+
   :new
 }
 

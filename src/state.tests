@@ -106,3 +106,32 @@ test "a new follower hears once of the messages that are there, in the order tha
   expect state.heard("ann", after: 3) == ""
   expect state.heard("an") == ""
 }
+
+test "a conversation's follower hears of replies, and of a parent that comes late" {
+  var state = State {}
+  state.follow("ann", whole("c"))
+  state.publish_all(["a", "b c", "x", "c d", "a b", "a b"])
+  expect state.heard("ann") == "new c, new d, found a, new b"
+}
+
+test "in a merge, each person hears of the other side, and nobody hears twice" {
+  var state = State {}
+  state.follow("ann", whole("a"))
+  state.follow("bob", whole("x"))
+  for id in ["a", "x"] { state.follow("cy", whole(id_of(id))) }
+  state.publish_all(["a", "x", "a b", "x y", "b y z", "z end"])
+  expect state.heard("ann") == "new a, new b, found x, found y, new z, new end"
+  expect state.heard("bob") == "new x, new y, found a, found b, new z, new end"
+  expect state.heard("cy") == "new a, new x, new b, new y, new z, new end"
+}
+
+test "after a merge, a conversation is followed until each follow on it has ended" {
+  var state = State {}
+  for id in ["a", "x"] { state.follow("ann", whole(id_of(id))) }
+  state.publish_all(["a x b"])
+  state.unfollow("ann", "a")
+  state.publish_all(["a c"])
+  state.unfollow("ann", "x")
+  state.publish_all(["a d"])
+  expect state.heard("ann") == "new b, new c"
+}
