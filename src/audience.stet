@@ -3,6 +3,7 @@
 import ./access { Person }
 import ./conversations { Conversations, Label }
 import ./follows { Follow, Follows }
+import ./forest { Forest }
 import ./mail { MessageId }
 
 // For each person, the places that may be news to them, each with a follow that covers it.
@@ -34,4 +35,37 @@ pub fn of_merge(
   }
 
   audience
+}
+
+// Adds the followers of branches in the conversation `label`. `changed` has the new mail and the
+// places that it moved, and whoever follows a branch with one of those hears of all that's below
+// it.
+pub fn add_branch_followers(
+  edit audience: Audience,
+  forest: Forest,
+  follows: Follows,
+  label: Label,
+  changed: [MessageId],
+) {
+  // Anyone who is in the audience already follows the whole conversation.
+  var followers = Map<MessageId, List<Person>>()
+  for (person, follow) in follows.in_conversation(label) {
+    if follow.scope is :branch and not audience.has(person) {
+      followers.get_or_insert(follow.id, []).push(person)
+    }
+  }
+
+  if followers.is_empty() { return }
+
+  // Going from the top down, a place that's inside an earlier one needs no walk of its own.
+  for (_, top) in changed.map(id => (forest.lineage(id).size, id)).sorted() {
+    for above in forest.lineage(top) {
+      people = followers.get(above) else continue
+      for person in people {
+        edit places = audience.get_or_insert(person, Map())
+        if places.has(top) { continue }
+        for place in forest.branch(top) { places[place.id] = Follow { scope: :branch, id: above } }
+      }
+    }
+  }
 }

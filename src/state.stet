@@ -63,13 +63,14 @@ pub fn State.publish(
   if parts.sum(part => @conversations.size(part)) > max_places { fail Rejection.too_many }
 
   @messages.insert(mail.id, Message { arrival: @messages.size() + 1, summary: mail.summary })
-  to_tell = audience.of_merge(@conversations, @follows, parts, mail.id)
+  var to_tell = audience.of_merge(@conversations, @follows, parts, mail.id)
   label = @conversations.join(named)
   for part in parts {
     if part != label { @follows.relabel(part, label) }
   }
 
-  _ = @forest.thread(mail.id, mail.references)
+  moved = @forest.thread(mail.id, mail.references)
+  audience.add_branch_followers(edit to_tell, @forest, @follows, label, moved + [mail.id])
   for person, places in to_tell {
     @announce(person, places, id => if id == mail.id { :new } else { :found })
   }

@@ -135,3 +135,33 @@ test "after a merge, a conversation is followed until each follow on it has ende
   state.publish_all(["a d"])
   expect state.heard("ann") == "new b, new c"
 }
+
+test "a branch's follower hears of what's below it, and not of its parents or neighbors" {
+  var state = State {}
+  state.follow("ann", branch("b"))
+  state.publish_all(["a", "a b", "a x", "b c", "x y", "c d"])
+  expect state.heard("ann") == "new b, new c, new d"
+}
+
+test "earlier messages are announced when they're found to be in a branch" {
+  var state = State {}
+  state.follow("ann", branch("b"))
+
+  // The link comes from the missing message, from a reply's references, or by filling a gap.
+  mails = each(
+    ["c d", "d e", "b c"],
+    ["c d", "d e", "b c z"],
+    ["a c d", "d e", "a b c z"],
+    ["a c d", "d e", "b c"],
+  )
+  state.publish_all(mails)
+  expect state.heard("ann") == "found d, found e, new {mail_of(mails[2]).id}"
+}
+
+test "follows that overlap, or come to, announce a message once" {
+  var state = State {}
+  for id in ["a", "c"] { state.follow("ann", branch(id_of(id))) }
+  state.follow("ann", whole("x"))
+  state.publish_all(["a", "b c", "c d", "a b", "a n", "x n y", "d e"])
+  expect state.heard("ann") == "new a, new c, new d, new b, new n, new y, new e"
+}
