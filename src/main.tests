@@ -258,3 +258,62 @@ test "a shutdown doesn't wait for an idle client" {
     expect receive("feeder") == "BYE shutdown\n"
   })
 }
+
+// ## Races and failures
+
+// The reasons depend on who wins a race, so this checks the numbers and returns the messages.
+fn announced(text: Str) -> List<Text> {
+  var ids = List<Text>()
+  for line in headings(text) {
+    ["NOTICE", number, _, id] = line.words().list() else continue
+    expect number == "{ids.size + 1}"
+    ids.push(id)
+  }
+
+  ids.sorted()
+}
+
+test "when feeders and followers act at once, each person hears of each message once" {
+  with_server(() => {
+    feeders = ["feeder", "second", "third"]
+    for name in feeders[1..] { sign_in_feeder(name) }
+    for person in ["ann", "bob"] { sign_in(person, on: person) }
+    expect publish("x") == "OK new <x>\n"
+
+    simulate(only: [], () => {
+      mails = [("c", "<b> <x>"), ("b", "<a>"), ("b", "<a>")]
+      (replies, ann, bob) = tasks.all(
+        () => tasks.map_index(3, i => publish(mails[i].0, mails[i].1, on: feeders[i])),
+        () => send("ann", "LISTEN 0\nFOLLOW CONVERSATION <a>\nFOLLOW BRANCH <x>\n"),
+        () => send("bob", "FOLLOW BRANCH <b>\nLISTEN 0\n"),
+      )
+      expect replies.sorted() == ["OK duplicate <b>\n", "OK new <b>\n", "OK new <c>\n"]
+      expect announced(ann + receive("ann")) == ["<b>", "<c>", "<x>"]
+      expect announced(bob + receive("bob")) == ["<b>", "<c>", "<x>"]
+    })
+  })
+}
+
+// This runs many times, with a crash, a power loss, a full disk or a failed sync at each step.
+test "whatever fails in a merge, what was confirmed or pushed is kept, and a retry adds no repeat" {
+  with_server(() => {
+    for id in ["a", "x"] { expect publish(id) == "OK new <{id}>\n" }
+    sign_in("ann", on: "ann")
+    expect send("ann", "FOLLOW CONVERSATION <a>\n") == "OK\n"
+    expect send("ann", "LISTEN 1\n") == "OK 1\n"
+    (reply, pushed) = simulate(() => (publish("b", "<a> <x>"), receive("ann")))
+
+    whole: List<Text> = ["OK 3", "NOTICE 2 found <x>", "NOTICE 3 new <b>"]
+    sign_in("ann", on: "later")
+    kept = headings(send("later", "LISTEN 1\n"))
+    was_saved = kept == whole
+    expect was_saved
+      or (kept == ["OK 1"] and reply != "OK new <b>\n" and not pushed.contains("NOTICE"))
+
+    sign_in_feeder("retry")
+    expect publish("b", "<a> <x>", on: "retry")
+      == if was_saved { "OK duplicate <b>\n" } else { "OK new <b>\n" }
+    sign_in("ann", on: "last")
+    expect headings(send("last", "LISTEN 1\n")) == whole
+  })
+}

@@ -165,3 +165,128 @@ test "follows that overlap, or come to, announce a message once" {
   state.publish_all(["a", "b c", "c d", "a b", "a n", "x n y", "d e"])
   expect state.heard("ann") == "new a, new c, new d, new b, new n, new y, new e"
 }
+
+// ## A plain model
+// It works everything out afresh after each step. With so few names, references are often broken.
+
+type Name = a | b | c | d | e | f | g | h
+type Who = ann | bob
+type Step = publish(Name, List<Name>) | follow(Who, follows.Scope, Name) | unfollow(Who, Name)
+
+type Model {
+  mails: Map<Name, List<Name>> = Map(),  // Each message's references, in the order of arrival.
+  follows: Map<(Who, Name), follows.Scope> = Map(),
+  heard: Map<Who, Map<Name, Reason>> = Map(),
+}
+
+fn Name.id(self) -> MessageId { id_of(@name) }
+
+fn Model.conversation(self, name: Name) -> Set<Name> {
+  var found = Set.of([name])
+  for _ in Name.all {
+    for id, references in @mails {
+      if found.has(id) or references.any(other => found.has(other)) {
+        found.extend(references + [id])
+      }
+    }
+  }
+
+  found
+}
+
+// The parents that messages name themselves, leaving out any that closed a loop of those.
+fn Model.stated_parents(self) -> Map<Name, Name> {
+  var parents = Map<Name, Name>()
+  for id, references in @mails {
+    parent = references.last() else continue
+    var top = parent
+    while parents.get(top) is some(above) { top = above }
+    if top != id { parents[id] = parent }
+  }
+
+  parents
+}
+
+// No spec says what to guess from broken references, so branches follow the real parents.
+fn ancestors(state: State, name: Name) -> List<MessageId> {
+  var found = List<MessageId>(), at = name.id()
+  while state.forest.parent_of(at) is some(parent) {
+    expect parent != name.id() and found.size < Name.all.size
+    found.push(parent)
+    at = parent
+  }
+
+  found
+}
+
+fn Model.covers(self, state: State, who: Who, followed: Name, name: Name) -> Bool {
+  match @follows.get((who, followed)) else return false {
+    :conversation => @conversation(followed).has(name)
+    :branch => name == followed or ancestors(state, name).has(followed.id())
+  }
+}
+
+fn take_step(edit state: State, edit model: Model, step: Step) {
+  match step {
+    :publish(name, listed) => {
+      references = listed.first_items(4).filter(other => other != name)
+      published = state.publish(mail_of((references + [name]).map(it => it.name).join(" ")))
+      expect (published is :duplicate) == model.mails.has(name)
+      if published is :new { model.mails[name] = references }
+    }
+    :follow(who, scope, name) => {
+      state.follow(who.name, Follow { scope, id: name.id() })
+      model.follows[(who, name)] = scope
+    }
+    :unfollow(who, name) => if model.follows.swap_remove((who, name)) is none {
+      expect state.unfollow(who.name, name.id()) fails :not_following
+    } else {
+      state.unfollow(who.name, name.id())
+    }
+  }
+}
+
+fn Model.check_threads(self, state: State) {
+  for name, parent in @stated_parents() { expect state.forest.parent_of(name.id()) == parent.id() }
+  for name in Name.all {
+    conversation = @conversation(name).map(other => other.id()).sorted()
+    expect state.conversation(name.id()) == conversation
+    expect ancestors(state, name).all(above => conversation.has(above))
+  }
+}
+
+// A person's new notices are just the messages that they now follow and haven't heard of.
+fn Model.check_notices(edit self, state: State, who: Who, step: Step) {
+  var heard = @heard.get(who) else Map<Name, Reason>()
+  for name, _ in @mails {
+    covering = Name.all.filter(followed => @covers(state, who, followed, name))
+    if heard.has(name) or covering.is_empty() { continue }
+    heard[name] = match step {
+      :publish(published, _) => if published == name { :new } else { :found }
+      else => :existing
+    }
+
+    notice = state.notices.told.get((who.name, name.id())) else panic("{name} wasn't announced")
+    expect covering.any(followed => {
+      followed.id() == notice.follow.id and @follows.get((who, followed)) == notice.follow.scope
+    })
+  }
+
+  expect state.heard(who.name)
+    == heard.map((name, reason) => "{reason.name} {name.name}").join(", ")
+  @heard[who] = heard
+}
+
+test "threads, follows and notices agree with a plain model" (steps: List<Step>) {
+  var state = State {}, model = Model {}
+  for step in steps.first_items(30) {
+    take_step(edit state, edit model, step)
+    model.check_threads(state)
+    for who in Who.all {
+      model.check_notices(state, who, step)
+      expect state.follows.of_person(who.name) == Name.all.filter_map(name => {
+        Follow { scope: try model.follows.get((who, name)), id: name.id() }
+      })
+    }
+  }
+}
