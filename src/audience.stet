@@ -45,7 +45,7 @@ pub fn add_branch_followers(
   forest: Forest,
   follows: Follows,
   label: Label,
-  changed: [MessageId],
+  changed: Set<MessageId>,
 ) {
   // Anyone who is in the audience already follows the whole conversation.
   var followers = Map<MessageId, List<Person>>()
@@ -57,15 +57,36 @@ pub fn add_branch_followers(
 
   if followers.is_empty() { return }
 
-  // Going from the top down, a place that's inside an earlier one needs no walk of its own.
-  for (_, top) in changed.map(id => (forest.lineage(id).size, id)).sorted() {
-    for above in forest.lineage(top) {
-      people = followers.get(above) else continue
-      for person in people {
-        edit places = audience.get_or_insert(person, Map())
-        if places.has(top) { continue }
-        for place in forest.branch(top) { places[place.id] = Follow { scope: :branch, id: above } }
-      }
+  for top in changed {
+    nearest = nearest_follows(forest, followers, top, changed)
+    if nearest.is_empty() { continue }
+    below = forest.branch(top)
+    for person, follow in nearest {
+      edit places = audience.get_or_insert(person, Map())
+      for place in below { places[place.id] = follow }
     }
   }
+}
+
+// Finds each person's first follow on the way up from `start`. It stops at another changed place,
+// whose own branch has this one in it, so a long list of references costs one walk.
+fn nearest_follows(
+  forest: Forest,
+  followers: Map<MessageId, List<Person>>,
+  start: MessageId,
+  changed: Set<MessageId>,
+) -> Map<Person, Follow> {
+  var nearest = Map<Person, Follow>(), at = start
+  loop {
+    if followers.get(at) is some(people) {
+      for person in people {
+        if not nearest.has(person) { nearest[person] = Follow { scope: :branch, id: at } }
+      }
+    }
+
+    at = forest.parent_of(at) else break
+    if changed.has(at) { break }
+  }
+
+  nearest
 }

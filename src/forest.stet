@@ -22,17 +22,6 @@ pub fn Forest.new() -> Forest { Forest {} }
 
 pub fn Forest.parent_of(self, id: MessageId) -> MessageId? { @links.get(id)?.parent }
 
-// Returns `id`, its parent, and so on up to its root.
-pub fn Forest.lineage(self, id: MessageId) -> List<MessageId> {
-  var lineage: List<MessageId> = [id], at = id
-  while @parent_of(at) is some(parent) {
-    lineage.push(parent)
-    at = parent
-  }
-
-  lineage
-}
-
 // Whether `id` is `top` or is anywhere below it.
 fn Forest.is_in_branch(self, id: MessageId, top: MessageId) -> Bool {
   // This saves a walk for nearly all new mail, which has no replies yet.

@@ -12,6 +12,17 @@ fn forest_of(mails: [Str]) -> Forest {
   forest
 }
 
+// Returns `id`, its parent, and so on up to its root.
+fn Forest.lineage(self, id: MessageId) -> List<MessageId> {
+  var lineage: List<MessageId> = [id], at = id
+  while @parent_of(at) is some(parent) {
+    lineage.push(parent)
+    at = parent
+  }
+
+  lineage
+}
+
 // Draws the tree that has "a" in it, with a dot for each level.
 fn tree_after(mails: [Str]) -> Text {
   forest = forest_of(mails)

@@ -70,7 +70,8 @@ pub fn State.publish(
   }
 
   moved = @forest.thread(mail.id, mail.references)
-  audience.add_branch_followers(edit to_tell, @forest, @follows, label, moved + [mail.id])
+  changed = Set.of(moved + [mail.id])
+  audience.add_branch_followers(edit to_tell, @forest, @follows, label, changed)
   for person, places in to_tell {
     @announce(person, places, id => if id == mail.id { :new } else { :found })
   }
