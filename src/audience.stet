@@ -6,8 +6,10 @@ import ./follows { Follow, Follows }
 import ./forest { Forest }
 import ./mail { MessageId }
 
-// For each person, the places that may be news to them, each with a follow that covers it.
-pub type Audience = Map<Person, Map<MessageId, Follow>>
+// Places that a follow covers. The list is shared, since it may be long and go to many people.
+pub data News { follow: Follow, places: Frozen<List<MessageId>> }
+
+pub type Audience = Map<Person, List<News>>
 
 // The mail `id` is about to merge `parts`. Whoever follows one of those hears of that mail, and of
 // everything in the parts that they didn't follow.
@@ -29,9 +31,14 @@ pub fn of_merge(
 
   var audience = Audience()
   for person, follow in followers {
-    others = parts.filter(part => not followed.has((person, part)))
-    places = others.flat_map(part => conversations.places(part)) + [id]
-    audience[person] = Map.of(places, place => (place, follow))
+    audience[person] = [News { follow, places: Frozen.of([id]) }]
+  }
+
+  for part in parts {
+    outsiders = followers.filter((person, _) => not followed.has((person, part)))
+    if not outsiders.is_empty() {
+      add_news(edit audience, outsiders, conversations.places(part))
+    }
   }
 
   audience
@@ -59,12 +66,16 @@ pub fn add_branch_followers(
 
   for top in changed {
     nearest = nearest_follows(forest, followers, top, changed)
-    if nearest.is_empty() { continue }
-    below = forest.branch(top)
-    for person, follow in nearest {
-      edit places = audience.get_or_insert(person, Map())
-      for place in below { places[place.id] = follow }
+    if not nearest.is_empty() {
+      add_news(edit audience, nearest, forest.branch(top).map(it => it.id))
     }
+  }
+}
+
+fn add_news(edit audience: Audience, followers: Map<Person, Follow>, take ids: List<MessageId>) {
+  places = Frozen.of(ids)
+  for person, follow in followers {
+    audience.get_or_insert(person, []).push(News { follow, places })
   }
 }
 

@@ -36,7 +36,7 @@ fn main() {
   options = cli.read<Options>("broker")
   allowed = access.from_env()
   data: Path = options.data?.path() else "data"
-  with saved_state.Store = database.open_in(data) {
+  with saved_state.Store = database.open_in(data, state.store_options) {
     database.upkeep().run(() => serve(options.listen, allowed))
   }
 }

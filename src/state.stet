@@ -4,7 +4,7 @@ import server/rules
 import server/saved_state
 import server/store
 import ./access { Person }
-import ./audience
+import ./audience { News }
 import ./conversations { Conversations }
 import ./follows { Follow, Follows }
 import ./forest { Forest }
@@ -12,8 +12,12 @@ import ./mail { Mail, MessageId, Summary }
 import ./notices { Notices, Reason }
 import ./rejection { Rejection }
 
-// This bounds the work that one mail can cause, during which other writes wait.
+// These bound the work that one mail can cause, during which other writes wait.
 const max_conversation_places = 10_000
+const max_notices_per_mail = 100_000
+
+// There's room for that many notices, even with the longest identifiers.
+pub const store_options: saved_state.Options = saved_state.Options { max_change_bytes: 256 << 20 }
 
 // `arrival` counts the messages from 1, in the order that they were published.
 pub data Message { arrival: Int, summary: Summary }
@@ -52,6 +56,7 @@ pub fn change<T: Copy + Owned>(apply: pure fn(edit State) -> T fails Rejection u
 
 pub type Published = new | duplicate
 
+// If this fails, discard the State, as `change` does.
 pub fn State.publish(
   edit self,
   mail: Mail,
@@ -72,8 +77,11 @@ pub fn State.publish(
   moved = @forest.thread(mail.id, mail.references)
   changed = Set.of(moved + [mail.id])
   audience.add_branch_followers(edit to_tell, @forest, @follows, label, changed)
-  for person, places in to_tell {
-    @announce(person, places, id => if id == mail.id { :new } else { :found })
+
+  notices_before = @notices.told.size()
+  for person, news in to_tell {
+    @announce(person, news, id => if id == mail.id { :new } else { :found })
+    if @notices.told.size() - notices_before > max_notices_per_mail { fail Rejection.too_many }
   }
 
   :new
@@ -88,20 +96,18 @@ pub fn State.follow(edit self, person: Person, follow: Follow) {
     :branch => @forest.branch(follow.id).map(place => place.id)
   }
 
-  @announce(person, Map.of(places, id => (id, follow)), _ => :existing)
+  @announce(person, [News { follow, places: Frozen.of(places) }], _ => :existing)
 }
 
 pub fn State.unfollow(edit self, person: Person, id: MessageId) { @follows.remove(person, id) }
 
 // Tells a person about the messages in these places, in the order that they arrived. A place that's
 // only held is passed over, and gets its turn when its message comes.
-fn State.announce(
-  edit self,
-  person: Person,
-  places: Map<MessageId, Follow>,
-  reason_for: fn(MessageId) -> Reason,
-) {
-  arrived = places.filter_map((id, follow) => ((try @messages.get(id)).arrival, id, follow))
+fn State.announce(edit self, person: Person, news: [News], reason_for: fn(MessageId) -> Reason) {
+  arrived = news.flat_map(item => {
+    item.places.filter_map(id => ((try @messages.get(id)).arrival, id, item.follow))
+  })
+
   for (_, id, follow) in arrived.sorted_by(entry => entry.0) {
     @notices.tell(person, id, reason_for(id), follow)
   }

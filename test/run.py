@@ -4,8 +4,12 @@
 It starts in an empty folder, with the program's path in PROGRAM and a free port in PORT.
 """
 import os
+import random
 import socket
 import subprocess
+import time
+from concurrent.futures import ThreadPoolExecutor
+from contextlib import contextmanager
 
 PORT = int(os.environ["PORT"])
 STAFF = [f"rep{i}" for i in range(100)]
@@ -43,15 +47,117 @@ class Client:
         listed = "\n ".join(f"<{each}>" for each in references)
         return self.ask(f"PUBLISH\nMessage-ID: <{id}>\nSubject: {subject}\nReferences: {listed}\n")
 
+    def read_notices(self, first, count):
+        """Returns the messages that they announce."""
+        notices = [self.read().split(" ", 4) for _ in range(count)]
+        expect([int(words[1]) for words in notices], list(range(first, first + count)))
+        return [words[3].strip("<>") for words in notices]
+
 
 def expect(actual, expected):
     assert actual == expected, f"got {actual!r}, expected {expected!r}"
 
 
+@contextmanager
+def timed(what):
+    began = time.monotonic()
+    yield
+    print(f"{what}: {time.monotonic() - began:.2f} s", flush=True)
+
+
+def crowded_inbox():
+    """Four feeders publish 20 shuffled deals with one subject, and everyone follows three."""
+    rng = random.Random(1)
+    mails = []
+    for deal in range(20):
+        ancestors = [[]]
+        for _ in range(49):
+            parent = rng.randrange(len(ancestors))
+            ancestors.append(ancestors[parent] + [f"{deal}.{parent}"])
+        mails += [(f"{deal}.{i}", above[-rng.randint(1, 3):]) for i, above in enumerate(ancestors)]
+    rng.shuffle(mails)
+
+    listeners = []
+    for name in STAFF:
+        client, deals = Client("STAFF", name), rng.sample(range(20), 3)
+        expect(client.ask(f"FOLLOW CONVERSATION <{deals[0]}.7>"), "OK")
+        expect(client.ask(f"FOLLOW CONVERSATION <{deals[1]}.49>"), "OK")
+        expect(client.ask(f"FOLLOW BRANCH <{deals[2]}.0>"), "OK")
+        expect(client.ask("LISTEN 0"), "OK 0")
+        listeners.append((client, deals))
+
+    def feed(share):
+        feeder = Client("FEEDER", "inbox")
+        for id, references in share:
+            expect(feeder.publish(id, references), f"OK new <{id}>")
+
+    with timed("1,000 mails for 100 listeners"), ThreadPoolExecutor(4) as pool:
+        list(pool.map(feed, [mails[i::4] for i in range(4)]))
+    for client, deals in listeners:
+        expected = [f"{deal}.{i}" for deal in deals for i in range(50)]
+        expect(sorted(client.read_notices(1, 150)), sorted(expected))
+        expect(client.ask("QUIT"), "OK")
+
+
+def long_id(name):
+    return name.rjust(512, "x")
+
+
+def deepest_conversation():
+    """One chain of as many places as allowed, and then mail that has to walk it many times."""
+    feeder, follower = Client("FEEDER", "inbox"), Client("STAFF", STAFF[0])
+    chain = [long_id(f"deep{i}") for i in range(10_000)]
+    expect(follower.ask(f"FOLLOW BRANCH <{chain[0]}>"), "OK")
+    with timed("a chain of 10,000"):
+        for end in range(99, 10_000, 99):
+            expect(feeder.publish(chain[end], chain[end - 99:end]), f"OK new <{chain[end]}>")
+    looping = [chain[i if i % 2 else -1] for i in range(2, 102)]
+    with timed("100 references that loop"):
+        expect(feeder.publish(chain[1], looping), f"OK new <{chain[1]}>")
+    expect(feeder.publish("one-more", [chain[5]]), "ERR too_many")
+
+    expect(follower.ask(f"TREE <{chain[0]}>"), "OK 10000")
+    places = [follower.read().split(" ")[1].strip("<>") for _ in range(10_000)]
+    expect(sorted(places), sorted(chain))
+
+
+def widest_merge():
+    """One mail shows a conversation of the largest size to many people. Returns its messages."""
+    feeder = Client("FEEDER", "inbox")
+    root, top = long_id("root"), long_id("top")
+    ids = [long_id(f"wide{i}") for i in range(9_998)]
+    with timed("9,998 replies"):
+        for id in ids:
+            expect(feeder.publish(id, [root], "s" * 256), f"OK new <{id}>")
+
+    followers = [Client("STAFF", name) for name in STAFF]
+    for i, follower in enumerate(followers):
+        scope = "BRANCH" if i % 2 else "CONVERSATION"
+        expect(follower.ask(f"FOLLOW {scope} <{top}>"), "OK")
+    with timed("a merge with too many notices"):
+        expect(feeder.publish(root, [top]), "ERR too_many")
+    for follower in followers[:-10]:
+        expect(follower.ask(f"UNFOLLOW <{top}>"), "OK")
+    with timed("a merge with 99,990 notices"):
+        expect(feeder.publish(root, [top]), f"OK new <{root}>")
+    return ids + [root]
+
+
 def main():
     server = start()
     try:
-        expect(Client("FEEDER", "inbox").publish("a@x"), "OK new <a@x>")
+        crowded_inbox()
+        deepest_conversation()
+        merged = widest_merge()
+
+        server.kill()
+        server.wait()
+        with timed("a restart"):
+            server = start()
+        follower = Client("STAFF", STAFF[-1])
+        expect(follower.ask("LISTEN 150"), f"OK {150 + len(merged)}")
+        expect(follower.read_notices(151, len(merged)), merged)
+
         server.terminate()
         expect(server.wait(10), 0)
     finally:
