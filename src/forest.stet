@@ -1,5 +1,7 @@
 // The reply trees. Every identifier has a place here, whether or not its message has arrived, and
 // one that nothing has mentioned is a tree by itself.
+part forest_proofs
+
 import server/store
 import ./mail { MessageId }
 
@@ -16,7 +18,11 @@ pub type Forest { links: store.Table<MessageId, Link, store.InMemory, LinkIndexe
 
 pub Forest is store.Tables { may edit }
 
-pub fn Forest.new() -> Forest { Forest {} }
+pub fn Forest.new() -> Forest {
+  claim result.has_no_loop()
+
+  Forest {}
+}
 
 // ## Reading
 
@@ -24,11 +30,25 @@ pub fn Forest.parent_of(self, id: MessageId) -> MessageId? { @links.get(id)?.par
 
 // Whether `id` is `top` or is anywhere below it.
 fn Forest.is_in_branch(self, id: MessageId, top: MessageId) -> Bool {
+  claim if not result { @is_outside(id, top) }
+
   // This saves a walk for nearly all new mail, which has no replies yet.
-  if @links.count_by(it => it.parent, top) == 0 { return id == top }
+  if @links.count_by(it => it.parent, top) == 0 {
+    prove every other: MessageId { @parent(other) != some(top) } by {
+      prove @links.rows_with(it => it.parent, top).get(other) is none
+    }
+
+    proof outside_of_leaf(self, id, top)
+    return id == top
+  }
 
   var at = id
-  while at != top { at = @parent_of(at) else return false }
+  while at != top {
+    invariant if @is_outside(at, top) { @is_outside(id, top) }
+
+    proof outside_by_parent(self, at, top)
+    at = @parent_of(at) else return false
+  }
 
   true
 }
@@ -54,6 +74,8 @@ pub fn Forest.branch(self, top: MessageId) -> List<Place> {
 // Links a new message and its references, as far as they can be believed. Returns the places that
 // were given a new parent, each of which took its replies along.
 pub fn Forest.thread(edit self, id: MessageId, references: [MessageId]) -> List<MessageId> {
+  claim if (old self).has_no_loop() { @has_no_loop() }
+
   var moved = List<MessageId>()
   parent = references.last() else return moved
   for i in 1..references.size {
@@ -76,6 +98,8 @@ pub fn Forest.thread(edit self, id: MessageId, references: [MessageId]) -> List<
 // Links from messages' own headers have no gaps, so it must be above those too. Returns the place
 // that was moved to make it so, if any was.
 fn Forest.guess_above(edit self, earlier: MessageId, later: MessageId) -> MessageId? {
+  claim if (old self).has_no_loop() { @has_no_loop() }
+
   if @parent_of(later) == earlier { return none }
   var top = later
   while @links.get(top) is some(link) and not link.is_guess { top = link.parent }
@@ -91,16 +115,28 @@ fn Forest.guess_above(edit self, earlier: MessageId, later: MessageId) -> Messag
 
 // Takes `id` out of the branch under `top`, unless no link between them is a guess.
 fn Forest.drop_a_guess_between(edit self, id: MessageId, top: MessageId) {
+  claim if (old self).has_no_loop() { @has_no_loop() }
+
   var at = id
   while at != top and @links.get(at) is some(link) {
-    if link.is_guess { return @links.remove(at) }
+    invariant identical(self, old self)
+
+    if link.is_guess {
+      @links.remove(at)
+      proof unlinking_makes_no_loop(old self, self)
+      return
+    }
+
     at = link.parent
   }
 }
 
 // Every link is made here. One that would close a loop is refused.
 fn Forest.try_link(edit self, child: MessageId, link: Link) -> Bool {
+  claim if (old self).has_no_loop() { @has_no_loop() }
+
   if @is_in_branch(link.parent, child) { return false }
   @links.put(child, link)
+  proof link_makes_no_loop(old self, self, child, link.parent)
   true
 }

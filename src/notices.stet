@@ -45,6 +45,16 @@ pub fn Notices.after(self, person: Person, number: Int, limit: Int) -> List<(Mes
 
 // Does nothing if the person has been told about that message.
 pub fn Notices.tell(edit self, person: Person, id: MessageId, reason: Reason, follow: Follow) {
+  claim @told.row((person, id)) is not none
+  claim @has_all_of(old self)
+
   if @told.has((person, id)) { return }
   @told.insert((person, id), Notice { number: @latest_number(person) + 1, reason, follow })
+}
+
+// Whether every notice in `earlier` is here, unchanged.
+pub spec fn Notices.has_all_of(self, earlier: Notices) -> Bool {
+  @told.has_same_origin(earlier.told) and every key: (Person, MessageId) {
+    earlier.told.row(key) is none or identical(@told.row(key), earlier.told.row(key))
+  }
 }

@@ -38,12 +38,23 @@ pub State is saved_state.Stored {
   // This runs after every change, and nothing is saved if a rule is broken.
   fn rules(before: State, after: State, edit tx: saved_state.Tx) {
     messages_are_fixed = after.messages.all_old_rows(before.messages, _ => false)
-    tx.guard_rule("a message is never changed or removed", messages_are_fixed)
+    kept_messages_are_fixed =
+      tx.keeps_rule("a message is never changed or removed", messages_are_fixed)
+    proved require kept_messages_are_fixed
 
     notices_are_fixed = after.notices.told.all_old_rows(before.notices.told, _ => false)
-    tx.guard_rule("a notice is never changed or removed", notices_are_fixed)
+    kept_notices_are_fixed =
+      tx.keeps_rule("a notice is never changed or removed", notices_are_fixed)
+    proved require kept_notices_are_fixed
+
+    // A new store has no loop either, as `new_state_has_no_loop` shows.
+    if not tx.skips_proof {
+      proved require if before.forest.has_no_loop() { after.forest.has_no_loop() }
+    }
   }
 }
+
+pub proof fn new_state_has_no_loop() { claim State {}.forest.has_no_loop() }
 
 // Runs `apply` on a draft of the State, and waits until its edits are on disk. If it fails, they're
 // discarded.
@@ -62,6 +73,8 @@ pub fn State.publish(
   mail: Mail,
   max_places: Int = max_conversation_places,
 ) -> Published {
+  claim @notices.has_all_of(old @notices)
+
   if @messages.has(mail.id) { return :duplicate }
   named = mail.references + [mail.id]
   parts = @conversations.labels_of(named)
@@ -80,6 +93,8 @@ pub fn State.publish(
 
   notices_before = @notices.told.size()
   for person, news in to_tell {
+    invariant @notices.has_all_of(old @notices)
+
     @announce(person, news, id => if id == mail.id { :new } else { :found })
     if @notices.told.size() - notices_before > max_notices_per_mail { fail Rejection.too_many }
   }
@@ -104,6 +119,8 @@ pub fn State.unfollow(edit self, person: Person, id: MessageId) { @follows.remov
 // Tells a person about the messages in these places, in the order that they arrived. A place that's
 // only held is passed over, and gets its turn when its message comes.
 fn State.announce(edit self, person: Person, news: [News], reason_for: fn(MessageId) -> Reason) {
+  claim @notices.has_all_of(old @notices)
+
   arrived = news.flat_map(item => {
     item.places.filter_map(id => ((try @messages.get(id)).arrival, id, item.follow))
   })
