@@ -33,8 +33,10 @@ pub fn Conversations.labels_of(self, ids: [MessageId]) -> List<Label> {
 }
 
 pub fn Conversations.places(self, label: Label) -> List<MessageId> {
+  claim every id: MessageId { result.has(id) == (@label_of(id) == label) }
+
   var places = @members.all_with_key(it => it.label, label).keys()
-  places.push(label)
+  if not @members.has(label) { places.push(label) }
   places
 }
 
@@ -46,10 +48,14 @@ pub fn Conversations.size(self, label: Label) -> Int {
 // largest keeps its label, so a place is seldom rewritten.
 pub fn Conversations.join(edit self, ids: [MessageId]) -> Label {
   require not ids.is_empty()
+  claim @is_merge_of(old self, ids, result)
+  claim any id in ids { (old self).label_of(id) == result }
 
   largest = ids.max_by(id => @size(@label_of(id))) else panic("there's at least one place")
   kept = @label_of(largest)
-  for id in ids {
+  for at, id in ids {
+    invariant @is_merge_of(old self, ids[..at], kept)
+
     label = @label_of(id)
     if label != kept { @relabel(label, kept) }
   }
@@ -58,5 +64,33 @@ pub fn Conversations.join(edit self, ids: [MessageId]) -> Label {
 }
 
 fn Conversations.relabel(edit self, from: Label, to: Label) {
-  for id in @places(from) { @members.put(id, Member { label: to }) }
+  claim every id: MessageId {
+    @label_of(id) == if (old self).label_of(id) == from { to } else { (old self).label_of(id) }
+  }
+
+  ids = @places(from)
+  for at, id in ids {
+    invariant every other: MessageId {
+      @label_of(other) == if ids[..at].has(other) { to } else { (old self).label_of(other) }
+    }
+
+    @members.put(id, Member { label: to })
+  }
+}
+
+// Whether the conversations of `ids` now all have this label, and every other is as it was.
+pub spec fn Conversations.is_merge_of(
+  self,
+  before: Conversations,
+  ids: [MessageId],
+  label: Label,
+) -> Bool {
+  every other: MessageId {
+    @label_of(other)
+      == if (any id in ids { before.label_of(id) == before.label_of(other) }) {
+        label
+      } else {
+        before.label_of(other)
+      }
+  }
 }

@@ -54,7 +54,13 @@ pub fn Follows.remove(edit self, person: Person, id: MessageId) {
 
 // Carries a conversation's follows over to the one that it was merged into.
 pub fn Follows.relabel(edit self, from: Label, to: Label) {
+  claim @has_same_follows(old self)
+
   for key in @entries.all_with_key(it => it.label, from).keys() {
     _ = @entries.update(key, entry => { entry.label = to })
   }
+}
+
+pub spec fn Follows.has_same_follows(self, other: Follows) -> Bool {
+  every key: (Person, MessageId) { @entries.row(key)?.scope == other.entries.row(key)?.scope }
 }

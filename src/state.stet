@@ -74,6 +74,25 @@ pub fn State.publish(
   max_places: Int = max_conversation_places,
 ) -> Published {
   claim @notices.has_all_of(old @notices)
+  claim @follows.has_same_follows(old @follows)
+
+  // A new mail joins the conversation of each of its references.
+  claim if succeeds and result is :new {
+    every id in mail.references { @are_together(id, mail.id) }
+  }
+
+  // Nothing else joins two conversations, whatever their subjects are, and none is ever split.
+  claim every a: MessageId {
+    every b: MessageId {
+      if (old self).are_together(a, b) {
+        @are_together(a, b)
+      } else if @are_together(a, b) {
+        (old self).is_named_by(a, mail) and (old self).is_named_by(b, mail)
+      } else {
+        true
+      }
+    }
+  }
 
   if @messages.has(mail.id) { return :duplicate }
   named = mail.references + [mail.id]
@@ -100,6 +119,15 @@ pub fn State.publish(
   }
 
   :new
+}
+
+spec fn State.are_together(self, a: MessageId, b: MessageId) -> Bool {
+  @conversations.label_of(a) == @conversations.label_of(b)
+}
+
+// Whether the mail, or one of its references, is in the same conversation as `id`.
+spec fn State.is_named_by(self, id: MessageId, mail: Mail) -> Bool {
+  @are_together(id, mail.id) or any reference in mail.references { @are_together(id, reference) }
 }
 
 // The message needn't have arrived.
