@@ -34,10 +34,6 @@ fn Forest.is_in_branch(self, id: MessageId, top: MessageId) -> Bool {
 
   // This saves a walk for nearly all new mail, which has no replies yet.
   if @links.count_by(it => it.parent, top) == 0 {
-    prove every other: MessageId { @parent(other) != some(top) } by {
-      prove @links.rows_with(it => it.parent, top).get(other) is none
-    }
-
     proof outside_of_leaf(self, id, top)
     return id == top
   }
@@ -46,7 +42,6 @@ fn Forest.is_in_branch(self, id: MessageId, top: MessageId) -> Bool {
   while at != top {
     invariant if @is_outside(at, top) { @is_outside(id, top) }
 
-    proof outside_by_parent(self, at, top)
     at = @parent_of(at) else return false
   }
 
@@ -119,8 +114,6 @@ fn Forest.drop_a_guess_between(edit self, id: MessageId, top: MessageId) {
 
   var at = id
   while at != top and @links.get(at) is some(link) {
-    invariant identical(self, old self)
-
     if link.is_guess {
       @links.remove(at)
       proof unlinking_makes_no_loop(old self, self)

@@ -22,14 +22,6 @@ spec fn Forest.is_outside(self, id: MessageId, top: MessageId) -> Bool {
 
 // ## Finding that a place is outside a branch
 
-proof fn outside_by_parent(forest: Forest, id: MessageId, top: MessageId) {
-  require id != top
-  claim if forest.parent(id) is none { forest.is_outside(id, top) }
-  claim if forest.parent(id) is some(parent) and forest.is_outside(parent, top) {
-    forest.is_outside(id, top)
-  }
-}
-
 proof fn never_reaches_leaf(forest: Forest, id: MessageId, leaf: MessageId, steps: Int) {
   require id != leaf, every other: MessageId { forest.parent(other) != some(leaf) }
   claim forest.above(id, steps) != some(leaf)
@@ -109,7 +101,6 @@ proof fn same_way_up(
   if steps > 0 {
     same_way_up(before, after, child, parent, steps - 1)
     last_step(before, parent, steps - 1)
-    last_step(after, parent, steps - 1)
   }
 }
 
@@ -128,7 +119,7 @@ proof fn loop_is_old(
   claim after.above(id, steps) == before.above(id, steps)
 
   same_way_up(before, after, child, parent, length - 1)
-  prove id != child
+  prove id != child  // Otherwise the way up from the parent would lead back to the child.
   if steps > 0 and after.parent(id) is some(next) {
     last_step(after, next, length - 1)
     loop_is_old(before, after, child, parent, next, length, steps - 1)

@@ -112,8 +112,6 @@ pub fn State.publish(
 
   notices_before = @notices.told.size()
   for person, news in to_tell {
-    invariant @notices.has_all_of(old @notices)
-
     @announce(person, news, id => if id == mail.id { :new } else { :found })
     if @notices.told.size() - notices_before > max_notices_per_mail { fail Rejection.too_many }
   }
