@@ -64,10 +64,11 @@ fn parse_own_id(value: [u8]) -> MessageId? {
 fn parse_references(headers: mime.Headers, own_id: MessageId) -> List<MessageId> {
   var references = parse_ids(headers.get("references") else []).filter(id => id != own_id)
 
-  // Only the first counts. Old programs put the sender's address after it, in angle brackets too,
-  // and that would join all the conversations in which someone answered that sender.
+  // Only one counts. Old programs put the sender's address beside it, in angle brackets too, and
+  // that would join all the conversations in which someone answered that sender.
   replied_to = parse_ids(headers.get("in-reply-to") else [])
-  if replied_to.first() is some(parent) and parent != own_id and references.last() != parent {
+  is_listed = references.last() is some(last) and replied_to.has(last)
+  if not is_listed and replied_to.first() is some(parent) and parent != own_id {
     references.push(parent)
   }
 

@@ -54,6 +54,7 @@ test "In-Reply-To names the parent" {
   expect references_in("References: <a@x>\nIn-Reply-To: <b@x>") == ["a@x", "b@x"]
   expect references_in("References: <b@x> <a@x>\nIn-Reply-To: <b@x>") == ["b@x", "a@x", "b@x"]
   expect references_in("In-Reply-To: <a@x>; from Bo <bo@shop.example>") == ["a@x"]
+  expect references_in("References: <a@x>\nIn-Reply-To: From Bo <bo@x> <a@x>") == ["a@x"]
 }
 
 test "references that are empty, unusable or to the mail itself are skipped" {
