@@ -6,6 +6,8 @@ import ./mail { MessageId, Summary }
 import ./notices { Notice }
 import ./state { State }
 
+const memory_per_place = 4 << 10  // This allows for the longest line and copies of its identifier.
+
 // The whole conversation that `id` is in. It's one tree, unless references leave it open how its
 // parts fit together.
 pub fn tree(state: State, id: MessageId) -> Text {
@@ -24,6 +26,10 @@ pub fn tree(state: State, id: MessageId) -> Text {
   }
 
   reply
+}
+
+pub fn memory_for_tree(state: State, id: MessageId) -> Int {
+  memory_per_place * state.conversations.size(state.conversations.label_of(id))
 }
 
 pub fn following(state: State, person: Person) -> Text {

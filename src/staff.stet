@@ -38,7 +38,10 @@ pub fn serve(edit connection: Connection, person: Person) {
           "OK {latest}\n"
         }
       }
-      :tree(id) => replies.tree(database.state(), id)
+      :tree(id) => {
+        connection.reserve_memory(replies.memory_for_tree(database.state(), id))
+        replies.tree(database.state(), id)
+      }
       :quit => return connection.send("OK\n")
     }
 

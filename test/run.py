@@ -99,6 +99,21 @@ def crowded_inbox():
         expect(client.ask("QUIT"), "OK")
 
 
+def largest_headers():
+    feeder = Client("FEEDER", "inbox")
+    fields = [
+        "References: " + "<r>" * 87_000,
+        "References: " + "(" * 262_000,
+        "In-Reply-To: " + "<" * 262_000,
+        "Subject: " + "=?utf-8?Q?a" * 23_000,
+        "Subject: s" + "\nstray" * 43_000,
+        "X: x" + "\nX: x" * 52_000,
+    ]
+    with timed("the largest headers"):
+        for i, field in enumerate(fields):
+            expect(feeder.ask(f"PUBLISH\nMessage-ID: <large{i}>\n{field}\n"), f"OK new <large{i}>")
+
+
 def long_id(name):
     return name.rjust(512, "x")
 
@@ -147,6 +162,7 @@ def main():
     server = start()
     try:
         crowded_inbox()
+        largest_headers()
         deepest_conversation()
         merged = widest_merge()
 
