@@ -9,6 +9,8 @@ SPEC.md is a brief, so these are our choices. The owner may want others.
 - **Two mails have the same Message-ID. Which counts?** The first. So a feeder can safely retry, and a later forgery can't rewrite a message.
 - **References disagree. Who is believed?** A message's own word about its parent beats what other messages say of it. If messages' own words form a loop, the last to arrive isn't believed.
 - **References have gaps. Is a message in a branch that it only might be in?** No. If one mail puts A somewhere above a missing message and another puts B there, the first stands until the order is known. A notice can come late, but can't be taken back.
+- **Can a wrong merge be undone?** No. Anyone who knows a message's identifier can send mail that joins its conversation to another, or fills it to its quota so that further replies are refused.
+- **How long is mail kept?** Forever, as are notices, and all of it is in memory. When memory or the disk is nearly full, writes get `ERR down`.
 
 ## Rules that must always hold
 1. I'm never told about the same message twice.
@@ -18,3 +20,17 @@ SPEC.md is a brief, so these are our choices. The owner may want others.
 5. No message is its own ancestor, however broken its references are.
 6. Whatever the broker has confirmed or announced is still there after a crash.
 7. Only a feeder can publish, and nobody else can read my notices or change what I follow.
+
+## Other rules
+- A person has one follow for each identifier, and following it again sets its scope. After a merge they may have several on one conversation, and hear of it until they've ended them all.
+- Ending a follow takes back no notice, and following again announces only what the person hasn't heard.
+- Notices that are made together are in the order that their messages arrived, whatever their dates say.
+- A mail's parent is the last of its References. The first identifier in In-Reply-To is added after those, unless In-Reply-To has that last one. References to the mail itself are skipped.
+- References that are too broken to make a link still join conversations. So TREE may show several roots. Roots and replies are in the order of their identifiers.
+- Identifiers are compared exactly, and a byte outside ASCII is shown as `%XX`. One may have 512 bytes. A longer reference is skipped, and a longer Message-ID gets `ERR no_id`.
+- Of more than 100 references, the first and the last 99 are used.
+- Date, From and Subject are cut to 256 bytes, and their control characters become spaces. No other field is kept.
+- A header may have 256 KiB, or it gets `ERR too_large`. A command may have 2,048 bytes.
+- A conversation may have 10,000 places, one mail may cause 100,000 notices, and a person may have 1,000 follows. Beyond that, the request gets `ERR too_many` and changes nothing.
+- A client has 60 s to sign in, and may then stay silent. A request may pause for 30 s, and take 2 minutes in all.
+- Tokens are read at startup. A person's follows and notices go by their name, so they outlast a change of token.
