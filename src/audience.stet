@@ -66,9 +66,7 @@ pub fn add_branch_followers(
 
   for top in changed {
     nearest = nearest_follows(forest, followers, top, changed)
-    if not nearest.is_empty() {
-      add_news(edit audience, nearest, forest.branch(top).map(it => it.id))
-    }
+    if not nearest.is_empty() { add_news(edit audience, nearest, forest.branch(top)) }
   }
 }
 
@@ -87,16 +85,12 @@ fn nearest_follows(
   start: MessageId,
   changed: Set<MessageId>,
 ) -> Map<Person, Follow> {
-  var nearest = Map<Person, Follow>(), at = start
-  loop {
-    if followers.get(at) is some(people) {
-      for person in people {
-        if not nearest.has(person) { nearest[person] = Follow { scope: :branch, id: at } }
-      }
+  var nearest = Map<Person, Follow>()
+  for place in forest.lineage(start, ends: changed) {
+    people = followers.get(place) else continue
+    for person in people {
+      if not nearest.has(person) { nearest[person] = Follow { scope: :branch, id: place } }
     }
-
-    at = forest.parent_of(at) else break
-    if changed.has(at) { break }
   }
 
   nearest

@@ -5,13 +5,26 @@ part forest_proofs
 import server/store
 import ./mail { MessageId }
 
-// A link is a guess unless it comes from the child's own header. Only a guess is ever replaced.
-data Link { parent: MessageId, is_guess: Bool }
+// This bounds the work of a walk. Honest mail seldom needs more than one.
+const max_also_above = 4
 
-data LinkIndexes { parent: store.Index<MessageId> }
+// A link is a guess unless it comes from the child's own header. Only a guess is ever replaced.
+// References with gaps can put several places above the child and leave their order open. Then one
+// stands in as its parent, and the rest are in `also_above`. It's in the branches of them all.
+data Link { parent: MessageId, is_guess: Bool, also_above: List<MessageId> = [] }
+
+data LinkIndexes { above: store.Index<MessageId> }
 
 LinkIndexes is store.Indexes<MessageId, Link> {
-  fn add_keys(edit self, _child: MessageId, link: Link) { @parent.add(link.parent) }
+  fn add_keys(edit self, _child: MessageId, link: Link) {
+    claim every place: MessageId {
+      @above.has(place)
+        == ((old @above).has(place) or place == link.parent or link.also_above.has(place))
+    }
+
+    @above.add(link.parent)
+    for place in link.also_above { @above.add(place) }
+  }
 }
 
 pub type Forest { links: store.Table<MessageId, Link, store.InMemory, LinkIndexes> = store.Table() }
@@ -26,36 +39,76 @@ pub fn Forest.new() -> Forest {
 
 // ## Reading
 
-pub fn Forest.parent_of(self, id: MessageId) -> MessageId? { @links.get(id)?.parent }
+pub fn Forest.parent_of(self, id: MessageId) -> MessageId? { @links.read(id, link => link.parent) }
+
+fn Forest.linked_above(self, id: MessageId) -> List<MessageId> {
+  claim result == @above(id)
+
+  @links.read(id, link => [link.parent] + link.also_above) else []
+}
+
+fn Forest.linked_below(self, id: MessageId) -> List<MessageId> {
+  @links.all_with_key(it => it.above, id).keys()
+}
+
+// Returns `id` and the places above it, going upward. It doesn't go up into any of `ends`.
+pub fn Forest.lineage(self, id: MessageId, ends: Set<MessageId> = Set()) -> Set<MessageId> {
+  claim result.has(id)
+  claim every place: MessageId {
+    every next in @above(place) { not result.has(place) or result.has(next) or ends.has(next) }
+  }
+
+  var found = Set<MessageId>(), waiting: List<MessageId> = [id]
+  while waiting.pop() is some(place) {
+    invariant found.has(id) or waiting.has(id)
+    invariant every done: MessageId {
+      every next in @above(done) {
+        not found.has(done) or found.has(next) or waiting.has(next) or ends.has(next)
+      }
+    }
+
+    if found.add(place) {
+      waiting.append(@linked_above(place).filter(next => not ends.has(next)))
+    }
+  }
+
+  found
+}
+
+// Returns `top` and all that's below it.
+pub fn Forest.branch(self, top: MessageId) -> List<MessageId> {
+  var found = Set<MessageId>(), waiting: List<MessageId> = [top]
+  while waiting.pop() is some(place) {
+    if found.add(place) { waiting.append(@linked_below(place)) }
+  }
+
+  found.keys()
+}
 
 // Whether `id` is `top` or is anywhere below it.
 fn Forest.is_in_branch(self, id: MessageId, top: MessageId) -> Bool {
-  claim if not result { @is_outside(id, top) }
+  claim if not result { not @is_under(id, top) }
 
   // This saves a walk for nearly all new mail, which has no replies yet.
-  if @links.count_by(it => it.parent, top) == 0 {
+  if @links.count_by(it => it.above, top) == 0 {
     proof outside_of_leaf(self, id, top)
     return id == top
   }
 
-  var at = id
-  while at != top {
-    invariant if @is_outside(at, top) { @is_outside(id, top) }
-
-    at = @parent_of(at) else return false
-  }
-
-  true
+  if id == top { return true }
+  lineage = @lineage(id)
+  proof lineage_is_whole(self, lineage, id, top)
+  lineage.has(top)
 }
 
 pub data Place { id: MessageId, depth: Int }
 
-// Returns `top` and all that's below it, with each place followed by its own replies.
-pub fn Forest.branch(self, top: MessageId) -> List<Place> {
+// Returns the tree under `top`, with each place followed by those that have it as their parent.
+pub fn Forest.tree(self, top: MessageId) -> List<Place> {
   var places = List<Place>(), waiting: List<Place> = [Place { id: top, depth: 0 }]
   while waiting.pop() is some(place) {
-    for reply in @links.all_with_key(it => it.parent, place.id).reversed().keys() {
-      waiting.push(Place { id: reply, depth: place.depth + 1 })
+    for reply in reverse @linked_below(place.id) {
+      if @parent_of(reply) == place.id { waiting.push(Place { id: reply, depth: place.depth + 1 }) }
     }
 
     places.push(place)
@@ -67,7 +120,7 @@ pub fn Forest.branch(self, top: MessageId) -> List<Place> {
 // ## Threading
 
 // Links a new message and its references, as far as they can be believed. Returns the places that
-// were given a new parent, each of which took its replies along.
+// were put below another, each of which took its replies along.
 pub fn Forest.thread(edit self, id: MessageId, references: [MessageId]) -> List<MessageId> {
   claim if (old self).has_no_loop() { @has_no_loop() }
 
@@ -77,16 +130,24 @@ pub fn Forest.thread(edit self, id: MessageId, references: [MessageId]) -> List<
     if @guess_above(references[i - 1], references[i]) is some(top) { moved.push(top) }
   }
 
-  guessed_parent = @parent_of(id)
-  if @is_in_branch(parent, id) { @drop_a_guess_between(parent, id) }
-  if not @try_link(id, Link { parent, is_guess: false }) or guessed_parent == parent {
-    return moved
+  guesses = @linked_above(id)
+  if @is_in_branch(parent, id) { @drop_guesses_between(parent, id) }
+  if not @try_link(id, Link { parent, is_guess: false }, parent) { return moved }
+  if not guesses.has(parent) { moved.push(id) }
+
+  // What was guessed to be above it is still somewhere above it.
+  for earlier in guesses {
+    if @guess_above(earlier, id) is some(top) { moved.push(top) }
   }
 
-  // What was taken for its parent is still somewhere above it.
-  moved.push(id)
-  if guessed_parent is some(earlier) and @guess_above(earlier, id) is some(top) { moved.push(top) }
   moved
+}
+
+// Goes up from `id` for as long as the links are from messages' own headers.
+fn Forest.top_of_own_links(self, id: MessageId) -> MessageId {
+  var top = id
+  while @links.get(top) is some(link) and not link.is_guess { top = link.parent }
+  top
 }
 
 // References may have gaps, so two neighbors only say that `earlier` is somewhere above `later`.
@@ -96,40 +157,54 @@ fn Forest.guess_above(edit self, earlier: MessageId, later: MessageId) -> Messag
   claim if (old self).has_no_loop() { @has_no_loop() }
 
   if @parent_of(later) == earlier { return none }
-  var top = later
-  while @links.get(top) is some(link) and not link.is_guess { top = link.parent }
+  top = @top_of_own_links(later)
+  link = try @link_with_guess(top, earlier)
+  if @try_link(top, link, earlier) { top } else { none }
+}
+
+// The link that `child` needs in order to be below `earlier` too, or none if it's to stay as it is.
+fn Forest.link_with_guess(self, child: MessageId, earlier: MessageId) -> Link? {
+  claim if result is some(link) { @adds_only(child, link, earlier) }
+
+  link = @links.get(child) else return Link { parent: earlier, is_guess: true }
+  if link.parent == earlier { return none }
 
   // An older guess only gives way to one that's known to be nearer. Choosing between two that could
   // be in either order might put mail in the wrong branch, and a notice can't be taken back.
-  if @parent_of(top) is some(guessed) {
-    if guessed == earlier or not @is_in_branch(earlier, guessed) { return none }
+  if @is_in_branch(earlier, link.parent) {
+    also_above = link.also_above.filter(place => place != earlier)
+    return Link { parent: earlier, is_guess: true, also_above }
   }
 
-  if @try_link(top, Link { parent: earlier, is_guess: true }) { top } else { none }
+  if link.also_above.size >= max_also_above or @is_in_branch(child, earlier) { return none }
+  Link { ..link, also_above: link.also_above + [earlier] }
 }
 
 // Takes `id` out of the branch under `top`, unless no link between them is a guess.
-fn Forest.drop_a_guess_between(edit self, id: MessageId, top: MessageId) {
+fn Forest.drop_guesses_between(edit self, id: MessageId, top: MessageId) {
   claim if (old self).has_no_loop() { @has_no_loop() }
 
-  var at = id
-  while at != top and @links.get(at) is some(link) {
-    if link.is_guess {
-      @links.remove(at)
-      proof unlinking_makes_no_loop(old self, self)
-      return
-    }
-
-    at = link.parent
+  child = @top_of_own_links(id)
+  kept = @linked_above(child).filter(above => not @is_in_branch(above, top))
+  if kept.first() is some(parent) {
+    @links.put(child, Link { parent, is_guess: true, also_above: kept[1..] })
+  } else {
+    @links.remove(child)
   }
+
+  proof relinking_makes_no_loop(old self, self, child)
 }
 
-// Every link is made here. One that would close a loop is refused.
-fn Forest.try_link(edit self, child: MessageId, link: Link) -> Bool {
+// Every link is made here. `added` is the one place in it that may be new. A link that would close
+// a loop is refused.
+fn Forest.try_link(edit self, child: MessageId, link: Link, added: MessageId) -> Bool {
+  proved require @adds_only(child, link, added)
   claim if (old self).has_no_loop() { @has_no_loop() }
 
-  if @is_in_branch(link.parent, child) { return false }
+  if @is_in_branch(added, child) { return false }
   @links.put(child, link)
-  proof link_makes_no_loop(old self, self, child, link.parent)
+  prove every next in @above(child) { next == added or (old self).above(child).has(next) }
+  prove if (old self).has_no_loop() { is_relinked(old self, self, child) }
+  proof relinking_makes_no_loop(old self, self, child)
   true
 }

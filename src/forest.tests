@@ -13,7 +13,7 @@ fn forest_of(mails: [Str]) -> Forest {
 }
 
 // Returns `id`, its parent, and so on up to its root.
-fn Forest.lineage(self, id: MessageId) -> List<MessageId> {
+fn Forest.path_up(self, id: MessageId) -> List<MessageId> {
   var lineage: List<MessageId> = [id], at = id
   while @parent_of(at) is some(parent) {
     lineage.push(parent)
@@ -26,8 +26,8 @@ fn Forest.lineage(self, id: MessageId) -> List<MessageId> {
 // Draws the tree that has "a" in it, with a dot for each level.
 fn tree_after(mails: [Str]) -> Text {
   forest = forest_of(mails)
-  root = forest.lineage("a").last() else panic("a lineage has at least its own place")
-  forest.branch(root).map(place => ".".repeat(place.depth) + place.id).join(" ")
+  root = forest.path_up("a").last() else panic("a lineage has at least its own place")
+  forest.tree(root).map(place => ".".repeat(place.depth) + place.id).join(" ")
 }
 
 test "replies go under their parents, whichever comes first" {
@@ -73,8 +73,23 @@ test "a message's own header corrects references that were in the wrong order" {
 test "where references leave the order of two ancestors open, neither is put above the other" {
   expect tree_after(["a c d", "b c e"]) == "a .c ..d ..e"
   expect tree_after(["a c d", "b c e", "b c"]) == "a .b ..c ...d ...e"
-  expect tree_after(["b c e", "a c d", "b c"]) == "a"
+  expect tree_after(["b c e", "a c d"]) == "a"
+  expect tree_after(["b c e", "a c d", "b c"]) == "a .b ..c ...d ...e"
   expect tree_after(["b c e", "a c d", "b c", "a b"]) == "a .b ..c ...d ...e"
+}
+
+test "a place that's above a branch without being its parent has it, until a header says otherwise" {
+  expect forest_of(["a c d", "b c e"]).branch("b").sorted() == ["b", "c", "d", "e"]
+
+  // The last mail says that b is below c, so it can't be above it.
+  mails = each(["a c d", "b c e", "c b"], ["b c e", "a c d", "c b"])
+  expect forest_of(mails).branch("b") == ["b"]
+  expect tree_after(mails) == "a .c ..b ..d ..e"
+}
+
+test "five places of unknown order can be above one, and a sixth is ignored" {
+  forest = forest_of(["1 a u", "2 a v", "2 a again", "3 a w", "4 a x", "5 a y", "6 a z"])
+  expect forest.lineage("a").keys().sorted() == ["1", "2", "3", "4", "5", "a"]
 }
 
 // A mail program keeps the first reference and some of the latest, or only the latest.
@@ -98,9 +113,9 @@ test "honest mail gives the true tree in any order, and no false ancestor on the
   for (_, id, references) in mails.sorted_by(each_mail => each_mail.0) {
     _ = forest.thread(id, references)
     for i, truth in ancestors {
-      expect forest.lineage(id_of("{i}"))[1..].all(above => truth.has(above))
+      expect forest.path_up(id_of("{i}"))[1..].all(above => truth.has(above))
     }
   }
 
-  for i, truth in ancestors { expect forest.lineage(id_of("{i}"))[1..].reversed() == truth }
+  for i, truth in ancestors { expect forest.path_up(id_of("{i}"))[1..].reversed() == truth }
 }

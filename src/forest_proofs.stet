@@ -1,141 +1,214 @@
-// Why no place is ever its own ancestor.
+// What it means to be in a branch, and why no place is ever its own ancestor.
 part of forest
 
-spec fn Forest.parent(self, id: MessageId) -> MessageId? { @links.row(id)?.parent }
+// The places that `id` is linked up to, which are its parent and any in `also_above`.
+spec fn Forest.above(self, id: MessageId) -> [MessageId] {
+  link = @links.row(id) else return []
+  [link.parent] + link.also_above
+}
 
-// The place that's this many links above `id`.
-spec fn Forest.above(self, id: MessageId, steps: Int) -> MessageId? {
-  if steps <= 0 { return id }
-  parent = @parent(id) else return none
-  @above(parent, steps - 1)
+spec data Steps { count: Int }
+
+spec fn Forest.reaches(self, id: MessageId, top: MessageId, steps: Int) -> Bool {
+  id == top or (steps > 0 and any next in @above(id) { @reaches(next, top, steps - 1) })
+}
+
+// Whether `id` is `top`, or some links lead up from it to `top`.
+pub spec fn Forest.is_under(self, id: MessageId, top: MessageId) -> Bool {
+  opaque
+  any steps: Steps { @reaches(id, top, steps.count) }
 }
 
 pub spec fn Forest.has_no_loop(self) -> Bool {
   every id: MessageId {
-    every steps: Int { steps <= 0 or @above(id, steps) != some(id) }
+    every next in @above(id) { not @is_under(next, id) }
   }
 }
 
-spec fn Forest.is_outside(self, id: MessageId, top: MessageId) -> Bool {
-  every steps: Int { @above(id, steps) != some(top) }
+// ## Ways up
+
+proof fn reached(forest: Forest, id: MessageId, top: MessageId, steps: Steps) {
+  require forest.reaches(id, top, steps.count)
+  claim forest.is_under(id, top)
 }
 
-// ## Finding that a place is outside a branch
+proof fn under_itself(forest: Forest, id: MessageId) {
+  claim forest.is_under(id, id)
+
+  reached(forest, id, id, Steps { count: 0 })
+}
+
+proof fn under_through(forest: Forest, id: MessageId, next: MessageId, top: MessageId) {
+  require forest.above(id).has(next), forest.is_under(next, top)
+  claim forest.is_under(id, top)
+  prove every steps: Steps {
+    if forest.reaches(next, top, steps.count) { forest.is_under(id, top) }
+  } by {
+    reached(forest, id, top, Steps { count: max(steps.count, 0) + 1 })
+  }
+}
+
+proof fn under_in_turn(forest: Forest, id: MessageId, middle: MessageId, top: MessageId) {
+  require forest.is_under(id, middle), forest.is_under(middle, top)
+  claim forest.is_under(id, top)
+  prove every steps: Steps {
+    if forest.reaches(id, middle, steps.count) { forest.is_under(id, top) }
+  } by {
+    reaches_in_turn(forest, id, middle, top, steps.count)
+  }
+}
+
+proof fn reaches_in_turn(
+  forest: Forest,
+  id: MessageId,
+  middle: MessageId,
+  top: MessageId,
+  steps: Int,
+) {
+  require forest.reaches(id, middle, steps), forest.is_under(middle, top)
+  claim forest.is_under(id, top)
+
+  if id != middle and steps > 0 {
+    prove every next in forest.above(id) {
+      if forest.reaches(next, middle, steps - 1) { forest.is_under(id, top) }
+    } by {
+      if forest.reaches(next, middle, steps - 1) {
+        reaches_in_turn(forest, next, middle, top, steps - 1)
+        under_through(forest, id, next, top)
+      }
+    }
+  }
+}
+
+// ## What a walk finds
+
+// Whether every link up from these places leads to another of them.
+spec fn Forest.is_closed_upward(self, places: Set<MessageId>) -> Bool {
+  every id: MessageId {
+    every next in @above(id) { not places.has(id) or places.has(next) }
+  }
+}
+
+proof fn stays_inside(
+  forest: Forest,
+  places: Set<MessageId>,
+  id: MessageId,
+  top: MessageId,
+  steps: Int,
+) {
+  require forest.is_closed_upward(places), places.has(id), forest.reaches(id, top, steps)
+  claim places.has(top)
+
+  if id != top and steps > 0 {
+    prove every next in forest.above(id) {
+      if forest.reaches(next, top, steps - 1) { places.has(top) }
+    } by {
+      if forest.reaches(next, top, steps - 1) { stays_inside(forest, places, next, top, steps - 1) }
+    }
+  }
+}
+
+proof fn lineage_is_whole(forest: Forest, places: Set<MessageId>, id: MessageId, top: MessageId) {
+  require forest.is_closed_upward(places), places.has(id)
+  claim if forest.is_under(id, top) { places.has(top) }
+  prove every steps: Steps {
+    if forest.reaches(id, top, steps.count) { places.has(top) }
+  } by {
+    stays_inside(forest, places, id, top, steps.count)
+  }
+}
 
 proof fn never_reaches_leaf(forest: Forest, id: MessageId, leaf: MessageId, steps: Int) {
-  require id != leaf, every other: MessageId { forest.parent(other) != some(leaf) }
-  claim forest.above(id, steps) != some(leaf)
+  require id != leaf, every other: MessageId { not forest.above(other).has(leaf) }
+  claim not forest.reaches(id, leaf, steps)
 
-  if steps > 0 and forest.parent(id) is some(parent) {
-    never_reaches_leaf(forest, parent, leaf, steps - 1)
+  if steps > 0 {
+    prove every next in forest.above(id) { not forest.reaches(next, leaf, steps - 1) } by {
+      never_reaches_leaf(forest, next, leaf, steps - 1)
+    }
   }
 }
 
 proof fn outside_of_leaf(forest: Forest, id: MessageId, leaf: MessageId) {
-  require every other: MessageId { forest.parent(other) != some(leaf) }
-  claim if id != leaf { forest.is_outside(id, leaf) }
+  require every other: MessageId { not forest.above(other).has(leaf) }
+  claim if id != leaf { not forest.is_under(id, leaf) }
 
   if id != leaf {
-    prove every steps: Int { forest.above(id, steps) != some(leaf) } by {
-      never_reaches_leaf(forest, id, leaf, steps)
+    prove every steps: Steps { not forest.reaches(id, leaf, steps.count) } by {
+      never_reaches_leaf(forest, id, leaf, steps.count)
     }
   }
 }
 
-// ## Removing a link
+// ## Linking a place to others that are outside its branch
 
-spec fn has_only_links_of(after: Forest, before: Forest) -> Bool {
-  every id: MessageId {
-    after.parent(id) is none or after.parent(id) == before.parent(id)
-  }
+// Whether each place in `link`, apart from `added`, is one that `child` is linked up to already.
+spec fn Forest.adds_only(self, child: MessageId, link: Link, added: MessageId) -> Bool {
+  every next in [link.parent] + link.also_above { next == added or @above(child).has(next) }
 }
 
-proof fn fewer_links_no_new_way(before: Forest, after: Forest, id: MessageId, steps: Int) {
-  require has_only_links_of(after, before)
-  claim after.above(id, steps) is none or after.above(id, steps) == before.above(id, steps)
-
-  if steps > 0 and after.parent(id) is some(parent) {
-    fewer_links_no_new_way(before, after, parent, steps - 1)
-  }
+spec fn is_relinked(before: Forest, after: Forest, child: MessageId) -> Bool {
+  (every next in after.above(child) { not before.is_under(next, child) })
+    and every id: MessageId { id == child or after.above(id) == before.above(id) }
 }
 
-proof fn unlinking_makes_no_loop(before: Forest, after: Forest) {
-  require has_only_links_of(after, before)
-  claim if before.has_no_loop() { after.has_no_loop() }
-  prove every id: MessageId {
-    every steps: Int {
-      after.above(id, steps) is none or after.above(id, steps) == before.above(id, steps)
-    }
-  } by {
-    fewer_links_no_new_way(before, after, id, steps)
-  }
-}
-
-// ## Linking a place to a parent outside its branch
-
-spec fn is_relinked(before: Forest, after: Forest, child: MessageId, parent: MessageId) -> Bool {
-  before.is_outside(parent, child)
-    and after.parent(child) == some(parent)
-    and every id: MessageId { id == child or after.parent(id) == before.parent(id) }
-}
-
-proof fn last_step(forest: Forest, id: MessageId, steps: Int) {
-  require steps >= 0
-  claim forest.above(id, steps + 1)
-    == if forest.above(id, steps) is some(end) { forest.parent(end) } else { none }
-
-  if steps > 0 and forest.parent(id) is some(next) { last_step(forest, next, steps - 1) }
-}
-
-// The way up from the new parent is as it was, so it doesn't lead back to the child.
-proof fn same_way_up(
+// The child's new links leave its branch, and no way leads back in. So a way that starts outside
+// that branch, or ends inside it, doesn't use them.
+proof fn way_is_old(
   before: Forest,
   after: Forest,
   child: MessageId,
-  parent: MessageId,
-  steps: Int,
-) {
-  require is_relinked(before, after, child, parent), 0 <= steps <= Int.max_value()
-  claim after.above(parent, steps) == before.above(parent, steps)
-
-  if steps > 0 {
-    same_way_up(before, after, child, parent, steps - 1)
-    last_step(before, parent, steps - 1)
-  }
-}
-
-// So no loop has the child in it, and each step around one follows a link that was there before.
-proof fn loop_is_old(
-  before: Forest,
-  after: Forest,
-  child: MessageId,
-  parent: MessageId,
   id: MessageId,
-  length: Int,
+  top: MessageId,
   steps: Int,
 ) {
-  require is_relinked(before, after, child, parent), 0 < length <= Int.max_value()
-  require after.above(id, length) == some(id)
-  claim after.above(id, steps) == before.above(id, steps)
+  require is_relinked(before, after, child), after.reaches(id, top, steps)
+  require not before.is_under(id, child) or before.is_under(top, child)
+  claim before.is_under(id, top)
 
-  same_way_up(before, after, child, parent, length - 1)
-  prove id != child  // Otherwise the way up from the parent would lead back to the child.
-  if steps > 0 and after.parent(id) is some(next) {
-    last_step(after, next, length - 1)
-    loop_is_old(before, after, child, parent, next, length, steps - 1)
+  under_itself(before, id)
+  if id != top and steps > 0 {
+    prove every next in after.above(id) {
+      if after.reaches(next, top, steps - 1) { before.is_under(id, top) }
+    } by {
+      if after.reaches(next, top, steps - 1) {
+        if id != child and before.is_under(next, child) { under_through(before, id, next, child) }
+        way_is_old(before, after, child, next, top, steps - 1)
+        if before.is_under(top, child) { under_in_turn(before, next, top, child) }
+        under_through(before, id, next, top)
+      }
+    }
   }
 }
 
-proof fn link_makes_no_loop(before: Forest, after: Forest, child: MessageId, parent: MessageId) {
-  require is_relinked(before, after, child, parent)
-  claim if before.has_no_loop() { after.has_no_loop() }
-  prove every id: MessageId {
-    every steps: Int {
-      if after.above(id, steps) == some(id) { before.above(id, steps) == some(id) }
+proof fn link_is_in_no_loop(
+  before: Forest,
+  after: Forest,
+  child: MessageId,
+  id: MessageId,
+  next: MessageId,
+) {
+  require is_relinked(before, after, child), before.has_no_loop(), after.above(id).has(next)
+  claim not after.is_under(next, id)
+
+  under_itself(before, child)
+  if id != child and before.is_under(next, child) { under_through(before, id, next, child) }
+  prove not before.is_under(next, id)
+  prove every steps: Steps { not after.reaches(next, id, steps.count) } by {
+    if after.reaches(next, id, steps.count) {
+      way_is_old(before, after, child, next, id, steps.count)
     }
-  } by {
-    if steps > 0 and after.above(id, steps) == some(id) {
-      loop_is_old(before, after, child, parent, id, steps, steps)
+  }
+}
+
+proof fn relinking_makes_no_loop(before: Forest, after: Forest, child: MessageId) {
+  claim if before.has_no_loop() and is_relinked(before, after, child) { after.has_no_loop() }
+
+  if before.has_no_loop() and is_relinked(before, after, child) {
+    prove every id: MessageId {
+      every next in after.above(id) { not after.is_under(next, id) }
+    } by {
+      link_is_in_no_loop(before, after, child, id, next)
     }
   }
 }

@@ -13,7 +13,7 @@ const memory_per_place = 4 << 10  // This allows for the longest line and copies
 pub fn tree(state: State, id: MessageId) -> Text {
   conversation = state.conversations.places(state.conversations.label_of(id))
   roots = conversation.filter(place => state.forest.parent_of(place) is none).sorted()
-  places = roots.flat_map(root => state.forest.branch(root))
+  places = roots.flat_map(root => state.forest.tree(root))
   var reply = "OK {places.size}\n"
   for place in places {
     details = if state.messages.get(place.id) is some(message) {

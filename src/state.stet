@@ -32,6 +32,8 @@ pub type State {
 
 pub State is store.Tables
 
+pub fn State.new() -> State { State {} }
+
 pub const database = saved_state.Database<State>.new()
 
 pub State is saved_state.Stored {
@@ -134,7 +136,7 @@ pub fn State.follow(edit self, person: Person, follow: Follow) {
   @follows.add(person, follow, label)
   places = match follow.scope {
     :conversation => @conversations.places(label)
-    :branch => @forest.branch(follow.id).map(place => place.id)
+    :branch => @forest.branch(follow.id)
   }
 
   @announce(person, [News { follow, places: Frozen.of(places) }], _ => :existing)

@@ -207,15 +207,12 @@ fn Model.stated_parents(self) -> Map<Name, Name> {
   parents
 }
 
-// No spec says what to guess from broken references, so branches follow the real parents.
+// No spec says what to guess from broken references, so branches follow the real links here.
+// audience.tests works them out for itself, from honest mail.
 fn ancestors(state: State, name: Name) -> List<MessageId> {
-  var found = List<MessageId>(), at = name.id()
-  while state.forest.parent_of(at) is some(parent) {
-    expect parent != name.id() and found.size < Name.all.size
-    found.push(parent)
-    at = parent
-  }
-
+  found = state.forest.lineage(name.id()).keys().filter(place => place != name.id())
+  expect found.all(above => not state.forest.lineage(above).has(name.id()))
+  expect state.forest.parent_of(name.id()) != name.id()
   found
 }
 

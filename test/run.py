@@ -136,6 +136,25 @@ def deepest_conversation():
     expect(sorted(places), sorted(chain))
 
 
+def most_tangled_conversation():
+    """Each place of a long chain has as many others above it as it may, in no known order."""
+    feeder, follower = Client("FEEDER", "inbox"), Client("STAFF", "rep1")
+    chain = [long_id(f"tangled{i}") for i in range(8_000)]
+    apex, sides = long_id("apex"), [long_id(f"side{i}") for i in range(4)]
+    with timed("a tangle of 8,000"):
+        for end in range(7_999, 6, -7):
+            # Going back to the apex would make a loop, so it only separates the pairs.
+            pairs = [(side, chain[i]) for i in range(end, end - 7, -1) for side in sides]
+            references = [apex] + chain[end - 7:end + 1]
+            references += [id for side, place in pairs for id in (apex, side, place)]
+            expect(feeder.publish(f"knot{end}", references), f"OK new <knot{end}>")
+    looping = [chain[i if i % 2 else -1] for i in range(12, 112)]
+    with timed("100 references that loop in the tangle"):
+        expect(feeder.publish(chain[10], looping), f"OK new <{chain[10]}>")
+    expect(follower.ask(f"FOLLOW BRANCH <{sides[-1]}>"), "OK")
+    expect(follower.ask("LISTEN 150"), f"OK {150 + 1_142 + 1}")
+
+
 def widest_merge():
     """One mail shows a conversation of the largest size to many people. Returns its messages."""
     feeder = Client("FEEDER", "inbox")
@@ -164,6 +183,7 @@ def main():
         crowded_inbox()
         largest_headers()
         deepest_conversation()
+        most_tangled_conversation()
         merged = widest_merge()
 
         server.kill()

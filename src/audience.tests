@@ -1,0 +1,143 @@
+// What a branch's follower hears of honest mail, which may be late, have gaps or never come. The
+// expected answers come from the mail alone, and never from the program's own trees.
+import random
+import ./mail { Mail, Summary }
+import ./state { State }
+
+// Messages are numbered, and a reply's number is higher than its parent's.
+data Letter { number: Int, references: List<Int> }
+
+fn id_of(number: Int) -> MessageId { MessageId.of("{number}") else panic("it's an identifier") }
+
+fn State.receive(edit self, letter: Letter) {
+  summary = Summary { date: "", from: "", subject: "Deal" }
+  mail = Mail { id: id_of(letter.number), references: letter.references.map(id_of), summary }
+  expect @publish(mail) == :new
+}
+
+// Each place's branch has a follower of its own.
+fn State.add_follower(edit self, place: Int) {
+  @follow("{place}", Follow { scope: :branch, id: id_of(place) })
+}
+
+fn State.heard_by(self, place: Int) -> List<Int> {
+  notices = @notices.after("{place}", 0, 1_000)
+  notices.map(((id, _)) => id.to_int() else panic("it's a number")).sorted()
+}
+
+// Each pair of places where the mail shows that the first is somewhere above the second.
+fn known_order(letters: [Letter]) -> Set<(Int, Int)> {
+  var known = Set<(Int, Int)>(), parents = Map<Int, Int>()
+  for letter in letters {
+    chain = letter.references + [letter.number]
+    for i in 1..chain.size { known.add((chain[i - 1], chain[i])) }
+    if letter.references.last() is some(parent) { parents[letter.number] = parent }
+  }
+
+  loop {
+    pairs = known.keys()
+    for (above, place) in pairs {
+      if parents.get(place) is some(parent) and parent != above { known.add((above, parent)) }
+      for (middle, below) in pairs {
+        if middle == place { known.add((above, below)) }
+      }
+    }
+
+    if known.size == pairs.size { return known }
+  }
+}
+
+fn known_branch(letters: [Letter], known: Set<(Int, Int)>, top: Int) -> List<Int> {
+  letters.map(it => it.number).filter(number => number == top or known.has((top, number))).sorted()
+}
+
+// Publishes the letters in every order, and each time compares what's heard with `expected`.
+fn check_every_order(state: State, letters: [Letter], top: Int, expected: [Int]) {
+  if letters.is_empty() { expect state.heard_by(top) == expected }
+  for i, letter in letters {
+    var next = copy state
+    next.receive(letter)
+    check_every_order(next, (copy letters[..i]) + (copy letters[i + 1..]), top, expected)
+  }
+}
+
+test "two places above a message that never comes both have its replies, in any order" {
+  // The true tree is 0, 1, 2, with 3 and 4 below that. 5 answers 0, and 6 answers 1.
+  letters = [
+    Letter { number: 3, references: [0, 2] },
+    Letter { number: 4, references: [1, 2] },
+    Letter { number: 5, references: [0] },
+    Letter { number: 6, references: [1] },
+  ]
+
+  // Nothing shows which of 0 and 1 is the higher, so neither has the other's own reply.
+  top = each(0, 1)
+  var state = State.new()
+  state.add_follower(top)
+  check_every_order(state, letters, top, [3, 4, 5 + top])
+}
+
+test "a mail that shows the order of two such places completes both branches, in any order" {
+  letters = [
+    Letter { number: 3, references: [0, 2] },
+    Letter { number: 4, references: [1, 2] },
+    Letter { number: 6, references: [1] },
+    each(Letter { number: 1, references: [0] }, Letter { number: 2, references: [1] }),
+  ]
+
+  top = each(0, 1)
+  var state = State.new()
+  state.add_follower(top)
+  check_every_order(state, letters, top, letters.map(it => it.number).sorted())
+}
+
+// Makes a tree of ten messages. Returns each one's true ancestors, oldest first.
+fn draw_tree(edit rng: random.Rng) -> List<List<Int>> {
+  var ancestors: List<List<Int>> = [[]]
+  for number in 1..10 {
+    parent = number - 1 - rng.below(min(number, 3))
+    ancestors.push(ancestors[parent] + [parent])
+  }
+
+  ancestors
+}
+
+// A letter names its parent and any of its other ancestors. About half are lost.
+fn draw_letters(edit rng: random.Rng, ancestors: [List<Int>]) -> List<Letter> {
+  var letters = List<Letter>()
+  for number, all in ancestors {
+    var references = List<Int>()
+    for above in all {
+      if above == all.last() or rng.below(3) == 0 { references.push(above) }
+    }
+
+    if rng.below(2) == 0 { letters.push(Letter { number, references }) }
+  }
+
+  letters
+}
+
+test "a branch's follower hears all that the mail shows is there, in any order, and no more" (
+  seed: u64,
+) {
+  var rng = random.new(seed)
+  ancestors = draw_tree(edit rng)
+  var letters = draw_letters(edit rng, ancestors)
+  for _ in 0..3 {
+    rng.shuffle(edit letters)
+    follows_at = List.filled_by(ancestors.size, _ => rng.below(letters.size + 1))
+    var state = State.new()
+    for count in 0..=letters.size {
+      if count > 0 { state.receive(letters[count - 1]) }
+      known = known_order(letters[..count])
+      for top, start in follows_at {
+        if count == start { state.add_follower(top) }
+        if count < start { continue }
+
+        heard = state.heard_by(top)
+        expect heard.all(number => number == top or ancestors[number].has(top))
+        expect heard == known_branch(letters[..count], known, top)
+      }
+    }
+  }
+}
