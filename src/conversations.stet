@@ -29,6 +29,10 @@ pub fn Conversations.label_of(self, id: MessageId) -> Label { @members.get(id)?.
 
 // Returns each label once.
 pub fn Conversations.labels_of(self, ids: [MessageId]) -> List<Label> {
+  claim every label: Label {
+    result.has(label) == any id in ids { @label_of(id) == label }
+  }
+
   Set.of(ids.map(id => @label_of(id))).keys()
 }
 

@@ -2,7 +2,7 @@
 // two of them collide, and the person can always end it by that name.
 import server/store
 import ./access { Person }
-import ./conversations { Label }
+import ./conversations { Conversations, Label }
 import ./mail { MessageId }
 import ./rejection { Rejection }
 
@@ -34,10 +34,20 @@ pub fn Follows.of_person(self, person: Person) -> List<Follow> {
 }
 
 pub fn Follows.in_conversation(self, label: Label) -> List<(Person, Follow)> {
-  @entries.all_with_key(it => it.label, label).map(row => {
-    (person, id) = row.key()
-    (person, Follow { scope: row.value().scope, id })
-  })
+  claim every (person, follow) in result {
+    @has(person, follow) and @filed_under(person, follow.id) == label
+  }
+
+  claim every person: Person {
+    every follow: Follow {
+      if @has(person, follow) and @filed_under(person, follow.id) == label {
+        result.has((person, follow))
+      }
+    }
+  }
+
+  rows = @entries.all_with_key(it => it.label, label).to_list()
+  rows.map((((person, id), entry)) => (person, Follow { scope: entry.scope, id }))
 }
 
 // If the person follows that message already, this only sets the scope.
@@ -52,15 +62,60 @@ pub fn Follows.remove(edit self, person: Person, id: MessageId) {
   @entries.remove((person, id))
 }
 
-// Carries a conversation's follows over to the one that it was merged into.
-pub fn Follows.relabel(edit self, from: Label, to: Label) {
+// Carries the follows of the conversations `parts` over to the one that they were merged into.
+pub fn Follows.merge(edit self, parts: [Label], merged: Label) {
   claim @has_same_follows(old self)
+  claim @is_refiled(old self, parts, merged)
 
-  for key in @entries.all_with_key(it => it.label, from).keys() {
+  for at, part in parts {
+    invariant @has_same_follows(old self) and @is_refiled(old self, parts[..at], merged)
+
+    if part != merged { @relabel(part, merged) }
+  }
+}
+
+fn Follows.relabel(edit self, from: Label, to: Label) {
+  claim @has_same_follows(old self)
+  claim @is_refiled(old self, [from], to)
+
+  keys = @entries.all_with_key(it => it.label, from).keys()
+  for at, key in keys {
+    invariant @has_same_follows(old self)
+    invariant every other: (Person, MessageId) {
+      @entries.row(other)?.label
+        == if keys[..at].has(other) { some(to) } else { (old @entries).row(other)?.label }
+    }
+
     _ = @entries.update(key, entry => { entry.label = to })
   }
 }
 
+// ## Terms for claims
+
+pub spec fn Follows.has(self, person: Person, follow: Follow) -> Bool {
+  @entries.row((person, follow.id))?.scope == follow.scope
+}
+
 pub spec fn Follows.has_same_follows(self, other: Follows) -> Bool {
   every key: (Person, MessageId) { @entries.row(key)?.scope == other.entries.row(key)?.scope }
+}
+
+pub spec fn Follows.filed_under(self, person: Person, id: MessageId) -> Label? {
+  @entries.row((person, id))?.label
+}
+
+// Whether each follow has the label that its conversation has now, so that new mail finds it.
+pub spec fn Follows.is_filed_by(self, conversations: Conversations) -> Bool {
+  every key: (Person, MessageId) {
+    if @entries.row(key) is some(entry) { entry.label == conversations.label_of(key.1) }
+  }
+}
+
+// Whether the follows that were filed under one of `from` are now under `to`, and no others moved.
+pub spec fn Follows.is_refiled(self, before: Follows, from: [Label], to: Label) -> Bool {
+  every key: (Person, MessageId) {
+    if before.entries.row(key) is some(entry) {
+      @entries.row(key)?.label == if from.has(entry.label) { to } else { entry.label }
+    }
+  }
 }

@@ -1,4 +1,6 @@
 // All that the broker saves, and the rules that every change to it has to follow.
+part state_proofs
+
 import error
 import server/rules
 import server/saved_state
@@ -49,14 +51,12 @@ pub State is saved_state.Stored {
       tx.keeps_rule("a notice is never changed or removed", notices_are_fixed)
     proved require kept_notices_are_fixed
 
-    // A new store has no loop either, as `new_state_has_no_loop` shows.
+    // A new store is valid too, as `new_state_is_valid` shows.
     if not tx.skips_proof {
-      proved require if before.forest.has_no_loop() { after.forest.has_no_loop() }
+      proved require if before.is_valid() { after.is_valid() }
     }
   }
 }
-
-pub proof fn new_state_has_no_loop() { claim State {}.forest.has_no_loop() }
 
 // Runs `apply` on a draft of the State, and waits until its edits are on disk. If it fails, they're
 // discarded.
@@ -77,6 +77,16 @@ pub fn State.publish(
 ) -> Published {
   claim @notices.has_all_of(old @notices)
   claim @follows.has_same_follows(old @follows)
+  claim if succeeds and (old self).is_valid() { @is_valid() }
+
+  // A mail is saved as it came, unless its identifier is taken, and then nothing changes.
+  claim if (old @messages).has(mail.id) {
+    succeeds and result is :duplicate and identical(self, old self)
+  } else if succeeds {
+    result is :new and @messages.row(mail.id)?.summary == mail.summary
+  } else {
+    true
+  }
 
   // A new mail joins the conversation of each of its references.
   claim if succeeds and result is :new {
@@ -104,9 +114,7 @@ pub fn State.publish(
   @messages.insert(mail.id, Message { arrival: @messages.size() + 1, summary: mail.summary })
   var to_tell = audience.of_merge(@conversations, @follows, parts, mail.id)
   label = @conversations.join(named)
-  for part in parts {
-    if part != label { @follows.relabel(part, label) }
-  }
+  @follows.merge(parts, label)
 
   moved = @forest.thread(mail.id, mail.references)
   changed = Set.of(moved + [mail.id])
@@ -121,17 +129,10 @@ pub fn State.publish(
   :new
 }
 
-spec fn State.are_together(self, a: MessageId, b: MessageId) -> Bool {
-  @conversations.label_of(a) == @conversations.label_of(b)
-}
-
-// Whether the mail, or one of its references, is in the same conversation as `id`.
-spec fn State.is_named_by(self, id: MessageId, mail: Mail) -> Bool {
-  @are_together(id, mail.id) or any reference in mail.references { @are_together(id, reference) }
-}
-
 // The message needn't have arrived.
 pub fn State.follow(edit self, person: Person, follow: Follow) {
+  claim if succeeds and (old self).is_valid() { @is_valid() }
+
   label = @conversations.label_of(follow.id)
   @follows.add(person, follow, label)
   places = match follow.scope {
@@ -142,7 +143,11 @@ pub fn State.follow(edit self, person: Person, follow: Follow) {
   @announce(person, [News { follow, places: Frozen.of(places) }], _ => :existing)
 }
 
-pub fn State.unfollow(edit self, person: Person, id: MessageId) { @follows.remove(person, id) }
+pub fn State.unfollow(edit self, person: Person, id: MessageId) {
+  claim if (old self).is_valid() { @is_valid() }
+
+  @follows.remove(person, id)
+}
 
 // Tells a person about the messages in these places, in the order that they arrived. A place that's
 // only held is passed over, and gets its turn when its message comes.
