@@ -1,9 +1,11 @@
 // Works out who should hear of what when a mail arrives. It only looks at what the mail changes,
 // since followers have heard of the rest. It may list a message that someone knows of already.
+part audience_proofs
+
 import ./access { Person }
 import ./conversations { Conversations, Label }
 import ./follows { Follow, Follows }
-import ./forest { Forest }
+import ./forest { Forest, under_in_turn }
 import ./mail { MessageId }
 
 // Places that a follow covers. The list is shared, since it may be long and go to many people.
@@ -19,22 +21,14 @@ pub fn of_merge(
   parts: [Label],
   id: MessageId,
 ) -> Audience {
-  var followers = Map<Person, Follow>(), followed = Set<(Person, Label)>()
-  for part in parts {
-    for (person, follow) in follows.in_conversation(part) {
-      if follow.scope is :conversation {
-        if not followers.has(person) { followers[person] = follow }
-        followed.add((person, part))
-      }
-    }
-  }
+  claim is_about_merge(result, conversations, follows, parts, id)
 
+  (followers, followed) = conversation_followers(follows, parts)
   var audience = Audience()
-  for person, follow in followers {
-    audience[person] = [News { follow, places: Frozen.of([id]) }]
-  }
-
+  add_news(edit audience, followers, [id])
   for part in parts {
+    invariant is_about_merge(audience, conversations, follows, parts, id)
+
     outsiders = followers.filter((person, _) => not followed.has((person, part)))
     if not outsiders.is_empty() {
       add_news(edit audience, outsiders, conversations.places(part))
@@ -43,6 +37,33 @@ pub fn of_merge(
 
   audience
 }
+
+// Returns each person's first follow of a whole part, and which parts they follow.
+fn conversation_followers(
+  follows: Follows,
+  parts: [Label],
+) -> (Map<Person, Follow>, Set<(Person, Label)>) {
+  claim every person, follow in result.0 { follows_one_of(follows, person, follow, parts) }
+
+  var followers = Map<Person, Follow>(), followed = Set<(Person, Label)>()
+  for part in parts {
+    invariant every person, follow in followers { follows_one_of(follows, person, follow, parts) }
+
+    for (person, follow) in follows.in_conversation(part) {
+      invariant every other, first in followers { follows_one_of(follows, other, first, parts) }
+
+      if follow.scope is :conversation {
+        if not followers.has(person) { followers[person] = follow }
+        followed.add((person, part))
+      }
+    }
+  }
+
+  (followers, followed)
+}
+
+// The people who follow the branch under each place.
+type BranchFollowers = Map<MessageId, List<Person>>
 
 // Adds the followers of branches in the conversation `label`. `changed` has the new mail and the
 // places that it moved, and whoever follows a branch with one of those hears of all that's below
@@ -54,25 +75,64 @@ pub fn add_branch_followers(
   label: Label,
   changed: Set<MessageId>,
 ) {
-  // Anyone who is in the audience already follows the whole conversation.
-  var followers = Map<MessageId, List<Person>>()
+  claim adds_only_branches(audience, old audience, forest, follows)
+
+  followers = branch_followers(follows, label, audience)
+  if followers.is_empty() { return }
+
+  for top in changed {
+    invariant adds_only_branches(audience, old audience, forest, follows)
+
+    nearest = nearest_follows(forest, followers, top, changed)
+    if not nearest.is_empty() {
+      prove every id: MessageId, above: MessageId {
+        if forest.is_under(id, top) and forest.is_under(top, above) { forest.is_under(id, above) }
+      } by {
+        if forest.is_under(id, top) and forest.is_under(top, above) {
+          under_in_turn(forest, id, top, above)
+        }
+      }
+
+      add_news(edit audience, nearest, forest.branch(top))
+    }
+  }
+}
+
+// Leaves out anyone who is in the audience already, since they follow the whole conversation.
+fn branch_followers(follows: Follows, label: Label, audience: Audience) -> BranchFollowers {
+  claim every person: Person, top: MessageId {
+    if is_listed(result, person, top) { follows.has(person, Follow { scope: :branch, id: top }) }
+  }
+
+  var followers = BranchFollowers()
   for (person, follow) in follows.in_conversation(label) {
+    invariant every other: Person, top: MessageId {
+      if is_listed(followers, other, top) { follows.has(other, Follow { scope: :branch, id: top }) }
+    }
+
     if follow.scope is :branch and not audience.has(person) {
       followers.get_or_insert(follow.id, []).push(person)
     }
   }
 
-  if followers.is_empty() { return }
-
-  for top in changed {
-    nearest = nearest_follows(forest, followers, top, changed)
-    if not nearest.is_empty() { add_news(edit audience, nearest, forest.branch(top)) }
-  }
+  followers
 }
 
 fn add_news(edit audience: Audience, followers: Map<Person, Follow>, take ids: List<MessageId>) {
+  claim every person: Person, follow: Follow, id: MessageId {
+    lists(audience, person, follow, id)
+      == (lists(old audience, person, follow, id)
+        or (followers.get(person) == follow and (old ids).has(id)))
+  }
+
   places = Frozen.of(ids)
   for person, follow in followers {
+    invariant every other: Person, their: Follow, id: MessageId {
+      lists(audience, other, their, id)
+        == (lists(old audience, other, their, id)
+          or (not _rest.has(other) and followers.get(other) == their and places.has(id)))
+    }
+
     audience.get_or_insert(person, []).push(News { follow, places })
   }
 }
@@ -81,10 +141,16 @@ fn add_news(edit audience: Audience, followers: Map<Person, Follow>, take ids: L
 // whose own branch has this one in it, so a long list of references costs one walk.
 fn nearest_follows(
   forest: Forest,
-  followers: Map<MessageId, List<Person>>,
+  followers: BranchFollowers,
   start: MessageId,
   changed: Set<MessageId>,
 ) -> Map<Person, Follow> {
+  claim every person, follow in result {
+    follow.scope is :branch
+      and forest.is_under(start, follow.id)
+      and is_listed(followers, person, follow.id)
+  }
+
   var nearest = Map<Person, Follow>()
   for place in forest.lineage(start, ends: changed) {
     people = followers.get(place) else continue

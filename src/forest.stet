@@ -48,6 +48,8 @@ fn Forest.linked_above(self, id: MessageId) -> List<MessageId> {
 }
 
 fn Forest.linked_below(self, id: MessageId) -> List<MessageId> {
+  claim every child: MessageId { result.has(child) == @above(child).has(id) }
+
   @links.all_with_key(it => it.above, id).keys()
 }
 
@@ -55,16 +57,29 @@ fn Forest.linked_below(self, id: MessageId) -> List<MessageId> {
 pub fn Forest.lineage(self, id: MessageId, ends: Set<MessageId> = Set()) -> Set<MessageId> {
   claim result.has(id)
   claim every place: MessageId {
+    if result.has(place) { @is_under(id, place) }
+  }
+
+  claim every place: MessageId {
     every next in @above(place) { not result.has(place) or result.has(next) or ends.has(next) }
   }
 
   var found = Set<MessageId>(), waiting: List<MessageId> = [id]
+  proof under_itself(self, id)
   while waiting.pop() is some(place) {
+    invariant every other: MessageId {
+      if found.has(other) or waiting.has(other) { @is_under(id, other) }
+    }
+
     invariant found.has(id) or waiting.has(id)
     invariant every done: MessageId {
       every next in @above(done) {
         not found.has(done) or found.has(next) or waiting.has(next) or ends.has(next)
       }
+    }
+
+    prove every next in @above(place) { @is_under(id, next) } by {
+      one_link_higher(self, id, place, next)
     }
 
     if found.add(place) {
@@ -77,8 +92,23 @@ pub fn Forest.lineage(self, id: MessageId, ends: Set<MessageId> = Set()) -> Set<
 
 // Returns `top` and all that's below it.
 pub fn Forest.branch(self, top: MessageId) -> List<MessageId> {
+  claim every id: MessageId {
+    if result.has(id) { @is_under(id, top) }
+  }
+
   var found = Set<MessageId>(), waiting: List<MessageId> = [top]
+  proof under_itself(self, top)
   while waiting.pop() is some(place) {
+    invariant every other: MessageId {
+      if found.has(other) or waiting.has(other) { @is_under(other, top) }
+    }
+
+    prove every child: MessageId {
+      if @above(child).has(place) { @is_under(child, top) }
+    } by {
+      if @above(child).has(place) { under_through(self, child, place, top) }
+    }
+
     if found.add(place) { waiting.append(@linked_below(place)) }
   }
 

@@ -48,7 +48,16 @@ proof fn under_through(forest: Forest, id: MessageId, next: MessageId, top: Mess
   }
 }
 
-proof fn under_in_turn(forest: Forest, id: MessageId, middle: MessageId, top: MessageId) {
+proof fn one_link_higher(forest: Forest, id: MessageId, place: MessageId, next: MessageId) {
+  require forest.is_under(id, place), forest.above(place).has(next)
+  claim forest.is_under(id, next)
+
+  under_itself(forest, next)
+  under_through(forest, place, next, next)
+  under_in_turn(forest, id, place, next)
+}
+
+pub proof fn under_in_turn(forest: Forest, id: MessageId, middle: MessageId, top: MessageId) {
   require forest.is_under(id, middle), forest.is_under(middle, top)
   claim forest.is_under(id, top)
   prove every steps: Steps {

@@ -47,6 +47,8 @@ pub fn Notices.after(self, person: Person, number: Int, limit: Int) -> List<(Mes
 pub fn Notices.tell(edit self, person: Person, id: MessageId, reason: Reason, follow: Follow) {
   claim @told.row((person, id)) is not none
   claim @has_all_of(old self)
+  claim @told.differs_only_at(old @told, (person, id)) or identical(self, old self)
+  claim if (old @told).row((person, id)) is none { @told.row((person, id))?.follow == follow }
 
   if @told.has((person, id)) { return }
   @told.insert((person, id), Notice { number: @latest_number(person) + 1, reason, follow })

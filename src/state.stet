@@ -6,7 +6,7 @@ import server/rules
 import server/saved_state
 import server/store
 import ./access { Person }
-import ./audience { News }
+import ./audience { Audience, News }
 import ./conversations { Conversations }
 import ./follows { Follow, Follows }
 import ./forest { Forest }
@@ -54,6 +54,7 @@ pub State is saved_state.Stored {
     // A new store is valid too, as `new_state_is_valid` shows.
     if not tx.skips_proof {
       proved require if before.is_valid() { after.is_valid() }
+      proved require if before.is_valid() { after.adds_only_due_notices(before.notices) }
     }
   }
 }
@@ -78,6 +79,7 @@ pub fn State.publish(
   claim @notices.has_all_of(old @notices)
   claim @follows.has_same_follows(old @follows)
   claim if succeeds and (old self).is_valid() { @is_valid() }
+  claim if succeeds and (old self).is_valid() { @adds_only_due_notices(old @notices) }
 
   // A mail is saved as it came, unless its identifier is taken, and then nothing changes.
   claim if (old @messages).has(mail.id) {
@@ -120,18 +122,36 @@ pub fn State.publish(
   changed = Set.of(moved + [mail.id])
   audience.add_branch_followers(edit to_tell, @forest, @follows, label, changed)
 
-  notices_before = @notices.told.size()
-  for person, news in to_tell {
-    @announce(person, news, id => if id == mail.id { :new } else { :found })
-    if @notices.told.size() - notices_before > max_notices_per_mail { fail Rejection.too_many }
+  prove if (old self).is_valid() {
+    every person: Person, follow: Follow, id: MessageId {
+      if audience.lists(to_tell, person, follow, id) {
+        @follows.has(person, follow) and @covers(follow, id)
+      }
+    }
   }
 
+  @announce_to_all(to_tell, mail.id)
   :new
+}
+
+fn State.announce_to_all(edit self, to_tell: Audience, new_id: MessageId) {
+  claim @notices.has_all_of(old @notices)
+  claim @adds_only_notices_of(to_tell, old @notices)
+
+  notices_before = @notices.told.size()
+  for person, news in to_tell {
+    invariant @notices.has_all_of(old @notices)
+    invariant @adds_only_notices_of(to_tell, old @notices)
+
+    @announce(person, news, id => if id == new_id { :new } else { :found })
+    if @notices.told.size() - notices_before > max_notices_per_mail { fail Rejection.too_many }
+  }
 }
 
 // The message needn't have arrived.
 pub fn State.follow(edit self, person: Person, follow: Follow) {
   claim if succeeds and (old self).is_valid() { @is_valid() }
+  claim if succeeds { @adds_only_due_notices(old @notices) }
 
   label = @conversations.label_of(follow.id)
   @follows.add(person, follow, label)
@@ -153,6 +173,13 @@ pub fn State.unfollow(edit self, person: Person, id: MessageId) {
 // only held is passed over, and gets its turn when its message comes.
 fn State.announce(edit self, person: Person, news: [News], reason_for: fn(MessageId) -> Reason) {
   claim @notices.has_all_of(old @notices)
+  claim every key: (Person, MessageId) {
+    if (old @notices).told.row(key) is none and @notices.told.row(key) is some(notice) {
+      key.0 == person
+        and @messages.row(key.1) is not none
+        and audience.mentions(news, notice.follow, key.1)
+    }
+  }
 
   arrived = news.flat_map(item => {
     item.places.filter_map(id => ((try @messages.get(id)).arrival, id, item.follow))
