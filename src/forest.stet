@@ -3,6 +3,7 @@
 part forest_proofs
 
 import server/store
+import ./conversations { Conversations }
 import ./mail { MessageId }
 
 // This bounds the work of a walk. Honest mail seldom needs more than one.
@@ -92,15 +93,20 @@ pub fn Forest.lineage(self, id: MessageId, ends: Set<MessageId> = Set()) -> Set<
 
 // Returns `top` and all that's below it.
 pub fn Forest.branch(self, top: MessageId) -> List<MessageId> {
-  claim every id: MessageId {
-    if result.has(id) { @is_under(id, top) }
-  }
+  claim every id: MessageId { result.has(id) == @is_under(id, top) }
 
   var found = Set<MessageId>(), waiting: List<MessageId> = [top]
   proof under_itself(self, top)
   while waiting.pop() is some(place) {
     invariant every other: MessageId {
       if found.has(other) or waiting.has(other) { @is_under(other, top) }
+    }
+
+    invariant found.has(top) or waiting.has(top)
+    invariant every child: MessageId {
+      every next in @above(child) {
+        not found.has(next) or found.has(child) or waiting.has(child)
+      }
     }
 
     prove every child: MessageId {
@@ -110,6 +116,12 @@ pub fn Forest.branch(self, top: MessageId) -> List<MessageId> {
     }
 
     if found.add(place) { waiting.append(@linked_below(place)) }
+  }
+
+  prove every id: MessageId {
+    if @is_under(id, top) { found.has(id) }
+  } by {
+    branch_is_whole(self, found, id, top)
   }
 
   found.keys()
@@ -153,20 +165,32 @@ pub fn Forest.tree(self, top: MessageId) -> List<Place> {
 // were put below another, each of which took its replies along.
 pub fn Forest.thread(edit self, id: MessageId, references: [MessageId]) -> List<MessageId> {
   claim if (old self).has_no_loop() { @has_no_loop() }
+  claim @gains_links_only_at(old self, result)
+  claim @stays_with(old self, id, references, result)
 
   var moved = List<MessageId>()
   parent = references.last() else return moved
   for i in 1..references.size {
+    invariant @gains_links_only_at(old self, moved)
+    invariant @stays_with(old self, id, references, moved)
+
     if @guess_above(references[i - 1], references[i]) is some(top) { moved.push(top) }
   }
 
   guesses = @linked_above(id)
+  prove @stays_with(old self, id, references, guesses)
   if @is_in_branch(parent, id) { @drop_guesses_between(parent, id) }
+  prove @stays_with(old self, id, references, moved)
+    and @stays_with(old self, id, references, guesses)
   if not @try_link(id, Link { parent, is_guess: false }, parent) { return moved }
   if not guesses.has(parent) { moved.push(id) }
 
   // What was guessed to be above it is still somewhere above it.
   for earlier in guesses {
+    invariant @gains_links_only_at(old self, moved)
+    invariant @stays_with(old self, id, references, moved)
+      and @stays_with(old self, id, references, guesses)
+
     if @guess_above(earlier, id) is some(top) { moved.push(top) }
   }
 
@@ -175,8 +199,20 @@ pub fn Forest.thread(edit self, id: MessageId, references: [MessageId]) -> List<
 
 // Goes up from `id` for as long as the links are from messages' own headers.
 fn Forest.top_of_own_links(self, id: MessageId) -> MessageId {
+  claim every conversations: Conversations {
+    if @stays_within(conversations) { conversations.label_of(result) == conversations.label_of(id) }
+  }
+
   var top = id
-  while @links.get(top) is some(link) and not link.is_guess { top = link.parent }
+  while @links.get(top) is some(link) and not link.is_guess {
+    invariant every conversations: Conversations {
+      if @stays_within(conversations) { conversations.label_of(top) == conversations.label_of(id) }
+    }
+
+    prove @above(top).has(link.parent)
+    top = link.parent
+  }
+
   top
 }
 
@@ -185,6 +221,17 @@ fn Forest.top_of_own_links(self, id: MessageId) -> MessageId {
 // that was moved to make it so, if any was.
 fn Forest.guess_above(edit self, earlier: MessageId, later: MessageId) -> MessageId? {
   claim if (old self).has_no_loop() { @has_no_loop() }
+  claim if result is some(top) {
+    @gains_only(old self, top, earlier)
+  } else {
+    identical(self, old self)
+  }
+
+  claim every conversations: Conversations {
+    if (old self).stays_within(conversations) and result is some(top) {
+      conversations.label_of(top) == conversations.label_of(later)
+    }
+  }
 
   if @parent_of(later) == earlier { return none }
   top = @top_of_own_links(later)
@@ -213,6 +260,7 @@ fn Forest.link_with_guess(self, child: MessageId, earlier: MessageId) -> Link? {
 // Takes `id` out of the branch under `top`, unless no link between them is a guess.
 fn Forest.drop_guesses_between(edit self, id: MessageId, top: MessageId) {
   claim if (old self).has_no_loop() { @has_no_loop() }
+  claim @gains_links_only_at(old self, [])
 
   child = @top_of_own_links(id)
   kept = @linked_above(child).filter(above => not @is_in_branch(above, top))
@@ -230,6 +278,7 @@ fn Forest.drop_guesses_between(edit self, id: MessageId, top: MessageId) {
 fn Forest.try_link(edit self, child: MessageId, link: Link, added: MessageId) -> Bool {
   proved require @adds_only(child, link, added)
   claim if (old self).has_no_loop() { @has_no_loop() }
+  claim if result { @gains_only(old self, child, added) } else { identical(self, old self) }
 
   if @is_in_branch(added, child) { return false }
   @links.put(child, link)

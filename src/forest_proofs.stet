@@ -25,6 +25,49 @@ pub spec fn Forest.has_no_loop(self) -> Bool {
   }
 }
 
+// Whether no link leads from one conversation to another.
+pub spec fn Forest.stays_within(self, conversations: Conversations) -> Bool {
+  every id: MessageId {
+    every next in @above(id) { conversations.label_of(next) == conversations.label_of(id) }
+  }
+}
+
+pub spec fn are_with(conversations: Conversations, places: [MessageId], id: MessageId) -> Bool {
+  every place in places { conversations.label_of(place) == conversations.label_of(id) }
+}
+
+// Given any conversations that the links stayed within `before`, and that have the mail `id` with
+// its references, the links still stay within them, and `places` are with that mail too.
+pub spec fn Forest.stays_with(
+  self,
+  before: Forest,
+  id: MessageId,
+  references: [MessageId],
+  places: [MessageId],
+) -> Bool {
+  every conversations: Conversations {
+    if before.stays_within(conversations) and are_with(conversations, references, id) {
+      @stays_within(conversations) and are_with(conversations, places, id)
+    }
+  }
+}
+
+// Whether only these places have a link that they didn't have `before`.
+pub spec fn Forest.gains_links_only_at(self, before: Forest, places: [MessageId]) -> Bool {
+  every id: MessageId {
+    every next in @above(id) { before.above(id).has(next) or places.has(id) }
+  }
+}
+
+// Whether there's no new link, except perhaps one from `child` up to `added`.
+spec fn Forest.gains_only(self, before: Forest, child: MessageId, added: MessageId) -> Bool {
+  every id: MessageId {
+    every next in @above(id) {
+      before.above(id).has(next) or (id == child and next == added)
+    }
+  }
+}
+
 // ## Ways up
 
 proof fn reached(forest: Forest, id: MessageId, top: MessageId, steps: Steps) {
@@ -89,6 +132,48 @@ proof fn reaches_in_turn(
   }
 }
 
+proof fn reaches_within(
+  forest: Forest,
+  conversations: Conversations,
+  id: MessageId,
+  top: MessageId,
+  steps: Int,
+) {
+  require forest.stays_within(conversations), forest.reaches(id, top, steps)
+  claim conversations.label_of(id) == conversations.label_of(top)
+
+  if id != top and steps > 0 {
+    prove every next in forest.above(id) {
+      if forest.reaches(next, top, steps - 1) {
+        conversations.label_of(next) == conversations.label_of(top)
+      }
+    } by {
+      if forest.reaches(next, top, steps - 1) {
+        reaches_within(forest, conversations, next, top, steps - 1)
+      }
+    }
+  }
+}
+
+pub proof fn branch_is_in_conversation(
+  forest: Forest,
+  conversations: Conversations,
+  id: MessageId,
+  top: MessageId,
+) {
+  require forest.stays_within(conversations), forest.is_under(id, top)
+  claim conversations.label_of(id) == conversations.label_of(top)
+  prove every steps: Steps {
+    if forest.reaches(id, top, steps.count) {
+      conversations.label_of(id) == conversations.label_of(top)
+    }
+  } by {
+    if forest.reaches(id, top, steps.count) {
+      reaches_within(forest, conversations, id, top, steps.count)
+    }
+  }
+}
+
 // ## What a walk finds
 
 // Whether every link up from these places leads to another of them.
@@ -124,6 +209,44 @@ proof fn lineage_is_whole(forest: Forest, places: Set<MessageId>, id: MessageId,
     if forest.reaches(id, top, steps.count) { places.has(top) }
   } by {
     stays_inside(forest, places, id, top, steps.count)
+  }
+}
+
+// Whether every link up to these places comes from another of them.
+spec fn Forest.is_closed_downward(self, places: Set<MessageId>) -> Bool {
+  every id: MessageId {
+    every next in @above(id) { not places.has(next) or places.has(id) }
+  }
+}
+
+proof fn starts_inside(
+  forest: Forest,
+  places: Set<MessageId>,
+  id: MessageId,
+  top: MessageId,
+  steps: Int,
+) {
+  require forest.is_closed_downward(places), places.has(top), forest.reaches(id, top, steps)
+  claim places.has(id)
+
+  if id != top and steps > 0 {
+    prove every next in forest.above(id) {
+      if forest.reaches(next, top, steps - 1) { places.has(next) }
+    } by {
+      if forest.reaches(next, top, steps - 1) {
+        starts_inside(forest, places, next, top, steps - 1)
+      }
+    }
+  }
+}
+
+proof fn branch_is_whole(forest: Forest, places: Set<MessageId>, id: MessageId, top: MessageId) {
+  require forest.is_closed_downward(places), places.has(top)
+  claim if forest.is_under(id, top) { places.has(id) }
+  prove every steps: Steps {
+    if forest.reaches(id, top, steps.count) { places.has(id) }
+  } by {
+    if forest.reaches(id, top, steps.count) { starts_inside(forest, places, id, top, steps.count) }
   }
 }
 

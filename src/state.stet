@@ -118,6 +118,8 @@ pub fn State.publish(
   label = @conversations.join(named)
   @follows.merge(parts, label)
 
+  prove if (old self).is_valid() { @forest.stays_within(@conversations) }
+  prove forest.are_with(@conversations, mail.references, mail.id)
   moved = @forest.thread(mail.id, mail.references)
   changed = Set.of(moved + [mail.id])
   audience.add_branch_followers(edit to_tell, @forest, @follows, label, changed)

@@ -3,7 +3,9 @@ part of state
 
 // Every change is proved to keep this true.
 spec fn State.is_valid(self) -> Bool {
-  @forest.has_no_loop() and @follows.is_filed_by(@conversations)
+  @forest.has_no_loop()
+    and @forest.stays_within(@conversations)
+    and @follows.is_filed_by(@conversations)
 }
 
 pub proof fn new_state_is_valid() { claim State.new().is_valid() }
