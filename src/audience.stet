@@ -22,12 +22,18 @@ pub fn of_merge(
   id: MessageId,
 ) -> Audience {
   claim is_about_merge(result, conversations, follows, parts, id)
+  claim has_all_of_merge(result, conversations, follows, parts, parts, id)
+  claim has_only_followers(result, follows, parts)
 
   (followers, followed) = conversation_followers(follows, parts)
   var audience = Audience()
   add_news(edit audience, followers, [id])
-  for part in parts {
+  for at, part in parts {
     invariant is_about_merge(audience, conversations, follows, parts, id)
+    invariant has_all_of_merge(audience, conversations, follows, parts, parts[..at], id)
+    invariant every person: Person {
+      if audience.has(person) { followers.has(person) }
+    }
 
     outsiders = followers.filter((person, _) => not followed.has((person, part)))
     if not outsiders.is_empty() {
@@ -44,16 +50,43 @@ fn conversation_followers(
   parts: [Label],
 ) -> (Map<Person, Follow>, Set<(Person, Label)>) {
   claim every person, follow in result.0 { follows_one_of(follows, person, follow, parts) }
+  claim every person: Person {
+    if follows_any(follows, person, parts) { result.0.has(person) }
+  }
+
+  claim every person: Person, part: Label {
+    if result.1.has((person, part)) { follows_any(follows, person, [part]) }
+  }
 
   var followers = Map<Person, Follow>(), followed = Set<(Person, Label)>()
-  for part in parts {
+  for at, part in parts {
     invariant every person, follow in followers { follows_one_of(follows, person, follow, parts) }
+    invariant every person: Person, follow: Follow {
+      if follows_one_of(follows, person, follow, parts[..at]) { followers.has(person) }
+    }
 
-    for (person, follow) in follows.in_conversation(part) {
+    invariant every person: Person, label: Label {
+      if followed.has((person, label)) { follows_any(follows, person, [label]) }
+    }
+
+    listed = follows.in_conversation(part)
+    for done, (person, follow) in listed {
       invariant every other, first in followers { follows_one_of(follows, other, first, parts) }
+      invariant every other: Person, their: Follow {
+        if follows_one_of(follows, other, their, parts[..at]) { followers.has(other) }
+      }
+
+      invariant every (other, their) in listed[..done] {
+        their.scope is :branch or followers.has(other)
+      }
+
+      invariant every other: Person, label: Label {
+        if followed.has((other, label)) { follows_any(follows, other, [label]) }
+      }
 
       if follow.scope is :conversation {
         if not followers.has(person) { followers[person] = follow }
+        prove follows_one_of(follows, person, follow, [part])
         followed.add((person, part))
       }
     }
@@ -76,12 +109,24 @@ pub fn add_branch_followers(
   changed: Set<MessageId>,
 ) {
   claim adds_only_branches(audience, old audience, forest, follows)
+  claim has_all_news_of(audience, old audience)
+  claim has_all_of_branches(audience, old audience, forest, follows, label, changed)
 
   followers = branch_followers(follows, label, audience)
   if followers.is_empty() { return }
 
   for top in changed {
     invariant adds_only_branches(audience, old audience, forest, follows)
+    invariant has_all_news_of(audience, old audience)
+    invariant every person: Person, above: MessageId, done: MessageId, id: MessageId {
+      if changed.has(done)
+          and not _rest.has(done)
+          and is_listed(followers, person, above)
+          and forest.has_clear_way(done, above, changed)
+          and forest.is_under(id, done) {
+        tells(audience, person, id)
+      }
+    }
 
     nearest = nearest_follows(forest, followers, top, changed)
     if not nearest.is_empty() {
@@ -101,13 +146,17 @@ pub fn add_branch_followers(
 // Leaves out anyone who is in the audience already, since they follow the whole conversation.
 fn branch_followers(follows: Follows, label: Label, audience: Audience) -> BranchFollowers {
   claim every person: Person, top: MessageId {
-    if is_listed(result, person, top) { follows.has(person, Follow { scope: :branch, id: top }) }
+    is_listed(result, person, top)
+      == (follows_branch(follows, person, top, label) and not audience.has(person))
   }
 
   var followers = BranchFollowers()
-  for (person, follow) in follows.in_conversation(label) {
+  listed = follows.in_conversation(label)
+  for at, (person, follow) in listed {
     invariant every other: Person, top: MessageId {
-      if is_listed(followers, other, top) { follows.has(other, Follow { scope: :branch, id: top }) }
+      is_listed(followers, other, top)
+        == (listed[..at].has((other, Follow { scope: :branch, id: top }))
+          and not audience.has(other))
     }
 
     if follow.scope is :branch and not audience.has(person) {
@@ -119,6 +168,10 @@ fn branch_followers(follows: Follows, label: Label, audience: Audience) -> Branc
 }
 
 fn add_news(edit audience: Audience, followers: Map<Person, Follow>, take ids: List<MessageId>) {
+  claim every person: Person {
+    if audience.has(person) { (old audience).has(person) or followers.has(person) }
+  }
+
   claim every person: Person, follow: Follow, id: MessageId {
     lists(audience, person, follow, id)
       == (lists(old audience, person, follow, id)
@@ -151,10 +204,28 @@ fn nearest_follows(
       and is_listed(followers, person, follow.id)
   }
 
+  claim every person: Person, top: MessageId {
+    if is_listed(followers, person, top) and forest.has_clear_way(start, top, changed) {
+      result.has(person)
+    }
+  }
+
   var nearest = Map<Person, Follow>()
-  for place in forest.lineage(start, ends: changed) {
+  lineage = forest.lineage(start, ends: changed)
+  for place in lineage {
+    invariant every person: Person, top: MessageId {
+      if lineage.has(top) and not _rest.has(top) and is_listed(followers, person, top) {
+        nearest.has(person)
+      }
+    }
+
     people = followers.get(place) else continue
-    for person in people {
+    spec found = nearest
+    for at, person in people {
+      invariant every other: Person {
+        if found.has(other) or people[..at].has(other) { nearest.has(other) }
+      }
+
       if not nearest.has(person) { nearest[person] = Follow { scope: :branch, id: place } }
     }
   }

@@ -56,3 +56,68 @@ pub spec fn adds_only_branches(
     }
   }
 }
+
+pub spec fn tells(audience: Audience, person: Person, id: MessageId) -> Bool {
+  any follow: Follow { lists(audience, person, follow, id) }
+}
+
+pub spec fn follows_any(follows: Follows, person: Person, parts: [Label]) -> Bool {
+  any follow: Follow { follows_one_of(follows, person, follow, parts) }
+}
+
+// Whether all who follow one of `parts` are told of the parts in `done` that they didn't follow,
+// and of the mail `id`.
+pub spec fn has_all_of_merge(
+  audience: Audience,
+  conversations: Conversations,
+  follows: Follows,
+  parts: [Label],
+  done: [Label],
+  id: MessageId,
+) -> Bool {
+  every person: Person, place: MessageId {
+    if follows_any(follows, person, parts)
+        and (place == id
+          or (done.has(conversations.label_of(place))
+            and not follows_any(follows, person, [conversations.label_of(place)]))) {
+      tells(audience, person, place)
+    }
+  }
+}
+
+pub spec fn has_all_news_of(audience: Audience, before: Audience) -> Bool {
+  every person: Person, follow: Follow, id: MessageId {
+    if lists(before, person, follow, id) { lists(audience, person, follow, id) }
+  }
+}
+
+// Whether the person follows the branch under `top`, and that's filed in the conversation `label`.
+pub spec fn follows_branch(follows: Follows, person: Person, top: MessageId, label: Label) -> Bool {
+  follows.has(person, Follow { scope: :branch, id: top })
+    and follows.filed_under(person, top) == label
+}
+
+pub spec fn has_only_followers(audience: Audience, follows: Follows, parts: [Label]) -> Bool {
+  every person: Person {
+    if audience.has(person) { follows_any(follows, person, parts) }
+  }
+}
+
+// Whether each follower of a branch is told of all that's below a changed place in it, unless they
+// were in the audience `before`.
+pub spec fn has_all_of_branches(
+  audience: Audience,
+  before: Audience,
+  forest: Forest,
+  follows: Follows,
+  label: Label,
+  changed: Set<MessageId>,
+) -> Bool {
+  every person: Person, top: MessageId, id: MessageId {
+    if follows_branch(follows, person, top, label)
+        and not before.has(person)
+        and forest.has_change_between(id, top, changed) {
+      tells(audience, person, id)
+    }
+  }
+}

@@ -56,13 +56,14 @@ fn Forest.linked_below(self, id: MessageId) -> List<MessageId> {
 
 // Returns `id` and the places above it, going upward. It doesn't go up into any of `ends`.
 pub fn Forest.lineage(self, id: MessageId, ends: Set<MessageId> = Set()) -> Set<MessageId> {
-  claim result.has(id)
   claim every place: MessageId {
     if result.has(place) { @is_under(id, place) }
   }
 
   claim every place: MessageId {
-    every next in @above(place) { not result.has(place) or result.has(next) or ends.has(next) }
+    if @has_clear_way(id, place, ends) or (ends.is_empty() and @is_under(id, place)) {
+      result.has(place)
+    }
   }
 
   var found = Set<MessageId>(), waiting: List<MessageId> = [id]
@@ -86,6 +87,14 @@ pub fn Forest.lineage(self, id: MessageId, ends: Set<MessageId> = Set()) -> Set<
     if found.add(place) {
       waiting.append(@linked_above(place).filter(next => not ends.has(next)))
     }
+  }
+
+  prove every place: MessageId {
+    if @has_clear_way(id, place, ends) or (ends.is_empty() and @is_under(id, place)) {
+      found.has(place)
+    }
+  } by {
+    lineage_is_whole(self, found, ends, id, place)
   }
 
   found
@@ -137,10 +146,7 @@ fn Forest.is_in_branch(self, id: MessageId, top: MessageId) -> Bool {
     return id == top
   }
 
-  if id == top { return true }
-  lineage = @lineage(id)
-  proof lineage_is_whole(self, lineage, id, top)
-  lineage.has(top)
+  id == top or @lineage(id).has(top)
 }
 
 pub data Place { id: MessageId, depth: Int }

@@ -176,39 +176,57 @@ pub proof fn branch_is_in_conversation(
 
 // ## What a walk finds
 
-// Whether every link up from these places leads to another of them.
-spec fn Forest.is_closed_upward(self, places: Set<MessageId>) -> Bool {
+// Whether every link up from these places leads to another of them, or to one of `ends`.
+spec fn Forest.is_closed_upward(self, places: Set<MessageId>, ends: Set<MessageId>) -> Bool {
   every id: MessageId {
-    every next in @above(id) { not places.has(id) or places.has(next) }
+    every next in @above(id) { not places.has(id) or places.has(next) or ends.has(next) }
   }
 }
 
 proof fn stays_inside(
   forest: Forest,
   places: Set<MessageId>,
+  ends: Set<MessageId>,
   id: MessageId,
   top: MessageId,
   steps: Int,
 ) {
-  require forest.is_closed_upward(places), places.has(id), forest.reaches(id, top, steps)
-  claim places.has(top)
+  require forest.is_closed_upward(places, ends), places.has(id)
+  claim if forest.reaches_short_of(id, top, ends, steps) { places.has(top) }
+  claim if ends.is_empty() and forest.reaches(id, top, steps) { places.has(top) }
 
   if id != top and steps > 0 {
     prove every next in forest.above(id) {
-      if forest.reaches(next, top, steps - 1) { places.has(top) }
+      if not ends.has(next)
+          and (forest.reaches_short_of(next, top, ends, steps - 1)
+            or (ends.is_empty() and forest.reaches(next, top, steps - 1))) {
+        places.has(top)
+      }
     } by {
-      if forest.reaches(next, top, steps - 1) { stays_inside(forest, places, next, top, steps - 1) }
+      if not ends.has(next) { stays_inside(forest, places, ends, next, top, steps - 1) }
     }
   }
 }
 
-proof fn lineage_is_whole(forest: Forest, places: Set<MessageId>, id: MessageId, top: MessageId) {
-  require forest.is_closed_upward(places), places.has(id)
-  claim if forest.is_under(id, top) { places.has(top) }
+proof fn lineage_is_whole(
+  forest: Forest,
+  places: Set<MessageId>,
+  ends: Set<MessageId>,
+  id: MessageId,
+  top: MessageId,
+) {
+  require forest.is_closed_upward(places, ends), places.has(id)
+  claim if forest.has_clear_way(id, top, ends) or (ends.is_empty() and forest.is_under(id, top)) {
+    places.has(top)
+  }
+
   prove every steps: Steps {
-    if forest.reaches(id, top, steps.count) { places.has(top) }
+    if forest.reaches_short_of(id, top, ends, steps.count)
+        or (ends.is_empty() and forest.reaches(id, top, steps.count)) {
+      places.has(top)
+    }
   } by {
-    stays_inside(forest, places, id, top, steps.count)
+    stays_inside(forest, places, ends, id, top, steps.count)
   }
 }
 
@@ -268,6 +286,128 @@ proof fn outside_of_leaf(forest: Forest, id: MessageId, leaf: MessageId) {
   if id != leaf {
     prove every steps: Steps { not forest.reaches(id, leaf, steps.count) } by {
       never_reaches_leaf(forest, id, leaf, steps.count)
+    }
+  }
+}
+
+// ## Finding what a change has added to a branch
+
+spec fn Forest.reaches_short_of(
+  self,
+  id: MessageId,
+  top: MessageId,
+  ends: Set<MessageId>,
+  steps: Int,
+) -> Bool {
+  id == top
+    or (steps > 0 and any next in @above(id) {
+      not ends.has(next) and @reaches_short_of(next, top, ends, steps - 1)
+    })
+}
+
+// Whether a way leads up from `id` to `top` without going into any of `ends`.
+pub spec fn Forest.has_clear_way(
+  self,
+  id: MessageId,
+  top: MessageId,
+  ends: Set<MessageId>,
+) -> Bool {
+  opaque
+  any steps: Steps { @reaches_short_of(id, top, ends, steps.count) }
+}
+
+// Whether `id` is under one of `changed`, which has a way up to `top` that's clear of the others.
+pub spec fn Forest.has_change_between(
+  self,
+  id: MessageId,
+  top: MessageId,
+  changed: Set<MessageId>,
+) -> Bool {
+  any place: MessageId {
+    changed.has(place) and @is_under(id, place) and @has_clear_way(place, top, changed)
+  }
+}
+
+proof fn cleared(
+  forest: Forest,
+  id: MessageId,
+  top: MessageId,
+  ends: Set<MessageId>,
+  steps: Steps,
+) {
+  require forest.reaches_short_of(id, top, ends, steps.count)
+  claim forest.has_clear_way(id, top, ends)
+}
+
+proof fn clear_through(
+  forest: Forest,
+  id: MessageId,
+  next: MessageId,
+  top: MessageId,
+  ends: Set<MessageId>,
+) {
+  require forest.above(id).has(next), not ends.has(next), forest.has_clear_way(next, top, ends)
+  claim forest.has_clear_way(id, top, ends)
+  prove every steps: Steps {
+    if forest.reaches_short_of(next, top, ends, steps.count) { forest.has_clear_way(id, top, ends) }
+  } by {
+    if forest.reaches_short_of(next, top, ends, steps.count) {
+      cleared(forest, id, top, ends, Steps { count: max(steps.count, 0) + 1 })
+    }
+  }
+}
+
+proof fn way_is_old_or_changed(
+  before: Forest,
+  after: Forest,
+  changed: Set<MessageId>,
+  id: MessageId,
+  top: MessageId,
+  steps: Int,
+) {
+  require after.gains_links_only_at(before, changed.keys()), after.reaches(id, top, steps)
+  claim after.has_change_between(id, top, changed)
+    or (not changed.has(id) and before.is_under(id, top) and after.has_clear_way(id, top, changed))
+
+  under_itself(before, id)
+  under_itself(after, id)
+  if id == top {
+    cleared(after, id, top, changed, Steps { count: 0 })
+  } else if steps > 0 {
+    next = after.above(id).first_where(each => after.reaches(each, top, steps - 1)) else return
+    way_is_old_or_changed(before, after, changed, next, top, steps - 1)
+    if after.has_change_between(next, top, changed) {
+      prove every place: MessageId {
+        if after.is_under(next, place) { after.is_under(id, place) }
+      } by {
+        if after.is_under(next, place) { under_through(after, id, next, place) }
+      }
+    } else {
+      clear_through(after, id, next, top, changed)
+      if not changed.has(id) { under_through(before, id, next, top) }
+    }
+  }
+}
+
+// This is why it's enough to look up and down from the places that a mail changed.
+pub proof fn branch_grows_at_changes(
+  before: Forest,
+  after: Forest,
+  changed: Set<MessageId>,
+  id: MessageId,
+  top: MessageId,
+) {
+  require after.gains_links_only_at(before, changed.keys()), after.is_under(id, top)
+  claim after.has_change_between(id, top, changed)
+    or (not changed.has(id) and before.is_under(id, top))
+  prove every steps: Steps {
+    if after.reaches(id, top, steps.count) {
+      after.has_change_between(id, top, changed)
+        or (not changed.has(id) and before.is_under(id, top))
+    }
+  } by {
+    if after.reaches(id, top, steps.count) {
+      way_is_old_or_changed(before, after, changed, id, top, steps.count)
     }
   }
 }

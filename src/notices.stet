@@ -60,3 +60,7 @@ pub spec fn Notices.has_all_of(self, earlier: Notices) -> Bool {
     earlier.told.row(key) is none or identical(@told.row(key), earlier.told.row(key))
   }
 }
+
+pub spec fn Notices.has_told(self, person: Person, id: MessageId) -> Bool {
+  @told.row((person, id)) is not none
+}

@@ -7,7 +7,7 @@ import server/saved_state
 import server/store
 import ./access { Person }
 import ./audience { Audience, News }
-import ./conversations { Conversations }
+import ./conversations { Conversations, Label }
 import ./follows { Follow, Follows }
 import ./forest { Forest }
 import ./mail { Mail, MessageId, Summary }
@@ -115,6 +115,7 @@ pub fn State.publish(
 
   @messages.insert(mail.id, Message { arrival: @messages.size() + 1, summary: mail.summary })
   var to_tell = audience.of_merge(@conversations, @follows, parts, mail.id)
+  spec of_merge = to_tell
   label = @conversations.join(named)
   @follows.merge(parts, label)
 
@@ -132,6 +133,29 @@ pub fn State.publish(
     }
   }
 
+  prove if (old self).is_valid() { @is_after_mail(old self, mail.id, parts, label, changed) }
+  prove every person: Person, follow: Follow, id: MessageId {
+    if (old self).is_valid() and @is_due(person, follow, id) {
+      (old @notices).has_told(person, id) or audience.tells(to_tell, person, id)
+    }
+  } by {
+    if (old self).is_valid() and @is_due(person, follow, id) {
+      nobody_is_missed(
+        old self,
+        self,
+        mail.id,
+        parts,
+        label,
+        changed,
+        of_merge,
+        to_tell,
+        person,
+        follow,
+        id,
+      )
+    }
+  }
+
   @announce_to_all(to_tell, mail.id)
   :new
 }
@@ -139,11 +163,25 @@ pub fn State.publish(
 fn State.announce_to_all(edit self, to_tell: Audience, new_id: MessageId) {
   claim @notices.has_all_of(old @notices)
   claim @adds_only_notices_of(to_tell, old @notices)
+  claim if succeeds {
+    every person: Person, id: MessageId {
+      if audience.tells(to_tell, person, id) and @messages.row(id) is not none {
+        @notices.has_told(person, id)
+      }
+    }
+  }
 
   notices_before = @notices.told.size()
   for person, news in to_tell {
     invariant @notices.has_all_of(old @notices)
     invariant @adds_only_notices_of(to_tell, old @notices)
+    invariant every other: Person, follow: Follow, id: MessageId {
+      if not _rest.has(other)
+          and audience.lists(to_tell, other, follow, id)
+          and @messages.row(id) is not none {
+        @notices.has_told(other, id)
+      }
+    }
 
     @announce(person, news, id => if id == new_id { :new } else { :found })
     if @notices.told.size() - notices_before > max_notices_per_mail { fail Rejection.too_many }
@@ -183,11 +221,27 @@ fn State.announce(edit self, person: Person, news: [News], reason_for: fn(Messag
     }
   }
 
+  claim every follow: Follow, id: MessageId {
+    if audience.mentions(news, follow, id) and @messages.row(id) is not none {
+      @notices.has_told(person, id)
+    }
+  }
+
   arrived = news.flat_map(item => {
     item.places.filter_map(id => ((try @messages.get(id)).arrival, id, item.follow))
   })
 
-  for (_, id, follow) in arrived.sorted_by(entry => entry.0) {
+  prove every item in news {
+    every id in item.places {
+      if @messages.row(id) is some(message) { arrived.has((message.arrival, id, item.follow)) }
+    }
+  }
+
+  in_order = arrived.sorted_by(entry => entry.0)
+  for at, (_, id, follow) in in_order {
+    invariant @notices.has_all_of(old @notices)
+    invariant every entry in in_order[..at] { @notices.has_told(person, entry.1) }
+
     @notices.tell(person, id, reason_for(id), follow)
   }
 }
