@@ -24,6 +24,7 @@ SPEC.md is a brief, so these are our choices. The owner may want others.
 ## Other rules
 - A person has one follow for each identifier, and following it again sets its scope. After a merge they may have several on one conversation, and hear of it until they've ended them all.
 - Ending a follow takes back no notice, and following again announces only what the person hasn't heard.
+- A listener's request is answered after the notices that are waiting for it. So a second LISTEN on one connection repeats any that were sent after its number. A client that stops reading is disconnected.
 - Notices that are made together are in the order that their messages arrived, whatever their dates say.
 - A mail's parent is the last of its References. The first identifier in In-Reply-To is added after those, unless In-Reply-To has that last one. References to the mail itself are skipped.
 - References that are too broken to make a link still join conversations. So TREE may show several roots. Roots and replies are in the order of their identifiers.

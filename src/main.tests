@@ -189,6 +189,66 @@ test "a long list of notices comes whole and in order" {
   })
 }
 
+// Gives Ann 250 notices while she isn't reading. That's more than her connection holds, so the
+// broker is left waiting partway through them.
+fn begin_long_backlog() {
+  subject = "s".repeat(256)
+  mails = List.filled_by(250, i => {
+    "PUBLISH\nMessage-ID: <{i}>\nIn-Reply-To: <a>\nSubject: {subject}\nFrom: {subject}\nDate: {subject}\n\n"
+  })
+
+  expect send("feeder", mails.join("")).lines().size == 250
+  expect publish("x") == "OK new <x>\n"
+  sign_in("ann", on: "ann")
+  expect send("ann", "LISTEN 0\n") == "OK 0\n"
+  sign_in("ann", on: "phone")
+  expect send("phone", "FOLLOW CONVERSATION <a>\n") == "OK\n"
+}
+
+fn backlog_after(number: Int) -> List<Text> {
+  List.filled_by(250 - number, i => "NOTICE {number + i + 1} existing <{number + i}>")
+}
+
+test "a FOLLOW, or new mail, in the middle of a backlog neither skips nor repeats a notice" {
+  with_server(() => {
+    begin_long_backlog()
+    expect publish("b", "<a>") == "OK new <b>\n"
+    rest = send("ann", "FOLLOW BRANCH <a>\nFOLLOW BRANCH <x>\n")
+    expect headings(rest)
+      == backlog_after(0) + ["NOTICE 251 new <b>", "OK", "OK", "NOTICE 252 existing <x>"]
+  })
+}
+
+test "a LISTEN in the middle of a backlog waits for its end, and then starts where it says" {
+  with_server(() => {
+    begin_long_backlog()
+    number = each(30, 250, 251)
+    rest = send("ann", "LISTEN {number}\n")
+    answer: List<Text> = if number > 250 {
+      ["ERR ahead"]
+    } else {
+      ["OK 250"] + backlog_after(number)
+    }
+
+    expect headings(rest) == backlog_after(0) + answer
+
+    expect publish("b", "<a>") == "OK new <b>\n"
+    expect headings(receive("ann")) == ["NOTICE 251 new <b>"]
+  })
+}
+
+test "a listener that stops reading holds up nobody, is cut off, and gets the rest when it's back" {
+  with_server(() => {
+    begin_long_backlog()
+    expect publish("y") == "OK new <y>\n"
+    scenarios.wait(1h)
+    expect write_bytes("ann", "", 2s).is_closed()
+
+    sign_in("ann", on: "later")
+    expect headings(send("later", "LISTEN 30\n")) == ["OK 250"] + backlog_after(30)
+  })
+}
+
 // ## Connections
 
 test "nothing runs without the right token" {

@@ -28,25 +28,49 @@ pub type Notices {
 
 pub Notices is store.Tables { may edit }
 
-pub fn Notices.new() -> Notices { Notices {} }
+pub fn Notices.new() -> Notices {
+  claim result.is_numbered()
+
+  Notices {}
+}
 
 // Returns 0 for a person who has had none.
 pub fn Notices.latest_number(self, person: Person) -> Int { @told.count_under(person) }
 
 // Returns the next few of a person's notices, in order.
-pub fn Notices.after(self, person: Person, number: Int, limit: Int) -> List<(MessageId, Notice)> {
-  @told
-    .all_by(it => it.number)
-    .under(person)
-    .after((person, number))
-    .limit(limit)
-    .map(row => (row.key().1, row.value()))
+pub fn Notices.after(self, person: Person, number: Size, limit: Size) -> List<(MessageId, Notice)> {
+  claim every (id, notice) in result { @told.row((person, id)) == notice }
+  claim every i, (_, notice) in result { notice.number == number + i + 1 }
+  claim result.size == min(limit, max(@latest_number(person) - number, 0))
+
+  var batch = List<(MessageId, Notice)>()
+  for next in number + 1..min(number + limit, @latest_number(person)) + 1 {
+    invariant batch.size == next - number - 1
+
+    found = @told.find(it => it.number, (person, next))
+    prove every id: MessageId {
+      if @told.row((person, id))?.number == next { found is not none }
+    }
+
+    prove 1 <= next <= @told.count_in(:under(person))
+    prove if @is_numbered() {
+      any id: MessageId { @told.row((person, id))?.number == next }
+    }
+
+    // So the panic can't happen in a valid State.
+    prove if @is_numbered() { found is not none }
+    (key, notice) = found else panic("a person's numbers have no gap")
+    batch.push((key.1, notice))
+  }
+
+  batch
 }
 
 // Does nothing if the person has been told about that message.
 pub fn Notices.tell(edit self, person: Person, id: MessageId, reason: Reason, follow: Follow) {
   claim @told.row((person, id)) is not none
   claim @has_all_of(old self)
+  claim if (old self).is_numbered() { @is_numbered() }
   claim @told.differs_only_at(old @told, (person, id)) or identical(self, old self)
   claim if (old @told).row((person, id)) is none { @told.row((person, id))?.follow == follow }
 
@@ -63,4 +87,21 @@ pub spec fn Notices.has_all_of(self, earlier: Notices) -> Bool {
 
 pub spec fn Notices.has_told(self, person: Person, id: MessageId) -> Bool {
   @told.row((person, id)) is not none
+}
+
+// Whether each person's notices have the numbers from 1 to their latest, each just once.
+pub spec fn Notices.is_numbered(self) -> Bool {
+  (every key: (Person, MessageId) {
+    if @told.row(key) is some(notice) { 1 <= notice.number <= @told.count_in(:under(key.0)) }
+  })
+    and (every person: Person, a: MessageId, b: MessageId {
+      a == b
+        or @told.row((person, a)) is none
+        or @told.row((person, a))?.number != @told.row((person, b))?.number
+    })
+    and (every person: Person, number: Int {
+      if 1 <= number <= @told.count_in(:under(person)) {
+        any id: MessageId { @told.row((person, id))?.number == number }
+      }
+    })
 }

@@ -1,21 +1,20 @@
 // Serves a member of staff who has signed in.
 import server/listener { Connection }
 import ./access { Person }
+import ./feed { Feed }
 import ./protocol
 import ./rejection { Rejection }
 import ./replies
 import ./state { database, State }
 
-const notices_per_send = 100
-
 // A line that isn't a command fails, and so ends the connection.
 pub fn serve(edit connection: Connection, person: Person) {
   connection.send("OK\n")
-  var last_sent: Int? = none  // The number of the last notice that a listening client has.
+  var listening: Feed? = none
   loop {
     connection.mark_idle()  // A shutdown doesn't wait for a connection that is between requests.
-    line = if edit last_sent is some(number) {
-      push_notices_until_line(edit connection, person, edit number)
+    line = if edit listening is some(notices) {
+      push_notices_until_line(edit connection, edit notices)
     } else {
       connection.read_line(protocol.max_line_size)
     }
@@ -34,7 +33,7 @@ pub fn serve(edit connection: Connection, person: Person) {
         if after > latest {
           Rejection.ahead.reply()
         } else {
-          last_sent = after
+          listening = feed.start(person, after)
           "OK {latest}\n"
         }
       }
@@ -57,29 +56,29 @@ fn save(apply: pure fn(edit State) fails Rejection uses nothing) -> Text {
 }
 
 // Notices are read from what's saved, so a slow client holds up nobody, and needs no queue.
-fn push_notices_until_line(
-  edit connection: Connection,
-  person: Person,
-  edit last_sent: Int,
-) -> List<u8> {
+fn push_notices_until_line(edit connection: Connection, edit notices: Feed) -> List<u8> {
+  // It sends nothing but the feed's batches, and sends each once, before it takes the next.
+  claim before Connection.send(_, bytes) {
+    Connection.send.calls.size + 1 == Feed.next_lines.calls.size
+      and last Feed.next_lines returned lines
+      and bytes == lines.join("")
+  }
+
+  claim if succeeds { Connection.send.calls.size == Feed.next_lines.calls.size }
+
   loop {
-    lines = notice_lines(database.state(), person, last_sent)
+    invariant Connection.send.calls.size == Feed.next_lines.calls.size
+
+    lines = notices.next_lines(database.state())
     connection.send(lines.join(""))
     connection.mark_idle()
-    last_sent += lines.size
     if not lines.is_empty() { continue }
 
-    sent = last_sent
-    news = database.watch(saved => saved.notices.latest_number(person) > sent) catch _ {
+    news = database.watch(saved => notices.has_news(saved)) catch _ {
       fail listener.EndReason.aborted
     }
 
     return connection.read_line_or(protocol.max_line_size, news.key, () => news.is_due())
       else continue
   }
-}
-
-fn notice_lines(saved: State, person: Person, after: Int) -> List<Text> {
-  saved.notices.after(person, after, notices_per_send)
-    .map(((id, notice)) => replies.notice_line(saved, id, notice))
 }

@@ -117,12 +117,34 @@ pub fn State.publish(
   var to_tell = audience.of_merge(@conversations, @follows, parts, mail.id)
   spec of_merge = to_tell
   label = @conversations.join(named)
+  prove parts.has(label)
+  prove every place: MessageId {
+    @conversations.label_of(place)
+      == if parts.has((old @conversations).label_of(place)) {
+        label
+      } else {
+        (old @conversations).label_of(place)
+      }
+  }
+
   @follows.merge(parts, label)
 
   prove if (old self).is_valid() { @forest.stays_within(@conversations) }
   prove forest.are_with(@conversations, mail.references, mail.id)
   moved = @forest.thread(mail.id, mail.references)
-  changed = Set.of(moved + [mail.id])
+  var changed = Set.of(moved)
+  changed.add(mail.id)
+  prove every place: MessageId {
+    if moved.has(place) { changed.keys().has(place) }
+  }
+
+  prove @forest.gains_links_only_at(old @forest, changed.keys())
+  prove if (old self).is_valid() {
+    every place: MessageId {
+      not changed.has(place) or @conversations.label_of(place) == label
+    }
+  }
+
   audience.add_branch_followers(edit to_tell, @forest, @follows, label, changed)
 
   prove if (old self).is_valid() {
@@ -162,6 +184,7 @@ pub fn State.publish(
 
 fn State.announce_to_all(edit self, to_tell: Audience, new_id: MessageId) {
   claim @notices.has_all_of(old @notices)
+  claim if (old @notices).is_numbered() { @notices.is_numbered() }
   claim @adds_only_notices_of(to_tell, old @notices)
   claim if succeeds {
     every person: Person, id: MessageId {
@@ -174,6 +197,7 @@ fn State.announce_to_all(edit self, to_tell: Audience, new_id: MessageId) {
   notices_before = @notices.told.size()
   for person, news in to_tell {
     invariant @notices.has_all_of(old @notices)
+    invariant if (old @notices).is_numbered() { @notices.is_numbered() }
     invariant @adds_only_notices_of(to_tell, old @notices)
     invariant every other: Person, follow: Follow, id: MessageId {
       if not _rest.has(other)
@@ -213,6 +237,7 @@ pub fn State.unfollow(edit self, person: Person, id: MessageId) {
 // only held is passed over, and gets its turn when its message comes.
 fn State.announce(edit self, person: Person, news: [News], reason_for: fn(MessageId) -> Reason) {
   claim @notices.has_all_of(old @notices)
+  claim if (old @notices).is_numbered() { @notices.is_numbered() }
   claim every key: (Person, MessageId) {
     if (old @notices).told.row(key) is none and @notices.told.row(key) is some(notice) {
       key.0 == person
@@ -240,6 +265,7 @@ fn State.announce(edit self, person: Person, news: [News], reason_for: fn(Messag
   in_order = arrived.sorted_by(entry => entry.0)
   for at, (_, id, follow) in in_order {
     invariant @notices.has_all_of(old @notices)
+    invariant if (old @notices).is_numbered() { @notices.is_numbered() }
     invariant every entry in in_order[..at] { @notices.has_told(person, entry.1) }
 
     @notices.tell(person, id, reason_for(id), follow)

@@ -88,7 +88,7 @@ test "each person may have 1,000 follows" {
 // ## Notices
 
 // Lists a person's notices after a number, as in "found b, new c".
-fn State.heard(self, person: Person, after: Int = 0) -> Text {
+fn State.heard(self, person: Person, after: Size = 0) -> Text {
   @notices.after(person, after, 1_000).map(((id, notice)) => "{notice.reason.name} {id}").join(", ")
 }
 

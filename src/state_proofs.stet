@@ -6,6 +6,7 @@ spec fn State.is_valid(self) -> Bool {
   @forest.has_no_loop()
     and @forest.stays_within(@conversations)
     and @follows.is_filed_by(@conversations)
+    and @notices.is_numbered()
     and @has_told_all_due()
 }
 

@@ -192,7 +192,17 @@ def main():
             server = start()
         follower = Client("STAFF", STAFF[-1])
         expect(follower.ask("LISTEN 150"), f"OK {150 + len(merged)}")
-        expect(follower.read_notices(151, len(merged)), merged)
+        expect(follower.read_notices(151, 10), merged[:10])
+
+        # The rest is 14 MB, so this client leaves in the middle, and the next one asks there.
+        follower.socket.shutdown(socket.SHUT_RDWR)
+        follower = Client("STAFF", STAFF[-1])
+        expect(follower.ask("LISTEN 160"), f"OK {150 + len(merged)}")
+        expect(follower.read_notices(161, 10), merged[10:20])
+        follower.socket.sendall(f"FOLLOW CONVERSATION <{merged[0]}>\n".encode())
+        expect(follower.read_notices(171, len(merged) - 20), merged[20:])
+        expect(follower.read(), "OK")
+        expect(follower.ask("QUIT"), "OK")
 
         server.terminate()
         expect(server.wait(10), 0)
