@@ -6,3 +6,12 @@ limits src/main.stet
   may read $BACKUP_SENT
   may edit $--data, data
   nobody may use saved_state.Tx.skip_proof
+
+  // Only a feeder publishes, and a person's follows and notices are only reached as that person.
+  // src/privacy is a proof, and never runs.
+  only src/talk may use src/feeder.serve, src/staff.serve
+  only src/feeder may use src/state.State.publish
+  only src/staff, src/privacy may use src/state.State.follow, src/state.State.unfollow
+  only src/staff, src/privacy may use src/feed.start, src/replies.following
+  only src/feed may use src/notices.Notices.after
+  nobody may use src/privacy.stet

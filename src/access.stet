@@ -8,7 +8,7 @@ pub type Person = Text  // A member of staff, by the name that's listed with the
 
 pub type Caller = feeder | staff(Person)
 
-pub type Access { feeders: config.Tokens, staff: config.Tokens }
+pub type Access { pub readonly feeders: config.Tokens, pub readonly staff: config.Tokens }
 
 pub fn from_env() -> Access {
   feeders = config.tokens_from_env("FEEDERS")

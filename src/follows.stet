@@ -30,7 +30,11 @@ pub Follows is store.Tables { may edit }
 pub fn Follows.new() -> Follows { Follows {} }
 
 pub fn Follows.of_person(self, person: Person) -> List<Follow> {
-  @entries.all().under(person).map(row => Follow { scope: row.value().scope, id: row.key().1 })
+  claim every follow: Follow { result.has(follow) == @has(person, follow) }
+  claim is_in_order(result)
+
+  rows = @entries.all().under(person).to_list()
+  rows.map((((_, id), entry)) => Follow { scope: entry.scope, id })
 }
 
 pub fn Follows.in_conversation(self, label: Label) -> List<(Person, Follow)> {
@@ -117,5 +121,45 @@ pub spec fn Follows.is_refiled(self, before: Follows, from: [Label], to: Label) 
     if before.entries.row(key) is some(entry) {
       @entries.row(key)?.label == if from.has(entry.label) { to } else { entry.label }
     }
+  }
+}
+
+pub spec fn Follows.has_room_for(self, person: Person, id: MessageId) -> Bool {
+  @entries.row((person, id)) is not none or @entries.count_in(:under(person)) < 1_000
+}
+
+// Whether every follow is as it was, apart from the one that this person has on `id`.
+pub spec fn Follows.differs_only_at(self, before: Follows, person: Person, id: MessageId) -> Bool {
+  every key: (Person, MessageId) {
+    key == (person, id) or identical(@entries.row(key), before.entries.row(key))
+  }
+}
+
+pub spec fn Follows.is_same_for_others(self, before: Follows, person: Person) -> Bool {
+  (every other: Person, id: MessageId {
+    other == person or identical(@entries.row((other, id)), before.entries.row((other, id)))
+  })
+    and every other: Person {
+      other == person or @entries.count_in(:under(other)) == before.entries.count_in(:under(other))
+    }
+}
+
+pub spec fn is_in_order(listed: [Follow]) -> Bool {
+  every j in 0..listed.size {
+    every i in 0..j { listed[i].id < listed[j].id }
+  }
+}
+
+pub proof fn same_list(a: [Follow], b: [Follow]) {
+  require is_in_order(a), is_in_order(b), every follow: Follow { a.has(follow) == b.has(follow) }
+  claim a == b
+
+  if a.size > 0 { prove b.has(a[0]) }
+  if b.size > 0 { prove a.has(b[0]) }
+  if a.size > 0 and b.size > 0 {
+    prove a[0] == b[0]
+    prove every follow in a[1..] { follow != a[0] and b.has(follow) }
+    prove every follow in b[1..] { follow != b[0] and a.has(follow) }
+    same_list(a[1..], b[1..])
   }
 }

@@ -105,3 +105,12 @@ pub spec fn Notices.is_numbered(self) -> Bool {
       }
     })
 }
+
+pub spec fn Notices.is_same_for_others(self, before: Notices, person: Person) -> Bool {
+  (every other: Person, id: MessageId {
+    other == person or identical(@told.row((other, id)), before.told.row((other, id)))
+  })
+    and every other: Person {
+      other == person or @told.count_in(:under(other)) == before.told.count_in(:under(other))
+    }
+}

@@ -33,7 +33,10 @@ pub fn memory_for_tree(state: State, id: MessageId) -> Int {
 }
 
 pub fn following(state: State, person: Person) -> Text {
-  listed = state.follows.of_person(person)
+  follow_lines(state.follows.of_person(person))
+}
+
+fn follow_lines(listed: [Follow]) -> Text {
   var reply = "OK {listed.size}\n"
   for follow in listed { reply.add("{described(follow)}\n") }
   reply

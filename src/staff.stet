@@ -2,6 +2,7 @@
 import server/listener { Connection }
 import ./access { Person }
 import ./feed { Feed }
+import ./notices { Notices }
 import ./protocol
 import ./rejection { Rejection }
 import ./replies
@@ -9,12 +10,19 @@ import ./state { database, State }
 
 // A line that isn't a command fails, and so ends the connection.
 pub fn serve(edit connection: Connection, person: Person) {
+  // It acts and reads for that person alone.
+  claim before State.follow(_, who, _) { who == person }
+  claim before State.unfollow(_, who, _) { who == person }
+  claim before replies.following(_, who) { who == person }
+  claim before Notices.latest_number(_, who) { who == person }
+  claim before feed.start(who, _) { who == person }
+
   connection.send("OK\n")
   var listening: Feed? = none
   loop {
     connection.mark_idle()  // A shutdown doesn't wait for a connection that is between requests.
-    line = if edit listening is some(notices) {
-      push_notices_until_line(edit connection, edit notices)
+    line = if edit listening is some(own) {
+      push_notices_until_line(edit connection, edit own)
     } else {
       connection.read_line(protocol.max_line_size)
     }
@@ -56,7 +64,7 @@ fn save(apply: pure fn(edit State) fails Rejection uses nothing) -> Text {
 }
 
 // Notices are read from what's saved, so a slow client holds up nobody, and needs no queue.
-fn push_notices_until_line(edit connection: Connection, edit notices: Feed) -> List<u8> {
+fn push_notices_until_line(edit connection: Connection, edit own: Feed) -> List<u8> {
   // It sends nothing but the feed's batches, and sends each once, before it takes the next.
   claim before Connection.send(_, bytes) {
     Connection.send.calls.size + 1 == Feed.next_lines.calls.size
@@ -69,14 +77,12 @@ fn push_notices_until_line(edit connection: Connection, edit notices: Feed) -> L
   loop {
     invariant Connection.send.calls.size == Feed.next_lines.calls.size
 
-    lines = notices.next_lines(database.state())
+    lines = own.next_lines(database.state())
     connection.send(lines.join(""))
     connection.mark_idle()
     if not lines.is_empty() { continue }
 
-    news = database.watch(saved => notices.has_news(saved)) catch _ {
-      fail listener.EndReason.aborted
-    }
+    news = database.watch(saved => own.has_news(saved)) catch _ { fail listener.EndReason.aborted }
 
     return connection.read_line_or(protocol.max_line_size, news.key, () => news.is_due())
       else continue

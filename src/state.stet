@@ -216,6 +216,14 @@ fn State.announce_to_all(edit self, to_tell: Audience, new_id: MessageId) {
 pub fn State.follow(edit self, person: Person, follow: Follow) {
   claim if succeeds and (old self).is_valid() { @is_valid() }
   claim if succeeds { @adds_only_due_notices(old @notices) }
+  claim @is_same_for_others(old self, person)
+  claim if (old @follows).has_room_for(person, follow.id) {
+    succeeds and @follows.has(person, follow)
+  } else {
+    fails Rejection.too_many
+  }
+
+  claim @follows.differs_only_at(old @follows, person, follow.id)
 
   label = @conversations.label_of(follow.id)
   @follows.add(person, follow, label)
@@ -229,6 +237,15 @@ pub fn State.follow(edit self, person: Person, follow: Follow) {
 
 pub fn State.unfollow(edit self, person: Person, id: MessageId) {
   claim if (old self).is_valid() { @is_valid() }
+  claim @is_same_for_others(old self, person)
+  claim if (old @follows).filed_under(person, id) is none {
+    fails Rejection.not_following
+  } else {
+    succeeds
+  }
+
+  claim @follows.filed_under(person, id) is none
+    and @follows.differs_only_at(old @follows, person, id)
 
   @follows.remove(person, id)
 }
@@ -237,6 +254,7 @@ pub fn State.unfollow(edit self, person: Person, id: MessageId) {
 // only held is passed over, and gets its turn when its message comes.
 fn State.announce(edit self, person: Person, news: [News], reason_for: fn(MessageId) -> Reason) {
   claim @notices.has_all_of(old @notices)
+  claim @notices.is_same_for_others(old @notices, person)
   claim if (old @notices).is_numbered() { @notices.is_numbered() }
   claim every key: (Person, MessageId) {
     if (old @notices).told.row(key) is none and @notices.told.row(key) is some(notice) {
@@ -266,6 +284,7 @@ fn State.announce(edit self, person: Person, news: [News], reason_for: fn(Messag
   for at, (_, id, follow) in in_order {
     invariant @notices.has_all_of(old @notices)
     invariant if (old @notices).is_numbered() { @notices.is_numbered() }
+    invariant @notices.is_same_for_others(old @notices, person)
     invariant every entry in in_order[..at] { @notices.has_told(person, entry.1) }
 
     @notices.tell(person, id, reason_for(id), follow)

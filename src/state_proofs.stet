@@ -59,6 +59,13 @@ spec fn State.has_told_all_due(self) -> Bool {
   }
 }
 
+// Whether nothing has changed but this person's own follows and notices.
+spec fn State.is_same_for_others(self, before: State, person: Person) -> Bool {
+  identical(self, State { ..before, follows: @follows, notices: @notices })
+    and @follows.is_same_for_others(before.follows, person)
+    and @notices.is_same_for_others(before.notices, person)
+}
+
 // ## Why a mail's audience has everyone who is due a notice
 
 // Whether this is `before` once the mail `id` has merged `parts` and has changed those places.

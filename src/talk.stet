@@ -1,5 +1,6 @@
 // Begins and ends each connection. Its first line signs in a feeder or a member of staff.
 import net
+import server/auth_throttle
 import server/listener { Connection }
 import ./access { Access }
 import ./feeder
@@ -20,6 +21,19 @@ pub fn handle_connection(edit connection: Connection, access: Access) {
 }
 
 fn sign_in_and_serve(edit connection: Connection, access: Access) {
+  // A caller is served only in the role, and under the name, that their token is listed with.
+  claim before feeder.serve(_) {
+    any auth_throttle.verify_token_text(_, _, tokens) returned outcome {
+      outcome is :valid(_) and identical(tokens, access.feeders)
+    }
+  }
+
+  claim before staff.serve(_, person) {
+    any auth_throttle.verify_token_text(_, _, tokens) returned outcome {
+      outcome is :valid(name) and name == person and identical(tokens, access.staff)
+    }
+  }
+
   connection.mark_idle()
   caller = match protocol.parse_greeting(connection.read_line(protocol.max_line_size)) {
     :feeder(token) => access.sign_in_feeder(connection.socket, token)

@@ -1,0 +1,81 @@
+// Proves that what one person asks for makes no difference to another's replies. Nothing calls
+// this.
+import ./access { Person }
+import ./feed
+import ./follows { Follow }
+import ./mail { MessageId }
+import ./rejection { Rejection }
+import ./replies
+import ./state { State }
+
+// Every request by staff that changes the State. Add a case for each new one.
+pub type Write = follow(Follow) | unfollow(MessageId)
+
+// Returns why it was rejected, if it was.
+fn run(edit saved: State, person: Person, write: Write) -> Rejection? {
+  match write {
+    :follow(follow) => saved.follow(person, follow) catch reason { return reason }
+    :unfollow(id) => saved.unfollow(person, id) catch reason { return reason }
+  }
+
+  none
+}
+
+pub fn same_following(edit saved: State, viewer: Person, other: Person, write: Write) -> Bool
+    fails nothing {
+  claim result
+
+  if viewer == other { return true }
+  before = replies.following(saved, viewer)
+  spec listed = saved.follows.of_person(viewer)
+  _ = run(edit saved, other, write)
+  proof follows.same_list(listed, saved.follows.of_person(viewer))
+  before == replies.following(saved, viewer)
+}
+
+pub fn same_tree(edit saved: State, id: MessageId, other: Person, write: Write) -> Bool
+    fails nothing {
+  claim result
+
+  before = replies.tree(saved, id)
+  _ = run(edit saved, other, write)
+  before == replies.tree(saved, id)
+}
+
+// This covers the reply to LISTEN, and the notices that follow it.
+pub fn same_notices(
+  edit saved: State,
+  viewer: Person,
+  after: Size,
+  other: Person,
+  write: Write,
+) -> Bool fails nothing {
+  claim if (old saved).notices.is_numbered() { result }
+
+  if viewer == other { return true }
+  before = listen(saved, viewer, after)
+  _ = run(edit saved, other, write)
+  before == listen(saved, viewer, after)
+}
+
+fn listen(saved: State, person: Person, after: Size) -> (Int, List<Text>) {
+  var own = feed.start(person, after)
+  (saved.notices.latest_number(person), own.next_lines(saved))
+}
+
+pub fn same_rejection(
+  edit saved: State,
+  viewer: Person,
+  own: Write,
+  other: Person,
+  write: Write,
+) -> Bool fails nothing {
+  claim result
+
+  if viewer == other { return true }
+  var alone = copy saved
+  _ = run(edit saved, other, write)
+
+  // allow(lost-edit): only the replies are compared.
+  run(edit alone, viewer, own) == run(edit saved, viewer, own)
+}
