@@ -1,4 +1,5 @@
 // These tests run the real main on a simulated network, disk and clock.
+import random
 import server/scenarios { checkpoint, power_loss, send_sigterm, set_disk_fault, start, write_bytes }
 
 with scenarios
@@ -7,7 +8,7 @@ const server_settings: List<Text> = [
   "--listen",
   "127.0.0.1:8090",
   "FEEDERS=inbox:inbox-0123456789abcdef",
-  "STAFF=ann:ann-0123456789abcdef,bob:bob-0123456789abcdef",
+  "STAFF=ann:ann-0123456789abcdef,bob:bob-0123456789abcdef,anna:anna-0123456789abcdef",
 ]
 
 // Starts the server, with a feeder signed in on the connection "feeder".
@@ -376,4 +377,86 @@ test "whatever fails in a merge, what was confirmed or pushed is kept, and a ret
     sign_in("ann", on: "last")
     expect headings(send("last", "LISTEN 1\n")) == whole
   })
+}
+
+test "whatever fails in a FOLLOW or an UNFOLLOW, it's kept whole if confirmed, and else whole or not at all" {
+  with_server(() => {
+    for id in ["a", "x"] { expect publish(id) == "OK new <{id}>\n" }
+    sign_in("ann", on: "ann")
+    expect send("ann", "FOLLOW BRANCH <x>\n") == "OK\n"
+    (request, changed) = each(
+      ("FOLLOW BRANCH <a>", "OK 2, branch <a>, branch <x>, OK 2, NOTICE 2 existing <a>"),
+      ("UNFOLLOW <x>", "OK 0, OK 1"),
+    )
+    reply = simulate(() => send("ann", "{request}\n"))
+
+    sign_in("ann", on: "later")
+    kept = headings(send("later", "FOLLOWING\nLISTEN 1\n")).join(", ")
+    expect kept == changed or (kept == "OK 1, branch <x>, OK 1" and reply != "OK\n")
+  })
+}
+
+// ## Two runs that should look the same
+// Each is a new server. With so few identifiers, everyone's requests are about the same mail.
+
+type Event = request(caller: Text, text: Text) | restart
+
+fn draw_request(edit rng: random.Rng, caller: Str) -> Text {
+  ids = List.filled_by(3, _ => "<{rng.below(6)}>")
+  if caller == "feeder" {
+    return "PUBLISH\nMessage-ID: {ids[0]}\nReferences: {ids[1..][..rng.below(3)].join(" ")}\n\n"
+  }
+
+  match rng.below(8) {
+    0 => "FOLLOW CONVERSATION {ids[0]}\n"
+    1 | 2 => "FOLLOW BRANCH {ids[0]}\n"
+    3 | 4 => "UNFOLLOW {ids[0]}\n"
+    5 => "FOLLOWING\n"
+    6 => "TREE {ids[0]}\n"
+    else => "LISTEN {rng.below(4)}\n"
+  }
+}
+
+fn draw_events(seed: u64, callers: [Str]) -> List<Event> {
+  var rng = random.new(seed)
+  List.filled_by(30, _ => {
+    caller = callers[rng.below(callers.size)]
+    if caller == "restart" { :restart } else { :request(caller, draw_request(edit rng, caller)) }
+  })
+}
+
+// Returns each reply to Ann or the feeder, and then all that Ann follows and has been told.
+fn seen_by_ann(events: [Event]) -> List<Text> {
+  var seen = List<Text>()
+  with_server(() => {
+    for event in events + [:request("ann", "FOLLOWING\nLISTEN 0\n")] {
+      match event {
+        :request(caller, text) => {
+          if caller == "feeder" { sign_in_feeder("once") } else { sign_in(caller, on: "once") }
+          reply = send("once", text)
+          scenarios.close("once")
+          expect reply.starts_with("OK") or reply == "ERR ahead\n" or reply == "ERR not_following\n"
+          if caller == "ann" or caller == "feeder" { seen.push(reply) }
+        }
+        :restart => {
+          power_loss()
+          start([])
+        }
+      }
+    }
+  })
+
+  seen
+}
+
+test "Ann can't tell what other people have asked for" (seed: u64) {
+  // One name begins with hers, so its rows are next to hers.
+  events = draw_events(seed, ["feeder", "ann", "anna", "bob"])
+  alone = events.filter(event => event is :request("feeder" | "ann", _))
+  expect seen_by_ann(events) == seen_by_ann(alone)
+}
+
+test "Ann can't tell whether the power has failed between requests" (seed: u64) {
+  events = draw_events(seed, ["feeder", "feeder", "ann", "ann", "ann", "restart"])
+  expect seen_by_ann(events) == seen_by_ann(events.filter(event => event is not :restart))
 }
