@@ -1,3 +1,4 @@
+import random
 import ./replies
 
 fn id_of(name: Str) -> MessageId { MessageId.of(name) else panic("it isn't an identifier") }
@@ -274,9 +275,9 @@ fn Model.check_notices(edit self, state: State, who: Who, step: Step) {
   @heard[who] = heard
 }
 
-test "threads, follows and notices agree with a plain model" (steps: List<Step>) {
+fn check_steps(steps: [Step]) {
   var state = State {}, model = Model {}
-  for step in steps.first_items(30) {
+  for step in steps {
     take_step(edit state, edit model, step)
     model.check_threads(state)
     for who in Who.all {
@@ -286,4 +287,26 @@ test "threads, follows and notices agree with a plain model" (steps: List<Step>)
       })
     }
   }
+}
+
+test "threads, follows and notices agree with a plain model" (steps: List<Step>) {
+  check_steps(steps.first_items(30))
+}
+
+// Generated lists are mostly short, and seldom have a branch followed before its mail is tangled.
+test "they agree when branches are followed first, and then every message comes" (seed: u64) {
+  var rng = random.new(seed), names = List.filled_by(Name.all.size, i => Name.all[i])
+  var steps = List<Step>()
+  for who in Who.all {
+    steps.push(:follow(who, :branch, names[rng.below(names.size)]))
+  }
+
+  rng.shuffle(edit names)
+  for name in names {
+    steps.push(
+      :publish(name, List.filled_by(rng.below(5), _ => Name.all[rng.below(Name.all.size)]))
+    )
+  }
+
+  check_steps(steps)
 }
