@@ -60,18 +60,8 @@ fn conversation_followers(
 
   var followers = Map<Person, Follow>(), followed = Set<(Person, Label)>()
   for at, part in parts {
-    invariant every person, follow in followers { follows_one_of(follows, person, follow, parts) }
-    invariant every person: Person, follow: Follow {
-      if follows_one_of(follows, person, follow, parts[..at]) { followers.has(person) }
-    }
-
-    invariant every person: Person, label: Label {
-      if followed.has((person, label)) { follows_any(follows, person, [label]) }
-    }
-
     listed = follows.in_conversation(part)
     for done, (person, follow) in listed {
-      invariant every other, first in followers { follows_one_of(follows, other, first, parts) }
       invariant every other: Person, their: Follow {
         if follows_one_of(follows, other, their, parts[..at]) { followers.has(other) }
       }
@@ -80,13 +70,8 @@ fn conversation_followers(
         their.scope is :branch or followers.has(other)
       }
 
-      invariant every other: Person, label: Label {
-        if followed.has((other, label)) { follows_any(follows, other, [label]) }
-      }
-
       if follow.scope is :conversation {
         if not followers.has(person) { followers[person] = follow }
-        prove follows_one_of(follows, person, follow, [part])
         followed.add((person, part))
       }
     }

@@ -71,9 +71,7 @@ pub fn Follows.merge(edit self, parts: [Label], merged: Label) {
   claim @has_same_follows(old self)
   claim @is_refiled(old self, parts, merged)
 
-  for at, part in parts {
-    invariant @has_same_follows(old self) and @is_refiled(old self, parts[..at], merged)
-
+  for part in parts {
     if part != merged { @relabel(part, merged) }
   }
 }
@@ -84,7 +82,6 @@ fn Follows.relabel(edit self, from: Label, to: Label) {
 
   keys = @entries.all_with_key(it => it.label, from).keys()
   for at, key in keys {
-    invariant @has_same_follows(old self)
     invariant every other: (Person, MessageId) {
       @entries.row(other)?.label
         == if keys[..at].has(other) { some(to) } else { (old @entries).row(other)?.label }
@@ -154,12 +151,5 @@ pub proof fn same_list(a: [Follow], b: [Follow]) {
   require is_in_order(a), is_in_order(b), every follow: Follow { a.has(follow) == b.has(follow) }
   claim a == b
 
-  if a.size > 0 { prove b.has(a[0]) }
-  if b.size > 0 { prove a.has(b[0]) }
-  if a.size > 0 and b.size > 0 {
-    prove a[0] == b[0]
-    prove every follow in a[1..] { follow != a[0] and b.has(follow) }
-    prove every follow in b[1..] { follow != b[0] and a.has(follow) }
-    same_list(a[1..], b[1..])
-  }
+  if a.size > 0 and b.size > 0 { same_list(a[1..], b[1..]) }
 }

@@ -67,7 +67,6 @@ pub fn Forest.lineage(self, id: MessageId, ends: Set<MessageId> = Set()) -> Set<
   }
 
   var found = Set<MessageId>(), waiting: List<MessageId> = [id]
-  proof under_itself(self, id)
   while waiting.pop() is some(place) {
     invariant every other: MessageId {
       if found.has(other) or waiting.has(other) { @is_under(id, other) }
@@ -210,14 +209,7 @@ fn Forest.top_of_own_links(self, id: MessageId) -> MessageId {
   }
 
   var top = id
-  while @links.get(top) is some(link) and not link.is_guess {
-    invariant every conversations: Conversations {
-      if @stays_within(conversations) { conversations.label_of(top) == conversations.label_of(id) }
-    }
-
-    prove @above(top).has(link.parent)
-    top = link.parent
-  }
+  while @links.get(top) is some(link) and not link.is_guess { top = link.parent }
 
   top
 }
@@ -288,8 +280,6 @@ fn Forest.try_link(edit self, child: MessageId, link: Link, added: MessageId) ->
 
   if @is_in_branch(added, child) { return false }
   @links.put(child, link)
-  prove every next in @above(child) { next == added or (old self).above(child).has(next) }
-  prove if (old self).has_no_loop() { is_relinked(old self, self, child) }
   proof relinking_makes_no_loop(old self, self, child)
   true
 }

@@ -75,11 +75,7 @@ proof fn reached(forest: Forest, id: MessageId, top: MessageId, steps: Steps) {
   claim forest.is_under(id, top)
 }
 
-proof fn under_itself(forest: Forest, id: MessageId) {
-  claim forest.is_under(id, id)
-
-  reached(forest, id, id, Steps { count: 0 })
-}
+proof fn under_itself(forest: Forest, id: MessageId) { claim forest.is_under(id, id) }
 
 proof fn under_through(forest: Forest, id: MessageId, next: MessageId, top: MessageId) {
   require forest.above(id).has(next), forest.is_under(next, top)
@@ -95,7 +91,6 @@ proof fn one_link_higher(forest: Forest, id: MessageId, place: MessageId, next: 
   require forest.is_under(id, place), forest.above(place).has(next)
   claim forest.is_under(id, next)
 
-  under_itself(forest, next)
   under_through(forest, place, next, next)
   under_in_turn(forest, id, place, next)
 }
@@ -369,11 +364,7 @@ proof fn way_is_old_or_changed(
   claim after.has_change_between(id, top, changed)
     or (not changed.has(id) and before.is_under(id, top) and after.has_clear_way(id, top, changed))
 
-  under_itself(before, id)
-  under_itself(after, id)
-  if id == top {
-    cleared(after, id, top, changed, Steps { count: 0 })
-  } else if steps > 0 {
+  if id == top {} else if steps > 0 {
     next = after.above(id).first_where(each => after.reaches(each, top, steps - 1)) else return
     way_is_old_or_changed(before, after, changed, next, top, steps - 1)
     if after.has_change_between(next, top, changed) {
@@ -384,7 +375,6 @@ proof fn way_is_old_or_changed(
       }
     } else {
       clear_through(after, id, next, top, changed)
-      if not changed.has(id) { under_through(before, id, next, top) }
     }
   }
 }
@@ -438,7 +428,6 @@ proof fn way_is_old(
   require not before.is_under(id, child) or before.is_under(top, child)
   claim before.is_under(id, top)
 
-  under_itself(before, id)
   if id != top and steps > 0 {
     prove every next in after.above(id) {
       if after.reaches(next, top, steps - 1) { before.is_under(id, top) }
@@ -447,7 +436,6 @@ proof fn way_is_old(
         if id != child and before.is_under(next, child) { under_through(before, id, next, child) }
         way_is_old(before, after, child, next, top, steps - 1)
         if before.is_under(top, child) { under_in_turn(before, next, top, child) }
-        under_through(before, id, next, top)
       }
     }
   }
@@ -463,9 +451,7 @@ proof fn link_is_in_no_loop(
   require is_relinked(before, after, child), before.has_no_loop(), after.above(id).has(next)
   claim not after.is_under(next, id)
 
-  under_itself(before, child)
   if id != child and before.is_under(next, child) { under_through(before, id, next, child) }
-  prove not before.is_under(next, id)
   prove every steps: Steps { not after.reaches(next, id, steps.count) } by {
     if after.reaches(next, id, steps.count) {
       way_is_old(before, after, child, next, id, steps.count)

@@ -52,11 +52,6 @@ pub fn Notices.after(self, person: Person, number: Size, limit: Size) -> List<(M
       if @told.row((person, id))?.number == next { found is not none }
     }
 
-    prove 1 <= next <= @told.count_in(:under(person))
-    prove if @is_numbered() {
-      any id: MessageId { @told.row((person, id))?.number == next }
-    }
-
     // So the panic can't happen in a valid State.
     prove if @is_numbered() { found is not none }
     (key, notice) = found else panic("a person's numbers have no gap")

@@ -75,8 +75,6 @@ fn push_notices_until_line(edit connection: Connection, edit own: Feed) -> List<
   claim if succeeds { Connection.send.calls.size == Feed.next_lines.calls.size }
 
   loop {
-    invariant Connection.send.calls.size == Feed.next_lines.calls.size
-
     lines = own.next_lines(database.state())
     connection.send(lines.join(""))
     connection.mark_idle()

@@ -117,7 +117,6 @@ pub fn State.publish(
   var to_tell = audience.of_merge(@conversations, @follows, parts, mail.id)
   spec of_merge = to_tell
   label = @conversations.join(named)
-  prove parts.has(label)
   prove every place: MessageId {
     @conversations.label_of(place)
       == if parts.has((old @conversations).label_of(place)) {
@@ -138,7 +137,6 @@ pub fn State.publish(
     if moved.has(place) { changed.keys().has(place) }
   }
 
-  prove @forest.gains_links_only_at(old @forest, changed.keys())
   prove if (old self).is_valid() {
     every place: MessageId {
       not changed.has(place) or @conversations.label_of(place) == label
@@ -196,8 +194,6 @@ fn State.announce_to_all(edit self, to_tell: Audience, new_id: MessageId) {
 
   notices_before = @notices.told.size()
   for person, news in to_tell {
-    invariant @notices.has_all_of(old @notices)
-    invariant if (old @notices).is_numbered() { @notices.is_numbered() }
     invariant @adds_only_notices_of(to_tell, old @notices)
     invariant every other: Person, follow: Follow, id: MessageId {
       if not _rest.has(other)
@@ -282,8 +278,6 @@ fn State.announce(edit self, person: Person, news: [News], reason_for: fn(Messag
 
   in_order = arrived.sorted_by(entry => entry.0)
   for at, (_, id, follow) in in_order {
-    invariant @notices.has_all_of(old @notices)
-    invariant if (old @notices).is_numbered() { @notices.is_numbered() }
     invariant @notices.is_same_for_others(old @notices, person)
     invariant every entry in in_order[..at] { @notices.has_told(person, entry.1) }
 

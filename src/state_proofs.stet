@@ -149,9 +149,6 @@ proof fn nobody_is_missed(
   require after.is_due(person, follow, id)
   claim before.notices.has_told(person, id) or audience.tells(to_tell, person, id)
 
-  prove before.follows.has(person, follow)
-  prove if audience.tells(of_merge, person, id) { audience.tells(to_tell, person, id) }
-
   match follow.scope {
     :conversation => if after.conversations.label_of(id) == label {
       prove audience.follows_one_of(before.follows, person, follow, parts)
@@ -167,19 +164,11 @@ proof fn nobody_is_missed(
           if changed.has(place) and after.forest.is_under(id, place) {
             after.conversations.label_of(id) == label
           }
-        } by {
-          if after.forest.is_under(id, place) {
-            forest.branch_is_in_conversation(after.forest, after.conversations, id, place)
-          }
         }
 
-        prove after.conversations.label_of(id) == label
-        prove audience.follows_branch(after.follows, person, follow.id, label)
         if of_merge.has(person) {
           merge_misses_nobody(before, mail_id, parts, of_merge, person, id)
         }
-      } else {
-        prove before.is_due(person, follow, id)
       }
     }
   }
