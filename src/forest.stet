@@ -271,8 +271,8 @@ fn Forest.drop_guesses_between(edit self, id: MessageId, top: MessageId) {
   proof relinking_makes_no_loop(old self, self, child)
 }
 
-// Every link is made here. `added` is the one place in it that may be new. A link that would close
-// a loop is refused.
+// Every new link is made here. `added` is the one place in it that may be new. A link that would
+// close a loop is refused.
 fn Forest.try_link(edit self, child: MessageId, link: Link, added: MessageId) -> Bool {
   proved require @adds_only(child, link, added)
   claim if (old self).has_no_loop() { @has_no_loop() }

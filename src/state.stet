@@ -51,7 +51,8 @@ pub State is saved_state.Stored {
       tx.keeps_rule("a notice is never changed or removed", notices_are_fixed)
     proved require kept_notices_are_fixed
 
-    // A new store is valid too, as `new_state_is_valid` shows.
+    // In a valid State, everyone has heard of all that they follow. A new store is valid, as
+    // `new_state_is_valid` shows. The second line says that nobody hears of anything else.
     if not tx.skips_proof {
       proved require if before.is_valid() { after.is_valid() }
       proved require if before.is_valid() { after.adds_only_due_notices(before.notices) }
@@ -117,15 +118,7 @@ pub fn State.publish(
   var to_tell = audience.of_merge(@conversations, @follows, parts, mail.id)
   spec of_merge = to_tell
   label = @conversations.join(named)
-  prove every place: MessageId {
-    @conversations.label_of(place)
-      == if parts.has((old @conversations).label_of(place)) {
-        label
-      } else {
-        (old @conversations).label_of(place)
-      }
-  }
-
+  prove has_merged(@conversations, old @conversations, parts, label)
   @follows.merge(parts, label)
 
   prove if (old self).is_valid() { @forest.stays_within(@conversations) }
@@ -133,47 +126,11 @@ pub fn State.publish(
   moved = @forest.thread(mail.id, mail.references)
   var changed = Set.of(moved)
   changed.add(mail.id)
-  prove every place: MessageId {
-    if moved.has(place) { changed.keys().has(place) }
-  }
-
-  prove if (old self).is_valid() {
-    every place: MessageId {
-      not changed.has(place) or @conversations.label_of(place) == label
-    }
-  }
-
   audience.add_branch_followers(edit to_tell, @forest, @follows, label, changed)
 
-  prove if (old self).is_valid() {
-    every person: Person, follow: Follow, id: MessageId {
-      if audience.lists(to_tell, person, follow, id) {
-        @follows.has(person, follow) and @covers(follow, id)
-      }
-    }
-  }
-
-  prove if (old self).is_valid() { @is_after_mail(old self, mail.id, parts, label, changed) }
-  prove every person: Person, follow: Follow, id: MessageId {
-    if (old self).is_valid() and @is_due(person, follow, id) {
-      (old @notices).has_told(person, id) or audience.tells(to_tell, person, id)
-    }
-  } by {
-    if (old self).is_valid() and @is_due(person, follow, id) {
-      nobody_is_missed(
-        old self,
-        self,
-        mail.id,
-        parts,
-        label,
-        changed,
-        of_merge,
-        to_tell,
-        person,
-        follow,
-        id,
-      )
-    }
+  spec done = Threading { id: mail.id, parts, label, moved, changed, of_merge, to_tell }
+  prove if (old self).is_valid() { @is_exact_audience(old @notices, to_tell) } by {
+    audience_is_exact(old self, self, done)
   }
 
   @announce_to_all(to_tell, mail.id)

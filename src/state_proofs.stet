@@ -68,35 +68,72 @@ spec fn State.is_same_for_others(self, before: State, person: Person) -> Bool {
 
 // ## Why a mail's audience has everyone who is due a notice
 
-// Whether this is `before` once the mail `id` has merged `parts` and has changed those places.
-spec fn State.is_after_mail(
-  self,
-  before: State,
+// What `State.publish` works out for the mail `id`, under the names that it has there.
+spec data Threading {
   id: MessageId,
+  parts: List<Label>,
+  label: Label,
+  moved: List<MessageId>,
+  changed: Set<MessageId>,
+  of_merge: Audience,
+  to_tell: Audience,
+}
+
+spec fn has_merged(
+  after: Conversations,
+  before: Conversations,
   parts: [Label],
   label: Label,
-  changed: Set<MessageId>,
 ) -> Bool {
-  (every other: MessageId {
-    other == id or @messages.row(other) is none or before.messages.row(other) is not none
+  parts.has(label) and every place: MessageId {
+    after.label_of(place)
+      == if parts.has(before.label_of(place)) { label } else { before.label_of(place) }
+  }
+}
+
+// Whether this is `before` once the mail has been saved, merged and threaded.
+spec fn State.is_after_mail(self, before: State, done: Threading) -> Bool {
+  (every id: MessageId {
+    id == done.id or @messages.row(id) is none or before.messages.row(id) is not none
   })
-    and (every place: MessageId {
-      @conversations.label_of(place)
-        == if parts.has(before.conversations.label_of(place)) {
-          label
-        } else {
-          before.conversations.label_of(place)
-        }
-    })
-    and (every place: MessageId {
-      not changed.has(place) or @conversations.label_of(place) == label
-    })
-    and parts.has(label)
-    and changed.has(id)
+    and has_merged(@conversations, before.conversations, done.parts, done.label)
+    and @conversations.label_of(done.id) == done.label
     and @follows.has_same_follows(before.follows)
     and @follows.is_filed_by(@conversations)
     and @forest.stays_within(@conversations)
-    and @forest.gains_links_only_at(before.forest, changed.keys())
+    and @forest.gains_links_only_at(before.forest, done.moved)
+    and forest.are_with(@conversations, done.moved, done.id)
+    and every id: MessageId {
+      done.changed.has(id) == (id == done.id or done.moved.has(id))
+    }
+}
+
+// What audience.stet claims of the audience that it has worked out.
+spec fn State.has_audience(self, before: State, done: Threading) -> Bool {
+  audience.is_about_merge(done.of_merge, before.conversations, before.follows, done.parts, done.id)
+    and audience.has_all_of_merge(
+      done.of_merge, before.conversations, before.follows, done.parts, done.parts, done.id,
+    )
+    and audience.has_only_followers(done.of_merge, before.follows, done.parts)
+    and audience.adds_only_branches(done.to_tell, done.of_merge, @forest, @follows)
+    and audience.has_all_of_branches(
+      done.to_tell, done.of_merge, @forest, @follows, done.label, done.changed,
+    )
+    and audience.has_all_news_of(done.to_tell, done.of_merge)
+}
+
+// Whether `to_tell` has only what people follow, and has all that's due and hasn't been `told`.
+spec fn State.is_exact_audience(self, told: Notices, to_tell: Audience) -> Bool {
+  (every person: Person, follow: Follow, id: MessageId {
+    if audience.lists(to_tell, person, follow, id) {
+      @follows.has(person, follow) and @covers(follow, id)
+    }
+  })
+    and every person: Person, follow: Follow, id: MessageId {
+      if @is_due(person, follow, id) {
+        told.has_told(person, id) or audience.tells(to_tell, person, id)
+      }
+    }
 }
 
 // Whoever follows one of the merged parts has heard, or will hear, of every message in them all.
@@ -127,49 +164,63 @@ proof fn merge_misses_nobody(
 proof fn nobody_is_missed(
   before: State,
   after: State,
-  mail_id: MessageId,
-  parts: [Label],
-  label: Label,
-  changed: Set<MessageId>,
-  of_merge: Audience,
-  to_tell: Audience,
+  done: Threading,
   person: Person,
   follow: Follow,
   id: MessageId,
 ) {
-  require before.is_valid(), after.is_after_mail(before, mail_id, parts, label, changed)
-  require audience.has_all_of_merge(
-    of_merge, before.conversations, before.follows, parts, parts, mail_id,
-  )
-  require audience.has_only_followers(of_merge, before.follows, parts)
-  require audience.has_all_of_branches(
-    to_tell, of_merge, after.forest, after.follows, label, changed,
-  )
-  require audience.has_all_news_of(to_tell, of_merge)
+  require before.is_valid(), after.is_after_mail(before, done), after.has_audience(before, done)
   require after.is_due(person, follow, id)
-  claim before.notices.has_told(person, id) or audience.tells(to_tell, person, id)
+  claim before.notices.has_told(person, id) or audience.tells(done.to_tell, person, id)
+
+  prove before.follows.has(person, follow)
+  prove if audience.tells(done.of_merge, person, id) { audience.tells(done.to_tell, person, id) }
 
   match follow.scope {
-    :conversation => if after.conversations.label_of(id) == label {
-      prove audience.follows_one_of(before.follows, person, follow, parts)
-      merge_misses_nobody(before, mail_id, parts, of_merge, person, id)
+    :conversation => if after.conversations.label_of(id) == done.label {
+      prove audience.follows_one_of(before.follows, person, follow, done.parts)
+      merge_misses_nobody(before, done.id, done.parts, done.of_merge, person, id)
     } else {
       prove before.is_due(person, follow, id)
     }
     :branch => {
-      forest.branch_grows_at_changes(before.forest, after.forest, changed, id, follow.id)
-      if after.forest.has_change_between(id, follow.id, changed) {
+      prove every place in done.moved { done.changed.keys().has(place) }
+      prove after.forest.gains_links_only_at(before.forest, done.changed.keys())
+      forest.branch_grows_at_changes(before.forest, after.forest, done.changed, id, follow.id)
+      if after.forest.has_change_between(id, follow.id, done.changed) {
         forest.branch_is_in_conversation(after.forest, after.conversations, id, follow.id)
         prove every place: MessageId {
-          if changed.has(place) and after.forest.is_under(id, place) {
-            after.conversations.label_of(id) == label
+          if done.changed.has(place) and after.forest.is_under(id, place) {
+            after.conversations.label_of(id) == done.label
+          }
+        } by {
+          if after.forest.is_under(id, place) {
+            forest.branch_is_in_conversation(after.forest, after.conversations, id, place)
           }
         }
 
-        if of_merge.has(person) {
-          merge_misses_nobody(before, mail_id, parts, of_merge, person, id)
+        prove after.conversations.label_of(id) == done.label
+        prove audience.follows_branch(after.follows, person, follow.id, done.label)
+        if done.of_merge.has(person) {
+          merge_misses_nobody(before, done.id, done.parts, done.of_merge, person, id)
         }
+      } else {
+        prove before.is_due(person, follow, id)
       }
+    }
+  }
+}
+
+proof fn audience_is_exact(before: State, after: State, done: Threading) {
+  require before.is_valid(), after.is_after_mail(before, done), after.has_audience(before, done)
+  claim after.is_exact_audience(before.notices, done.to_tell)
+  prove every person: Person, follow: Follow, id: MessageId {
+    if after.is_due(person, follow, id) {
+      before.notices.has_told(person, id) or audience.tells(done.to_tell, person, id)
+    }
+  } by {
+    if after.is_due(person, follow, id) {
+      nobody_is_missed(before, after, done, person, follow, id)
     }
   }
 }
