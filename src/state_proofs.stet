@@ -173,9 +173,6 @@ proof fn nobody_is_missed(
   require after.is_due(person, follow, id)
   claim before.notices.has_told(person, id) or audience.tells(done.to_tell, person, id)
 
-  prove before.follows.has(person, follow)
-  prove if audience.tells(done.of_merge, person, id) { audience.tells(done.to_tell, person, id) }
-
   match follow.scope {
     :conversation => if after.conversations.label_of(id) == done.label {
       prove audience.follows_one_of(before.follows, person, follow, done.parts)
@@ -185,7 +182,6 @@ proof fn nobody_is_missed(
     }
     :branch => {
       prove every place in done.moved { done.changed.keys().has(place) }
-      prove after.forest.gains_links_only_at(before.forest, done.changed.keys())
       forest.branch_grows_at_changes(before.forest, after.forest, done.changed, id, follow.id)
       if after.forest.has_change_between(id, follow.id, done.changed) {
         forest.branch_is_in_conversation(after.forest, after.conversations, id, follow.id)
@@ -193,19 +189,11 @@ proof fn nobody_is_missed(
           if done.changed.has(place) and after.forest.is_under(id, place) {
             after.conversations.label_of(id) == done.label
           }
-        } by {
-          if after.forest.is_under(id, place) {
-            forest.branch_is_in_conversation(after.forest, after.conversations, id, place)
-          }
         }
 
-        prove after.conversations.label_of(id) == done.label
-        prove audience.follows_branch(after.follows, person, follow.id, done.label)
         if done.of_merge.has(person) {
           merge_misses_nobody(before, done.id, done.parts, done.of_merge, person, id)
         }
-      } else {
-        prove before.is_due(person, follow, id)
       }
     }
   }
