@@ -250,6 +250,12 @@ fn Model.check_threads(self, state: State) {
     conversation = @conversation(name).map(other => other.id()).sorted()
     expect state.conversation(name.id()) == conversation
     expect ancestors(state, name).all(above => conversation.has(above))
+
+    // A place may be in several branches, but TREE shows it once.
+    shown = replies.tree(state, name.id())
+      .lines()[1..]
+      .map(line => id_of(line.cut('<').1?.cut('>').0 else "?"))
+    expect shown.sorted() == conversation
   }
 }
 
