@@ -9,6 +9,8 @@ SPEC.md is a brief, so these are our choices. The owner may want others.
 - **Two mails have the same Message-ID. Which counts?** The first. So a feeder can safely retry, and a later forgery can't rewrite a message.
 - **References disagree. Who is believed?** A message's own word about its parent beats what other messages say of it. If messages' own words form a loop, the last to arrive isn't believed.
 - **References have gaps. Is a message in a branch that it only might be in?** No. A notice can't be taken back. If one mail puts A somewhere above a missing message and another puts B there, that message and its replies are in both branches. But neither A nor B is in the other's until mail shows which is higher.
+- **Should there be a limit on those?** To bound the work, five places of unknown order are kept above one missing message, and more are ignored. A sixth's branch follower then misses replies that rule 2 promises. Honest mail seldom has more than two.
+- **May one person's follows get a mail refused?** Only together with others'. The quota on one mail's notices is shared, so it takes at least 11 followers of a very large merge, and then nobody hears of that mail.
 - **Can a wrong merge be undone?** No. Anyone who knows a message's identifier can send mail that joins its conversation to another, or fills it to its quota so that further replies are refused.
 - **How long is mail kept?** Forever, as are notices, and all of it is in memory. When memory or the disk is nearly full, writes get `ERR down`.
 
@@ -28,7 +30,7 @@ SPEC.md is a brief, so these are our choices. The owner may want others.
 - Notices that are made together are in the order that their messages arrived, whatever their dates say.
 - A mail's parent is the last of its References. The first identifier in In-Reply-To is added after those, unless In-Reply-To has that last one. References to the mail itself are skipped.
 - References that are too broken to make a link still join conversations. So TREE may show several roots. Roots and replies are in the order of their identifiers.
-- If several places are above a missing message in an unknown order, TREE shows it under the first that was named, until later references name a nearer one. Five such places are kept, and any more are ignored.
+- If several places are above a missing message in an unknown order, TREE shows it under the first that was named, until later references name a nearer one. It is in the branches of them all.
 - Identifiers are compared exactly, and a byte outside ASCII is shown as `%XX`. One may have 512 bytes. A longer reference is skipped, and a longer Message-ID gets `ERR no_id`.
 - Of more than 100 references, the first and the last 99 are used.
 - Date, From and Subject are cut to 256 bytes, and their control characters become spaces. No other field is kept.

@@ -64,13 +64,34 @@ A notice is `NOTICE number reason <id> scope <followed-id> date from subject`. T
 src/rejection.stet explains each `ERR` word. After `ERR down` or no reply, send the request again, which is always safe. The broker closes the connection after a failed sign-in or a line that isn't one of the caller's commands. When it ends one for its own reasons, it says `BYE` and `full`, `idle`, `too_long` or `shutdown`. NOTES.md has the quotas and the finer rules.
 
 ## What's proved
-These take the store library's word for how its tables work.
-- No message, or place held for one, is ever its own ancestor.
-- A person's saved notice of a message is never changed or removed. Notices are keyed by person and message, so there can't be a second one. Sending them is only tested.
-- A saved message is never changed or removed.
-- Publishing never adds or removes anyone's follow, or changes its scope. That follows still bring notices after a merge is only tested.
+The proofs take the store library's word for how its tables work, and don't cover panics, or running out of memory or time. Those about saved data hold for every change to a store that began empty. Nothing checks data that an earlier build saved.
+
+**Threads**
+- No message, or place held for one, is ever its own ancestor, and a branch lies within one conversation.
+- A saved message is never changed or removed, and publishing its identifier again changes nothing. That a new mail is accepted, within the quotas, is only tested.
 - A mail that's accepted as new joins the conversations of all of its references. Publishing joins no others, whatever their subjects are, and never splits one. Reading the references from a header is only tested.
 
-It's checked on every change that no two of a person's notices have the same number.
+**Who hears of what**
+- After every change, merges included, each person has a notice of every message in what they follow.
+- A notice is only made of a message that has arrived, and it names a follow that its person has and that covers the message.
+- In those two, a branch is all that the broker has linked below its top. That the links are the right ones for the mail is only tested, as are a notice's reason and the order of notices that are made together.
+- Publishing never adds or removes anyone's follow, or changes its scope.
 
-The rest is only tested. Who hears of what, and in what order, is compared with a plain model on generated mail with broken references. Honest mail in generated orders has to give the true tree. Sign-in, races, crashes and disk faults are simulated, and test/run.py runs the built broker with 100 listeners and at the largest sizes.
+**Never twice**
+- A person's saved notice of a message is never changed or removed. Notices are keyed by person and message, so there can't be a second one.
+- Each person's numbers run from 1, with no gap and no repeat.
+- Each batch for a listener has that person's next notices, with none skipped or repeated. It's empty only if there are no more, and it's handed to the connection once. That the first starts at LISTEN's number, that a listener keeps its place across other requests, that it's woken for news, and the wording of each line are only tested.
+
+**Whose it is**
+- A connection is served as a feeder, or under a person's name, only once the token library has accepted a token from that list, with that name. It then follows, unfollows, lists and listens only as that person. The limits in package.stet let only the feeder's code publish.
+- FOLLOW and UNFOLLOW change the one follow that they name, and leave the mail, and everyone else's follows and notices, as they were. Apart from `ERR down` and bad arguments, they're refused only for the person's own quota, or for a follow that isn't there.
+- Someone else's FOLLOW or UNFOLLOW makes no difference to what FOLLOWING, TREE or LISTEN would then give me, or to whether my own would be refused (src/privacy.stet). That it makes none to the order and wording of my later notices is only tested. The proof leaves out timing, and what everyone shares: memory, the disk, and the quota on one mail's notices.
+
+Every change is also checked as it runs: it may not alter or remove a message or a notice, or give two of a person's notices the same number.
+
+## What's only tested
+- Honest mail in generated orders has to give the true tree. When some of it never comes, a branch's follower has to hear just what the rest shows to be in that branch, in any order of arrival, and nothing outside the true branch.
+- On generated mail with broken references, conversations and notices are compared with a plain model. That model takes its branches from the broker's links, and checks those only against the parents that messages name.
+- Generated runs of the whole broker have to look the same to one person with and without other people's requests, and with and without power failures.
+- That what's confirmed or announced outlasts a crash is only tested, with simulated crashes and disk faults during PUBLISH, FOLLOW and UNFOLLOW. So are races, wrong tokens, and requests in the middle of a backlog.
+- test/run.py runs the built broker with 100 listeners, and at the largest sizes.
