@@ -44,6 +44,19 @@ test "identifiers that differ in case, or in bytes that aren't UTF-8, stay diffe
   expect parse(concat(["Message-ID: <", [0xe8], "@x>\n\n"]))?.id == "%E8@x"
 }
 
+test "a reply finds its parent when their bodies have different charsets" {
+  id = concat(["<", [0xe9], "@x>\nContent-Type: text/plain; charset="])
+  parent = parse(concat(["Message-ID: ", id, "iso-8859-1\n\n"]))
+  reply = parse(concat(["Message-ID: <me@x>\nReferences: ", id, "utf-8\n\n"]))
+  expect parent?.id == "%E9@x"
+  expect reply?.references == ["%E9@x"]
+}
+
+test "identifiers that differ inside parentheses stay different" {
+  id = each("a(1)@x", "a(2)@x", "a(@x")
+  expect parse("Message-ID: <{id}>\n\n")?.id == id
+}
+
 test "staff can name a message as its header does, or as the broker shows it" {
   expect parse_bracketed_id(each("<é@x>", "<%C3%A9@x>")) == parse("Message-ID: <é@x>\n\n")?.id
   expect parse_bracketed_id(each("a@x", "<a@x", "<>", "<a><b>")) is none
