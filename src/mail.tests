@@ -57,6 +57,26 @@ test "identifiers that differ inside parentheses stay different" {
   expect parse("Message-ID: <{id}>\n\n")?.id == id
 }
 
+// Any bytes that can stand between the brackets, and a few that mean something outside them.
+fn bracketed_id_from(bytes: [u8]) -> List<u8> {
+  inside = bytes.first_items(100).filter(byte => byte > ' ' and byte is not '<' | '>' | 0x7f)
+  concat(["<", each("", "(", "\"", "\\"), inside, "@x>"])
+}
+
+test "an identifier keeps every byte, whatever field it's in and whatever the charset" (
+  bytes: List<u8>,
+) {
+  sent = bracketed_id_from(bytes)
+  end = "\nContent-Type: text/plain; charset={each("utf-8", "iso-8859-1", "koi8-r")}\n\n"
+  id = parse(concat(["Message-ID: ", sent, end]))?.id else panic("it has an identifier")
+  expect "<{id}>" == escape_non_ascii(sent)
+  expect parse_bracketed_id("<{id}>") == id
+
+  for field in ["References", "In-Reply-To"] {
+    expect parse(concat(["Message-ID: <me>\n{field}: ", sent, end]))?.references == [id]
+  }
+}
+
 test "staff can name a message as its header does, or as the broker shows it" {
   expect parse_bracketed_id(each("<é@x>", "<%C3%A9@x>")) == parse("Message-ID: <é@x>\n\n")?.id
   expect parse_bracketed_id(each("a@x", "<a@x", "<>", "<a><b>")) is none
