@@ -1,5 +1,6 @@
 // Reads the header of one mail. Anyone can send mail to the inbox, so nothing in it is trusted.
 import extra/mime
+import ./brackets
 
 const max_id_size = 512
 const max_references = 100
@@ -22,7 +23,7 @@ fn is_id_byte(byte: u8) -> Bool { byte is '!'..='~' and byte is not '<' | '>' }
 // Returns none if the header has no usable Message-ID.
 pub fn parse(header: [u8]) -> Mail? {
   headers = mime.Headers.parse(header)
-  id = try parse_own_id(try headers.get("message-id"))
+  id = try parse_own_id(id_field(headers, "message-id"))
   summary = Summary {
     date: printable_field(headers, "date"),
     from: printable_field(headers, "from"),
@@ -38,9 +39,17 @@ pub fn parse_bracketed_id(word: Str) -> MessageId? {
   MessageId.of(escape_non_ascii(inside))
 }
 
+// Returns a field that holds identifiers, which is empty if it's missing. `Headers.get` would
+// convert it from the body's charset, which a reply needn't share.
+fn id_field(headers: mime.Headers, name: Str) -> Text {
+  fields = headers.fields()
+  field = fields.first_where(it => it.name.equals_no_case_ascii(name)) else return ""
+  escape_non_ascii(field.unfolded_value())
+}
+
 // Returns the usable identifiers in a field.
-fn parse_ids(value: [u8]) -> List<MessageId> {
-  mime.parse_message_ids(escape_non_ascii(value)).filter_map(id => MessageId.of(id))
+fn parse_ids(field: Str) -> List<MessageId> {
+  brackets.find_all(field).filter_map(id => MessageId.of(id))
 }
 
 // A byte outside ASCII becomes `%XX`, because decoding invalid UTF-8 could make two different
@@ -55,18 +64,21 @@ fn escape_non_ascii(value: [u8]) -> Text {
 }
 
 // Some mail programs leave out the angle brackets.
-fn parse_own_id(value: [u8]) -> MessageId? {
-  is_bare = value.has('@') and not value.has('<')
-  ids = if is_bare { parse_ids(concat(["<", value, ">"])) } else { parse_ids(value) }
-  ids.first()
+fn parse_own_id(field: Str) -> MessageId? {
+  is_bare = field.has('@') and not field.has('<')
+  if is_bare {
+    return MessageId.of(try mime.parse_message_ids("<{field}>").first())
+  }
+
+  parse_ids(field).first()
 }
 
 fn parse_references(headers: mime.Headers, own_id: MessageId) -> List<MessageId> {
-  var references = parse_ids(headers.get("references") else []).filter(id => id != own_id)
+  var references = parse_ids(id_field(headers, "references")).filter(id => id != own_id)
 
   // Only one counts. Old programs put the sender's address beside it, in angle brackets too, and
   // that would join all the conversations in which someone answered that sender.
-  replied_to = parse_ids(headers.get("in-reply-to") else [])
+  replied_to = parse_ids(id_field(headers, "in-reply-to"))
   is_listed = references.last() is some(last) and replied_to.has(last)
   if not is_listed and replied_to.first() is some(parent) and parent != own_id {
     references.push(parent)

@@ -35,7 +35,7 @@ test "a mail needs an identifier" {
   expect parse("Subject: hello\n\n") is none
   expect parse("Message-ID: {each("", "<>", "null", "<a@x", "<{"a".repeat(513)}>")}\n\n") is none
   expect parse("Message-ID: <{"a".repeat(512)}>\n\n") is not none
-  expect parse("Message-ID: a@x\n\n")?.id == "a@x"
+  expect parse("Message-ID: a@x{each("", " (added by the relay)")}\n\n")?.id == "a@x"
 }
 
 test "identifiers that differ in case, or in bytes that aren't UTF-8, stay different" {
