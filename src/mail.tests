@@ -31,6 +31,12 @@ test "a real header is read, with its folded lines and encoded words" {
   }
 }
 
+test "a line that was wrapped without an indent doesn't end the header" {
+  expect references_in("Subject: 40\nchairs\nReferences: <a@x>\nTo: ann@x,\nbo@x") == ["a@x"]
+  expect references_in("References: <a@x>\n<b:1@x>\n<c@x>") == ["a@x", "b:1@x", "c@x"]
+  expect subject_of("40\nchairs") == "40 chairs"
+}
+
 test "a mail needs an identifier" {
   expect parse("Subject: hello\n\n") is none
   expect parse("Message-ID: {each("", "<>", "null", "<a@x", "<{"a".repeat(513)}>")}\n\n") is none
