@@ -1,3 +1,5 @@
+import random
+
 fn references_in(fields: Str) -> List<MessageId> {
   (parse("Message-ID: <me@x>\n{fields}\n\n") else panic("it has an identifier")).references
 }
@@ -35,6 +37,23 @@ test "a line that was wrapped without an indent doesn't end the header" {
   expect references_in("Subject: 40\nchairs\nReferences: <a@x>\nTo: ann@x,\nbo@x") == ["a@x"]
   expect references_in("References: <a@x>\n<b:1@x>\n<c@x>") == ["a@x", "b:1@x", "c@x"]
   expect subject_of("40\nchairs") == "40 chairs"
+}
+
+// Makes a few lines, of the characters that decide whether a line is a field.
+fn draw_noise(edit rng: random.Rng) -> Text {
+  pieces = ["a", "a", ":", " ", "\t", "\r", "\n", "\n", "<", ">", "é", "From "]
+  List.filled_by(rng.below(12), _ => pieces[rng.below(pieces.size)]).join("")
+}
+
+test "a field that's well formed is read, whatever else is in the header" (seed: u64) {
+  var rng = random.new(seed)
+  var fields = ["Message-ID: <me@x>", "References: <a@x>", "In-Reply-To: <b@x>", "Subject: Hi"]
+  rng.shuffle(edit fields)
+  var header = "{draw_noise(edit rng)}\n"
+  for field in fields { header.add("{field}\nX-Noise: {draw_noise(edit rng)}\n") }
+
+  summary = Summary { date: "", from: "", subject: "Hi" }
+  expect parse("{header}\n") == Mail { id: "me@x", references: ["a@x", "b@x"], summary }
 }
 
 test "a mail needs an identifier" {
