@@ -50,6 +50,5 @@ fn read_header(edit connection: Connection) -> List<u8> {
   }
 
   if is_too_large { fail Rejection.too_large }
-  header.push('\n')
   header
 }

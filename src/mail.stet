@@ -5,6 +5,8 @@ import ./brackets
 const max_id_size = 512
 const max_references = 100
 const max_text_size = 256
+const byte_order_mark = "\u{feff}"
+const blank = ascii_set(" \t")
 
 // A message's identifier, without its angle brackets.
 pub type MessageId = Text where 1 <= it.size <= max_id_size and it.bytes.all(is_id_byte)
@@ -22,7 +24,7 @@ fn is_id_byte(byte: u8) -> Bool { byte is '!'..='~' and byte is not '<' | '>' }
 
 // Returns none if the header has no usable Message-ID.
 pub fn parse(header: [u8]) -> Mail? {
-  headers = mime.Headers.parse(header)
+  headers = mime.Headers.parse(indent_stray_lines(header))
   id = try parse_own_id(id_field(headers, "message-id"))
   summary = Summary {
     date: printable_field(headers, "date"),
@@ -31,6 +33,30 @@ pub fn parse(header: [u8]) -> Mail? {
   }
 
   Mail { id, references: parse_references(headers, id), summary }
+}
+
+// A line that doesn't begin a field continues the one before it, if there is one. Without an
+// indent, the library may take it for the start of a body, and read no more fields.
+fn indent_stray_lines(header: [u8]) -> List<u8> {
+  var mended = List<u8>()
+  for line in (header.strip_prefix(byte_order_mark) else header).split('\n') {
+    if not begins_field(line) {
+      if mended.is_empty() or line.trim().is_empty() { continue }
+      if line[0] is not ' ' | '\t' { mended.push(' ') }
+    }
+
+    mended.extend(line)
+    mended.push('\n')
+  }
+
+  mended
+}
+
+// A line such as `<a:1@example.com>` doesn't.
+fn begins_field(line: [u8]) -> Bool {
+  colon = line.find(':') else return false
+  name = line[..colon].trim_chars(blank)
+  not name.is_empty() and line.starts_with(name) and name.all(is_id_byte)
 }
 
 // Reads a word such as `<a@example.com>`, and nothing else.

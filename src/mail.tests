@@ -39,6 +39,10 @@ test "a line that was wrapped without an indent doesn't end the header" {
   expect subject_of("40\nchairs") == "40 chairs"
 }
 
+test "a byte order mark, or a space before the colon, doesn't hide a field" {
+  expect parse(each("\u{feff}Message-ID: <a@x>\n\n", "Message-ID : <a@x>\n\n"))?.id == "a@x"
+}
+
 // Makes a few lines, of the characters that decide whether a line is a field.
 fn draw_noise(edit rng: random.Rng) -> Text {
   pieces = ["a", "a", ":", " ", "\t", "\r", "\n", "\n", "<", ">", "é", "From "]
@@ -52,8 +56,8 @@ test "a field that's well formed is read, whatever else is in the header" (seed:
   var header = "{draw_noise(edit rng)}\n"
   for field in fields { header.add("{field}\nX-Noise: {draw_noise(edit rng)}\n") }
 
-  summary = Summary { date: "", from: "", subject: "Hi" }
-  expect parse("{header}\n") == Mail { id: "me@x", references: ["a@x", "b@x"], summary }
+  mail = parse("{header}\n") else panic("it has an identifier")
+  expect (mail.id, mail.references, mail.summary.subject) == ("me@x", ["a@x", "b@x"], "Hi")
 }
 
 test "a mail needs an identifier" {
