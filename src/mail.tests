@@ -119,6 +119,11 @@ test "In-Reply-To names the parent" {
   expect references_in("References: <a@x>\nIn-Reply-To: From Bo <bo@x> <a@x>") == ["a@x"]
 }
 
+test "the address of the parent's sender isn't a reference" {
+  expect references_in(`In-Reply-To: Message from Bo <bo@x> of "Mon, 4 Jan" <a@x>`) == ["a@x"]
+  expect references_in("In-Reply-To: <>; from Bo <bo@x>").is_empty()
+}
+
 test "references that are empty, unusable or to the mail itself are skipped" {
   expect references_in("References: <> junk <a@x> <{"b".repeat(513)}> <me@x>") == ["a@x"]
   expect references_in("In-Reply-To: <me@x>").is_empty()
