@@ -124,6 +124,22 @@ test "the address of the parent's sender isn't a reference" {
   expect references_in("In-Reply-To: <>; from Bo <bo@x>").is_empty()
 }
 
+test "however In-Reply-To is worded, it gives the parent or nothing, and never the sender" {
+  (id, usable) = each(("a@x", true), ("from@x", true), ("", false), ("a".repeat(513), false))
+  sender = each("<bo@x>", "Bo <bo@x>", `"Fromm, Bo" <bo@x>`, `"Bo <bo@x>"`, "bo@x (Bo <bo@x>)")
+  date = `"Mon, 4 Jan 2027 09:00:00 +0000"`
+  wording = each(
+    "<{id}>; from {sender} on {date}",
+    "<{id}> from {sender} at {date}",
+    "<{id}> ({sender}'s message of {date})",
+    "Your message <{id}> from {sender}",
+    "Message from {sender} of {date} <{id}>",
+    "{sender}'s message of {date} <{id}>",
+  )
+  references = references_in("{each("", "References: <{id}>\n")}In-Reply-To: {wording}")
+  expect references.join(" ") == if usable { id } else { "" }
+}
+
 test "references that are empty, unusable or to the mail itself are skipped" {
   expect references_in("References: <> junk <a@x> <{"b".repeat(513)}> <me@x>") == ["a@x"]
   expect references_in("In-Reply-To: <me@x>").is_empty()
