@@ -102,11 +102,9 @@ fn parse_own_id(field: Str) -> MessageId? {
 fn parse_references(headers: mime.Headers, own_id: MessageId) -> List<MessageId> {
   var references = parse_ids(id_field(headers, "references")).filter(id => id != own_id)
 
-  // Only one counts. Old programs put the sender's address beside it, in angle brackets too, and
-  // that would join all the conversations in which someone answered that sender.
-  replied_to = parse_ids(id_field(headers, "in-reply-to"))
-  is_listed = references.last() is some(last) and replied_to.has(last)
-  if not is_listed and replied_to.first() is some(parent) and parent != own_id {
+  in_reply_to = id_field(headers, "in-reply-to")
+  is_listed = references.last() is some(last) and parse_ids(in_reply_to).has(last)
+  if not is_listed and parse_parent(in_reply_to) is some(parent) and parent != own_id {
     references.push(parent)
   }
 
@@ -116,6 +114,23 @@ fn parse_references(headers: mime.Headers, own_id: MessageId) -> List<MessageId>
   }
 
   references
+}
+
+// Old programs put the parent's sender in In-Reply-To, in angle brackets too. Taking that for the
+// parent would join all the conversations in which someone answered that sender.
+fn parse_parent(in_reply_to: Str) -> MessageId? {
+  found = brackets.find_all(in_reply_to)
+  parent = if names_sender_first(in_reply_to) { found.last() } else { found.first() }
+  MessageId.of(try parent)
+}
+
+// As in `Message from Bo <sender> of Monday <id>` or `<sender>'s message <id>`, but not in
+// `Your message <id> from Bo <sender>`.
+fn names_sender_first(in_reply_to: Str) -> Bool {
+  words_before = in_reply_to.cut('<').0
+  words_after = (in_reply_to.cut('>').1 else return false).cut('<').0
+  words_after.starts_with("'s")
+    or (not words_before.is_blank() and not words_after.lower_ascii().contains("from"))
 }
 
 // An encoded word can hold a line break or a terminal's escape code, so those become spaces.
