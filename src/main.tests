@@ -179,6 +179,20 @@ test "a listener is pushed its news after a quiet day, and misses none while it'
   })
 }
 
+test "a reply to two messages merges their conversations" {
+  with_server(() => {
+    for id in ["a", "b"] { expect publish(id) == "OK new <{id}>\n" }
+    sign_in("ann", on: "ann")
+    expect send("ann", "FOLLOW CONVERSATION <b>\nLISTEN 1\n") == "OK\nOK 1\n"
+    expect send("feeder", "PUBLISH\nMessage-ID: <c>\nIn-Reply-To: <a> <b>\n\n") == "OK new <c>\n"
+    expect headings(receive("ann")) == ["NOTICE 2 found <a>", "NOTICE 3 new <c>"]
+
+    // Nothing says that either of the two is above the other.
+    expect send("ann", "TREE <b>\n").lines()
+      == ["OK 3", `0 <a> "" "" ""`, `1 <c> "" "" ""`, `0 <b> "" "" ""`]
+  })
+}
+
 test "a long list of notices comes whole and in order" {
   with_server(() => {
     mails = List.filled_by(250, i => "PUBLISH\nMessage-ID: <{i}>\nIn-Reply-To: <a>\n\n")
