@@ -33,6 +33,24 @@ test "a linking message merges the conversations that it names, and no others" {
   expect state.conversation("e") == ["e", "f"]
 }
 
+test "a standard header joins every message that it names, and no other" (seed: u64) {
+  var rng = random.new(seed), header = "Message-ID: <0>\n", named = Set.of([id_of("0")])
+  for field in ["References", "In-Reply-To"] {
+    header.add("{field}:")
+    for _ in 0..rng.below(4) {
+      id = id_of("{rng.below(8)}")
+      header.add("{["", " ", "\n\t", " (from Bo <bo@x>) "][rng.below(4)]}<{id}>")
+      named.add(id)
+    }
+
+    header.add("\n")
+  }
+
+  var state = State {}
+  _ = state.publish(mail.parse(header) else panic("it has an identifier"))
+  expect state.conversation("0") == named.keys().sorted()
+}
+
 test "a conversation is shown whole even if references don't say how its trees fit together" {
   var state = State {}
   state.publish_all(["a c d", "b c e"])
