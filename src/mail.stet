@@ -17,6 +17,7 @@ pub data Summary { date: Text, from: Text, subject: Text }
 pub data Mail {
   id: MessageId,
   references: List<MessageId>,  // The earlier messages, oldest first, so the last is its parent.
+  other_parents: List<MessageId> = [],  // It answers these too, but has just one place in a tree.
   summary: Summary,
 }
 
@@ -32,7 +33,10 @@ pub fn parse(header: [u8]) -> Mail? {
     subject: printable_field(headers, "subject"),
   }
 
-  Mail { id, references: parse_references(headers, id), summary }
+  in_reply_to = id_field(headers, "in-reply-to")
+  references = parse_references(id_field(headers, "references"), in_reply_to, id)
+  others = parse_list_of_parents(in_reply_to).filter(it => it != id and not references.has(it))
+  Mail { id, references, other_parents: others.first_items(max_references), summary }
 }
 
 // A line that doesn't begin a field continues the one before it, if there is one. Without an
@@ -75,7 +79,7 @@ fn id_field(headers: mime.Headers, name: Str) -> Text {
 
 // Returns the usable identifiers in a field.
 fn parse_ids(field: Str) -> List<MessageId> {
-  brackets.find_all(field).filter_map(id => MessageId.of(id))
+  brackets.find_all(field).filter_map(pair => MessageId.of(pair.inside))
 }
 
 // A byte outside ASCII becomes `%XX`, because decoding invalid UTF-8 could make two different
@@ -99,10 +103,8 @@ fn parse_own_id(field: Str) -> MessageId? {
   parse_ids(field).first()
 }
 
-fn parse_references(headers: mime.Headers, own_id: MessageId) -> List<MessageId> {
-  var references = parse_ids(id_field(headers, "references")).filter(id => id != own_id)
-
-  in_reply_to = id_field(headers, "in-reply-to")
+fn parse_references(field: Str, in_reply_to: Str, own_id: MessageId) -> List<MessageId> {
+  var references = parse_ids(field).filter(id => id != own_id)
   is_listed = references.last() is some(last) and parse_ids(in_reply_to).has(last)
   if not is_listed and parse_parent(in_reply_to) is some(parent) and parent != own_id {
     references.push(parent)
@@ -119,18 +121,24 @@ fn parse_references(headers: mime.Headers, own_id: MessageId) -> List<MessageId>
 // Old programs put the parent's sender in In-Reply-To, in angle brackets too. Taking that for the
 // parent would join all the conversations in which someone answered that sender.
 fn parse_parent(in_reply_to: Str) -> MessageId? {
-  found = brackets.find_all(in_reply_to)
-  parent = if names_sender_first(in_reply_to) { found.last() } else { found.first() }
-  MessageId.of(try parent)
+  pairs = brackets.find_all(in_reply_to)
+  parent = if names_sender_first(pairs) { pairs.last() } else { pairs.first() }
+  MessageId.of((try parent).inside)
 }
 
 // As in `Message from Bo <sender> of Monday <id>` or `<sender>'s message <id>`, but not in
 // `Your message <id> from Bo <sender>`.
-fn names_sender_first(in_reply_to: Str) -> Bool {
-  words_before = in_reply_to.cut('<').0
-  words_after = (in_reply_to.cut('>').1 else return false).cut('<').0
-  words_after.starts_with("'s")
-    or (not words_before.is_blank() and not words_after.lower_ascii().contains("from"))
+fn names_sender_first(pairs: [brackets.Pair]) -> Bool {
+  [first, second, ..] = pairs else return false
+  second.words_before.starts_with("'s")
+    or (not first.words_before.is_blank()
+      and not second.words_before.lower_ascii().contains("from"))
+}
+
+// A reply to several messages just lists them. Among other words, one may be an address.
+fn parse_list_of_parents(in_reply_to: Str) -> List<MessageId> {
+  is_list = brackets.find_all(in_reply_to).all(pair => pair.words_before.trim() is "" | ",")
+  if is_list { parse_ids(in_reply_to) } else { [] }
 }
 
 // An encoded word can hold a line break or a terminal's escape code, so those become spaces.

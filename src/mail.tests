@@ -136,8 +136,10 @@ test "however In-Reply-To is worded, it gives the parent or nothing, and never t
     "Message from {sender} of {date} <{id}>",
     "{sender}'s message of {date} <{id}>",
   )
-  references = references_in("{each("", "References: <{id}>\n")}In-Reply-To: {wording}")
-  expect references.join(" ") == if usable { id } else { "" }
+  header = "Message-ID: <me@x>\n{each("", "References: <{id}>\n")}In-Reply-To: {wording}\n"
+  mail = parse(header) else panic("it has an identifier")
+  expect mail.references.join(" ") == if usable { id } else { "" }
+  expect mail.other_parents.is_empty()
 }
 
 test "references that are empty, unusable or to the mail itself are skipped" {
@@ -151,6 +153,13 @@ test "of more than 100 references, the first and the last 99 are kept" {
   expect references.size == 100
   expect references[0] == "0" and references[1] == "{count - 99}"
   expect references[99] == "{count - 1}"
+}
+
+test "a reply to many messages keeps 100 besides the first" {
+  listed = List.filled_by(each(101, 102), i => "<{i}>").join(each(" ", ", "))
+  mail = parse("Message-ID: <me@x>\nIn-Reply-To: {listed}\n") else panic("it has an identifier")
+  expect mail.references == ["0"]
+  expect mail.other_parents.join(" ") == List.filled_by(100, i => "{i + 1}").join(" ")
 }
 
 test "a subject is cut short, and can't hold a line break or an escape code" {

@@ -91,9 +91,9 @@ pub fn State.publish(
     true
   }
 
-  // A new mail joins the conversation of each of its references.
+  // A new mail joins the conversation of each of its references and other parents.
   claim if succeeds and result is :new {
-    every id in mail.references { @are_together(id, mail.id) }
+    every id in mail.references + mail.other_parents { @are_together(id, mail.id) }
   }
 
   // Nothing else joins two conversations, whatever their subjects are, and none is ever split.
@@ -110,7 +110,7 @@ pub fn State.publish(
   }
 
   if @messages.has(mail.id) { return :duplicate }
-  named = mail.references + [mail.id]
+  named = mail.references + mail.other_parents + [mail.id]
   parts = @conversations.labels_of(named)
   if parts.sum(part => @conversations.size(part)) > max_places { fail Rejection.too_many }
 

@@ -16,9 +16,10 @@ spec fn State.are_together(self, a: MessageId, b: MessageId) -> Bool {
   @conversations.label_of(a) == @conversations.label_of(b)
 }
 
-// Whether the mail, or one of its references, is in the same conversation as `id`.
+// Whether the mail, or one of its references or other parents, is in the same conversation as `id`.
 spec fn State.is_named_by(self, id: MessageId, mail: Mail) -> Bool {
-  @are_together(id, mail.id) or any reference in mail.references { @are_together(id, reference) }
+  @are_together(id, mail.id)
+    or any earlier in mail.references + mail.other_parents { @are_together(id, earlier) }
 }
 
 // Whether the place `id` is in what this follow asks for.

@@ -105,6 +105,7 @@ def largest_headers():
         "References: " + "<r>" * 87_000,
         "References: " + "(" * 262_000,
         "In-Reply-To: " + "<" * 262_000,
+        "In-Reply-To: " + "".join(f"<p{i}>" for i in range(33_000)),
         "Subject: " + "=?utf-8?Q?a" * 23_000,
         "Subject: s" + "\nstray" * 43_000,
         "X: x" + "\nX: x" * 52_000,
