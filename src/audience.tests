@@ -91,6 +91,19 @@ test "a mail that shows the order of two such places completes both branches, in
   check_every_order(state, letters, top, letters.map(it => it.number).sorted())
 }
 
+test "places whose order is known don't use up the room above a missing message" {
+  // 1 to 5 are known to be a chain, so only 0 is in an unknown order with them. All are above 6.
+  var state = State.new()
+  state.add_follower(5)
+  state.receive(Letter { number: 10, references: [0, 6] })
+  state.receive(Letter { number: 11, references: [1, 6] })
+  for place in 2..=5 {
+    state.receive(Letter { number: 10 + place, references: [place - 1, place, 6] })
+  }
+
+  expect state.heard_by(5) == [10, 11, 12, 13, 14, 15]
+}
+
 // Makes a tree of ten messages. Returns each one's true ancestors, oldest first.
 fn draw_tree(edit rng: random.Rng) -> List<List<Int>> {
   var ancestors: List<List<Int>> = [[]]
