@@ -130,12 +130,8 @@ fn draw_letters(edit rng: random.Rng, ancestors: [List<Int>]) -> List<Letter> {
   letters
 }
 
-test "a branch's follower hears all that the mail shows is there, in any order, and no more" (
-  seed: u64,
-) {
-  var rng = random.new(seed)
-  ancestors = draw_tree(edit rng)
-  var letters = draw_letters(edit rng, ancestors)
+// Publishes the letters in a few orders, and checks every branch's follower after each letter.
+fn check_some_orders(edit rng: random.Rng, ancestors: [List<Int>], take letters: List<Letter>) {
   for _ in 0..3 {
     rng.shuffle(edit letters)
     follows_at = List.filled_by(ancestors.size, _ => rng.below(letters.size + 1))
@@ -153,4 +149,29 @@ test "a branch's follower hears all that the mail shows is there, in any order, 
       }
     }
   }
+}
+
+test "a branch's follower hears all that the mail shows is there, in any order, and no more" (
+  seed: u64,
+) {
+  var rng = random.new(seed)
+  ancestors = draw_tree(edit rng)
+  letters = draw_letters(edit rng, ancestors)
+  check_some_orders(edit rng, ancestors, letters)
+}
+
+test "they do with many places above a missing message, if no six are of unknown order" (
+  seed: u64,
+) {
+  // 0 to 9 are a chain that never comes, and the rest answer 9. Each names its own part of the
+  // chain, which is the start of one of five strands.
+  var rng = random.new(seed), strands = List.filled(5, List<Int>()), letters = List<Letter>()
+  for place in 0..9 {
+    edit strand = strands[rng.below(strands.size)]
+    strand.push(place)
+    letters.push(Letter { number: 10 + place, references: strand + [9] })
+  }
+
+  ancestors = List.filled_by(19, number => List.filled_by(min(number, 10), above => above))
+  check_some_orders(edit rng, ancestors, letters)
 }
