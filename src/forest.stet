@@ -251,8 +251,22 @@ fn Forest.link_with_guess(self, child: MessageId, earlier: MessageId) -> Link? {
     return Link { parent: earlier, is_guess: true, also_above }
   }
 
-  if link.also_above.size >= max_also_above or @is_in_branch(child, earlier) { return none }
-  Link { ..link, also_above: link.also_above + [earlier] }
+  if link.also_above.has(earlier) { return none }
+  lowest = @lowest_of([link.parent] + link.also_above + [earlier])
+  if not lowest.has(earlier) or lowest.size > 1 + max_also_above { return none }
+  Link { parent: lowest[0], is_guess: true, also_above: lowest[1..] }
+}
+
+// Leaves out each place that's above another of them, since a link to the lower one reaches both.
+fn Forest.lowest_of(self, places: [MessageId]) -> List<MessageId> {
+  claim every place in result { places.has(place) }
+
+  var higher = Set<MessageId>()
+  for next in places.flat_map(place => @linked_above(place)) {
+    if not higher.has(next) { higher.add_all(@lineage(next, ends: higher)) }
+  }
+
+  places.filter(place => not higher.has(place))
 }
 
 // Takes `id` out of the branch under `top`, unless no link between them is a guess.
