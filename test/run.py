@@ -156,6 +156,30 @@ def most_tangled_conversation():
     expect(follower.ask("LISTEN 150"), f"OK {150 + 1_142 + 1}")
 
 
+def most_moved_branch():
+    """One mail moves 99 places that are all above a large branch, which everyone has heard of."""
+    feeder = Client("FEEDER", "inbox")
+    places = [f"moved{i}" for i in range(99)]
+    for place in places:
+        for top in ("aside", "followed"):
+            expect(feeder.publish(f"{top}.{place}", [top, place]), f"OK new <{top}.{place}>")
+
+    def feed(share):
+        own = Client("FEEDER", "inbox")
+        for id in share:
+            expect(own.publish(id, [places[-1]]), f"OK new <{id}>")
+
+    replies = [long_id(f"below{i}") for i in range(9_700)]
+    with ThreadPoolExecutor(16) as pool:
+        list(pool.map(feed, [replies[i::16] for i in range(16)]))
+
+    followers = [Client("STAFF", name) for name in STAFF]
+    for follower in followers:
+        expect(follower.ask("FOLLOW BRANCH <followed>"), "OK")
+    with timed("99 moves above a branch of 9,700"):
+        expect(feeder.publish("mover", ["aside"] + places), "OK new <mover>")
+
+
 def widest_merge():
     """One mail shows a conversation of the largest size to many people. Returns its messages."""
     feeder = Client("FEEDER", "inbox")
@@ -205,6 +229,7 @@ def main():
         expect(follower.read(), "OK")
         expect(follower.ask("QUIT"), "OK")
 
+        most_moved_branch()
         server.terminate()
         expect(server.wait(10), 0)
     finally:
