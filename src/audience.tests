@@ -175,3 +175,24 @@ test "they do with many places above a missing message, if no six are of unknown
   ancestors = List.filled_by(19, number => List.filled_by(min(number, 10), above => above))
   check_some_orders(edit rng, ancestors, letters)
 }
+
+// The work of a mail goes by the length of these lists, even if their people have heard it all.
+test "however tangled a mail is, nobody's news has a place twice" (seed: u64) {
+  var rng = random.new(seed), state = State.new()
+  for number in 0..12 {
+    state.receive(Letter { number, references: [0] + List.filled_by(5, _ => rng.below(20)) })
+  }
+
+  for _ in 0..8 {
+    state.follow("{rng.below(4)}", Follow { scope: :branch, id: id_of(rng.below(20)) })
+  }
+
+  changed = Set.of(List.filled_by(6, _ => id_of(rng.below(20))))
+  label = state.conversations.label_of("0")
+  var audience = Audience()
+  add_branch_followers(edit audience, state.forest, state.follows, label, changed)
+  for _, news in audience {
+    places = news.flat_map(item => copy item.places.value)
+    expect places.size == Set.of(places).size
+  }
+}
