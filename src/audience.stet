@@ -5,7 +5,7 @@ part audience_proofs
 import ./access { Person }
 import ./conversations { Conversations, Label }
 import ./follows { Follow, Follows }
-import ./forest { Forest, under_in_turn }
+import ./forest { Branches, Forest }
 import ./mail { MessageId }
 
 // Places that a follow covers. The list is shared, since it may be long and go to many people.
@@ -100,32 +100,32 @@ pub fn add_branch_followers(
   followers = branch_followers(follows, label, audience)
   if followers.is_empty() { return }
 
+  // People whose follows reach the same places share one walk.
+  var walked = Map<List<MessageId>, Branches>()
+  for person, changes in followed_changes(forest, followers, changed) {
+    tops = changes.map(change => change.top)
+    branches = walked.get_or_insert_by(tops, () => forest.branches(tops))
+    audience[person] =
+      List.filled_by(changes.size, i => News { follow: changes[i].follow, places: branches[i] })
+  }
+}
+
+// A changed place, and the person's nearest follow at or above it.
+data Change { top: MessageId, follow: Follow }
+
+fn followed_changes(
+  forest: Forest,
+  followers: BranchFollowers,
+  changed: Set<MessageId>,
+) -> Map<Person, List<Change>> {
+  var changes = Map<Person, List<Change>>()
   for top in changed {
-    invariant adds_only_branches(audience, old audience, forest, follows)
-    invariant has_all_news_of(audience, old audience)
-    invariant every person: Person, above: MessageId, done: MessageId, id: MessageId {
-      if changed.has(done)
-          and not _rest.has(done)
-          and is_listed(followers, person, above)
-          and forest.has_clear_way(done, above, changed)
-          and forest.is_under(id, done) {
-        tells(audience, person, id)
-      }
-    }
-
-    nearest = nearest_follows(forest, followers, top, changed)
-    if not nearest.is_empty() {
-      prove every id: MessageId, above: MessageId {
-        if forest.is_under(id, top) and forest.is_under(top, above) { forest.is_under(id, above) }
-      } by {
-        if forest.is_under(id, top) and forest.is_under(top, above) {
-          under_in_turn(forest, id, top, above)
-        }
-      }
-
-      add_news(edit audience, nearest, forest.branch(top))
+    for person, follow in nearest_follows(forest, followers, top, changed) {
+      changes.get_or_insert(person, []).push(Change { top, follow })
     }
   }
+
+  changes
 }
 
 // Leaves out anyone who is in the audience already, since they follow the whole conversation.

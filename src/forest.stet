@@ -103,11 +103,53 @@ pub fn Forest.lineage(self, id: MessageId, ends: Set<MessageId> = Set()) -> Set<
 pub fn Forest.branch(self, top: MessageId) -> List<MessageId> {
   claim every id: MessageId { result.has(id) == @is_under(id, top) }
 
-  var found = Set<MessageId>(), waiting: List<MessageId> = [top]
+  var found = Set<MessageId>()
+  @add_branch(edit found, top)
+}
+
+pub type Branches = List<Frozen<List<MessageId>>>
+
+// Returns the branch under each of `tops`, leaving out whatever is in an earlier one.
+pub fn Forest.branches(self, tops: [MessageId]) -> Branches {
+  claim @are_branches_of(result, tops)
+
+  var found = Set<MessageId>(), branches = Branches()
+  for at, top in tops {
+    invariant @is_closed_downward(found) and @are_branches_of(branches, tops[..at])
+    invariant every id: MessageId {
+      if found.has(id) {
+        any branch in branches { branch.has(id) }
+      }
+    }
+
+    branches.push(Frozen.of(@add_branch(edit found, top)))
+  }
+
+  branches
+}
+
+// Adds the branch under `top` to some whole branches, and returns the places that are new.
+fn Forest.add_branch(self, edit found: Set<MessageId>, top: MessageId) -> List<MessageId> {
+  proved require @is_closed_downward(found)
+  claim @is_closed_downward(found)
+  claim every id: MessageId { found.has(id) == ((old found).has(id) or result.has(id)) }
+  claim every id: MessageId {
+    result.has(id) == (@is_under(id, top) and not (old found).has(id))
+  }
+
+  var added = List<MessageId>(), waiting: List<MessageId> = [top]
   proof under_itself(self, top)
   while waiting.pop() is some(place) {
     invariant every other: MessageId {
-      if found.has(other) or waiting.has(other) { @is_under(other, top) }
+      if added.has(other) or waiting.has(other) { @is_under(other, top) }
+    }
+
+    invariant every other: MessageId {
+      if (old found).has(other) {
+        found.has(other) and not added.has(other)
+      } else {
+        found.has(other) == added.has(other)
+      }
     }
 
     invariant found.has(top) or waiting.has(top)
@@ -123,7 +165,10 @@ pub fn Forest.branch(self, top: MessageId) -> List<MessageId> {
       if @above(child).has(place) { under_through(self, child, place, top) }
     }
 
-    if found.add(place) { waiting.append(@linked_below(place)) }
+    if found.add(place) {
+      waiting.append(@linked_below(place))
+      added.push(place)
+    }
   }
 
   prove every id: MessageId {
@@ -132,7 +177,7 @@ pub fn Forest.branch(self, top: MessageId) -> List<MessageId> {
     branch_is_whole(self, found, id, top)
   }
 
-  found.keys()
+  added
 }
 
 // Whether `id` is `top` or is anywhere below it.

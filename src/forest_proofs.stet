@@ -232,6 +232,23 @@ spec fn Forest.is_closed_downward(self, places: Set<MessageId>) -> Bool {
   }
 }
 
+// Whether each list is within the branch under its top, and between them they have all of those.
+pub spec fn Forest.are_branches_of(self, branches: Branches, tops: [MessageId]) -> Bool {
+  branches.size == tops.size
+    and (every i in 0..tops.size {
+      every id: MessageId {
+        if branches[i].has(id) { @is_under(id, tops[i]) }
+      }
+    })
+    and every top in tops {
+      every id: MessageId {
+        if @is_under(id, top) {
+          any branch in branches { branch.has(id) }
+        }
+      }
+    }
+}
+
 proof fn starts_inside(
   forest: Forest,
   places: Set<MessageId>,
