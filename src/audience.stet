@@ -5,7 +5,7 @@ part audience_proofs
 import ./access { Person }
 import ./conversations { Conversations, Label }
 import ./follows { Follow, Follows }
-import ./forest { Branches, Forest }
+import ./forest { Branches, Forest, under_in_turn }
 import ./mail { MessageId }
 
 // Places that a follow covers. The list is shared, since it may be long and go to many people.
@@ -102,11 +102,36 @@ pub fn add_branch_followers(
 
   // People whose follows reach the same places share one walk.
   var walked = Map<List<MessageId>, Branches>()
-  for person, changes in followed_changes(forest, followers, changed) {
-    tops = changes.map(change => change.top)
-    branches = walked.get_or_insert_by(tops, () => forest.branches(tops))
-    audience[person] =
-      List.filled_by(changes.size, i => News { follow: changes[i].follow, places: branches[i] })
+  followed = followed_changes(forest, followers, changed)
+  for person, changes in followed {
+    invariant every tops, branches in walked { forest.are_branches_of(branches, tops) }
+    invariant adds_only_branches(audience, old audience, forest, follows)
+    invariant has_all_news_of(audience, old audience)
+    invariant every other: Person, change: Change, id: MessageId {
+      if not _rest.has(other)
+          and has_change(followed, other, change)
+          and forest.is_under(id, change.top) {
+        tells(audience, other, id)
+      }
+    }
+
+    news = news_of(changes, forest, edit walked)
+    prove every change: Change, id: MessageId {
+      if changes.has(change) and forest.is_under(id, change.top) {
+        forest.is_under(id, change.follow.id)
+      }
+    } by {
+      if changes.has(change) and forest.is_under(id, change.top) {
+        under_in_turn(forest, id, change.top, change.follow.id)
+      }
+    }
+
+    spec before = audience
+    audience.get_or_insert(person, []).extend(news)
+    prove every other: Person, follow: Follow, id: MessageId {
+      lists(audience, other, follow, id)
+        == (lists(before, other, follow, id) or (other == person and mentions(news, follow, id)))
+    }
   }
 }
 
@@ -118,14 +143,59 @@ fn followed_changes(
   followers: BranchFollowers,
   changed: Set<MessageId>,
 ) -> Map<Person, List<Change>> {
-  var changes = Map<Person, List<Change>>()
-  for top in changed {
-    for person, follow in nearest_follows(forest, followers, top, changed) {
-      changes.get_or_insert(person, []).push(Change { top, follow })
+  claim are_followed(result, forest, followers)
+  claim every person: Person, above: MessageId, top: MessageId {
+    if changed.has(top)
+        and is_listed(followers, person, above)
+        and forest.has_clear_way(top, above, changed) {
+      has_change_at(result, person, top)
     }
   }
 
+  var changes = Map<Person, List<Change>>()
+  for top in changed {
+    invariant are_followed(changes, forest, followers)
+    invariant every person: Person, above: MessageId, done: MessageId {
+      if changed.has(done)
+          and not _rest.has(done)
+          and is_listed(followers, person, above)
+          and forest.has_clear_way(done, above, changed) {
+        has_change_at(changes, person, done)
+      }
+    }
+
+    nearest = nearest_follows(forest, followers, top, changed)
+    spec before = changes
+    for person, follow in nearest {
+      invariant every other: Person, change: Change {
+        has_change(changes, other, change)
+          == (has_change(before, other, change)
+            or (not _rest.has(other) and change.top == top and nearest.get(other) == change.follow))
+      }
+
+      changes.get_or_insert(person, []).push(Change { top, follow })
+    }
+
+    prove every person, follow in nearest { has_change(changes, person, Change { top, follow }) }
+  }
+
   changes
+}
+
+// Lists each place below these changes just once, since a large branch may be below many of them.
+fn news_of(
+  changes: [Change],
+  forest: Forest,
+  edit walked: Map<List<MessageId>, Branches>,
+) -> List<News> {
+  proved require every tops, branches in walked { forest.are_branches_of(branches, tops) }
+  claim every tops, branches in walked { forest.are_branches_of(branches, tops) }
+  claim is_news_of(result, changes, forest)
+
+  tops = changes.map(change => change.top)
+  branches = walked.get_or_insert_by(tops, () => forest.branches(tops))
+  prove forest.are_branches_of(branches, tops)
+  List.filled_by(changes.size, i => News { follow: changes[i].follow, places: branches[i] })
 }
 
 // Leaves out anyone who is in the audience already, since they follow the whole conversation.

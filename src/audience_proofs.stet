@@ -27,6 +27,45 @@ spec fn is_listed(followers: BranchFollowers, person: Person, top: MessageId) ->
   followers.get(top) is some(people) and people.has(person)
 }
 
+spec fn has_change(changes: Map<Person, List<Change>>, person: Person, change: Change) -> Bool {
+  changes.get(person) is some(own) and own.has(change)
+}
+
+spec fn has_change_at(changes: Map<Person, List<Change>>, person: Person, top: MessageId) -> Bool {
+  any change: Change { has_change(changes, person, change) and change.top == top }
+}
+
+// Whether each change is in a branch that its person follows.
+spec fn are_followed(
+  changes: Map<Person, List<Change>>,
+  forest: Forest,
+  followers: BranchFollowers,
+) -> Bool {
+  every person: Person, change: Change {
+    if has_change(changes, person, change) {
+      change.follow.scope is :branch
+        and forest.is_under(change.top, change.follow.id)
+        and is_listed(followers, person, change.follow.id)
+    }
+  }
+}
+
+// Whether the news has just the places below these changes, each with the follow of one of those.
+spec fn is_news_of(news: [News], changes: [Change], forest: Forest) -> Bool {
+  (every follow: Follow, id: MessageId {
+    if mentions(news, follow, id) {
+      any change in changes { change.follow == follow and forest.is_under(id, change.top) }
+    }
+  })
+    and every change in changes {
+      every id: MessageId {
+        if forest.is_under(id, change.top) {
+          any follow: Follow { mentions(news, follow, id) }
+        }
+      }
+    }
+}
+
 // Whether it only tells those who follow one of `parts`, and only of those parts and the mail `id`.
 pub spec fn is_about_merge(
   audience: Audience,
