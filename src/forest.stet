@@ -182,7 +182,9 @@ fn Forest.add_branch(self, edit found: Set<MessageId>, top: MessageId) -> List<M
 
 // Whether `id` is `top` or is anywhere below it.
 fn Forest.is_in_branch(self, id: MessageId, top: MessageId) -> Bool {
-  claim if not result { not @is_under(id, top) }
+  claim result == @is_under(id, top)
+
+  proof under_itself(self, id)
 
   // This saves a walk for nearly all new mail, which has no replies yet.
   if @links.count_by(it => it.above, top) == 0 {
@@ -217,12 +219,15 @@ pub fn Forest.thread(edit self, id: MessageId, references: [MessageId]) -> List<
   claim if (old self).has_no_loop() { @has_no_loop() }
   claim @gains_links_only_at(old self, result)
   claim @stays_with(old self, id, references, result)
+  claim @keeps_own_parents_except(old self, id)
+  claim if references.last() is some(parent) { @own_parent(id) == parent or @is_under(parent, id) }
 
   var moved = List<MessageId>()
   parent = references.last() else return moved
   for i in 1..references.size {
     invariant @gains_links_only_at(old self, moved)
     invariant @stays_with(old self, id, references, moved)
+    invariant @keeps_own_parents(old self)
 
     if @guess_above(references[i - 1], references[i]) is some(top) { moved.push(top) }
   }
@@ -240,6 +245,7 @@ pub fn Forest.thread(edit self, id: MessageId, references: [MessageId]) -> List<
     invariant @gains_links_only_at(old self, moved)
     invariant @stays_with(old self, id, references, moved)
       and @stays_with(old self, id, references, guesses)
+    invariant @keeps_own_parents_except(old self, id) and @own_parent(id) == parent
 
     if @guess_above(earlier, id) is some(top) { moved.push(top) }
   }
@@ -249,6 +255,7 @@ pub fn Forest.thread(edit self, id: MessageId, references: [MessageId]) -> List<
 
 // Goes up from `id` for as long as the links are from messages' own headers.
 fn Forest.top_of_own_links(self, id: MessageId) -> MessageId {
+  claim @own_parent(result) is none
   claim every conversations: Conversations {
     if @stays_within(conversations) { conversations.label_of(result) == conversations.label_of(id) }
   }
@@ -263,6 +270,7 @@ fn Forest.top_of_own_links(self, id: MessageId) -> MessageId {
 // Links from messages' own headers have no gaps, so it must be above those too. Returns the place
 // that was moved to make it so, if any was.
 fn Forest.guess_above(edit self, earlier: MessageId, later: MessageId) -> MessageId? {
+  claim @keeps_own_parents(old self)
   claim if (old self).has_no_loop() { @has_no_loop() }
   claim if result is some(top) {
     @gains_only(old self, top, earlier)
@@ -284,7 +292,7 @@ fn Forest.guess_above(edit self, earlier: MessageId, later: MessageId) -> Messag
 
 // The link that `child` needs in order to be below `earlier` too, or none if it's to stay as it is.
 fn Forest.link_with_guess(self, child: MessageId, earlier: MessageId) -> Link? {
-  claim if result is some(link) { @adds_only(child, link, earlier) }
+  claim if result is some(link) { link.is_guess and @adds_only(child, link, earlier) }
 
   link = @links.get(child) else return Link { parent: earlier, is_guess: true }
   if link.parent == earlier { return none }
@@ -318,6 +326,7 @@ fn Forest.lowest_of(self, places: [MessageId]) -> List<MessageId> {
 fn Forest.drop_guesses_between(edit self, id: MessageId, top: MessageId) {
   claim if (old self).has_no_loop() { @has_no_loop() }
   claim @gains_links_only_at(old self, [])
+  claim @keeps_own_parents(old self)
 
   child = @top_of_own_links(id)
   kept = @linked_above(child).filter(above => not @is_in_branch(above, top))
@@ -336,6 +345,9 @@ fn Forest.try_link(edit self, child: MessageId, link: Link, added: MessageId) ->
   proved require @adds_only(child, link, added)
   claim if (old self).has_no_loop() { @has_no_loop() }
   claim if result { @gains_only(old self, child, added) } else { identical(self, old self) }
+  claim result == not (old self).is_under(added, child)
+  claim @keeps_own_parents_except(old self, child)
+  claim if result { @links.row(child) == link }
 
   if @is_in_branch(added, child) { return false }
   @links.put(child, link)

@@ -25,6 +25,20 @@ pub spec fn Forest.has_no_loop(self) -> Bool {
   }
 }
 
+// The parent that `id` has from its own header. It's above `id`, and TREE shows `id` under it.
+pub spec fn Forest.own_parent(self, id: MessageId) -> MessageId? {
+  link = try @links.row(id)
+  if link.is_guess { none } else { link.parent }
+}
+
+spec fn Forest.keeps_own_parents(self, before: Forest) -> Bool {
+  every id: MessageId { @own_parent(id) == before.own_parent(id) }
+}
+
+pub spec fn Forest.keeps_own_parents_except(self, before: Forest, changed: MessageId) -> Bool {
+  every id: MessageId { id == changed or @own_parent(id) == before.own_parent(id) }
+}
+
 // Whether no link leads from one conversation to another.
 pub spec fn Forest.stays_within(self, conversations: Conversations) -> Bool {
   every id: MessageId {

@@ -96,6 +96,13 @@ pub fn State.publish(
     every id in mail.references + mail.other_parents { @are_together(id, mail.id) }
   }
 
+  // A reply goes under its parent unless that would make a loop, and no later mail moves it.
+  claim if succeeds and result is :new and mail.references.last() is some(parent) {
+    @forest.own_parent(mail.id) == parent or @forest.is_under(parent, mail.id)
+  }
+
+  claim @forest.keeps_own_parents_except(old @forest, mail.id)
+
   // Nothing else joins two conversations, whatever their subjects are, and none is ever split.
   claim every a: MessageId {
     every b: MessageId {
