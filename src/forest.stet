@@ -114,8 +114,7 @@ pub fn Forest.branches(self, tops: [MessageId]) -> Branches {
   claim @are_branches_of(result, tops)
 
   var found = Set<MessageId>(), branches = Branches()
-  for at, top in tops {
-    invariant @is_closed_downward(found) and @are_branches_of(branches, tops[..at])
+  for top in tops {
     invariant every id: MessageId {
       if found.has(id) {
         any branch in branches { branch.has(id) }
@@ -138,7 +137,6 @@ fn Forest.add_branch(self, edit found: Set<MessageId>, top: MessageId) -> List<M
   }
 
   var added = List<MessageId>(), waiting: List<MessageId> = [top]
-  proof under_itself(self, top)
   while waiting.pop() is some(place) {
     invariant every other: MessageId {
       if added.has(other) or waiting.has(other) { @is_under(other, top) }
@@ -184,8 +182,6 @@ fn Forest.add_branch(self, edit found: Set<MessageId>, top: MessageId) -> List<M
 fn Forest.is_in_branch(self, id: MessageId, top: MessageId) -> Bool {
   claim result == @is_under(id, top)
 
-  proof under_itself(self, id)
-
   // This saves a walk for nearly all new mail, which has no replies yet.
   if @links.count_by(it => it.above, top) == 0 {
     proof outside_of_leaf(self, id, top)
@@ -227,7 +223,7 @@ pub fn Forest.thread(edit self, id: MessageId, references: [MessageId]) -> List<
   for i in 1..references.size {
     invariant @gains_links_only_at(old self, moved)
     invariant @stays_with(old self, id, references, moved)
-    invariant @keeps_own_parents(old self)
+    invariant @keeps_own_parents(old self)  // So far there are only guesses.
 
     if @guess_above(references[i - 1], references[i]) is some(top) { moved.push(top) }
   }

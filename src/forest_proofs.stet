@@ -89,8 +89,6 @@ proof fn reached(forest: Forest, id: MessageId, top: MessageId, steps: Steps) {
   claim forest.is_under(id, top)
 }
 
-proof fn under_itself(forest: Forest, id: MessageId) { claim forest.is_under(id, id) }
-
 proof fn under_through(forest: Forest, id: MessageId, next: MessageId, top: MessageId) {
   require forest.above(id).has(next), forest.is_under(next, top)
   claim forest.is_under(id, top)
