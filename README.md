@@ -69,12 +69,13 @@ The proofs take the store library's word for how its tables work, and don't cove
 **Threads**
 - No message, or place held for one, is ever its own ancestor, and a branch lies within one conversation.
 - A saved message is never changed or removed, and publishing its identifier again changes nothing. That a new mail is accepted, within the quotas, is only tested.
-- A mail that's accepted as new joins the conversations of all of its references. Publishing joins no others, whatever their subjects are, and never splits one. Reading the references from a header is only tested.
+- A mail that's accepted as new joins the conversations of all the references that were read from it. Publishing joins no others, whatever their subjects are, and never splits one. Reading the identifiers from a header is only tested, and NOTES.md says which are left out.
+- A new reply is linked below the parent that was read from it, unless that parent is linked below the reply. No later mail changes that link. Links that are guessed from the rest of a mail's References are only tested, as is how TREE shows them all.
 
 **Who hears of what**
 - After every change, merges included, each person has a notice of every message in what they follow.
 - A notice is only made of a message that has arrived, and it names a follow that its person has and that covers the message.
-- In those two, a branch is all that the broker has linked below its top. That the links are the right ones for the mail is only tested, as are a notice's reason and the order of notices that are made together.
+- In those two, a branch is all that the broker has linked below its top. That the guessed links are the right ones for the mail is only tested, as are a notice's reason and the order of notices that are made together.
 - Publishing never adds or removes anyone's follow, or changes its scope.
 
 **Never twice**
@@ -90,6 +91,7 @@ The proofs take the store library's word for how its tables work, and don't cove
 Every change is also checked as it runs: it may not alter or remove a message or a notice, or give two of a person's notices the same number.
 
 ## What's only tested
+- Generated headers have to give the same identifiers in any field and charset, and among any stray lines. A standard one has to join just the messages that it names.
 - Honest mail in generated orders has to give the true tree. When some of it never comes, a branch's follower has to hear just what the rest shows to be in that branch, in any order of arrival, and nothing outside the true branch.
 - On generated mail with broken references, conversations and notices are compared with a plain model. That model takes its branches from the broker's links, and checks those only against the parents that messages name.
 - Generated runs of the whole broker have to look the same to one person with and without other people's requests, and with and without power failures.
