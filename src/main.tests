@@ -369,6 +369,9 @@ test "when feeders and followers act at once, each person hears of each message 
   })
 }
 
+// A request whose connection was lost may still be on its way to a slow disk.
+fn let_saves_end() { scenarios.wait(1m) }
+
 // This runs many times, with a crash, a power loss, a full disk or a failed sync at each step.
 test "whatever fails in a merge, what was confirmed or pushed is kept, and a retry adds no repeat" {
   with_server(() => {
@@ -377,19 +380,41 @@ test "whatever fails in a merge, what was confirmed or pushed is kept, and a ret
     expect send("ann", "FOLLOW CONVERSATION <a>\n") == "OK\n"
     expect send("ann", "LISTEN 1\n") == "OK 1\n"
     (reply, pushed) = simulate(() => (publish("b", "<a> <x>"), receive("ann")))
+    was_confirmed = reply == "OK new <b>\n" or pushed.contains("NOTICE")
+    if not was_confirmed { let_saves_end() }
 
     whole: List<Text> = ["OK 3", "NOTICE 2 found <x>", "NOTICE 3 new <b>"]
     sign_in("ann", on: "later")
     kept = headings(send("later", "LISTEN 1\n"))
     was_saved = kept == whole
-    expect was_saved
-      or (kept == ["OK 1"] and reply != "OK new <b>\n" and not pushed.contains("NOTICE"))
+    expect was_saved or (kept == ["OK 1"] and not was_confirmed)
 
     sign_in_feeder("retry")
     expect publish("b", "<a> <x>", on: "retry")
       == if was_saved { "OK duplicate <b>\n" } else { "OK new <b>\n" }
     sign_in("ann", on: "last")
     expect headings(send("last", "LISTEN 1\n")) == whole
+  })
+}
+
+test "a retry while the first try is still being saved adds no repeat" {
+  with_server(() => {
+    for id in ["a", "x"] { expect publish(id) == "OK new <{id}>\n" }
+    sign_in("ann", on: "ann")
+    expect send("ann", "FOLLOW CONVERSATION <a>\n") == "OK\n"
+    expect send("ann", "LISTEN 1\n") == "OK 1\n"
+
+    // The disk slows down, and every connection is reset during the flush.
+    _ = simulate(
+      replay: "random_fault(step, 1), random_fault(step, 2), random_fault(step, 10), order(4267047648), dice(529891)",
+      () => (publish("b", "<a> <x>"), receive("ann")),
+    )
+
+    sign_in("ann", on: "later")
+    expect send("later", "LISTEN 1\n") == "OK 1\n"
+    sign_in_feeder("retry")
+    expect publish("b", "<a> <x>", on: "retry") == "OK duplicate <b>\n"
+    expect headings(receive("later")) == ["NOTICE 2 found <x>", "NOTICE 3 new <b>"]
   })
 }
 
@@ -403,6 +428,7 @@ test "whatever fails in a FOLLOW or an UNFOLLOW, it's kept whole if confirmed, a
       ("UNFOLLOW <x>", "OK 0, OK 1"),
     )
     reply = simulate(() => send("ann", "{request}\n"))
+    if reply != "OK\n" { let_saves_end() }
 
     sign_in("ann", on: "later")
     kept = headings(send("later", "FOLLOWING\nLISTEN 1\n")).join(", ")
