@@ -16,7 +16,7 @@ SPEC.md is a brief, so these are our choices. The owner may want others.
 - **Should every reference count, however many there are?** Of more than 100, the first and the last 99 are used. Someone who follows one of the others doesn't hear of that mail until another links the two.
 - **May one person's follows get a mail refused?** Only together with others'. The quota on one mail's notices is shared, so it takes 11 followers of the largest merge, or 100 of one with 1,001 messages, and then nobody hears of that mail. We could instead accept it and make its notices in later batches.
 - **Can a wrong merge be undone?** No. Anyone who knows a message's identifier can send mail that joins its conversation to another, or fills it to its quota so that further replies are refused.
-- **How long may one mail hold up other writes?** Only the quotas limit it. Hostile mail in the largest conversation takes about 2 s, or 9 s and 800 MB if 100 people each follow a different branch that it moves. Reads go on meanwhile. Smaller quotas would shorten that.
+- **How long may one mail hold up other writes?** Only the quotas limit it. Hostile mail in the largest conversation takes about 3 s, or 9 s and 800 MB if 100 people each follow a different branch that it moves. Reads go on meanwhile. Smaller quotas would shorten that.
 - **How long is mail kept?** Forever, as are notices, and all of it is in memory. When memory or the disk is nearly full, writes get `ERR down`.
 
 ## Rules that must always hold

@@ -96,4 +96,4 @@ Every change is also checked as it runs: it may not alter or remove a message or
 - On generated mail with broken references, conversations and notices are compared with a plain model. That model takes its branches from the broker's links, and checks those only against the parents that messages name.
 - Generated runs of the whole broker have to look the same to one person with and without other people's requests, and with and without power failures.
 - That what's confirmed or announced outlasts a crash is only tested, with simulated crashes and disk faults during PUBLISH, FOLLOW and UNFOLLOW. So are races, wrong tokens, and requests in the middle of a backlog.
-- test/run.py runs the built broker with 100 listeners, and at the largest sizes.
+- test/run.py runs the built broker with 100 listeners, and at the largest sizes. test/moves.py runs a mail that moves a large branch many times.

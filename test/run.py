@@ -1,68 +1,10 @@
 #!/usr/bin/env python3
-"""Runs the built broker, for what a simulation can't show: real sockets, speed and memory.
-
-It starts in an empty folder, with the program's path in PROGRAM and a free port in PORT.
-"""
-import os
+"""Runs the built broker, for what a simulation can't show: real sockets, speed and memory."""
 import random
 import socket
-import subprocess
-import time
 from concurrent.futures import ThreadPoolExecutor
-from contextlib import contextmanager
 
-PORT = int(os.environ["PORT"])
-STAFF = [f"rep{i}" for i in range(100)]
-
-
-def token(name):
-    return f"{name}-0123456789abcdef"
-
-
-def start():
-    tokens = {
-        "FEEDERS": f"inbox:{token('inbox')}",
-        "STAFF": ",".join(f"{name}:{token(name)}" for name in STAFF),
-    }
-    command = [os.environ["PROGRAM"], "--listen", f"127.0.0.1:{PORT}"]
-    server = subprocess.Popen(command, env={**os.environ, **tokens}, stdout=subprocess.PIPE)
-    assert server.stdout.readline().startswith(b"listening"), "the server didn't start"
-    return server
-
-
-class Client:
-    def __init__(self, role, name):
-        self.socket = socket.create_connection(("127.0.0.1", PORT), timeout=60)
-        self.lines = self.socket.makefile("r", encoding="utf-8", newline="\n")
-        assert self.ask(f"{role} {token(name)}").startswith("OK")
-
-    def read(self):
-        return self.lines.readline().rstrip("\n")
-
-    def ask(self, request):
-        self.socket.sendall(f"{request}\n".encode())
-        return self.read()
-
-    def publish(self, id, references=(), subject="Deal"):
-        listed = "\n ".join(f"<{each}>" for each in references)
-        return self.ask(f"PUBLISH\nMessage-ID: <{id}>\nSubject: {subject}\nReferences: {listed}\n")
-
-    def read_notices(self, first, count):
-        """Returns the messages that they announce."""
-        notices = [self.read().split(" ", 4) for _ in range(count)]
-        expect([int(words[1]) for words in notices], list(range(first, first + count)))
-        return [words[3].strip("<>") for words in notices]
-
-
-def expect(actual, expected):
-    assert actual == expected, f"got {actual!r}, expected {expected!r}"
-
-
-@contextmanager
-def timed(what):
-    began = time.monotonic()
-    yield
-    print(f"{what}: {time.monotonic() - began:.2f} s", flush=True)
+from broker import STAFF, Client, expect, long_id, start, timed
 
 
 def crowded_inbox():
@@ -115,10 +57,6 @@ def largest_headers():
             expect(feeder.ask(f"PUBLISH\nMessage-ID: <large{i}>\n{field}\n"), f"OK new <large{i}>")
 
 
-def long_id(name):
-    return name.rjust(512, "x")
-
-
 def deepest_conversation():
     """One chain of as many places as allowed, and then mail that has to walk it many times."""
     feeder, follower = Client("FEEDER", "inbox"), Client("STAFF", STAFF[0])
@@ -154,30 +92,6 @@ def most_tangled_conversation():
         expect(feeder.publish(chain[10], looping), f"OK new <{chain[10]}>")
     expect(follower.ask(f"FOLLOW BRANCH <{sides[-1]}>"), "OK")
     expect(follower.ask("LISTEN 150"), f"OK {150 + 1_142 + 1}")
-
-
-def most_moved_branch():
-    """One mail moves 99 places that are all above a large branch, which everyone has heard of."""
-    feeder = Client("FEEDER", "inbox")
-    places = [f"moved{i}" for i in range(99)]
-    for place in places:
-        for top in ("aside", "followed"):
-            expect(feeder.publish(f"{top}.{place}", [top, place]), f"OK new <{top}.{place}>")
-
-    def feed(share):
-        own = Client("FEEDER", "inbox")
-        for id in share:
-            expect(own.publish(id, [places[-1]]), f"OK new <{id}>")
-
-    replies = [long_id(f"below{i}") for i in range(9_700)]
-    with ThreadPoolExecutor(16) as pool:
-        list(pool.map(feed, [replies[i::16] for i in range(16)]))
-
-    followers = [Client("STAFF", name) for name in STAFF]
-    for follower in followers:
-        expect(follower.ask("FOLLOW BRANCH <followed>"), "OK")
-    with timed("99 moves above a branch of 9,700"):
-        expect(feeder.publish("mover", ["aside"] + places), "OK new <mover>")
 
 
 def widest_merge():
@@ -229,7 +143,6 @@ def main():
         expect(follower.read(), "OK")
         expect(follower.ask("QUIT"), "OK")
 
-        most_moved_branch()
         server.terminate()
         expect(server.wait(10), 0)
     finally:
