@@ -1,5 +1,6 @@
 // Which mail a large conversation has room for. A stranger may have filled it with places for
 // messages that will never come.
+import random
 import ./follows { Follow }
 import ./mail { Mail, MessageId, Summary }
 import ./replies
@@ -74,4 +75,80 @@ test "a conversation may have 10,000 messages, and then not even a missing one c
   expect state.publish(mail_of("root")) fails :too_many
   expect state.publish(mail_of("root reply0")) == :duplicate
   expect state.tree_heading("root") == "OK 10001"
+}
+
+// ## Generated mail, under a small limit
+
+test "no amount of made-up identifiers keeps a reply out of a deal that has few messages" (
+  seed: u64,
+) {
+  var rng = random.new(seed), state = State.new(), arrived: List<Text> = ["deal"]
+  limit = 12
+  state.follow("ann", Follow { scope: :conversation, id: "deal" })
+  state.accept("deal")
+
+  // The stranger's mail may be refused.
+  for junk in 0..rng.below(8) {
+    made_up = List.filled_by(rng.below(limit), i => "fake{junk}.{i}")
+    _ = state.publish(mail_of("deal {made_up.join(" ")} junk{junk}"), limit) catch _ { continue }
+    arrived.push("junk{junk}")
+  }
+
+  // Each reply is below a message in the deal, with up to two lost ones between them.
+  for number in arrived.size + 1..=limit {
+    lost = List.filled_by(rng.below(3), i => "lost{number}.{i}")
+    reply = mail_of("{arrived[rng.below(arrived.size)]} {lost.join(" ")} reply{number}")
+    expect state.publish(reply, limit) == :new
+    expect state.heard("ann", after: number - 1) == ["{number} new {reply.id}"]
+    arrived.push(reply.id)
+  }
+}
+
+// The places that `mails` connect to `id`, worked out afresh.
+fn connected(mails: [Mail], id: MessageId) -> Set<MessageId> {
+  var found = Set.of([id])
+  loop {
+    size = found.size
+    for mail in mails {
+      named = mail.references + mail.other_parents + [mail.id]
+      if named.any(other => found.has(other)) { found.extend(named) }
+    }
+
+    if found.size == size { return found }
+  }
+}
+
+// The limit in the ticket's words.
+fn should_accept(accepted: [Mail], mail: Mail, limit: Int) -> Bool {
+  with_it = accepted + [mail]
+  places = connected(with_it, mail.id)
+  messages = with_it.count(other => places.has(other.id))
+  places.size <= limit
+    or (messages <= limit and places.any(id => places.size <= connected(accepted, id).size + 3))
+}
+
+test "mail is accepted just as a plain model says, whoever follows it" (seed: u64) {
+  var rng = random.new(seed), state = State.new(), accepted = List<Mail>()
+  limit = 1 + rng.below(8)
+  for _ in 0..30 {
+    ids = List.filled_by(7, _ => id_of("{rng.below(24)}"))
+    if rng.below(3) == 0 {
+      scope = if rng.below(2) == 0 { follows.Scope.branch } else { :conversation }
+      state.follow("{rng.below(3)}", Follow { scope, id: ids[1] })
+    }
+
+    references = ids[1..5].first_items(rng.below(5)).filter(id => id != ids[0])
+    mail = Mail { ..mail_of(ids[0]), references, other_parents: ids[5..].first_items(rng.below(3)) }
+    if accepted.any(earlier => earlier.id == mail.id) {
+      expect state.publish(mail, limit) == :duplicate
+    } else if should_accept(accepted, mail, limit) {
+      expect state.publish(mail, limit) == :new
+      accepted.push(mail)
+    } else {
+      expect state.publish(mail, limit) fails :too_many
+    }
+
+    expect state.conversations.places(state.conversations.label_of(mail.id)).sorted()
+      == connected(accepted, mail.id).keys().sorted()
+  }
 }
