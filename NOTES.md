@@ -17,6 +17,7 @@ None.
 5. No message is its own ancestor, however broken its references are.
 6. Whatever the broker has confirmed or announced is still there after a crash.
 7. Only a feeder can publish, and nobody else can read my notices or change what I follow.
+8. Messages that never came can't keep an ordinary reply out of a deal. An ordinary reply is one that adds at most 3 places, counting its own.
 
 ## Other rules
 - All staff may see all of the shared inbox.
@@ -36,7 +37,8 @@ None.
 - Identifiers are compared exactly, once whitespace is dropped and each byte outside ASCII is written as `%XX`. So `<é@x>` and `<%C3%A9@x>` are the same. One may have 512 bytes. A longer Message-ID gets `ERR no_id`, but one without angle brackets is accepted.
 - Date, From and Subject are cut to 256 bytes, and their control characters become spaces. No other field is kept.
 - A header may have 256 KiB, or it gets `ERR too_large`. A command may have 2,048 bytes.
-- A conversation may have 10,000 places, one mail may cause 100,000 notices, and a person may have 1,000 follows. Beyond that, the request gets `ERR too_many` and changes nothing.
+- A mail is accepted if its conversation would then have at most 10,000 places. If it would have more, it must have at most 10,000 messages that have arrived, and at most 3 more places than the largest of the conversations that the mail touches had before. The mail's own place, newly held places and the places of smaller conversations that it merges all count toward the 3. Any other mail gets `ERR too_many` and changes nothing, and may be sent again later. A duplicate always gets `OK duplicate`.
+- One mail may cause 100,000 notices, and a person may have 1,000 follows. Beyond that, the request gets `ERR too_many` and changes nothing.
 - Only the quotas limit how long one mail holds up other writes, and reads go on meanwhile. Hostile mail in the largest conversation takes about 3 s, or 9 s and 800 MB if 100 people each follow a different branch that it moves.
 - Mail and notices are kept forever, and all of them are in memory. When memory or the disk is nearly full, writes get `ERR down`.
 - A client has 60 s to sign in, and may then stay silent. A request may pause for 30 s, and take 2 minutes in all.

@@ -15,7 +15,8 @@ import ./notices { Notices, Reason }
 import ./rejection { Rejection }
 
 // These bound the work that one mail can cause, during which other writes wait.
-const max_conversation_places = 10_000
+const max_conversation_size = 10_000
+const max_growth_when_full = 3
 const max_notices_per_mail = 100_000
 
 // There's room for that many notices, even with the longest identifiers.
@@ -72,11 +73,7 @@ pub fn change<T: Copy + Owned>(apply: pure fn(edit State) -> T fails Rejection u
 pub type Published = new | duplicate
 
 // If this fails, discard the State, as `change` does.
-pub fn State.publish(
-  edit self,
-  mail: Mail,
-  max_places: Int = max_conversation_places,
-) -> Published {
+pub fn State.publish(edit self, mail: Mail, max_size: Int = max_conversation_size) -> Published {
   claim @notices.has_all_of(old @notices)
   claim @follows.has_same_follows(old @follows)
   claim if succeeds and (old self).is_valid() { @is_valid() }
@@ -119,7 +116,7 @@ pub fn State.publish(
   if @messages.has(mail.id) { return :duplicate }
   named = mail.references + mail.other_parents + [mail.id]
   parts = @conversations.labels_of(named)
-  if parts.sum(part => @conversations.size(part)) > max_places { fail Rejection.too_many }
+  if not @has_room(parts, max_size) { fail Rejection.too_many }
 
   @messages.insert(mail.id, Message { arrival: @messages.size() + 1, summary: mail.summary })
   var to_tell = audience.of_merge(@conversations, @follows, parts, mail.id)
@@ -142,6 +139,19 @@ pub fn State.publish(
 
   @announce_to_all(to_tell, mail.id)
   :new
+}
+
+// Whether a new mail may merge `parts`, which include its own place. Anyone can fill a conversation
+// with held places, so those only slow its growth, and it takes messages to end it.
+fn State.has_room(self, parts: [Label], max_size: Int) -> Bool {
+  sizes = parts.map(part => @conversations.size(part))
+  places = sizes.sum()
+  if places <= max_size { return true }
+  if sizes.all(size => places - size > max_growth_when_full) { return false }
+
+  // Counting visits every place, and there's no need while the whole inbox is under the limit.
+  @messages.size() < max_size
+    or parts.sum(part => @conversations.places(part).count(id => @messages.has(id))) < max_size
 }
 
 fn State.announce_to_all(edit self, to_tell: Audience, new_id: MessageId) {

@@ -58,7 +58,7 @@ def largest_headers():
 
 
 def deepest_conversation():
-    """One chain of as many places as allowed, and then mail that has to walk it many times."""
+    """One chain of 10,000 places, and then mail that has to walk it many times."""
     feeder, follower = Client("FEEDER", "inbox"), Client("STAFF", STAFF[0])
     chain = [long_id(f"deep{i}") for i in range(10_000)]
     expect(follower.ask(f"FOLLOW BRANCH <{chain[0]}>"), "OK")
@@ -68,11 +68,12 @@ def deepest_conversation():
     looping = [chain[i if i % 2 else -1] for i in range(2, 102)]
     with timed("100 references that loop"):
         expect(feeder.publish(chain[1], looping), f"OK new <{chain[1]}>")
-    expect(feeder.publish("one-more", [chain[5]]), "ERR too_many")
+    expect(feeder.publish("four-more", [chain[5], "a", "b", "c"]), "ERR too_many")
+    expect(feeder.publish("one-more", [chain[5]]), "OK new <one-more>")
 
-    expect(follower.ask(f"TREE <{chain[0]}>"), "OK 10000")
-    places = [follower.read().split(" ")[1].strip("<>") for _ in range(10_000)]
-    expect(sorted(places), sorted(chain))
+    expect(follower.ask(f"TREE <{chain[0]}>"), "OK 10001")
+    places = [follower.read().split(" ")[1].strip("<>") for _ in range(10_001)]
+    expect(sorted(places), sorted(chain + ["one-more"]))
 
 
 def most_tangled_conversation():
