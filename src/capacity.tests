@@ -20,7 +20,7 @@ fn State.accept(edit self, words: Str) { expect @publish(mail_of(words)) == :new
 fn State.tree_heading(self, id: MessageId) -> Text { replies.tree(self, id).cut('\n').0 }
 
 fn State.heard(self, person: Str, after: Size) -> List<Text> {
-  notices = @notices.after(person, after, 1_000)
+  notices = @notices.after(person, after, 10_000)
   notices.map(((id, notice)) => "{notice.number} {notice.reason.name} {id}")
 }
 
@@ -75,6 +75,23 @@ test "a conversation may have 10,000 messages, and then not even a missing one c
   expect state.publish(mail_of("root")) fails :too_many
   expect state.publish(mail_of("root reply0")) == :duplicate
   expect state.tree_heading("root") == "OK 10001"
+}
+
+test "a merge is accepted however many people are to hear of it" {
+  set_time_limit(120s)
+  var state = State.new()
+  state.accept("m0")
+  for i in 1..=1_000 { state.accept("m0 m{i}") }
+  for i in 0..100 {
+    state.follow("rep{i}", Follow { scope: :conversation, id: "order" })
+  }
+
+  state.accept("m0 order")
+  state.accept("m0 order next")
+
+  found = List.filled_by(1_001, i => "{i + 1} found m{i}")
+  expected = found + ["1002 new order", "1003 new next"]
+  for i in 0..100 { expect state.heard("rep{i}", after: 0) == expected }
 }
 
 // ## Generated mail, under a small limit

@@ -6,6 +6,7 @@ import os
 import socket
 import subprocess
 import time
+from concurrent.futures import ThreadPoolExecutor
 from contextlib import contextmanager
 
 PORT = int(os.environ["PORT"])
@@ -53,6 +54,17 @@ class Client:
 
 def expect(actual, expected):
     assert actual == expected, f"got {actual!r}, expected {expected!r}"
+
+
+def publish_replies(ids, parent):
+    """Several feeders share them, which is faster, so they arrive in no set order."""
+    def feed(share):
+        feeder = Client("FEEDER", "inbox")
+        for id in share:
+            expect(feeder.publish(id, [parent]), f"OK new <{id}>")
+
+    with ThreadPoolExecutor(16) as pool:
+        list(pool.map(feed, [ids[i::16] for i in range(16)]))
 
 
 @contextmanager

@@ -1,8 +1,6 @@
 #!/usr/bin/env python3
 """Runs the built broker on the mail that gives it the most to do for each follower."""
-from concurrent.futures import ThreadPoolExecutor
-
-from broker import STAFF, Client, expect, long_id, start, timed
+from broker import STAFF, Client, expect, long_id, publish_replies, start, timed
 
 
 def most_moved_branch():
@@ -13,14 +11,7 @@ def most_moved_branch():
         for top in ("aside", "followed"):
             expect(feeder.publish(f"{top}.{place}", [top, place]), f"OK new <{top}.{place}>")
 
-    def feed(share):
-        own = Client("FEEDER", "inbox")
-        for id in share:
-            expect(own.publish(id, [places[-1]]), f"OK new <{id}>")
-
-    replies = [long_id(f"below{i}") for i in range(9_700)]
-    with ThreadPoolExecutor(16) as pool:
-        list(pool.map(feed, [replies[i::16] for i in range(16)]))
+    publish_replies([long_id(f"below{i}") for i in range(9_700)], places[-1])
 
     followers = [Client("STAFF", name) for name in STAFF]
     for follower in followers:
