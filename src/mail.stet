@@ -21,6 +21,9 @@ pub data Mail {
   summary: Summary,
 }
 
+// The places that it puts in one conversation.
+pub fn Mail.named(self) -> List<MessageId> { @references + @other_parents + [@id] }
+
 fn is_id_byte(byte: u8) -> Bool { byte is '!'..='~' and byte is not '<' | '>' }
 
 // Returns none if the header has no usable Message-ID.

@@ -79,6 +79,14 @@ pub fn State.publish(edit self, mail: Mail, max_size: Int = max_conversation_siz
   claim if succeeds and (old self).is_valid() { @is_valid() }
   claim if succeeds and (old self).is_valid() { @adds_only_due_notices(old @notices) }
 
+  // Only the mail that's there can keep a new one out. Follows and notices have no say.
+  claim if (old @messages).has(mail.id)
+      or has_room(old @conversations, old @messages, mail, max_size) {
+    succeeds
+  } else {
+    fails Rejection.too_many and identical(self, old self)
+  }
+
   // A mail is saved as it came, unless its identifier is taken, and then nothing changes.
   claim if (old @messages).has(mail.id) {
     succeeds and result is :duplicate and identical(self, old self)
@@ -114,10 +122,10 @@ pub fn State.publish(edit self, mail: Mail, max_size: Int = max_conversation_siz
   }
 
   if @messages.has(mail.id) { return :duplicate }
-  named = mail.references + mail.other_parents + [mail.id]
-  parts = @conversations.labels_of(named)
-  if not @has_room(parts, max_size) { fail Rejection.too_many }
+  if not has_room(@conversations, @messages, mail, max_size) { fail Rejection.too_many }
 
+  named = mail.named()
+  parts = @conversations.labels_of(named)
   @messages.insert(mail.id, Message { arrival: @messages.size() + 1, summary: mail.summary })
   var to_tell = audience.of_merge(@conversations, @follows, parts, mail.id)
   spec of_merge = to_tell
@@ -141,17 +149,23 @@ pub fn State.publish(edit self, mail: Mail, max_size: Int = max_conversation_siz
   :new
 }
 
-// Whether a new mail may merge `parts`, which include its own place. Anyone can fill a conversation
-// with held places, so those only slow its growth, and it takes messages to end it.
-fn State.has_room(self, parts: [Label], max_size: Int) -> Bool {
-  sizes = parts.map(part => @conversations.size(part))
+// Whether a new mail fits in the conversation that it would make. Anyone can fill one with held
+// places, so those only slow its growth, and it takes messages to end it.
+fn has_room(
+  conversations: Conversations,
+  messages: store.Table<MessageId, Message>,
+  mail: Mail,
+  max_size: Int,
+) -> Bool {
+  parts = conversations.labels_of(mail.named())
+  sizes = parts.map(part => conversations.size(part))
   places = sizes.sum()
   if places <= max_size { return true }
   if sizes.all(size => places - size > max_growth_when_full) { return false }
 
   // Counting visits every place, and there's no need while the whole inbox is under the limit.
-  @messages.size() < max_size
-    or parts.sum(part => @conversations.places(part).count(id => @messages.has(id))) < max_size
+  messages.size() < max_size
+    or parts.sum(part => conversations.places(part).count(id => messages.has(id))) < max_size
 }
 
 fn State.announce_to_all(edit self, to_tell: Audience, new_id: MessageId) {
