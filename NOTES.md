@@ -18,6 +18,8 @@ None.
 6. Whatever the broker has confirmed or announced is still there after a crash.
 7. Only a feeder can publish, and nobody else can read my notices or change what I follow.
 8. Messages that never came can't keep an ordinary reply out of a deal. An ordinary reply is one that adds at most 3 places, counting its own.
+9. Whether a mail is accepted never depends on who follows what. Only a real lack of memory or disk may give it `ERR down`.
+10. Once a mail is confirmed, I hear of all that it brings me, exactly once, even if the broker crashes straight afterwards.
 
 ## Other rules
 - All staff may see all of the shared inbox.
@@ -38,8 +40,8 @@ None.
 - Date, From and Subject are cut to 256 bytes, and their control characters become spaces. No other field is kept.
 - A header may have 256 KiB, or it gets `ERR too_large`. A command may have 2,048 bytes.
 - A mail is accepted if its conversation would then have at most 10,000 places. If it would have more, it must have at most 10,000 messages that have arrived, and at most 3 more places than the largest of the conversations that the mail touches had before. The mail's own place, newly held places and the places of smaller conversations that it merges all count toward the 3. Any other mail gets `ERR too_many` and changes nothing, and may be sent again later. A duplicate always gets `OK duplicate`.
-- One mail may cause 100,000 notices, and a person may have 1,000 follows. Beyond that, the request gets `ERR too_many` and changes nothing.
-- Only the quotas limit how long one mail holds up other writes, and reads go on meanwhile. Hostile mail in the largest conversation takes about 3 s, or 9 s and 800 MB if 100 people each follow a different branch that it moves.
+- A person may have 1,000 follows. One more gets `ERR too_many` and changes nothing.
+- One mail may bring any number of notices. Other writes wait for it, and reads go on meanwhile. Hostile mail in the largest conversation takes about 3 s, or 9 s and 800 MB if 100 people each follow a different branch that it moves.
 - Mail and notices are kept forever, and all of them are in memory. When memory or the disk is nearly full, writes get `ERR down`.
 - A client has 60 s to sign in, and may then stay silent. A request may pause for 30 s, and take 2 minutes in all.
 - Tokens are read at startup. A person's follows and notices go by their name, so they outlast a change of token.

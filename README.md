@@ -86,7 +86,7 @@ The proofs take the store library's word for how its tables work, and don't cove
 **Whose it is**
 - A connection is served as a feeder, or under a person's name, only once the token library has accepted a token from that list, with that name. It then follows, unfollows, lists and listens only as that person. The limits in package.stet let only the feeder's code publish.
 - FOLLOW and UNFOLLOW change the one follow that they name, and leave the mail, and everyone else's follows and notices, as they were. Apart from `ERR down` and bad arguments, they're refused only for the person's own quota, or for a follow that isn't there.
-- Someone else's FOLLOW or UNFOLLOW makes no difference to what FOLLOWING, TREE or LISTEN would then give me, or to whether my own would be refused (src/privacy.stet). That it makes none to the order and wording of my later notices is only tested. The proof leaves out timing, and what everyone shares: memory, the disk, and the quota on one mail's notices.
+- Someone else's FOLLOW or UNFOLLOW makes no difference to what FOLLOWING, TREE or LISTEN would then give me, or to whether my own would be refused (src/privacy.stet). That it makes none to the order and wording of my later notices is only tested. The proof leaves out timing, and what everyone shares: memory and the disk.
 
 Every change is also checked as it runs: it may not alter or remove a message or a notice, or give two of a person's notices the same number.
 

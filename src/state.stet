@@ -2,6 +2,7 @@
 part state_proofs
 
 import error
+import system
 import server/rules
 import server/saved_state
 import server/store
@@ -14,13 +15,14 @@ import ./mail { Mail, MessageId, Summary }
 import ./notices { Notices, Reason }
 import ./rejection { Rejection }
 
-// These bound the work that one mail can cause, during which other writes wait.
+// These bound the work of threading one mail, during which other writes wait.
 const max_conversation_size = 10_000
 const max_growth_when_full = 3
-const max_notices_per_mail = 100_000
 
-// There's room for that many notices, even with the longest identifiers.
-pub const store_options: saved_state.Options = saved_state.Options { max_change_bytes: 256 << 20 }
+// A mail is saved along with all of its notices, however many there are.
+pub const store_options: saved_state.Options = saved_state.Options {
+  max_change_bytes: system.no_limit,
+}
 
 // `arrival` counts the messages from 1, in the order that they were published.
 pub data Message { arrival: Int, summary: Summary }
@@ -180,7 +182,6 @@ fn State.announce_to_all(edit self, to_tell: Audience, new_id: MessageId) {
     }
   }
 
-  notices_before = @notices.told.size()
   for person, news in to_tell {
     invariant @adds_only_notices_of(to_tell, old @notices)
     invariant every other: Person, follow: Follow, id: MessageId {
@@ -192,7 +193,6 @@ fn State.announce_to_all(edit self, to_tell: Audience, new_id: MessageId) {
     }
 
     @announce(person, news, id => if id == new_id { :new } else { :found })
-    if @notices.told.size() - notices_before > max_notices_per_mail { fail Rejection.too_many }
   }
 }
 

@@ -104,15 +104,12 @@ def widest_merge():
         for id in ids:
             expect(feeder.publish(id, [root], "s" * 256), f"OK new <{id}>")
 
-    followers = [Client("STAFF", name) for name in STAFF]
+    # Their notices take over 300 MB on disk.
+    followers = [Client("STAFF", name) for name in STAFF[-30:]]
     for i, follower in enumerate(followers):
         scope = "BRANCH" if i % 2 else "CONVERSATION"
         expect(follower.ask(f"FOLLOW {scope} <{top}>"), "OK")
-    with timed("a merge with too many notices"):
-        expect(feeder.publish(root, [top]), "ERR too_many")
-    for follower in followers[:-10]:
-        expect(follower.ask(f"UNFOLLOW <{top}>"), "OK")
-    with timed("a merge with 99,990 notices"):
+    with timed("a merge with 299,970 notices"):
         expect(feeder.publish(root, [top]), f"OK new <{root}>")
     return ids + [root]
 
