@@ -61,8 +61,18 @@ pub fn Notices.after(self, person: Person, number: Size, limit: Size) -> List<(M
   batch
 }
 
-// Does nothing if the person has been told about that message.
-pub fn Notices.tell(edit self, person: Person, id: MessageId, reason: Reason, follow: Follow) {
+// Does nothing if the person has been told about that message. The caller keeps their `latest`
+// number, since counting it takes longer than making a notice.
+pub fn Notices.tell(
+  edit self,
+  person: Person,
+  edit latest: Int,
+  id: MessageId,
+  reason: Reason,
+  follow: Follow,
+) {
+  proved require latest == @told.count_in(:under(person))
+  claim latest == @told.count_in(:under(person))
   claim @told.row((person, id)) is not none
   claim @has_all_of(old self)
   claim if (old self).is_numbered() { @is_numbered() }
@@ -70,7 +80,8 @@ pub fn Notices.tell(edit self, person: Person, id: MessageId, reason: Reason, fo
   claim if (old @told).row((person, id)) is none { @told.row((person, id))?.follow == follow }
 
   if @told.has((person, id)) { return }
-  @told.insert((person, id), Notice { number: @latest_number(person) + 1, reason, follow })
+  latest += 1
+  @told.insert((person, id), Notice { number: latest, reason, follow })
 }
 
 // Whether every notice in `earlier` is here, unchanged.

@@ -265,10 +265,12 @@ fn State.announce(edit self, person: Person, news: [News], reason_for: fn(Messag
   }
 
   in_order = arrived.sorted_by(entry => entry.0)
+  var latest = @notices.latest_number(person)
   for at, (_, id, follow) in in_order {
+    invariant latest == @notices.told.count_in(:under(person))
     invariant @notices.is_same_for_others(old @notices, person)
     invariant every entry in in_order[..at] { @notices.has_told(person, entry.1) }
 
-    @notices.tell(person, id, reason_for(id), follow)
+    @notices.tell(person, edit latest, id, reason_for(id), follow)
   }
 }
