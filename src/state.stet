@@ -33,6 +33,10 @@ pub type State {
   pub readonly conversations: Conversations = Conversations.new(),
   pub readonly follows: Follows = Follows.new(),
   pub readonly notices: Notices = Notices.new(),
+
+  // Only for the conversations that are over their limit on places. Without it, each mail to one
+  // would have to visit all of its places.
+  message_counts: store.Table<Label, Int> = store.Table(),
 }
 
 pub State is store.Tables
@@ -74,7 +78,6 @@ pub fn change<T: Copy + Owned>(apply: pure fn(edit State) -> T fails Rejection u
 
 pub type Published = new | duplicate
 
-// If this fails, discard the State, as `change` does.
 pub fn State.publish(edit self, mail: Mail, max_size: Int = max_conversation_size) -> Published {
   claim @notices.has_all_of(old @notices)
   claim @follows.has_same_follows(old @follows)
@@ -83,7 +86,7 @@ pub fn State.publish(edit self, mail: Mail, max_size: Int = max_conversation_siz
 
   // Only the mail that's there can keep a new one out. Follows and notices have no say.
   claim if (old @messages).has(mail.id)
-      or has_room(old @conversations, old @messages, mail, max_size) {
+      or room_for(mail, old @conversations, old @messages, old @message_counts, max_size) != :full {
     succeeds
   } else {
     fails Rejection.too_many and identical(self, old self)
@@ -124,7 +127,8 @@ pub fn State.publish(edit self, mail: Mail, max_size: Int = max_conversation_siz
   }
 
   if @messages.has(mail.id) { return :duplicate }
-  if not has_room(@conversations, @messages, mail, max_size) { fail Rejection.too_many }
+  room = room_for(mail, @conversations, @messages, @message_counts, max_size)
+  if room is :full { fail Rejection.too_many }
 
   named = mail.named()
   parts = @conversations.labels_of(named)
@@ -134,6 +138,7 @@ pub fn State.publish(edit self, mail: Mail, max_size: Int = max_conversation_siz
   label = @conversations.join(named)
   prove has_merged(@conversations, old @conversations, parts, label)
   @follows.merge(parts, label)
+  if room is :tight(count) { @message_counts.put(label, count) }
 
   prove if (old self).is_valid() { @forest.stays_within(@conversations) }
   prove forest.are_with(@conversations, mail.references, mail.id)
@@ -151,23 +156,31 @@ pub fn State.publish(edit self, mail: Mail, max_size: Int = max_conversation_siz
   :new
 }
 
+type Room =
+  | plenty
+  | tight(Int)  // The conversation would be over its limit on places, and have this many messages.
+  | full
+
 // Whether a new mail fits in the conversation that it would make. Anyone can fill one with held
 // places, so those only slow its growth, and it takes messages to end it.
-fn has_room(
+fn room_for(
+  mail: Mail,
   conversations: Conversations,
   messages: store.Table<MessageId, Message>,
-  mail: Mail,
+  message_counts: store.Table<Label, Int>,
   max_size: Int,
-) -> Bool {
+) -> Room {
   parts = conversations.labels_of(mail.named())
   sizes = parts.map(part => conversations.size(part))
   places = sizes.sum()
-  if places <= max_size { return true }
-  if sizes.all(size => places - size > max_growth_when_full) { return false }
+  if places <= max_size { return :plenty }
+  if sizes.all(size => places - size > max_growth_when_full) { return :full }
 
-  // Counting visits every place, and there's no need while the whole inbox is under the limit.
-  messages.size() < max_size
-    or parts.sum(part => conversations.places(part).count(id => messages.has(id))) < max_size
+  arrived = parts.sum(part => {
+    message_counts.get(part) else conversations.places(part).count(id => messages.has(id))
+  })
+
+  if arrived < max_size { :tight(arrived + 1) } else { :full }
 }
 
 fn State.announce_to_all(edit self, to_tell: Audience, new_id: MessageId) {

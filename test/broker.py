@@ -28,9 +28,19 @@ def start():
     return server
 
 
+@contextmanager
+def running():
+    server = start()
+    try:
+        yield server
+    finally:
+        server.kill()
+        server.wait()
+
+
 class Client:
-    def __init__(self, role, name):
-        self.socket = socket.create_connection(("127.0.0.1", PORT), timeout=60)
+    def __init__(self, role, name, timeout=60):
+        self.socket = socket.create_connection(("127.0.0.1", PORT), timeout)
         self.lines = self.socket.makefile("r", encoding="utf-8", newline="\n")
         assert self.ask(f"{role} {token(name)}").startswith("OK")
 
@@ -56,15 +66,32 @@ def expect(actual, expected):
     assert actual == expected, f"got {actual!r}, expected {expected!r}"
 
 
-def publish_replies(ids, parent):
+def publish_all(mails):
     """Several feeders share them, which is faster, so they arrive in no set order."""
     def feed(share):
         feeder = Client("FEEDER", "inbox")
-        for id in share:
-            expect(feeder.publish(id, [parent]), f"OK new <{id}>")
+        for id, references in share:
+            expect(feeder.publish(id, references), f"OK new <{id}>")
 
     with ThreadPoolExecutor(16) as pool:
-        list(pool.map(feed, [ids[i::16] for i in range(16)]))
+        list(pool.map(feed, [mails[i::16] for i in range(16)]))
+
+
+def publish_replies(ids, parent):
+    publish_all([(id, [parent]) for id in ids])
+
+
+def publish_largest_conversation(root, id_of):
+    """Puts 9,999 messages below a missing root, in 39,697 places. Returns the messages."""
+    def mail(number, places):
+        made_up = [id_of(f"fake{number}.{i}") for i in range(places - 1)]
+        return id_of(f"mail{number}"), [root] + made_up
+
+    filling = [mail(number, 100) for number in range(99)] + [mail(99, 99)]
+    growing = [mail(number, 3) for number in range(100, 9_999)]
+    publish_all(filling)
+    publish_all(growing)
+    return [id for id, _ in filling + growing]
 
 
 @contextmanager
