@@ -17,20 +17,21 @@ def token(name):
     return f"{name}-0123456789abcdef"
 
 
-def start():
+def start(**settings):
     tokens = {
         "FEEDERS": f"inbox:{token('inbox')}",
         "STAFF": ",".join(f"{name}:{token(name)}" for name in STAFF),
     }
     command = [os.environ["PROGRAM"], "--listen", f"127.0.0.1:{PORT}"]
-    server = subprocess.Popen(command, env={**os.environ, **tokens}, stdout=subprocess.PIPE)
+    env = {**os.environ, **tokens, **settings}
+    server = subprocess.Popen(command, env=env, stdout=subprocess.PIPE)
     assert server.stdout.readline().startswith(b"listening"), "the server didn't start"
     return server
 
 
 @contextmanager
-def running():
-    server = start()
+def running(**settings):
+    server = start(**settings)
     try:
         yield server
     finally:
