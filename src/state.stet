@@ -1,8 +1,8 @@
 // All that the broker saves, and the rules that every change to it has to follow.
 part state_proofs
 
-import error
 import system
+import tasks
 import server/rules
 import server/saved_state
 import server/store
@@ -70,7 +70,12 @@ pub State is saved_state.Stored {
 // Runs `apply` on a draft of the State, and waits until its edits are on disk. If it fails, they're
 // discarded.
 pub fn change<T: Copy + Owned>(apply: pure fn(edit State) -> T fails Rejection uses nothing) -> T {
-  database.change(rules.no_caller(), (draft, _) => apply(edit draft)) catch error.Error(failure) {
+  // If memory runs out, this ends just the change, and not the caller's connection.
+  tasks.isolated(() => {
+    database.change(rules.no_caller(), (draft, _) => apply(edit draft))
+  }) catch failure {
+    if failure is Rejection(reason) { fail reason }
+    if failure is tasks.StopReport { reason: :panic, .. } { panic("a change has panicked") }
     Log.line("can't save a change: {failure}")
     fail Rejection.down
   }
