@@ -3,7 +3,7 @@ import server/listener { Connection }
 import ./mail
 import ./protocol
 import ./rejection { Rejection }
-import ./state
+import ./saving
 
 const max_header_size = 256 << 10
 
@@ -26,7 +26,7 @@ pub fn serve(edit connection: Connection) {
 
 fn publish(edit connection: Connection) -> Text {
   incoming = mail.parse(read_header(edit connection)) else fail Rejection.no_id
-  published = state.change(draft => draft.publish(incoming))
+  published = saving.change(draft => draft.publish(incoming))
   "OK {published.name} <{incoming.id}>\n"
 }
 

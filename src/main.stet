@@ -4,12 +4,14 @@
 // describes the protocol.
 import cli
 import net
+import semaphore
 import system
 import tasks
 import server/listener
 import server/saved_state
 import ./access { Access }
 import ./privacy
+import ./saving
 import ./state { database }
 import ./talk
 
@@ -37,7 +39,8 @@ fn main() {
   options = cli.read<Options>("broker")
   allowed = access.from_env()
   data: Path = options.data?.path() else "data"
-  with saved_state.Store = database.open_in(data, state.store_options) {
-    database.upkeep().run(() => serve(options.listen, allowed))
+  with saved_state.Store = database.open_in(data, state.store_options),
+      saving.Gate = semaphore.Semaphore.new(1) {
+    tasks.cancel_when(saving.maintain, () => serve(options.listen, allowed))
   }
 }

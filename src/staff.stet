@@ -6,6 +6,7 @@ import ./notices { Notices }
 import ./protocol
 import ./rejection { Rejection }
 import ./replies
+import ./saving
 import ./state { database, State }
 
 // A line that isn't a command fails, and so ends the connection.
@@ -59,7 +60,7 @@ pub fn serve(edit connection: Connection, person: Person) {
 
 // Returns the reply, once the change is on disk or has been rejected.
 fn save(apply: pure fn(edit State) fails Rejection uses nothing) -> Text {
-  state.change(apply) catch reason { return reason.reply() }
+  saving.change(apply) catch reason { return reason.reply() }
   "OK\n"
 }
 

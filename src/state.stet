@@ -2,8 +2,6 @@
 part state_proofs
 
 import system
-import tasks
-import server/rules
 import server/saved_state
 import server/store
 import ./access { Person }
@@ -64,20 +62,6 @@ pub State is saved_state.Stored {
       proved require if before.is_valid() { after.is_valid() }
       proved require if before.is_valid() { after.adds_only_due_notices(before.notices) }
     }
-  }
-}
-
-// Runs `apply` on a draft of the State, and waits until its edits are on disk. If it fails, they're
-// discarded.
-pub fn change<T: Copy + Owned>(apply: pure fn(edit State) -> T fails Rejection uses nothing) -> T {
-  // If memory runs out, this ends just the change, and not the caller's connection.
-  tasks.isolated(() => {
-    database.change(rules.no_caller(), (draft, _) => apply(edit draft))
-  }) catch failure {
-    if failure is Rejection(reason) { fail reason }
-    if failure is tasks.StopReport { reason: :panic, .. } { panic("a change has panicked") }
-    Log.line("can't save a change: {failure}")
-    fail Rejection.down
   }
 }
 
