@@ -1,4 +1,7 @@
-"""Measures 100 followers of the largest merge, for NOTES.md. It needs about 5 GB."""
+"""Measures 100 followers of the largest merge, for NOTES.md. It needs about 5 GB.
+
+With STAFF_COUNT=250 it needs 15 GB, and the store has over 2 GB to write in one step.
+"""
 import re
 import shutil
 import time
@@ -26,7 +29,7 @@ def measure(id_size):
             expect(Client("STAFF", name).ask(f"FOLLOW {scope} <{top}>"), "OK")
 
         feeder, reader = Client("FEEDER", "inbox", timeout=600), Client("STAFF", STAFF[0])
-        with timed(f"a million notices, with identifiers of {id_size} bytes"):
+        with timed(f"{len(STAFF)} followers, with identifiers of {id_size} bytes"):
             merge, slowest = pool.submit(feeder.publish, root, [top]), 0
             while not merge.done():
                 began = time.monotonic()

@@ -10,7 +10,7 @@ from concurrent.futures import ThreadPoolExecutor
 from contextlib import contextmanager
 
 PORT = int(os.environ["PORT"])
-STAFF = [f"rep{i}" for i in range(100)]
+STAFF = [f"rep{i}" for i in range(int(os.environ.get("STAFF_COUNT", 100)))]
 
 
 def token(name):
