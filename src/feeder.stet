@@ -1,4 +1,5 @@
 // Serves a feeder that has signed in. A mail gets its reply only once it's safely on disk.
+import tasks
 import server/listener { Connection }
 import ./mail
 import ./protocol
@@ -25,9 +26,16 @@ pub fn serve(edit connection: Connection) {
 }
 
 fn publish(edit connection: Connection) -> Text {
-  incoming = mail.parse(read_header(edit connection)) else fail Rejection.no_id
+  incoming = parse_header(read_header(edit connection)) else fail Rejection.no_id
   published = saving.change(draft => draft.publish(incoming))
   "OK {published.name} <{incoming.id}>\n"
+}
+
+// A connection has no limit on processor time, but a stranger's header needs one.
+fn parse_header(header: [u8]) -> mail.Mail? {
+  tasks.isolated(limits: tasks.request_limits, () => mail.parse(header)) catch _ {
+    fail listener.EndReason.aborted
+  }
 }
 
 // Reads through the empty line that ends a header. It does so even if the header is too large, so

@@ -1,5 +1,6 @@
 // Begins and ends each connection. Its first line signs in a feeder or a member of staff.
 import net
+import tasks
 import server/auth_throttle
 import server/listener { Connection }
 import ./access { Access }
@@ -9,6 +10,8 @@ import ./rejection { Rejection }
 import ./staff
 
 pub const options: listener.Options = listener.Options {
+  // The store writes all of a mail's notices in one step, however many there are.
+  limits: tasks.Limits { cpu: :total(forever) },
   read_timeout: 30s,
   request_read_timeout: 2m,
   shutdown_timeout: 4s,
