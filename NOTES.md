@@ -41,7 +41,11 @@ None.
 - A header may have 256 KiB, or it gets `ERR too_large`. A command may have 2,048 bytes.
 - A mail is accepted if its conversation would then have at most 10,000 places. If it would have more, it must have at most 10,000 messages that have arrived, and at most 3 more places than the largest of the conversations that the mail touches had before. The mail's own place, newly held places and the places of smaller conversations that it merges all count toward the 3. Any other mail gets `ERR too_many` and changes nothing, and may be sent again later. A duplicate always gets `OK duplicate`.
 - A person may have 1,000 follows. One more gets `ERR too_many` and changes nothing.
-- One mail may bring any number of notices. Other writes wait for it, and reads go on meanwhile. Hostile mail in the largest conversation takes about 3 s, or 9 s and 800 MB if 100 people each follow a different branch that it moves.
-- Mail and notices are kept forever, and all of them are in memory. When memory or the disk is nearly full, writes get `ERR down`.
+- One mail may bring any number of notices. Other writes wait for it, and reads go on meanwhile.
+  - The largest merge has 10,000 messages in about 39,700 places. For 100 followers, it takes about 7 s and 700 MB with identifiers of 40 bytes, or 20 to 30 s and 4.4 GB with the longest (slow/largest_merge.py, on 4 cores). Both grow in step with the followers, and the memory limit should be twice the figure.
+  - Reads pause only while the notices are written to disk, which for those two is 0.1 s and 1.5 s. For 250 followers and the longest identifiers, it was 18 s.
+  - A mail that takes over two minutes is worked out twice.
+  - Hostile mail in the largest conversation takes about 10 s, or 30 s and 3.6 GB if 100 people each follow a different branch that it moves.
+- Mail and notices are kept forever, and all of them are in memory. When memory or the disk is nearly full, writes get `ERR down`, and so does a mail whose notices don't fit.
 - A client has 60 s to sign in, and may then stay silent. A request may pause for 30 s, and take 2 minutes in all.
 - Tokens are read at startup. A person's follows and notices go by their name, so they outlast a change of token.

@@ -68,7 +68,8 @@ The proofs take the store library's word for how its tables work, and don't cove
 
 **Threads**
 - No message, or place held for one, is ever its own ancestor, and a branch lies within one conversation.
-- A saved message is never changed or removed, and publishing its identifier again changes nothing. That a new mail is accepted, within the quotas, is only tested.
+- A saved message is never changed or removed, and publishing its identifier again changes nothing.
+- A new mail is refused only if the test for room in its conversation says so, and then nothing changes. That test isn't given anyone's follows or notices. That it's the limit in NOTES.md is only tested, as is that the store then saves a mail with any number of notices.
 - A mail that's accepted as new joins the conversations of all the references that were read from it. Publishing joins no others, whatever their subjects are, and never splits one. Reading the identifiers from a header is only tested, and NOTES.md says which are left out.
 - A new reply is linked below the parent that was read from it, unless that parent is linked below the reply. No later mail changes that link. Links that are guessed from the rest of a mail's References are only tested, as is how TREE shows them all.
 
@@ -94,6 +95,8 @@ Every change is also checked as it runs: it may not alter or remove a message or
 - Generated headers have to give the same identifiers in any field and charset, and among any stray lines. A standard one has to join just the messages that it names.
 - Honest mail in generated orders has to give the true tree. When some of it never comes, a branch's follower has to hear just what the rest shows to be in that branch, in any order of arrival, and nothing outside the true branch.
 - On generated mail with broken references, conversations and notices are compared with a plain model. That model takes its branches from the broker's links, and checks those only against the parents that messages name.
+- Under small limits, generated mail has to be accepted just as a plain model of the limit says, and no number of made-up identifiers may keep a reply out.
 - Generated runs of the whole broker have to look the same to one person with and without other people's requests, and with and without power failures.
 - That what's confirmed or announced outlasts a crash is only tested, with simulated crashes and disk faults during PUBLISH, FOLLOW and UNFOLLOW. So are races, wrong tokens, and requests in the middle of a backlog.
-- test/run.py runs the built broker with 100 listeners, and at the largest sizes. test/moves.py runs a mail that moves a large branch many times.
+- test/run.py runs the built broker with 100 listeners, and at the largest sizes. test/moves.py runs a mail that moves a large branch many times. test/merges.py runs the largest conversation, and a crash straight after a large merge. test/memory.py runs a merge that doesn't fit in memory.
+- `slow/run.sh slow/*.py` runs 100 followers of the largest merge, and a merge that takes minutes. The gate leaves those out.
