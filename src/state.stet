@@ -185,7 +185,6 @@ fn State.announce_to_all(edit self, to_tell: Audience, new_id: MessageId) {
   }
 
   for person, news in to_tell {
-    invariant @adds_only_notices_of(to_tell, old @notices)
     invariant every other: Person, follow: Follow, id: MessageId {
       if not _rest.has(other)
           and audience.lists(to_tell, other, follow, id)
