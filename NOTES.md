@@ -1,7 +1,7 @@
 # Notes
 
 ## Open questions
-None.
+- Whose is a mail whose From is malformed? For now, a quote or a comment that isn't closed runs to the end of the field, so `"Jo <jo@acme.example>` is nobody's. So are `Jo <jo@acme.example` and `Jo jo@acme.example`. Guessing would catch more of a customer's mail, but could take a display name for the sender.
 
 ## Rules that must always hold
 1. I'm never told about the same message twice, unless I ask to read a notice again.
@@ -20,12 +20,17 @@ None.
 8. Messages that never came can't keep an ordinary reply out of a deal. An ordinary reply is one that adds at most 3 places, counting its own.
 9. Whether a mail is accepted never depends on who follows what. Only a real lack of memory or disk may give it `ERR down`.
 10. Once a mail is confirmed, I hear of all that it brings me, exactly once, even if the broker crashes straight afterwards.
+11. If I follow a customer, I hear exactly once of every message in every conversation that they've written in, in any order of arrival, and that follow brings me nothing else.
+12. A shared sender never joins two conversations.
+13. FIND counts each matching conversation exactly once, after any merges, and shows nothing of what other people follow.
+14. FIND changes nothing, and holds up no mail.
 
 ## Other rules
 - All staff may see all of the shared inbox.
 - Of two mails with the same Message-ID, the first counts.
 - A merge can't be undone, and anyone who knows a message's identifier can cause one by sending mail.
 - A person has one follow for each identifier, and following it again sets its scope. After a merge they may have several on one conversation, and hear of it until they've ended them all.
+- A follow of a customer is separate from one of a message whose identifier is spelled the same, and a follow of an address from one of its domain.
 - Ending a follow takes back no notice, and following again announces only what the person hasn't heard.
 - A listener's request is answered after the notices that are waiting for it. So a second LISTEN on one connection repeats any that were sent after its number. A client that stops reading is disconnected.
 - Notices that are made together are in the order that their messages arrived, whatever their dates say.
@@ -37,10 +42,14 @@ None.
 - References that are too broken to make a link still join conversations. So TREE may show several roots. Roots and replies are in the order of their identifiers.
 - If several places are above a missing message in an unknown order, TREE shows it under the first that was named, until later references name a nearer one. It is in the branches of them all, but none of them is in another's branch until mail shows which is higher.
 - Identifiers are compared exactly, once whitespace is dropped and each byte outside ASCII is written as `%XX`. So `<é@x>` and `<%C3%A9@x>` are the same. One may have 512 bytes. A longer Message-ID gets `ERR no_id`, but one without angle brackets is accepted.
-- Date, From and Subject are cut to 256 bytes, and their control characters become spaces. No other field is kept.
+- Date, From and Subject are cut to 256 bytes, and their control characters become spaces. No other field is kept. The sender is read before From is cut, but FIND only searches what's kept.
+- A sender whose address can't be named as a customer, because it's too long, isn't ASCII or has a space or an `@` in quotes, still belongs to its domain. An address with quotes, such as `"jo"@acme.example`, can be followed with them or without.
+- In From, a group's name and a mailbox with no `@` are passed over. If the first with an `@` isn't an address, the mail is nobody's.
+- FIND's words are separated by ASCII whitespace, and quotes mean nothing special. `ß` doesn't match `ss`, and a letter with an accent doesn't match the same letter followed by a combining accent.
+- A line that isn't UTF-8 isn't a command, even a FIND, except that FOLLOW CUSTOMER and UNFOLLOW CUSTOMER get `ERR args`.
 - A header may have 256 KiB, or it gets `ERR too_large`. A command may have 2,048 bytes.
 - A mail is accepted if its conversation would then have at most 10,000 places. If it would have more, it must have at most 10,000 messages that have arrived, and at most 3 more places than the largest of the conversations that the mail touches had before. The mail's own place, newly held places and the places of smaller conversations that it merges all count toward the 3. Any other mail gets `ERR too_many` and changes nothing, and may be sent again later. A duplicate always gets `OK duplicate`.
-- A person may have 1,000 follows. One more gets `ERR too_many` and changes nothing.
+- A person may have 1,000 follows, of which each customer is one. One more gets `ERR too_many` and changes nothing.
 - One mail may bring any number of notices. Other writes wait for it, and reads go on meanwhile.
   - The largest merge has 10,000 messages in about 39,700 places. For 100 followers, it takes about 7 s and 700 MB with identifiers of 40 bytes, or 20 to 30 s and 4.4 GB with the longest (slow/largest_merge.py, on 4 cores). Both grow in step with the followers, and the memory limit should be twice the figure.
   - Reads pause only while the notices are written to disk, which for those two is 0.1 s and 1.5 s. For 250 followers and the longest identifiers, it was 18 s.
