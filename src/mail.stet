@@ -1,6 +1,7 @@
 // Reads the header of one mail. Anyone can send mail to the inbox, so nothing in it is trusted.
 import extra/mime
 import ./brackets
+import ./customer { Customer }
 
 const max_id_size = 512
 const max_references = 100
@@ -19,6 +20,8 @@ pub data Mail {
   references: List<MessageId>,  // The earlier messages, oldest first, so the last is its parent.
   other_parents: List<MessageId> = [],  // It answers these too, but has just one place in a tree.
   summary: Summary,
+  // Those that its sender counts as. They have no say in threading.
+  customers: List<Customer> = [],
 }
 
 // The places that it puts in one conversation.
@@ -39,7 +42,8 @@ pub fn parse(header: [u8]) -> Mail? {
   in_reply_to = id_field(headers, "in-reply-to")
   references = parse_references(id_field(headers, "references"), in_reply_to, id)
   others = parse_list_of_parents(in_reply_to).filter(it => it != id and not references.has(it))
-  Mail { id, references, other_parents: others.first_items(max_references), summary }
+  customers = customer.all_of((headers.get("from") else []).utf8_lossy())
+  Mail { id, references, other_parents: others.first_items(max_references), summary, customers }
 }
 
 // A line that doesn't begin a field continues the one before it, if there is one. Without an

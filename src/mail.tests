@@ -30,6 +30,7 @@ test "a real header is read, with its folded lines and encoded words" {
       from: "Ann <ann@acme.example>",
       subject: "Re: café order",
     },
+    customers: ["ann@acme.example", "@acme.example"],
   }
 }
 

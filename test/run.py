@@ -51,6 +51,10 @@ def largest_headers():
         "Subject: " + "=?utf-8?Q?a" * 23_000,
         "Subject: s" + "\nstray" * 43_000,
         "X: x" + "\nX: x" * 52_000,
+        "From: " + "a." * 130_000 + "@x",
+        "From: " + "=?" * 131_000,
+        "From: " + "<>," * 87_000,
+        "From: " + "(" * 262_000,
     ]
     with timed("the largest headers"):
         for i, field in enumerate(fields):

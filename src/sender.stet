@@ -1,0 +1,86 @@
+// Finds the first address in a From field. `mime.parse_mailboxes_lossy` won't do, since it takes
+// one from inside a quote or a comment that isn't closed, as in a field that was cut short.
+
+const marks = ascii_set("<>@,;:.")
+const word_ends = ascii_set_where(byte => byte <= ' ' or marks.has(byte) or byte is '(' | '"')
+
+// Returns the parts before and after its `@`, or none if it can't be read.
+pub fn first_address(field: Str) -> (Text, Text)? {
+  var mailbox = List<Str>(), is_bracketed = false
+  for token in tokens(field) {
+    if token is "<" | ":" {
+      mailbox.clear()  // That was a display name, a group's name or a route.
+      if token == "<" { is_bracketed = true }
+    } else if (is_bracketed, token) is (true, ">") | (false, "," | ";") {
+      if mailbox.has("@") { return address(mailbox) }
+      mailbox.clear()
+      is_bracketed = false
+    } else {
+      mailbox.push(token)
+    }
+  }
+
+  if is_bracketed { none } else { address(mailbox) }
+}
+
+fn address(mailbox: [Str]) -> (Text, Text)? {
+  at = try mailbox.find("@")
+  (try join_dotted(mailbox[..at]), try join_dotted(mailbox[at + 1..]))
+}
+
+// Returns none unless they're words with dots between them. Real addresses may have extra dots.
+fn join_dotted(parts: [Str]) -> Text? {
+  for i, part in parts {
+    if part != "." and (marks.has(part[0]) or (i > 0 and parts[i - 1] != ".")) { return none }
+  }
+
+  if parts.is_empty() { none } else { parts.join("") }
+}
+
+// Splits the field into marks and words, and leaves out whitespace and comments. A quote, an
+// encoded word or a domain in square brackets is one word, whatever is in it.
+fn tokens(field: Str) -> List<Str> {
+  var found = List<Str>(), at = 0
+  while at < field.size {
+    rest = field[at..]
+    size = match rest[0] {
+      '(' => enclosed_size(rest, ')')
+      '"' => enclosed_size(rest, '"')
+      '[' if found.last() == "@" => enclosed_size(rest, ']')
+      else => if word_ends.has(rest[0]) { 1 } else { word_size(rest) }
+    }
+
+    if rest[0] > ' ' and rest[0] != '(' { found.push(rest[..size]) }
+    at += size
+  }
+
+  found
+}
+
+// The size of what the first byte opens, which is all of the text if it's never closed.
+fn enclosed_size(text: Str, closing: u8) -> Int {
+  var depth = 1, at = 1
+  while at < text.size {
+    if text[at] == closing { depth -= 1 } else if text[at] == text[0] { depth += 1 }
+    if depth == 0 { return at + 1 }
+    at += if text[at] == '\\' { 2 } else { 1 }
+  }
+
+  text.size
+}
+
+fn word_size(text: [u8]) -> Int {
+  var at = 0
+  while at < text.size and not word_ends.has(text[at]) {
+    at += encoded_word_size(text[at..]) else 1
+  }
+
+  at
+}
+
+// Returns none unless the text begins with `=?charset?encoding?text?=`.
+fn encoded_word_size(text: [u8]) -> Int? {
+  var rest = try text.strip_prefix("=?")
+  for _ in 0..3 { rest = try rest.cut('?').1 }
+  text.size - (try rest.strip_prefix("=")).size
+}
