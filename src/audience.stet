@@ -67,10 +67,10 @@ fn conversation_followers(
       }
 
       invariant every (other, their) in listed[..done] {
-        their.scope is :branch or followers.has(other)
+        their is :branch(_) or followers.has(other)
       }
 
-      if follow.scope is :conversation {
+      if follow is not :branch(_) {
         if not followers.has(person) { followers[person] = follow }
         followed.add((person, part))
       }
@@ -118,11 +118,11 @@ pub fn add_branch_followers(
     news = news_of(changes, forest, edit walked)
     prove every change: Change, id: MessageId {
       if changes.has(change) and forest.is_under(id, change.top) {
-        forest.is_under(id, change.follow.id)
+        forest.is_under(id, change.followed)
       }
     } by {
       if changes.has(change) and forest.is_under(id, change.top) {
-        under_in_turn(forest, id, change.top, change.follow.id)
+        under_in_turn(forest, id, change.top, change.followed)
       }
     }
 
@@ -135,8 +135,8 @@ pub fn add_branch_followers(
   }
 }
 
-// A changed place, and the person's nearest follow at or above it.
-data Change { top: MessageId, follow: Follow }
+// A changed place, and the nearest at or above it whose branch the person follows.
+data Change { top: MessageId, followed: MessageId }
 
 fn followed_changes(
   forest: Forest,
@@ -166,17 +166,21 @@ fn followed_changes(
 
     nearest = nearest_follows(forest, followers, top, changed)
     spec before = changes
-    for person, follow in nearest {
+    for person, followed in nearest {
       invariant every other: Person, change: Change {
         has_change(changes, other, change)
           == (has_change(before, other, change)
-            or (not _rest.has(other) and change.top == top and nearest.get(other) == change.follow))
+            or (not _rest.has(other)
+              and change.top == top
+              and nearest.get(other) == change.followed))
       }
 
-      changes.get_or_insert(person, []).push(Change { top, follow })
+      changes.get_or_insert(person, []).push(Change { top, followed })
     }
 
-    prove every person, follow in nearest { has_change(changes, person, Change { top, follow }) }
+    prove every person, followed in nearest {
+      has_change(changes, person, Change { top, followed })
+    }
   }
 
   changes
@@ -195,7 +199,10 @@ fn news_of(
   tops = changes.map(change => change.top)
   branches = walked.get_or_insert_by(tops, () => forest.branches(tops))
   prove forest.are_branches_of(branches, tops)
-  List.filled_by(changes.size, i => News { follow: changes[i].follow, places: branches[i] })
+  List.filled_by(changes.size, i => News {
+    follow: :branch(changes[i].followed),
+    places: branches[i],
+  })
 }
 
 // Leaves out anyone who is in the audience already, since they follow the whole conversation.
@@ -210,12 +217,11 @@ fn branch_followers(follows: Follows, label: Label, audience: Audience) -> Branc
   for at, (person, follow) in listed {
     invariant every other: Person, top: MessageId {
       is_listed(followers, other, top)
-        == (listed[..at].has((other, Follow { scope: :branch, id: top }))
-          and not audience.has(other))
+        == (listed[..at].has((other, Follow.branch(top))) and not audience.has(other))
     }
 
-    if follow.scope is :branch and not audience.has(person) {
-      followers.get_or_insert(follow.id, []).push(person)
+    if follow is :branch(place) and not audience.has(person) {
+      followers.get_or_insert(place, []).push(person)
     }
   }
 
@@ -252,11 +258,9 @@ fn nearest_follows(
   followers: BranchFollowers,
   start: MessageId,
   changed: Set<MessageId>,
-) -> Map<Person, Follow> {
-  claim every person, follow in result {
-    follow.scope is :branch
-      and forest.is_under(start, follow.id)
-      and is_listed(followers, person, follow.id)
+) -> Map<Person, MessageId> {
+  claim every person, top in result {
+    forest.is_under(start, top) and is_listed(followers, person, top)
   }
 
   claim every person: Person, top: MessageId {
@@ -265,7 +269,7 @@ fn nearest_follows(
     }
   }
 
-  var nearest = Map<Person, Follow>()
+  var nearest = Map<Person, MessageId>()
   lineage = forest.lineage(start, ends: changed)
   for place in lineage {
     invariant every person: Person, top: MessageId {
@@ -281,7 +285,7 @@ fn nearest_follows(
         if found.has(other) or people[..at].has(other) { nearest.has(other) }
       }
 
-      if not nearest.has(person) { nearest[person] = Follow { scope: :branch, id: place } }
+      if not nearest.has(person) { nearest[person] = place }
     }
   }
 

@@ -16,9 +16,7 @@ fn State.receive(edit self, letter: Letter) {
 }
 
 // Each place's branch has a follower of its own.
-fn State.add_follower(edit self, place: Int) {
-  @follow("{place}", Follow { scope: :branch, id: id_of(place) })
-}
+fn State.add_follower(edit self, place: Int) { @follow("{place}", :branch(id_of(place))) }
 
 fn State.heard_by(self, place: Int) -> List<Int> {
   notices = @notices.after("{place}", 0, 1_000)
@@ -184,7 +182,7 @@ test "however tangled a mail is, nobody's news has a place twice" (seed: u64) {
   }
 
   for _ in 0..8 {
-    state.follow("{rng.below(4)}", Follow { scope: :branch, id: id_of(rng.below(20)) })
+    state.follow("{rng.below(4)}", :branch(id_of(rng.below(20))))
   }
 
   changed = Set.of(List.filled_by(6, _ => id_of(rng.below(20))))

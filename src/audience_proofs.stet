@@ -17,10 +17,7 @@ pub spec fn follows_one_of(
   follow: Follow,
   parts: [Label],
 ) -> Bool {
-  follows.has(person, follow)
-    and follow.scope is :conversation
-    and follows.filed_under(person, follow.id) is some(label)
-    and parts.has(label)
+  follow is not :branch(_) and any part in parts { follows.is_filed(person, follow, part) }
 }
 
 spec fn is_listed(followers: BranchFollowers, person: Person, top: MessageId) -> Bool {
@@ -43,9 +40,7 @@ spec fn are_followed(
 ) -> Bool {
   every person: Person, change: Change {
     if has_change(changes, person, change) {
-      change.follow.scope is :branch
-        and forest.is_under(change.top, change.follow.id)
-        and is_listed(followers, person, change.follow.id)
+      forest.is_under(change.top, change.followed) and is_listed(followers, person, change.followed)
     }
   }
 }
@@ -54,7 +49,9 @@ spec fn are_followed(
 spec fn is_news_of(news: [News], changes: [Change], forest: Forest) -> Bool {
   (every follow: Follow, id: MessageId {
     if mentions(news, follow, id) {
-      any change in changes { change.follow == follow and forest.is_under(id, change.top) }
+      any change in changes {
+        follow == :branch(change.followed) and forest.is_under(id, change.top)
+      }
     }
   })
     and every change in changes {
@@ -91,7 +88,7 @@ pub spec fn adds_only_branches(
 ) -> Bool {
   every person: Person, follow: Follow, id: MessageId {
     if lists(audience, person, follow, id) and not lists(before, person, follow, id) {
-      follows.has(person, follow) and follow.scope is :branch and forest.is_under(id, follow.id)
+      follows.has(person, follow) and follow is :branch(top) and forest.is_under(id, top)
     }
   }
 }
@@ -132,8 +129,7 @@ pub spec fn has_all_news_of(audience: Audience, before: Audience) -> Bool {
 
 // Whether the person follows the branch under `top`, and that's filed in the conversation `label`.
 pub spec fn follows_branch(follows: Follows, person: Person, top: MessageId, label: Label) -> Bool {
-  follows.has(person, Follow { scope: :branch, id: top })
-    and follows.filed_under(person, top) == label
+  follows.is_filed(person, :branch(top), label)
 }
 
 pub spec fn has_only_followers(audience: Audience, follows: Follows, parts: [Label]) -> Bool {

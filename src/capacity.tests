@@ -27,7 +27,7 @@ fn State.heard(self, person: Str, after: Size) -> List<Text> {
 // Ann follows the deal, which has 101 messages and 10,000 places.
 fn stuffed_deal() -> State {
   var state = State.new()
-  state.follow("ann", Follow { scope: :conversation, id: "deal" })
+  state.follow("ann", :conversation("deal"))
   state.accept("deal")
   for junk in 0..100 {
     made_up = List.filled_by(if junk == 0 { 98 } else { 99 }, i => "fake{junk}.{i}")
@@ -61,7 +61,7 @@ test "a deal that's full of made-up identifiers takes mail that adds up to three
   expect state.tree_heading("deal") == "OK 10011"
   expect state.tree_heading("c") == "OK 3"
 
-  state.follow("bob", Follow { scope: :conversation, id: "r1" })
+  state.follow("bob", :conversation("r1"))
   heard = state.heard("bob", after: 0)
   expect heard.size == 108 and heard.all(line => line.contains(" existing "))
 }
@@ -82,9 +82,7 @@ test "a merge is accepted however many people are to hear of it" {
   var state = State.new()
   state.accept("m0")
   for i in 1..=1_000 { state.accept("m0 m{i}") }
-  for i in 0..100 {
-    state.follow("rep{i}", Follow { scope: :conversation, id: "order" })
-  }
+  for i in 0..100 { state.follow("rep{i}", :conversation("order")) }
 
   state.accept("m0 order")
   state.accept("m0 order next")
@@ -101,7 +99,7 @@ test "no amount of made-up identifiers keeps a reply out of a deal that has few 
 ) {
   var rng = random.new(seed), state = State.new(), arrived: List<Text> = ["deal"]
   limit = 12
-  state.follow("ann", Follow { scope: :conversation, id: "deal" })
+  state.follow("ann", :conversation("deal"))
   state.accept("deal")
 
   // The stranger's mail may be refused.
@@ -151,7 +149,7 @@ test "mail is accepted just as a plain model says, whoever follows it" (seed: u6
     ids = List.filled_by(7, _ => id_of("{rng.below(24)}"))
     if rng.below(3) == 0 {
       scope = if rng.below(2) == 0 { follows.Scope.branch } else { :conversation }
-      state.follow("{rng.below(3)}", Follow { scope, id: ids[1] })
+      state.follow("{rng.below(3)}", scope.on(ids[1]))
     }
 
     references = ids[1..5].first_items(rng.below(5)).filter(id => id != ids[0])

@@ -8,9 +8,16 @@ import ./rejection { Rejection }
 
 const max_follows_per_person = 1_000
 
+pub type Follow = conversation(MessageId) | branch(MessageId)
+
 pub type Scope = conversation | branch
 
-pub data Follow { scope: Scope, id: MessageId }
+pub fn Scope.on(self, id: MessageId) -> Follow {
+  match self {
+    :conversation => :conversation(id)
+    :branch => :branch(id)
+  }
+}
 
 // `label` is the conversation that the message is in now, so that new mail can find its followers.
 data Entry { scope: Scope, label: Label }
@@ -34,31 +41,27 @@ pub fn Follows.of_person(self, person: Person) -> List<Follow> {
   claim is_in_order(result)
 
   rows = @entries.all().under(person).to_list()
-  rows.map((((_, id), entry)) => Follow { scope: entry.scope, id })
+  rows.map((((_, id), entry)) => entry.scope.on(id))
 }
 
 pub fn Follows.in_conversation(self, label: Label) -> List<(Person, Follow)> {
-  claim every (person, follow) in result {
-    @has(person, follow) and @filed_under(person, follow.id) == label
-  }
+  claim every (person, follow) in result { @is_filed(person, follow, label) }
 
   claim every person: Person {
     every follow: Follow {
-      if @has(person, follow) and @filed_under(person, follow.id) == label {
-        result.has((person, follow))
-      }
+      if @is_filed(person, follow, label) { result.has((person, follow)) }
     }
   }
 
   rows = @entries.all_with_key(it => it.label, label).to_list()
-  rows.map((((person, id), entry)) => (person, Follow { scope: entry.scope, id }))
+  rows.map((((person, id), entry)) => (person, entry.scope.on(id)))
 }
 
 // If the person follows that message already, this only sets the scope.
-pub fn Follows.add(edit self, person: Person, follow: Follow, label: Label) {
-  is_new = not @entries.has((person, follow.id))
+pub fn Follows.add(edit self, person: Person, scope: Scope, id: MessageId, label: Label) {
+  is_new = not @entries.has((person, id))
   if is_new and @entries.count_under(person) >= max_follows_per_person { fail Rejection.too_many }
-  @entries.put((person, follow.id), Entry { scope: follow.scope, label })
+  @entries.put((person, id), Entry { scope, label })
 }
 
 pub fn Follows.remove(edit self, person: Person, id: MessageId) {
@@ -93,8 +96,24 @@ fn Follows.relabel(edit self, from: Label, to: Label) {
 
 // ## Terms for claims
 
+pub spec fn Follow.target(self) -> MessageId {
+  match self {
+    :conversation(id) | :branch(id) => id
+  }
+}
+
 pub spec fn Follows.has(self, person: Person, follow: Follow) -> Bool {
-  @entries.row((person, follow.id))?.scope == follow.scope
+  match follow {
+    :conversation(id) => @entries.row((person, id))?.scope == :conversation
+    :branch(id) => @entries.row((person, id))?.scope == :branch
+  }
+}
+
+// Whether the person has this follow, and mail to the conversation `label` will find it.
+pub spec fn Follows.is_filed(self, person: Person, follow: Follow, label: Label) -> Bool {
+  @has(person, follow) and match follow {
+    :conversation(id) | :branch(id) => @filed_under(person, id) == label
+  }
 }
 
 pub spec fn Follows.has_same_follows(self, other: Follows) -> Bool {
@@ -141,9 +160,15 @@ pub spec fn Follows.is_same_for_others(self, before: Follows, person: Person) ->
     }
 }
 
+spec fn comes_before(first: Follow, second: Follow) -> Bool {
+  match (first, second) {
+    (:conversation(a) | :branch(a), :conversation(b) | :branch(b)) => a < b
+  }
+}
+
 pub spec fn is_in_order(listed: [Follow]) -> Bool {
   every j in 0..listed.size {
-    every i in 0..j { listed[i].id < listed[j].id }
+    every i in 0..j { comes_before(listed[i], listed[j]) }
   }
 }
 

@@ -2,7 +2,7 @@
 // for a second one, however many of their follows come to cover it.
 import server/store
 import ./access { Person }
-import ./follows { Follow }
+import ./follows { Follow, Scope }
 import ./mail { MessageId }
 
 pub type Reason =
@@ -12,6 +12,19 @@ pub type Reason =
 
 // `number` counts each person's notices from 1, and `follow` is one that covered the message.
 pub data Notice { number: Int, reason: Reason, follow: Follow }
+
+pub Notice is store.Row {
+  version = 2
+
+  fn upgrade(take old: NoticeV1) -> Notice {
+    Notice { number: old.number, reason: old.reason, follow: old.follow.scope.on(old.follow.id) }
+  }
+}
+
+// A notice as it was saved when every follow named a message.
+data NoticeV1 { number: Int, reason: Reason, follow: FollowV1 }
+data FollowV1 { scope: Scope, id: MessageId }
+pub NoticeV1 is store.Row
 
 data NoticeIndexes { number: store.Index<(Person, Int)> }
 

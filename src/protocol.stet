@@ -39,8 +39,8 @@ pub fn parse_feeder_request(line: [u8]) -> FeederRequest {
 pub fn parse_staff_request(line: [u8]) -> StaffRequest {
   text = line.utf8() else fail Rejection.unknown
   match text.words().list() {
-    ["FOLLOW", "CONVERSATION", id] => :follow(Follow { scope: :conversation, id: parse_id(id) })
-    ["FOLLOW", "BRANCH", id] => :follow(Follow { scope: :branch, id: parse_id(id) })
+    ["FOLLOW", "CONVERSATION", id] => :follow(:conversation(parse_id(id)))
+    ["FOLLOW", "BRANCH", id] => :follow(:branch(parse_id(id)))
     ["UNFOLLOW", id] => :unfollow(parse_id(id))
     ["FOLLOWING"] => :following
     ["LISTEN", number] => :listen(number.parse_digits(10) else fail Rejection.args)

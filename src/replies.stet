@@ -48,7 +48,12 @@ pub fn notice_line(state: State, id: MessageId, notice: Notice) -> Text {
   "{heading} {described(notice.follow)} {quoted(message.summary)}\n"
 }
 
-fn described(follow: Follow) -> Text { "{follow.scope.name} <{follow.id}>" }
+fn described(follow: Follow) -> Text {
+  match follow {
+    :conversation(id) => "conversation <{id}>"
+    :branch(id) => "branch <{id}>"
+  }
+}
 
 fn quoted(summary: Summary) -> Text {
   "{json.quote(summary.date)} {json.quote(summary.from)} {json.quote(summary.subject)}"

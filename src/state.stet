@@ -202,19 +202,24 @@ pub fn State.follow(edit self, person: Person, follow: Follow) {
   claim if succeeds and (old self).is_valid() { @is_valid() }
   claim if succeeds { @adds_only_due_notices(old @notices) }
   claim @is_same_for_others(old self, person)
-  claim if (old @follows).has_room_for(person, follow.id) {
+  claim if (old @follows).has_room_for(person, follow.target()) {
     succeeds and @follows.has(person, follow)
   } else {
     fails Rejection.too_many
   }
 
-  claim @follows.differs_only_at(old @follows, person, follow.id)
+  claim @follows.differs_only_at(old @follows, person, follow.target())
 
-  label = @conversations.label_of(follow.id)
-  @follows.add(person, follow, label)
-  places = match follow.scope {
-    :conversation => @conversations.places(label)
-    :branch => @forest.branch(follow.id)
+  places = match follow {
+    :conversation(id) => {
+      label = @conversations.label_of(id)
+      @follows.add(person, :conversation, id, label)
+      @conversations.places(label)
+    }
+    :branch(id) => {
+      @follows.add(person, :branch, id, @conversations.label_of(id))
+      @forest.branch(id)
+    }
   }
 
   @announce(person, [News { follow, places: Frozen.of(places) }], _ => :existing)

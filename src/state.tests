@@ -77,8 +77,8 @@ test "a conversation can't outgrow its limit, but its missing messages can still
 
 // ## Follows
 
-fn whole(id: MessageId) -> Follow { Follow { scope: :conversation, id } }
-fn branch(id: MessageId) -> Follow { Follow { scope: :branch, id } }
+fn whole(id: MessageId) -> Follow { :conversation(id) }
+fn branch(id: MessageId) -> Follow { :branch(id) }
 
 test "a merge keeps everyone's follows" {
   var state = State {}
@@ -251,7 +251,7 @@ fn take_step(edit state: State, edit model: Model, step: Step) {
       if published is :new { model.mails[name] = references }
     }
     :follow(who, scope, name) => {
-      state.follow(who.name, Follow { scope, id: name.id() })
+      state.follow(who.name, scope.on(name.id()))
       model.follows[(who, name)] = scope
     }
     :unfollow(who, name) => if model.follows.swap_remove((who, name)) is none {
@@ -290,7 +290,7 @@ fn Model.check_notices(edit self, state: State, who: Who, step: Step) {
 
     notice = state.notices.told.get((who.name, name.id())) else panic("{name} wasn't announced")
     expect covering.any(followed => {
-      followed.id() == notice.follow.id and @follows.get((who, followed)) == notice.follow.scope
+      @follows.get((who, followed))?.on(followed.id()) == notice.follow
     })
   }
 
@@ -306,9 +306,8 @@ fn check_steps(steps: [Step]) {
     model.check_threads(state)
     for who in Who.all {
       model.check_notices(state, who, step)
-      expect state.follows.of_person(who.name) == Name.all.filter_map(name => {
-        Follow { scope: try model.follows.get((who, name)), id: name.id() }
-      })
+      expect state.follows.of_person(who.name)
+        == Name.all.filter_map(name => { model.follows.get((who, name))?.on(name.id()) })
     }
   }
 }

@@ -24,9 +24,9 @@ spec fn State.is_named_by(self, id: MessageId, mail: Mail) -> Bool {
 
 // Whether the place `id` is in what this follow asks for.
 spec fn State.covers(self, follow: Follow, id: MessageId) -> Bool {
-  match follow.scope {
-    :conversation => @are_together(id, follow.id)
-    :branch => @forest.is_under(id, follow.id)
+  match follow {
+    :conversation(named) => @are_together(id, named)
+    :branch(top) => @forest.is_under(id, top)
   }
 }
 
@@ -174,18 +174,18 @@ proof fn nobody_is_missed(
   require after.is_due(person, follow, id)
   claim before.notices.has_told(person, id) or audience.tells(done.to_tell, person, id)
 
-  match follow.scope {
-    :conversation => if after.conversations.label_of(id) == done.label {
+  match follow {
+    :conversation(_) => if after.conversations.label_of(id) == done.label {
       prove audience.follows_one_of(before.follows, person, follow, done.parts)
       merge_misses_nobody(before, done.id, done.parts, done.of_merge, person, id)
     } else {
       prove before.is_due(person, follow, id)
     }
-    :branch => {
+    :branch(top) => {
       prove every place in done.moved { done.changed.keys().has(place) }
-      forest.branch_grows_at_changes(before.forest, after.forest, done.changed, id, follow.id)
-      if after.forest.has_change_between(id, follow.id, done.changed) {
-        forest.branch_is_in_conversation(after.forest, after.conversations, id, follow.id)
+      forest.branch_grows_at_changes(before.forest, after.forest, done.changed, id, top)
+      if after.forest.has_change_between(id, top, done.changed) {
+        forest.branch_is_in_conversation(after.forest, after.conversations, id, top)
         prove every place: MessageId {
           if done.changed.has(place) and after.forest.is_under(id, place) {
             after.conversations.label_of(id) == done.label
