@@ -9,7 +9,8 @@ import ./audience { Audience, News }
 import ./conversations { Conversations, Label }
 import ./follows { Follow, Follows }
 import ./forest { Forest }
-import ./mail { Mail, MessageId, Summary }
+import ./mail { Mail, MessageId }
+import ./messages { Message, Messages }
 import ./notices { Notices, Reason }
 import ./rejection { Rejection }
 
@@ -22,11 +23,8 @@ pub const store_options: saved_state.Options = saved_state.Options {
   max_change_bytes: system.no_limit,
 }
 
-// `arrival` counts the messages from 1, in the order that they were published.
-pub data Message { arrival: Int, summary: Summary }
-
 pub type State {
-  pub readonly messages: store.Table<MessageId, Message> = store.Table(),
+  pub readonly messages: Messages = store.Table(),
   pub readonly forest: Forest = Forest.new(),
   pub readonly conversations: Conversations = Conversations.new(),
   pub readonly follows: Follows = Follows.new(),
@@ -85,7 +83,10 @@ pub fn State.publish(edit self, mail: Mail, max_size: Int = max_conversation_siz
   claim if (old @messages).has(mail.id) {
     succeeds and result is :duplicate and identical(self, old self)
   } else if succeeds {
-    result is :new and @messages.row(mail.id)?.summary == mail.summary
+    result is :new
+      and @messages.row(mail.id) is some(message)
+      and message.summary == mail.summary
+      and message.customers() == mail.customers
   } else {
     true
   }
@@ -121,7 +122,8 @@ pub fn State.publish(edit self, mail: Mail, max_size: Int = max_conversation_siz
 
   named = mail.named()
   parts = @conversations.labels_of(named)
-  @messages.insert(mail.id, Message { arrival: @messages.size() + 1, summary: mail.summary })
+  arrival = @messages.size() + 1
+  @messages.insert(mail.id, Message { arrival, summary: mail.summary, sent_by: mail.customers })
   var to_tell = audience.of_merge(@conversations, @follows, parts, mail.id)
   spec of_merge = to_tell
   label = @conversations.join(named)
@@ -155,7 +157,7 @@ type Room =
 fn room_for(
   mail: Mail,
   conversations: Conversations,
-  messages: store.Table<MessageId, Message>,
+  messages: Messages,
   message_counts: store.Table<Label, Int>,
   max_size: Int,
 ) -> Room {

@@ -1,4 +1,5 @@
 import random
+import ./mail { Summary }
 import ./replies
 
 fn id_of(name: Str) -> MessageId { MessageId.of(name) else panic("it isn't an identifier") }

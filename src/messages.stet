@@ -1,0 +1,69 @@
+// The mail that has arrived, and which customers have written in which conversations.
+import server/store
+import ./conversations { Conversations, Label }
+import ./customer { Customer }
+import ./mail { MessageId, Summary }
+
+pub data Message {
+  arrival: Int,  // It counts the messages from 1, in the order that they were published.
+  summary: Summary,
+  sent_by: List<Customer>? = none,  // It's none if the message was saved before senders were read.
+}
+
+// The summary's From is decoded and cut short, so it's only used if there's nothing better.
+pub fn Message.customers(self) -> List<Customer> { @sent_by else customer.all_of(@summary.from) }
+
+pub data MessageIndexes { customer: store.Index<Customer> }
+
+pub MessageIndexes is store.Indexes<MessageId, Message> {
+  fn add_keys(edit self, _id: MessageId, message: Message) {
+    claim every writer: Customer {
+      @customer.has(writer) == ((old @customer).has(writer) or message.customers().has(writer))
+    }
+
+    for writer in message.customers() { @customer.add(writer) }
+  }
+}
+
+pub type Messages = store.Table<MessageId, Message, store.InMemory, MessageIndexes>
+
+// Returns each conversation that the customer has written in, once.
+pub fn conversations_of(
+  messages: Messages,
+  conversations: Conversations,
+  writer: Customer,
+) -> List<Label> {
+  claim every label: Label {
+    result.has(label) == has_written(messages, conversations, writer, label)
+  }
+
+  conversations.labels_of(messages.all_with_key(it => it.customer, writer).keys())
+}
+
+pub fn customers_in(
+  messages: Messages,
+  conversations: Conversations,
+  label: Label,
+) -> List<Customer> {
+  claim every writer: Customer {
+    result.has(writer) == has_written(messages, conversations, writer, label)
+  }
+
+  conversations.places(label).flat_map(id => messages.read(id, it => it.customers()) else [])
+}
+
+// Whether the message has arrived, and is from that customer.
+pub spec fn is_from(messages: Messages, id: MessageId, writer: Customer) -> Bool {
+  messages.row(id) is some(message) and message.customers().has(writer)
+}
+
+pub spec fn has_written(
+  messages: Messages,
+  conversations: Conversations,
+  writer: Customer,
+  label: Label,
+) -> Bool {
+  any id: MessageId {
+    is_from(messages, id, writer) and conversations.label_of(id) == label
+  }
+}
