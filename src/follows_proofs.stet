@@ -1,0 +1,85 @@
+// The terms in which claims about follows are made.
+part of follows
+
+pub spec fn Follow.target(self) -> MessageId {
+  match self {
+    :conversation(id) | :branch(id) => id
+  }
+}
+
+pub spec fn Follows.has(self, person: Person, follow: Follow) -> Bool {
+  match follow {
+    :conversation(id) => @entries.row((person, id))?.scope == :conversation
+    :branch(id) => @entries.row((person, id))?.scope == :branch
+  }
+}
+
+// Whether the person has this follow, and mail to the conversation `label` will find it.
+pub spec fn Follows.is_filed(self, person: Person, follow: Follow, label: Label) -> Bool {
+  @has(person, follow) and match follow {
+    :conversation(id) | :branch(id) => @filed_under(person, id) == label
+  }
+}
+
+pub spec fn Follows.has_same_follows(self, other: Follows) -> Bool {
+  every key: (Person, MessageId) { @entries.row(key)?.scope == other.entries.row(key)?.scope }
+}
+
+pub spec fn Follows.filed_under(self, person: Person, id: MessageId) -> Label? {
+  @entries.row((person, id))?.label
+}
+
+// Whether each follow has the label that its conversation has now, so that new mail finds it.
+pub spec fn Follows.is_filed_by(self, conversations: Conversations) -> Bool {
+  every key: (Person, MessageId) {
+    if @entries.row(key) is some(entry) { entry.label == conversations.label_of(key.1) }
+  }
+}
+
+// Whether the follows that were filed under one of `from` are now under `to`, and no others moved.
+pub spec fn Follows.is_refiled(self, before: Follows, from: [Label], to: Label) -> Bool {
+  every key: (Person, MessageId) {
+    if before.entries.row(key) is some(entry) {
+      @entries.row(key)?.label == if from.has(entry.label) { to } else { entry.label }
+    }
+  }
+}
+
+pub spec fn Follows.has_room_for(self, person: Person, id: MessageId) -> Bool {
+  @entries.row((person, id)) is not none or @entries.count_in(:under(person)) < 1_000
+}
+
+// Whether every follow is as it was, apart from the one that this person has on `id`.
+pub spec fn Follows.differs_only_at(self, before: Follows, person: Person, id: MessageId) -> Bool {
+  every key: (Person, MessageId) {
+    key == (person, id) or identical(@entries.row(key), before.entries.row(key))
+  }
+}
+
+pub spec fn Follows.is_same_for_others(self, before: Follows, person: Person) -> Bool {
+  (every other: Person, id: MessageId {
+    other == person or identical(@entries.row((other, id)), before.entries.row((other, id)))
+  })
+    and every other: Person {
+      other == person or @entries.count_in(:under(other)) == before.entries.count_in(:under(other))
+    }
+}
+
+spec fn comes_before(first: Follow, second: Follow) -> Bool {
+  match (first, second) {
+    (:conversation(a) | :branch(a), :conversation(b) | :branch(b)) => a < b
+  }
+}
+
+pub spec fn is_in_order(listed: [Follow]) -> Bool {
+  every j in 0..listed.size {
+    every i in 0..j { comes_before(listed[i], listed[j]) }
+  }
+}
+
+pub proof fn same_list(a: [Follow], b: [Follow]) {
+  require is_in_order(a), is_in_order(b), every follow: Follow { a.has(follow) == b.has(follow) }
+  claim a == b
+
+  if a.size > 0 and b.size > 0 { same_list(a[1..], b[1..]) }
+}
