@@ -6,31 +6,31 @@ import ./access { Person }
 import ./conversations { Conversations, Label }
 import ./follows { Follow, Follows }
 import ./forest { Branches, Forest, under_in_turn }
-import ./mail { MessageId }
+import ./mail { Mail, MessageId }
 
 // Places that a follow covers. The list is shared, since it may be long and go to many people.
 pub data News { follow: Follow, places: Frozen<List<MessageId>> }
 
 pub type Audience = Map<Person, List<News>>
 
-// The mail `id` is about to merge `parts`. Whoever follows one of those hears of that mail, and of
-// everything in the parts that they didn't follow.
+// The mail is about to merge `parts`. Whoever follows one of those, or its sender, hears of that
+// mail, and of everything in the parts that they didn't follow.
 pub fn of_merge(
   conversations: Conversations,
   follows: Follows,
   parts: [Label],
-  id: MessageId,
+  mail: Mail,
 ) -> Audience {
-  claim is_about_merge(result, conversations, follows, parts, id)
-  claim has_all_of_merge(result, conversations, follows, parts, parts, id)
-  claim has_only_followers(result, follows, parts)
+  claim is_about_merge(result, conversations, follows, parts, mail)
+  claim has_all_of_merge(result, conversations, follows, parts, parts, mail)
+  claim has_only_followers(result, follows, parts, mail)
 
-  (followers, followed) = conversation_followers(follows, parts)
+  (followers, followed) = conversation_followers(follows, parts, mail)
   var audience = Audience()
-  add_news(edit audience, followers, [id])
+  add_news(edit audience, followers, [mail.id])
   for at, part in parts {
-    invariant is_about_merge(audience, conversations, follows, parts, id)
-    invariant has_all_of_merge(audience, conversations, follows, parts, parts[..at], id)
+    invariant is_about_merge(audience, conversations, follows, parts, mail)
+    invariant has_all_of_merge(audience, conversations, follows, parts, parts[..at], mail)
     invariant every person: Person {
       if audience.has(person) { followers.has(person) }
     }
@@ -44,14 +44,15 @@ pub fn of_merge(
   audience
 }
 
-// Returns each person's first follow of a whole part, and which parts they follow.
+// Returns each person's first follow of a whole part or of the sender, and which parts they follow.
 fn conversation_followers(
   follows: Follows,
   parts: [Label],
+  mail: Mail,
 ) -> (Map<Person, Follow>, Set<(Person, Label)>) {
-  claim every person, follow in result.0 { follows_one_of(follows, person, follow, parts) }
+  claim every person, follow in result.0 { covers_merge(follows, person, follow, parts, mail) }
   claim every person: Person {
-    if follows_any(follows, person, parts) { result.0.has(person) }
+    if follows_merge(follows, person, parts, mail) { result.0.has(person) }
   }
 
   claim every person: Person, part: Label {
@@ -75,6 +76,10 @@ fn conversation_followers(
         followed.add((person, part))
       }
     }
+  }
+
+  for (person, writer) in follows.of_customers(mail.customers) {
+    if not followers.has(person) { followers[person] = :customer(writer) }
   }
 
   (followers, followed)

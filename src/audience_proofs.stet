@@ -63,18 +63,18 @@ spec fn is_news_of(news: [News], changes: [Change], forest: Forest) -> Bool {
     }
 }
 
-// Whether it only tells those who follow one of `parts`, and only of those parts and the mail `id`.
+// Whether it only tells those who follow the merge, and only of its parts and its mail.
 pub spec fn is_about_merge(
   audience: Audience,
   conversations: Conversations,
   follows: Follows,
   parts: [Label],
-  id: MessageId,
+  mail: Mail,
 ) -> Bool {
   every person: Person, follow: Follow, place: MessageId {
     if lists(audience, person, follow, place) {
-      follows_one_of(follows, person, follow, parts)
-        and (place == id or parts.has(conversations.label_of(place)))
+      covers_merge(follows, person, follow, parts, mail)
+        and (place == mail.id or parts.has(conversations.label_of(place)))
     }
   }
 }
@@ -101,19 +101,35 @@ pub spec fn follows_any(follows: Follows, person: Person, parts: [Label]) -> Boo
   any follow: Follow { follows_one_of(follows, person, follow, parts) }
 }
 
-// Whether all who follow one of `parts` are told of the parts in `done` that they didn't follow,
-// and of the mail `id`.
+// Whether the follow will cover all of the conversation that the mail makes of `parts`.
+pub spec fn covers_merge(
+  follows: Follows,
+  person: Person,
+  follow: Follow,
+  parts: [Label],
+  mail: Mail,
+) -> Bool {
+  follows_one_of(follows, person, follow, parts)
+    or (follow is :customer(writer) and mail.customers.has(writer) and follows.has(person, follow))
+}
+
+pub spec fn follows_merge(follows: Follows, person: Person, parts: [Label], mail: Mail) -> Bool {
+  any follow: Follow { covers_merge(follows, person, follow, parts, mail) }
+}
+
+// Whether all who follow the merge are told of the parts in `done` that they didn't follow, and of
+// the mail.
 pub spec fn has_all_of_merge(
   audience: Audience,
   conversations: Conversations,
   follows: Follows,
   parts: [Label],
   done: [Label],
-  id: MessageId,
+  mail: Mail,
 ) -> Bool {
   every person: Person, place: MessageId {
-    if follows_any(follows, person, parts)
-        and (place == id
+    if follows_merge(follows, person, parts, mail)
+        and (place == mail.id
           or (done.has(conversations.label_of(place))
             and not follows_any(follows, person, [conversations.label_of(place)]))) {
       tells(audience, person, place)
@@ -132,9 +148,14 @@ pub spec fn follows_branch(follows: Follows, person: Person, top: MessageId, lab
   follows.is_filed(person, :branch(top), label)
 }
 
-pub spec fn has_only_followers(audience: Audience, follows: Follows, parts: [Label]) -> Bool {
+pub spec fn has_only_followers(
+  audience: Audience,
+  follows: Follows,
+  parts: [Label],
+  mail: Mail,
+) -> Bool {
   every person: Person {
-    if audience.has(person) { follows_any(follows, person, parts) }
+    if audience.has(person) { follows_merge(follows, person, parts, mail) }
   }
 }
 

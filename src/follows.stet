@@ -1,16 +1,20 @@
-// Who follows what. A follow belongs to the message that the person named, so a merge can't make
-// two of them collide, and the person can always end it by that name.
+// Who follows what. A follow belongs to the message or the customer that the person named, so a
+// merge can't make two of them collide, and the person can always end it by that name.
 part follows_proofs
 
 import server/store
 import ./access { Person }
 import ./conversations { Conversations, Label }
+import ./customer { Customer }
 import ./mail { MessageId }
 import ./rejection { Rejection }
 
 const max_follows_per_person = 1_000
 
-pub type Follow = conversation(MessageId) | branch(MessageId)
+pub type Follow = conversation(MessageId) | branch(MessageId) | customer(Customer)
+
+// What a follow names. A person has at most one follow on each.
+pub type Target = message(MessageId) | customer(Customer)
 
 pub type Scope = conversation | branch
 
@@ -30,8 +34,22 @@ EntryIndexes is store.Indexes<(Person, MessageId), Entry> {
   fn add_keys(edit self, _key: (Person, MessageId), entry: Entry) { @label.add(entry.label) }
 }
 
+data CustomerEntry {}
+
+data CustomerIndexes { customer: store.Index<Customer> }
+
+CustomerIndexes is store.Indexes<(Person, Customer), CustomerEntry> {
+  fn add_keys(edit self, key: (Person, Customer), _entry: CustomerEntry) { @customer.add(key.1) }
+}
+
 pub type Follows {
   entries: store.Table<(Person, MessageId), Entry, store.InMemory, EntryIndexes> = store.Table(),
+  customers: store.Table<(Person, Customer), CustomerEntry, store.InMemory, CustomerIndexes> =
+    store.Table(),
+
+  // For each conversation that a person's customers have written in, one of those customers. So a
+  // mail's work goes by its followers, however many customers its conversation has.
+  reach: store.Table<(Label, Person), Customer> = store.Table(),
 }
 
 pub Follows is store.Tables { may edit }
@@ -43,7 +61,17 @@ pub fn Follows.of_person(self, person: Person) -> List<Follow> {
   claim is_in_order(result)
 
   rows = @entries.all().under(person).to_list()
-  rows.map((((_, id), entry)) => entry.scope.on(id))
+  on_messages = rows.map((((_, id), entry)) => entry.scope.on(id))
+  on_messages + @customers.all().under(person).keys().map(key => Follow.customer(key.1))
+}
+
+// Everyone's follows of these customers.
+pub fn Follows.of_customers(self, writers: [Customer]) -> List<(Person, Customer)> {
+  claim every person: Person, writer: Customer {
+    result.has((person, writer)) == (writers.has(writer) and @has(person, :customer(writer)))
+  }
+
+  writers.flat_map(writer => @customers.all_with_key(it => it.customer, writer).keys())
 }
 
 pub fn Follows.in_conversation(self, label: Label) -> List<(Person, Follow)> {
@@ -56,14 +84,45 @@ pub fn Follows.in_conversation(self, label: Label) -> List<(Person, Follow)> {
   }
 
   rows = @entries.all_with_key(it => it.label, label).to_list()
-  rows.map((((person, id), entry)) => (person, entry.scope.on(id)))
+  on_messages = rows.map((((person, id), entry)) => (person, entry.scope.on(id)))
+  reached = @reach.all().under(label).to_list()
+  on_messages + reached.map((((_, person), writer)) => (person, Follow.customer(writer)))
+}
+
+pub fn Follows.has_follow_on(self, person: Person, target: Target) -> Bool {
+  match target {
+    :message(id) => @entries.has((person, id))
+    :customer(writer) => @customers.has((person, writer))
+  }
+}
+
+fn Follows.check_room(self, person: Person, target: Target) {
+  count = @entries.count_under(person) + @customers.count_under(person)
+  if count >= max_follows_per_person and not @has_follow_on(person, target) {
+    fail Rejection.too_many
+  }
 }
 
 // If the person follows that message already, this only sets the scope.
 pub fn Follows.add(edit self, person: Person, scope: Scope, id: MessageId, label: Label) {
-  is_new = not @entries.has((person, id))
-  if is_new and @entries.count_under(person) >= max_follows_per_person { fail Rejection.too_many }
+  @check_room(person, :message(id))
   @entries.put((person, id), Entry { scope, label })
+}
+
+// `labels` are the conversations that the customer has written in.
+pub fn Follows.add_customer(edit self, person: Person, writer: Customer, labels: [Label]) {
+  @check_room(person, :customer(writer))
+  @customers.put((person, writer), CustomerEntry {})
+  for label in labels { @extend_reach(label, person, writer) }
+}
+
+// These customers have just written in the conversation `label`, so their follows now cover it.
+pub fn Follows.add_writers(edit self, label: Label, writers: [Customer]) {
+  for (person, writer) in @of_customers(writers) { @extend_reach(label, person, writer) }
+}
+
+fn Follows.extend_reach(edit self, label: Label, person: Person, writer: Customer) {
+  if not @reach.has((label, person)) { @reach.put((label, person), writer) }
 }
 
 pub fn Follows.remove(edit self, person: Person, id: MessageId) {
@@ -77,7 +136,9 @@ pub fn Follows.merge(edit self, parts: [Label], merged: Label) {
   claim @is_refiled(old self, parts, merged)
 
   for part in parts {
-    if part != merged { @relabel(part, merged) }
+    if part == merged { continue }
+    @relabel(part, merged)
+    @move_reach(part, merged)
   }
 }
 
@@ -93,5 +154,13 @@ fn Follows.relabel(edit self, from: Label, to: Label) {
     }
 
     _ = @entries.update(key, entry => { entry.label = to })
+  }
+}
+
+fn Follows.move_reach(edit self, from: Label, to: Label) {
+  rows = @reach.all().under(from).to_list()
+  for (key, writer) in rows {
+    @reach.remove(key)
+    @extend_reach(to, key.1, writer)
   }
 }

@@ -1,9 +1,10 @@
 // The terms in which claims about follows are made.
 part of follows
 
-pub spec fn Follow.target(self) -> MessageId {
+pub spec fn Follow.target(self) -> Target {
   match self {
-    :conversation(id) | :branch(id) => id
+    :conversation(id) | :branch(id) => :message(id)
+    :customer(writer) => :customer(writer)
   }
 }
 
@@ -11,18 +12,21 @@ pub spec fn Follows.has(self, person: Person, follow: Follow) -> Bool {
   match follow {
     :conversation(id) => @entries.row((person, id))?.scope == :conversation
     :branch(id) => @entries.row((person, id))?.scope == :branch
+    :customer(writer) => @customers.row((person, writer)) is not none
   }
 }
 
-// Whether the person has this follow, and mail to the conversation `label` will find it.
+// Whether mail to the conversation `label` will find this as a follow of the person's.
 pub spec fn Follows.is_filed(self, person: Person, follow: Follow, label: Label) -> Bool {
-  @has(person, follow) and match follow {
-    :conversation(id) | :branch(id) => @filed_under(person, id) == label
+  match follow {
+    :conversation(id) | :branch(id) => @has(person, follow) and @filed_under(person, id) == label
+    :customer(writer) => @reach.row((label, person)) == writer
   }
 }
 
 pub spec fn Follows.has_same_follows(self, other: Follows) -> Bool {
-  every key: (Person, MessageId) { @entries.row(key)?.scope == other.entries.row(key)?.scope }
+  identical(@customers, other.customers)
+    and every key: (Person, MessageId) { @entries.row(key)?.scope == other.entries.row(key)?.scope }
 }
 
 pub spec fn Follows.filed_under(self, person: Person, id: MessageId) -> Label? {
@@ -45,29 +49,45 @@ pub spec fn Follows.is_refiled(self, before: Follows, from: [Label], to: Label) 
   }
 }
 
-pub spec fn Follows.has_room_for(self, person: Person, id: MessageId) -> Bool {
-  @entries.row((person, id)) is not none or @entries.count_in(:under(person)) < 1_000
+pub spec fn Follows.has_room_for(self, person: Person, target: Target) -> Bool {
+  @has_follow_on(person, target)
+    or @entries.count_in(:under(person)) + @customers.count_in(:under(person)) < 1_000
 }
 
-// Whether every follow is as it was, apart from the one that this person has on `id`.
-pub spec fn Follows.differs_only_at(self, before: Follows, person: Person, id: MessageId) -> Bool {
-  every key: (Person, MessageId) {
-    key == (person, id) or identical(@entries.row(key), before.entries.row(key))
-  }
+// Whether every follow is as it was, apart from the one that this person has on `target`.
+pub spec fn Follows.differs_only_at(self, before: Follows, person: Person, target: Target) -> Bool {
+  (every key: (Person, MessageId) {
+    (key.0 == person and target == :message(key.1))
+      or identical(@entries.row(key), before.entries.row(key))
+  })
+    and every key: (Person, Customer) {
+      (key.0 == person and target == :customer(key.1))
+        or identical(@customers.row(key), before.customers.row(key))
+    }
 }
 
 pub spec fn Follows.is_same_for_others(self, before: Follows, person: Person) -> Bool {
   (every other: Person, id: MessageId {
     other == person or identical(@entries.row((other, id)), before.entries.row((other, id)))
   })
+    and (every other: Person, writer: Customer {
+      other == person or @has(other, :customer(writer)) == before.has(other, :customer(writer))
+    })
+    and (every other: Person, label: Label {
+      other == person or @reach.row((label, other)) == before.reach.row((label, other))
+    })
     and every other: Person {
-      other == person or @entries.count_in(:under(other)) == before.entries.count_in(:under(other))
+      other == person
+        or (@entries.count_in(:under(other)) == before.entries.count_in(:under(other))
+          and @customers.count_in(:under(other)) == before.customers.count_in(:under(other)))
     }
 }
 
 spec fn comes_before(first: Follow, second: Follow) -> Bool {
   match (first, second) {
     (:conversation(a) | :branch(a), :conversation(b) | :branch(b)) => a < b
+    (:customer(a), :customer(b)) => a < b
+    else => second is :customer(_)
   }
 }
 

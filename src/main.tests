@@ -264,6 +264,89 @@ test "a listener that stops reading holds up nobody, is cut off, and gets the re
   })
 }
 
+// ## Customers
+
+fn publish_from(id: Str, from: Str, subject: Str = "", references: Str = "", on: Str = "feeder") {
+  header = "Message-ID: <{id}>\nFrom: {from}\nSubject: {subject}\nReferences: {references}"
+  expect send(on, "PUBLISH\n{header}\n\n") == "OK new <{id}>\n"
+}
+
+// Leaves Ann listening, as a follower of two of three deals.
+fn follow_acme() {
+  publish_from("a1@x", "Jo <Jo@Acme.example>", "40 chairs")
+  publish_from("b1@x", "al@acme.example (Al)", "Desks")
+  publish_from("a2@x", "bo@shop.example", "Quote", "<a1@x>")
+  publish_from("c1@x", "cy@eu.acme.example", "40 chairs")
+  sign_in("ann", on: "ann")
+  expect send("ann", "FOLLOW CUSTOMER @ACME.example\nLISTEN 0\n").lines() == [
+    "OK",
+    "OK 3",
+    `NOTICE 1 existing <a1@x> customer @acme.example "" "Jo <Jo@Acme.example>" "40 chairs"`,
+    `NOTICE 2 existing <b1@x> customer @acme.example "" "al@acme.example (Al)" "Desks"`,
+    `NOTICE 3 existing <a2@x> customer @acme.example "" "bo@shop.example" "Quote"`,
+  ]
+}
+
+// Goes on from there. Acme writes in the third deal, and a fourth is merged with the first.
+fn widen_acme() {
+  publish_from("c2@x", "jo@acme.example", references: "<c1@x>")
+  expect headings(receive("ann")) == ["NOTICE 4 found <c1@x>", "NOTICE 5 new <c2@x>"]
+  publish_from("d1@x", "di@haul.example")
+  expect receive("ann") == ""
+  publish_from("j@x", "bo@shop.example", references: "<d1@x> <a2@x>")
+  expect headings(receive("ann")) == ["NOTICE 6 found <d1@x>", "NOTICE 7 new <j@x>"]
+}
+
+test "a customer's follower hears all of each conversation that they write in, now or later" {
+  with_server(() => {
+    follow_acme()
+    expect send("ann", "TREE <a1@x>\n").starts_with("OK 2\n")
+    widen_acme()
+    expect send("ann", "FOLLOW CUSTOMER @acme.example\n") == "OK\n"
+  })
+}
+
+test "only the first address in From makes a mail a customer's, even after a restart" {
+  with_server(() => {
+    sign_in("ann", on: "ann")
+    expect send("ann", "FOLLOW CUSTOMER @acme.example\nLISTEN 0\n") == "OK\nOK 0\n"
+    fields = [
+      `"Lee, Jo" <jo@acme.example>`,
+      "jo@acme.example, eve@evil.example",
+      "{"n".repeat(300)} <jo@acme.example>",
+      `"<jo@acme.example>" <eve@evil.example>`,
+      "=?utf-8?Q?=3Cjo=40acme.example=3E?= <eve@evil.example>",
+      "=?utf-8?Q?=3Cjo=40acme.example=3E?=",
+      "eve@evil.example (<jo@acme.example>)",
+      "jo@notacme.example",
+    ]
+    for i, from in fields { publish_from("{i}", from) }
+    expect publish("nobody's") == "OK new <nobody's>\n"
+    expect headings(receive("ann")) == List.filled_by(3, i => "NOTICE {i + 1} new <{i}>")
+
+    power_loss()
+    start([])
+    sign_in("bob", on: "bob")
+    expect headings(send("bob", "FOLLOW CUSTOMER @acme.example\nLISTEN 0\n"))
+      == ["OK", "OK 3", "NOTICE 1 existing <0>", "NOTICE 2 existing <1>", "NOTICE 3 existing <2>"]
+  })
+}
+
+test "anything but an address or a domain gets ERR args" {
+  with_server(() => {
+    sign_in("ann", on: "ann")
+    for word in ["acme.example", "jo@", "a@b@c", "<jo@acme.example>", "", "@a @b", "jö@x"] {
+      expect send("ann", "FOLLOW CUSTOMER {word}\n") == "ERR args\n"
+    }
+
+    expect write_bytes("ann", concat(["FOLLOW CUSTOMER j", [0xf6], "@x\n"]), 2s).bytes()
+      == "ERR args\n"
+    expect send("ann", "FOLLOWING\n") == "OK 0\n"
+    expect write_bytes("ann", concat(["FOLLOW BRANCH <", [0xf6], ">\n"]), 2s).bytes()
+      == "ERR unknown\n"
+  })
+}
+
 // ## Connections
 
 test "nothing runs without the right token" {

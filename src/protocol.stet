@@ -1,4 +1,5 @@
 // Parses a line into a request. README.md lists the commands.
+import ./customer { Customer }
 import ./follows { Follow }
 import ./mail { MessageId }
 import ./rejection { Rejection }
@@ -37,8 +38,11 @@ pub fn parse_feeder_request(line: [u8]) -> FeederRequest {
 }
 
 pub fn parse_staff_request(line: [u8]) -> StaffRequest {
-  text = line.utf8() else fail Rejection.unknown
+  text = line.utf8_lossy()
   match text.words().list() {
+    ["FOLLOW", "CUSTOMER", word] => :follow(:customer(parse_customer(word)))
+    ["FOLLOW", "CUSTOMER", ..] => fail Rejection.args
+    _ if line.utf8() is none => fail Rejection.unknown
     ["FOLLOW", "CONVERSATION", id] => :follow(:conversation(parse_id(id)))
     ["FOLLOW", "BRANCH", id] => :follow(:branch(parse_id(id)))
     ["UNFOLLOW", id] => :unfollow(parse_id(id))
@@ -52,3 +56,5 @@ pub fn parse_staff_request(line: [u8]) -> StaffRequest {
 }
 
 fn parse_id(word: Str) -> MessageId { mail.parse_bracketed_id(word) else fail Rejection.args }
+
+fn parse_customer(word: Str) -> Customer { customer.parse(word) else fail Rejection.args }

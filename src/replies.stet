@@ -52,6 +52,7 @@ fn described(follow: Follow) -> Text {
   match follow {
     :conversation(id) => "conversation <{id}>"
     :branch(id) => "branch <{id}>"
+    :customer(customer) => "customer {customer}"
   }
 }
 

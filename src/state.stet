@@ -124,11 +124,12 @@ pub fn State.publish(edit self, mail: Mail, max_size: Int = max_conversation_siz
   parts = @conversations.labels_of(named)
   arrival = @messages.size() + 1
   @messages.insert(mail.id, Message { arrival, summary: mail.summary, sent_by: mail.customers })
-  var to_tell = audience.of_merge(@conversations, @follows, parts, mail.id)
+  var to_tell = audience.of_merge(@conversations, @follows, parts, mail)
   spec of_merge = to_tell
   label = @conversations.join(named)
   prove has_merged(@conversations, old @conversations, parts, label)
   @follows.merge(parts, label)
+  @follows.add_writers(label, mail.customers)
   if room is :tight(count) { @message_counts.put(label, count) }
 
   prove if (old self).is_valid() { @forest.stays_within(@conversations) }
@@ -138,7 +139,7 @@ pub fn State.publish(edit self, mail: Mail, max_size: Int = max_conversation_siz
   changed.add(mail.id)
   audience.add_branch_followers(edit to_tell, @forest, @follows, label, changed)
 
-  spec done = Threading { id: mail.id, parts, label, moved, changed, of_merge, to_tell }
+  spec done = Threading { mail, parts, label, moved, changed, of_merge, to_tell }
   prove if (old self).is_valid() { @is_exact_audience(old @notices, to_tell) } by {
     audience_is_exact(old self, self, done)
   }
@@ -199,7 +200,7 @@ fn State.announce_to_all(edit self, to_tell: Audience, new_id: MessageId) {
   }
 }
 
-// The message needn't have arrived.
+// The message needn't have arrived, nor the customer have written.
 pub fn State.follow(edit self, person: Person, follow: Follow) {
   claim if succeeds and (old self).is_valid() { @is_valid() }
   claim if succeeds { @adds_only_due_notices(old @notices) }
@@ -222,6 +223,12 @@ pub fn State.follow(edit self, person: Person, follow: Follow) {
       @follows.add(person, :branch, id, @conversations.label_of(id))
       @forest.branch(id)
     }
+    :customer(writer) => {
+      if @follows.has_follow_on(person, :customer(writer)) { return }
+      labels = messages.conversations_of(@messages, @conversations, writer)
+      @follows.add_customer(person, writer, labels)
+      labels.flat_map(label => @conversations.places(label))
+    }
   }
 
   @announce(person, [News { follow, places: Frozen.of(places) }], _ => :existing)
@@ -237,7 +244,7 @@ pub fn State.unfollow(edit self, person: Person, id: MessageId) {
   }
 
   claim @follows.filed_under(person, id) is none
-    and @follows.differs_only_at(old @follows, person, id)
+    and @follows.differs_only_at(old @follows, person, :message(id))
 
   @follows.remove(person, id)
 }

@@ -105,6 +105,16 @@ test "each person may have 1,000 follows" {
   state.follow("ann", whole("a"))
 }
 
+test "a customer counts as one of those" {
+  var state = State {}
+  for i in 0..999 { state.follow("ann", whole(id_of("{i}"))) }
+  state.follow("ann", :customer("@a.example"))
+  expect state.follow("ann", :customer("@b.example")) fails :too_many
+  expect state.follow("ann", branch("more@x")) fails :too_many
+  state.follow("ann", :customer("@a.example"))
+  state.follow("anna", :customer("@b.example"))
+}
+
 // ## Notices
 
 // Lists a person's notices after a number, as in "found b, new c".

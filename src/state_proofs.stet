@@ -27,6 +27,8 @@ spec fn State.covers(self, follow: Follow, id: MessageId) -> Bool {
   match follow {
     :conversation(named) => @are_together(id, named)
     :branch(top) => @forest.is_under(id, top)
+    :customer(writer) =>
+      messages.has_written(@messages, @conversations, writer, @conversations.label_of(id))
   }
 }
 
@@ -69,9 +71,9 @@ spec fn State.is_same_for_others(self, before: State, person: Person) -> Bool {
 
 // ## Why a mail's audience has everyone who is due a notice
 
-// What `State.publish` works out for the mail `id`, under the names that it has there.
+// What `State.publish` works out for a mail, under the names that it has there.
 spec data Threading {
-  id: MessageId,
+  mail: Mail,
   parts: List<Label>,
   label: Label,
   moved: List<MessageId>,
@@ -95,27 +97,29 @@ spec fn has_merged(
 // Whether this is `before` once the mail has been saved, merged and threaded.
 spec fn State.is_after_mail(self, before: State, done: Threading) -> Bool {
   (every id: MessageId {
-    id == done.id or @messages.row(id) is none or before.messages.row(id) is not none
+    id == done.mail.id or @messages.row(id) is none or before.messages.row(id) is not none
   })
     and has_merged(@conversations, before.conversations, done.parts, done.label)
-    and @conversations.label_of(done.id) == done.label
+    and @conversations.label_of(done.mail.id) == done.label
     and @follows.has_same_follows(before.follows)
     and @follows.is_filed_by(@conversations)
     and @forest.stays_within(@conversations)
     and @forest.gains_links_only_at(before.forest, done.moved)
-    and forest.are_with(@conversations, done.moved, done.id)
+    and forest.are_with(@conversations, done.moved, done.mail.id)
     and every id: MessageId {
-      done.changed.has(id) == (id == done.id or done.moved.has(id))
+      done.changed.has(id) == (id == done.mail.id or done.moved.has(id))
     }
 }
 
 // What audience.stet claims of the audience that it has worked out.
 spec fn State.has_audience(self, before: State, done: Threading) -> Bool {
-  audience.is_about_merge(done.of_merge, before.conversations, before.follows, done.parts, done.id)
+  audience.is_about_merge(
+    done.of_merge, before.conversations, before.follows, done.parts, done.mail,
+  )
     and audience.has_all_of_merge(
-      done.of_merge, before.conversations, before.follows, done.parts, done.parts, done.id,
+      done.of_merge, before.conversations, before.follows, done.parts, done.parts, done.mail,
     )
-    and audience.has_only_followers(done.of_merge, before.follows, done.parts)
+    and audience.has_only_followers(done.of_merge, before.follows, done.parts, done.mail)
     and audience.adds_only_branches(done.to_tell, done.of_merge, @forest, @follows)
     and audience.has_all_of_branches(
       done.to_tell, done.of_merge, @forest, @follows, done.label, done.changed,
@@ -140,21 +144,21 @@ spec fn State.is_exact_audience(self, told: Notices, to_tell: Audience) -> Bool 
 // Whoever follows one of the merged parts has heard, or will hear, of every message in them all.
 proof fn merge_misses_nobody(
   before: State,
-  mail_id: MessageId,
+  mail: Mail,
   parts: [Label],
   of_merge: Audience,
   person: Person,
   id: MessageId,
 ) {
-  require before.is_valid(), audience.follows_any(before.follows, person, parts)
+  require before.is_valid(), audience.follows_merge(before.follows, person, parts, mail)
   require audience.has_all_of_merge(
-    of_merge, before.conversations, before.follows, parts, parts, mail_id,
+    of_merge, before.conversations, before.follows, parts, parts, mail,
   )
-  require id == mail_id
+  require id == mail.id
     or (before.messages.row(id) is not none and parts.has(before.conversations.label_of(id)))
   claim before.notices.has_told(person, id) or audience.tells(of_merge, person, id)
   prove every follow: Follow {
-    if id != mail_id and audience.follows_one_of(before.follows, person, follow, [
+    if id != mail.id and audience.follows_one_of(before.follows, person, follow, [
       before.conversations.label_of(id),
     ]) {
       before.is_due(person, follow, id)
@@ -175,9 +179,9 @@ proof fn nobody_is_missed(
   claim before.notices.has_told(person, id) or audience.tells(done.to_tell, person, id)
 
   match follow {
-    :conversation(_) => if after.conversations.label_of(id) == done.label {
-      prove audience.follows_one_of(before.follows, person, follow, done.parts)
-      merge_misses_nobody(before, done.id, done.parts, done.of_merge, person, id)
+    :conversation(_) | :customer(_) => if after.conversations.label_of(id) == done.label {
+      prove audience.follows_merge(before.follows, person, done.parts, done.mail)
+      merge_misses_nobody(before, done.mail, done.parts, done.of_merge, person, id)
     } else {
       prove before.is_due(person, follow, id)
     }
@@ -193,7 +197,7 @@ proof fn nobody_is_missed(
         }
 
         if done.of_merge.has(person) {
-          merge_misses_nobody(before, done.id, done.parts, done.of_merge, person, id)
+          merge_misses_nobody(before, done.mail, done.parts, done.of_merge, person, id)
         }
       }
     }
