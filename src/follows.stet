@@ -7,6 +7,7 @@ import ./access { Person }
 import ./conversations { Conversations, Label }
 import ./customer { Customer }
 import ./mail { MessageId }
+import ./messages { Messages }
 import ./rejection { Rejection }
 
 const max_follows_per_person = 1_000
@@ -128,6 +129,27 @@ fn Follows.extend_reach(edit self, label: Label, person: Person, writer: Custome
 pub fn Follows.remove(edit self, person: Person, id: MessageId) {
   if not @entries.has((person, id)) { fail Rejection.not_following }
   @entries.remove((person, id))
+}
+
+// A conversation stays in the person's reach if another of their customers has written in it.
+pub fn Follows.remove_customer(
+  edit self,
+  person: Person,
+  writer: Customer,
+  arrived: Messages,
+  conversations: Conversations,
+) {
+  if not @customers.has((person, writer)) { fail Rejection.not_following }
+  @customers.remove((person, writer))
+  labels = messages.conversations_of(arrived, conversations, writer)
+  for label in labels {
+    if @reach.get((label, person)) != writer { continue }
+    @reach.remove((label, person))
+    writers = messages.customers_in(arrived, conversations, label)
+    if writers.first_where(it => @customers.has((person, it))) is some(other) {
+      @reach.put((label, person), other)
+    }
+  }
 }
 
 // Carries the follows of the conversations `parts` over to the one that they were merged into.

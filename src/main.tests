@@ -306,6 +306,32 @@ test "a customer's follower hears all of each conversation that they write in, n
   })
 }
 
+test "UNFOLLOW CUSTOMER ends just that follow, and the rest outlast a power failure" {
+  with_server(() => {
+    follow_acme()
+    widen_acme()
+    expect send("ann", "FOLLOW CUSTOMER jo@acme.example\nFOLLOW CONVERSATION <b1@x>\n")
+      == "OK\nOK\n"
+    expect send("ann", "FOLLOWING\n")
+      == "OK 3\nconversation <b1@x>\ncustomer @acme.example\ncustomer jo@acme.example\n"
+    expect send("ann", "UNFOLLOW CUSTOMER @Acme.example\n") == "OK\n"
+    expect send("ann", "UNFOLLOW CUSTOMER @Acme.example\n") == "ERR not_following\n"
+    expect send("ann", "UNFOLLOW <jo@acme.example>\n") == "ERR not_following\n"
+
+    power_loss()
+    start([])
+    sign_in_feeder("again")
+    sign_in("ann", on: "later")
+    expect send("later", "LISTEN 7\n") == "OK 7\n"
+    publish_from("e1@x", "al@acme.example", on: "again")
+    expect send("again", "PUBLISH\nMessage-ID: <e1@x>\nFrom: jo@acme.example\n\n")
+      == "OK duplicate <e1@x>\n"
+    publish_from("d2@x", "di@haul.example", references: "<d1@x>", on: "again")
+    expect receive("later").lines()
+      == [`NOTICE 8 new <d2@x> customer jo@acme.example "" "di@haul.example" ""`]
+  })
+}
+
 test "only the first address in From makes a mail a customer's, even after a restart" {
   with_server(() => {
     sign_in("ann", on: "ann")
@@ -335,11 +361,12 @@ test "only the first address in From makes a mail a customer's, even after a res
 test "anything but an address or a domain gets ERR args" {
   with_server(() => {
     sign_in("ann", on: "ann")
+    verb = each("FOLLOW", "UNFOLLOW")
     for word in ["acme.example", "jo@", "a@b@c", "<jo@acme.example>", "", "@a @b", "jö@x"] {
-      expect send("ann", "FOLLOW CUSTOMER {word}\n") == "ERR args\n"
+      expect send("ann", "{verb} CUSTOMER {word}\n") == "ERR args\n"
     }
 
-    expect write_bytes("ann", concat(["FOLLOW CUSTOMER j", [0xf6], "@x\n"]), 2s).bytes()
+    expect write_bytes("ann", concat(["{verb} CUSTOMER j", [0xf6], "@x\n"]), 2s).bytes()
       == "ERR args\n"
     expect send("ann", "FOLLOWING\n") == "OK 0\n"
     expect write_bytes("ann", concat(["FOLLOW BRANCH <", [0xf6], ">\n"]), 2s).bytes()

@@ -2,20 +2,20 @@
 // this.
 import ./access { Person }
 import ./feed
-import ./follows { Follow }
+import ./follows { Follow, Target }
 import ./mail { MessageId }
 import ./rejection { Rejection }
 import ./replies
 import ./state { State }
 
 // Every request by staff that changes the State. Add a case for each new one.
-pub type Write = follow(Follow) | unfollow(MessageId)
+pub type Write = follow(Follow) | unfollow(Target)
 
 // Returns why it was rejected, if it was.
 fn run(edit saved: State, person: Person, write: Write) -> Rejection? {
   match write {
     :follow(follow) => saved.follow(person, follow) catch reason { return reason }
-    :unfollow(id) => saved.unfollow(person, id) catch reason { return reason }
+    :unfollow(target) => saved.unfollow(person, target) catch reason { return reason }
   }
 
   none

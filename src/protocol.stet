@@ -1,6 +1,6 @@
 // Parses a line into a request. README.md lists the commands.
 import ./customer { Customer }
-import ./follows { Follow }
+import ./follows { Follow, Target }
 import ./mail { MessageId }
 import ./rejection { Rejection }
 
@@ -13,7 +13,7 @@ pub type FeederRequest = publish | quit
 
 pub type StaffRequest =
   | follow(Follow)
-  | unfollow(MessageId)
+  | unfollow(Target)
   | following
   | listen(after: Int)
   | tree(MessageId)
@@ -41,11 +41,12 @@ pub fn parse_staff_request(line: [u8]) -> StaffRequest {
   text = line.utf8_lossy()
   match text.words().list() {
     ["FOLLOW", "CUSTOMER", word] => :follow(:customer(parse_customer(word)))
-    ["FOLLOW", "CUSTOMER", ..] => fail Rejection.args
+    ["UNFOLLOW", "CUSTOMER", word] => :unfollow(:customer(parse_customer(word)))
+    ["FOLLOW" | "UNFOLLOW", "CUSTOMER", ..] => fail Rejection.args
     _ if line.utf8() is none => fail Rejection.unknown
     ["FOLLOW", "CONVERSATION", id] => :follow(:conversation(parse_id(id)))
     ["FOLLOW", "BRANCH", id] => :follow(:branch(parse_id(id)))
-    ["UNFOLLOW", id] => :unfollow(parse_id(id))
+    ["UNFOLLOW", id] => :unfollow(:message(parse_id(id)))
     ["FOLLOWING"] => :following
     ["LISTEN", number] => :listen(number.parse_digits(10) else fail Rejection.args)
     ["TREE", id] => :tree(parse_id(id))

@@ -8,7 +8,7 @@ pub type Rejection =
   | no_id          // The header has no usable Message-ID.
   | too_large      // The header is too large.
   | too_many       // It would go over a quota on a conversation or on follows.
-  | not_following  // The person has no follow on that message.
+  | not_following  // The person has no follow on that message or customer.
   | ahead          // The person has no notice with that number yet.
   | down           // The change couldn't be confirmed as saved. It's safe to send it again.
 

@@ -35,7 +35,7 @@ pub fn serve(edit connection: Connection, person: Person) {
 
     reply = match request {
       :follow(follow) => save(draft => draft.follow(person, follow))
-      :unfollow(id) => save(draft => draft.unfollow(person, id))
+      :unfollow(target) => save(draft => draft.unfollow(person, target))
       :following => replies.following(database.state(), person)
       :listen(after) => {
         latest = database.state().notices.latest_number(person)

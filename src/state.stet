@@ -7,7 +7,7 @@ import server/store
 import ./access { Person }
 import ./audience { Audience, News }
 import ./conversations { Conversations, Label }
-import ./follows { Follow, Follows }
+import ./follows { Follow, Follows, Target }
 import ./forest { Forest }
 import ./mail { Mail, MessageId }
 import ./messages { Message, Messages }
@@ -234,19 +234,22 @@ pub fn State.follow(edit self, person: Person, follow: Follow) {
   @announce(person, [News { follow, places: Frozen.of(places) }], _ => :existing)
 }
 
-pub fn State.unfollow(edit self, person: Person, id: MessageId) {
+pub fn State.unfollow(edit self, person: Person, target: Target) {
   claim if (old self).is_valid() { @is_valid() }
   claim @is_same_for_others(old self, person)
-  claim if (old @follows).filed_under(person, id) is none {
+  claim if not (old @follows).has_follow_on(person, target) {
     fails Rejection.not_following
   } else {
     succeeds
   }
 
-  claim @follows.filed_under(person, id) is none
-    and @follows.differs_only_at(old @follows, person, :message(id))
+  claim not @follows.has_follow_on(person, target)
+    and @follows.differs_only_at(old @follows, person, target)
 
-  @follows.remove(person, id)
+  match target {
+    :message(id) => @follows.remove(person, id)
+    :customer(writer) => @follows.remove_customer(person, writer, @messages, @conversations)
+  }
 }
 
 // Tells a person about the messages in these places, in the order that they arrived. A place that's

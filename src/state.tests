@@ -101,7 +101,7 @@ test "each person may have 1,000 follows" {
   expect state.follow("ann", whole("a")) fails :too_many
   state.follow("ann", branch("7"))
   state.follow("anna", whole("a"))
-  state.unfollow("ann", "7")
+  state.unfollow("ann", :message("7"))
   state.follow("ann", whole("a"))
 }
 
@@ -131,7 +131,7 @@ test "a new follower hears once of the messages that are there, in the order tha
   state.follow("ann", whole("c"))
   expect state.heard("ann", after: 2) == "existing z"
 
-  state.unfollow("ann", "c")
+  state.unfollow("ann", :message("c"))
   state.follow("ann", whole("a"))
   expect state.heard("ann", after: 3) == ""
   expect state.heard("an") == ""
@@ -159,9 +159,9 @@ test "after a merge, a conversation is followed until each follow on it has ende
   var state = State {}
   for id in ["a", "x"] { state.follow("ann", whole(id_of(id))) }
   state.publish_all(["a x b"])
-  state.unfollow("ann", "a")
+  state.unfollow("ann", :message("a"))
   state.publish_all(["a c"])
-  state.unfollow("ann", "x")
+  state.unfollow("ann", :message("x"))
   state.publish_all(["a d"])
   expect state.heard("ann") == "new b, new c"
 }
@@ -266,9 +266,9 @@ fn take_step(edit state: State, edit model: Model, step: Step) {
       model.follows[(who, name)] = scope
     }
     :unfollow(who, name) => if model.follows.swap_remove((who, name)) is none {
-      expect state.unfollow(who.name, name.id()) fails :not_following
+      expect state.unfollow(who.name, :message(name.id())) fails :not_following
     } else {
-      state.unfollow(who.name, name.id())
+      state.unfollow(who.name, :message(name.id()))
     }
   }
 }
