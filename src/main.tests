@@ -479,15 +479,37 @@ test "when feeders and followers act at once, each person hears of each message 
   })
 }
 
+test "when a customer's mail races with their followers, each hears of each message once" {
+  with_server(() => {
+    sign_in_feeder("second")
+    for person in ["ann", "bob"] { sign_in(person, on: person) }
+    for id in ["x", "y"] { publish_from(id, "bo@shop") }
+
+    simulate(only: [], () => {
+      (_, _, ann, bob) = tasks.all(
+        () => publish_from("a", "jo@acme"),
+        () => publish_from("b", "bo@shop", references: "<a> <x>", on: "second"),
+        () => send("ann", "LISTEN 0\nFOLLOW CUSTOMER @acme\n"),
+        () => send(
+          "bob",
+          "FOLLOW CUSTOMER @acme\nFOLLOW CUSTOMER jo@acme\nUNFOLLOW CUSTOMER @acme\n",
+        ),
+      )
+      expect announced(ann + receive("ann")) == ["<a>", "<b>", "<x>"]
+      expect announced(bob + send("bob", "LISTEN 0\n")) == ["<a>", "<b>", "<x>"]
+    })
+  })
+}
+
 // A request whose connection was lost may still be on its way to a slow disk.
 fn let_saves_end() { scenarios.wait(1m) }
 
 // This runs many times, with a crash, a power loss, a full disk or a failed sync at each step.
 test "whatever fails in a merge, what was confirmed or pushed is kept, and a retry adds no repeat" {
   with_server(() => {
-    for id in ["a", "x"] { expect publish(id) == "OK new <{id}>\n" }
+    for id in ["a", "x"] { publish_from(id, "jo@{id}") }
     sign_in("ann", on: "ann")
-    expect send("ann", "FOLLOW CONVERSATION <a>\n") == "OK\n"
+    expect send("ann", "FOLLOW {each("CONVERSATION <a>", "CUSTOMER @a")}\n") == "OK\n"
     expect send("ann", "LISTEN 1\n") == "OK 1\n"
     (reply, pushed) = simulate(() => (publish("b", "<a> <x>"), receive("ann")))
     was_confirmed = reply == "OK new <b>\n" or pushed.contains("NOTICE")
@@ -530,11 +552,12 @@ test "a retry while the first try is still being saved adds no repeat" {
 
 test "whatever fails in a FOLLOW or an UNFOLLOW, it's kept whole if confirmed, and else whole or not at all" {
   with_server(() => {
-    for id in ["a", "x"] { expect publish(id) == "OK new <{id}>\n" }
+    for id in ["a", "x"] { publish_from(id, "jo@{id}") }
     sign_in("ann", on: "ann")
     expect send("ann", "FOLLOW BRANCH <x>\n") == "OK\n"
     (request, changed) = each(
       ("FOLLOW BRANCH <a>", "OK 2, branch <a>, branch <x>, OK 2, NOTICE 2 existing <a>"),
+      ("FOLLOW CUSTOMER @a", "OK 2, branch <x>, customer @a, OK 2, NOTICE 2 existing <a>"),
       ("UNFOLLOW <x>", "OK 0, OK 1"),
     )
     reply = simulate(() => send("ann", "{request}\n"))
@@ -553,16 +576,20 @@ type Event = request(caller: Text, text: Text) | restart
 
 fn draw_request(edit rng: random.Rng, caller: Str) -> Text {
   ids = List.filled_by(3, _ => "<{rng.below(6)}>")
+  domain = "@{rng.below(3)}"
   if caller == "feeder" {
-    return "PUBLISH\nMessage-ID: {ids[0]}\nReferences: {ids[1..][..rng.below(3)].join(" ")}\n\n"
+    references = ids[1..][..rng.below(3)].join(" ")
+    return "PUBLISH\nMessage-ID: {ids[0]}\nFrom: jo{domain}\nReferences: {references}\n\n"
   }
 
-  match rng.below(8) {
+  match rng.below(10) {
     0 => "FOLLOW CONVERSATION {ids[0]}\n"
     1 | 2 => "FOLLOW BRANCH {ids[0]}\n"
     3 | 4 => "UNFOLLOW {ids[0]}\n"
     5 => "FOLLOWING\n"
     6 => "TREE {ids[0]}\n"
+    7 => "FOLLOW CUSTOMER {domain}\n"
+    8 => "UNFOLLOW CUSTOMER {domain}\n"
     else => "LISTEN {rng.below(4)}\n"
   }
 }

@@ -1,4 +1,5 @@
 import random
+import ./customer { Customer }
 import ./mail { Summary }
 import ./replies
 
@@ -201,15 +202,39 @@ test "follows that overlap, or come to, announce a message once" {
 
 type Name = a | b | c | d | e | f | g | h
 type Who = ann | bob
-type Step = publish(Name, List<Name>) | follow(Who, follows.Scope, Name) | unfollow(Who, Name)
+
+table Sender | address: Str {
+  nobody     | ""
+  jo         | "jo@acme"
+  al         | "al@acme"
+  cy         | "cy@eu.acme"
+}
+
+// They're in byte order.
+table Client | word: Str {
+  acme       | "@acme"
+  europe     | "@eu.acme"
+  al         | "al@acme"
+  jo         | "jo@acme"
+}
+
+type Step =
+  | publish(Name, List<Name>, Sender)
+  | follow(Who, follows.Scope, Name)
+  | unfollow(Who, Name)
+  | follow_client(Who, Client)
+  | unfollow_client(Who, Client)
 
 type Model {
   mails: Map<Name, List<Name>> = Map(),  // Each message's references, in the order of arrival.
   follows: Map<(Who, Name), follows.Scope> = Map(),
+  senders: Map<Name, Sender> = Map(),
+  clients: Set<(Who, Client)> = Set(),
   heard: Map<Who, Map<Name, Reason>> = Map(),
 }
 
 fn Name.id(self) -> MessageId { id_of(@name) }
+fn Client.customer(self) -> Customer { Customer.of(@word) else panic("it isn't a customer") }
 
 fn Model.conversation(self, name: Name) -> Set<Name> {
   var found = Set.of([name])
@@ -253,13 +278,35 @@ fn Model.covers(self, state: State, who: Who, followed: Name, name: Name) -> Boo
   }
 }
 
+fn Model.has_written(self, client: Client, name: Name) -> Bool {
+  @conversation(name).any(other => {
+    @senders.get(other) is some(sender) and sender.address.ends_with(client.word)
+  })
+}
+
+// Those of the person's follows that cover this place.
+fn Model.covering(self, state: State, who: Who, name: Name) -> List<Follow> {
+  named = Name.all.filter(followed => @covers(state, who, followed, name))
+  clients = Client.all.filter(client => @clients.has((who, client)) and @has_written(client, name))
+  @follows_among(who, named, clients)
+}
+
+fn Model.follows_among(self, who: Who, names: [Name], clients: [Client]) -> List<Follow> {
+  names.filter_map(name => @follows.get((who, name))?.on(name.id()))
+    + clients.filter(it => @clients.has((who, it))).map(it => Follow.customer(it.customer()))
+}
+
 fn take_step(edit state: State, edit model: Model, step: Step) {
   match step {
-    :publish(name, listed) => {
+    :publish(name, listed, sender) => {
       references = listed.first_items(4).filter(other => other != name)
-      published = state.publish(mail_of((references + [name]).map(it => it.name).join(" ")))
+      unsigned = mail_of((references + [name]).map(it => it.name).join(" "))
+      published = state.publish(Mail { ..unsigned, customers: customer.all_of(sender.address) })
       expect (published is :duplicate) == model.mails.has(name)
-      if published is :new { model.mails[name] = references }
+      if published is :new {
+        model.mails[name] = references
+        model.senders[name] = sender
+      }
     }
     :follow(who, scope, name) => {
       state.follow(who.name, scope.on(name.id()))
@@ -269,6 +316,15 @@ fn take_step(edit state: State, edit model: Model, step: Step) {
       expect state.unfollow(who.name, :message(name.id())) fails :not_following
     } else {
       state.unfollow(who.name, :message(name.id()))
+    }
+    :follow_client(who, client) => {
+      state.follow(who.name, :customer(client.customer()))
+      model.clients.add((who, client))
+    }
+    :unfollow_client(who, client) => if model.clients.swap_remove((who, client)) {
+      state.unfollow(who.name, :customer(client.customer()))
+    } else {
+      expect state.unfollow(who.name, :customer(client.customer())) fails :not_following
     }
   }
 }
@@ -292,17 +348,15 @@ fn Model.check_threads(self, state: State) {
 fn Model.check_notices(edit self, state: State, who: Who, step: Step) {
   var heard = @heard.get(who) else Map<Name, Reason>()
   for name, _ in @mails {
-    covering = Name.all.filter(followed => @covers(state, who, followed, name))
+    covering = @covering(state, who, name)
     if heard.has(name) or covering.is_empty() { continue }
     heard[name] = match step {
-      :publish(published, _) => if published == name { :new } else { :found }
+      :publish(published, _, _) => if published == name { :new } else { :found }
       else => :existing
     }
 
     notice = state.notices.told.get((who.name, name.id())) else panic("{name} wasn't announced")
-    expect covering.any(followed => {
-      @follows.get((who, followed))?.on(followed.id()) == notice.follow
-    })
+    expect covering.has(notice.follow)
   }
 
   expect state.heard(who.name)
@@ -317,14 +371,19 @@ fn check_steps(steps: [Step]) {
     model.check_threads(state)
     for who in Who.all {
       model.check_notices(state, who, step)
-      expect state.follows.of_person(who.name)
-        == Name.all.filter_map(name => { model.follows.get((who, name))?.on(name.id()) })
+      expect state.follows.of_person(who.name) == model.follows_among(who, Name.all, Client.all)
     }
   }
 }
 
 test "threads, follows and notices agree with a plain model" (steps: List<Step>) {
   check_steps(steps.first_items(30))
+}
+
+fn draw_mail(edit rng: random.Rng, name: Name, max_references: Size) -> Step {
+  count = rng.below(max_references + 1)
+  references = List.filled_by(count, _ => Name.all[rng.below(Name.all.size)])
+  :publish(name, references, Sender.all[rng.below(Sender.all.size)])
 }
 
 // Generated lists are mostly short, and seldom have a branch followed before its mail is tangled.
@@ -336,11 +395,23 @@ test "they agree when branches are followed first, and then every message comes"
   }
 
   rng.shuffle(edit names)
-  for name in names {
-    steps.push(
-      :publish(name, List.filled_by(rng.below(5), _ => Name.all[rng.below(Name.all.size)]))
-    )
+  for name in names { steps.push(draw_mail(edit rng, name, max_references: 4)) }
+
+  check_steps(steps)
+}
+
+test "they agree when customers are followed and dropped while every message comes" (seed: u64) {
+  var rng = random.new(seed), steps = List<Step>()
+  for name in Name.all { steps.push(draw_mail(edit rng, name, max_references: 2)) }
+  for who in Who.all {
+    for client in Client.all {
+      steps.push(:follow_client(who, client))
+      steps.push(:unfollow_client(who, client))
+    }
+
+    steps.push(:follow(who, :branch, Name.all[rng.below(Name.all.size)]))
   }
 
+  rng.shuffle(edit steps)
   check_steps(steps)
 }
