@@ -374,6 +374,64 @@ test "anything but an address or a domain gets ERR args" {
   })
 }
 
+// ## Finding
+
+test "FIND lists the conversations that have every word, and how much of each the asker follows" {
+  with_server(() => {
+    follow_acme()
+    quote = `<a2@x> "" "bo@shop.example" "Quote"`
+    expect send("ann", "FIND\n").lines() == [
+      "OK 3 3",
+      `1 unfollowed <c1@x> "" "cy@eu.acme.example" "40 chairs"`,
+      "2 followed {quote}",
+      `1 followed <b1@x> "" "al@acme.example (Al)" "Desks"`,
+    ]
+    expect send("ann", "FIND CHAIR quote\n") == "OK 1 1\n2 followed {quote}\n"
+    expect send("ann", "FIND chairs desks\n") == "OK 0 0\n"
+
+    sign_in("bob", on: "bob")
+    expect send("bob", "FIND quote\n") == "OK 1 1\n2 unfollowed {quote}\n"
+    expect send("bob", "FOLLOW BRANCH <a2@x>\nFIND quote\n") == "OK\nOK 1 1\n2 partly {quote}\n"
+    expect send("bob", "FOLLOW BRANCH <a1@x>\nFIND quote\n") == "OK\nOK 1 1\n2 followed {quote}\n"
+
+    widen_acme()
+    expect send("ann", "FIND haul chairs\n").lines()
+      == ["OK 1 1", `4 followed <j@x> "" "bo@shop.example" ""`]
+  })
+}
+
+test "FIND shows the 50 that last got a message, whatever the dates say" {
+  with_server(() => {
+    for i in 1..=60 { publish_from("m{i}@x", "", "Änderung") }
+    sign_in("ann", on: "ann")
+    lines = List.filled_by(50, i => "1 unfollowed <m{60 - i}@x> \"\" \"\" \"Änderung\"\n")
+    expect send("ann", "FIND änder\n") == "OK 50 60\n{lines.join("")}"
+    expect send("ann", "FIND ander\n") == "OK 0 0\n"
+
+    header = "Message-ID: <r@x>\nReferences: <m1@x> <lost@x>\nDate: 1 Jan 2001\nSubject: Yes"
+    expect send("feeder", "PUBLISH\n{header}\n\n") == "OK new <r@x>\n"
+    first = `2 unfollowed <r@x> "1 Jan 2001" "" "Yes"`
+    expect send("ann", "FIND änder\n") == "OK 50 60\n{first}\n{lines[..49].join("")}"
+  })
+}
+
+test "FIND searches From and Subject as TREE shows them, and ignores case letter by letter" {
+  with_server(() => {
+    sign_in("ann", on: "ann")
+    expect send("ann", "FOLLOW CONVERSATION <none>\nFIND\n") == "OK\nOK 0 0\n"
+    subject = "=?utf-8?Q?caf=C3=A9?= οδος Maße {"x".repeat(256)} cut"
+    header = "Message-ID: <id>\nDate: Monday\nFrom: \"Jo\"\nSubject: {subject}"
+    expect send("feeder", "PUBLISH\n{header}\n\n") == "OK new <id>\n"
+    for word in ["CAFÉ", "ΟΔΟΣ", "MAẞE", `"jo"`, "jo\tJO"] {
+      expect send("ann", "FIND {word}\n").starts_with("OK 1 1\n")
+    }
+
+    for word in ["cafe", "utf-8", "masse", `\"`, `"caf`, "cut", "id", "monday"] {
+      expect send("ann", "FIND {word}\n") == "OK 0 0\n"
+    }
+  })
+}
+
 // ## Connections
 
 test "nothing runs without the right token" {
@@ -582,7 +640,7 @@ fn draw_request(edit rng: random.Rng, caller: Str) -> Text {
     return "PUBLISH\nMessage-ID: {ids[0]}\nFrom: jo{domain}\nReferences: {references}\n\n"
   }
 
-  match rng.below(10) {
+  match rng.below(11) {
     0 => "FOLLOW CONVERSATION {ids[0]}\n"
     1 | 2 => "FOLLOW BRANCH {ids[0]}\n"
     3 | 4 => "UNFOLLOW {ids[0]}\n"
@@ -590,6 +648,7 @@ fn draw_request(edit rng: random.Rng, caller: Str) -> Text {
     6 => "TREE {ids[0]}\n"
     7 => "FOLLOW CUSTOMER {domain}\n"
     8 => "UNFOLLOW CUSTOMER {domain}\n"
+    9 => "FIND {domain}\n"
     else => "LISTEN {rng.below(4)}\n"
   }
 }
@@ -606,7 +665,7 @@ fn draw_events(seed: u64, callers: [Str]) -> List<Event> {
 fn seen_by_ann(events: [Event]) -> List<Text> {
   var seen = List<Text>()
   with_server(() => {
-    for event in events + [:request("ann", "FOLLOWING\nLISTEN 0\n")] {
+    for event in events + [:request("ann", "FOLLOWING\nFIND\nLISTEN 0\n")] {
       match event {
         :request(caller, text) => {
           if caller == "feeder" { sign_in_feeder("once") } else { sign_in(caller, on: "once") }

@@ -17,6 +17,7 @@ pub type StaffRequest =
   | following
   | listen(after: Int)
   | tree(MessageId)
+  | find(words: List<Text>)
   | quit
 
 pub fn parse_greeting(line: [u8]) -> Greeting {
@@ -39,7 +40,8 @@ pub fn parse_feeder_request(line: [u8]) -> FeederRequest {
 
 pub fn parse_staff_request(line: [u8]) -> StaffRequest {
   text = line.utf8_lossy()
-  match text.words().list() {
+  words = text.words().list()
+  match words {
     ["FOLLOW", "CUSTOMER", word] => :follow(:customer(parse_customer(word)))
     ["UNFOLLOW", "CUSTOMER", word] => :unfollow(:customer(parse_customer(word)))
     ["FOLLOW" | "UNFOLLOW", "CUSTOMER", ..] => fail Rejection.args
@@ -50,6 +52,7 @@ pub fn parse_staff_request(line: [u8]) -> StaffRequest {
     ["FOLLOWING"] => :following
     ["LISTEN", number] => :listen(number.parse_digits(10) else fail Rejection.args)
     ["TREE", id] => :tree(parse_id(id))
+    ["FIND", ..] => :find(words[1..].map(word => copy word))
     ["QUIT"] => :quit
     ["FOLLOW" | "UNFOLLOW" | "FOLLOWING" | "LISTEN" | "TREE" | "QUIT", ..] => fail Rejection.args
     else => fail Rejection.unknown

@@ -3,10 +3,13 @@ import json
 import ./access { Person }
 import ./follows { Follow }
 import ./mail { MessageId, Summary }
+import ./messages { Messages }
 import ./notices { Notice }
+import ./search { Coverage, Match }
 import ./state { State }
 
 const memory_per_place = 4 << 10  // This allows for the longest line and copies of its identifier.
+const max_matches_shown = 50
 
 // The whole conversation that `id` is in. It's one tree, unless references leave it open how its
 // parts fit together.
@@ -30,6 +33,23 @@ pub fn tree(state: State, id: MessageId) -> Text {
 
 pub fn memory_for_tree(state: State, id: MessageId) -> Int {
   memory_per_place * state.conversations.size(state.conversations.label_of(id))
+}
+
+pub fn find(state: State, person: Person, words: [Text]) -> Text {
+  matches = search.find(state.messages, state.conversations, words)
+  shown = matches.first_items(max_matches_shown)
+  coverages = shown.map(found => search.coverage(state, person, found.0))
+  "OK {shown.size} {matches.size}\n{match_lines(state.messages, shown, coverages)}"
+}
+
+fn match_lines(messages: Messages, shown: [Match], coverages: [Coverage]) -> Text {
+  var lines = ""
+  for i, (_, tally) in shown {
+    latest = messages.get(tally.latest) else panic("it has arrived")
+    lines.add("{tally.count} {coverages[i].name} <{tally.latest}> {quoted(latest.summary)}\n")
+  }
+
+  lines
 }
 
 pub fn following(state: State, person: Person) -> Text {

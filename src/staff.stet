@@ -1,4 +1,5 @@
 // Serves a member of staff who has signed in.
+import cores
 import server/listener { Connection }
 import ./access { Person }
 import ./feed { Feed }
@@ -15,6 +16,7 @@ pub fn serve(edit connection: Connection, person: Person) {
   claim before State.follow(_, who, _) { who == person }
   claim before State.unfollow(_, who, _) { who == person }
   claim before replies.following(_, who) { who == person }
+  claim before replies.find(_, who, _) { who == person }
   claim before Notices.latest_number(_, who) { who == person }
   claim before feed.start(who, _) { who == person }
 
@@ -50,6 +52,7 @@ pub fn serve(edit connection: Connection, person: Person) {
         connection.reserve_memory(replies.memory_for_tree(database.state(), id))
         replies.tree(database.state(), id)
       }
+      :find(words) => find(person, words)
       :quit => return connection.send("OK\n")
     }
 
@@ -62,6 +65,12 @@ pub fn serve(edit connection: Connection, person: Person) {
 fn save(apply: pure fn(edit State) fails Rejection uses nothing) -> Text {
   saving.change(apply) catch reason { return reason.reply() }
   "OK\n"
+}
+
+// It reads a snapshot, and lets other requests run meanwhile.
+fn find(person: Person, words: [Text]) -> Text {
+  saved = database.state()
+  cores.compute(() => replies.find(saved, person, words)) else fail listener.EndReason.aborted
 }
 
 // Notices are read from what's saved, so a slow client holds up nobody, and needs no queue.

@@ -301,7 +301,9 @@ fn take_step(edit state: State, edit model: Model, step: Step) {
     :publish(name, listed, sender) => {
       references = listed.first_items(4).filter(other => other != name)
       unsigned = mail_of((references + [name]).map(it => it.name).join(" "))
-      published = state.publish(Mail { ..unsigned, customers: customer.all_of(sender.address) })
+      summary = Summary { date: "", from: sender.address, subject: "Deal-{name.name}" }
+      customers = customer.all_of(sender.address)
+      published = state.publish(Mail { ..unsigned, summary, customers })
       expect (published is :duplicate) == model.mails.has(name)
       if published is :new {
         model.mails[name] = references
@@ -364,6 +366,31 @@ fn Model.check_notices(edit self, state: State, who: Who, step: Step) {
   @heard[who] = heard
 }
 
+// A conversation is listed at the last of its messages to arrive.
+fn Model.check_find(self, state: State, who: Who, words: [Text]) {
+  var lines = List<Text>()
+  for name in @mails.keys().reversed() {
+    conversation = @conversation(name)
+    arrived = @mails.keys().filter(other => conversation.has(other))
+    text = arrived.map(other => "{@senders[other].address} deal-{other.name}").join(" ")
+    if arrived.last() != name or not words.all(word => text.contains(word)) { continue }
+
+    count = arrived.count(other => not @covering(state, who, other).is_empty())
+    coverage = if count == 0 {
+      "unfollowed"
+    } else if count < arrived.size {
+      "partly"
+    } else {
+      "followed"
+    }
+
+    details = "\"\" \"{@senders[name].address}\" \"Deal-{name.name}\""
+    lines.push("{arrived.size} {coverage} <{name.name}> {details}\n")
+  }
+
+  expect replies.find(state, who.name, words) == "OK {lines.size} {lines.size}\n{lines.join("")}"
+}
+
 fn check_steps(steps: [Step]) {
   var state = State {}, model = Model {}
   for step in steps {
@@ -371,6 +398,8 @@ fn check_steps(steps: [Step]) {
     model.check_threads(state)
     for who in Who.all {
       model.check_notices(state, who, step)
+      model.check_find(state, who, [])
+      model.check_find(state, who, ["@acme", "deal-a"])
       expect state.follows.of_person(who.name) == model.follows_among(who, Name.all, Client.all)
     }
   }
