@@ -52,9 +52,10 @@ class Client:
         self.socket.sendall(f"{request}\n".encode())
         return self.read()
 
-    def publish(self, id, references=(), subject="Deal"):
+    def publish(self, id, references=(), subject="Deal", sender=""):
         listed = "\n ".join(f"<{each}>" for each in references)
-        return self.ask(f"PUBLISH\nMessage-ID: <{id}>\nSubject: {subject}\nReferences: {listed}\n")
+        header = f"Message-ID: <{id}>\nFrom: {sender}\nSubject: {subject}\nReferences: {listed}"
+        return self.ask(f"PUBLISH\n{header}\n")
 
     def read_notices(self, first, count):
         """Returns the messages that they announce."""
@@ -71,8 +72,8 @@ def publish_all(mails):
     """Several feeders share them, which is faster, so they arrive in no set order."""
     def feed(share):
         feeder = Client("FEEDER", "inbox")
-        for id, references in share:
-            expect(feeder.publish(id, references), f"OK new <{id}>")
+        for id, *fields in share:
+            expect(feeder.publish(id, *fields), f"OK new <{id}>")
 
     with ThreadPoolExecutor(16) as pool:
         list(pool.map(feed, [mails[i::16] for i in range(16)]))
