@@ -112,14 +112,51 @@ pub fn Follows.add(edit self, person: Person, scope: Scope, id: MessageId, label
 
 // `labels` are the conversations that the customer has written in.
 pub fn Follows.add_customer(edit self, person: Person, writer: Customer, labels: [Label]) {
+  claim identical(@entries, old @entries) and @is_same_for_others(old self, person)
+  claim @differs_only_at(old self, person, :customer(writer))
+  claim if (old self).has_room_for(person, :customer(writer)) {
+    succeeds and @has(person, :customer(writer))
+  } else {
+    fails Rejection.too_many
+  }
+
+  claim if succeeds {
+    every label: Label {
+      @reached_by(person, label)
+        == ((old self).reached_by(person, label)
+          else if labels.has(label) { some(writer) } else { none })
+    }
+  }
+
   @check_room(person, :customer(writer))
   @customers.put((person, writer), CustomerEntry {})
-  for label in labels { @extend_reach(label, person, writer) }
+  for at, label in labels {
+    invariant every who: Person, other: Label {
+      @reached_by(who, other)
+        == ((old self).reached_by(who, other)
+          else if who == person and labels[..at].has(other) { some(writer) } else { none })
+    }
+
+    @extend_reach(label, person, writer)
+  }
 }
 
 // These customers have just written in the conversation `label`, so their follows now cover it.
 pub fn Follows.add_writers(edit self, label: Label, writers: [Customer]) {
-  for (person, writer) in @of_customers(writers) { @extend_reach(label, person, writer) }
+  claim identical(self, Follows { ..old self, reach: @reach })
+  claim @has_added_writers(old self, label, writers)
+
+  followers = @of_customers(writers)
+  for at, (person, writer) in followers {
+    invariant every who: Person, other: Label {
+      @reached_by(who, other) == (old self).reached_by(who, other)
+        or (other == label and @reached_by(who, other) is some(by) and followers.has((who, by)))
+    }
+
+    invariant every (who, _) in followers[..at] { @reached_by(who, label) is not none }
+
+    @extend_reach(label, person, writer)
+  }
 }
 
 fn Follows.extend_reach(edit self, label: Label, person: Person, writer: Customer) {
@@ -139,10 +176,31 @@ pub fn Follows.remove_customer(
   arrived: Messages,
   conversations: Conversations,
 ) {
+  claim identical(@entries, old @entries) and @is_same_for_others(old self, person)
+  claim @differs_only_at(old self, person, :customer(writer))
+  claim if (old self).has(person, :customer(writer)) {
+    succeeds
+  } else {
+    fails Rejection.not_following
+  }
+
+  claim not @has(person, :customer(writer))
+  claim if (old self).has_exact_reach(arrived, conversations) {
+    @has_exact_reach(arrived, conversations)
+  }
+
   if not @customers.has((person, writer)) { fail Rejection.not_following }
   @customers.remove((person, writer))
   labels = messages.conversations_of(arrived, conversations, writer)
-  for label in labels {
+  for at, label in labels {
+    invariant every who: Person, done: Label {
+      if who == person and labels[..at].has(done) and (old self).reached_by(who, done) == writer {
+        @is_exact_at(who, done, arrived, conversations)
+      } else {
+        @reached_by(who, done) == (old self).reached_by(who, done)
+      }
+    }
+
     if @reach.get((label, person)) != writer { continue }
     @reach.remove((label, person))
     writers = messages.customers_in(arrived, conversations, label)
@@ -156,8 +214,11 @@ pub fn Follows.remove_customer(
 pub fn Follows.merge(edit self, parts: [Label], merged: Label) {
   claim @has_same_follows(old self)
   claim @is_refiled(old self, parts, merged)
+  claim @has_moved_reach(old self, parts, merged)
 
-  for part in parts {
+  for at, part in parts {
+    invariant @has_moved_reach(old self, parts[..at], merged)
+
     if part == merged { continue }
     @relabel(part, merged)
     @move_reach(part, merged)
@@ -180,8 +241,22 @@ fn Follows.relabel(edit self, from: Label, to: Label) {
 }
 
 fn Follows.move_reach(edit self, from: Label, to: Label) {
+  proved require from != to
+  claim @has_moved_reach(old self, [from], to)
+
   rows = @reach.all().under(from).to_list()
-  for (key, writer) in rows {
+  for at, (key, writer) in rows {
+    invariant every person: Person, label: Label {
+      @reached_by(person, label)
+        == if rows[..at].all(row => row.0.1 != person) or (label != from and label != to) {
+          (old self).reached_by(person, label)
+        } else if label == to {
+          (old self).reached_by(person, to) else (old self).reached_by(person, from)
+        } else {
+          none
+        }
+    }
+
     @reach.remove(key)
     @extend_reach(to, key.1, writer)
   }

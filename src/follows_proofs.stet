@@ -20,7 +20,7 @@ pub spec fn Follows.has(self, person: Person, follow: Follow) -> Bool {
 pub spec fn Follows.is_filed(self, person: Person, follow: Follow, label: Label) -> Bool {
   match follow {
     :conversation(id) | :branch(id) => @has(person, follow) and @filed_under(person, id) == label
-    :customer(writer) => @reach.row((label, person)) == writer
+    :customer(writer) => @reached_by(person, label) == writer
   }
 }
 
@@ -47,6 +47,73 @@ pub spec fn Follows.is_refiled(self, before: Follows, from: [Label], to: Label) 
       @entries.row(key)?.label == if from.has(entry.label) { to } else { entry.label }
     }
   }
+}
+
+// The customer on whose account the person follows the conversation `label`, if there is one.
+pub spec fn Follows.reached_by(self, person: Person, label: Label) -> Customer? {
+  @reach.row((label, person))
+}
+
+// Whether each person's reach is just the conversations that their customers have written in.
+pub spec fn Follows.has_exact_reach(self, arrived: Messages, conversations: Conversations) -> Bool {
+  every person: Person, label: Label { @is_exact_at(person, label, arrived, conversations) }
+}
+
+pub spec fn Follows.is_exact_at(
+  self,
+  person: Person,
+  label: Label,
+  arrived: Messages,
+  conversations: Conversations,
+) -> Bool {
+  if @reached_by(person, label) is some(writer) {
+    @has(person, :customer(writer)) and messages.has_written(arrived, conversations, writer, label)
+  } else {
+    every writer: Customer {
+      not (@has(person, :customer(writer))
+        and messages.has_written(arrived, conversations, writer, label))
+    }
+  }
+}
+
+// Whether whoever reached one of `from` now reaches `to` instead, and nothing else has changed.
+pub spec fn Follows.has_moved_reach(self, before: Follows, from: [Label], to: Label) -> Bool {
+  (every person: Person, label: Label {
+    if label != to {
+      @reached_by(person, label)
+        == if from.has(label) { none } else { before.reached_by(person, label) }
+    }
+  })
+    and (every person: Person, label: Label {
+      if (label == to or from.has(label)) and before.reached_by(person, label) is not none {
+        @reached_by(person, to) is not none
+      }
+    })
+    and every person: Person {
+      @reached_by(person, to) == before.reached_by(person, to)
+        or any label in from { @reached_by(person, to) == before.reached_by(person, label) }
+    }
+}
+
+// Whether the followers of `writers` now reach `label`, and nothing else has changed.
+pub spec fn Follows.has_added_writers(
+  self,
+  before: Follows,
+  label: Label,
+  writers: [Customer],
+) -> Bool {
+  (every person: Person, other: Label {
+    @reached_by(person, other) == before.reached_by(person, other)
+      or (other == label
+        and @reached_by(person, other) is some(writer)
+        and writers.has(writer)
+        and before.has(person, :customer(writer)))
+  })
+    and every person: Person, writer: Customer {
+      if writers.has(writer) and before.has(person, :customer(writer)) {
+        @reached_by(person, label) is not none
+      }
+    }
 }
 
 pub spec fn Follows.has_room_for(self, person: Person, target: Target) -> Bool {

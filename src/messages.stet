@@ -11,7 +11,13 @@ pub data Message {
 }
 
 // The summary's From is decoded and cut short, so it's only used if there's nothing better.
-pub fn Message.customers(self) -> List<Customer> { @sent_by else customer.all_of(@summary.from) }
+pub fn Message.customers(self) -> List<Customer> {
+  // It runs on every message at each start, so no From may keep the store from opening.
+  claim never panics
+  claim terminates
+
+  @sent_by else customer.all_of(@summary.from)
+}
 
 pub data MessageIndexes { customer: store.Index<Customer> }
 
@@ -54,7 +60,12 @@ pub fn customers_in(
 
 // Whether the message has arrived, and is from that customer.
 pub spec fn is_from(messages: Messages, id: MessageId, writer: Customer) -> Bool {
-  messages.row(id) is some(message) and message.customers().has(writer)
+  messages.row(id) is some(message) and not is_not_from(message, writer)
+}
+
+// The store's rules have to have an answer even if reading a sender would run out of memory.
+spec fn is_not_from(message: Message, writer: Customer) -> Bool {
+  if message.customers() returns all { not all.has(writer) }
 }
 
 pub spec fn has_written(
@@ -63,6 +74,7 @@ pub spec fn has_written(
   writer: Customer,
   label: Label,
 ) -> Bool {
+  opaque
   any id: MessageId {
     is_from(messages, id, writer) and conversations.label_of(id) == label
   }

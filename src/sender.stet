@@ -31,11 +31,13 @@ fn address(mailbox: [Str]) -> (Text, Text)? {
 // Returns none unless they're words with dots between them. Real addresses may have extra dots.
 fn join_dotted(parts: [Str]) -> Text? {
   for i, part in parts {
-    if part != "." and (marks.has(part[0]) or (i > 0 and parts[i - 1] != ".")) { return none }
+    if part != "." and (is_mark(part) or (i > 0 and parts[i - 1] != ".")) { return none }
   }
 
   if parts.is_empty() { none } else { parts.join("") }
 }
+
+fn is_mark(token: Str) -> Bool { token.size == 1 and marks.has(token[0]) }
 
 // Splits the field into marks and words, and leaves out whitespace and comments. A quote, an
 // encoded word or a domain in square brackets is one word, whatever is in it.

@@ -7,6 +7,7 @@ import server/store
 import ./access { Person }
 import ./audience { Audience, News }
 import ./conversations { Conversations, Label }
+import ./customer { Customer }
 import ./follows { Follow, Follows, Target }
 import ./forest { Forest }
 import ./mail { Mail, MessageId }
@@ -103,7 +104,8 @@ pub fn State.publish(edit self, mail: Mail, max_size: Int = max_conversation_siz
 
   claim @forest.keeps_own_parents_except(old @forest, mail.id)
 
-  // Nothing else joins two conversations, whatever their subjects are, and none is ever split.
+  // Nothing else joins two conversations, whatever their subjects or senders, and none is ever
+  // split.
   claim every a: MessageId {
     every b: MessageId {
       if (old self).are_together(a, b) {
@@ -129,6 +131,7 @@ pub fn State.publish(edit self, mail: Mail, max_size: Int = max_conversation_siz
   label = @conversations.join(named)
   prove has_merged(@conversations, old @conversations, parts, label)
   @follows.merge(parts, label)
+  spec merged = @follows
   @follows.add_writers(label, mail.customers)
   if room is :tight(count) { @message_counts.put(label, count) }
 
@@ -139,7 +142,11 @@ pub fn State.publish(edit self, mail: Mail, max_size: Int = max_conversation_siz
   changed.add(mail.id)
   audience.add_branch_followers(edit to_tell, @forest, @follows, label, changed)
 
-  spec done = Threading { mail, parts, label, moved, changed, of_merge, to_tell }
+  spec done = Threading { mail, parts, label, merged, moved, changed, of_merge, to_tell }
+  prove if (old self).is_valid() { @follows.has_exact_reach(@messages, @conversations) } by {
+    reach_stays_exact(old self, self, done)
+  }
+
   prove if (old self).is_valid() { @is_exact_audience(old @notices, to_tell) } by {
     audience_is_exact(old self, self, done)
   }
@@ -231,6 +238,7 @@ pub fn State.follow(edit self, person: Person, follow: Follow) {
     }
   }
 
+  prove every id: MessageId { places.has(id) == @covers(follow, id) }
   @announce(person, [News { follow, places: Frozen.of(places) }], _ => :existing)
 }
 
