@@ -13,5 +13,6 @@ limits src/main.stet
   only src/feeder may use src/state.State.publish
   only src/staff, src/privacy may use src/state.State.follow, src/state.State.unfollow
   only src/staff, src/privacy may use src/feed.start, src/replies.following, src/replies.find
+  only src/replies, src/privacy may use src/search.coverage, src/replies.shown_coverages
   only src/feed may use src/notices.Notices.after
   nobody may use src/privacy.stet

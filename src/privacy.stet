@@ -1,11 +1,13 @@
 // Proves that what one person asks for makes no difference to another's replies. Nothing calls
 // this.
 import ./access { Person }
+import ./conversations { Label }
 import ./feed
 import ./follows { Follow, Target }
 import ./mail { MessageId }
 import ./rejection { Rejection }
 import ./replies
+import ./search
 import ./state { State }
 
 // Every request by staff that changes the State. Add a case for each new one.
@@ -40,6 +42,54 @@ pub fn same_tree(edit saved: State, id: MessageId, other: Person, write: Write) 
   before = replies.tree(saved, id)
   _ = run(edit saved, other, write)
   before == replies.tree(saved, id)
+}
+
+pub fn same_find(
+  edit saved: State,
+  viewer: Person,
+  words: [Text],
+  other: Person,
+  write: Write,
+) -> Bool fails nothing {
+  claim if (old saved).is_valid() { result }
+
+  if viewer == other { return true }
+  before = copy saved
+
+  // The store discards a change that's rejected.
+  run(edit saved, other, write) is not none or finds_alike(before, saved, viewer, words)
+}
+
+fn finds_alike(a: State, b: State, viewer: Person, words: [Text]) -> Bool {
+  claim if are_alike(a, b, viewer) { result }
+
+  matches = search.find(a.messages, a.conversations, words)
+  _in_a = replies.shown_coverages(a, viewer, matches)
+  _in_b = replies.shown_coverages(b, viewer, matches)
+  prove every found in matches { search.has_message(a.messages, a.conversations, found.key) }
+  prove if are_alike(a, b, viewer) { _in_a == _in_b } by { same_coverage(a, b, viewer) }
+  replies.find(a, viewer, words) == replies.find(b, viewer, words)
+}
+
+// Whether both are valid, with the same mail, and the viewer has the same follows in each.
+spec fn are_alike(a: State, b: State, viewer: Person) -> Bool {
+  a.is_valid()
+    and b.is_valid()
+    and identical(a.messages, b.messages)
+    and identical(a.conversations, b.conversations)
+    and identical(a.forest, b.forest)
+    and every follow: Follow {
+      a.follows.has(viewer, follow) == b.follows.has(viewer, follow)
+    }
+}
+
+proof fn same_coverage(a: State, b: State, viewer: Person) {
+  require are_alike(a, b, viewer)
+  claim every label: Label {
+    search.true_coverage(a, viewer, label) == search.true_coverage(b, viewer, label)
+  }
+
+  prove every id: MessageId { a.is_followed(viewer, id) == b.is_followed(viewer, id) }
 }
 
 // This covers the reply to LISTEN, and the notices that follow it.

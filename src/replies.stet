@@ -37,19 +37,31 @@ pub fn memory_for_tree(state: State, id: MessageId) -> Int {
 
 pub fn find(state: State, person: Person, words: [Text]) -> Text {
   matches = search.find(state.messages, state.conversations, words)
-  shown = matches.first_items(max_matches_shown)
-  coverages = shown.map(found => search.coverage(state, person, found.0))
-  "OK {shown.size} {matches.size}\n{match_lines(state.messages, shown, coverages)}"
+  match_lines(state.messages, matches, shown_coverages(state, person, matches))
 }
 
-fn match_lines(messages: Messages, shown: [Match], coverages: [Coverage]) -> Text {
-  var lines = ""
-  for i, (_, tally) in shown {
-    latest = messages.get(tally.latest) else panic("it has arrived")
-    lines.add("{tally.count} {coverages[i].name} <{tally.latest}> {quoted(latest.summary)}\n")
+// Returns one for each of the matches that are shown.
+pub fn shown_coverages(state: State, person: Person, matches: [Match]) -> List<Coverage> {
+  claim result.size == min(matches.size, 50)
+  claim every i, coverage in result {
+    if state.is_valid()
+        and search.has_message(state.messages, state.conversations, matches[i].key) {
+      coverage == search.true_coverage(state, person, matches[i].key)
+    }
   }
 
-  lines
+  matches.first_items(max_matches_shown).map(found => search.coverage(state, person, found.key))
+}
+
+fn match_lines(messages: Messages, matches: [Match], coverages: [Coverage]) -> Text {
+  var reply = "OK {coverages.size} {matches.size}\n"
+  for i, coverage in coverages {
+    tally = matches[i].value
+    latest = messages.get(tally.latest) else panic("a tally's latest message has arrived")
+    reply.add("{tally.count} {coverage.name} <{tally.latest}> {quoted(latest.summary)}\n")
+  }
+
+  reply
 }
 
 pub fn following(state: State, person: Person) -> Text {

@@ -2,7 +2,7 @@
 part of state
 
 // Every change is proved to keep this true.
-spec fn State.is_valid(self) -> Bool {
+pub spec fn State.is_valid(self) -> Bool {
   @forest.has_no_loop()
     and @forest.stays_within(@conversations)
     and @follows.is_filed_by(@conversations)
@@ -39,6 +39,35 @@ spec fn State.covers(self, follow: Follow, id: MessageId) -> Bool {
 // Whether the message has arrived, and the person has this follow, which covers it.
 spec fn State.is_due(self, person: Person, follow: Follow, id: MessageId) -> Bool {
   @messages.row(id) is not none and @follows.has(person, follow) and @covers(follow, id)
+}
+
+pub spec fn State.is_followed(self, person: Person, id: MessageId) -> Bool {
+  opaque
+  any follow: Follow { @is_due(person, follow, id) }
+}
+
+// The follows that are filed under a conversation are the ones that cover its messages.
+pub proof fn followed_as_filed(state: State, person: Person, label: Label) {
+  claim every id: MessageId {
+    if state.is_valid()
+        and state.messages.row(id) is not none
+        and state.conversations.label_of(id) == label {
+      state.is_followed(person, id) == any follow: Follow {
+        state.follows.is_filed(person, follow, label)
+          and if follow is :branch(top) { state.forest.is_under(id, top) }
+      }
+    }
+  }
+
+  prove every id: MessageId, top: MessageId {
+    if state.is_valid() and state.forest.is_under(id, top) { state.are_together(id, top) }
+  } by {
+    forest.branch_is_in_conversation(state.forest, state.conversations, id, top)
+  }
+
+  prove if state.follows.reached_by(person, label) is some(writer) {
+    state.follows.is_filed(person, :customer(writer), label)
+  }
 }
 
 // Whether each notice since `before` is due to its person, on account of the follow that it names.
