@@ -46,6 +46,8 @@ Ann gets:
     NOTICE 2 found <enquiry@acme.example> conversation <order@acme.example> "" "" "40 chairs"
     NOTICE 3 new <quote@shop.example> conversation <order@acme.example> "Thu, 7 Jan 2027 09:00:00 +0000" "Bo <bo@shop.example>" "Re: 40 chairs"
 
+She needn't know a Message-ID. `FIND chairs` lists the deals that mention chairs, each with an identifier to follow, and `FOLLOW CUSTOMER @acme.example` follows every deal that Acme writes in.
+
 ## The protocol
 Lines end in LF or CR LF. The first is `FEEDER token` or `STAFF token`, and anyone may end with `QUIT`. Each request gets `OK …` or `ERR word`, in order.
 
@@ -54,14 +56,30 @@ Lines end in LF or CR LF. The first is `FEEDER token` or `STAFF token`, and anyo
 | Feeder | `PUBLISH`, then a mail's header and one empty line | `OK new <id>` or `OK duplicate <id>`, once it's on disk |
 | Staff | `FOLLOW CONVERSATION <id>` | `OK`. It covers all that references connect to that message, which needn't have arrived |
 | | `FOLLOW BRANCH <id>` | `OK`. It covers that message and the replies below it |
-| | `UNFOLLOW <id>` | `OK` |
-| | `FOLLOWING` | `OK n`, and n lines of `scope <id>` |
+| | `FOLLOW CUSTOMER customer` | `OK`. It covers all of each conversation that has a message from that customer, now or later |
+| | `UNFOLLOW <id>` or `UNFOLLOW CUSTOMER customer` | `OK`. It ends just that follow |
+| | `FOLLOWING` | `OK n`, and n lines: each `scope <id>`, and then each follow such as `customer @acme.example`, in byte order |
+| | `FIND word word …` | `OK n total`, and n lines of `count state <id> date from subject` |
 | | `TREE <id>` | `OK n`, and n lines for the whole conversation: `depth <id> date from subject`, or `depth <id> missing` |
 | | `LISTEN number` | `OK latest-number`. Then the person's notices after that number are pushed, now and as they come, between replies |
 
-A notice is `NOTICE number reason <id> scope <followed-id> date from subject`. The last three are JSON strings, as in TREE. The reason is `new` for a mail that has just arrived, `found` for an earlier one that's now known to belong, or `existing` for one that was there when the follow began. Each person's numbers count from 1. **Keep the last number that you handled, and give it to LISTEN when you reconnect,** and you get each notice exactly once.
+A notice is `NOTICE number reason <id> scope <followed-id> date from subject`. The last three are JSON strings, as in TREE. For a customer's follow, it has `customer @acme.example` in place of `scope <followed-id>`. If several follows cover the message, it names any one. The reason is `new` for a mail that has just arrived, `found` for an earlier one that's now known to belong, or `existing` for one that was there when the follow began. Each person's numbers count from 1. **Keep the last number that you handled, and give it to LISTEN when you reconnect,** and you get each notice exactly once.
 
 src/rejection.stet explains each `ERR` word. After `ERR down` or no reply, send the request again, which is always safe. The broker closes the connection after a failed sign-in or a line that isn't one of the caller's commands. When it ends one for its own reasons, it says `BYE` and `full`, `idle`, `too_long` or `shutdown`. NOTES.md has the quotas and the finer rules.
+
+### Customers
+A customer is an address, as in `jo@acme.example`, or every address at exactly one domain, as in `@acme.example`, without its subdomains. It's one word of at most 254 bytes of printable ASCII, with no angle bracket, and one `@`, which isn't last. Case is ignored.
+
+A mail's sender is the first address in its From. Display names and comments never count, and a mail with no readable sender is nobody's.
+- **A sender can be forged.** Anyone can put a customer's address in From, and the broker doesn't check it. That makes the customer's followers hear of the whole conversation.
+- **For mail that was saved before customers could be followed,** the sender is read from From as TREE shows it, which is decoded and cut to 256 bytes. So an address after a long name may be lost, and one in an encoded name may be taken for the sender.
+
+Such data opens as it is, but the build that wrote it can't open it again afterwards. Take a backup first if you may go back.
+
+### FIND
+It lists the conversations in which each word occurs within the From or the Subject of some message, as TREE shows them. Case is ignored, and accents count. With no words, every conversation that has a message matches. `total` counts the matches, and the lines are for the 50 that most recently got a message, latest first.
+
+`count` is the conversation's arrived messages. `state` is `followed`, `partly` or `unfollowed`, as your own follows cover all, some or none of those. The rest describes the last to arrive.
 
 ## What's proved
 The proofs take the store library's word for how its tables work, and don't cover panics, or running out of memory or time. Those about saved data hold for every change to a store that began empty. Nothing checks data that an earlier build saved.
@@ -70,14 +88,20 @@ The proofs take the store library's word for how its tables work, and don't cove
 - No message, or place held for one, is ever its own ancestor, and a branch lies within one conversation.
 - A saved message is never changed or removed, and publishing its identifier again changes nothing.
 - A new mail is refused only if the test for room in its conversation says so, and then nothing changes. That test isn't given anyone's follows or notices. That it's the limit in NOTES.md is only tested, as is that the store then saves a mail with any number of notices.
-- A mail that's accepted as new joins the conversations of all the references that were read from it. Publishing joins no others, whatever their subjects are, and never splits one. Reading the identifiers from a header is only tested, and NOTES.md says which are left out.
+- A mail that's accepted as new joins the conversations of all the references that were read from it. Publishing joins no others, whatever their subjects or senders are, and never splits one. Reading the identifiers from a header is only tested, and NOTES.md says which are left out.
 - A new reply is linked below the parent that was read from it, unless that parent is linked below the reply. No later mail changes that link. Links that are guessed from the rest of a mail's References are only tested, as is how TREE shows them all.
 
 **Who hears of what**
 - After every change, merges included, each person has a notice of every message in what they follow.
 - A notice is only made of a message that has arrived, and it names a follow that its person has and that covers the message.
 - In those two, a branch is all that the broker has linked below its top. That the guessed links are the right ones for the mail is only tested, as are a notice's reason and the order of notices that are made together.
+- In those two, a customer's follow covers just the conversations that have a message from that customer. Which customers a From field stands for is only tested, though reading one is proved never to panic or loop.
 - Publishing never adds or removes anyone's follow, or changes its scope.
+
+**Finding**
+- FIND's matches are just the conversations that have a message and all of the words, each once, with its last message to arrive, and latest first. Case is folded by the Unicode library.
+- The first 50 are each given the state that the asker's follows make true.
+- A conversation's count of messages, and the wording of the reply, are only tested.
 
 **Never twice**
 - A person's saved notice of a message is never changed or removed. Notices are keyed by person and message, so there can't be a second one.
@@ -85,18 +109,19 @@ The proofs take the store library's word for how its tables work, and don't cove
 - Each batch for a listener has that person's next notices, with none skipped or repeated. It's empty only if there are no more, and it's handed to the connection once. That the first starts at LISTEN's number, that a listener keeps its place across other requests, that it's woken for news, and the wording of each line are only tested.
 
 **Whose it is**
-- A connection is served as a feeder, or under a person's name, only once the token library has accepted a token from that list, with that name. It then follows, unfollows, lists and listens only as that person. The limits in package.stet let only the feeder's code publish.
+- A connection is served as a feeder, or under a person's name, only once the token library has accepted a token from that list, with that name. It then follows, unfollows, lists, finds and listens only as that person. The limits in package.stet let only the feeder's code publish.
 - FOLLOW and UNFOLLOW change the one follow that they name, and leave the mail, and everyone else's follows and notices, as they were. Apart from `ERR down` and bad arguments, they're refused only for the person's own quota, or for a follow that isn't there.
-- Someone else's FOLLOW or UNFOLLOW makes no difference to what FOLLOWING, TREE or LISTEN would then give me, or to whether my own would be refused (src/privacy.stet). That it makes none to the order and wording of my later notices is only tested. The proof leaves out timing, and what everyone shares: memory and the disk.
+- Someone else's FOLLOW or UNFOLLOW makes no difference to what FOLLOWING, TREE, FIND or LISTEN would then give me, or to whether my own would be refused (src/privacy.stet). That it makes none to the order and wording of my later notices is only tested. The proof leaves out timing, and what everyone shares: memory and the disk.
 
 Every change is also checked as it runs: it may not alter or remove a message or a notice, or give two of a person's notices the same number.
 
 ## What's only tested
 - Generated headers have to give the same identifiers in any field and charset, and among any stray lines. A standard one has to join just the messages that it names.
+- Generated display names and comments, full of other addresses, may not change a mail's sender.
 - Honest mail in generated orders has to give the true tree. When some of it never comes, a branch's follower has to hear just what the rest shows to be in that branch, in any order of arrival, and nothing outside the true branch.
-- On generated mail with broken references, conversations and notices are compared with a plain model. That model takes its branches from the broker's links, and checks those only against the parents that messages name.
+- On generated mail with broken references, conversations, notices for each kind of follow, and FIND's replies are compared with a plain model. That model takes its branches from the broker's links, and checks those only against the parents that messages name.
 - Under small limits, generated mail has to be accepted just as a plain model of the limit says, and no number of made-up identifiers may keep a reply out.
 - Generated runs of the whole broker have to look the same to one person with and without other people's requests, and with and without power failures.
 - That what's confirmed or announced outlasts a crash is only tested, with simulated crashes and disk faults during PUBLISH, FOLLOW and UNFOLLOW. So are races, wrong tokens, and requests in the middle of a backlog.
-- test/run.py runs the built broker with 100 listeners, and at the largest sizes. test/moves.py runs a mail that moves a large branch many times. test/merges.py runs the largest conversation, and a crash straight after a large merge. test/memory.py runs a merge that doesn't fit in memory.
+- test/run.py runs the built broker with 100 listeners, and at the largest sizes. test/moves.py runs a mail that moves a large branch many times. test/merges.py runs the largest conversation, and a crash straight after a large merge. test/memory.py runs a merge that doesn't fit in memory. test/customers.py runs FIND and customers' follows on 100,000 messages, and mail during the longest FIND. test/old_data.py opens data from before customers could be followed.
 - `slow/run.sh slow/*.py` runs 100 followers of the largest merge, and a merge that takes minutes. The gate leaves those out.
