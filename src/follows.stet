@@ -148,11 +148,6 @@ pub fn Follows.add_writers(edit self, label: Label, writers: [Customer]) {
 
   followers = @of_customers(writers)
   for at, (person, writer) in followers {
-    invariant every who: Person, other: Label {
-      @reached_by(who, other) == (old self).reached_by(who, other)
-        or (other == label and @reached_by(who, other) is some(by) and followers.has((who, by)))
-    }
-
     invariant every (who, _) in followers[..at] { @reached_by(who, label) is not none }
 
     @extend_reach(label, person, writer)

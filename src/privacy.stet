@@ -66,7 +66,6 @@ fn finds_alike(a: State, b: State, viewer: Person, words: [Text]) -> Bool {
   matches = search.find(a.messages, a.conversations, words)
   _in_a = replies.shown_coverages(a, viewer, matches)
   _in_b = replies.shown_coverages(b, viewer, matches)
-  prove every found in matches { search.has_message(a.messages, a.conversations, found.key) }
   prove if are_alike(a, b, viewer) { _in_a == _in_b } by { same_coverage(a, b, viewer) }
   replies.find(a, viewer, words) == replies.find(b, viewer, words)
 }

@@ -30,14 +30,7 @@ pub fn find(messages: Messages, conversations: Conversations, words: [Text]) -> 
   claim is_latest_first(result)
 
   wanted = words.map(word => unicode.fold_simple(word))
-  tallies = tally_all(messages, conversations, wanted)
-  prove every label, tally in tallies {
-    tally.has_all_words() == every word in words {
-      mentions(messages, conversations, label, unicode.fold_simple(word))
-    }
-  }
-
-  matches_among(tallies)
+  matches_among(tally_all(messages, conversations, wanted))
 }
 
 fn matches_among(tallies: Map<Label, Tally>) -> List<Match> {
@@ -55,11 +48,7 @@ fn matches_among(tallies: Map<Label, Tally>) -> List<Match> {
   claim is_latest_first(result)
 
   matches = tallies.entry_list().filter(found => found.value.has_all_words())
-  prove matches.all_distinct(found => found.key)
-  spec unsorted = matches
-  in_order = matches.sorted_by(found => -found.value.latest_arrival)
-  proof permutation_distinct(unsorted, in_order, found => found.key)
-  in_order
+  matches.sorted_by(found => -found.value.latest_arrival)
 }
 
 fn tally_all(
@@ -94,6 +83,12 @@ fn tally_all(
     }
 
     (id, message) = (row.key(), row.value())
+    prove every word in wanted {
+      if shows(message, word) {
+        mentions(messages, conversations, conversations.label_of(id), word)
+      }
+    }
+
     edit tally = tallies.get_or_insert_by(conversations.label_of(id), () => Tally {
       count: 0,
       latest: id,
@@ -102,6 +97,7 @@ fn tally_all(
     })
 
     tally.add(id, message, wanted)
+    prove tally.is_drawn_from(messages, conversations, conversations.label_of(id), wanted)
   }
 
   tallies
@@ -109,6 +105,12 @@ fn tally_all(
 
 fn Tally.add(edit self, id: MessageId, message: Message, wanted: [Text]) {
   proved require @has_word.size == wanted.size
+  claim if message.arrival > old @latest_arrival {
+    @latest == id and @latest_arrival == message.arrival
+  } else {
+    @latest == old @latest and @latest_arrival == old @latest_arrival
+  }
+
   claim @has_word.size == wanted.size
   claim every i, word in wanted { @has_word[i] == ((old @has_word)[i] or shows(message, word)) }
 
@@ -174,6 +176,5 @@ fn in_branches(forest: Forest, own: [Follow]) -> Set<MessageId> {
   }
 
   tops = own.filter_map(follow => if follow is :branch(top) { copy top } else { none })
-  prove every top: MessageId { tops.has(top) == own.has(:branch(top)) }
   Set.of(forest.branches(tops).flat_map(branch => copy branch.value))
 }

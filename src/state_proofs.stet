@@ -64,10 +64,6 @@ pub proof fn followed_as_filed(state: State, person: Person, label: Label) {
   } by {
     forest.branch_is_in_conversation(state.forest, state.conversations, id, top)
   }
-
-  prove if state.follows.reached_by(person, label) is some(writer) {
-    state.follows.is_filed(person, :customer(writer), label)
-  }
 }
 
 // Whether each notice since `before` is due to its person, on account of the follow that it names.
