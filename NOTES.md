@@ -45,6 +45,7 @@
 - Date, From and Subject are cut to 256 bytes, and their control characters become spaces. No other field is kept. The sender is read before From is cut, but FIND only searches what's kept.
 - A sender whose address can't be named as a customer, because it's too long, isn't ASCII or has a space or an `@` in quotes, still belongs to its domain. An address with quotes, such as `"jo"@acme.example`, can be followed with them or without.
 - In From, a group's name and a mailbox with no `@` are passed over. If the first with an `@` isn't an address, the mail is nobody's.
+- FIND reads all the mail, as it was when the request came. For 100,000 messages and a few words, that takes about 0.1 s, or 0.5 s with the longest fields. Hundreds of words take a few seconds.
 - FIND's words are separated by ASCII whitespace, and quotes mean nothing special. `ß` doesn't match `ss`, and a letter with an accent doesn't match the same letter followed by a combining accent.
 - A line that isn't UTF-8 isn't a command, even a FIND, except that FOLLOW CUSTOMER and UNFOLLOW CUSTOMER get `ERR args`.
 - A header may have 256 KiB, or it gets `ERR too_large`. A command may have 2,048 bytes.

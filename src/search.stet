@@ -83,6 +83,8 @@ fn tally_all(
     }
 
     (id, message) = (row.key(), row.value())
+
+    // Without these two steps, the first invariant needs a long search.
     prove every word in wanted {
       if shows(message, word) {
         mentions(messages, conversations, conversations.label_of(id), word)
@@ -97,6 +99,8 @@ fn tally_all(
     })
 
     tally.add(id, message, wanted)
+
+    // The other tallies are as they were.
     prove tally.is_drawn_from(messages, conversations, conversations.label_of(id), wanted)
   }
 
