@@ -1,7 +1,7 @@
 # Notes
 
 ## Open questions
-- Whose is a mail whose From is malformed? For now, a quote or a comment that isn't closed runs to the end of the field, so `"Jo <jo@acme.example>` is nobody's. So are `Jo <jo@acme.example` and `Jo jo@acme.example`. Guessing would catch more of a customer's mail, but could take a display name for the sender.
+- What should an ATTACH get if its parent is the reply itself, or is below the reply by messages' own headers and earlier ATTACHes alone? The ticket doesn't say. `OK` would break rule 5 or rule 15, or move a message from the parent that it names. For now it gets a new word, `ERR loop`, and changes nothing.
 
 ## Rules that must always hold
 1. I'm never told about the same message twice, unless I ask to read a notice again.
@@ -13,17 +13,19 @@
    - A mail with its References backward can put a deal's first message below a reply. Branch followers then hear the wrong mail until the messages between those two arrive.
    - Nobody hears of a mail that's refused, as by the limit on a header or on a conversation, unless it's sent again and accepted.
 3. When conversations merge, I still follow all that I followed.
-4. Only references join conversations. A shared subject never does.
+4. Only references join conversations, whether they come in a mail or by ATTACH. A shared subject never does.
 5. No message is its own ancestor, however broken its references are.
 6. Whatever the broker has confirmed or announced is still there after a crash.
-7. Only a feeder can publish, and nobody else can read my notices or change what I follow.
+7. Only a feeder can publish or attach, and nobody else can read my notices or change what I follow.
 8. Messages that never came can't keep an ordinary reply out of a deal. An ordinary reply is one that adds at most 3 places, counting its own.
-9. Whether a mail is accepted never depends on who follows what. Only a real lack of memory or disk may give it `ERR down`.
-10. Once a mail is confirmed, I hear of all that it brings me, exactly once, even if the broker crashes straight afterwards.
+9. Whether a mail or an ATTACH is accepted never depends on who follows what. Only a real lack of memory or disk may give it `ERR down`.
+10. Once a mail or an ATTACH is confirmed, I hear of all that it brings me, exactly once, even if the broker crashes straight afterwards.
 11. If I follow a customer, I hear exactly once of every message in every conversation that they've written in, in any order of arrival, and that follow brings me nothing else.
 12. A shared sender never joins two conversations.
 13. FIND counts each matching conversation exactly once, after any merges, and shows nothing of what other people follow.
 14. FIND changes nothing, and holds up no mail.
+15. Once an ATTACH gets `OK`, TREE shows the reply directly under that parent, even after a crash, and nothing later moves it.
+16. An ATTACH that's refused changes nothing.
 
 ## Other rules
 - All staff may see all of the shared inbox.
@@ -39,6 +41,10 @@
 - A header's line that doesn't begin a field continues the field before it. Of a field that's repeated, the first counts.
 - A reply to several messages is only in the branch of its parent.
 - When references disagree, a message's own word about its parent beats what others say of it. If messages' own words form a loop, the last to arrive isn't believed. Otherwise the earlier mail wins.
+- An ATTACH counts as the reply's own word about its parent, given when the ATTACH came. So if the parent arrives later and names the reply as its own parent, it isn't believed.
+- A place that other mails' References had put above an attached reply goes above its new parent, where it can, just as if the reply's header had named that parent. That place's branch followers then hear of the parent too.
+- A reply whose own word wasn't believed has no parent of its own, and can be attached. One that's under the parent only by other mails' References is fixed there by an ATTACH.
+- If several refusals fit an ATTACH, it gets the first of `args`, `no_message`, `has_parent`, `loop` and `too_many`. None of them closes the connection.
 - References that are too broken to make a link still join conversations. So TREE may show several roots. Roots and replies are in the order of their identifiers.
 - If several places are above a missing message in an unknown order, TREE shows it under the first that was named, until later references name a nearer one. It is in the branches of them all, but none of them is in another's branch until mail shows which is higher.
 - Identifiers are compared exactly, once whitespace is dropped and each byte outside ASCII is written as `%XX`. So `<é@x>` and `<%C3%A9@x>` are the same. One may have 512 bytes. A longer Message-ID gets `ERR no_id`, but one without angle brackets is accepted.
@@ -47,9 +53,10 @@
 - In From, a group's name and a mailbox with no `@` are passed over. If the first with an `@` isn't an address, the mail is nobody's.
 - FIND reads all the mail, as it was when the request came. For 100,000 messages and a few words, that takes about 0.1 s, or 0.5 s with the longest fields. Hundreds of words take a few seconds.
 - FIND's words are separated by ASCII whitespace, and quotes mean nothing special. `ß` doesn't match `ss`, and a letter with an accent doesn't match the same letter followed by a combining accent.
-- A line that isn't UTF-8 isn't a command, even a FIND, except that FOLLOW CUSTOMER and UNFOLLOW CUSTOMER get `ERR args`.
+- A line that isn't UTF-8 isn't a command, even a FIND, except that FOLLOW CUSTOMER, UNFOLLOW CUSTOMER and a feeder's ATTACH get `ERR args`.
 - A header may have 256 KiB, or it gets `ERR too_large`. A command may have 2,048 bytes.
 - A mail is accepted if its conversation would then have at most 10,000 places. If it would have more, it must have at most 10,000 messages that have arrived, and at most 3 more places than the largest of the conversations that the mail touches had before. The mail's own place, newly held places and the places of smaller conversations that it merges all count toward the 3. Any other mail gets `ERR too_many` and changes nothing, and may be sent again later. A duplicate always gets `OK duplicate`.
+- An ATTACH has the same limit, but adds no message. So a conversation with 10,000 messages still takes one that brings in no others. One that changes nothing always gets `OK`.
 - A person may have 1,000 follows, of which each customer is one. One more gets `ERR too_many` and changes nothing.
 - One mail may bring any number of notices. Other writes wait for it, and reads go on meanwhile.
   - The largest merge has 10,000 messages in about 39,700 places. For 100 followers, it takes about 7 s and 700 MB with identifiers of 40 bytes, or 20 to 30 s and 4.4 GB with the longest (slow/largest_merge.py, on 4 cores). Both grow in step with the followers, and the memory limit should be twice the figure.

@@ -72,6 +72,7 @@ A customer is an address, as in `jo@acme.example`, or every address at exactly o
 
 A mail's sender is the first address in its From. Display names and comments never count, and a mail with no readable sender is nobody's.
 - **A sender can be forged.** Anyone can put a customer's address in From, and the broker doesn't check it. That makes the customer's followers hear of the whole conversation.
+- **A mail with a malformed From is nobody's,** since a guess could take a display name for the sender. A quote or a comment that isn't closed runs to the end of the field, so `"Jo <jo@acme.example>` has no sender. Nor have `Jo <jo@acme.example` and `Jo jo@acme.example`. A customer's follow only covers such a mail if the customer has another in its conversation.
 - **For mail that was saved before customers could be followed,** the sender is read from From as TREE shows it, which is decoded and cut to 256 bytes. So an address after a long name may be lost, and one in an encoded name may be taken for the sender.
 
 Such data opens as it is, but the build that wrote it can't open it again afterwards. Take a backup first if you may go back.
