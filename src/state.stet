@@ -119,6 +119,12 @@ pub fn State.publish(edit self, mail: Mail, max_size: Int = max_conversation_siz
   }
 
   if @messages.has(mail.id) { return :duplicate }
+  @take_in(mail, max_size)
+  :new
+}
+
+// Saves a mail, puts it where its references say, and tells those who should hear.
+fn State.take_in(edit self, mail: Mail, max_size: Int) {
   room = room_for(mail, @conversations, @messages, @message_counts, max_size)
   if room is :full { fail Rejection.too_many }
 
@@ -152,7 +158,6 @@ pub fn State.publish(edit self, mail: Mail, max_size: Int = max_conversation_siz
   }
 
   @announce_to_all(to_tell, mail.id)
-  :new
 }
 
 type Room =
