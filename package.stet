@@ -7,10 +7,10 @@ limits src/main.stet
   may edit $--data, data
   nobody may use saved_state.Tx.skip_proof
 
-  // Only a feeder publishes, and a person's follows and notices are only reached as that person.
-  // src/privacy is a proof, and never runs.
+  // Only a feeder publishes or attaches, and a person's follows and notices are only reached as
+  // that person. src/privacy is a proof, and never runs.
   only src/talk may use src/feeder.serve, src/staff.serve
-  only src/feeder may use src/state.State.publish
+  only src/feeder may use src/state.State.publish, src/state.State.attach
   only src/staff, src/privacy may use src/state.State.follow, src/state.State.unfollow
   only src/staff, src/privacy may use src/feed.start, src/replies.following, src/replies.find
   only src/replies, src/privacy may use src/search.coverage, src/replies.shown_coverages

@@ -1,7 +1,7 @@
-// Serves a feeder that has signed in. A mail gets its reply only once it's safely on disk.
+// Serves a feeder that has signed in. A change gets its reply only once it's safely on disk.
 import tasks
 import server/listener { Connection }
-import ./mail
+import ./mail { MessageId }
 import ./protocol
 import ./rejection { Rejection }
 import ./saving
@@ -14,14 +14,20 @@ pub fn serve(edit connection: Connection) {
   connection.send("OK\n")
   loop {
     connection.mark_idle()  // A shutdown doesn't wait for a connection that is between requests.
-    match protocol.parse_feeder_request(connection.read_line(protocol.max_line_size)) {
-      :quit => return connection.send("OK\n")
-      :publish => {
-        reply = publish(edit connection) catch Rejection(reason) { reason.reply() }
-        connection.send(reply)
-        connection.flush()  // Otherwise it would be held while the mails behind it are saved.
-      }
+    line = connection.read_line(protocol.max_line_size)
+    request = protocol.parse_feeder_request(line) catch :args {
+      connection.send(Rejection.args.reply())
+      continue
     }
+
+    reply = match request {
+      :publish => publish(edit connection) catch Rejection(reason) { reason.reply() }
+      :attach(id, parent) => attach(id, parent) catch reason { reason.reply() }
+      :quit => return connection.send("OK\n")
+    }
+
+    connection.send(reply)
+    connection.flush()  // Otherwise it would be held while the mails behind it are saved.
   }
 }
 
@@ -29,6 +35,11 @@ fn publish(edit connection: Connection) -> Text {
   incoming = parse_header(read_header(edit connection)) else fail Rejection.no_id
   published = saving.change(draft => draft.publish(incoming))
   "OK {published.name} <{incoming.id}>\n"
+}
+
+fn attach(id: MessageId, parent: MessageId) -> Text {
+  saving.change(draft => draft.attach(id, parent))
+  "OK\n"
 }
 
 // A connection has no limit on processor time, but a stranger's header needs one.

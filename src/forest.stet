@@ -9,9 +9,9 @@ import ./mail { MessageId }
 // This bounds the work of a walk. Honest mail seldom needs more than one.
 const max_also_above = 4
 
-// A link is a guess unless it comes from the child's own header. Only a guess is ever replaced.
-// References with gaps can put several places above the child and leave their order open. Then one
-// stands in as its parent, and the rest are in `also_above`. It's in the branches of them all.
+// A link is a guess unless it's the child's own, from its header or an ATTACH. Only a guess is ever
+// replaced. References with gaps can put several places above the child and leave their order open.
+// Then one stands in as its parent, and the rest are in `also_above`. It's in all their branches.
 data Link { parent: MessageId, is_guess: Bool, also_above: List<MessageId> = [] }
 
 data LinkIndexes { above: store.Index<MessageId> }
@@ -41,6 +41,12 @@ pub fn Forest.new() -> Forest {
 // ## Reading
 
 pub fn Forest.parent_of(self, id: MessageId) -> MessageId? { @links.read(id, link => link.parent) }
+
+// The parent of `id`, unless that's a guess.
+pub fn Forest.stated_parent(self, id: MessageId) -> MessageId? {
+  link = try @links.get(id)
+  if link.is_guess { none } else { link.parent }
+}
 
 fn Forest.linked_above(self, id: MessageId) -> List<MessageId> {
   claim result == @above(id)
@@ -249,7 +255,14 @@ pub fn Forest.thread(edit self, id: MessageId, references: [MessageId]) -> List<
   moved
 }
 
-// Goes up from `id` for as long as the links are from messages' own headers.
+// Whether `parent` is `id`, or is below it by links that can't be replaced. It's for an `id` that
+// has no stated parent yet.
+pub fn Forest.would_loop(self, id: MessageId, parent: MessageId) -> Bool {
+  // The first test saves a walk if `id` has no replies.
+  @is_in_branch(parent, id) and @top_of_own_links(parent) == id
+}
+
+// Goes up from `id` for as long as the links are messages' own.
 fn Forest.top_of_own_links(self, id: MessageId) -> MessageId {
   claim @own_parent(result) is none
   claim every conversations: Conversations {
@@ -263,8 +276,8 @@ fn Forest.top_of_own_links(self, id: MessageId) -> MessageId {
 }
 
 // References may have gaps, so two neighbors only say that `earlier` is somewhere above `later`.
-// Links from messages' own headers have no gaps, so it must be above those too. Returns the place
-// that was moved to make it so, if any was.
+// Messages' own links have no gaps, so it must be above those too. Returns the place that was
+// moved to make it so, if any was.
 fn Forest.guess_above(edit self, earlier: MessageId, later: MessageId) -> MessageId? {
   claim @keeps_own_parents(old self)
   claim if (old self).has_no_loop() { @has_no_loop() }

@@ -432,6 +432,146 @@ test "FIND searches From and Subject as TREE shows them, and ignores case letter
   })
 }
 
+// ## Attaching
+
+fn attach(reply: Str, parent: Str, on: Str = "feeder") -> Text {
+  send(on, "ATTACH <{reply}> <{parent}>\n")
+}
+
+// TREE's reply without the messages' details, as in "OK 2, 0 <a> missing, 1 <b>".
+fn outline(id: Str) -> Text {
+  sign_in("bob", on: "outline")
+  lines = send("outline", "TREE <{id}>\n").lines().map(line => copy line.cut('"').0.trim())
+  scenarios.close("outline")
+  lines.join(", ")
+}
+
+fn follow_and_listen(person: Str, follow: Str) {
+  sign_in(person, on: person)
+  expect send(person, "FOLLOW {follow}\nLISTEN 0\n") == "OK\nOK 0\n"
+}
+
+test "ATTACH tells each kind of follower what's found, and its parent outlasts a power failure" {
+  with_server(() => {
+    follow_and_listen("ann", "CONVERSATION <a1@x>")
+    follow_and_listen("bob", "BRANCH <b1@x>")
+    follow_and_listen("anna", "CUSTOMER @haul.example")
+    publish_from("a1@x", "jo@acme.example")
+    publish_from("b1@x", "di@haul.example")
+    publish_from("b2@x", "bo@shop.example", references: "<b1@x>")
+    expect ["ann", "bob", "anna"].map(person => headings(receive(person)).size) == [1, 2, 2]
+
+    expect attach("b1@x", "a1@x") == "OK\n"
+    expect headings(receive("ann")) == ["NOTICE 2 found <b1@x>", "NOTICE 3 found <b2@x>"]
+    expect receive("anna").lines()
+      == [`NOTICE 3 found <a1@x> customer @haul.example "" "jo@acme.example" ""`]
+    expect receive("bob") == ""
+    tree = "OK 3, 0 <a1@x>, 1 <b1@x>, 2 <b2@x>"
+    expect outline("b2@x") == tree
+
+    power_loss()
+    start([])
+    sign_in_feeder("again")
+    expect attach("b1@x", "a1@x", on: "again") == "OK\n"
+    expect attach("b2@x", "b1@x", on: "again") == "OK\n"
+    expect attach("b1@x", "other@x", on: "again") == "ERR has_parent\n"
+    expect attach("b2@x", "a1@x", on: "again") == "ERR has_parent\n"
+    expect outline("b2@x") == tree
+    for (person, count) in [("ann", 3), ("bob", 2), ("anna", 3)] {
+      sign_in(person, on: "{person} later")
+      expect send("{person} later", "LISTEN {count}\n") == "OK {count}\n"
+    }
+  })
+}
+
+test "a place is held for a parent that hasn't arrived" {
+  with_server(() => {
+    expect publish("r@x") == "OK new <r@x>\n"
+    follow_and_listen("ann", "BRANCH <q@x>")
+    expect attach("r@x", "q@x") == "OK\n"
+    expect headings(receive("ann")) == ["NOTICE 1 found <r@x>"]
+    expect outline("r@x") == "OK 2, 0 <q@x> missing, 1 <r@x>"
+
+    expect publish("q@x", "<p@x>") == "OK new <q@x>\n"
+    expect headings(receive("ann")) == ["NOTICE 2 new <q@x>"]
+    expect outline("r@x") == "OK 3, 0 <p@x> missing, 1 <q@x>, 2 <r@x>"
+  })
+}
+
+test "ATTACH beats what another mail's References have suggested" {
+  with_server(() => {
+    for (id, references) in [("p@x", "<g@x>"), ("m@x", ""), ("n@x", "<g@x> <m@x>")] {
+      expect publish(id, references) == "OK new <{id}>\n"
+    }
+
+    expect outline("m@x") == "OK 4, 0 <g@x> missing, 1 <m@x>, 2 <n@x>, 1 <p@x>"
+    sign_in("ann", on: "ann")
+    expect headings(send("ann", "FOLLOW BRANCH <p@x>\nLISTEN 0\n"))
+      == ["OK", "OK 1", "NOTICE 1 existing <p@x>"]
+
+    expect attach("m@x", "p@x") == "OK\n"
+    expect headings(receive("ann")) == ["NOTICE 2 found <m@x>", "NOTICE 3 found <n@x>"]
+    expect outline("m@x") == "OK 4, 0 <g@x> missing, 1 <p@x>, 2 <m@x>, 3 <n@x>"
+  })
+}
+
+test "ATTACH doesn't make a conversation more recent in FIND" {
+  with_server(() => {
+    for id in ["a@x", "b@x", "c@x"] { expect publish(id) == "OK new <{id}>\n" }
+    expect attach("a@x", "b@x") == "OK\n"
+    sign_in("ann", on: "ann")
+    expect send("ann", "FIND\n").lines()
+      == ["OK 2 2", `1 unfollowed <c@x> "" "" ""`, `2 unfollowed <b@x> "" "" ""`]
+  })
+}
+
+test "only a feeder can attach, and only a reply that has arrived" {
+  with_server(() => {
+    expect publish("a@x") == "OK new <a@x>\n"
+    expect publish("b@x", "<lost@x>") == "OK new <b@x>\n"
+    for id in ["lost@x", "never@x"] { expect attach(id, "a@x") == "ERR no_message\n" }
+    expect send("feeder", "ATTACH <a@x>\n") == "ERR args\n"
+
+    sign_in("ann", on: "ann")
+    reply = write_bytes("ann", "ATTACH <a@x> <b@x>\n", 1s)
+    expect reply.bytes() == "ERR unknown\n"
+    expect reply.is_closed()
+    expect outline("a@x") == "OK 1, 0 <a@x>"
+  })
+}
+
+test "anything but two identifiers gets ERR args, and the feeder can go on" {
+  with_server(() => {
+    expect publish("é") == "OK new <%C3%A9>\n"
+    for words in [
+      "",
+      "é <b>",
+      "<é> b",
+      "<é><b>",
+      "<é> <>",
+      "<é> <b> <c>",
+      "<é> <{"b".repeat(513)}>",
+    ] {
+      expect send("feeder", "ATTACH {words}\n") == "ERR args\n"
+    }
+
+    expect write_bytes("feeder", concat(["ATTACH <é> <", [0xf6], ">\n"]), 2s).bytes()
+      == "ERR args\n"
+    expect send("feeder", "ATTACH\nATTACH  <é>\t<b>\r\n") == "ERR args\nOK\n"
+    expect outline("b") == "OK 2, 0 <b> missing, 1 <%C3%A9>"
+  })
+}
+
+test "a reply can't be attached to itself, or to one of its own replies" {
+  with_server(() => {
+    for id in ["a", "c"] { expect publish(id) == "OK new <{id}>\n" }
+    expect publish("b", "<a>") == "OK new <b>\n"
+    expect attach("c", "b") == "OK\n"
+    for parent in ["a", "b", "c"] { expect attach("a", parent) == "ERR loop\n" }
+    expect outline("a") == "OK 3, 0 <a>, 1 <b>, 2 <c>"
+  })
+}
+
 // ## Connections
 
 test "nothing runs without the right token" {

@@ -7,7 +7,7 @@ import ./mail { MessageId }
 
 pub type Reason =
   | new       // The message has just arrived.
-  | found     // It arrived earlier, and later mail has shown that it belongs here.
+  | found     // It arrived earlier, and later mail or an ATTACH has shown that it belongs here.
   | existing  // It was there when the person began to follow.
 
 // `number` counts each person's notices from 1, and `follow` is one that covered the message.

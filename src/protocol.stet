@@ -9,7 +9,7 @@ pub const max_line_size = 2_048
 pub type Greeting = feeder(token: Text) | staff(token: Text)
 
 // Each kind of caller has its own commands, so neither can run the other's.
-pub type FeederRequest = publish | quit
+pub type FeederRequest = publish | attach(reply: MessageId, parent: MessageId) | quit
 
 pub type StaffRequest =
   | follow(Follow)
@@ -30,9 +30,11 @@ pub fn parse_greeting(line: [u8]) -> Greeting {
 }
 
 pub fn parse_feeder_request(line: [u8]) -> FeederRequest {
-  text = line.utf8() else fail Rejection.unknown
+  text = line.utf8_lossy()
   match text.words().list() {
     ["PUBLISH"] => :publish
+    ["ATTACH", id, parent] if line.utf8() is not none => :attach(parse_id(id), parse_id(parent))
+    ["ATTACH", ..] => fail Rejection.args
     ["QUIT"] => :quit
     else => fail Rejection.unknown
   }

@@ -7,6 +7,9 @@ pub type Rejection =
   | args           // The command has the wrong arguments.
   | no_id          // The header has no usable Message-ID.
   | too_large      // The header is too large.
+  | no_message     // The reply that's to be attached hasn't arrived.
+  | has_parent     // The reply's header, or an earlier ATTACH, has put it under another parent.
+  | loop           // Attaching the reply would make it its own ancestor.
   | too_many       // It would go over a quota on a conversation or on follows.
   | not_following  // The person has no follow on that message or customer.
   | ahead          // The person has no notice with that number yet.

@@ -123,15 +123,39 @@ pub fn State.publish(edit self, mail: Mail, max_size: Int = max_conversation_siz
   :new
 }
 
-// Saves a mail, puts it where its references say, and tells those who should hear.
+// Gives a message that has arrived the parent that its header didn't name.
+pub fn State.attach(
+  edit self,
+  reply: MessageId,
+  parent: MessageId,
+  max_size: Int = max_conversation_size,
+) {
+  message = @messages.get(reply) else fail Rejection.no_message
+  if @forest.stated_parent(reply) is some(stated) {
+    if stated != parent { fail Rejection.has_parent }
+    return
+  }
+
+  if @forest.would_loop(reply, parent) { fail Rejection.loop }
+
+  customers = message.customers()
+  @take_in(Mail { id: reply, references: [parent], summary: message.summary, customers }, max_size)
+}
+
+// Saves a mail unless it has arrived before, puts it where its references say, and tells those who
+// should hear.
 fn State.take_in(edit self, mail: Mail, max_size: Int) {
   room = room_for(mail, @conversations, @messages, @message_counts, max_size)
   if room is :full { fail Rejection.too_many }
 
   named = mail.named()
   parts = @conversations.labels_of(named)
-  arrival = @messages.size() + 1
-  @messages.insert(mail.id, Message { arrival, summary: mail.summary, sent_by: mail.customers })
+  is_new = not @messages.has(mail.id)
+  if is_new {
+    arrival = @messages.size() + 1
+    @messages.insert(mail.id, Message { arrival, summary: mail.summary, sent_by: mail.customers })
+  }
+
   var to_tell = audience.of_merge(@conversations, @follows, parts, mail)
   spec of_merge = to_tell
   label = @conversations.join(named)
@@ -157,7 +181,7 @@ fn State.take_in(edit self, mail: Mail, max_size: Int) {
     audience_is_exact(old self, self, done)
   }
 
-  @announce_to_all(to_tell, mail.id)
+  @announce_to_all(to_tell, new_id: if is_new { mail.id } else { none })
 }
 
 type Room =
@@ -165,8 +189,8 @@ type Room =
   | tight(Int)  // The conversation would be over its limit on places, and have this many messages.
   | full
 
-// Whether a new mail fits in the conversation that it would make. Anyone can fill one with held
-// places, so those only slow its growth, and it takes messages to end it.
+// Whether a mail fits in the conversation that it would make. Anyone can fill one with held places,
+// so those only slow its growth, and it takes messages to end it.
 fn room_for(
   mail: Mail,
   conversations: Conversations,
@@ -184,10 +208,11 @@ fn room_for(
     message_counts.get(part) else conversations.places(part).count(id => messages.has(id))
   })
 
-  if arrived < max_size { :tight(arrived + 1) } else { :full }
+  count = if messages.has(mail.id) { arrived } else { arrived + 1 }
+  if count <= max_size { :tight(count) } else { :full }
 }
 
-fn State.announce_to_all(edit self, to_tell: Audience, new_id: MessageId) {
+fn State.announce_to_all(edit self, to_tell: Audience, new_id: MessageId?) {
   claim @notices.has_all_of(old @notices)
   claim if (old @notices).is_numbered() { @notices.is_numbered() }
   claim @adds_only_notices_of(to_tell, old @notices)
