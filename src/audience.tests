@@ -9,7 +9,13 @@ data Letter { number: Int, references: List<Int> }
 
 fn id_of(number: Int) -> MessageId { MessageId.of("{number}") else panic("it's an identifier") }
 
+// A second letter with the same number stands for an ATTACH to its parent, if it names one.
 fn State.receive(edit self, letter: Letter) {
+  if @messages.has(id_of(letter.number)) {
+    if letter.references.last() is some(parent) { @attach(id_of(letter.number), id_of(parent)) }
+    return
+  }
+
   summary = Summary { date: "", from: "", subject: "Deal" }
   mail = Mail { id: id_of(letter.number), references: letter.references.map(id_of), summary }
   expect @publish(mail) == :new
@@ -46,7 +52,8 @@ fn known_order(letters: [Letter]) -> Set<(Int, Int)> {
 }
 
 fn known_branch(letters: [Letter], known: Set<(Int, Int)>, top: Int) -> List<Int> {
-  letters.map(it => it.number).filter(number => number == top or known.has((top, number))).sorted()
+  arrived = Set.of(letters.map(it => it.number)).keys()
+  arrived.filter(number => number == top or known.has((top, number))).sorted()
 }
 
 // Publishes the letters in every order, and each time compares what's heard with `expected`.
@@ -155,6 +162,21 @@ test "a branch's follower hears all that the mail shows is there, in any order, 
   var rng = random.new(seed)
   ancestors = draw_tree(edit rng)
   letters = draw_letters(edit rng, ancestors)
+  check_some_orders(edit rng, ancestors, letters)
+}
+
+test "they do when some replies come with no references, and are attached later" (seed: u64) {
+  var rng = random.new(seed), letters = List<Letter>()
+  ancestors = draw_tree(edit rng)
+  for letter in draw_letters(edit rng, ancestors) {
+    if rng.below(3) == 0 {
+      letters.push(letter)
+    } else {
+      letters.push(Letter { ..letter, references: [] })
+      letters.push(Letter { ..letter, references: letter.references.last_items(1) })
+    }
+  }
+
   check_some_orders(edit rng, ancestors, letters)
 }
 

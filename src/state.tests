@@ -197,6 +197,56 @@ test "follows that overlap, or come to, announce a message once" {
   expect state.heard("ann") == "new a, new c, new d, new b, new n, new y, new e"
 }
 
+// ## Attaching
+
+// Draws the conversation that has "a" in it, with a dot for each level.
+fn State.drawn(self) -> Text {
+  roots = @conversation("a").filter(id => @forest.parent_of(id) is none)
+  roots.flat_map(root => @forest.tree(root)).map(it => ".".repeat(it.depth) + it.id).join(" ")
+}
+
+test "a parent that others' references had put below the reply is taken out from there" {
+  var state = State {}
+  state.publish_all(["a", "b c", "a b z"])
+  state.follow("ann", branch("c"))
+  expect state.drawn() == "a .b ..c ..z"
+
+  state.attach("a", "c")
+  expect state.drawn() == "b .c ..a .z"
+  expect state.heard("ann") == "existing c, found a"
+}
+
+test "a place that was guessed to be above the reply goes above its parent" {
+  var state = State {}
+  state.publish_all(["b", "c", "a c d"])
+  state.follow("ann", branch("a"))
+  state.attach("c", "b")
+  expect state.drawn() == "a .b ..c ...d"
+  expect state.heard("ann") == "existing c, existing d, found b"
+}
+
+test "an ATTACH that agrees with a guess makes it final" {
+  var state = State {}
+  state.publish_all(["c", "a c d"])
+  state.attach("c", "a")
+  state.publish_all(["a b c e"])
+  expect state.drawn() == "a .b .c ..d ..e"
+  expect state.attach("c", "b") fails :has_parent
+}
+
+test "a parent that comes later and says that it answers the reply isn't believed" {
+  var state = State {}
+  state.publish_all(["b"])
+  state.attach("b", "a")
+  state.publish_all(["b a"])
+  expect state.drawn() == "a .b"
+
+  // Its header hasn't put it anywhere.
+  expect state.attach("a", "b") fails :loop
+  state.attach("a", "x")
+  expect state.drawn() == "x .a ..b"
+}
+
 // ## A plain model
 // It works everything out afresh after each step. With so few names, references are often broken.
 
@@ -220,6 +270,7 @@ table Client | word: Str {
 
 type Step =
   | publish(Name, List<Name>, Sender)
+  | attach(Name, Name)
   | follow(Who, follows.Scope, Name)
   | unfollow(Who, Name)
   | follow_client(Who, Client)
@@ -227,6 +278,7 @@ type Step =
 
 type Model {
   mails: Map<Name, List<Name>> = Map(),  // Each message's references, in the order of arrival.
+  attached: Map<Name, Name> = Map(),
   follows: Map<(Who, Name), follows.Scope> = Map(),
   senders: Map<Name, Sender> = Map(),
   clients: Set<(Who, Client)> = Set(),
@@ -244,22 +296,38 @@ fn Model.conversation(self, name: Name) -> Set<Name> {
         found.extend(references + [id])
       }
     }
+
+    for reply, parent in @attached {
+      if found.has(reply) or found.has(parent) { found.extend([reply, parent]) }
+    }
   }
 
   found
 }
 
-// The parents that messages name themselves, leaving out any that closed a loop of those.
+// The parents from ATTACH, and those that messages name themselves unless that closed a loop.
 fn Model.stated_parents(self) -> Map<Name, Name> {
-  var parents = Map<Name, Name>()
+  var parents = @attached
   for id, references in @mails {
     parent = references.last() else continue
-    var top = parent
-    while parents.get(top) is some(above) { top = above }
-    if top != id { parents[id] = parent }
+    if not parents.has(id) and root_of(parent, parents) != id { parents[id] = parent }
   }
 
   parents
+}
+
+fn root_of(name: Name, parents: Map<Name, Name>) -> Name {
+  var top = name
+  while parents.get(top) is some(above) { top = above }
+  top
+}
+
+fn Model.refusal_to_attach(self, reply: Name, parent: Name) -> Rejection? {
+  parents = @stated_parents()
+  if not @mails.has(reply) { return :no_message }
+  if parents.get(reply) == parent { return none }
+  if parents.has(reply) { return :has_parent }
+  if root_of(parent, parents) == reply { :loop } else { none }
 }
 
 // No spec says what to guess from broken references, so branches follow the real links here.
@@ -310,6 +378,16 @@ fn take_step(edit state: State, edit model: Model, step: Step) {
         model.senders[name] = sender
       }
     }
+    :attach(reply, parent) => {
+      refusal = model.refusal_to_attach(reply, parent)
+      state.attach(reply.id(), parent.id()) catch reason {
+        expect reason == refusal
+        return
+      }
+
+      expect refusal is none
+      model.attached[reply] = parent
+    }
     :follow(who, scope, name) => {
       state.follow(who.name, scope.on(name.id()))
       model.follows[(who, name)] = scope
@@ -354,6 +432,7 @@ fn Model.check_notices(edit self, state: State, who: Who, step: Step) {
     if heard.has(name) or covering.is_empty() { continue }
     heard[name] = match step {
       :publish(published, _, _) => if published == name { :new } else { :found }
+      :attach(_, _) => :found
       else => :existing
     }
 
@@ -443,4 +522,27 @@ test "they agree when customers are followed and dropped while every message com
 
   rng.shuffle(edit steps)
   check_steps(steps)
+}
+
+test "they agree when replies are attached among mail that's often stray" (seed: u64) {
+  var rng = random.new(seed), following = List<Step>(), steps = List<Step>()
+  for who in Who.all {
+    name = Name.all[rng.below(Name.all.size)]
+    following.push(match rng.below(4) {
+      0 => :follow(who, :conversation, name)
+      1 => :follow_client(who, Client.all[rng.below(Client.all.size)])
+      else => :follow(who, :branch, name)
+    })
+  }
+
+  for name in Name.all {
+    max_references = if rng.below(2) == 0 { 0 } else { 4 }
+    steps.push(draw_mail(edit rng, name, max_references))
+    for _ in 0..2 {
+      steps.push(:attach(name, Name.all[rng.below(Name.all.size)]))
+    }
+  }
+
+  rng.shuffle(edit steps)
+  check_steps(following + steps)
 }
