@@ -77,6 +77,34 @@ test "a conversation may have 10,000 messages, and then not even a missing one c
   expect state.tree_heading("root") == "OK 10001"
 }
 
+test "a full deal takes an ATTACH that adds up to three places" {
+  var state = stuffed_deal()
+  for words in ["a", "a b c", "w", "w x y z"] { state.accept(words) }
+  expect state.attach("w", "deal") fails :too_many
+  expect state.attach("deal", "z") fails :too_many
+  expect state.tree_heading("w") == "OK 4" and state.tree_heading("deal") == "OK 10000"
+
+  state.attach("a", "deal")
+  state.attach("deal", "lost")
+  expect state.heard("ann", after: 101) == ["102 found a", "103 found c"]
+  expect state.tree_heading("deal") == "OK 10004"
+}
+
+test "an ATTACH counts the messages that it merges, and adds none" {
+  var state = State.new()
+  for i in 0..9_997 { state.accept("root lost{i} reply{i}") }
+  for words in ["root", "stray", "another"] { state.accept(words) }
+  state.attach("stray", "root")
+  state.accept("root last")
+
+  // It has 10,000 messages now.
+  expect state.publish(mail_of("root next")) fails :too_many
+  expect state.attach("another", "root") fails :too_many
+  state.attach("stray", "root")
+  state.attach("root", "top")
+  expect state.tree_heading("root") == "OK 19998"
+}
+
 test "a merge is accepted however many people are to hear of it" {
   set_time_limit(120s)
   var state = State.new()
@@ -133,11 +161,11 @@ fn connected(mails: [Mail], id: MessageId) -> Set<MessageId> {
   }
 }
 
-// The limit in the ticket's words.
+// The limit in the ticket's words. An ATTACH is given as its reply again, with the one reference.
 fn should_accept(accepted: [Mail], mail: Mail, limit: Int) -> Bool {
   with_it = accepted + [mail]
   places = connected(with_it, mail.id)
-  messages = with_it.count(other => places.has(other.id))
+  messages = places.count(id => with_it.any(other => other.id == id))
   places.size <= limit
     or (messages <= limit and places.any(id => places.size <= connected(accepted, id).size + 3))
 }
@@ -165,5 +193,38 @@ test "mail is accepted just as a plain model says, whoever follows it" (seed: u6
 
     expect state.conversations.places(state.conversations.label_of(mail.id)).sorted()
       == connected(accepted, mail.id).keys().sorted()
+  }
+}
+
+fn State.publish_or_attach(edit self, mail: Mail, limit: Int) {
+  if @messages.has(mail.id) {
+    @attach(mail.id, mail.references[0], limit)
+  } else {
+    published = @publish(mail, limit)
+    expect published == :new
+  }
+}
+
+test "so is an ATTACH, and the mail after it" (seed: u64) {
+  var rng = random.new(seed), state = State.new(), accepted = List<Mail>()
+  limit = 1 + rng.below(8)
+  var numbers = List.filled_by(15, i => i + 1)
+  rng.shuffle(edit numbers)
+  for number in numbers {
+    // A parent has a lower number, so there's no loop. It may be one that never comes.
+    parent = id_of("{["", "", "lost"][rng.below(3)]}{rng.below(number)}")
+    state.follow("{rng.below(3)}", :conversation(parent))
+
+    // Most replies come without it first.
+    for mail in [mail_of("{number}"), mail_of("{parent} {number}")].last_items(1 + rng.below(3)) {
+      if should_accept(accepted, mail, limit) {
+        state.publish_or_attach(mail, limit)
+        accepted.push(mail)
+      } else {
+        expect state.publish_or_attach(mail, limit) fails :too_many
+      }
+
+      expect state.tree_heading(parent) == "OK {connected(accepted, parent).size}"
+    }
   }
 }

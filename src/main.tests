@@ -699,6 +699,27 @@ test "when a customer's mail races with their followers, each hears of each mess
   })
 }
 
+test "when feeders race to attach a reply, or to close a loop, just one of them wins" {
+  with_server(() => {
+    sign_in_feeder("second")
+    sign_in("ann", on: "ann")
+    for id in ["a", "b", "r"] { expect publish(id) == "OK new <{id}>\n" }
+    (id, parent, refusal) = each(("r", "b", "ERR has_parent\n"), ("a", "r", "ERR loop\n"))
+
+    simulate(only: [], () => {
+      (first, second, ann) = tasks.all(
+        () => attach("r", "a"),
+        () => attach(id, parent, on: "second"),
+        () => send("ann", "LISTEN 0\nFOLLOW CONVERSATION <r>\n"),
+      )
+      expect [first, second].sorted() == [refusal, "OK\n"]
+      (below, above) = if first == "OK\n" { ("r", "a") } else { (id, parent) }
+      expect outline("r") == "OK 2, 0 <{above}>, 1 <{below}>"
+      expect announced(ann + receive("ann")) == ["<{above}>", "<{below}>"].sorted()
+    })
+  })
+}
+
 // A request whose connection was lost may still be on its way to a slow disk.
 fn let_saves_end() { scenarios.wait(1m) }
 
@@ -748,6 +769,35 @@ test "a retry while the first try is still being saved adds no repeat" {
   })
 }
 
+test "whatever fails in an ATTACH, it's kept whole if either of two tries is confirmed" {
+  with_server(() => {
+    for id in ["a", "r"] { expect publish(id) == "OK new <{id}>\n" }
+    sign_in_feeder("second")
+    sign_in("ann", on: "ann")
+    expect send("ann", "FOLLOW BRANCH <a>\nLISTEN 1\n") == "OK\nOK 1\n"
+
+    // The later try changes nothing, but its OK still has to wait for the disk.
+    ((first, second), pushed) = simulate(() => {
+      (tasks.all(() => attach("r", "a"), () => attach("r", "a", on: "second")), receive("ann"))
+    })
+
+    was_confirmed = first == "OK\n" or second == "OK\n" or pushed.contains("NOTICE")
+    power_loss()
+    start([])
+
+    whole: List<Text> = ["OK 2", "NOTICE 2 found <r>"]
+    sign_in("ann", on: "later")
+    kept = headings(send("later", "LISTEN 1\n"))
+    expect kept == whole or (kept == ["OK 1"] and not was_confirmed)
+    expect outline("r") == if kept == whole { "OK 2, 0 <a>, 1 <r>" } else { "OK 1, 0 <r>" }
+
+    sign_in_feeder("retry")
+    expect attach("r", "a", on: "retry") == "OK\n"
+    sign_in("ann", on: "last")
+    expect headings(send("last", "LISTEN 1\n")) == whole
+  })
+}
+
 test "whatever fails in a FOLLOW or an UNFOLLOW, it's kept whole if confirmed, and else whole or not at all" {
   with_server(() => {
     for id in ["a", "x"] { publish_from(id, "jo@{id}") }
@@ -776,6 +826,7 @@ fn draw_request(edit rng: random.Rng, caller: Str) -> Text {
   ids = List.filled_by(3, _ => "<{rng.below(6)}>")
   domain = "@{rng.below(3)}"
   if caller == "feeder" {
+    if rng.below(4) == 0 { return "ATTACH {ids[0]} {ids[1]}\n" }
     references = ids[1..][..rng.below(3)].join(" ")
     return "PUBLISH\nMessage-ID: {ids[0]}\nFrom: jo{domain}\nReferences: {references}\n\n"
   }
@@ -811,7 +862,13 @@ fn seen_by_ann(events: [Event]) -> List<Text> {
           if caller == "feeder" { sign_in_feeder("once") } else { sign_in(caller, on: "once") }
           reply = send("once", text)
           scenarios.close("once")
-          expect reply.starts_with("OK") or reply == "ERR ahead\n" or reply == "ERR not_following\n"
+          refusals: List<Text> = if text.starts_with("ATTACH") {
+            ["ERR no_message\n", "ERR has_parent\n", "ERR loop\n"]
+          } else {
+            ["ERR ahead\n", "ERR not_following\n"]
+          }
+
+          expect reply.starts_with("OK") or refusals.has(reply)
           if caller == "ann" or caller == "feeder" { seen.push(reply) }
         }
         :restart => {
