@@ -57,6 +57,9 @@ class Client:
         header = f"Message-ID: <{id}>\nFrom: {sender}\nSubject: {subject}\nReferences: {listed}"
         return self.ask(f"PUBLISH\n{header}\n")
 
+    def attach(self, reply, parent):
+        return self.ask(f"ATTACH <{reply}> <{parent}>")
+
     def read_notices(self, first, count):
         """Returns the messages that they announce."""
         notices = [self.read().split(" ", 4) for _ in range(count)]
