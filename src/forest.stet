@@ -44,6 +44,8 @@ pub fn Forest.parent_of(self, id: MessageId) -> MessageId? { @links.read(id, lin
 
 // The parent of `id`, unless that's a guess.
 pub fn Forest.stated_parent(self, id: MessageId) -> MessageId? {
+  claim result == @own_parent(id)
+
   link = try @links.get(id)
   if link.is_guess { none } else { link.parent }
 }
@@ -223,6 +225,12 @@ pub fn Forest.thread(edit self, id: MessageId, references: [MessageId]) -> List<
   claim @stays_with(old self, id, references, result)
   claim @keeps_own_parents_except(old self, id)
   claim if references.last() is some(parent) { @own_parent(id) == parent or @is_under(parent, id) }
+  claim if (old self).own_links_stand_alone() { @own_links_stand_alone() }
+
+  // No guess can keep it from its parent.
+  claim if references.last() is some(parent) and (old self).is_free_to_link(id, parent) {
+    @own_parent(id) == parent
+  }
 
   var moved = List<MessageId>()
   parent = references.last() else return moved
@@ -236,6 +244,7 @@ pub fn Forest.thread(edit self, id: MessageId, references: [MessageId]) -> List<
 
   guesses = @linked_above(id)
   prove @stays_with(old self, id, references, guesses)
+  proof same_own_top(old self, self, parent, id)
   if @is_in_branch(parent, id) { @drop_guesses_between(parent, id) }
   prove @stays_with(old self, id, references, moved)
     and @stays_with(old self, id, references, guesses)
@@ -258,6 +267,14 @@ pub fn Forest.thread(edit self, id: MessageId, references: [MessageId]) -> List<
 // Whether `parent` is `id`, or is below it by links that can't be replaced. It's for an `id` that
 // has no stated parent yet.
 pub fn Forest.would_loop(self, id: MessageId, parent: MessageId) -> Bool {
+  claim result == @has_own_top(parent, id)
+
+  prove every steps: Steps {
+    if @reaches_own_top(parent, id, steps.count) { @is_under(parent, id) }
+  } by {
+    under_own_top(self, parent, id, steps.count)
+  }
+
   // The first test saves a walk if `id` has no replies.
   @is_in_branch(parent, id) and @top_of_own_links(parent) == id
 }
@@ -265,12 +282,18 @@ pub fn Forest.would_loop(self, id: MessageId, parent: MessageId) -> Bool {
 // Goes up from `id` for as long as the links are messages' own.
 fn Forest.top_of_own_links(self, id: MessageId) -> MessageId {
   claim @own_parent(result) is none
+  claim every place: MessageId { @has_own_top(id, place) == (place == result) }
   claim every conversations: Conversations {
     if @stays_within(conversations) { conversations.label_of(result) == conversations.label_of(id) }
   }
 
   var top = id
-  while @links.get(top) is some(link) and not link.is_guess { top = link.parent }
+  while @links.get(top) is some(link) and not link.is_guess {
+    invariant every place: MessageId { @has_own_top(id, place) == @has_own_top(top, place) }
+
+    proof own_top_is_parents(self, top, link.parent)
+    top = link.parent
+  }
 
   top
 }
@@ -280,6 +303,7 @@ fn Forest.top_of_own_links(self, id: MessageId) -> MessageId {
 // moved to make it so, if any was.
 fn Forest.guess_above(edit self, earlier: MessageId, later: MessageId) -> MessageId? {
   claim @keeps_own_parents(old self)
+  claim if (old self).own_links_stand_alone() { @own_links_stand_alone() }
   claim if (old self).has_no_loop() { @has_no_loop() }
   claim if result is some(top) {
     @gains_only(old self, top, earlier)
@@ -336,6 +360,8 @@ fn Forest.drop_guesses_between(edit self, id: MessageId, top: MessageId) {
   claim if (old self).has_no_loop() { @has_no_loop() }
   claim @gains_links_only_at(old self, [])
   claim @keeps_own_parents(old self)
+  claim if (old self).own_links_stand_alone() { @own_links_stand_alone() }
+  claim if (old self).is_free_to_link(top, id) { not @is_under(id, top) }
 
   child = @top_of_own_links(id)
   kept = @linked_above(child).filter(above => not @is_in_branch(above, top))
@@ -346,6 +372,9 @@ fn Forest.drop_guesses_between(edit self, id: MessageId, top: MessageId) {
   }
 
   proof relinking_makes_no_loop(old self, self, child)
+  prove if (old self).is_free_to_link(top, id) { not @is_under(id, top) } by {
+    leaves_with_own_top(old self, self, id, child, top)
+  }
 }
 
 // Every new link is made here. `added` is the one place in it that may be new. A link that would
@@ -357,6 +386,9 @@ fn Forest.try_link(edit self, child: MessageId, link: Link, added: MessageId) ->
   claim result == not (old self).is_under(added, child)
   claim @keeps_own_parents_except(old self, child)
   claim if result { @links.row(child) == link }
+  claim if (old self).own_links_stand_alone() and (link.is_guess or link.also_above.is_empty()) {
+    @own_links_stand_alone()
+  }
 
   if @is_in_branch(added, child) { return false }
   @links.put(child, link)

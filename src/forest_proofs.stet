@@ -25,7 +25,7 @@ pub spec fn Forest.has_no_loop(self) -> Bool {
   }
 }
 
-// The parent that `id` has from its own header. It's above `id`, and TREE shows `id` under it.
+// The parent that `id` has from its own header or an ATTACH. TREE shows `id` directly under it.
 pub spec fn Forest.own_parent(self, id: MessageId) -> MessageId? {
   link = try @links.row(id)
   if link.is_guess { none } else { link.parent }
@@ -497,5 +497,139 @@ proof fn relinking_makes_no_loop(before: Forest, after: Forest, child: MessageId
     } by {
       link_is_in_no_loop(before, after, child, id, next)
     }
+  }
+}
+
+// ## Why only messages' own links can keep a reply from its parent
+
+// Whether a place that has its own parent is linked up to no other.
+pub spec fn Forest.own_links_stand_alone(self) -> Bool {
+  every id: MessageId {
+    if @links.row(id) is some(link) { link.is_guess or link.also_above.is_empty() }
+  }
+}
+
+spec fn Forest.reaches_own_top(self, id: MessageId, top: MessageId, steps: Int) -> Bool {
+  parent = @own_parent(id) else return id == top
+  steps > 0 and @reaches_own_top(parent, top, steps - 1)
+}
+
+// Whether the way up from `id`, by messages' own links alone, ends at `top`.
+pub spec fn Forest.has_own_top(self, id: MessageId, top: MessageId) -> Bool {
+  opaque
+  any steps: Steps { @reaches_own_top(id, top, steps.count) }
+}
+
+// Whether `id` has no parent of its own, and nothing but guesses could have `parent` below it.
+pub spec fn Forest.is_free_to_link(self, id: MessageId, parent: MessageId) -> Bool {
+  @own_links_stand_alone() and @own_parent(id) is none and not @has_own_top(parent, id)
+}
+
+proof fn reached_own_top(forest: Forest, id: MessageId, top: MessageId, steps: Steps) {
+  claim if forest.reaches_own_top(id, top, steps.count) { forest.has_own_top(id, top) }
+}
+
+proof fn own_top_is_parents(forest: Forest, id: MessageId, parent: MessageId) {
+  require forest.own_parent(id) == parent
+  claim every top: MessageId {
+    forest.has_own_top(id, top) == forest.has_own_top(parent, top)
+  }
+
+  prove every top: MessageId, steps: Steps {
+    if forest.reaches_own_top(id, top, steps.count) { forest.has_own_top(parent, top) }
+  } by {
+    reached_own_top(forest, parent, top, Steps { count: steps.count - 1 })
+  }
+
+  prove every top: MessageId, steps: Steps {
+    if forest.reaches_own_top(parent, top, steps.count) { forest.has_own_top(id, top) }
+  } by {
+    reached_own_top(forest, id, top, Steps { count: max(steps.count, 0) + 1 })
+  }
+}
+
+proof fn under_own_top(forest: Forest, id: MessageId, top: MessageId, steps: Int) {
+  require forest.reaches_own_top(id, top, steps)
+  claim forest.is_under(id, top)
+
+  if steps > 0 and forest.own_parent(id) is some(parent) {
+    under_own_top(forest, parent, top, steps - 1)
+    under_through(forest, id, parent, top)
+  }
+}
+
+proof fn same_own_way(before: Forest, after: Forest, id: MessageId, top: MessageId, steps: Int) {
+  require after.keeps_own_parents(before)
+  claim after.reaches_own_top(id, top, steps) == before.reaches_own_top(id, top, steps)
+
+  if steps > 0 and before.own_parent(id) is some(parent) {
+    same_own_way(before, after, parent, top, steps - 1)
+  }
+}
+
+proof fn same_own_top(before: Forest, after: Forest, id: MessageId, top: MessageId) {
+  require after.keeps_own_parents(before)
+  claim after.has_own_top(id, top) == before.has_own_top(id, top)
+  prove every steps: Steps {
+    after.reaches_own_top(id, top, steps.count) == before.reaches_own_top(id, top, steps.count)
+  } by {
+    same_own_way(before, after, id, top, steps.count)
+  }
+}
+
+proof fn no_way_up(forest: Forest, id: MessageId, top: MessageId) {
+  require id != top, every next in forest.above(id) { not forest.is_under(next, top) }
+  claim not forest.is_under(id, top)
+  prove every steps: Steps {
+    every next in forest.above(id) { not forest.reaches(next, top, steps.count - 1) }
+  } by {
+    if forest.reaches(next, top, steps.count - 1) {
+      reached(forest, next, top, Steps { count: steps.count - 1 })
+    }
+  }
+}
+
+// Every way up from `id` goes through `child`, which is outside the branch under `top`.
+proof fn outside_with_own_top(
+  forest: Forest,
+  id: MessageId,
+  child: MessageId,
+  top: MessageId,
+  steps: Int,
+) {
+  require forest.own_links_stand_alone(), forest.reaches_own_top(id, child, steps)
+  require forest.own_parent(top) is none, not forest.is_under(child, top)
+  claim not forest.is_under(id, top)
+
+  if steps > 0 and forest.own_parent(id) is some(parent) {
+    outside_with_own_top(forest, parent, child, top, steps - 1)
+    no_way_up(forest, id, top)
+  }
+}
+
+// Once `child` has lost its links into the branch under `top`, `id` is out of that branch too.
+proof fn leaves_with_own_top(
+  before: Forest,
+  after: Forest,
+  id: MessageId,
+  child: MessageId,
+  top: MessageId,
+) {
+  require before.is_free_to_link(top, id), before.has_own_top(id, child)
+  require after.keeps_own_parents(before), after.own_links_stand_alone()
+  require after.gains_links_only_at(before, [])
+  require every next in after.above(child) { not before.is_under(next, top) }
+  claim not after.is_under(id, top)
+
+  prove every next in after.above(child) { not after.is_under(next, top) } by {
+    if after.is_under(next, top) { branch_grows_at_changes(before, after, Set(), next, top) }
+  }
+
+  no_way_up(after, child, top)
+  same_own_top(before, after, id, child)
+  prove every steps: Steps {
+    if after.reaches_own_top(id, child, steps.count) { not after.is_under(id, top) }
+  } by {
+    outside_with_own_top(after, id, child, top, steps.count)
   }
 }

@@ -60,6 +60,9 @@ pub State is saved_state.Stored {
     if not tx.skips_proof {
       proved require if before.is_valid() { after.is_valid() }
       proved require if before.is_valid() { after.adds_only_due_notices(before.notices) }
+
+      // Nothing moves a reply from the parent that its header or an ATTACH gave it.
+      proved require after.keeps_parents(before)
     }
   }
 }
@@ -106,17 +109,7 @@ pub fn State.publish(edit self, mail: Mail, max_size: Int = max_conversation_siz
 
   // Nothing else joins two conversations, whatever their subjects or senders, and none is ever
   // split.
-  claim every a: MessageId {
-    every b: MessageId {
-      if (old self).are_together(a, b) {
-        @are_together(a, b)
-      } else if @are_together(a, b) {
-        (old self).is_named_by(a, mail) and (old self).is_named_by(b, mail)
-      } else {
-        true
-      }
-    }
-  }
+  claim @joins_only(old self, mail)
 
   if @messages.has(mail.id) { return :duplicate }
   @take_in(mail, max_size)
@@ -130,6 +123,40 @@ pub fn State.attach(
   parent: MessageId,
   max_size: Int = max_conversation_size,
 ) {
+  claim identical(@messages, old @messages)
+  claim @notices.has_all_of(old @notices)
+  claim @follows.has_same_follows(old @follows)
+  claim if succeeds and (old self).is_valid() { @is_valid() }
+  claim if succeeds and (old self).is_valid() { @adds_only_due_notices(old @notices) }
+
+  // It does what was asked or nothing at all, and takes no other message from its own parent.
+  claim if succeeds and (old self).is_valid() { @forest.own_parent(reply) == parent }
+  claim if fails { identical(self, old self) }
+  claim @forest.keeps_own_parents_except(old @forest, reply)
+
+  // These are its only refusals, and it joins just the two conversations.
+  claim if (old @messages).row(reply) is some(saved) {
+    if (old @forest).own_parent(reply) == parent {
+      succeeds and identical(self, old self)
+    } else if (old @forest).own_parent(reply) is not none {
+      fails Rejection.has_parent
+    } else if (old @forest).has_own_top(parent, reply) {
+      fails Rejection.loop
+    } else if room_for(
+      with_parent(reply, saved, parent),
+      old @conversations,
+      old @messages,
+      old @message_counts,
+      max_size,
+    ) == :full {
+      fails Rejection.too_many
+    } else {
+      succeeds and @joins_only(old self, with_parent(reply, saved, parent))
+    }
+  } else {
+    fails Rejection.no_message
+  }
+
   message = @messages.get(reply) else fail Rejection.no_message
   if @forest.stated_parent(reply) is some(stated) {
     if stated != parent { fail Rejection.has_parent }
@@ -137,14 +164,55 @@ pub fn State.attach(
   }
 
   if @forest.would_loop(reply, parent) { fail Rejection.loop }
+  @take_in(with_parent(reply, message, parent), max_size)
+}
 
-  customers = message.customers()
-  @take_in(Mail { id: reply, references: [parent], summary: message.summary, customers }, max_size)
+// The mail that a message would have been, had it named just this parent.
+fn with_parent(id: MessageId, message: Message, parent: MessageId) -> Mail {
+  Mail { id, references: [parent], summary: message.summary, customers: message.customers() }
 }
 
 // Saves a mail unless it has arrived before, puts it where its references say, and tells those who
 // should hear.
 fn State.take_in(edit self, mail: Mail, max_size: Int) {
+  proved require every writer: Customer {
+    if @messages.row(mail.id) is not none {
+      messages.is_from(@messages, mail.id, writer) == mail.customers.has(writer)
+    }
+  }
+
+  claim @notices.has_all_of(old @notices)
+  claim @follows.has_same_follows(old @follows)
+  claim if succeeds and (old self).is_valid() { @is_valid() }
+  claim if succeeds and (old self).is_valid() { @adds_only_due_notices(old @notices) }
+  claim if room_for(mail, old @conversations, old @messages, old @message_counts, max_size)
+      != :full {
+    succeeds
+  } else {
+    fails Rejection.too_many
+  }
+
+  claim if fails { identical(self, old self) }
+  claim if fails or (old @messages).has(mail.id) {
+    identical(@messages, old @messages)
+  } else {
+    @messages.differs_only_at(old @messages, mail.id)
+      and @messages.row(mail.id) is some(message)
+      and message.summary == mail.summary
+      and message.customers() == mail.customers
+  }
+
+  claim @joins_only(old self, mail)
+  claim if succeeds {
+    every id in mail.references + mail.other_parents { @are_together(id, mail.id) }
+  }
+
+  claim @forest.keeps_own_parents_except(old @forest, mail.id)
+  claim if succeeds and mail.references.last() is some(parent) {
+    @forest.own_parent(mail.id) == parent
+      or (@forest.is_under(parent, mail.id) and not (old @forest).is_free_to_link(mail.id, parent))
+  }
+
   room = room_for(mail, @conversations, @messages, @message_counts, max_size)
   if room is :full { fail Rejection.too_many }
 

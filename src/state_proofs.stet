@@ -4,6 +4,7 @@ part of state
 // Every change is proved to keep this true.
 pub spec fn State.is_valid(self) -> Bool {
   @forest.has_no_loop()
+    and @forest.own_links_stand_alone()
     and @forest.stays_within(@conversations)
     and @follows.is_filed_by(@conversations)
     and @follows.has_exact_reach(@messages, @conversations)
@@ -21,6 +22,30 @@ spec fn State.are_together(self, a: MessageId, b: MessageId) -> Bool {
 spec fn State.is_named_by(self, id: MessageId, mail: Mail) -> Bool {
   @are_together(id, mail.id)
     or any earlier in mail.references + mail.other_parents { @are_together(id, earlier) }
+}
+
+// Whether no conversation has been split, and none has been joined that the mail doesn't name.
+spec fn State.joins_only(self, before: State, mail: Mail) -> Bool {
+  every a: MessageId {
+    every b: MessageId {
+      if before.are_together(a, b) {
+        @are_together(a, b)
+      } else if @are_together(a, b) {
+        before.is_named_by(a, mail) and before.is_named_by(b, mail)
+      } else {
+        true
+      }
+    }
+  }
+}
+
+// Whether each message that had a parent from its header or an ATTACH is still directly under it.
+spec fn State.keeps_parents(self, before: State) -> Bool {
+  every id: MessageId {
+    if before.messages.row(id) is not none and before.forest.own_parent(id) is some(parent) {
+      @forest.own_parent(id) == parent
+    }
+  }
 }
 
 spec fn State.has_written(self, writer: Customer, label: Label) -> Bool {
@@ -100,7 +125,7 @@ spec fn State.is_same_for_others(self, before: State, person: Person) -> Bool {
 
 // ## Why a mail's audience has everyone who is due a notice
 
-// What `State.publish` works out for a mail, under the names that it has there.
+// What `State.take_in` works out for a mail, under the names that it has there.
 spec data Threading {
   mail: Mail,
   parts: List<Label>,
@@ -127,7 +152,7 @@ spec fn has_merged(
 // Whether this is `before` once the mail has been saved, merged and threaded.
 spec fn State.is_after_mail(self, before: State, done: Threading) -> Bool {
   @messages.differs_only_at(before.messages, done.mail.id)
-    and before.messages.row(done.mail.id) is none
+    and (before.messages.row(done.mail.id) is none or identical(@messages, before.messages))
     and (every writer: Customer {
       messages.is_from(@messages, done.mail.id, writer) == done.mail.customers.has(writer)
     })
