@@ -289,6 +289,7 @@ fn Forest.top_of_own_links(self, id: MessageId) -> MessageId {
 
   var top = id
   while @links.get(top) is some(link) and not link.is_guess {
+    // The rest of the way ends where the whole way does.
     invariant every place: MessageId { @has_own_top(id, place) == @has_own_top(top, place) }
 
     proof own_top_is_parents(self, top, link.parent)

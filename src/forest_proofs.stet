@@ -577,18 +577,6 @@ proof fn same_own_top(before: Forest, after: Forest, id: MessageId, top: Message
   }
 }
 
-proof fn no_way_up(forest: Forest, id: MessageId, top: MessageId) {
-  require id != top, every next in forest.above(id) { not forest.is_under(next, top) }
-  claim not forest.is_under(id, top)
-  prove every steps: Steps {
-    every next in forest.above(id) { not forest.reaches(next, top, steps.count - 1) }
-  } by {
-    if forest.reaches(next, top, steps.count - 1) {
-      reached(forest, next, top, Steps { count: steps.count - 1 })
-    }
-  }
-}
-
 // Every way up from `id` goes through `child`, which is outside the branch under `top`.
 proof fn outside_with_own_top(
   forest: Forest,
@@ -603,7 +591,6 @@ proof fn outside_with_own_top(
 
   if steps > 0 and forest.own_parent(id) is some(parent) {
     outside_with_own_top(forest, parent, child, top, steps - 1)
-    no_way_up(forest, id, top)
   }
 }
 
@@ -625,7 +612,6 @@ proof fn leaves_with_own_top(
     if after.is_under(next, top) { branch_grows_at_changes(before, after, Set(), next, top) }
   }
 
-  no_way_up(after, child, top)
   same_own_top(before, after, id, child)
   prove every steps: Steps {
     if after.reaches_own_top(id, child, steps.count) { not after.is_under(id, top) }
