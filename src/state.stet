@@ -169,6 +169,8 @@ pub fn State.attach(
 
 // The mail that a message would have been, had it named just this parent.
 fn with_parent(id: MessageId, message: Message, parent: MessageId) -> Mail {
+  claim result.id == id and result.references == [parent] and result.other_parents.is_empty()
+
   Mail { id, references: [parent], summary: message.summary, customers: message.customers() }
 }
 
