@@ -58,8 +58,9 @@
 - A mail is accepted if its conversation would then have at most 10,000 places. If it would have more, it must have at most 10,000 messages that have arrived, and at most 3 more places than the largest of the conversations that the mail touches had before. The mail's own place, newly held places and the places of smaller conversations that it merges all count toward the 3. Any other mail gets `ERR too_many` and changes nothing, and may be sent again later. A duplicate always gets `OK duplicate`.
 - An ATTACH has the same limit, but adds no message. So a conversation with 10,000 messages still takes one that brings in no others. One that changes nothing always gets `OK`.
 - A person may have 1,000 follows, of which each customer is one. One more gets `ERR too_many` and changes nothing.
-- One mail may bring any number of notices. Other writes wait for it, and reads go on meanwhile.
+- One mail or ATTACH may bring any number of notices. Other writes wait for it, and reads go on meanwhile.
   - The largest merge has 10,000 messages in about 39,700 places. For 100 followers, it takes about 7 s and 700 MB with identifiers of 40 bytes, or 20 to 30 s and 4.4 GB with the longest (slow/largest_merge.py, on 4 cores). Both grow in step with the followers, and the memory limit should be twice the figure.
+  - An ATTACH that makes that merge costs the same. A conversation can pass 39,700 places by at most one for each ATTACH to a parent that nothing had named.
   - Reads pause only while the notices are written to disk, which for those two is 0.1 s and 1.5 s. For 250 followers and the longest identifiers, it was 18 s.
   - A mail that takes over two minutes is worked out twice.
   - Hostile mail in the largest conversation takes about 10 s, or 30 s and 3.6 GB if 100 people each follow a different branch that it moves.

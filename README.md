@@ -54,6 +54,7 @@ Lines end in LF or CR LF. The first is `FEEDER token` or `STAFF token`, and anyo
 | Who | Request | Reply |
 |-|-|-|
 | Feeder | `PUBLISH`, then a mail's header and one empty line | `OK new <id>` or `OK duplicate <id>`, once it's on disk |
+| | `ATTACH <reply> <parent>` | `OK`, once it's on disk. It supplies the reference that the reply lacked |
 | Staff | `FOLLOW CONVERSATION <id>` | `OK`. It covers all that references connect to that message, which needn't have arrived |
 | | `FOLLOW BRANCH <id>` | `OK`. It covers that message and the replies below it |
 | | `FOLLOW CUSTOMER customer` | `OK`. It covers all of each conversation that has a message from that customer, now or later |
@@ -66,6 +67,19 @@ Lines end in LF or CR LF. The first is `FEEDER token` or `STAFF token`, and anyo
 A notice is `NOTICE number reason <id> scope <followed-id> date from subject`. The last three are JSON strings, as in TREE. For a customer's follow, it has `customer @acme.example` in place of `scope <followed-id>`. If several follows cover the message, it names any one. The reason is `new` for a mail that has just arrived, `found` for an earlier one that's now known to belong, or `existing` for one that was there when the follow began. Each person's numbers count from 1. **Keep the last number that you handled, and give it to LISTEN when you reconnect,** and you get each notice exactly once.
 
 src/rejection.stet explains each `ERR` word. After `ERR down` or no reply, send the request again, which is always safe. The broker closes the connection after a failed sign-in or a line that isn't one of the caller's commands. When it ends one for its own reasons, it says `BYE` and `full`, `idle`, `too_long` or `shutdown`. NOTES.md has the quotas and the finer rules.
+
+### ATTACH
+Some systems send replies with no references. When the feeder learns where one belongs, `ATTACH <reply> <parent>` puts it directly under that parent, along with its own replies, whatever other mails' References have suggested. Their conversations merge, and followers get `found` notices of what they now cover. The parent needn't have arrived. It isn't an arrival, so it doesn't make a conversation more recent in FIND. **It can't be undone, and nothing later moves the reply.**
+
+If the reply's own header, or an earlier ATTACH, has put it under that parent already, it gets `OK` and nothing changes. Nor does anything change after one of these:
+
+| `ERR` | When |
+|-|-|
+| `args` | It has anything but two identifiers, written as for FOLLOW |
+| `no_message` | The reply hasn't arrived |
+| `has_parent` | The reply's own header, or an earlier ATTACH, has put it under another parent |
+| `loop` | The parent is the reply itself, or is below it by messages' own headers and ATTACHes alone |
+| `too_many` | The conversation would be over its limit, which is as for a mail, except that no message is added |
 
 ### Customers
 A customer is an address, as in `jo@acme.example`, or every address at exactly one domain, as in `@acme.example`, without its subdomains. It's one word of at most 254 bytes of printable ASCII, with no angle bracket, and one `@`, which isn't last. Case is ignored.
@@ -92,8 +106,14 @@ The proofs take the store library's word for how its tables work, and don't cove
 - A mail that's accepted as new joins the conversations of all the references that were read from it. Publishing joins no others, whatever their subjects or senders are, and never splits one. Reading the identifiers from a header is only tested, and NOTES.md says which are left out.
 - A new reply is linked below the parent that was read from it, unless that parent is linked below the reply. No later mail changes that link. Links that are guessed from the rest of a mail's References are only tested, as is how TREE shows them all.
 
+**Attaching**
+- An ATTACH that's accepted leaves the reply linked directly under that parent, whatever had been guessed. No later change of any kind moves it, or moves any message from the parent that its header put it under. That TREE shows the link is only tested.
+- An ATTACH that's refused, or that repeats the reply's own parent, changes nothing.
+- It gets `no_message`, `has_parent` and `loop` just as the table above says. Otherwise, apart from `ERR down` and bad arguments, it's refused only if the test for room says so. That this test is the limit in NOTES.md is only tested, as is reading the request.
+- It joins the two conversations and no others, and splits none. It changes no message, nor their order of arrival, nor anyone's follows.
+
 **Who hears of what**
-- After every change, merges included, each person has a notice of every message in what they follow.
+- After every change, merges and ATTACHes included, each person has a notice of every message in what they follow.
 - A notice is only made of a message that has arrived, and it names a follow that its person has and that covers the message.
 - In those two, a branch is all that the broker has linked below its top. That the guessed links are the right ones for the mail is only tested, as are a notice's reason and the order of notices that are made together.
 - In those two, a customer's follow covers just the conversations that have a message from that customer. Which customers a From field stands for is only tested, though reading one is proved never to panic or loop.
@@ -110,7 +130,7 @@ The proofs take the store library's word for how its tables work, and don't cove
 - Each batch for a listener has that person's next notices, with none skipped or repeated. It's empty only if there are no more, and it's handed to the connection once. That the first starts at LISTEN's number, that a listener keeps its place across other requests, that it's woken for news, and the wording of each line are only tested.
 
 **Whose it is**
-- A connection is served as a feeder, or under a person's name, only once the token library has accepted a token from that list, with that name. It then follows, unfollows, lists, finds and listens only as that person. The limits in package.stet let only the feeder's code publish.
+- A connection is served as a feeder, or under a person's name, only once the token library has accepted a token from that list, with that name. It then follows, unfollows, lists, finds and listens only as that person. The limits in package.stet let only the feeder's code publish or attach.
 - FOLLOW and UNFOLLOW change the one follow that they name, and leave the mail, and everyone else's follows and notices, as they were. Apart from `ERR down` and bad arguments, they're refused only for the person's own quota, or for a follow that isn't there.
 - Someone else's FOLLOW or UNFOLLOW makes no difference to what FOLLOWING, TREE, FIND or LISTEN would then give me, or to whether my own would be refused (src/privacy.stet). That it makes none to the order and wording of my later notices is only tested. The proof leaves out timing, and what everyone shares: memory and the disk.
 
@@ -119,10 +139,10 @@ Every change is also checked as it runs: it may not alter or remove a message or
 ## What's only tested
 - Generated headers have to give the same identifiers in any field and charset, and among any stray lines. A standard one has to join just the messages that it names.
 - Generated display names and comments, full of other addresses, may not change a mail's sender.
-- Honest mail in generated orders has to give the true tree. When some of it never comes, a branch's follower has to hear just what the rest shows to be in that branch, in any order of arrival, and nothing outside the true branch.
-- On generated mail with broken references, conversations, notices for each kind of follow, and FIND's replies are compared with a plain model. That model takes its branches from the broker's links, and checks those only against the parents that messages name.
-- Under small limits, generated mail has to be accepted just as a plain model of the limit says, and no number of made-up identifiers may keep a reply out.
+- Honest mail in generated orders has to give the true tree. When some of it never comes, a branch's follower has to hear just what the rest shows to be in that branch, in any order of arrival, and nothing outside the true branch. That includes replies that come with no references and are attached later.
+- On generated mail with broken references, and ATTACHes among it, conversations, notices for each kind of follow, and FIND's replies are compared with a plain model. That model takes its branches from the broker's links, and checks those only against the parents that messages and ATTACHes name.
+- Under small limits, generated mail and ATTACHes have to be accepted just as a plain model of the limit says, and no number of made-up identifiers may keep a reply out.
 - Generated runs of the whole broker have to look the same to one person with and without other people's requests, and with and without power failures.
-- That what's confirmed or announced outlasts a crash is only tested, with simulated crashes and disk faults during PUBLISH, FOLLOW and UNFOLLOW. So are races, wrong tokens, and requests in the middle of a backlog.
-- test/run.py runs the built broker with 100 listeners, and at the largest sizes. test/moves.py runs a mail that moves a large branch many times. test/merges.py runs the largest conversation, and a crash straight after a large merge. test/memory.py runs a merge that doesn't fit in memory. test/customers.py runs FIND and customers' follows on 100,000 messages, and mail during the longest FIND. test/old_data.py opens data from before customers could be followed.
+- That what's confirmed or announced outlasts a crash is only tested, with simulated crashes and disk faults during PUBLISH, ATTACH, FOLLOW and UNFOLLOW. So are races, wrong tokens, and requests in the middle of a backlog.
+- test/run.py runs the built broker with 100 listeners, and at the largest sizes. test/moves.py runs a mail that moves a large branch many times. test/merges.py runs the largest conversation, and a crash straight after a large merge. test/attach.py does so for ATTACH, and attaches a chain of 10,000. test/memory.py runs a merge that doesn't fit in memory. test/customers.py runs FIND and customers' follows on 100,000 messages, and mail during the longest FIND. test/old_data.py opens data from before customers could be followed.
 - `slow/run.sh slow/*.py` runs 100 followers of the largest merge, and a merge that takes minutes. The gate leaves those out.
