@@ -99,39 +99,46 @@ It lists the conversations in which each word occurs within the From or the Subj
 ## What's proved
 The proofs take the store library's word for how its tables work, and don't cover panics, or running out of memory or time. Those about saved data hold for every change to a store that began empty. Nothing checks data that an earlier build saved.
 
+The rules below share five gaps. Each of these jobs is only tested:
+- **Reading requests and writing replies.** The proofs start from the identifiers and the sender that were read from a header. A mail that's misread can still be taken for a duplicate, or join the wrong deal, and REVIEWS.md has cases. What TREE shows, and the wording of every line, aren't proved either.
+- **Guessed links.** A message's own parent comes from its header or an ATTACH. All other links are guessed from other mails' References. A branch is all that's linked below its top, so a wrong guess can bring its followers the wrong mail, or leave some out.
+- **The limit on a conversation.** "No room" below means that the broker's test for room says so. It isn't proved that this test is the limit in NOTES.md, or that it lets anything in.
+- **The order of arrival.** FIND and notices go by a number that each message is given. It isn't proved that later mail gets a higher one.
+- **Saving.** Any write may get `ERR down`, which doesn't count as a refusal below. Its change may or may not have been saved.
+
 **Threads**
 - No message, or place held for one, is ever its own ancestor, and a branch lies within one conversation.
 - A saved message is never changed or removed, and publishing its identifier again changes nothing.
-- A new mail is refused only if the test for room in its conversation says so, and then nothing changes. That test isn't given anyone's follows or notices. That it's the limit in NOTES.md is only tested, as is that the store then saves a mail with any number of notices.
-- A mail that's accepted as new joins the conversations of all the references that were read from it. Publishing joins no others, whatever their subjects or senders are, and never splits one. Reading the identifiers from a header is only tested, and NOTES.md says which are left out.
-- A new reply is linked below the parent that was read from it, unless that parent is linked below the reply. No later mail changes that link. Links that are guessed from the rest of a mail's References are only tested, as is how TREE shows them all.
+- Once its header has been read, a new mail is refused only if there's no room, and then nothing changes. The test for room isn't given anyone's follows or notices.
+- A new mail joins the conversations of all its references. It joins no others, whatever their subjects or senders are, and never splits one.
+- A new reply is linked directly under its own parent, unless that parent is linked below the reply.
+- Once a message is under its own parent, nothing later moves it from there.
 
 **Attaching**
-- An ATTACH that's accepted leaves the reply linked directly under that parent, whatever had been guessed. No later change of any kind moves it, or moves any message from the parent that its header put it under. That TREE shows the link is only tested.
+- An ATTACH that's accepted leaves the reply directly under that parent, as its own, whatever had been guessed. It may also change guessed links elsewhere in the two conversations.
 - An ATTACH that's refused, or that repeats the reply's own parent, changes nothing.
-- It gets `no_message`, `has_parent` and `loop` just as the table above says. Otherwise, apart from `ERR down` and bad arguments, it's refused only if the test for room says so. That this test is the limit in NOTES.md is only tested, as is reading the request.
-- It joins the two conversations and no others, and splits none. It changes no message, nor their order of arrival, nor anyone's follows.
+- It gets `no_message`, `has_parent` and `loop` just as the table above says. Apart from those and bad arguments, it's refused only if there's no room.
+- It joins the two conversations and no others, and splits none. It changes no message, nor their order of arrival.
 
 **Who hears of what**
 - After every change, merges and ATTACHes included, each person has a notice of every message in what they follow.
-- A notice is only made of a message that has arrived, and it names a follow that its person has and that covers the message.
-- In those two, a branch is all that the broker has linked below its top. That the guessed links are the right ones for the mail is only tested, as are a notice's reason and the order of notices that are made together.
-- In those two, a customer's follow covers just the conversations that have a message from that customer. Which customers a From field stands for is only tested, though reading one is proved never to panic or loop.
-- Publishing never adds or removes anyone's follow, or changes its scope.
+- A notice is only made of a message that has arrived. It names one of that person's follows, which covers the message at that time. Its reason, and the order of notices that are made together, are only tested.
+- A customer's follow covers just the conversations that have a message from that customer.
+- PUBLISH and ATTACH never add or remove anyone's follow, or change its scope.
 
 **Finding**
-- FIND's matches are just the conversations that have a message and all of the words, each once, with its last message to arrive, and latest first. Case is folded by the Unicode library.
-- The first 50 are each given the state that the asker's follows make true.
-- A conversation's count of messages, and the wording of the reply, are only tested.
+- FIND matches just the conversations that have a message and all of the words, and each of them once. It searches only the 256 bytes that are kept of each From and Subject. Case is folded by the Unicode library.
+- Each match comes with its latest message, and the matches are listed latest first.
+- Each of the first 50 is rightly marked `followed`, `partly` or `unfollowed` for the person who asks. Its count of messages is only tested.
 
 **Never twice**
 - A person's saved notice of a message is never changed or removed. Notices are keyed by person and message, so there can't be a second one.
 - Each person's numbers run from 1, with no gap and no repeat.
-- Each batch for a listener has that person's next notices, with none skipped or repeated. It's empty only if there are no more, and it's handed to the connection once. That the first starts at LISTEN's number, that a listener keeps its place across other requests, that it's woken for news, and the wording of each line are only tested.
+- Each batch for a listener has that person's next notices, with none skipped or repeated. It's empty only if there are no more, and it's handed to the connection once. That the first starts at LISTEN's number, that a listener keeps its place across other requests, and that it's woken for news are only tested.
 
 **Whose it is**
 - A connection is served as a feeder, or under a person's name, only once the token library has accepted a token from that list, with that name. It then follows, unfollows, lists, finds and listens only as that person. The limits in package.stet let only the feeder's code publish or attach.
-- FOLLOW and UNFOLLOW change the one follow that they name, and leave the mail, and everyone else's follows and notices, as they were. Apart from `ERR down` and bad arguments, they're refused only for the person's own quota, or for a follow that isn't there.
+- FOLLOW and UNFOLLOW change the one follow that they name, and leave the mail, and everyone else's follows and notices, as they were. Apart from bad arguments, they're refused only for the person's own quota, or for a follow that isn't there.
 - Someone else's FOLLOW or UNFOLLOW makes no difference to what FOLLOWING, TREE, FIND or LISTEN would then give me, or to whether my own would be refused (src/privacy.stet). That it makes none to the order and wording of my later notices is only tested. The proof leaves out timing, and what everyone shares: memory and the disk.
 
 Every change is also checked as it runs: it may not alter or remove a message or a notice, or give two of a person's notices the same number.
