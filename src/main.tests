@@ -572,6 +572,66 @@ test "a reply can't be attached to itself, or to one of its own replies" {
   })
 }
 
+// ## Odd headers
+
+fn publish_with(id: Str, fields: Str = "Subject: Deal") {
+  expect send("feeder", "PUBLISH\nMessage-ID: <{id}>\n{fields}\n\n") == "OK new <{id}>\n"
+}
+
+// Ann follows the first of two deals. Each gets a reply with these fields, where ID is its parent.
+fn answer_two_deals(fields: Str) {
+  follow_and_listen("ann", "CONVERSATION <q1@x>")
+  for deal in 1..=2 { publish_with("q{deal}@x") }
+  for deal in 1..=2 {
+    publish_with("r{deal}@x", fields.replace("ID", "<q{deal}@x>"))
+  }
+}
+
+fn expect_reply_in_its_own_deal() {
+  expect headings(receive("ann")) == ["NOTICE 1 new <q1@x>", "NOTICE 2 new <r1@x>"]
+  expect outline("r1@x") == "OK 2, 0 <q1@x>, 1 <r1@x>"
+}
+
+fn each_unclear_wording() -> Str {
+  each(
+    "In-Reply-To: Message ID by Bo <bo@shop.example>",
+    "In-Reply-To: Ihre Nachricht ID von Bo <bo@shop.example>",
+    "In-Reply-To: <bo@shop.example> wrote in ID",
+  )
+}
+
+test "an address beside a reference doesn't merge two deals" {
+  with_server(() => {
+    answer_two_deals(
+      each(
+        `References: ID "Bo <bo@shop.example>"`,
+        "References: ID; from Bo <bo@shop.example> on Monday",
+        `In-Reply-To: Your message "<EXT> Quote from Acme" ID`,
+        "In-Reply-To: Message from Bo <bo@shop.example> from Monday ID",
+        "In-Reply-To: ID; from Bo <bo@shop.example> on Monday",
+      )
+    )
+    expect_reply_in_its_own_deal()
+  })
+}
+
+test "a reply whose In-Reply-To is unclear stays apart, and can be attached" {
+  with_server(() => {
+    answer_two_deals(each_unclear_wording())
+    expect headings(receive("ann")) == ["NOTICE 1 new <q1@x>"]
+    expect outline("r1@x") == "OK 1, 0 <r1@x>"
+    expect attach("r1@x", "q1@x") == "OK\n"
+    expect headings(receive("ann")) == ["NOTICE 2 found <r1@x>"]
+  })
+}
+
+test "References still place a reply whose In-Reply-To is unclear" {
+  with_server(() => {
+    answer_two_deals("{each_unclear_wording()}\nReferences: ID")
+    expect_reply_in_its_own_deal()
+  })
+}
+
 // ## Connections
 
 test "nothing runs without the right token" {
