@@ -1,7 +1,15 @@
 import random
 
-fn references_in(fields: Str) -> List<MessageId> {
-  (parse("Message-ID: <me@x>\n{fields}\n\n") else panic("it has an identifier")).references
+fn mail_with(fields: [u8]) -> Mail {
+  parse(concat(["Message-ID: <me@x>\n", fields, "\n\n"])) else panic("it has an identifier")
+}
+
+fn references_in(fields: Str) -> List<MessageId> { mail_with(fields).references }
+
+fn draw(edit rng: random.Rng, choices: [Str]) -> Text { choices[rng.below(choices.size)] }
+
+fn draw_several(edit rng: random.Rng, pieces: [Str]) -> Text {
+  List.filled_by(rng.below(8), _ => draw(edit rng, pieces)).join("")
 }
 
 fn subject_of(value: Str) -> Text? {
@@ -173,4 +181,80 @@ test "any bytes can be in a field" (value: List<u8>) {
   mail = parse(header) else panic("it has an identifier")
   expect not mail.references.has("me@x")
   expect mail.summary.subject.chars.all(char => not char.is_unsafe_to_print())
+}
+
+// ## Addresses among references
+
+// What a quote or a comment may hold, all of which would mean something outside it.
+const decoys: List<Str> = ["<bo@x>", "<", ">", "@", " from ", "'s message ", `\"`, `\)`, `\\`]
+
+fn draw_comment(edit rng: random.Rng) -> Text {
+  "({draw_several(edit rng, decoys + [`"`, `\(`, "(<bo@x>)"])})"
+}
+
+fn draw_word(edit rng: random.Rng) -> Text {
+  quote = "\"{draw_several(edit rng, decoys + ["(", ")"])}\""
+  draw(edit rng, [quote, quote, "by", "Bo", "3rd", "wrote:", "Ольга", "山田"])
+}
+
+// Makes what can stand between two items without being a word.
+fn draw_gap(edit rng: random.Rng) -> Text {
+  draw_several(edit rng, [
+    " ",
+    "\n\t",
+    ",",
+    ";",
+    " 12 ",
+    " bo@x ",
+    "\u{a0}",
+    draw_comment(edit rng),
+  ])
+}
+
+// Makes a field of the items `<0@x>`, `<1@x>` and so on, with a word before those that say so.
+fn draw_field(edit rng: random.Rng, follows_word: [Bool]) -> Text {
+  var field = ""
+  for i, has_word in follows_word {
+    if has_word { field.add("{draw_gap(edit rng)}{draw_word(edit rng)}") }
+    field.add("{draw_gap(edit rng)}<{i}@x>")
+  }
+
+  field + draw(edit rng, [draw_gap(edit rng), draw_word(edit rng)])
+}
+
+fn draw_flags(edit rng: random.Rng) -> List<Bool> {
+  List.filled_by(rng.below(5), _ => rng.below(3) == 0)
+}
+
+test "References gives its first item and those after no word, whatever quotes and comments hold" (
+  seed: u64,
+) {
+  var rng = random.new(seed), expected = List<Text>()
+  follows_word = draw_flags(edit rng)
+  for i, has_word in follows_word {
+    if i == 0 or not has_word { expected.push("{i}@x") }
+  }
+
+  expect references_in("References: {draw_field(edit rng, follows_word)}").join(" ")
+    == expected.join(" ")
+}
+
+test "an In-Reply-To in an unknown wording gives its item only if it has just one" (seed: u64) {
+  var rng = random.new(seed)
+  var follows_word = draw_flags(edit rng) + [true]
+  rng.shuffle(edit follows_word)
+  expect mail_with("In-Reply-To: {draw_field(edit rng, follows_word)}").named().join(" ")
+    == if follows_word.size == 1 { "0@x me@x" } else { "me@x" }
+}
+
+test "the three old wordings give the parent alone, whatever else they say" (seed: u64) {
+  var rng = random.new(seed)
+  rest = draw_several(edit rng, [draw_word(edit rng), draw_gap(edit rng), " from ", " message "])
+  wording = each(
+    "{each("", "Your message ")}<a@x>{each("", ";", " ;")} from {rest} <bo@x> {rest}",
+    "Message from {rest} <bo@x> {rest} <a@x>",
+    "{rest} <bo@x>'s message {rest} <a@x>",
+  )
+  expect mail_with("In-Reply-To: {draw_comment(edit rng)}{wording}").named() == ["a@x", "me@x"]
+  expect mail_with("In-Reply-To: {wording} <third@x>").named() == ["me@x"]
 }
