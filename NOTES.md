@@ -1,7 +1,7 @@
 # Notes
 
 ## Open questions
-- What should an ATTACH get if its parent is the reply itself, or is below the reply by messages' own headers and earlier ATTACHes alone? The ticket doesn't say. `OK` would break rule 5 or rule 15, or move a message from the parent that it names. For now it gets a new word, `ERR loop`, and changes nothing.
+None.
 
 ## Rules that must always hold
 1. I'm never told about the same message twice, unless I ask to read a notice again.
@@ -9,7 +9,7 @@
    - Five places of unknown order are kept above one missing message. Whoever follows the branch of a sixth misses that message and its replies.
    - Of more than 100 references, the first and the last 99 are used, and a list in In-Reply-To adds at most 100 more. Whoever follows one of the rest doesn't hear of that mail until another links the two.
    - A reference doesn't count if it has no angle brackets, or more than 512 bytes. So a reply that has no others stays apart.
-   - An address in In-Reply-To is taken for a parent if nothing else there is in angle brackets, or no words tell the two apart. All such replies to one sender then merge.
+   - Wording can't always tell an address from an identifier, as README.md explains. A reference that may be an address is skipped, and an address that no word gives away is taken for a reference.
    - A mail with its References backward can put a deal's first message below a reply. Branch followers then hear the wrong mail until the messages between those two arrive.
    - Nobody hears of a mail that's refused, as by the limit on a header or on a conversation, unless it's sent again and accepted.
 3. When conversations merge, I still follow all that I followed.
@@ -26,6 +26,7 @@
 14. FIND changes nothing, and holds up no mail.
 15. Once an ATTACH gets `OK`, TREE shows the reply directly under that parent, even after a crash, and nothing later moves it.
 16. An ATTACH that's refused changes nothing.
+17. Nothing in a closed quote or comment joins two conversations.
 
 ## Other rules
 - All staff may see all of the shared inbox.
@@ -37,7 +38,9 @@
 - A listener's request is answered after the notices that are waiting for it. So a second LISTEN on one connection repeats any that were sent after its number. A client that stops reading is disconnected.
 - Notices that are made together are in the order that their messages arrived, whatever their dates say.
 - A mail's parent is the last of its References. The parent in In-Reply-To is added after those, unless In-Reply-To has that last one. References to the mail itself are skipped.
-- The parent in In-Reply-To is its first identifier, or its last if the wording puts the sender first, as in `Message from Bo <address> of Monday <id>`. If it's just a list of identifiers, up to 100 others join the conversation too.
+- If In-Reply-To has several items and no word before any, its parent is the first, or the last if text leads up to the first, as in `bo@x <bo@x> <id>`. If nothing but commas separates them, up to 100 others join the conversation too.
+- A word's letter may be of any script, and bytes that aren't UTF-8 count as letters. An item that's cut short ends at the next whitespace or item. Case is ignored in the old wordings of In-Reply-To.
+- Angle brackets in a quote give a mail its Message-ID only if the quote is the whole field, as in `"<a@x>"`.
 - A header's line that doesn't begin a field continues the field before it. Of a field that's repeated, the first counts.
 - A reply to several messages is only in the branch of its parent.
 - When references disagree, a message's own word about its parent beats what others say of it. If messages' own words form a loop, the last to arrive isn't believed. Otherwise the earlier mail wins.

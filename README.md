@@ -68,6 +68,17 @@ A notice is `NOTICE number reason <id> scope <followed-id> date from subject`. T
 
 src/rejection.stet explains each `ERR` word. After `ERR down` or no reply, send the request again, which is always safe. The broker closes the connection after a failed sign-in or a line that isn't one of the caller's commands. When it ends one for its own reasons, it says `BYE` and `full`, `idle`, `too_long` or `shutdown`. NOTES.md has the quotas and the finer rules.
 
+### References and addresses
+Some programs put a sender's address in References or In-Reply-To, in angle brackets like an identifier. **Wording can't always tell which is which.** A wrong merge can't be undone, so the broker would rather leave a reply stray, for ATTACH to mend.
+
+An *item* is anything in angle brackets. A *word* is a closed quote, whatever it holds, or other text with a letter and no `@`. Closed comments are ignored, and an item that's cut short is no word.
+- In References, an item is skipped if there's a word between it and the item before, even if it's a true identifier.
+- An In-Reply-To with several items, and a word before any of them, gives no reference. Only three old wordings with two items still give `<id>`:
+  - `<id> from … <address>`, also with `;` before `from`, or `Your message` in front
+  - `Message from … <address> … <id>`
+  - `… <address>'s message … <id>`
+- An address that those rules let through is still taken for a reference, and all the replies that have it merge. That happens with `In-Reply-To: Bo <address>`, `References: Bo <address> <id>`, and `<id> <address>` in either field.
+
 ### ATTACH
 Some systems send replies with no references. When the feeder learns where one belongs, `ATTACH <reply> <parent>` puts it directly under that parent, along with its own replies, whatever other mails' References have suggested. Their conversations merge, and followers get `found` notices of what they now cover. The parent needn't have arrived. It isn't an arrival, so it doesn't make a conversation more recent in FIND. **It can't be undone, and nothing later moves the reply.**
 

@@ -1,43 +1,104 @@
 // Finds what a header's field has in angle brackets. `mime.parse_message_ids` won't do, since it
 // drops whatever looks like a comment inside them, and so makes different identifiers equal.
+import unicode
 
-// Where a scan of the field has got to. In `quotes`, a parenthesis doesn't begin a comment.
-type Position = words | quotes | comment(depth: Int) | brackets(start: Int)
+const spaces = ascii_set_where(byte => byte.is_space())
+const text_ends = ascii_set_where(byte => byte.is_space() or byte is '<' | '(' | '"')
 
-// `inside` leaves out the whitespace that folding may have put there. `words_before` goes back to
-// the previous pair, and leaves out comments, and all but the opening mark of a quote.
-pub data Pair { words_before: Text, inside: Text }
+// Anything in angle brackets. It may be an identifier or an address.
+pub data Item {
+  inside: List<u8>,  // It leaves out the whitespace that folding may have put there.
+  lead: Text,        // The text and quotes since the item before, with a space between each two.
+  follows_word: Bool,
+}
 
-// The field has to be ASCII. Brackets in a comment are skipped.
-pub fn find_all(field: Str) -> List<Pair> {
-  var found = List<Pair>(), words_before = "", position = Position.words, is_escaped = false
-  for at, byte in field.bytes {
-    if is_escaped {
-      is_escaped = false
-      continue
-    }
+// Brackets in a comment or a quote are skipped.
+pub fn find_all(field: [u8]) -> List<Item> {
+  var found = List<Item>(), lead = List<Token>(), is_cut_short = false
+  for token in tokens(field) {
+    if token.kind is :item | :space { is_cut_short = false }
+    if token.text == "<" { is_cut_short = true }
+    match token.kind {
+      :item => {
+        found.push(Item {
+          inside: inside_of(token.text),
+          lead: lead.map(it => it.text.utf8_lossy()).join(" "),
+          follows_word: lead.any(is_word),
+        })
 
-    match (position, byte) {
-      (:quotes | :comment(_), '\\') => is_escaped = true
-      (:comment(depth), '(') => position = :comment(depth + 1)
-      (:comment(depth), ')') => position = if depth == 1 { :words } else { :comment(depth - 1) }
-      (:comment(_), _) => {}
-      (_, '<') => position = :brackets(at + 1)  // A quote or a bracket may never have been closed.
-      (:brackets(start), '>') => {
-        found.push(Pair { words_before, inside: field[start..at].words().list().join("") })
-        words_before.clear()
-        position = :words
+        lead.clear()
       }
-      (:words, '(') => position = :comment(1)
-      (:words, '"') => {
-        words_before.push('"')
-        position = :quotes
-      }
-      (:quotes, '"') => position = :words
-      (:words, _) => words_before.push(byte)
-      else => {}
+      :text | :quote => if not is_cut_short { lead.push(token) }
+      :comment | :space => {}
     }
   }
 
   found
+}
+
+fn inside_of(item: [u8]) -> List<u8> { item[1..item.size - 1].filter(byte => not byte.is_space()) }
+
+// Bytes that aren't UTF-8 are taken for the letters of some other charset.
+fn is_word(token: Token) -> Bool {
+  if token.kind is :quote { return true }
+  if token.text.has('@') { return false }
+  text = token.text.utf8() else return true
+  text.chars.any(unicode.is_letter)
+}
+
+pub type Kind = item | comment | quote | space | text
+
+// A `<` or a `"` that's never closed is text by itself, and so hides nothing.
+pub data Token { kind: Kind, text: [u8] }
+
+pub fn tokens(field: [u8]) -> List<Token> {
+  ends = find_ends(field)
+  var found = List<Token>(), at = 0
+  while at < field.size {
+    (kind, end) = match (field[at], ends.get(at)) {
+      ('<', some(closed)) => (Kind.item, closed)
+      ('(', closed) => (Kind.comment, closed else field.size)
+      ('"', some(closed)) => (Kind.quote, closed)
+      ('<' | '"', none) => (Kind.text, at + 1)
+      (byte, _) if byte.is_space() => (Kind.space, field.skip(at, spaces))
+      else => (Kind.text, at + (field[at..].find_in(text_ends) else (field.size - at)))
+    }
+
+    found.push(Token { kind, text: field[at..end] })
+    at = end
+  }
+
+  found
+}
+
+// For each place where a closed item, comment or quote could begin, returns where it would end.
+// Searching forward from each would take too long on a field that's full of unclosed ones.
+fn find_ends(field: [u8]) -> Map<Int, Int> {
+  var ends = Map<Int, Int>(), comment_ends = List<Int>()
+  var item_end: Int? = none, quote_end: Int? = none
+  for at, byte in reverse field {
+    match byte {
+      '>' => item_end = at + 1
+      '<' => if item_end.take() is some(end) { ends[at] = end }
+      ')' => if not is_escaped(field, at) { comment_ends.push(at + 1) }
+      '(' => {
+        if comment_ends.last() is some(end) { ends[at] = end }
+        if not is_escaped(field, at) { _ = comment_ends.pop() }
+      }
+      '"' => {
+        if quote_end is some(end) { ends[at] = end }
+        if not is_escaped(field, at) { quote_end = at + 1 }
+      }
+      else => {}
+    }
+  }
+
+  ends
+}
+
+// Whether this byte would lose its meaning if it were inside a comment or a quote.
+fn is_escaped(field: [u8], at: Int) -> Bool {
+  var start = at
+  while start > 0 and field[start - 1] == '\\' { start -= 1 }
+  (at - start) % 2 == 1
 }

@@ -1,6 +1,6 @@
 // Reads the header of one mail. Anyone can send mail to the inbox, so nothing in it is trusted.
 import extra/mime
-import ./brackets
+import ./brackets { Item }
 import ./customer { Customer }
 
 const max_id_size = 512
@@ -39,8 +39,8 @@ pub fn parse(header: [u8]) -> Mail? {
     subject: printable_field(headers, "subject"),
   }
 
-  in_reply_to = id_field(headers, "in-reply-to")
-  references = parse_references(id_field(headers, "references"), in_reply_to, id)
+  in_reply_to = items_in(headers, "in-reply-to")
+  references = parse_references(items_in(headers, "references"), in_reply_to, id)
   others = parse_list_of_parents(in_reply_to).filter(it => it != id and not references.has(it))
   customers = customer.all_of((headers.get("from") else []).utf8_lossy())
   Mail { id, references, other_parents: others.first_items(max_references), summary, customers }
@@ -72,22 +72,24 @@ fn begins_field(line: [u8]) -> Bool {
 
 // Reads a word such as `<a@example.com>`, and nothing else.
 pub fn parse_bracketed_id(word: Str) -> MessageId? {
-  inside = try (try word.strip_prefix("<")).strip_suffix(">")
-  MessageId.of(escape_non_ascii(inside))
+  to_id(try (try word.strip_prefix("<")).strip_suffix(">"))
 }
 
 // Returns a field that holds identifiers, which is empty if it's missing. `Headers.get` would
 // convert it from the body's charset, which a reply needn't share.
-fn id_field(headers: mime.Headers, name: Str) -> Text {
+fn id_field(headers: mime.Headers, name: Str) -> List<u8> {
   fields = headers.fields()
-  field = fields.first_where(it => it.name.equals_no_case_ascii(name)) else return ""
-  escape_non_ascii(field.unfolded_value())
+  field = fields.first_where(it => it.name.equals_no_case_ascii(name)) else return []
+  field.unfolded_value()
 }
 
-// Returns the usable identifiers in a field.
-fn parse_ids(field: Str) -> List<MessageId> {
-  brackets.find_all(field).filter_map(pair => MessageId.of(pair.inside))
+fn items_in(headers: mime.Headers, name: Str) -> List<Item> {
+  brackets.find_all(id_field(headers, name))
 }
+
+fn to_id(inside: [u8]) -> MessageId? { MessageId.of(escape_non_ascii(inside)) }
+
+fn usable_ids(items: [Item]) -> List<MessageId> { items.filter_map(item => to_id(item.inside)) }
 
 // A byte outside ASCII becomes `%XX`, because decoding invalid UTF-8 could make two different
 // identifiers equal.
@@ -100,19 +102,31 @@ fn escape_non_ascii(value: [u8]) -> Text {
   ascii
 }
 
-// Some mail programs leave out the angle brackets.
-fn parse_own_id(field: Str) -> MessageId? {
+// Some mail programs leave out the angle brackets, or put quotes around them.
+fn parse_own_id(field: [u8]) -> MessageId? {
   is_bare = field.has('@') and not field.has('<')
   if is_bare {
-    return MessageId.of(try mime.parse_message_ids("<{field}>").first())
+    return MessageId.of(try mime.parse_message_ids("<{escape_non_ascii(field)}>").first())
   }
 
-  parse_ids(field).first()
+  parts = brackets.tokens(field).filter(it => it.kind is not :comment | :space)
+  if parts is [only] and only.kind is :quote {
+    return usable_ids(brackets.find_all(only.text[1..only.text.size - 1])).first()
+  }
+
+  usable_ids(brackets.find_all(field)).first()
 }
 
-fn parse_references(field: Str, in_reply_to: Str, own_id: MessageId) -> List<MessageId> {
-  var references = parse_ids(field).filter(id => id != own_id)
-  is_listed = references.last() is some(last) and parse_ids(in_reply_to).has(last)
+fn parse_references(items: [Item], in_reply_to: [Item], own_id: MessageId) -> List<MessageId> {
+  var references = List<MessageId>()
+  for i, item in items {
+    may_be_address = i > 0 and item.follows_word
+    if not may_be_address and to_id(item.inside) is some(id) and id != own_id {
+      references.push(id)
+    }
+  }
+
+  is_listed = references.last() is some(last) and usable_ids(in_reply_to).has(last)
   if not is_listed and parse_parent(in_reply_to) is some(parent) and parent != own_id {
     references.push(parent)
   }
@@ -126,26 +140,39 @@ fn parse_references(field: Str, in_reply_to: Str, own_id: MessageId) -> List<Mes
 }
 
 // Old programs put the parent's sender in In-Reply-To, in angle brackets too. Taking that for the
-// parent would join all the conversations in which someone answered that sender.
-fn parse_parent(in_reply_to: Str) -> MessageId? {
-  pairs = brackets.find_all(in_reply_to)
-  parent = if names_sender_first(pairs) { pairs.last() } else { pairs.first() }
-  MessageId.of((try parent).inside)
+// parent would join all the conversations in which someone answered that sender, so among words
+// nothing is guessed.
+fn parse_parent(in_reply_to: [Item]) -> MessageId? {
+  if in_reply_to.size > 1 and in_reply_to.any(item => item.follows_word) {
+    return parse_old_wording(in_reply_to)
+  }
+
+  // What leads up to the first may be a sender's name all the same, as in `bo@x <bo@x> <id>`.
+  first = try in_reply_to.first()
+  to_id(if first.lead.is_empty() { first.inside } else { (try in_reply_to.last()).inside })
 }
 
-// As in `Message from Bo <sender> of Monday <id>` or `<sender>'s message <id>`, but not in
-// `Your message <id> from Bo <sender>`.
-fn names_sender_first(pairs: [brackets.Pair]) -> Bool {
-  [first, second, ..] = pairs else return false
-  second.words_before.starts_with("'s")
-    or (not first.words_before.is_blank()
-      and not second.words_before.lower_ascii().contains("from"))
+fn parse_old_wording(in_reply_to: [Item]) -> MessageId? {
+  [first, second] = in_reply_to else return none
+  opening = first.lead.lower_ascii()
+  middle = second.lead.lower_ascii()
+  if opening is "" | "your message" and begins_with(middle.trim_prefix(";").trim(), "from") {
+    to_id(first.inside)
+  } else if begins_with(opening, "message from") or begins_with(middle, "'s message") {
+    to_id(second.inside)
+  } else {
+    none
+  }
 }
 
-// A reply to several messages just lists them. Among other words, one may be an address.
-fn parse_list_of_parents(in_reply_to: Str) -> List<MessageId> {
-  is_list = brackets.find_all(in_reply_to).all(pair => pair.words_before.trim() is "" | ",")
-  if is_list { parse_ids(in_reply_to) } else { [] }
+fn begins_with(text: Str, whole_words: Str) -> Bool {
+  rest = text.strip_prefix(whole_words) else return false
+  rest.is_empty() or rest[0] is ' ' | ':' | ','
+}
+
+// A reply to several messages just lists them. Among any other text, one may be an address.
+fn parse_list_of_parents(in_reply_to: [Item]) -> List<MessageId> {
+  if in_reply_to.all(item => item.lead is "" | ",") { usable_ids(in_reply_to) } else { [] }
 }
 
 // An encoded word can hold a line break or a terminal's escape code, so those become spaces.

@@ -76,6 +76,11 @@ test "a mail needs an identifier" {
   expect parse("Message-ID: a@x{each("", " (added by the relay)")}\n\n")?.id == "a@x"
 }
 
+test "a Message-ID is read from a quote only if that's all there is" {
+  field = each(`"<a@x>"`, `"<a@x>" (added)`, `"Bo <bo@x>" <a@x>`)
+  expect parse("Message-ID: {field}\n\n")?.id == "a@x"
+}
+
 test "identifiers that differ in case, or in bytes that aren't UTF-8, stay different" {
   expect references_in("References: <A@x> <a@x>") == ["A@x", "a@x"]
   expect parse(concat(["Message-ID: <", [0xe9], "@x>\n\n"]))?.id == "%E9@x"
@@ -151,8 +156,24 @@ test "however In-Reply-To is worded, it gives the parent or nothing, and never t
   expect mail.other_parents.is_empty()
 }
 
+test "a wording that's only like an old one gives nothing" {
+  wording = each(
+    "<a@x> fromage <bo@x>",
+    `<a@x> "from" <bo@x>`,
+    "Bo <bo@x> from Sales <a@x>",
+    "Your message from Monday <a@x> to <bo@x>",
+    "<a@x>'s sender <bo@x>",
+  )
+  expect mail_with("In-Reply-To: {wording}").named() == ["me@x"]
+}
+
+test "an address that has only itself for a name isn't a parent" {
+  wording = each("<a@x> bo@x <bo@x>", "bo@x <bo@x> <a@x>")
+  expect mail_with("In-Reply-To: {wording}").named() == ["a@x", "me@x"]
+}
+
 test "references that are empty, unusable or to the mail itself are skipped" {
-  expect references_in("References: <> junk <a@x> <{"b".repeat(513)}> <me@x>") == ["a@x"]
+  expect references_in("References: junk <> <a@x> <{"b".repeat(513)}> <me@x>") == ["a@x"]
   expect references_in("In-Reply-To: <me@x>").is_empty()
 }
 
