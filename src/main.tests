@@ -632,6 +632,20 @@ test "References still place a reply whose In-Reply-To is unclear" {
   })
 }
 
+fn expect_reply_in_branch(fields: Str) {
+  follow_and_listen("ann", "BRANCH <q@x>")
+  publish_with("q@x")
+  publish_with("r@x", fields)
+  expect headings(receive("ann")) == ["NOTICE 1 new <q@x>", "NOTICE 2 new <r@x>"]
+}
+
+test "a parenthesis that's never closed doesn't keep a reply from its parent" {
+  with_server(() => {
+    expect_reply_in_branch("References: <p@x> ( <q@x>")
+    expect outline("r@x") == "OK 3, 0 <p@x> missing, 1 <q@x>, 2 <r@x>"
+  })
+}
+
 // ## Connections
 
 test "nothing runs without the right token" {
