@@ -279,3 +279,13 @@ test "the three old wordings give the parent alone, whatever else they say" (see
   expect mail_with("In-Reply-To: {draw_comment(edit rng)}{wording}").named() == ["a@x", "me@x"]
   expect mail_with("In-Reply-To: {wording} <third@x>").named() == ["me@x"]
 }
+
+test "marks that are never closed hide no reference, and reveal nothing in a comment" (seed: u64) {
+  var rng = random.new(seed), field = each("", `" `)
+  for i in 0..3 {
+    field.add("{draw_several(edit rng, ["(", " ", "<", "<cut ", "(<bo@x>)", `(\)<bo@x>)`])}<{i}@x>")
+  }
+
+  expect references_in("References: {field}") == ["0@x", "1@x", "2@x"]
+  expect mail_with("In-Reply-To: {field.trim_prefix(`"`)}").named() == ["0@x", "1@x", "2@x", "me@x"]
+}
