@@ -40,6 +40,7 @@ None.
 - A mail's parent is the last of its References. The parent in In-Reply-To is added after those, unless In-Reply-To has that last one. References to the mail itself are skipped.
 - If In-Reply-To has several items and no word before any, its parent is the first, or the last if text leads up to the first, as in `bo@x <bo@x> <id>`. If nothing but commas separates them, up to 100 others join the conversation too.
 - A word's letter may be of any script, and bytes that aren't UTF-8 count as letters. An item that's cut short ends at the next whitespace or item. Case is ignored in the old wordings of In-Reply-To.
+- A `<`, a `(` or a `"` that's never closed hides nothing in References or In-Reply-To. A Message-ID isn't taken from after such a `(`.
 - Angle brackets in a quote give a mail its Message-ID only if the quote is the whole field, as in `"<a@x>"`.
 - A header's line that doesn't begin a field continues the field before it. Of a field that's repeated, the first counts.
 - A reply to several messages is only in the branch of its parent.

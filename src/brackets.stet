@@ -7,8 +7,8 @@ const text_ends = ascii_set_where(byte => byte.is_space() or byte is '<' | '(' |
 
 // Anything in angle brackets. It may be an identifier or an address.
 pub data Item {
-  inside: List<u8>,  // It leaves out the whitespace that folding may have put there.
-  lead: Text,        // The text and quotes since the item before, with a space between each two.
+  inside: List<u8>,
+  lead: Text,  // The text and quotes since the item before, with a space between each two.
   follows_word: Bool,
 }
 
@@ -28,7 +28,7 @@ pub fn find_all(field: [u8]) -> List<Item> {
 
         lead.clear()
       }
-      :text | :quote => if not is_cut_short { lead.push(token) }
+      :text | :quote => if not is_cut_short and token.text != "(" { lead.push(token) }
       :comment | :space => {}
     }
   }
@@ -36,7 +36,10 @@ pub fn find_all(field: [u8]) -> List<Item> {
   found
 }
 
-fn inside_of(item: [u8]) -> List<u8> { item[1..item.size - 1].filter(byte => not byte.is_space()) }
+// Leaves out the whitespace that folding may have put there.
+pub fn inside_of(item: [u8]) -> List<u8> {
+  item[1..item.size - 1].filter(byte => not byte.is_space())
+}
 
 // Bytes that aren't UTF-8 are taken for the letters of some other charset.
 fn is_word(token: Token) -> Bool {
@@ -48,7 +51,7 @@ fn is_word(token: Token) -> Bool {
 
 pub type Kind = item | comment | quote | space | text
 
-// A `<` or a `"` that's never closed is text by itself, and so hides nothing.
+// A `<`, a `(` or a `"` that's never closed is text by itself, and so hides nothing.
 pub data Token { kind: Kind, text: [u8] }
 
 pub fn tokens(field: [u8]) -> List<Token> {
@@ -57,9 +60,9 @@ pub fn tokens(field: [u8]) -> List<Token> {
   while at < field.size {
     (kind, end) = match (field[at], ends.get(at)) {
       ('<', some(closed)) => (Kind.item, closed)
-      ('(', closed) => (Kind.comment, closed else field.size)
+      ('(', some(closed)) => (Kind.comment, closed)
       ('"', some(closed)) => (Kind.quote, closed)
-      ('<' | '"', none) => (Kind.text, at + 1)
+      ('<' | '(' | '"', none) => (Kind.text, at + 1)
       (byte, _) if byte.is_space() => (Kind.space, field.skip(at, spaces))
       else => (Kind.text, at + (field[at..].find_in(text_ends) else (field.size - at)))
     }

@@ -1,6 +1,6 @@
 // Reads the header of one mail. Anyone can send mail to the inbox, so nothing in it is trusted.
 import extra/mime
-import ./brackets { Item }
+import ./brackets { Item, Token }
 import ./customer { Customer }
 
 const max_id_size = 512
@@ -109,12 +109,18 @@ fn parse_own_id(field: [u8]) -> MessageId? {
     return MessageId.of(try mime.parse_message_ids("<{escape_non_ascii(field)}>").first())
   }
 
-  parts = brackets.tokens(field).filter(it => it.kind is not :comment | :space)
-  if parts is [only] and only.kind is :quote {
-    return usable_ids(brackets.find_all(only.text[1..only.text.size - 1])).first()
+  tokens = brackets.tokens(field)
+  if tokens.filter(it => it.kind is not :comment | :space) is [only] and only.kind is :quote {
+    return first_id(brackets.tokens(only.text[1..only.text.size - 1]))
   }
 
-  usable_ids(brackets.find_all(field)).first()
+  first_id(tokens)
+}
+
+// A comment that was cut short may hold a relay's address, which many mails would share.
+fn first_id(tokens: [Token]) -> MessageId? {
+  items = tokens.split_where(it => it.text == "(")[0].filter(it => it.kind is :item)
+  items.filter_map(it => to_id(brackets.inside_of(it.text))).first()
 }
 
 fn parse_references(items: [Item], in_reply_to: [Item], own_id: MessageId) -> List<MessageId> {

@@ -81,6 +81,10 @@ test "a Message-ID is read from a quote only if that's all there is" {
   expect parse("Message-ID: {field}\n\n")?.id == "a@x"
 }
 
+test "an address in a comment that was cut short isn't a Message-ID" {
+  expect parse("Message-ID: c@x (added by <pm@relay>\n\n") is none
+}
+
 test "identifiers that differ in case, or in bytes that aren't UTF-8, stay different" {
   expect references_in("References: <A@x> <a@x>") == ["A@x", "a@x"]
   expect parse(concat(["Message-ID: <", [0xe9], "@x>\n\n"]))?.id == "%E9@x"
