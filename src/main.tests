@@ -646,6 +646,27 @@ test "a parenthesis that's never closed doesn't keep a reply from its parent" {
   })
 }
 
+test "a reply with encoded references goes under its parent" {
+  with_server(() => {
+    fields = each(
+      "References: =?utf-8?Q?=3Cq=40x=3E?=",
+      "In-Reply-To: =?utf-8?q?=3Cq=40?=\n =?utf-8?q?x=3E?=",
+      "In-Reply-To: =?us-ascii?B?PHFAeD4=?=",
+      "References: =?utf-8?Q?<q?= =?utf-8?Q?@x>?=",
+    )
+    expect_reply_in_branch(fields)
+    expect outline("r@x") == "OK 2, 0 <q@x>, 1 <r@x>"
+  })
+}
+
+test "an identifier that only looks encoded stays as written" {
+  with_server(() => {
+    for id in ["a@x", "=?utf-8?Q?a?=@x"] { publish_with(id) }
+    publish_with("r@x", "References: <=?utf-8?Q?a?=@x>")
+    expect outline("r@x") == "OK 2, 0 <=?utf-8?Q?a?=@x>, 1 <r@x>"
+  })
+}
+
 // ## Connections
 
 test "nothing runs without the right token" {
