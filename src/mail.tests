@@ -1,3 +1,4 @@
+import codec
 import random
 
 fn mail_with(fields: [u8]) -> Mail {
@@ -292,4 +293,73 @@ test "marks that are never closed hide no reference, and reveal nothing in a com
 
   expect references_in("References: {field}") == ["0@x", "1@x", "2@x"]
   expect mail_with("In-Reply-To: {field.trim_prefix(`"`)}").named() == ["0@x", "1@x", "2@x", "me@x"]
+}
+
+// ## Encoded words
+
+// Writes the bytes as encoded words, which are cut anywhere and written in any legal way.
+fn draw_encoding(edit rng: random.Rng, bytes: [u8]) -> Text {
+  var encoded = ""
+  for piece in bytes.chunks(1 + rng.below(20)) {
+    charset = draw(edit rng, ["utf-8", "US-ASCII", "iso-8859-1", "utf-8*en", "x-unknown"])
+    if rng.below(2) == 0 {
+      encoded.add("=?{charset}?{draw(edit rng, ["B", "b"])}?{codec.base64(piece)}")
+    } else {
+      encoded.add("=?{charset}?{draw(edit rng, ["Q", "q"])}?")
+      for byte in piece {
+        if byte is not ' '..='~' or byte is '=' | '?' | '_' or rng.below(2) == 0 {
+          encoded.add("={byte.hex(2).upper_ascii()}")
+        } else {
+          encoded.push(if byte == ' ' { '_' } else { byte })
+        }
+      }
+    }
+
+    encoded.add("?={draw(edit rng, ["", " ", "\n\t"])}")
+  }
+
+  encoded
+}
+
+test "a reply is read the same whether or not its references are encoded" (
+  seed: u64,
+  bytes: List<u8>,
+) {
+  var rng = random.new(seed)
+  name = each("References", "In-Reply-To")
+  before = draw_field(edit rng, draw_flags(edit rng))
+  middle = concat([
+    draw_field(edit rng, draw_flags(edit rng)).replace("\n", ""),
+    draw(edit rng, ["", "<=?utf-8?Q?a?=@x>"]),
+    bracketed_id_from(bytes),
+  ])
+  encoded = draw_encoding(edit rng, middle)
+  for (start, end) in [("", ""), (before[..], " <last@x>")] {
+    expect mail_with("{name}: {start}{encoded}{end}")
+      == mail_with(concat(["{name}: {start}", middle, end]))
+  }
+}
+
+test "an encoded word can't end the item, the quote or the comment that it's in" (seed: u64) {
+  var rng = random.new(seed)
+  encoded = draw_encoding(edit rng, draw_several(edit rng, [")", `"`, "<bo@x>", "(", `\`]))
+  legal = encoded.replace("(", "=28").replace(")", "=29").replace(`"`, "=22").replace(`\`, "=5C")
+  expect references_in("References: {each("({legal})", "\"{legal}\"")} <a@x>") == ["a@x"]
+
+  id = legal.replace("<", "=3C").replace(">", "=3E").words().first() else "a"
+  expect references_in("References: <{id}>").join(" ") == id
+}
+
+test "an encoded word may be in a charset that doesn't extend ASCII" {
+  field = each(
+    "=?utf-16be?B?ADwAYQBAAHgAPg==?=",
+    "=?utf-7?Q?+ADw-a@x+AD4-?=",
+    "<a@x> =?iso-2022-jp?B?GyRCQDZFRBsoQg==?= <bo@x>",
+  )
+  expect references_in("References: {field}") == ["a@x"]
+}
+
+test "what only begins like an encoded word hides nothing" {
+  field = each("=?<a@x>?Q??=", "=?utf-8?Q?<a@x>", "=?utf-8?X?<a@x>?=", "=?utf-8?B?<a@x>?=")
+  expect references_in("References: {field}") == ["a@x"]
 }
