@@ -27,6 +27,7 @@ None.
 15. Once an ATTACH gets `OK`, TREE shows the reply directly under that parent, even after a crash, and nothing later moves it.
 16. An ATTACH that's refused changes nothing.
 17. Nothing in a closed quote or comment joins two conversations.
+18. A reply is threaded the same whether or not its references are encoded.
 
 ## Other rules
 - All staff may see all of the shared inbox.
@@ -39,6 +40,7 @@ None.
 - Notices that are made together are in the order that their messages arrived, whatever their dates say.
 - A mail's parent is the last of its References. The parent in In-Reply-To is added after those, unless In-Reply-To has that last one. References to the mail itself are skipped.
 - If In-Reply-To has several items and no word before any, its parent is the first, or the last if text leads up to the first, as in `bo@x <bo@x> <id>`. If nothing but commas separates them, up to 100 others join the conversation too.
+- References and In-Reply-To are read as if their encoded words were written out, and adjacent ones joined. One inside a plainly written item, closed quote or closed comment stays as it is. An encoded identifier keeps its bytes outside ASCII, as a plain one does.
 - A word's letter may be of any script, and bytes that aren't UTF-8 count as letters. An item that's cut short ends at the next whitespace or item. Case is ignored in the old wordings of In-Reply-To.
 - A `<`, a `(` or a `"` that's never closed hides nothing in References or In-Reply-To. A Message-ID isn't taken from after such a `(`.
 - Angle brackets in a quote give a mail its Message-ID only if the quote is the whole field, as in `"<a@x>"`.

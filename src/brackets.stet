@@ -76,7 +76,7 @@ pub fn tokens(field: [u8]) -> List<Token> {
 
 // For each place where a closed item, comment or quote could begin, returns where it would end.
 // Searching forward from each would take too long on a field that's full of unclosed ones.
-fn find_ends(field: [u8]) -> Map<Int, Int> {
+pub fn find_ends(field: [u8]) -> Map<Int, Int> {
   var ends = Map<Int, Int>(), comment_ends = List<Int>()
   var item_end: Int? = none, quote_end: Int? = none
   for at, byte in reverse field {

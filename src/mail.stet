@@ -2,6 +2,7 @@
 import extra/mime
 import ./brackets { Item, Token }
 import ./customer { Customer }
+import ./encoded_words
 
 const max_id_size = 512
 const max_references = 100
@@ -84,7 +85,7 @@ fn id_field(headers: mime.Headers, name: Str) -> List<u8> {
 }
 
 fn items_in(headers: mime.Headers, name: Str) -> List<Item> {
-  brackets.find_all(id_field(headers, name))
+  brackets.find_all(encoded_words.write_out(id_field(headers, name)))
 }
 
 fn to_id(inside: [u8]) -> MessageId? { MessageId.of(escape_non_ascii(inside)) }
