@@ -667,6 +667,38 @@ test "an identifier that only looks encoded stays as written" {
   })
 }
 
+test "mails whose identifiers hold the same address are different mails" {
+  with_server(() => {
+    follow_and_listen("ann", "CUSTOMER @acme.example")
+    for n in 1..=2 {
+      header = "Message-ID: <100{n}.Acme <sales@acme.example>>\nFrom: sales@acme.example"
+      id = "<100{n}.Acme%3Csales@acme.example%3E>"
+      expect send("feeder", "PUBLISH\n{header}\n\n") == "OK new {id}\n"
+      expect headings(receive("ann")) == ["NOTICE {n} new {id}"]
+    }
+
+    publish_with("r@x", "References: <1001.Acme <sales@acme.example>>")
+    first = "1001.Acme%3Csales@acme.example%3E"
+    expect outline(first) == "OK 2, 0 <{first}>, 1 <r@x>"
+  })
+}
+
+test "an odd Message-ID is kept whole, or refused" {
+  with_server(() => {
+    for (field, reply) in [
+      ("<1001@<host>>", "OK new <1001@%3Chost%3E>"),
+      (`<"a>1"@x>`, "ERR no_id"),
+      ("b(1)@x", "OK new <b(1)@x>"),
+      ("b(2)@x", "OK new <b(2)@x>"),
+      ("c@x (added by the relay)", "OK new <c@x>"),
+      ("<<d@x>>", "OK new <d@x>"),
+      ("<d@x>", "OK duplicate <d@x>"),
+    ] {
+      expect send("feeder", "PUBLISH\nMessage-ID: {field}\n\n") == "{reply}\n"
+    }
+  })
+}
+
 // ## Connections
 
 test "nothing runs without the right token" {
