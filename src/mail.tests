@@ -125,6 +125,37 @@ test "an identifier keeps every byte, whatever field it's in and whatever the ch
   }
 }
 
+// Makes part of an identifier, in which every angle bracket is matched.
+fn draw_nested(edit rng: random.Rng, depth: Int) -> Text {
+  nested = if depth > 0 { "<{draw_nested(edit rng, depth - 1)}>" } else { "" }
+  draw_several(edit rng, ["1", "a@x", " ", "(", ")", `"`, `\`, nested, nested])
+}
+
+test "an identifier keeps all that's within its outer brackets, in any field" (seed: u64) {
+  var rng = random.new(seed)
+  nested = draw_nested(edit rng, 2)
+  inside = each("1{nested}", "{nested}1", "<{nested}><>")
+  written = inside.replace(" ", "").replace("<", "%3C").replace(">", "%3E")
+  id = MessageId.of(written)
+  sent = each("<{inside}>", "<< <{inside}>> >")
+  expect parse("Message-ID: {each("{sent}2>", "> {sent}", "{sent} \">\"")}\n\n") is none
+
+  field = each("{sent} (->)", "<cut {sent} <cut")
+  expect parse("Message-ID: {field}\n\n")?.id == id
+  for name in ["References", "In-Reply-To"] {
+    expect references_in("{name}: {field}").join(" ") == (id else "")
+  }
+}
+
+test "a Message-ID without brackets keeps all but the comments around it" (seed: u64) {
+  var rng = random.new(seed)
+  pieces = ["a", ".", "(1)", "((2))", `"(3)"`]
+  id = "{draw_several(edit rng, pieces)}@{draw_several(edit rng, pieces)}"
+  comment = draw_comment(edit rng)
+  field = each("{id}", "{comment} {id} {comment}", "{id}(added by the relay)")
+  expect parse("Message-ID: {field}\n\n")?.id == id
+}
+
 test "staff can name a message as its header does, or as the broker shows it" {
   expect parse_bracketed_id(each("<é@x>", "<%C3%A9@x>")) == parse("Message-ID: <é@x>\n\n")?.id
   expect parse_bracketed_id(each("a@x", "<a@x", "<>", "<a><b>")) is none
