@@ -53,7 +53,10 @@ None.
 - If several refusals fit an ATTACH, it gets the first of `args`, `no_message`, `has_parent`, `loop` and `too_many`. None of them closes the connection.
 - References that are too broken to make a link still join conversations. So TREE may show several roots. Roots and replies are in the order of their identifiers.
 - If several places are above a missing message in an unknown order, TREE shows it under the first that was named, until later references name a nearer one. It is in the branches of them all, but none of them is in another's branch until mail shows which is higher.
-- Identifiers are compared exactly, once whitespace is dropped and each byte outside ASCII is written as `%XX`. So `<é@x>` and `<%C3%A9@x>` are the same. One may have 512 bytes. A longer Message-ID gets `ERR no_id`, but one without angle brackets is accepted.
+- An identifier runs to the `>` that matches its `<`, in Message-ID, References and In-Reply-To. `<<d@x>>` is `<d@x>`. A Message-ID with a `>` left over outside comments gets `ERR no_id`.
+- Identifiers are compared exactly, once whitespace is dropped, and each inner angle bracket or byte outside ASCII is written as `%XX`. So `<é@x>` and `<%C3%A9@x>` are the same. A command has to write inner brackets as `%3C` and `%3E`. One may have 512 bytes, as it's then written. A longer Message-ID gets `ERR no_id`.
+- A Message-ID without angle brackets is accepted if the field has an `@`, and no unclosed `(`. It keeps its parentheses, as in `b(1)@x` and `b@x(1)`, except for a comment at either end that has whitespace beside it or within.
+- Mail that's saved stays as it was read, even if its header would be read differently now. If that goes for its Message-ID, it counts as new when it's sent again, and new replies don't find the saved one.
 - Date, From and Subject are cut to 256 bytes, and their control characters become spaces. No other field is kept. The sender is read before From is cut, but FIND only searches what's kept.
 - A sender whose address can't be named as a customer, because it's too long, isn't ASCII or has a space or an `@` in quotes, still belongs to its domain. An address with quotes, such as `"jo"@acme.example`, can be followed with them or without.
 - In From, a group's name and a mailbox with no `@` are passed over. If the first with an `@` isn't an address, the mail is nobody's.

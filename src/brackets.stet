@@ -36,9 +36,32 @@ pub fn find_all(field: [u8]) -> List<Item> {
   found
 }
 
-// Leaves out the whitespace that folding may have put there.
+// Brackets that only double the outer ones are left out, so `<<d@x>>` gives `d@x`.
 pub fn inside_of(item: [u8]) -> List<u8> {
-  item[1..item.size - 1].filter(byte => not byte.is_space())
+  text = item.filter(byte => not byte.is_space())
+  ends = find_ends(text)
+  var depth = 1
+  while text[depth] == '<' and ends.get(depth) == text.size - depth { depth += 1 }
+  spell_id(text[depth..text.size - depth])
+}
+
+// Escapes angle brackets, and leaves out the whitespace that folding may have put there.
+pub fn spell_id(text: [u8]) -> List<u8> {
+  text.filter(byte => not byte.is_space()).replace("<", "%3C").replace(">", "%3E")
+}
+
+// Whether there's a `>` outside comments that matches no `<`.
+pub fn has_leftover(parts: [Token]) -> Bool {
+  var depth = 0
+  for part in parts {
+    if part.kind is :comment { continue }
+    for byte in part.text {
+      if byte == '<' { depth += 1 } else if byte == '>' { depth -= 1 }
+      if depth < 0 { return true }
+    }
+  }
+
+  false
 }
 
 // Bytes that aren't UTF-8 are taken for the letters of some other charset.
@@ -77,12 +100,12 @@ pub fn tokens(field: [u8]) -> List<Token> {
 // For each place where a closed item, comment or quote could begin, returns where it would end.
 // Searching forward from each would take too long on a field that's full of unclosed ones.
 pub fn find_ends(field: [u8]) -> Map<Int, Int> {
-  var ends = Map<Int, Int>(), comment_ends = List<Int>()
-  var item_end: Int? = none, quote_end: Int? = none
+  var ends = Map<Int, Int>(), item_ends = List<Int>(), comment_ends = List<Int>()
+  var quote_end: Int? = none
   for at, byte in reverse field {
     match byte {
-      '>' => item_end = at + 1
-      '<' => if item_end.take() is some(end) { ends[at] = end }
+      '>' => item_ends.push(at + 1)
+      '<' => if item_ends.pop() is some(end) { ends[at] = end }
       ')' => if not is_escaped(field, at) { comment_ends.push(at + 1) }
       '(' => {
         if comment_ends.last() is some(end) { ends[at] = end }

@@ -105,18 +105,29 @@ fn escape_non_ascii(value: [u8]) -> Text {
 
 // Some mail programs leave out the angle brackets, or put quotes around them.
 fn parse_own_id(field: [u8]) -> MessageId? {
-  is_bare = field.has('@') and not field.has('<')
-  if is_bare {
-    return MessageId.of(try mime.parse_message_ids("<{escape_non_ascii(field)}>").first())
-  }
-
   tokens = brackets.tokens(field)
-  if tokens.filter(it => it.kind is not :comment | :space) is [only] and only.kind is :quote {
+  if brackets.has_leftover(tokens) { return none }  // Its end is in doubt, as in `<"a>1"@x>`.
+
+  parts = tokens.filter(it => it.kind is not :comment | :space)
+  if parts is [only] and only.kind is :quote and only.text.has('<') {
     return first_id(brackets.tokens(only.text[1..only.text.size - 1]))
   }
 
-  first_id(tokens)
+  is_bare = field.has('@') and parts.all(it => it.text[0] is not '<' | '(')
+  if is_bare { bare_id(tokens) } else { first_id(tokens) }
 }
+
+// Parentheses may be all that tells two identifiers apart. So they only make a comment at either
+// end, and with whitespace beside them or within.
+fn bare_id(tokens: [Token]) -> MessageId? {
+  var first = try tokens.find_where(it => it.kind is :text | :quote)
+  var last = try tokens.find_last_where(it => it.kind is :text | :quote)
+  while first > 0 and not has_space(tokens[first - 1]) { first -= 1 }
+  while last + 1 < tokens.size and not has_space(tokens[last + 1]) { last += 1 }
+  to_id(brackets.spell_id(concat(tokens[first..=last].map(it => it.text))))
+}
+
+fn has_space(token: Token) -> Bool { token.text.any(byte => byte.is_space()) }
 
 // A comment that was cut short may hold a relay's address, which many mails would share.
 fn first_id(tokens: [Token]) -> MessageId? {

@@ -49,6 +49,7 @@ def largest_headers():
         "References: " + '\\"' * 131_000,
         "References: " + "=?" * 131_000,
         "References: " + "=?utf-8?Q?=3Cr=3E?= " * 13_000,
+        "References: " + "<" * 131_000 + "r" + ">" * 131_000,
         "In-Reply-To: " + "<" * 262_000,
         "In-Reply-To: " + "".join(f"<p{i}>" for i in range(33_000)),
         "Subject: " + "=?utf-8?Q?a" * 23_000,
