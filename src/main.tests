@@ -699,6 +699,25 @@ test "an odd Message-ID is kept whole, or refused" {
   })
 }
 
+test "a field with an odd name isn't part of References" {
+  with_server(() => {
+    answer_two_deals("References: ID\nX-Empfänger: <sales@shop.example>")
+    expect_reply_in_its_own_deal()
+  })
+}
+
+test "a field with an odd name isn't part of From" {
+  with_server(() => {
+    follow_and_listen("bob", "CUSTOMER jo@acme.example")
+    publish_with("m1@x", "From: jo@acme.example\nX-Spam Score: 1")
+    publish_with("m2@x", "From: jo@acme.example\nX-Prüfung: ok")
+    expect receive("bob").lines() == [
+      `NOTICE 1 new <m1@x> customer jo@acme.example "" "jo@acme.example" ""`,
+      `NOTICE 2 new <m2@x> customer jo@acme.example "" "jo@acme.example" ""`,
+    ]
+  })
+}
+
 // ## Connections
 
 test "nothing runs without the right token" {
