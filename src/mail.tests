@@ -70,6 +70,25 @@ test "a field that's well formed is read, whatever else is in the header" (seed:
   expect (mail.id, mail.references, mail.summary.subject) == ("me@x", ["a@x", "b@x"], "Hi")
 }
 
+test "an unrelated field changes nothing, whatever its name and wherever it stands" (
+  bytes: List<u8>,
+) {
+  odd = bytes.filter(byte => byte is not '<' | '>' | ':' | '\n')
+  name = concat([each("X-", "a=", "--", "é", "From x", "References x"), odd])
+  var fields = [
+    "Message-ID: me@x",
+    "References: <a@x>;",
+    "In-Reply-To: <b@x>",
+    "From: jo@x",
+    "Subject: Hi;",
+  ].map(field => concat([field, "\n"]))
+  expected = parse(concat(fields.map(it => it[..])))
+  expect expected?.references == ["a@x", "b@x"]
+
+  fields.insert(each(0..=5), concat([name, ": <bo@x>\n <cy@x>\n<di@x>\n"]))
+  expect parse(concat(fields.map(it => it[..]))) == expected
+}
+
 test "a mail needs an identifier" {
   expect parse("Subject: hello\n\n") is none
   expect parse("Message-ID: {each("", "<>", "null", "<a@x", "<{"a".repeat(513)}>")}\n\n") is none
