@@ -27,7 +27,7 @@ None.
 15. Once an ATTACH gets `OK`, TREE shows the reply directly under that parent, even after a crash, and nothing later moves it.
 16. An ATTACH that's refused changes nothing.
 17. Nothing in a closed quote or comment joins two conversations.
-18. A reply is threaded the same whether or not its references are encoded.
+18. A reply is threaded the same whether or not its references are encoded, and whatever unrelated fields stand beside them.
 
 ## Other rules
 - All staff may see all of the shared inbox.
@@ -44,7 +44,7 @@ None.
 - A word's letter may be of any script, and bytes that aren't UTF-8 count as letters. An item that's cut short ends at the next whitespace or item. Case is ignored in the old wordings of In-Reply-To.
 - A `<`, a `(` or a `"` that's never closed hides nothing in References or In-Reply-To. A Message-ID isn't taken from after such a `(`.
 - Angle brackets in a quote give a mail its Message-ID only if the quote is the whole field, as in `"<a@x>"`.
-- A header's line that doesn't begin a field continues the field before it. Of a field that's repeated, the first counts.
+- An unindented line begins a field if it has a name and a colon, and the name has no angle bracket. Spaces and bytes outside ASCII are allowed in it. Any other line continues the field before it. Of a field that's repeated, the first counts.
 - A reply to several messages is only in the branch of its parent.
 - When references disagree, a message's own word about its parent beats what others say of it. If messages' own words form a loop, the last to arrive isn't believed. Otherwise the earlier mail wins.
 - An ATTACH counts as the reply's own word about its parent, given when the ATTACH came. So if the parent arrives later and names the reply as its own parent, it isn't believed.

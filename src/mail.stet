@@ -32,7 +32,7 @@ fn is_id_byte(byte: u8) -> Bool { byte is '!'..='~' and byte is not '<' | '>' }
 
 // Returns none if the header has no usable Message-ID.
 pub fn parse(header: [u8]) -> Mail? {
-  headers = mime.Headers.parse(indent_stray_lines(header))
+  headers = mime.Headers.parse(mend_lines(header))
   id = try parse_own_id(id_field(headers, "message-id"))
   summary = Summary {
     date: printable_field(headers, "date"),
@@ -48,11 +48,14 @@ pub fn parse(header: [u8]) -> Mail? {
 }
 
 // A line that doesn't begin a field continues the one before it, if there is one. Without an
-// indent, the library may take it for the start of a body, and read no more fields.
-fn indent_stray_lines(header: [u8]) -> List<u8> {
+// indent, the library may take it for the start of a body, and read no more fields. And it may take
+// a field with an odd name for part of the one before, so that's given a plain name.
+fn mend_lines(header: [u8]) -> List<u8> {
   var mended = List<u8>()
   for line in (header.strip_prefix(byte_order_mark) else header).split('\n') {
-    if not begins_field(line) {
+    if field_name(line) is some(name) {
+      if not name.all(is_plain_name_byte) { mended.extend("X-Odd-Name: ") }
+    } else {
       if mended.is_empty() or line.trim().is_empty() { continue }
       if line[0] is not ' ' | '\t' { mended.push(' ') }
     }
@@ -64,12 +67,13 @@ fn indent_stray_lines(header: [u8]) -> List<u8> {
   mended
 }
 
-// A line such as `<a:1@example.com>` doesn't.
-fn begins_field(line: [u8]) -> Bool {
-  colon = line.find(':') else return false
-  name = line[..colon].trim_chars(blank)
-  not name.is_empty() and line.starts_with(name) and name.all(is_id_byte)
+// Returns none if the line doesn't begin a field, as `<a:1@example.com>` doesn't.
+fn field_name(line: [u8]) -> [u8]? {
+  name = line[..try line.find(':')].trim_chars(blank)
+  if name.is_empty() or blank.has(line[0]) or name.has('<') or name.has('>') { none } else { name }
 }
+
+fn is_plain_name_byte(byte: u8) -> Bool { byte.is_letter() or byte.is_digit() or byte == '-' }
 
 // Reads a word such as `<a@example.com>`, and nothing else.
 pub fn parse_bracketed_id(word: Str) -> MessageId? {
