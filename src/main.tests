@@ -718,6 +718,26 @@ test "a field with an odd name isn't part of From" {
   })
 }
 
+test "a reply to two threads puts neither in a branch of the other" {
+  with_server(() => {
+    follow_and_listen("ann", "BRANCH <a2@x>")
+    var mails: List<(Str, Str)> = [
+      ("a1@x", ""),
+      ("a2@x", "<a1@x>"),
+      ("b1@x", ""),
+      ("b2@x", "<b1@x>"),
+      ("b3@x", "<b1@x>"),
+      ("b4@x", "<b1@x> <b3@x>"),
+    ]
+    mails.insert(each(5, 0), ("j@x", "<a1@x> <a2@x> <b1@x> <b2@x>\nIn-Reply-To: <a2@x> <b2@x>"))
+    for (id, references) in mails { publish_with(id, "References: {references}") }
+
+    expect headings(receive("ann")) == ["NOTICE 1 new <a2@x>"]
+    expect outline("j@x")
+      == "OK 7, 0 <a1@x>, 1 <a2@x>, 0 <b1@x>, 1 <b2@x>, 2 <j@x>, 1 <b3@x>, 2 <b4@x>"
+  })
+}
+
 // ## Connections
 
 test "nothing runs without the right token" {
