@@ -196,6 +196,35 @@ test "they do with many places above a missing message, if no six are of unknown
   check_some_orders(edit rng, ancestors, letters)
 }
 
+fn bracketed(numbers: [Int]) -> Text { numbers.map(number => "<{number}>").join(" ") }
+
+test "a reply to several messages shows each one's chain, and nothing across them" (seed: u64) {
+  // Without its root, the tree may be several threads. Chains in one thread share their start.
+  var rng = random.new(seed), answered = List.filled_by(9, i => i + 1)
+  ancestors = draw_tree(edit rng).map(all => all.filter(above => above != 0))
+  rng.shuffle(edit answered)
+  answered.truncate(2 + rng.below(3))
+  var listed = answered.flat_map(number => ancestors[number] + [number])
+  rng.shuffle(edit answered)
+
+  // References may stop short of its last message, and then the parent is In-Reply-To's first.
+  if each(false, true) and listed.last() != answered[0] { _ = listed.pop() }
+  parent = if listed.last() is some(last) and answered.has(last) { last } else { answered[0] }
+
+  var state = State.new()
+  header = "Message-ID: <10>\nIn-Reply-To: {bracketed(answered)}\nReferences: {bracketed(listed)}\n"
+  _ = state.publish(mail.parse(header) else panic("it has an identifier"))
+  expect state.forest.stated_parent("10") == id_of(parent)
+  expect state.conversations.places(state.conversations.label_of("10")).sorted()
+    == Set.of(listed + answered + [10]).map(id_of).sorted()
+
+  for i, number in listed {
+    found = state.forest.lineage(id_of(number))
+    expect Set.of((ancestors[number] + [number]).map(id_of)).has_all(found)
+    if i > 0 and not answered.has(listed[i - 1]) { expect found.has(id_of(listed[i - 1])) }
+  }
+}
+
 // The work of a mail goes by the length of these lists, even if their people have heard it all.
 test "however tangled a mail is, nobody's news has a place twice" (seed: u64) {
   var rng = random.new(seed), state = State.new()
