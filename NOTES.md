@@ -1,7 +1,7 @@
 # Notes
 
 ## Open questions
-None.
+- Should a later mail be able to join the chains of a reply to several messages? An ordinary answer to that reply usually copies its References, but has just one message in In-Reply-To. The ticket ends chains only by a mail's own In-Reply-To. So for now that answer's References are one chain, which puts the second thread in a branch of the first.
 
 ## Rules that must always hold
 1. I'm never told about the same message twice, unless I ask to read a notice again.
@@ -11,6 +11,7 @@ None.
    - A reference doesn't count if it has no angle brackets, or more than 512 bytes. So a reply that has no others stays apart.
    - Wording can't always tell an address from an identifier, as README.md explains. A reference that may be an address is skipped, and an address that no word gives away is taken for a reference.
    - A mail with its References backward can put a deal's first message below a reply. Branch followers then hear the wrong mail until the messages between those two arrive.
+   - References that hold several threads are read as one chain, unless that mail's In-Reply-To lists their ends. A branch's follower may then hear all of another thread.
    - Nobody hears of a mail that's refused, as by the limit on a header or on a conversation, unless it's sent again and accepted.
 3. When conversations merge, I still follow all that I followed.
 4. Only references join conversations, whether they come in a mail or by ATTACH. A shared subject never does.
@@ -28,6 +29,7 @@ None.
 16. An ATTACH that's refused changes nothing.
 17. Nothing in a closed quote or comment joins two conversations.
 18. A reply is threaded the same whether or not its references are encoded, and whatever unrelated fields stand beside them.
+19. The separate chains in a reply to several messages are never read as one.
 
 ## Other rules
 - All staff may see all of the shared inbox.
@@ -45,7 +47,7 @@ None.
 - A `<`, a `(` or a `"` that's never closed hides nothing in References or In-Reply-To. A Message-ID isn't taken from after such a `(`.
 - Angle brackets in a quote give a mail its Message-ID only if the quote is the whole field, as in `"<a@x>"`.
 - An unindented line begins a field if it has a name and a colon, and the name has no angle bracket. Spaces and bytes outside ASCII are allowed in it. Any other line continues the field before it. Of a field that's repeated, the first counts.
-- A reply to several messages is only in the branch of its parent.
+- A reply to several messages is only in the branch of its parent. Each message that its In-Reply-To lists ends a chain in its References. What comes next there begins a new chain, and that mail says nothing about what's above it. A parent that isn't in References ends the last chain there.
 - When references disagree, a message's own word about its parent beats what others say of it. If messages' own words form a loop, the last to arrive isn't believed. Otherwise the earlier mail wins.
 - An ATTACH counts as the reply's own word about its parent, given when the ATTACH came. So if the parent arrives later and names the reply as its own parent, it isn't believed.
 - A place that other mails' References had put above an attached reply goes above its new parent, where it can, just as if the reply's header had named that parent. That place's branch followers then hear of the parent too.

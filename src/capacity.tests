@@ -153,7 +153,7 @@ fn connected(mails: [Mail], id: MessageId) -> Set<MessageId> {
   loop {
     size = found.size
     for mail in mails {
-      named = mail.references + mail.other_parents + [mail.id]
+      named = mail.references + mail.other_chains.flat_map(chain => chain) + [mail.id]
       if named.any(other => found.has(other)) { found.extend(named) }
     }
 
@@ -181,7 +181,8 @@ test "mail is accepted just as a plain model says, whoever follows it" (seed: u6
     }
 
     references = ids[1..5].first_items(rng.below(5)).filter(id => id != ids[0])
-    mail = Mail { ..mail_of(ids[0]), references, other_parents: ids[5..].first_items(rng.below(3)) }
+    other_chains = ids[5..].first_items(rng.below(3)).map(id => List.filled(1, id))
+    mail = Mail { ..mail_of(ids[0]), references, other_chains }
     if accepted.any(earlier => earlier.id == mail.id) {
       expect state.publish(mail, limit) == :duplicate
     } else if should_accept(accepted, mail, limit) {

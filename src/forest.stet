@@ -4,7 +4,7 @@ part forest_proofs
 
 import server/store
 import ./conversations { Conversations }
-import ./mail { MessageId }
+import ./mail { Chain, MessageId }
 
 // This bounds the work of a walk. Honest mail seldom needs more than one.
 const max_also_above = 4
@@ -219,10 +219,15 @@ pub fn Forest.tree(self, top: MessageId) -> List<Place> {
 
 // Links a new message and its references, as far as they can be believed. Returns the places that
 // were put below another, each of which took its replies along.
-pub fn Forest.thread(edit self, id: MessageId, references: [MessageId]) -> List<MessageId> {
+pub fn Forest.thread(
+  edit self,
+  id: MessageId,
+  references: [MessageId],
+  other_chains: [Chain],
+) -> List<MessageId> {
   claim if (old self).has_no_loop() { @has_no_loop() }
   claim @gains_links_only_at(old self, result)
-  claim @stays_with(old self, id, references, result)
+  claim @stays_with(old self, id, references, other_chains, result)
   claim @keeps_own_parents_except(old self, id)
   claim if references.last() is some(parent) { @own_parent(id) == parent or @is_under(parent, id) }
   claim if (old self).own_links_stand_alone() { @own_links_stand_alone() }
@@ -233,29 +238,31 @@ pub fn Forest.thread(edit self, id: MessageId, references: [MessageId]) -> List<
   }
 
   var moved = List<MessageId>()
-  parent = references.last() else return moved
-  for i in 1..references.size {
+  for chain in other_chains {
     invariant @gains_links_only_at(old self, moved)
-    invariant @stays_with(old self, id, references, moved)
+    invariant @stays_with(old self, id, references, other_chains, moved)
     invariant @keeps_own_parents(old self)  // So far there are only guesses.
 
-    if @guess_above(references[i - 1], references[i]) is some(top) { moved.push(top) }
+    moved.append(@guess_chain(chain))
   }
 
+  parent = references.last() else return moved
+  moved.append(@guess_chain(references))
+
   guesses = @linked_above(id)
-  prove @stays_with(old self, id, references, guesses)
+  prove @stays_with(old self, id, references, other_chains, guesses)
   proof same_own_top(old self, self, parent, id)
   if @is_in_branch(parent, id) { @drop_guesses_between(parent, id) }
-  prove @stays_with(old self, id, references, moved)
-    and @stays_with(old self, id, references, guesses)
+  prove @stays_with(old self, id, references, other_chains, moved)
+    and @stays_with(old self, id, references, other_chains, guesses)
   if not @try_link(id, Link { parent, is_guess: false }, parent) { return moved }
   if not guesses.has(parent) { moved.push(id) }
 
   // What was guessed to be above it is still somewhere above it.
   for earlier in guesses {
     invariant @gains_links_only_at(old self, moved)
-    invariant @stays_with(old self, id, references, moved)
-      and @stays_with(old self, id, references, guesses)
+    invariant @stays_with(old self, id, references, other_chains, moved)
+      and @stays_with(old self, id, references, other_chains, guesses)
     invariant @keeps_own_parents_except(old self, id) and @own_parent(id) == parent
 
     if @guess_above(earlier, id) is some(top) { moved.push(top) }
@@ -297,6 +304,26 @@ fn Forest.top_of_own_links(self, id: MessageId) -> MessageId {
   }
 
   top
+}
+
+// Puts each of a chain's places below the one before it. Returns those that were moved.
+fn Forest.guess_chain(edit self, chain: [MessageId]) -> List<MessageId> {
+  claim @keeps_own_parents(old self)
+  claim if (old self).own_links_stand_alone() { @own_links_stand_alone() }
+  claim if (old self).has_no_loop() { @has_no_loop() }
+  claim @gains_links_only_at(old self, result)
+  claim every id: MessageId { @stays_with(old self, id, chain, [], result) }
+
+  var moved = List<MessageId>()
+  for i in 1..chain.size {
+    invariant @gains_links_only_at(old self, moved)
+    invariant every id: MessageId { @stays_with(old self, id, chain, [], moved) }
+    invariant @keeps_own_parents(old self)
+
+    if @guess_above(chain[i - 1], chain[i]) is some(top) { moved.push(top) }
+  }
+
+  moved
 }
 
 // References may have gaps, so two neighbors only say that `earlier` is somewhere above `later`.

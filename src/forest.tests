@@ -6,7 +6,7 @@ fn forest_of(mails: [Str]) -> Forest {
   for words in mails {
     var references = words.words().map(id_of)
     id = references.pop() else panic("a mail has an identifier")
-    _ = forest.thread(id, references)
+    _ = forest.thread(id, references, [])
   }
 
   forest
@@ -111,7 +111,7 @@ test "honest mail gives the true tree in any order, and no false ancestor on the
 
   var forest = Forest.new()
   for (_, id, references) in mails.sorted_by(each_mail => each_mail.0) {
-    _ = forest.thread(id, references)
+    _ = forest.thread(id, references, [])
     for i, truth in ancestors {
       expect forest.path_up(id_of("{i}"))[1..].all(above => truth.has(above))
     }

@@ -57,10 +57,13 @@ pub spec fn Forest.stays_with(
   before: Forest,
   id: MessageId,
   references: [MessageId],
+  other_chains: [Chain],
   places: [MessageId],
 ) -> Bool {
   every conversations: Conversations {
-    if before.stays_within(conversations) and are_with(conversations, references, id) {
+    if before.stays_within(conversations)
+        and are_with(conversations, references, id)
+        and other_chains.all(chain => are_with(conversations, chain, id)) {
       @stays_within(conversations) and are_with(conversations, places, id)
     }
   }

@@ -16,17 +16,22 @@ pub type MessageId = Text where 1 <= it.size <= max_id_size and it.bytes.all(is_
 // What staff are shown of a message. None of it has a say in threading.
 pub data Summary { date: Text, from: Text, subject: Text }
 
+// Messages that are each somewhere below the one before.
+pub type Chain = List<MessageId>
+
 pub data Mail {
   id: MessageId,
-  references: List<MessageId>,  // The earlier messages, oldest first, so the last is its parent.
-  other_parents: List<MessageId> = [],  // It answers these too, but has just one place in a tree.
+  references: Chain,               // The last is its parent.
+  other_chains: List<Chain> = [],  // It answers these too, but has just one place in a tree.
   summary: Summary,
   // Those that its sender counts as. They have no say in threading.
   customers: List<Customer> = [],
 }
 
 // The places that it puts in one conversation.
-pub fn Mail.named(self) -> List<MessageId> { @references + @other_parents + [@id] }
+pub fn Mail.named(self) -> List<MessageId> {
+  @references + @other_chains.flat_map(chain => chain) + [@id]
+}
 
 fn is_id_byte(byte: u8) -> Bool { byte is '!'..='~' and byte is not '<' | '>' }
 
@@ -41,10 +46,14 @@ pub fn parse(header: [u8]) -> Mail? {
   }
 
   in_reply_to = items_in(headers, "in-reply-to")
-  references = parse_references(items_in(headers, "references"), in_reply_to, id)
-  others = parse_list_of_parents(in_reply_to).filter(it => it != id and not references.has(it))
+  var other_chains = parse_chains(items_in(headers, "references"), in_reply_to, id)
+  others = parse_list_of_parents(in_reply_to)
+    .filter(it => it != id and not other_chains.any(chain => chain.has(it)))
+  references = other_chains.pop() else []
+  for other in others.first_items(max_references) { other_chains.push([other]) }
+
   customers = customer.all_of((headers.get("from") else []).utf8_lossy())
-  Mail { id, references, other_parents: others.first_items(max_references), summary, customers }
+  Mail { id, references, other_chains, summary, customers }
 }
 
 // A line that doesn't begin a field continues the one before it, if there is one. Without an
@@ -139,18 +148,24 @@ fn first_id(tokens: [Token]) -> MessageId? {
   items.filter_map(it => to_id(brackets.inside_of(it.text))).first()
 }
 
-fn parse_references(items: [Item], in_reply_to: [Item], own_id: MessageId) -> List<MessageId> {
-  var references = List<MessageId>()
+// The last chain ends at the mail's parent. Only a reply to several messages has any others.
+fn parse_chains(items: [Item], in_reply_to: [Item], own_id: MessageId) -> List<Chain> {
+  ends = chain_ends(in_reply_to, own_id)
+  var references = List<Reference>(), chain = 0
   for i, item in items {
     may_be_address = i > 0 and item.follows_word
     if not may_be_address and to_id(item.inside) is some(id) and id != own_id {
-      references.push(id)
+      references.push(Reference { id, chain })
     }
+
+    if ends.has(escape_non_ascii(item.inside)) { chain += 1 }
   }
 
-  is_listed = references.last() is some(last) and usable_ids(in_reply_to).has(last)
+  is_listed = references.last() is some(last) and usable_ids(in_reply_to).has(last.id)
   if not is_listed and parse_parent(in_reply_to) is some(parent) and parent != own_id {
-    references.push(parent)
+    // If the parent's chain has ended already, what came after it is another message's.
+    if ends.has(parent) and usable_ids(items).has(parent) { chain += 1 }
+    references.push(Reference { id: parent, chain })
   }
 
   // Mail programs shorten a long list in the same way, keeping the first and the latest.
@@ -158,16 +173,25 @@ fn parse_references(items: [Item], in_reply_to: [Item], own_id: MessageId) -> Li
     references.remove_range(1, references.size - max_references + 1)
   }
 
-  references
+  references.chunks_by(it => it.chain).map(run => run.map(it => it.id))
 }
+
+data Reference { id: MessageId, chain: Int }
+
+// If In-Reply-To lists several messages, each ends a chain, even if it's too long to be used.
+fn chain_ends(in_reply_to: [Item], own_id: MessageId) -> Set<Text> {
+  names = in_reply_to.map(item => escape_non_ascii(item.inside))
+  listed = Set.of(names.filter(name => not name.is_empty() and name != own_id))
+  if listed.size > 1 and not is_worded(in_reply_to) { listed } else { Set() }
+}
+
+fn is_worded(in_reply_to: [Item]) -> Bool { in_reply_to.any(item => item.follows_word) }
 
 // Old programs put the parent's sender in In-Reply-To, in angle brackets too. Taking that for the
 // parent would join all the conversations in which someone answered that sender, so among words
 // nothing is guessed.
 fn parse_parent(in_reply_to: [Item]) -> MessageId? {
-  if in_reply_to.size > 1 and in_reply_to.any(item => item.follows_word) {
-    return parse_old_wording(in_reply_to)
-  }
+  if in_reply_to.size > 1 and is_worded(in_reply_to) { return parse_old_wording(in_reply_to) }
 
   // What leads up to the first may be a sender's name all the same, as in `bo@x <bo@x> <id>`.
   first = try in_reply_to.first()

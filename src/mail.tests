@@ -208,7 +208,7 @@ test "however In-Reply-To is worded, it gives the parent or nothing, and never t
   header = "Message-ID: <me@x>\n{each("", "References: <{id}>\n")}In-Reply-To: {wording}\n"
   mail = parse(header) else panic("it has an identifier")
   expect mail.references.join(" ") == if usable { id } else { "" }
-  expect mail.other_parents.is_empty()
+  expect mail.other_chains.is_empty()
 }
 
 test "a wording that's only like an old one gives nothing" {
@@ -244,7 +244,31 @@ test "a reply to many messages keeps 100 besides the first" {
   listed = List.filled_by(each(101, 102), i => "<{i}>").join(each(" ", ", "))
   mail = parse("Message-ID: <me@x>\nIn-Reply-To: {listed}\n") else panic("it has an identifier")
   expect mail.references == ["0"]
-  expect mail.other_parents.join(" ") == List.filled_by(100, i => "{i + 1}").join(" ")
+  expect mail.other_chains.map(chain => chain.join(" ")) == List.filled_by(100, i => "{i + 1}")
+}
+
+// The parent's chain is last.
+fn chains_of(in_reply_to: Str, references: Str) -> Text {
+  mail = mail_with("In-Reply-To: {in_reply_to}\nReferences: {references}")
+  (mail.other_chains + [mail.references]).map(chain => chain.join(" ")).join(", ")
+}
+
+test "only an In-Reply-To that lists several messages ends a chain" {
+  expect chains_of(each("<a> <b>", "<b>, <a>", "<a>; <b>"), "<a> <b>") == "a, b"
+  expect chains_of(each("<a> <a>", "<a> <me@x>", "<a> <>", "<a> from <bo@x>"), "<a> <b>") == "a b a"
+}
+
+test "a parent that References leaves out ends its last chain" {
+  expect chains_of("<b2> <a2>", "<a1> <a2> <b1>") == "a1 a2, b1 b2"
+}
+
+test "chains stay separate when the end of one is dropped" {
+  long = "a".repeat(513)
+  expect chains_of("<{long}> <b2>", "<a1> <{long}> <b1> <b2>") == "a1, b1 b2"
+  expect chains_of("<a2> <b2>", "<a1> and <a2> <b1> <b2>") == "a1, a2, b1 b2"
+
+  latest = List.filled_by(99, i => "{i}")
+  expect chains_of("<a2> <98>", "<a1> <a2> <{latest.join("> <")}>") == "a1, a2, {latest.join(" ")}"
 }
 
 test "a subject is cut short, and can't hold a line break or an escape code" {

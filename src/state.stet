@@ -95,9 +95,11 @@ pub fn State.publish(edit self, mail: Mail, max_size: Int = max_conversation_siz
     true
   }
 
-  // A new mail joins the conversation of each of its references and other parents.
+  // A new mail joins the conversation of each of its references, in every chain.
   claim if succeeds and result is :new {
-    every id in mail.references + mail.other_parents { @are_together(id, mail.id) }
+    every id: MessageId {
+      if refers_to(mail, id) { @are_together(id, mail.id) }
+    }
   }
 
   // A reply goes under its parent unless that would make a loop, and no later mail moves it.
@@ -169,7 +171,7 @@ pub fn State.attach(
 
 // The mail that a message would have been, had it named just this parent.
 fn with_parent(id: MessageId, message: Message, parent: MessageId) -> Mail {
-  claim result.id == id and result.references == [parent] and result.other_parents.is_empty()
+  claim result.id == id and result.references == [parent] and result.other_chains.is_empty()
 
   Mail { id, references: [parent], summary: message.summary, customers: message.customers() }
 }
@@ -206,7 +208,9 @@ fn State.take_in(edit self, mail: Mail, max_size: Int) {
 
   claim @joins_only(old self, mail)
   claim if succeeds {
-    every id in mail.references + mail.other_parents { @are_together(id, mail.id) }
+    every id: MessageId {
+      if refers_to(mail, id) { @are_together(id, mail.id) }
+    }
   }
 
   claim @forest.keeps_own_parents_except(old @forest, mail.id)
@@ -220,6 +224,11 @@ fn State.take_in(edit self, mail: Mail, max_size: Int) {
 
   named = mail.named()
   parts = @conversations.labels_of(named)
+  prove every id: MessageId { named.has(id) == (id == mail.id or refers_to(mail, id)) }
+  prove every id: MessageId {
+    if parts.has(@conversations.label_of(id)) { @is_named_by(id, mail) }
+  }
+
   is_new = not @messages.has(mail.id)
   if is_new {
     arrival = @messages.size() + 1
@@ -237,7 +246,8 @@ fn State.take_in(edit self, mail: Mail, max_size: Int) {
 
   prove if (old self).is_valid() { @forest.stays_within(@conversations) }
   prove forest.are_with(@conversations, mail.references, mail.id)
-  moved = @forest.thread(mail.id, mail.references)
+  prove every chain in mail.other_chains { forest.are_with(@conversations, chain, mail.id) }
+  moved = @forest.thread(mail.id, mail.references, mail.other_chains)
   var changed = Set.of(moved)
   changed.add(mail.id)
   audience.add_branch_followers(edit to_tell, @forest, @follows, label, changed)

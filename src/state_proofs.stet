@@ -18,10 +18,14 @@ spec fn State.are_together(self, a: MessageId, b: MessageId) -> Bool {
   @conversations.label_of(a) == @conversations.label_of(b)
 }
 
-// Whether the mail, or one of its references or other parents, is in the same conversation as `id`.
+spec fn refers_to(mail: Mail, id: MessageId) -> Bool {
+  mail.references.has(id) or any chain in mail.other_chains { chain.has(id) }
+}
+
+// Whether the mail, or a message that it refers to, is in the same conversation as `id`.
 spec fn State.is_named_by(self, id: MessageId, mail: Mail) -> Bool {
   @are_together(id, mail.id)
-    or any earlier in mail.references + mail.other_parents { @are_together(id, earlier) }
+    or any earlier: MessageId { refers_to(mail, earlier) and @are_together(id, earlier) }
 }
 
 // Whether no conversation has been split, and none has been joined that the mail doesn't name.
