@@ -39,6 +39,8 @@ pub fn find_all(field: [u8]) -> List<Item> {
 // Brackets that only double the outer ones are left out, so `<<d@x>>` gives `d@x`.
 pub fn inside_of(item: [u8]) -> List<u8> {
   text = item.filter(byte => not byte.is_space())
+  if not text[1..].has('<') { return text[1..text.size - 1] }  // This saves work for most mail.
+
   ends = find_ends(text)
   var depth = 1
   while text[depth] == '<' and ends.get(depth) == text.size - depth { depth += 1 }
