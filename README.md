@@ -111,8 +111,8 @@ It lists the conversations in which each word occurs within the From or the Subj
 The proofs take the store library's word for how its tables work, and don't cover panics, or running out of memory or time. Those about saved data hold for every change to a store that began empty. Nothing checks data that an earlier build saved.
 
 The rules below share five gaps. Each of these jobs is only tested:
-- **Reading requests and writing replies.** The proofs start from the identifiers and the sender that were read from a header. A mail that's misread can still be taken for a duplicate, or join the wrong deal, and REVIEWS.md has cases. What TREE shows, and the wording of every line, aren't proved either.
-- **Guessed links.** A message's own parent comes from its header or an ATTACH. All other links are guessed from other mails' References. A branch is all that's linked below its top, so a wrong guess can bring its followers the wrong mail, or leave some out.
+- **Reading requests and writing replies.** The proofs start from the identifiers and the sender that were read from a header. A mail that's misread can still be taken for a duplicate, or join the wrong deal. What TREE shows, and the wording of every line, aren't proved either.
+- **Guessed links.** A message's own parent comes from its header or an ATTACH. All other links are guessed from other mails' References. A branch is all that's linked below its top, so a wrong guess can bring its followers the wrong mail, or leave some out. That no guess crosses between the chains of a reply to several messages isn't proved.
 - **The limit on a conversation.** "No room" below means that the broker's test for room says so. It isn't proved that this test is the limit in NOTES.md, or that it lets anything in.
 - **The order of arrival.** FIND and notices go by a number that each message is given. It isn't proved that later mail gets a higher one.
 - **Saving.** Any write may get `ERR down`, which doesn't count as a refusal below. Its change may or may not have been saved.
@@ -155,7 +155,9 @@ The rules below share five gaps. Each of these jobs is only tested:
 Every change is also checked as it runs: it may not alter or remove a message or a notice, or give two of a person's notices the same number.
 
 ## What's only tested
-- Generated headers have to give the same identifiers in any field and charset, and among any stray lines. A standard one has to join just the messages that it names.
+- Generated headers have to give the same identifiers in any field and charset, with their references encoded or not, and among any stray lines, unclosed marks and unrelated fields. An identifier has to keep whatever it nests. A standard header has to join just the messages that it names.
+- Among generated words, quotes and comments, References and In-Reply-To have to give just the items that the rules above allow.
+- A generated reply to several messages has to merge them all, link each one's chain, and give no message a false ancestor.
 - Generated display names and comments, full of other addresses, may not change a mail's sender.
 - Honest mail in generated orders has to give the true tree. When some of it never comes, a branch's follower has to hear just what the rest shows to be in that branch, in any order of arrival, and nothing outside the true branch. That includes replies that come with no references and are attached later.
 - On generated mail with broken references, and ATTACHes among it, conversations, notices for each kind of follow, and FIND's replies are compared with a plain model. That model takes its branches from the broker's links, and checks those only against the parents that messages and ATTACHes name.

@@ -1,4 +1,5 @@
 # Reviews
+Still open from the two reviews below: the first's bug 4, for a Message-ID with no `@`, and the second's bugs 3 to 6.
 
 ## 2027-01-08, at 1905e0f
 All of this was seen on the built broker.
