@@ -1,18 +1,8 @@
 # Notes
 
-## Open questions
-- Should a later mail be able to join the chains of a reply to several messages? An ordinary answer to that reply usually copies its References, but has just one message in In-Reply-To. The ticket ends chains only by a mail's own In-Reply-To. So for now that answer's References are one chain, which puts the second thread in a branch of the first.
-
 ## Rules that must always hold
 1. I'm never told about the same message twice, unless I ask to read a notice again.
-2. I hear about every message in what I follow, whatever order the mail arrives in, and about no others. These limits are the exceptions:
-   - Five places of unknown order are kept above one missing message. Whoever follows the branch of a sixth misses that message and its replies.
-   - Of more than 100 references, the first and the last 99 are used, and a list in In-Reply-To adds at most 100 more. Whoever follows one of the rest doesn't hear of that mail until another links the two.
-   - A reference doesn't count if it has no angle brackets, or more than 512 bytes. So a reply that has no others stays apart.
-   - Wording can't always tell an address from an identifier, as README.md explains. A reference that may be an address is skipped, and an address that no word gives away is taken for a reference.
-   - A mail with its References backward can put a deal's first message below a reply. Branch followers then hear the wrong mail until the messages between those two arrive.
-   - References that hold several threads are read as one chain, unless that mail's In-Reply-To lists their ends. A branch's follower may then hear all of another thread.
-   - Nobody hears of a mail that's refused, as by the limit on a header or on a conversation, unless it's sent again and accepted.
+2. I hear about every message in what I follow, whatever order the mail arrives in, and about no others. The exceptions are README.md's known limits, and mail that's refused, unless it's sent again and accepted.
 3. When conversations merge, I still follow all that I followed.
 4. Only references join conversations, whether they come in a mail or by ATTACH. A shared subject never does.
 5. No message is its own ancestor, however broken its references are.
@@ -29,7 +19,7 @@
 16. An ATTACH that's refused changes nothing.
 17. Nothing in a closed quote or comment joins two conversations.
 18. A reply is threaded the same whether or not its references are encoded, and whatever unrelated fields stand beside them.
-19. The separate chains in a reply to several messages are never read as one.
+19. The separate chains in a reply to several messages are never read as one from that reply's own header.
 
 ## Other rules
 - All staff may see all of the shared inbox.
@@ -40,7 +30,7 @@
 - Ending a follow takes back no notice, and following again announces only what the person hasn't heard.
 - A listener's request is answered after the notices that are waiting for it. So a second LISTEN on one connection repeats any that were sent after its number. A client that stops reading is disconnected.
 - Notices that are made together are in the order that their messages arrived, whatever their dates say.
-- A mail's parent is the last of its References. The parent in In-Reply-To is added after those, unless In-Reply-To has that last one. References to the mail itself are skipped.
+- A mail's parent is the last of its References. The parent in In-Reply-To is added after those, unless In-Reply-To has that last one. A reference to the mail itself is skipped, but still counts as an item when In-Reply-To's parent is picked.
 - If In-Reply-To has several items and no word before any, its parent is the first, or the last if text leads up to the first, as in `bo@x <bo@x> <id>`. If nothing but commas separates them, up to 100 others join the conversation too.
 - References and In-Reply-To are read as if their encoded words were written out, and adjacent ones joined. One inside a plainly written item, closed quote or closed comment stays as it is. An encoded identifier keeps its bytes outside ASCII, as a plain one does.
 - A word's letter may be of any script, and bytes that aren't UTF-8 count as letters. An item that's cut short ends at the next whitespace or item. Case is ignored in the old wordings of In-Reply-To.
@@ -50,14 +40,14 @@
 - A reply to several messages is only in the branch of its parent. Each message that its In-Reply-To lists ends a chain in its References. What comes next there begins a new chain, and that mail says nothing about what's above it. A parent that isn't in References ends the last chain there.
 - When references disagree, a message's own word about its parent beats what others say of it. If messages' own words form a loop, the last to arrive isn't believed. Otherwise the earlier mail wins.
 - An ATTACH counts as the reply's own word about its parent, given when the ATTACH came. So if the parent arrives later and names the reply as its own parent, it isn't believed.
-- A place that other mails' References had put above an attached reply goes above its new parent, where it can, just as if the reply's header had named that parent. That place's branch followers then hear of the parent too.
+- A place that other mails' References had put above an attached reply goes above its new parent, where it can, just as if the reply's header had named that parent. That place's branch followers then hear of the parent too, and perhaps of its whole deal.
 - A reply whose own word wasn't believed has no parent of its own, and can be attached. One that's under the parent only by other mails' References is fixed there by an ATTACH.
 - If several refusals fit an ATTACH, it gets the first of `args`, `no_message`, `has_parent`, `loop` and `too_many`. None of them closes the connection.
 - References that are too broken to make a link still join conversations. So TREE may show several roots. Roots and replies are in the order of their identifiers.
-- If several places are above a missing message in an unknown order, TREE shows it under the first that was named, until later references name a nearer one. It is in the branches of them all, but none of them is in another's branch until mail shows which is higher.
+- If several places are above a missing message in an unknown order, TREE shows it under the first that was named, until later references name one that's known by then to be nearer. It is in the branches of them all, but none of them is in another's branch until mail shows which is higher.
 - An identifier runs to the `>` that matches its `<`, in Message-ID, References and In-Reply-To. `<<d@x>>` is `<d@x>`. A Message-ID with a `>` left over outside comments gets `ERR no_id`.
 - Identifiers are compared exactly, once whitespace is dropped, and each inner angle bracket or byte outside ASCII is written as `%XX`. So `<é@x>` and `<%C3%A9@x>` are the same. A command has to write inner brackets as `%3C` and `%3E`. One may have 512 bytes, as it's then written. A longer Message-ID gets `ERR no_id`.
-- A Message-ID without angle brackets is accepted if the field has an `@`, and no unclosed `(`. It keeps its parentheses, as in `b(1)@x` and `b@x(1)`, except for a comment at either end that has whitespace beside it or within.
+- A Message-ID without angle brackets is accepted if the field has an `@`, and no `<` or unclosed `(` outside its quotes and comments. It keeps its parentheses, as in `b(1)@x` and `b@x(1)`, except for a comment at either end that has whitespace beside it or within.
 - Mail that's saved stays as it was read, even if its header would be read differently now. If that goes for its Message-ID, it counts as new when it's sent again, and new replies don't find the saved one.
 - Date, From and Subject are cut to 256 bytes, and their control characters become spaces. No other field is kept. The sender is read before From is cut, but FIND only searches what's kept.
 - A sender whose address can't be named as a customer, because it's too long, isn't ASCII or has a space or an `@` in quotes, still belongs to its domain. An address with quotes, such as `"jo"@acme.example`, can be followed with them or without.

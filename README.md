@@ -49,7 +49,7 @@ Ann gets:
 She needn't know a Message-ID. `FIND chairs` lists the deals that mention chairs, each with an identifier to follow, and `FOLLOW CUSTOMER @acme.example` follows every deal that Acme writes in.
 
 ## The protocol
-Lines end in LF or CR LF. The first is `FEEDER token` or `STAFF token`, and anyone may end with `QUIT`. Each request gets `OK …` or `ERR word`, in order.
+Lines end in LF or CR LF. The first is `FEEDER token` or `STAFF token`, and anyone may end with `QUIT`. Each request gets `OK …` or `ERR word`, in order, unless memory is short.
 
 | Who | Request | Reply |
 |-|-|-|
@@ -64,9 +64,11 @@ Lines end in LF or CR LF. The first is `FEEDER token` or `STAFF token`, and anyo
 | | `TREE <id>` | `OK n`, and n lines for the whole conversation: `depth <id> date from subject`, or `depth <id> missing` |
 | | `LISTEN number` | `OK latest-number`. Then the person's notices after that number are pushed, now and as they come, between replies |
 
-A notice is `NOTICE number reason <id> scope <followed-id> date from subject`. The last three are JSON strings, as in TREE. For a customer's follow, it has `customer @acme.example` in place of `scope <followed-id>`. If several follows cover the message, it names any one. The reason is `new` for a mail that has just arrived, `found` for an earlier one that's now known to belong, or `existing` for one that was there when the follow began. Each person's numbers count from 1. **Keep the last number that you handled, and give it to LISTEN when you reconnect,** and you get each notice exactly once.
+**PUBLISH ends a header at its first empty line, with either line ending,** and reads what follows as commands. So a feeder has to cut each mail at the first `\n\n` or `\n\r\n`, and to skip a mail that begins with an empty line. One that cuts only at `\n\n` lets a stranger's mail run ATTACH.
 
-src/rejection.stet explains each `ERR` word. After `ERR down` or no reply, send the request again, which is always safe. The broker closes the connection after a failed sign-in or a line that isn't one of the caller's commands. When it ends one for its own reasons, it says `BYE` and `full`, `idle`, `too_long` or `shutdown`. NOTES.md has the quotas and the finer rules.
+A notice is `NOTICE number reason <id> scope <followed-id> date from subject`. The last three are JSON strings, as in TREE. For a customer's follow, it has `customer @acme.example` in place of `scope <followed-id>`. If several follows cover the message, it names any one. The reason is `new` for a mail that has just arrived, `found` for an earlier one that's now known to belong, or `existing` for one that was there when the follow began. Each person's numbers count from 1. **Keep the last number that you handled, and give it to LISTEN when you reconnect,** and you get each notice exactly once, unless a backup has been restored.
+
+src/rejection.stet explains each `ERR` word. After `ERR down` or no reply, send the request again, which is always safe. The broker closes the connection after a failed sign-in or a line that isn't one of the caller's commands. When it ends one for its own reasons, it normally says `BYE` and `full`, `idle`, `too_long` or `shutdown`. NOTES.md has the quotas and the finer rules.
 
 ### References and addresses
 Some programs put a sender's address in References or In-Reply-To, in angle brackets like an identifier. **Wording can't always tell which is which.** A wrong merge can't be undone, so the broker would rather leave a reply stray, for ATTACH to mend.
@@ -95,17 +97,45 @@ If the reply's own header, or an earlier ATTACH, has put it under that parent al
 ### Customers
 A customer is an address, as in `jo@acme.example`, or every address at exactly one domain, as in `@acme.example`, without its subdomains. It's one word of at most 254 bytes of printable ASCII, with no angle bracket, and one `@`, which isn't last. Case is ignored.
 
-A mail's sender is the first address in its From. Display names and comments never count, and a mail with no readable sender is nobody's.
+A mail's sender is the first address in its From. Display names and comments don't count, apart from one known limit, and a mail with no readable sender is nobody's.
 - **A sender can be forged.** Anyone can put a customer's address in From, and the broker doesn't check it. That makes the customer's followers hear of the whole conversation.
 - **A mail with a malformed From is nobody's,** since a guess could take a display name for the sender. A quote or a comment that isn't closed runs to the end of the field, so `"Jo <jo@acme.example>` has no sender. Nor have `Jo <jo@acme.example` and `Jo jo@acme.example`. A customer's follow only covers such a mail if the customer has another in its conversation.
 - **For mail that was saved before customers could be followed,** the sender is read from From as TREE shows it, which is decoded and cut to 256 bytes. So an address after a long name may be lost, and one in an encoded name may be taken for the sender.
 
-Such data opens as it is, but the build that wrote it can't open it again afterwards. Take a backup first if you may go back.
+Such data opens as it is, but the build that wrote it can't open it again afterwards. Take a backup first if you may go back, and see the known limit on restoring one.
 
 ### FIND
-It lists the conversations in which each word occurs within the From or the Subject of some message, as TREE shows them. Case is ignored, and accents count. With no words, every conversation that has a message matches. `total` counts the matches, and the lines are for the 50 that most recently got a message, latest first.
+It lists the conversations in which each word occurs within the From or the Subject of some message, as TREE shows them. Case is ignored, except in Turkish `İ` and `ı`, and accents count. With no words, every conversation that has a message matches. `total` counts the matches, and the lines are for the 50 that most recently got a message, latest first.
 
 `count` is the conversation's arrived messages. `state` is `followed`, `partly` or `unfollowed`, as your own follows cover all, some or none of those. The rest describes the last to arrive.
+
+## Known limits
+**Running the broker**
+- A feeder that cuts mail only at `\n\n` lets a stranger run ATTACH, as the warning beside PUBLISH explains.
+- After a backup is restored, notice numbers are used again, so LISTEN can skip mail. `LISTEN 0` reads all of the notices again.
+- When memory is short, FIND can reset the connection, TREE can get `BYE full`, and UNFOLLOW CUSTOMER can get `ERR down`.
+- A stranger's replies can fill a deal's 10,000 messages, and then honest replies get `ERR too_many`. Made-up references can fill its places, and then a stray thread of more than three can't join it.
+- A very deep thread that's fed newest first is slow if its branch is followed. A chain of 2,000 takes over a minute with 100 followers.
+
+**Trees and branches**
+- TREE can leave a missing message under a place that isn't the nearest above it.
+- Five places of unknown order are kept above one missing message. Whoever follows the branch of a sixth misses that message and its replies.
+- A place that other mails' References had put above an attached reply can come to cover the whole deal that the reply joins.
+- A mail with its References backward can put a deal's first message below a reply. Branch followers then hear the wrong mail until the messages between those two arrive.
+- References that hold several threads are read as one chain, unless that mail's own In-Reply-To lists their ends. So a later answer that copies the References of a reply to two threads puts the second thread in a branch of the first.
+
+**Reading headers**
+- Wording can't always tell an address from an identifier. A reference that may be an address is skipped, and an address that no word gives away is taken for a reference.
+- `In-Reply-To: <itself> <parent>`, or `<> <parent>`, joins the parent's conversation but not its branch.
+- All mail with `In-Reply-To: <null>` merges, and ATTACH can't mend it. The same goes for an address that's taken for the parent.
+- Of more than 100 references, the first and the last 99 are used, and a list in In-Reply-To adds at most 100 more. Whoever follows one of the rest doesn't hear of that mail until another links the two.
+- A reference doesn't count if it has no angle brackets, or more than 512 bytes. So a reply that has no others stays apart.
+- A Message-ID without angle brackets needs an `@`. `Message-ID: 1001.Acme <sales@acme.example>` is read as that address, so the next such mail is a duplicate.
+
+**Customers and FIND**
+- A name or a comment that overlaps what looks like an encoded word can count as the sender. So `From: =? "???= <jo@acme.example>" <eve@evil.example>` counts as Jo's.
+- FIND doesn't fold Turkish `İ` and `ı`, so `izmir` misses `İzmir`.
+- A domain outside ASCII can't be followed.
 
 ## What's proved
 The proofs take the store library's word for how its tables work, and don't cover panics, or running out of memory or time. Those about saved data hold for every change to a store that began empty. Nothing checks data that an earlier build saved.
