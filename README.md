@@ -1,77 +1,155 @@
 # Follow This Email Conversation
 
-A TCP broker that threads mail headers into conversations, and notifies the staff who follow them. Mail may arrive in any order. The broker holds places for missing parents, merges conversations when a message links them, and tells each follower once about each message, including earlier ones that turn out to belong. It saves everything, so staff who were away miss nothing.
+This broker lets sales staff follow a few deals in a crowded shared inbox. A *feeder*, which is a program of yours that reads the inbox, sends it each mail's header over TCP. The broker threads the mail into conversations, and tells each person once about every message in the deals that they follow.
 
-## Running it
+Mail may arrive in any order. The broker holds a *place* for each message that's mentioned but hasn't come, and merges two conversations when a message links them. Followers then hear of the earlier messages too. Everything is saved, so staff who were away can catch up.
+
+## A first run
+Build the broker and start it, with one feeder and one member of staff:
 
     stet build
     export FEEDERS=inbox:feeder-secret-0123456789 STAFF=ann:ann-secret-0123456789
     tmp/main --listen 127.0.0.1:7000 --data data
 
-FEEDERS and STAFF list `name:token` pairs, separated by commas. Use random tokens of 16 bytes or more. There's no TLS, so reach it from other machines through a tunnel.
+FEEDERS and STAFF list `name:token` pairs, separated by commas. In real use, make each token from 16 random bytes or more. The broker has no TLS, so reach it from other machines through a tunnel.
 
-Ann connects, as with `nc 127.0.0.1 7000`, and follows a deal by the Message-ID of any mail in it:
+Any TCP client can talk to it. In a second terminal that runs bash, define one that sends its input and prints the replies:
 
-    STAFF ann-secret-0123456789
-    FOLLOW CONVERSATION <order@acme.example>
-    LISTEN 0
+    talk() { { cat >&3; cat <&3; } 3<>/dev/tcp/127.0.0.1/7000; }
 
-On another connection, the feeder publishes three mails, each ending in an empty line. Only the last shows that the first two belong together:
+The feeder publishes an enquiry and an order. Each header ends with an empty line. The order answers a quote that hasn't arrived, so nothing links the two yet:
 
+    talk <<'END'
     FEEDER feeder-secret-0123456789
     PUBLISH
     Message-ID: <enquiry@acme.example>
+    From: Jo <jo@acme.example>
     Subject: 40 chairs
 
     PUBLISH
     Message-ID: <order@acme.example>
     In-Reply-To: <quote@shop.example>
-    Subject: We'll take them
+    From: Al <al@acme.example>
+    Subject: Our order
 
+    QUIT
+    END
+
+The broker answers each request in turn:
+
+    OK
+    OK new <enquiry@acme.example>
+    OK new <order@acme.example>
+    OK
+
+Ann looks for the deal about chairs, follows it, and asks for her notices:
+
+    talk <<'END'
+    STAFF ann-secret-0123456789
+    FIND chairs
+    FOLLOW CONVERSATION <enquiry@acme.example>
+    LISTEN 0
+    QUIT
+    END
+
+So far, the deal has just the enquiry:
+
+    OK
+    OK 1 1
+    1 unfollowed <enquiry@acme.example> "" "Jo <jo@acme.example>" "40 chairs"
+    OK
+    OK 1
+    NOTICE 1 existing <enquiry@acme.example> conversation <enquiry@acme.example> "" "Jo <jo@acme.example>" "40 chairs"
+    OK
+
+Now the missing quote arrives. Had Ann stayed connected, she would hear of it at once. Instead, she comes back and asks for the notices after number 1:
+
+    talk >/dev/null <<'END'
+    FEEDER feeder-secret-0123456789
     PUBLISH
     Message-ID: <quote@shop.example>
     References: <enquiry@acme.example>
-    Date: Thu, 7 Jan 2027 09:00:00 +0000
     From: Bo <bo@shop.example>
     Subject: Re: 40 chairs
 
     QUIT
+    END
+    talk <<'END'
+    STAFF ann-secret-0123456789
+    LISTEN 1
+    QUIT
+    END
 
-Ann gets:
+She hears of the quote, and of the order, which is now known to belong to her deal:
 
     OK
+    OK 3
+    NOTICE 2 found <order@acme.example> conversation <enquiry@acme.example> "" "Al <al@acme.example>" "Our order"
+    NOTICE 3 new <quote@shop.example> conversation <enquiry@acme.example> "" "Bo <bo@shop.example>" "Re: 40 chairs"
     OK
-    OK 0
-    NOTICE 1 new <order@acme.example> conversation <order@acme.example> "" "" "We'll take them"
-    NOTICE 2 found <enquiry@acme.example> conversation <order@acme.example> "" "" "40 chairs"
-    NOTICE 3 new <quote@shop.example> conversation <order@acme.example> "Thu, 7 Jan 2027 09:00:00 +0000" "Bo <bo@shop.example>" "Re: 40 chairs"
 
-She needn't know a Message-ID. `FIND chairs` lists the deals that mention chairs, each with an identifier to follow, and `FOLLOW CUSTOMER @acme.example` follows every deal that Acme writes in.
+To follow every deal that Acme writes in, she would send `FOLLOW CUSTOMER @acme.example`.
 
-## The protocol
-Lines end in LF or CR LF. The first is `FEEDER token` or `STAFF token`, and anyone may end with `QUIT`. Each request gets `OK …` or `ERR word`, in order, unless memory is short.
+## Connecting
+Lines end in LF or CR LF. The first is `FEEDER token` or `STAFF token`, and anyone may end with `QUIT`. Each request gets `OK …` or `ERR word`, in order, unless memory is short. src/rejection.stet explains each `ERR` word. After `ERR down` or no reply, send the request again, which is always safe.
 
-| Who | Request | Reply |
+The broker closes the connection after a failed sign-in or a line that isn't one of the caller's commands. When it ends one for its own reasons, it normally says `BYE` and `full`, `idle`, `too_long` or `shutdown`. NOTES.md has the quotas and the finer rules.
+
+## What staff can do
+All staff may see all of the shared inbox, but each person's follows and notices are their own.
+
+| Request | What it does | Reply |
 |-|-|-|
-| Feeder | `PUBLISH`, then a mail's header and one empty line | `OK new <id>` or `OK duplicate <id>`, once it's on disk |
-| | `ATTACH <reply> <parent>` | `OK`, once it's on disk. It supplies the reference that the reply lacked |
-| Staff | `FOLLOW CONVERSATION <id>` | `OK`. It covers all that references connect to that message, which needn't have arrived |
-| | `FOLLOW BRANCH <id>` | `OK`. It covers that message and the replies below it |
-| | `FOLLOW CUSTOMER customer` | `OK`. It covers all of each conversation that has a message from that customer, now or later |
-| | `UNFOLLOW <id>` or `UNFOLLOW CUSTOMER customer` | `OK`. It ends just that follow |
-| | `FOLLOWING` | `OK n`, and n lines: each `scope <id>`, and then each follow such as `customer @acme.example`, in byte order |
-| | `FIND word word …` | `OK n total`, and n lines of `count state <id> date from subject` |
-| | `TREE <id>` | `OK n`, and n lines for the whole conversation: `depth <id> date from subject`, or `depth <id> missing` |
-| | `LISTEN number` | `OK latest-number`. Then the person's notices after that number are pushed, now and as they come, between replies |
+| `FIND word word …` | It lists the conversations that have those words. | `OK n total`, and n lines of `count state <id> date from subject` |
+| `FOLLOW CONVERSATION <id>` | It follows all that references connect to that message, which needn't have arrived. | `OK` |
+| `FOLLOW BRANCH <id>` | It follows that message and the replies below it. | `OK` |
+| `FOLLOW CUSTOMER customer` | It follows all of each conversation that has a message from that customer, now or later. | `OK` |
+| `UNFOLLOW <id>` or `UNFOLLOW CUSTOMER customer` | It ends just that follow. | `OK` |
+| `FOLLOWING` | It lists your follows of messages and then of customers, each in byte order. | `OK n`, and n lines such as `branch <id>` or `customer @acme.example` |
+| `TREE <id>` | It shows that message's whole conversation. | `OK n`, and n lines of `depth <id> date from subject` or `depth <id> missing` |
+| `LISTEN number` | It sends your notices after that number, now and as they come, between replies. | `OK latest-number` |
 
-**PUBLISH ends a header at its first empty line, with either line ending,** and reads what follows as commands. So a feeder has to cut each mail at the first `\n\n` or `\n\r\n`, and to skip a mail that begins with an empty line. One that cuts only at `\n\n` lets a stranger's mail run ATTACH.
+An `<id>` is a mail's Message-ID. The date, from and subject are JSON strings.
 
-A notice is `NOTICE number reason <id> scope <followed-id> date from subject`. The last three are JSON strings, as in TREE. For a customer's follow, it has `customer @acme.example` in place of `scope <followed-id>`. If several follows cover the message, it names any one. The reason is `new` for a mail that has just arrived, `found` for an earlier one that's now known to belong, or `existing` for one that was there when the follow began. Each person's numbers count from 1. **Keep the last number that you handled, and give it to LISTEN when you reconnect,** and you get each notice exactly once, unless a backup has been restored.
+### Finding a deal
+FIND lists the conversations in which each word occurs within the From or the Subject of some message, as TREE shows them. Case is ignored, except in Turkish `İ` and `ı`, and accents count. With no words, every conversation that has a message matches. `total` counts the matches, and the lines are for the 50 that most recently got a message, latest first.
 
-src/rejection.stet explains each `ERR` word. After `ERR down` or no reply, send the request again, which is always safe. The broker closes the connection after a failed sign-in or a line that isn't one of the caller's commands. When it ends one for its own reasons, it normally says `BYE` and `full`, `idle`, `too_long` or `shutdown`. NOTES.md has the quotas and the finer rules.
+`count` is how many of the conversation's messages have arrived. `state` is `followed`, `partly` or `unfollowed`, as your own follows cover all, some or none of those. The rest of the line describes the last to arrive.
 
-### References and addresses
-Some programs put a sender's address in References or In-Reply-To, in angle brackets like an identifier. **Wording can't always tell which is which.** A wrong merge can't be undone, so the broker would rather leave a reply stray, for ATTACH to mend.
+### Following a customer
+A customer is an address, as in `jo@acme.example`, or every address at exactly one domain, as in `@acme.example`, without its subdomains. It's one word of at most 254 bytes of printable ASCII, with no angle bracket, and one `@`, which isn't last. Case is ignored.
+
+A mail's sender is the first address in its From. Display names and comments don't count, apart from one [known limit](#known-limits), and a mail with no readable sender is nobody's. **A sender can be forged.** Anyone can put a customer's address in From, and that makes the customer's followers hear of the whole conversation.
+
+### Reading notices
+A notice is `NOTICE number reason <id> follow date from subject`. The follow is written as in FOLLOWING, and if several cover the message, it's any one of them. The reason is `new` for a mail that has just arrived, `found` for an earlier one that's now known to belong, or `existing` for one that was there when the follow began.
+
+Each person's numbers count from 1. **Keep the last number that you handled, and give it to LISTEN when you reconnect.** You then get each notice exactly once, unless a backup has been restored.
+
+## What a feeder can do
+### PUBLISH
+Send `PUBLISH`, then a mail's header, and then one empty line. The reply is `OK new <id>` once the mail is on disk. If a mail with that Message-ID has come before, the first one counts, and the reply is `OK duplicate <id>`.
+
+**A header ends at its first empty line, with either line ending,** and the broker reads what follows as commands. So a feeder has to cut each mail at the first `\n\n` or `\n\r\n`, and to skip a mail that begins with an empty line. One that cuts only at `\n\n` lets a stranger's mail run ATTACH.
+
+A mail joins the conversations of the messages that its References and In-Reply-To name. A merge can't be undone, and anyone who knows a message's identifier can cause one by sending mail.
+
+### ATTACH
+Some systems send replies with no references. When the feeder learns where one belongs, `ATTACH <reply> <parent>` puts it directly under that parent, along with its own replies, whatever other mails' References have suggested. It gets `OK` once that's on disk. The two conversations merge, and followers get `found` notices of what they now cover. The parent needn't have arrived. An ATTACH isn't an arrival, so it doesn't make a conversation more recent in FIND. **It can't be undone, and nothing later moves the reply.**
+
+If the reply's own header, or an earlier ATTACH, has put it under that parent already, it gets `OK` and nothing changes. Otherwise it may get the first of these refusals that fits, which changes nothing and leaves the connection open:
+
+| `ERR` | When |
+|-|-|
+| `args` | It has anything but two identifiers, written as for FOLLOW. |
+| `no_message` | The reply hasn't arrived. |
+| `has_parent` | The reply's own header, or an earlier ATTACH, has put it under another parent. |
+| `loop` | The parent is the reply itself, or is below it by messages' own headers and ATTACHes alone. |
+| `too_many` | The conversation would be over its limit, which NOTES.md gives. |
+
+## Odd headers and old data
+### Addresses among references
+Some programs put a sender's address in References or In-Reply-To, in angle brackets like an identifier. A wrong merge can't be undone, so the broker would rather leave a reply stray, for ATTACH to mend.
 
 An *item* is anything in angle brackets. A *word* is a closed quote, whatever it holds, or other text with a letter and no `@`. Closed comments are ignored, and an item that's cut short is no word.
 - In References, an item is skipped if there's a word between it and the item before, even if it's a true identifier.
@@ -81,33 +159,13 @@ An *item* is anything in angle brackets. A *word* is a closed quote, whatever it
   - `… <address>'s message … <id>`
 - An address that those rules let through is still taken for a reference, and all the replies that have it merge. That happens with `In-Reply-To: Bo <address>`, `References: Bo <address> <id>`, and `<id> <address>` in either field.
 
-### ATTACH
-Some systems send replies with no references. When the feeder learns where one belongs, `ATTACH <reply> <parent>` puts it directly under that parent, along with its own replies, whatever other mails' References have suggested. Their conversations merge, and followers get `found` notices of what they now cover. The parent needn't have arrived. It isn't an arrival, so it doesn't make a conversation more recent in FIND. **It can't be undone, and nothing later moves the reply.**
+### A malformed From
+A mail with a malformed From is nobody's, since a guess could take a display name for the sender. A quote or a comment that isn't closed runs to the end of the field, so `"Jo <jo@acme.example>` has no sender. Nor have `Jo <jo@acme.example` and `Jo jo@acme.example`. A customer's follow only covers such a mail if the customer has another in its conversation.
 
-If the reply's own header, or an earlier ATTACH, has put it under that parent already, it gets `OK` and nothing changes. Nor does anything change after one of these:
-
-| `ERR` | When |
-|-|-|
-| `args` | It has anything but two identifiers, written as for FOLLOW |
-| `no_message` | The reply hasn't arrived |
-| `has_parent` | The reply's own header, or an earlier ATTACH, has put it under another parent |
-| `loop` | The parent is the reply itself, or is below it by messages' own headers and ATTACHes alone |
-| `too_many` | The conversation would be over its limit, which is as for a mail, except that no message is added |
-
-### Customers
-A customer is an address, as in `jo@acme.example`, or every address at exactly one domain, as in `@acme.example`, without its subdomains. It's one word of at most 254 bytes of printable ASCII, with no angle bracket, and one `@`, which isn't last. Case is ignored.
-
-A mail's sender is the first address in its From. Display names and comments don't count, apart from one known limit, and a mail with no readable sender is nobody's.
-- **A sender can be forged.** Anyone can put a customer's address in From, and the broker doesn't check it. That makes the customer's followers hear of the whole conversation.
-- **A mail with a malformed From is nobody's,** since a guess could take a display name for the sender. A quote or a comment that isn't closed runs to the end of the field, so `"Jo <jo@acme.example>` has no sender. Nor have `Jo <jo@acme.example` and `Jo jo@acme.example`. A customer's follow only covers such a mail if the customer has another in its conversation.
-- **For mail that was saved before customers could be followed,** the sender is read from From as TREE shows it, which is decoded and cut to 256 bytes. So an address after a long name may be lost, and one in an encoded name may be taken for the sender.
+### Data from before customers could be followed
+For mail that was saved then, the sender is read from From as TREE shows it, which is decoded and cut to 256 bytes. So an address after a long name may be lost, and one in an encoded name may be taken for the sender.
 
 Such data opens as it is, but the build that wrote it can't open it again afterwards. Take a backup first if you may go back, and see the known limit on restoring one.
-
-### FIND
-It lists the conversations in which each word occurs within the From or the Subject of some message, as TREE shows them. Case is ignored, except in Turkish `İ` and `ı`, and accents count. With no words, every conversation that has a message matches. `total` counts the matches, and the lines are for the 50 that most recently got a message, latest first.
-
-`count` is the conversation's arrived messages. `state` is `followed`, `partly` or `unfollowed`, as your own follows cover all, some or none of those. The rest describes the last to arrive.
 
 ## Known limits
 **Running the broker**
