@@ -1,30 +1,32 @@
 // What a branch's follower hears of honest mail, which may be late, have gaps or never come. The
 // expected answers come from the mail alone, and never from the program's own trees.
 import random
-import ./mail { Mail, Summary }
+import ./helpers { id_of, mail_of }
 import ./state { State }
 
 // Messages are numbered, and a reply's number is higher than its parent's.
 data Letter { number: Int, references: List<Int> }
 
-fn id_of(number: Int) -> MessageId { MessageId.of("{number}") else panic("it's an identifier") }
+fn numbered(number: Int) -> MessageId { id_of("{number}") }
 
 // A second letter with the same number stands for an ATTACH to its parent, if it names one.
 fn State.receive(edit self, letter: Letter) {
-  if @messages.has(id_of(letter.number)) {
-    if letter.references.last() is some(parent) { @attach(id_of(letter.number), id_of(parent)) }
+  if @messages.has(numbered(letter.number)) {
+    if letter.references.last() is some(parent) {
+      @attach(numbered(letter.number), numbered(parent))
+    }
+
     return
   }
 
-  summary = Summary { date: "", from: "", subject: "Deal" }
-  mail = Mail { id: id_of(letter.number), references: letter.references.map(id_of), summary }
-  expect @publish(mail) == :new
+  words = (letter.references + [letter.number]).map(numbered).join(" ")
+  expect @publish(mail_of(words)) == :new
 }
 
 // Each place's branch has a follower of its own.
-fn State.add_follower(edit self, place: Int) { @follow("{place}", :branch(id_of(place))) }
+fn State.add_follower(edit self, place: Int) { @follow("{place}", :branch(numbered(place))) }
 
-fn State.heard_by(self, place: Int) -> List<Int> {
+fn State.heard_in_branch(self, place: Int) -> List<Int> {
   notices = @notices.after("{place}", 0, 1_000)
   notices.map(((id, _)) => id.to_int() else panic("it's a number")).sorted()
 }
@@ -58,7 +60,7 @@ fn known_branch(letters: [Letter], known: Set<(Int, Int)>, top: Int) -> List<Int
 
 // Publishes the letters in every order, and each time compares what's heard with `expected`.
 fn check_every_order(state: State, letters: [Letter], top: Int, expected: [Int]) {
-  if letters.is_empty() { expect state.heard_by(top) == expected }
+  if letters.is_empty() { expect state.heard_in_branch(top) == expected }
   for i, letter in letters {
     var next = copy state
     next.receive(letter)
@@ -106,7 +108,7 @@ test "places whose order is known don't use up the room above a missing message"
     state.receive(Letter { number: 10 + place, references: [place - 1, place, 6] })
   }
 
-  expect state.heard_by(5) == [10, 11, 12, 13, 14, 15]
+  expect state.heard_in_branch(5) == [10, 11, 12, 13, 14, 15]
 }
 
 // Makes a tree of ten messages. Returns each one's true ancestors, oldest first.
@@ -148,7 +150,7 @@ fn check_some_orders(edit rng: random.Rng, ancestors: [List<Int>], take letters:
         if count == start { state.add_follower(top) }
         if count < start { continue }
 
-        heard = state.heard_by(top)
+        heard = state.heard_in_branch(top)
         expect heard.all(number => number == top or ancestors[number].has(top))
         expect heard == known_branch(letters[..count], known, top)
       }
@@ -214,14 +216,14 @@ test "a reply to several messages shows each one's chain, and nothing across the
   var state = State.new()
   header = "Message-ID: <10>\nIn-Reply-To: {bracketed(answered)}\nReferences: {bracketed(listed)}\n"
   _ = state.publish(mail.parse(header) else panic("it has an identifier"))
-  expect state.forest.stated_parent("10") == id_of(parent)
+  expect state.forest.stated_parent("10") == numbered(parent)
   expect state.conversations.places(state.conversations.label_of("10")).sorted()
-    == Set.of(listed + answered + [10]).map(id_of).sorted()
+    == Set.of(listed + answered + [10]).map(numbered).sorted()
 
   for i, number in listed {
-    found = state.forest.lineage(id_of(number))
-    expect Set.of((ancestors[number] + [number]).map(id_of)).has_all(found)
-    if i > 0 and not answered.has(listed[i - 1]) { expect found.has(id_of(listed[i - 1])) }
+    found = state.forest.lineage(numbered(number))
+    expect Set.of((ancestors[number] + [number]).map(numbered)).has_all(found)
+    if i > 0 and not answered.has(listed[i - 1]) { expect found.has(numbered(listed[i - 1])) }
   }
 }
 
@@ -233,10 +235,10 @@ test "however tangled a mail is, nobody's news has a place twice" (seed: u64) {
   }
 
   for _ in 0..8 {
-    state.follow("{rng.below(4)}", :branch(id_of(rng.below(20))))
+    state.follow("{rng.below(4)}", :branch(numbered(rng.below(20))))
   }
 
-  changed = Set.of(List.filled_by(6, _ => id_of(rng.below(20))))
+  changed = Set.of(List.filled_by(6, _ => numbered(rng.below(20))))
   label = state.conversations.label_of("0")
   var audience = Audience()
   add_branch_followers(edit audience, state.forest, state.follows, label, changed)

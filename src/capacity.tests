@@ -2,27 +2,14 @@
 // messages that will never come.
 import random
 import ./follows { Follow }
-import ./mail { Mail, MessageId, Summary }
+import ./helpers { heard_by, id_of, mail_of }
+import ./mail { Mail, MessageId }
 import ./replies
 import ./state { State }
-
-fn id_of(name: Str) -> MessageId { MessageId.of(name) else panic("it isn't an identifier") }
-
-// A mail is written as its references and then its own identifier.
-fn mail_of(words: Str) -> Mail {
-  var references = words.words().map(id_of)
-  id = references.pop() else panic("a mail has an identifier")
-  Mail { id, references, summary: Summary { date: "", from: "", subject: "Deal" } }
-}
 
 fn State.accept(edit self, words: Str) { expect @publish(mail_of(words)) == :new }
 
 fn State.tree_heading(self, id: MessageId) -> Text { replies.tree(self, id).cut('\n').0 }
-
-fn State.heard(self, person: Str, after: Size) -> List<Text> {
-  notices = @notices.after(person, after, 10_000)
-  notices.map(((id, notice)) => "{notice.number} {notice.reason.name} {id}")
-}
 
 // Ann follows the deal, which has 101 messages and 10,000 places.
 fn stuffed_deal() -> State {
@@ -42,7 +29,7 @@ fn stuffed_deal() -> State {
 test "a deal that's full of made-up identifiers takes mail that adds up to three places" {
   var state = stuffed_deal()
   state.accept("deal r1")
-  expect state.heard("ann", after: 101) == ["102 new r1"]
+  expect heard_by(state, "ann", after: 101) == "102 new r1"
   expect state.tree_heading("deal") == "OK 10001"
 
   // Newly held places count, so a mail may fit once one of its parents has come.
@@ -51,18 +38,18 @@ test "a deal that's full of made-up identifiers takes mail that adds up to three
   expect state.tree_heading("deal") == "OK 10004"
   state.accept("deal s3")
   state.accept("deal s3 s4 s5 r3")
-  expect state.heard("ann", after: 102) == ["103 new r2", "104 new s3", "105 new r3"]
+  expect heard_by(state, "ann", after: 102) == "103 new r2, 104 new s3, 105 new r3"
   expect state.tree_heading("deal") == "OK 10008"
 
   // So do the places of a conversation that it merges.
   for words in ["a", "a b", "c", "c d", "c e", "deal a b j1"] { state.accept(words) }
   expect state.publish(mail_of("deal c e j2")) fails :too_many
-  expect state.heard("ann", after: 105) == ["106 found a", "107 found b", "108 new j1"]
+  expect heard_by(state, "ann", after: 105) == "106 found a, 107 found b, 108 new j1"
   expect state.tree_heading("deal") == "OK 10011"
   expect state.tree_heading("c") == "OK 3"
 
   state.follow("bob", :conversation("r1"))
-  heard = state.heard("bob", after: 0)
+  heard = heard_by(state, "bob").split_text(", ").list()
   expect heard.size == 108 and heard.all(line => line.contains(" existing "))
 }
 
@@ -86,7 +73,7 @@ test "a full deal takes an ATTACH that adds up to three places" {
 
   state.attach("a", "deal")
   state.attach("deal", "lost")
-  expect state.heard("ann", after: 101) == ["102 found a", "103 found c"]
+  expect heard_by(state, "ann", after: 101) == "102 found a, 103 found c"
   expect state.tree_heading("deal") == "OK 10004"
 }
 
@@ -116,8 +103,8 @@ test "a merge is accepted however many people are to hear of it" {
   state.accept("m0 order next")
 
   found = List.filled_by(1_001, i => "{i + 1} found m{i}")
-  expected = found + ["1002 new order", "1003 new next"]
-  for i in 0..100 { expect state.heard("rep{i}", after: 0) == expected }
+  expected = "{found.join(", ")}, 1002 new order, 1003 new next"
+  for i in 0..100 { expect heard_by(state, "rep{i}") == expected }
 }
 
 // ## Generated mail, under a small limit
@@ -142,7 +129,7 @@ test "no amount of made-up identifiers keeps a reply out of a deal that has few 
     lost = List.filled_by(rng.below(3), i => "lost{number}.{i}")
     reply = mail_of("{arrived[rng.below(arrived.size)]} {lost.join(" ")} reply{number}")
     expect state.publish(reply, limit) == :new
-    expect state.heard("ann", after: number - 1) == ["{number} new {reply.id}"]
+    expect heard_by(state, "ann", after: number - 1) == "{number} new {reply.id}"
     arrived.push(reply.id)
   }
 }

@@ -1,12 +1,9 @@
-fn id_of(name: Str) -> MessageId { MessageId.of(name) else panic("it isn't an identifier") }
+import ./helpers { id_of, mail_of }
 
-// Each mail is written as its references and then its own identifier.
 fn forest_of(mails: [Str]) -> Forest {
   var forest = Forest.new()
-  for words in mails {
-    var references = words.words().map(id_of)
-    id = references.pop() else panic("a mail has an identifier")
-    _ = forest.thread(id, references, [])
+  for mail in mails.map(mail_of) {
+    _ = forest.thread(mail.id, mail.references, mail.other_chains)
   }
 
   forest

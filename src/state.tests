@@ -1,16 +1,8 @@
 import random
 import ./customer { Customer }
+import ./helpers { heard_by, id_of, mail_of }
 import ./mail { Summary }
 import ./replies
-
-fn id_of(name: Str) -> MessageId { MessageId.of(name) else panic("it isn't an identifier") }
-
-// A mail is written as its references and then its own identifier. All have the same subject.
-fn mail_of(words: Str) -> Mail {
-  var references = words.words().map(id_of)
-  id = references.pop() else panic("a mail has an identifier")
-  Mail { id, references, summary: Summary { date: "", from: "", subject: "Deal" } }
-}
 
 fn State.publish_all(edit self, mails: [Str]) {
   for words in mails { _ = @publish(mail_of(words)) }
@@ -118,31 +110,26 @@ test "a customer counts as one of those" {
 
 // ## Notices
 
-// Lists a person's notices after a number, as in "found b, new c".
-fn State.heard(self, person: Person, after: Size = 0) -> Text {
-  @notices.after(person, after, 1_000).map(((id, notice)) => "{notice.reason.name} {id}").join(", ")
-}
-
 test "a new follower hears once of the messages that are there, in the order that they came" {
   var state = State {}
   state.publish_all(["a b c", "a z", "a b", "x"])
   state.follow("ann", branch("b"))
-  expect state.heard("ann") == "existing c, existing b"
+  expect heard_by(state, "ann") == "1 existing c, 2 existing b"
 
   state.follow("ann", whole("c"))
-  expect state.heard("ann", after: 2) == "existing z"
+  expect heard_by(state, "ann", after: 2) == "3 existing z"
 
   state.unfollow("ann", :message("c"))
   state.follow("ann", whole("a"))
-  expect state.heard("ann", after: 3) == ""
-  expect state.heard("an") == ""
+  expect heard_by(state, "ann", after: 3) == ""
+  expect heard_by(state, "an") == ""
 }
 
 test "a conversation's follower hears of replies, and of a parent that comes late" {
   var state = State {}
   state.follow("ann", whole("c"))
   state.publish_all(["a", "b c", "x", "c d", "a b", "a b"])
-  expect state.heard("ann") == "new c, new d, found a, new b"
+  expect heard_by(state, "ann") == "1 new c, 2 new d, 3 found a, 4 new b"
 }
 
 test "in a merge, each person hears of the other side, and nobody hears twice" {
@@ -151,9 +138,9 @@ test "in a merge, each person hears of the other side, and nobody hears twice" {
   state.follow("bob", whole("x"))
   for id in ["a", "x"] { state.follow("cy", whole(id_of(id))) }
   state.publish_all(["a", "x", "a b", "x y", "b y z", "z end"])
-  expect state.heard("ann") == "new a, new b, found x, found y, new z, new end"
-  expect state.heard("bob") == "new x, new y, found a, found b, new z, new end"
-  expect state.heard("cy") == "new a, new x, new b, new y, new z, new end"
+  expect heard_by(state, "ann") == "1 new a, 2 new b, 3 found x, 4 found y, 5 new z, 6 new end"
+  expect heard_by(state, "bob") == "1 new x, 2 new y, 3 found a, 4 found b, 5 new z, 6 new end"
+  expect heard_by(state, "cy") == "1 new a, 2 new x, 3 new b, 4 new y, 5 new z, 6 new end"
 }
 
 test "after a merge, a conversation is followed until each follow on it has ended" {
@@ -164,14 +151,14 @@ test "after a merge, a conversation is followed until each follow on it has ende
   state.publish_all(["a c"])
   state.unfollow("ann", :message("x"))
   state.publish_all(["a d"])
-  expect state.heard("ann") == "new b, new c"
+  expect heard_by(state, "ann") == "1 new b, 2 new c"
 }
 
 test "a branch's follower hears of what's below it, and not of its parents or neighbors" {
   var state = State {}
   state.follow("ann", branch("b"))
   state.publish_all(["a", "a b", "a x", "b c", "x y", "c d"])
-  expect state.heard("ann") == "new b, new c, new d"
+  expect heard_by(state, "ann") == "1 new b, 2 new c, 3 new d"
 }
 
 test "earlier messages are announced when they're found to be in a branch" {
@@ -186,7 +173,7 @@ test "earlier messages are announced when they're found to be in a branch" {
     ["a c d", "d e", "b c"],
   )
   state.publish_all(mails)
-  expect state.heard("ann") == "found d, found e, new {mail_of(mails[2]).id}"
+  expect heard_by(state, "ann") == "1 found d, 2 found e, 3 new {mail_of(mails[2]).id}"
 }
 
 test "follows that overlap, or come to, announce a message once" {
@@ -194,7 +181,7 @@ test "follows that overlap, or come to, announce a message once" {
   for id in ["a", "c"] { state.follow("ann", branch(id_of(id))) }
   state.follow("ann", whole("x"))
   state.publish_all(["a", "b c", "c d", "a b", "a n", "x n y", "d e"])
-  expect state.heard("ann") == "new a, new c, new d, new b, new n, new y, new e"
+  expect heard_by(state, "ann") == "1 new a, 2 new c, 3 new d, 4 new b, 5 new n, 6 new y, 7 new e"
 }
 
 // ## Attaching
@@ -213,7 +200,7 @@ test "a parent that others' references had put below the reply is taken out from
 
   state.attach("a", "c")
   expect state.drawn() == "b .c ..a .z"
-  expect state.heard("ann") == "existing c, found a"
+  expect heard_by(state, "ann") == "1 existing c, 2 found a"
 }
 
 test "a place that was guessed to be above the reply goes above its parent" {
@@ -222,7 +209,7 @@ test "a place that was guessed to be above the reply goes above its parent" {
   state.follow("ann", branch("a"))
   state.attach("c", "b")
   expect state.drawn() == "a .b ..c ...d"
-  expect state.heard("ann") == "existing c, existing d, found b"
+  expect heard_by(state, "ann") == "1 existing c, 2 existing d, 3 found b"
 }
 
 test "an ATTACH that agrees with a guess makes it final" {
@@ -440,8 +427,9 @@ fn Model.check_notices(edit self, state: State, who: Who, step: Step) {
     expect covering.has(notice.follow)
   }
 
-  expect state.heard(who.name)
-    == heard.map((name, reason) => "{reason.name} {name.name}").join(", ")
+  var lines = List<Text>()
+  for name, reason in heard { lines.push("{lines.size + 1} {reason.name} {name.name}") }
+  expect heard_by(state, who.name) == lines.join(", ")
   @heard[who] = heard
 }
 
