@@ -1,54 +1,24 @@
 // These tests run the real main on a simulated network, disk and clock.
 import random
 import server/scenarios { checkpoint, power_loss, send_sigterm, set_disk_fault, start, write_bytes }
+import ./scenes/broker {
+  attach, follow_and_listen, headings, outline, publish, receive, send, send_header, sign_in,
+  sign_in_feeder, try_publish, with_server,
+}
 
 with scenarios
-
-const server_settings: List<Text> = [
-  "--listen",
-  "127.0.0.1:8090",
-  "FEEDERS=inbox:inbox-0123456789abcdef",
-  "STAFF=ann:ann-0123456789abcdef,bob:bob-0123456789abcdef,anna:anna-0123456789abcdef",
-]
-
-// Starts the server, with a feeder signed in on the connection "feeder".
-fn with_server(scenario: fn()) {
-  scenarios.run(main, settings: server_settings, () => {
-    sign_in_feeder("feeder")
-    scenario()
-  })
-}
-
-// Sends text on the named connection, which stays open, and returns what arrives.
-fn send(connection: Str, text: Str) -> Text {
-  write_bytes(connection, text, 2s).bytes().utf8_lossy()
-}
-
-fn receive(connection: Str) -> Text { send(connection, "") }
-
-fn sign_in_feeder(connection: Str) {
-  expect send(connection, "FEEDER inbox-0123456789abcdef\n") == "OK\n"
-}
-
-fn sign_in(person: Str, on: Str) {
-  expect send(on, "STAFF {person}-0123456789abcdef\n") == "OK\n"
-}
-
-fn publish(id: Str, references: Str = "", on: Str = "feeder") -> Text {
-  send(on, "PUBLISH\nMessage-ID: <{id}>\nReferences: {references}\n\n")
-}
 
 // ## Publishing
 
 test "a message is published once, even after a power failure" {
   with_server(() => {
-    expect publish("a") == "OK new <a>\n"
-    expect publish("a") == "OK duplicate <a>\n"
+    publish("a")
+    expect try_publish("a") == "OK duplicate <a>\n"
 
     power_loss()
     start([])
     sign_in_feeder("later")
-    expect publish("a", on: "later") == "OK duplicate <a>\n"
+    expect try_publish("a", on: "later") == "OK duplicate <a>\n"
   })
 }
 
@@ -58,7 +28,7 @@ test "a header may come in pieces, and one that's cut off isn't published" {
     expect send("feeder", "ID: <a>\r\n\r\nPUBLISH\r\nMessage-ID: <b>\r\n") == "OK new <a>\n"
     scenarios.close("feeder")
     sign_in_feeder("later")
-    expect publish("b", on: "later") == "OK new <b>\n"
+    publish("b", on: "later")
   })
 }
 
@@ -68,16 +38,16 @@ test "a rejected header is skipped whole, and the next is read" {
 
     filler = each("X: {"x".repeat(300_000)}\n", "X: {"x".repeat(996)}\n".repeat(300))
     expect send("feeder", "PUBLISH\nMessage-ID: <a>\n{filler}QUIT\n\n") == "ERR too_large\n"
-    expect publish("a") == "OK new <a>\n"
+    publish("a")
   })
 }
 
 test "a mail that can't be saved can be published again" {
   with_server(() => {
     set_disk_fault(:full)
-    expect publish("a") == "ERR down\n"
+    expect try_publish("a") == "ERR down\n"
     set_disk_fault(:ok)
-    expect publish("a") == "OK new <a>\n"
+    publish("a")
   })
 }
 
@@ -85,9 +55,8 @@ test "a mail that can't be saved can be published again" {
 
 test "TREE shows a whole conversation, with the places that are held" {
   with_server(() => {
-    header = "Message-ID: <c>\nReferences: <a> <b>\nDate: Monday\nFrom: \"Cy\" <cy@x>\nSubject: Hi"
-    expect send("feeder", "PUBLISH\n{header}\n\n") == "OK new <c>\n"
-    expect publish("a") == "OK new <a>\n"
+    publish("c", "References: <a> <b>\nDate: Monday\nFrom: \"Cy\" <cy@x>\nSubject: Hi")
+    publish("a")
 
     sign_in("ann", on: "ann")
     expect send("ann", "TREE <b>\n").lines()
@@ -96,14 +65,21 @@ test "TREE shows a whole conversation, with the places that are held" {
   })
 }
 
+test "an empty field is the same as a missing one" {
+  with_server(() => {
+    publish("a", each("", "References: ", "From: \nSubject: \nReferences: "))
+    sign_in("ann", on: "ann")
+    expect send("ann", "TREE <a>\n").lines() == ["OK 1", `0 <a> "" "" ""`]
+  })
+}
+
 test "neither a shared subject nor a reused identifier joins two conversations" {
   with_server(() => {
     for (id, subject) in [("a", "Quote"), ("b", "Quote"), ("c", "Re: Quote")] {
-      header = "Message-ID: <{id}>\nSubject: {subject}"
-      expect send("feeder", "PUBLISH\n{header}\n\n") == "OK new <{id}>\n"
+      publish(id, "Subject: {subject}")
     }
 
-    expect publish("b", "<a>") == "OK duplicate <b>\n"
+    expect try_publish("b", "References: <a>") == "OK duplicate <b>\n"
     sign_in("ann", on: "ann")
     expect send("ann", "TREE <a>\n").lines() == ["OK 1", `0 <a> "" "" "Quote"`]
   })
@@ -135,15 +111,10 @@ test "each person's follows are their own, and outlast a power failure" {
 
 // ## Notices
 
-// The start of each line, which for a notice is its number, its reason and its message.
-fn headings(text: Str) -> List<Text> {
-  text.lines().map(line => line.words().list().first_items(4).join(" "))
-}
-
 test "a listener gets the notices after its number, and only its own" {
   with_server(() => {
-    expect publish("a") == "OK new <a>\n"
-    expect publish("b", "<a>") == "OK new <b>\n"
+    publish("a")
+    publish("b", "References: <a>")
     sign_in("ann", on: "ann")
     expect send("ann", "LISTEN 1\nLISTEN -1\nLISTEN 0\n") == "ERR ahead\nERR args\nOK 0\n"
     expect send("ann", "FOLLOW BRANCH <b>\n").lines()
@@ -164,13 +135,13 @@ test "a listener is pushed its news after a quiet day, and misses none while it'
   with_server(() => {
     sign_in("ann", on: "ann")
     expect send("ann", "FOLLOW CONVERSATION <c>\nLISTEN 0\n") == "OK\nOK 0\n"
-    expect publish("a") == "OK new <a>\n"
+    publish("a")
     scenarios.wait(24h)
-    expect publish("c", "<b>") == "OK new <c>\n"
+    publish("c", "References: <b>")
     expect receive("ann").lines() == [`NOTICE 1 new <c> conversation <c> "" "" ""`]
 
     scenarios.close("ann")
-    expect publish("b", "<a>") == "OK new <b>\n"
+    publish("b", "References: <a>")
     sign_in("ann", on: "ann")
     expect headings(send("ann", "LISTEN 1\n")) == ["OK 3", "NOTICE 2 found <a>", "NOTICE 3 new <b>"]
 
@@ -181,10 +152,10 @@ test "a listener is pushed its news after a quiet day, and misses none while it'
 
 test "a reply to two messages merges their conversations" {
   with_server(() => {
-    for id in ["a", "b"] { expect publish(id) == "OK new <{id}>\n" }
+    for id in ["a", "b"] { publish(id) }
     sign_in("ann", on: "ann")
     expect send("ann", "FOLLOW CONVERSATION <b>\nLISTEN 1\n") == "OK\nOK 1\n"
-    expect send("feeder", "PUBLISH\nMessage-ID: <c>\nIn-Reply-To: <a> <b>\n\n") == "OK new <c>\n"
+    publish("c", "In-Reply-To: <a> <b>")
     expect headings(receive("ann")) == ["NOTICE 2 found <a>", "NOTICE 3 new <c>"]
 
     // Nothing says that either of the two is above the other.
@@ -213,7 +184,7 @@ fn begin_long_backlog() {
   })
 
   expect send("feeder", mails.join("")).lines().size == 250
-  expect publish("x") == "OK new <x>\n"
+  publish("x")
   sign_in("ann", on: "ann")
   expect send("ann", "LISTEN 0\n") == "OK 0\n"
   sign_in("ann", on: "phone")
@@ -227,7 +198,7 @@ fn backlog_after(number: Int) -> List<Text> {
 test "a FOLLOW, or new mail, in the middle of a backlog neither skips nor repeats a notice" {
   with_server(() => {
     begin_long_backlog()
-    expect publish("b", "<a>") == "OK new <b>\n"
+    publish("b", "References: <a>")
     rest = send("ann", "FOLLOW BRANCH <a>\nFOLLOW BRANCH <x>\n")
     expect headings(rest)
       == backlog_after(0) + ["NOTICE 251 new <b>", "OK", "OK", "NOTICE 252 existing <x>"]
@@ -247,7 +218,7 @@ test "a LISTEN in the middle of a backlog waits for its end, and then starts whe
 
     expect headings(rest) == backlog_after(0) + answer
 
-    expect publish("b", "<a>") == "OK new <b>\n"
+    publish("b", "References: <a>")
     expect headings(receive("ann")) == ["NOTICE 251 new <b>"]
   })
 }
@@ -255,7 +226,7 @@ test "a LISTEN in the middle of a backlog waits for its end, and then starts whe
 test "a listener that stops reading holds up nobody, is cut off, and gets the rest when it's back" {
   with_server(() => {
     begin_long_backlog()
-    expect publish("y") == "OK new <y>\n"
+    publish("y")
     scenarios.wait(1h)
     expect write_bytes("ann", "", 2s).is_closed()
 
@@ -266,17 +237,12 @@ test "a listener that stops reading holds up nobody, is cut off, and gets the re
 
 // ## Customers
 
-fn publish_from(id: Str, from: Str, subject: Str = "", references: Str = "", on: Str = "feeder") {
-  header = "Message-ID: <{id}>\nFrom: {from}\nSubject: {subject}\nReferences: {references}"
-  expect send(on, "PUBLISH\n{header}\n\n") == "OK new <{id}>\n"
-}
-
 // Leaves Ann listening, as a follower of two of three deals.
 fn follow_acme() {
-  publish_from("a1@x", "Jo <Jo@Acme.example>", "40 chairs")
-  publish_from("b1@x", "al@acme.example (Al)", "Desks")
-  publish_from("a2@x", "bo@shop.example", "Quote", "<a1@x>")
-  publish_from("c1@x", "cy@eu.acme.example", "40 chairs")
+  publish("a1@x", "From: Jo <Jo@Acme.example>\nSubject: 40 chairs")
+  publish("b1@x", "From: al@acme.example (Al)\nSubject: Desks")
+  publish("a2@x", "From: bo@shop.example\nSubject: Quote\nReferences: <a1@x>")
+  publish("c1@x", "From: cy@eu.acme.example\nSubject: 40 chairs")
   sign_in("ann", on: "ann")
   expect send("ann", "FOLLOW CUSTOMER @ACME.example\nLISTEN 0\n").lines() == [
     "OK",
@@ -289,11 +255,11 @@ fn follow_acme() {
 
 // Goes on from there. Acme writes in the third deal, and a fourth is merged with the first.
 fn widen_acme() {
-  publish_from("c2@x", "jo@acme.example", references: "<c1@x>")
+  publish("c2@x", "From: jo@acme.example\nReferences: <c1@x>")
   expect headings(receive("ann")) == ["NOTICE 4 found <c1@x>", "NOTICE 5 new <c2@x>"]
-  publish_from("d1@x", "di@haul.example")
+  publish("d1@x", "From: di@haul.example")
   expect receive("ann") == ""
-  publish_from("j@x", "bo@shop.example", references: "<d1@x> <a2@x>")
+  publish("j@x", "From: bo@shop.example\nReferences: <d1@x> <a2@x>")
   expect headings(receive("ann")) == ["NOTICE 6 found <d1@x>", "NOTICE 7 new <j@x>"]
 }
 
@@ -323,10 +289,9 @@ test "UNFOLLOW CUSTOMER ends just that follow, and the rest outlast a power fail
     sign_in_feeder("again")
     sign_in("ann", on: "later")
     expect send("later", "LISTEN 7\n") == "OK 7\n"
-    publish_from("e1@x", "al@acme.example", on: "again")
-    expect send("again", "PUBLISH\nMessage-ID: <e1@x>\nFrom: jo@acme.example\n\n")
-      == "OK duplicate <e1@x>\n"
-    publish_from("d2@x", "di@haul.example", references: "<d1@x>", on: "again")
+    publish("e1@x", "From: al@acme.example", on: "again")
+    expect try_publish("e1@x", "From: jo@acme.example", on: "again") == "OK duplicate <e1@x>\n"
+    publish("d2@x", "From: di@haul.example\nReferences: <d1@x>", on: "again")
     expect receive("later").lines()
       == [`NOTICE 8 new <d2@x> customer jo@acme.example "" "di@haul.example" ""`]
   })
@@ -346,8 +311,8 @@ test "only the first address in From makes a mail a customer's, even after a res
       "eve@evil.example (<jo@acme.example>)",
       "jo@notacme.example",
     ]
-    for i, from in fields { publish_from("{i}", from) }
-    expect publish("nobody's") == "OK new <nobody's>\n"
+    for i, from in fields { publish("{i}", "From: {from}") }
+    publish("nobody's")
     expect headings(receive("ann")) == List.filled_by(3, i => "NOTICE {i + 1} new <{i}>")
 
     power_loss()
@@ -402,14 +367,13 @@ test "FIND lists the conversations that have every word, and how much of each th
 
 test "FIND shows the 50 that last got a message, whatever the dates say" {
   with_server(() => {
-    for i in 1..=60 { publish_from("m{i}@x", "", "Änderung") }
+    for i in 1..=60 { publish("m{i}@x", "Subject: Änderung") }
     sign_in("ann", on: "ann")
     lines = List.filled_by(50, i => "1 unfollowed <m{60 - i}@x> \"\" \"\" \"Änderung\"\n")
     expect send("ann", "FIND änder\n") == "OK 50 60\n{lines.join("")}"
     expect send("ann", "FIND ander\n") == "OK 0 0\n"
 
-    header = "Message-ID: <r@x>\nReferences: <m1@x> <lost@x>\nDate: 1 Jan 2001\nSubject: Yes"
-    expect send("feeder", "PUBLISH\n{header}\n\n") == "OK new <r@x>\n"
+    publish("r@x", "References: <m1@x> <lost@x>\nDate: 1 Jan 2001\nSubject: Yes")
     first = `2 unfollowed <r@x> "1 Jan 2001" "" "Yes"`
     expect send("ann", "FIND änder\n") == "OK 50 60\n{first}\n{lines[..49].join("")}"
   })
@@ -420,8 +384,7 @@ test "FIND searches From and Subject as TREE shows them, and ignores case letter
     sign_in("ann", on: "ann")
     expect send("ann", "FOLLOW CONVERSATION <none>\nFIND\n") == "OK\nOK 0 0\n"
     subject = "=?utf-8?Q?caf=C3=A9?= οδος Maße {"x".repeat(256)} cut"
-    header = "Message-ID: <id>\nDate: Monday\nFrom: \"Jo\"\nSubject: {subject}"
-    expect send("feeder", "PUBLISH\n{header}\n\n") == "OK new <id>\n"
+    publish("id", "Date: Monday\nFrom: \"Jo\"\nSubject: {subject}")
     for word in ["CAFÉ", "ΟΔΟΣ", "MAẞE", `"jo"`, "jo\tJO"] {
       expect send("ann", "FIND {word}\n").starts_with("OK 1 1\n")
     }
@@ -434,31 +397,14 @@ test "FIND searches From and Subject as TREE shows them, and ignores case letter
 
 // ## Attaching
 
-fn attach(reply: Str, parent: Str, on: Str = "feeder") -> Text {
-  send(on, "ATTACH <{reply}> <{parent}>\n")
-}
-
-// TREE's reply without the messages' details, as in "OK 2, 0 <a> missing, 1 <b>".
-fn outline(id: Str) -> Text {
-  sign_in("bob", on: "outline")
-  lines = send("outline", "TREE <{id}>\n").lines().map(line => copy line.cut('"').0.trim())
-  scenarios.close("outline")
-  lines.join(", ")
-}
-
-fn follow_and_listen(person: Str, follow: Str) {
-  sign_in(person, on: person)
-  expect send(person, "FOLLOW {follow}\nLISTEN 0\n") == "OK\nOK 0\n"
-}
-
 test "ATTACH tells each kind of follower what's found, and its parent outlasts a power failure" {
   with_server(() => {
     follow_and_listen("ann", "CONVERSATION <a1@x>")
     follow_and_listen("bob", "BRANCH <b1@x>")
     follow_and_listen("anna", "CUSTOMER @haul.example")
-    publish_from("a1@x", "jo@acme.example")
-    publish_from("b1@x", "di@haul.example")
-    publish_from("b2@x", "bo@shop.example", references: "<b1@x>")
+    publish("a1@x", "From: jo@acme.example")
+    publish("b1@x", "From: di@haul.example")
+    publish("b2@x", "From: bo@shop.example\nReferences: <b1@x>")
     expect ["ann", "bob", "anna"].map(person => headings(receive(person)).size) == [1, 2, 2]
 
     expect attach("b1@x", "a1@x") == "OK\n"
@@ -486,13 +432,13 @@ test "ATTACH tells each kind of follower what's found, and its parent outlasts a
 
 test "a place is held for a parent that hasn't arrived" {
   with_server(() => {
-    expect publish("r@x") == "OK new <r@x>\n"
+    publish("r@x")
     follow_and_listen("ann", "BRANCH <q@x>")
     expect attach("r@x", "q@x") == "OK\n"
     expect headings(receive("ann")) == ["NOTICE 1 found <r@x>"]
     expect outline("r@x") == "OK 2, 0 <q@x> missing, 1 <r@x>"
 
-    expect publish("q@x", "<p@x>") == "OK new <q@x>\n"
+    publish("q@x", "References: <p@x>")
     expect headings(receive("ann")) == ["NOTICE 2 new <q@x>"]
     expect outline("r@x") == "OK 3, 0 <p@x> missing, 1 <q@x>, 2 <r@x>"
   })
@@ -501,7 +447,7 @@ test "a place is held for a parent that hasn't arrived" {
 test "ATTACH beats what another mail's References have suggested" {
   with_server(() => {
     for (id, references) in [("p@x", "<g@x>"), ("m@x", ""), ("n@x", "<g@x> <m@x>")] {
-      expect publish(id, references) == "OK new <{id}>\n"
+      publish(id, "References: {references}")
     }
 
     expect outline("m@x") == "OK 4, 0 <g@x> missing, 1 <m@x>, 2 <n@x>, 1 <p@x>"
@@ -517,7 +463,7 @@ test "ATTACH beats what another mail's References have suggested" {
 
 test "ATTACH doesn't make a conversation more recent in FIND" {
   with_server(() => {
-    for id in ["a@x", "b@x", "c@x"] { expect publish(id) == "OK new <{id}>\n" }
+    for id in ["a@x", "b@x", "c@x"] { publish(id) }
     expect attach("a@x", "b@x") == "OK\n"
     sign_in("ann", on: "ann")
     expect send("ann", "FIND\n").lines()
@@ -527,8 +473,8 @@ test "ATTACH doesn't make a conversation more recent in FIND" {
 
 test "only a feeder can attach, and only a reply that has arrived" {
   with_server(() => {
-    expect publish("a@x") == "OK new <a@x>\n"
-    expect publish("b@x", "<lost@x>") == "OK new <b@x>\n"
+    publish("a@x")
+    publish("b@x", "References: <lost@x>")
     for id in ["lost@x", "never@x"] { expect attach(id, "a@x") == "ERR no_message\n" }
     expect send("feeder", "ATTACH <a@x>\n") == "ERR args\n"
 
@@ -542,7 +488,7 @@ test "only a feeder can attach, and only a reply that has arrived" {
 
 test "anything but two identifiers gets ERR args, and the feeder can go on" {
   with_server(() => {
-    expect publish("é") == "OK new <%C3%A9>\n"
+    expect try_publish("é") == "OK new <%C3%A9>\n"
     for words in [
       "",
       "é <b>",
@@ -564,8 +510,8 @@ test "anything but two identifiers gets ERR args, and the feeder can go on" {
 
 test "a reply can't be attached to itself, or to one of its own replies" {
   with_server(() => {
-    for id in ["a", "c"] { expect publish(id) == "OK new <{id}>\n" }
-    expect publish("b", "<a>") == "OK new <b>\n"
+    for id in ["a", "c"] { publish(id) }
+    publish("b", "References: <a>")
     expect attach("c", "b") == "OK\n"
     for parent in ["a", "b", "c"] { expect attach("a", parent) == "ERR loop\n" }
     expect outline("a") == "OK 3, 0 <a>, 1 <b>, 2 <c>"
@@ -574,17 +520,11 @@ test "a reply can't be attached to itself, or to one of its own replies" {
 
 // ## Odd headers
 
-fn publish_with(id: Str, fields: Str = "Subject: Deal") {
-  expect send("feeder", "PUBLISH\nMessage-ID: <{id}>\n{fields}\n\n") == "OK new <{id}>\n"
-}
-
 // Ann follows the first of two deals. Each gets a reply with these fields, where ID is its parent.
 fn answer_two_deals(fields: Str) {
   follow_and_listen("ann", "CONVERSATION <q1@x>")
-  for deal in 1..=2 { publish_with("q{deal}@x") }
-  for deal in 1..=2 {
-    publish_with("r{deal}@x", fields.replace("ID", "<q{deal}@x>"))
-  }
+  for deal in 1..=2 { publish("q{deal}@x", "Subject: Deal") }
+  for deal in 1..=2 { publish("r{deal}@x", fields.replace("ID", "<q{deal}@x>")) }
 }
 
 fn expect_reply_in_its_own_deal() {
@@ -634,8 +574,8 @@ test "References still place a reply whose In-Reply-To is unclear" {
 
 fn expect_reply_in_branch(fields: Str) {
   follow_and_listen("ann", "BRANCH <q@x>")
-  publish_with("q@x")
-  publish_with("r@x", fields)
+  publish("q@x", "Subject: Deal")
+  publish("r@x", fields)
   expect headings(receive("ann")) == ["NOTICE 1 new <q@x>", "NOTICE 2 new <r@x>"]
 }
 
@@ -661,8 +601,8 @@ test "a reply with encoded references goes under its parent" {
 
 test "an identifier that only looks encoded stays as written" {
   with_server(() => {
-    for id in ["a@x", "=?utf-8?Q?a?=@x"] { publish_with(id) }
-    publish_with("r@x", "References: <=?utf-8?Q?a?=@x>")
+    for id in ["a@x", "=?utf-8?Q?a?=@x"] { publish(id, "Subject: Deal") }
+    publish("r@x", "References: <=?utf-8?Q?a?=@x>")
     expect outline("r@x") == "OK 2, 0 <=?utf-8?Q?a?=@x>, 1 <r@x>"
   })
 }
@@ -673,11 +613,11 @@ test "mails whose identifiers hold the same address are different mails" {
     for n in 1..=2 {
       header = "Message-ID: <100{n}.Acme <sales@acme.example>>\nFrom: sales@acme.example"
       id = "<100{n}.Acme%3Csales@acme.example%3E>"
-      expect send("feeder", "PUBLISH\n{header}\n\n") == "OK new {id}\n"
+      expect send_header(header) == "OK new {id}\n"
       expect headings(receive("ann")) == ["NOTICE {n} new {id}"]
     }
 
-    publish_with("r@x", "References: <1001.Acme <sales@acme.example>>")
+    publish("r@x", "References: <1001.Acme <sales@acme.example>>")
     first = "1001.Acme%3Csales@acme.example%3E"
     expect outline(first) == "OK 2, 0 <{first}>, 1 <r@x>"
   })
@@ -694,7 +634,7 @@ test "an odd Message-ID is kept whole, or refused" {
       ("<<d@x>>", "OK new <d@x>"),
       ("<d@x>", "OK duplicate <d@x>"),
     ] {
-      expect send("feeder", "PUBLISH\nMessage-ID: {field}\n\n") == "{reply}\n"
+      expect send_header("Message-ID: {field}") == "{reply}\n"
     }
   })
 }
@@ -709,8 +649,8 @@ test "a field with an odd name isn't part of References" {
 test "a field with an odd name isn't part of From" {
   with_server(() => {
     follow_and_listen("bob", "CUSTOMER jo@acme.example")
-    publish_with("m1@x", "From: jo@acme.example\nX-Spam Score: 1")
-    publish_with("m2@x", "From: jo@acme.example\nX-Prüfung: ok")
+    publish("m1@x", "From: jo@acme.example\nX-Spam Score: 1")
+    publish("m2@x", "From: jo@acme.example\nX-Prüfung: ok")
     expect receive("bob").lines() == [
       `NOTICE 1 new <m1@x> customer jo@acme.example "" "jo@acme.example" ""`,
       `NOTICE 2 new <m2@x> customer jo@acme.example "" "jo@acme.example" ""`,
@@ -730,7 +670,7 @@ test "a reply to two threads puts neither in a branch of the other" {
       ("b4@x", "<b1@x> <b3@x>"),
     ]
     mails.insert(each(5, 0), ("j@x", "<a1@x> <a2@x> <b1@x> <b2@x>\nIn-Reply-To: <a2@x> <b2@x>"))
-    for (id, references) in mails { publish_with(id, "References: {references}") }
+    for (id, references) in mails { publish(id, "References: {references}") }
 
     expect headings(receive("ann")) == ["NOTICE 1 new <a2@x>"]
     expect outline("j@x")
@@ -752,15 +692,15 @@ test "nothing runs without the right token" {
     reply = write_bytes("stranger", "{greeting}\nPUBLISH\nMessage-ID: <a>\n\n", 1s)
     expect reply.bytes() == "ERR denied\n"
     expect reply.is_closed()
-    expect publish("a") == "OK new <a>\n"
+    publish("a")
   })
 }
 
 test "staff can't publish" {
   with_server(() => {
     sign_in("ann", on: "ann")
-    expect publish("a", on: "ann") == "ERR unknown\n"
-    expect publish("a") == "OK new <a>\n"
+    expect try_publish("a", on: "ann") == "ERR unknown\n"
+    publish("a")
   })
 }
 
@@ -778,7 +718,7 @@ test "only a client that has signed in may stay silent" {
     expect receive("stranger") == ""
     scenarios.wait(1h)
     expect receive("stranger") == "BYE idle\n"
-    expect publish("a") == "OK new <a>\n"
+    publish("a")
   })
 }
 
@@ -793,13 +733,13 @@ test "QUIT, or a line that isn't a command, closes the connection" {
     expect reply.bytes() == answer
     expect reply.is_closed()
     sign_in_feeder("later")
-    expect publish("a", on: "later") == "OK new <a>\n"
+    publish("a", on: "later")
   })
 }
 
 test "a shutdown doesn't wait for an idle client" {
   with_server(() => {
-    expect publish("a") == "OK new <a>\n"
+    publish("a")
     since = checkpoint()
     send_sigterm()
     expect since.exit_codes() == [0]
@@ -827,12 +767,15 @@ test "when feeders and followers act at once, each person hears of each message 
     feeders = ["feeder", "second", "third"]
     for name in feeders[1..] { sign_in_feeder(name) }
     for person in ["ann", "bob"] { sign_in(person, on: person) }
-    expect publish("x") == "OK new <x>\n"
+    publish("x")
 
     simulate(only: [], () => {
       mails = [("c", "<b> <x>"), ("b", "<a>"), ("b", "<a>")]
       (replies, ann, bob) = tasks.all(
-        () => tasks.map_index(3, i => publish(mails[i].0, mails[i].1, on: feeders[i])),
+        () => tasks.map_index(
+          3,
+          i => try_publish(mails[i].0, "References: {mails[i].1}", on: feeders[i]),
+        ),
         () => send("ann", "LISTEN 0\nFOLLOW CONVERSATION <a>\nFOLLOW BRANCH <x>\n"),
         () => send("bob", "FOLLOW BRANCH <b>\nLISTEN 0\n"),
       )
@@ -847,12 +790,12 @@ test "when a customer's mail races with their followers, each hears of each mess
   with_server(() => {
     sign_in_feeder("second")
     for person in ["ann", "bob"] { sign_in(person, on: person) }
-    for id in ["x", "y"] { publish_from(id, "bo@shop") }
+    for id in ["x", "y"] { publish(id, "From: bo@shop") }
 
     simulate(only: [], () => {
       (_, _, ann, bob) = tasks.all(
-        () => publish_from("a", "jo@acme"),
-        () => publish_from("b", "bo@shop", references: "<a> <x>", on: "second"),
+        () => publish("a", "From: jo@acme"),
+        () => publish("b", "From: bo@shop\nReferences: <a> <x>", on: "second"),
         () => send("ann", "LISTEN 0\nFOLLOW CUSTOMER @acme\n"),
         () => send(
           "bob",
@@ -869,7 +812,7 @@ test "when feeders race to attach a reply, or to close a loop, just one of them 
   with_server(() => {
     sign_in_feeder("second")
     sign_in("ann", on: "ann")
-    for id in ["a", "b", "r"] { expect publish(id) == "OK new <{id}>\n" }
+    for id in ["a", "b", "r"] { publish(id) }
     (id, parent, refusal) = each(("r", "b", "ERR has_parent\n"), ("a", "r", "ERR loop\n"))
 
     simulate(only: [], () => {
@@ -892,11 +835,11 @@ fn let_saves_end() { scenarios.wait(1m) }
 // This runs many times, with a crash, a power loss, a full disk or a failed sync at each step.
 test "whatever fails in a merge, what was confirmed or pushed is kept, and a retry adds no repeat" {
   with_server(() => {
-    for id in ["a", "x"] { publish_from(id, "jo@{id}") }
+    for id in ["a", "x"] { publish(id, "From: jo@{id}") }
     sign_in("ann", on: "ann")
     expect send("ann", "FOLLOW {each("CONVERSATION <a>", "CUSTOMER @a")}\n") == "OK\n"
     expect send("ann", "LISTEN 1\n") == "OK 1\n"
-    (reply, pushed) = simulate(() => (publish("b", "<a> <x>"), receive("ann")))
+    (reply, pushed) = simulate(() => (try_publish("b", "References: <a> <x>"), receive("ann")))
     was_confirmed = reply == "OK new <b>\n" or pushed.contains("NOTICE")
     if not was_confirmed { let_saves_end() }
 
@@ -907,7 +850,7 @@ test "whatever fails in a merge, what was confirmed or pushed is kept, and a ret
     expect was_saved or (kept == ["OK 1"] and not was_confirmed)
 
     sign_in_feeder("retry")
-    expect publish("b", "<a> <x>", on: "retry")
+    expect try_publish("b", "References: <a> <x>", on: "retry")
       == if was_saved { "OK duplicate <b>\n" } else { "OK new <b>\n" }
     sign_in("ann", on: "last")
     expect headings(send("last", "LISTEN 1\n")) == whole
@@ -916,7 +859,7 @@ test "whatever fails in a merge, what was confirmed or pushed is kept, and a ret
 
 test "a retry while the first try is still being saved adds no repeat" {
   with_server(() => {
-    for id in ["a", "x"] { expect publish(id) == "OK new <{id}>\n" }
+    for id in ["a", "x"] { publish(id) }
     sign_in("ann", on: "ann")
     expect send("ann", "FOLLOW CONVERSATION <a>\n") == "OK\n"
     expect send("ann", "LISTEN 1\n") == "OK 1\n"
@@ -924,20 +867,20 @@ test "a retry while the first try is still being saved adds no repeat" {
     // The disk slows down, and every connection is reset during the flush.
     _ = simulate(
       replay: "random_fault(step, 1), random_fault(step, 2), random_fault(step, 10), order(4267047648), dice(529891)",
-      () => (publish("b", "<a> <x>"), receive("ann")),
+      () => (try_publish("b", "References: <a> <x>"), receive("ann")),
     )
 
     sign_in("ann", on: "later")
     expect send("later", "LISTEN 1\n") == "OK 1\n"
     sign_in_feeder("retry")
-    expect publish("b", "<a> <x>", on: "retry") == "OK duplicate <b>\n"
+    expect try_publish("b", "References: <a> <x>", on: "retry") == "OK duplicate <b>\n"
     expect headings(receive("later")) == ["NOTICE 2 found <x>", "NOTICE 3 new <b>"]
   })
 }
 
 test "whatever fails in an ATTACH, it's kept whole if either of two tries is confirmed" {
   with_server(() => {
-    for id in ["a", "r"] { expect publish(id) == "OK new <{id}>\n" }
+    for id in ["a", "r"] { publish(id) }
     sign_in_feeder("second")
     sign_in("ann", on: "ann")
     expect send("ann", "FOLLOW BRANCH <a>\nLISTEN 1\n") == "OK\nOK 1\n"
@@ -966,7 +909,7 @@ test "whatever fails in an ATTACH, it's kept whole if either of two tries is con
 
 test "whatever fails in a FOLLOW or an UNFOLLOW, it's kept whole if confirmed, and else whole or not at all" {
   with_server(() => {
-    for id in ["a", "x"] { publish_from(id, "jo@{id}") }
+    for id in ["a", "x"] { publish(id, "From: jo@{id}") }
     sign_in("ann", on: "ann")
     expect send("ann", "FOLLOW BRANCH <x>\n") == "OK\n"
     (request, changed) = each(
