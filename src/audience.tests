@@ -167,7 +167,9 @@ test "a branch's follower hears all that the mail shows is there, in any order, 
   check_some_orders(edit rng, ancestors, letters)
 }
 
-test "they do when some replies come with no references, and are attached later" (seed: u64) {
+test "a branch's follower hears just what's shown to be there when replies are attached" (
+  seed: u64,
+) {
   var rng = random.new(seed), letters = List<Letter>()
   ancestors = draw_tree(edit rng)
   for letter in draw_letters(edit rng, ancestors) {
@@ -182,7 +184,7 @@ test "they do when some replies come with no references, and are attached later"
   check_some_orders(edit rng, ancestors, letters)
 }
 
-test "they do with many places above a missing message, if no six are of unknown order" (
+test "each place above a missing message has its replies, if no six are of unknown order" (
   seed: u64,
 ) {
   // 0 to 9 are a chain that never comes, and the rest answer 9. Each names its own part of the

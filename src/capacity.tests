@@ -148,7 +148,7 @@ fn connected(mails: [Mail], id: MessageId) -> Set<MessageId> {
   }
 }
 
-// The limit in the ticket's words. An ATTACH is given as its reply again, with the one reference.
+// The limit in the words of NOTES.md. An ATTACH is given as its reply again, with one reference.
 fn should_accept(accepted: [Mail], mail: Mail, limit: Int) -> Bool {
   with_it = accepted + [mail]
   places = connected(with_it, mail.id)
@@ -193,7 +193,7 @@ fn State.publish_or_attach(edit self, mail: Mail, limit: Int) {
   }
 }
 
-test "so is an ATTACH, and the mail after it" (seed: u64) {
+test "an ATTACH, and the mail after it, are accepted just as a plain model says" (seed: u64) {
   var rng = random.new(seed), state = State.new(), accepted = List<Mail>()
   limit = 1 + rng.below(8)
   var numbers = List.filled_by(15, i => i + 1)

@@ -98,7 +98,7 @@ test "each person may have 1,000 follows" {
   state.follow("ann", whole("a"))
 }
 
-test "a customer counts as one of those" {
+test "a customer counts as one of a person's 1,000 follows" {
   var state = State {}
   for i in 0..999 { state.follow("ann", whole(id_of("{i}"))) }
   state.follow("ann", :customer("@a.example"))
@@ -483,7 +483,7 @@ fn draw_mail(edit rng: random.Rng, name: Name, max_references: Size) -> Step {
 }
 
 // Generated lists are mostly short, and seldom have a branch followed before its mail is tangled.
-test "they agree when branches are followed first, and then every message comes" (seed: u64) {
+test "the model agrees when branches are followed before every message comes" (seed: u64) {
   var rng = random.new(seed), names = List.filled_by(Name.all.size, i => Name.all[i])
   var steps = List<Step>()
   for who in Who.all {
@@ -496,7 +496,7 @@ test "they agree when branches are followed first, and then every message comes"
   check_steps(steps)
 }
 
-test "they agree when customers are followed and dropped while every message comes" (seed: u64) {
+test "the model agrees when customers are followed and dropped while mail comes" (seed: u64) {
   var rng = random.new(seed), steps = List<Step>()
   for name in Name.all { steps.push(draw_mail(edit rng, name, max_references: 2)) }
   for who in Who.all {
@@ -512,7 +512,7 @@ test "they agree when customers are followed and dropped while every message com
   check_steps(steps)
 }
 
-test "they agree when replies are attached among mail that's often stray" (seed: u64) {
+test "the model agrees when replies are attached among mail that's often stray" (seed: u64) {
   var rng = random.new(seed), following = List<Step>(), steps = List<Step>()
   for who in Who.all {
     name = Name.all[rng.below(Name.all.size)]

@@ -1,19 +1,27 @@
 #!/usr/bin/env python3
-"""Runs the built broker, for what a simulation can't show: real sockets, speed and memory."""
+"""Runs the built broker, for what a simulation can't show: real sockets, speed and memory.
+
+The scenarios share one broker, so that the restart at the end has all of their data to load.
+"""
 import random
 import socket
 from concurrent.futures import ThreadPoolExecutor
 
 from broker import STAFF, Client, expect, long_id, start, timed
 
+DEALS, MAILS_PER_DEAL = 20, 50
+
 
 def crowded_inbox():
-    """Four feeders publish 20 shuffled deals with one subject, and everyone follows three."""
+    """Four feeders publish shuffled deals with one subject, and everyone follows three.
+
+    Returns how many notices that gives each person. Their later ones are numbered after those.
+    """
     rng = random.Random(1)
     mails = []
-    for deal in range(20):
+    for deal in range(DEALS):
         ancestors = [[]]
-        for _ in range(49):
+        for _ in range(MAILS_PER_DEAL - 1):
             parent = rng.randrange(len(ancestors))
             ancestors.append(ancestors[parent] + [f"{deal}.{parent}"])
         mails += [(f"{deal}.{i}", above[-rng.randint(1, 3):]) for i, above in enumerate(ancestors)]
@@ -21,9 +29,9 @@ def crowded_inbox():
 
     listeners = []
     for name in STAFF:
-        client, deals = Client("STAFF", name), rng.sample(range(20), 3)
+        client, deals = Client("STAFF", name), rng.sample(range(DEALS), 3)
         expect(client.ask(f"FOLLOW CONVERSATION <{deals[0]}.7>"), "OK")
-        expect(client.ask(f"FOLLOW CONVERSATION <{deals[1]}.49>"), "OK")
+        expect(client.ask(f"FOLLOW CONVERSATION <{deals[1]}.{MAILS_PER_DEAL - 1}>"), "OK")
         expect(client.ask(f"FOLLOW BRANCH <{deals[2]}.0>"), "OK")
         expect(client.ask("LISTEN 0"), "OK 0")
         listeners.append((client, deals))
@@ -35,10 +43,12 @@ def crowded_inbox():
 
     with timed("1,000 mails for 100 listeners"), ThreadPoolExecutor(4) as pool:
         list(pool.map(feed, [mails[i::4] for i in range(4)]))
+    notices_each = 3 * MAILS_PER_DEAL
     for client, deals in listeners:
-        expected = [f"{deal}.{i}" for deal in deals for i in range(50)]
-        expect(sorted(client.read_notices(1, 150)), sorted(expected))
+        expected = [f"{deal}.{i}" for deal in deals for i in range(MAILS_PER_DEAL)]
+        expect(sorted(client.read_notices(1, notices_each)), sorted(expected))
         expect(client.ask("QUIT"), "OK")
+    return notices_each
 
 
 def largest_headers():
@@ -84,13 +94,14 @@ def deepest_conversation():
     expect(sorted(places), sorted(chain + ["one-more"]))
 
 
-def most_tangled_conversation():
+def most_tangled_conversation(heard):
     """Each place of a long chain has as many others above it as it may, in no known order."""
     feeder, follower = Client("FEEDER", "inbox"), Client("STAFF", "rep1")
     chain = [long_id(f"tangled{i}") for i in range(8_000)]
     apex, sides = long_id("apex"), [long_id(f"side{i}") for i in range(4)]
+    knots = range(7_999, 6, -7)
     with timed("a tangle of 8,000"):
-        for end in range(7_999, 6, -7):
+        for end in knots:
             # Going back to the apex would make a loop, so it only separates the pairs.
             pairs = [(side, chain[i]) for i in range(end, end - 7, -1) for side in sides]
             references = [apex] + chain[end - 7:end + 1]
@@ -100,7 +111,9 @@ def most_tangled_conversation():
     with timed("100 references that loop in the tangle"):
         expect(feeder.publish(chain[10], looping), f"OK new <{chain[10]}>")
     expect(follower.ask(f"FOLLOW BRANCH <{sides[-1]}>"), "OK")
-    expect(follower.ask("LISTEN 150"), f"OK {150 + 1_142 + 1}")
+
+    # That branch has each knot, and the mail that loops.
+    expect(follower.ask(f"LISTEN {heard}"), f"OK {heard + len(knots) + 1}")
 
 
 def widest_merge():
@@ -122,32 +135,38 @@ def widest_merge():
     return ids + [root]
 
 
+def long_backlog(heard, merged):
+    """A follower of the widest merge, who had `heard` notices before it, reads the rest."""
+    latest = heard + len(merged)
+    follower = Client("STAFF", STAFF[-1])
+    expect(follower.ask(f"LISTEN {heard}"), f"OK {latest}")
+    expect(follower.read_notices(heard + 1, 10), merged[:10])
+
+    # The rest is 14 MB, so this client leaves in the middle, and the next one asks there.
+    follower.socket.shutdown(socket.SHUT_RDWR)
+    follower = Client("STAFF", STAFF[-1])
+    expect(follower.ask(f"LISTEN {heard + 10}"), f"OK {latest}")
+    expect(follower.read_notices(heard + 11, 10), merged[10:20])
+    follower.socket.sendall(f"FOLLOW CONVERSATION <{merged[0]}>\n".encode())
+    expect(follower.read_notices(heard + 21, len(merged) - 20), merged[20:])
+    expect(follower.read(), "OK")
+    expect(follower.ask("QUIT"), "OK")
+
+
 def main():
     server = start()
     try:
-        crowded_inbox()
+        heard = crowded_inbox()
         largest_headers()
         deepest_conversation()
-        most_tangled_conversation()
+        most_tangled_conversation(heard)
         merged = widest_merge()
 
         server.kill()
         server.wait()
         with timed("a restart"):
             server = start()
-        follower = Client("STAFF", STAFF[-1])
-        expect(follower.ask("LISTEN 150"), f"OK {150 + len(merged)}")
-        expect(follower.read_notices(151, 10), merged[:10])
-
-        # The rest is 14 MB, so this client leaves in the middle, and the next one asks there.
-        follower.socket.shutdown(socket.SHUT_RDWR)
-        follower = Client("STAFF", STAFF[-1])
-        expect(follower.ask("LISTEN 160"), f"OK {150 + len(merged)}")
-        expect(follower.read_notices(161, 10), merged[10:20])
-        follower.socket.sendall(f"FOLLOW CONVERSATION <{merged[0]}>\n".encode())
-        expect(follower.read_notices(171, len(merged) - 20), merged[20:])
-        expect(follower.read(), "OK")
-        expect(follower.ask("QUIT"), "OK")
+        long_backlog(heard, merged)
 
         server.terminate()
         expect(server.wait(10), 0)

@@ -40,7 +40,7 @@ test "ATTACH tells each kind of follower what's found, and its parent outlasts a
   })
 }
 
-test "a place is held for a parent that hasn't arrived" {
+test "ATTACH holds a place for a parent that hasn't arrived" {
   with_server(() => {
     publish("r@x")
     follow_and_listen("ann", "BRANCH <q@x>")
@@ -96,7 +96,7 @@ test "only a feeder can attach, and only a reply that has arrived" {
   })
 }
 
-test "anything but two identifiers gets ERR args, and the feeder can go on" {
+test "ATTACH with anything but two identifiers gets ERR args, and the feeder can go on" {
   with_server(() => {
     expect try_publish("é") == "OK new <%C3%A9>\n"
     for words in [

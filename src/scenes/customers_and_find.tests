@@ -24,7 +24,7 @@ fn follow_acme() {
   ]
 }
 
-// Goes on from there. Acme writes in the third deal, and a fourth is merged with the first.
+// Follows `follow_acme`. Acme writes in the third deal, and a fourth is merged with the first.
 fn widen_acme() {
   publish("c2@x", "From: jo@acme.example\nReferences: <c1@x>")
   expect headings(receive("ann")) == ["NOTICE 4 found <c1@x>", "NOTICE 5 new <c2@x>"]
@@ -94,7 +94,7 @@ test "only the first address in From makes a mail a customer's, even after a res
   })
 }
 
-test "anything but an address or a domain gets ERR args" {
+test "a customer that's neither an address nor a domain gets ERR args" {
   with_server(() => {
     sign_in("ann", on: "ann")
     verb = each("FOLLOW", "UNFOLLOW")
