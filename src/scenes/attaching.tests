@@ -1,8 +1,8 @@
 // ATTACH, and each of its refusals.
 import server/scenarios { power_loss, start, write_bytes }
 import ./broker {
-  attach, follow_and_listen, headings, outline, publish, receive, send, sign_in, sign_in_feeder,
-  try_publish, with_server,
+  attach, follow_and_listen, headings, last_reply, outline, publish, receive, send, sign_in,
+  sign_in_feeder, try_publish, with_server,
 }
 
 with scenarios
@@ -89,9 +89,7 @@ test "only a feeder can attach, and only a reply that has arrived" {
     expect send("feeder", "ATTACH <a@x>\n") == "ERR args\n"
 
     sign_in("ann", on: "ann")
-    reply = write_bytes("ann", "ATTACH <a@x> <b@x>\n", 1s)
-    expect reply.bytes() == "ERR unknown\n"
-    expect reply.is_closed()
+    expect last_reply("ann", "ATTACH <a@x> <b@x>\n") == "ERR unknown\n"
     expect outline("a@x") == "OK 1, 0 <a@x>"
   })
 }
@@ -125,5 +123,20 @@ test "a reply can't be attached to itself, or to one of its own replies" {
     expect attach("c", "b") == "OK\n"
     for parent in ["a", "b", "c"] { expect attach("a", parent) == "ERR loop\n" }
     expect outline("a") == "OK 3, 0 <a>, 1 <b>, 2 <c>"
+  })
+}
+
+test "a reply to two threads comes into the other branch when its parent's thread is attached" {
+  with_server(() => {
+    follow_and_listen("ann", "BRANCH <a2@x>")
+    publish("b1@x")
+    publish("j@x", "In-Reply-To: <a2@x> <b2@x>\nReferences: <a1@x> <a2@x> <b1@x> <b2@x>")
+    expect receive("ann") == ""
+
+    expect attach("j@x", "a2@x") == "ERR has_parent\n"
+    expect attach("b1@x", "a2@x") == "OK\n"
+    expect headings(receive("ann")) == ["NOTICE 1 found <b1@x>", "NOTICE 2 found <j@x>"]
+    expect outline("j@x")
+      == "OK 5, 0 <a1@x> missing, 1 <a2@x> missing, 2 <b1@x>, 3 <b2@x> missing, 4 <j@x>"
   })
 }

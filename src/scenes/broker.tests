@@ -25,6 +25,13 @@ pub fn send(connection: Str, text: Str) -> Text {
 
 pub fn receive(connection: Str) -> Text { send(connection, "") }
 
+// Checks that the broker closes the connection, and returns what it sent before that.
+pub fn last_reply(connection: Str, request: [u8]) -> Text {
+  reply = write_bytes(connection, request, 1s)
+  expect reply.is_closed()
+  reply.bytes().utf8_lossy()
+}
+
 pub fn sign_in_feeder(connection: Str) {
   expect send(connection, "FEEDER inbox-0123456789abcdef\n") == "OK\n"
 }

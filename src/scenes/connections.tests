@@ -1,6 +1,8 @@
 // How a connection signs in, and how it ends.
-import server/scenarios { checkpoint, send_sigterm, start, write_bytes }
-import ./broker { publish, receive, sign_in, sign_in_feeder, try_publish, with_server }
+import server/scenarios { checkpoint, send_sigterm, start }
+import ./broker {
+  last_reply, publish, receive, send, sign_in, sign_in_feeder, try_publish, with_server,
+}
 
 with scenarios
 
@@ -13,9 +15,7 @@ test "nothing runs without the right token" {
       "FEEDER ann-0123456789abcdef",
       "STAFF inbox-0123456789abcdef",
     )
-    reply = write_bytes("stranger", "{greeting}\nPUBLISH\nMessage-ID: <a>\n\n", 1s)
-    expect reply.bytes() == "ERR denied\n"
-    expect reply.is_closed()
+    expect last_reply("stranger", "{greeting}\nPUBLISH\nMessage-ID: <a>\n\n") == "ERR denied\n"
     publish("a")
   })
 }
@@ -53,9 +53,7 @@ test "QUIT, or a line that isn't a command, closes the connection" {
       ("Subject: hi", "ERR unknown\n"),
       ("x".repeat(3_000), "BYE too_long\n"),
     )
-    reply = write_bytes("feeder", "{line}\nPUBLISH\nMessage-ID: <a>\n\n", 1s)
-    expect reply.bytes() == answer
-    expect reply.is_closed()
+    expect last_reply("feeder", "{line}\nPUBLISH\nMessage-ID: <a>\n\n") == answer
     sign_in_feeder("later")
     publish("a", on: "later")
   })
@@ -69,5 +67,25 @@ test "a shutdown doesn't wait for an idle client" {
     expect since.exit_codes() == [0]
     expect checkpoint().at - since.at < 1000
     expect receive("feeder") == "BYE shutdown\n"
+  })
+}
+
+test "QUIT with an argument gets ERR args from staff, and isn't a feeder's command" {
+  with_server(() => {
+    sign_in("ann", on: "ann")
+    expect send("ann", "QUIT now\n") == "ERR args\n"
+    expect send("ann", "FIND\n") == "OK 0 0\n"
+    expect last_reply("feeder", "QUIT now\n") == "ERR unknown\n"
+  })
+}
+
+test "a command of over 2,048 bytes, or one that isn't UTF-8, closes the connection" {
+  with_server(() => {
+    sign_in("ann", on: "ann")
+    expect send("ann", "FIND {"a".repeat(2_043)}\n") == "OK 0 0\n"
+    expect last_reply("ann", "FIND {"a".repeat(2_044)}\n") == "BYE too_long\n"
+
+    sign_in("ann", on: "later")
+    expect last_reply("later", concat(["FIND ", [0xf6], "\n"])) == "ERR unknown\n"
   })
 }

@@ -1,7 +1,8 @@
 // FOLLOW CUSTOMER and FIND, which share the same few deals.
 import server/scenarios { power_loss, start, write_bytes }
 import ./broker {
-  headings, publish, receive, send, sign_in, sign_in_feeder, try_publish, with_server,
+  follow_and_listen, headings, publish, receive, send, sign_in, sign_in_feeder, try_publish,
+  with_server,
 }
 
 with scenarios
@@ -107,6 +108,19 @@ test "a customer that's neither an address nor a domain gets ERR args" {
     expect send("ann", "FOLLOWING\n") == "OK 0\n"
     expect write_bytes("ann", concat(["FOLLOW BRANCH <", [0xf6], ">\n"]), 2s).bytes()
       == "ERR unknown\n"
+  })
+}
+
+test "a customer's follow is separate from that of a message with the same spelling" {
+  with_server(() => {
+    follow_and_listen("ann", "CUSTOMER jo@x")
+    expect send("ann", "FOLLOW BRANCH <jo@x>\n") == "OK\n"
+    expect send("ann", "FOLLOWING\n") == "OK 2\nbranch <jo@x>\ncustomer jo@x\n"
+    expect send("ann", "UNFOLLOW <jo@x>\n") == "OK\n"
+
+    publish("jo@x", "From: al@x")
+    publish("m@x", "From: jo@x")
+    expect receive("ann").lines() == [`NOTICE 1 new <m@x> customer jo@x "" "jo@x" ""`]
   })
 }
 

@@ -1,7 +1,8 @@
 // What staff see of mail with an odd header. src/mail.tests tries many more on the parser alone.
 import server/scenarios
 import ./broker {
-  attach, follow_and_listen, headings, outline, publish, receive, send_header, with_server,
+  attach, follow_and_listen, headings, outline, publish, receive, send, send_header, sign_in,
+  with_server,
 }
 
 with scenarios
@@ -161,5 +162,42 @@ test "a reply to two threads puts neither in a branch of the other" {
     expect headings(receive("ann")) == ["NOTICE 1 new <a2@x>"]
     expect outline("j@x")
       == "OK 7, 0 <a1@x>, 1 <a2@x>, 0 <b1@x>, 1 <b2@x>, 2 <j@x>, 1 <b3@x>, 2 <b4@x>"
+  })
+}
+
+test "a parenthesis that's never closed hides a sender and a Message-ID, but no reference" {
+  with_server(() => {
+    follow_and_listen("ann", "CUSTOMER @acme.example")
+    publish("r@x", "From: (Jo <jo@acme.example>\nReferences: (Jo <q@x>")
+    expect receive("ann") == ""
+    expect send("ann", "TREE <r@x>\n").lines()
+      == ["OK 2", "0 <q@x> missing", `1 <r@x> "" "(Jo <jo@acme.example>" ""`]
+    expect send_header("Message-ID: (Jo <s@x>") == "ERR no_id\n"
+    expect send_header(`Message-ID: "Jo <s@x>`) == "OK new <s@x>\n"
+  })
+}
+
+test "an old wording of In-Reply-To may vary in case and punctuation, but not in its words" {
+  with_server(() => {
+    placed = "OK 2, 0 <q@x> missing, 1 <r@x>"
+    (wording, tree) = each(
+      ("MESSAGE FROM Bo <bo@x> <q@x>", placed),
+      ("Message from: Bo <bo@x> <q@x>", placed),
+      ("<q@x> From, Bo <bo@x>", placed),
+      ("Bo <bo@x>'S MESSAGE: <q@x>", placed),
+      ("Bo <bo@x>'s messages <q@x>", "OK 1, 0 <r@x>"),
+    )
+    publish("r@x", "In-Reply-To: {wording}")
+    expect outline("r@x") == tree
+  })
+}
+
+test "of a field that's repeated, the first counts" {
+  with_server(() => {
+    fields = "Message-ID: <s@x>\nReferences: <p@x>\nReferences: <q@x>\nSubject: One\nSubject: Two"
+    publish("r@x", fields)
+    sign_in("ann", on: "ann")
+    expect send("ann", "TREE <r@x>\n").lines() == ["OK 2", "0 <p@x> missing", `1 <r@x> "" "" "One"`]
+    expect send("ann", "FIND two\n") == "OK 0 0\n"
   })
 }

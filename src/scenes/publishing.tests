@@ -38,6 +38,14 @@ test "a rejected header is skipped whole, and the next is read" {
   })
 }
 
+test "a header may have 256 KiB, counting its line endings but not the empty line" {
+  with_server(() => {
+    room = 262_144 - "Message-ID: <m@x>\nX-Pad: \n".size
+    expect try_publish("m@x", "X-Pad: {"a".repeat(room + 1)}") == "ERR too_large\n"
+    publish("m@x", "X-Pad: {"a".repeat(room)}")
+  })
+}
+
 test "a mail that can't be saved can be published again" {
   with_server(() => {
     set_disk_fault(:full)
