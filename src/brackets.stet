@@ -12,12 +12,11 @@ pub data Item {
   follows_word: Bool,
 }
 
-// Brackets in a comment or a quote are skipped.
+// Brackets in a comment or a quote are skipped. So is an item that's cut short, which ends at the
+// next whitespace or item.
 pub fn find_all(field: [u8]) -> List<Item> {
   var found = List<Item>(), lead = List<Token>(), is_cut_short = false
   for token in tokens(field) {
-    if token.kind is :item | :space { is_cut_short = false }
-    if token.text == "<" { is_cut_short = true }
     match token.kind {
       :item => {
         found.push(Item {
@@ -27,9 +26,12 @@ pub fn find_all(field: [u8]) -> List<Item> {
         })
 
         lead.clear()
+        is_cut_short = false
       }
-      :text | :quote => if not is_cut_short and token.text != "(" { lead.push(token) }
-      :comment | :space => {}
+      :unclosed_item => is_cut_short = true
+      :space => is_cut_short = false
+      :text | :quote => if not is_cut_short { lead.push(token) }
+      :comment | :unclosed_comment => {}
     }
   }
 
@@ -74,9 +76,16 @@ fn is_word(token: Token) -> Bool {
   text.chars.any(unicode.is_letter)
 }
 
-pub type Kind = item | comment | quote | space | text
+// A mark that's never closed is a token by itself, and so hides nothing.
+pub type Kind =
+  | item
+  | comment
+  | quote
+  | unclosed_item     // Just the `<`.
+  | unclosed_comment  // Just the `(`.
+  | space
+  | text  // Anything else, including a `"` that's never closed.
 
-// A `<`, a `(` or a `"` that's never closed is text by itself, and so hides nothing.
 pub data Token { kind: Kind, text: [u8] }
 
 pub fn tokens(field: [u8]) -> List<Token> {
@@ -87,7 +96,9 @@ pub fn tokens(field: [u8]) -> List<Token> {
       ('<', some(closed)) => (Kind.item, closed)
       ('(', some(closed)) => (Kind.comment, closed)
       ('"', some(closed)) => (Kind.quote, closed)
-      ('<' | '(' | '"', none) => (Kind.text, at + 1)
+      ('<', none) => (Kind.unclosed_item, at + 1)
+      ('(', none) => (Kind.unclosed_comment, at + 1)
+      ('"', none) => (Kind.text, at + 1)
       (byte, _) if byte.is_space() => (Kind.space, field.skip(at, spaces))
       else => (Kind.text, at + (field[at..].find_in(text_ends) else (field.size - at)))
     }

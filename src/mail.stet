@@ -126,7 +126,7 @@ fn parse_own_id(field: [u8]) -> MessageId? {
     return first_id(brackets.tokens(only.text[1..only.text.size - 1]))
   }
 
-  is_bare = field.has('@') and parts.all(it => it.text[0] is not '<' | '(')
+  is_bare = field.has('@') and parts.all(it => it.kind is :text | :quote)
   if is_bare { bare_id(tokens) } else { first_id(tokens) }
 }
 
@@ -144,7 +144,7 @@ fn has_space(token: Token) -> Bool { token.text.any(byte => byte.is_space()) }
 
 // A comment that was cut short may hold a relay's address, which many mails would share.
 fn first_id(tokens: [Token]) -> MessageId? {
-  items = tokens.split_where(it => it.text == "(")[0].filter(it => it.kind is :item)
+  items = tokens.split_where(it => it.kind is :unclosed_comment)[0].filter(it => it.kind is :item)
   items.filter_map(it => to_id(brackets.inside_of(it.text))).first()
 }
 
