@@ -6,7 +6,8 @@ import ./access { Person }
 import ./conversations { Conversations, Label }
 import ./follows { Follow, Follows }
 import ./forest { Branches, Forest, under_in_turn }
-import ./mail { Mail, MessageId }
+import ./mail { Mail }
+import ./message_id { MessageId }
 
 // Places that a follow covers. The list is shared, since it may be long and go to many people.
 pub data News { follow: Follow, places: Frozen<List<MessageId>> }

@@ -38,20 +38,21 @@ pub fn find_all(field: [u8]) -> List<Item> {
   found
 }
 
-// Brackets that only double the outer ones are left out, so `<<d@x>>` gives `d@x`.
-pub fn inside_of(item: [u8]) -> List<u8> {
-  text = item.filter(byte => not byte.is_space())
-  if not text[1..].has('<') { return text[1..text.size - 1] }  // This saves work for most mail.
+// Brackets that only double the outer ones are left out, so `<<d@x>>` and `< <d@x> >` give `d@x`.
+pub fn inside_of(item: [u8]) -> [u8] {
+  var start = 1, end = item.size - 1
+  if item[item.skip(start, spaces)] != '<' { return item[start..end] }  // Most mail ends here.
 
-  ends = find_ends(text)
-  var depth = 1
-  while text[depth] == '<' and ends.get(depth) == text.size - depth { depth += 1 }
-  spell_id(text[depth..text.size - depth])
-}
+  ends = find_ends(item)
+  loop {
+    inner = item.skip(start, spaces)
+    closed = ends.get(inner) else break
+    if item[inner] != '<' or item.skip(closed, spaces) != end { break }
+    start = inner + 1
+    end = closed - 1
+  }
 
-// Escapes angle brackets, and leaves out the whitespace that folding may have put there.
-pub fn spell_id(text: [u8]) -> List<u8> {
-  text.filter(byte => not byte.is_space()).replace("<", "%3C").replace(">", "%3E")
+  item[start..end]
 }
 
 // Whether there's a `>` outside comments that matches no `<`.

@@ -1,4 +1,6 @@
-fn insides(field: Str) -> List<Text> { find_all(field).map(item => item.inside.utf8_lossy()) }
+import ./message_id
+
+fn insides(field: Str) -> List<Text> { find_all(field).map(item => message_id.spell(item.inside)) }
 
 test "comments are skipped between brackets, and kept inside them" {
   expect insides(`(by <x>) <a(1)> (b (c) \) <y>) <b(>`) == ["a(1)", "b("]

@@ -3,7 +3,8 @@
 import random
 import ./follows { Follow }
 import ./helpers { heard_by, id_of, mail_of }
-import ./mail { Mail, MessageId }
+import ./mail { Mail }
+import ./message_id { MessageId }
 import ./replies
 import ./state { State }
 

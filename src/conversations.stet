@@ -1,7 +1,7 @@
 // Which places are in the same conversation. References alone decide that, even those that are too
 // broken to be links in a tree, so it doesn't depend on the order of arrival and is never undone.
 import server/store
-import ./mail { MessageId }
+import ./message_id { MessageId }
 
 // A conversation goes by the identifier of one of its places. That can change in a merge, so staff
 // never see it.

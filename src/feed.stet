@@ -1,6 +1,6 @@
 // How far a listening connection has got through its person's notices.
 import ./access { Person }
-import ./mail { MessageId }
+import ./message_id { MessageId }
 import ./replies
 import ./state { State }
 

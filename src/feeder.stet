@@ -1,10 +1,11 @@
 // Serves a feeder that has signed in. A change gets its reply only once it's safely on disk.
 import tasks
 import server/listener { Connection }
-import ./mail { MessageId }
+import ./message_id { MessageId }
 import ./protocol
 import ./rejection { Rejection }
 import ./saving
+import ./mail
 
 const max_header_size = 256 << 10
 

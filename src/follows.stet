@@ -6,7 +6,7 @@ import server/store
 import ./access { Person }
 import ./conversations { Conversations, Label }
 import ./customer { Customer }
-import ./mail { MessageId }
+import ./message_id { MessageId }
 import ./messages { Messages }
 import ./rejection { Rejection }
 

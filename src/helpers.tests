@@ -1,5 +1,6 @@
 // What the tests of the saved state share.
-import ./mail { Mail, MessageId, Summary }
+import ./mail { Mail, Summary }
+import ./message_id { MessageId }
 import ./state { State }
 
 pub fn id_of(name: Str) -> MessageId { MessageId.of(name) else panic("it isn't an identifier") }

@@ -3,15 +3,12 @@ import extra/mime
 import ./brackets { Item, Token }
 import ./customer { Customer }
 import ./encoded_words
+import ./message_id { MessageId }
 
-const max_id_size = 512
 const max_references = 100
 const max_text_size = 256
 const byte_order_mark = "\u{feff}"
 const blank = ascii_set(" \t")
-
-// A message's identifier, without its angle brackets.
-pub type MessageId = Text where 1 <= it.size <= max_id_size and it.bytes.all(is_id_byte)
 
 // What staff are shown of a message. None of it has a say in threading.
 pub data Summary { date: Text, from: Text, subject: Text }
@@ -33,12 +30,10 @@ pub fn Mail.named(self) -> List<MessageId> {
   @references + @other_chains.flat_map(chain => chain) + [@id]
 }
 
-fn is_id_byte(byte: u8) -> Bool { byte is '!'..='~' and byte is not '<' | '>' }
-
 // Returns none if the header has no usable Message-ID.
 pub fn parse(header: [u8]) -> Mail? {
   headers = mime.Headers.parse(mend_lines(header))
-  id = try parse_own_id(id_field(headers, "message-id"))
+  id = try message_id.parse_field(id_field(headers, "message-id"))
   summary = Summary {
     date: printable_field(headers, "date"),
     from: printable_field(headers, "from"),
@@ -84,11 +79,6 @@ fn field_name(line: [u8]) -> [u8]? {
 
 fn is_plain_name_byte(byte: u8) -> Bool { byte.is_letter() or byte.is_digit() or byte == '-' }
 
-// Reads a word such as `<a@example.com>`, and nothing else.
-pub fn parse_bracketed_id(word: Str) -> MessageId? {
-  to_id(try (try word.strip_prefix("<")).strip_suffix(">"))
-}
-
 // Returns a field that holds identifiers, which is empty if it's missing. `Headers.get` would
 // convert it from the body's charset, which a reply needn't share.
 fn id_field(headers: mime.Headers, name: Str) -> List<u8> {
@@ -101,51 +91,8 @@ fn items_in(headers: mime.Headers, name: Str) -> List<Item> {
   brackets.find_all(encoded_words.write_out(id_field(headers, name)))
 }
 
-fn to_id(inside: [u8]) -> MessageId? { MessageId.of(escape_non_ascii(inside)) }
-
-fn usable_ids(items: [Item]) -> List<MessageId> { items.filter_map(item => to_id(item.inside)) }
-
-// A byte outside ASCII becomes `%XX`, because decoding invalid UTF-8 could make two different
-// identifiers equal.
-fn escape_non_ascii(value: [u8]) -> Text {
-  var ascii = Text()
-  for byte in value {
-    if byte < 0x80 { ascii.push(byte) } else { ascii.add("%{byte.hex(2).upper_ascii()}") }
-  }
-
-  ascii
-}
-
-// Some mail programs leave out the angle brackets, or put quotes around them.
-fn parse_own_id(field: [u8]) -> MessageId? {
-  tokens = brackets.tokens(field)
-  if brackets.has_leftover(tokens) { return none }  // Its end is in doubt, as in `<"a>1"@x>`.
-
-  parts = tokens.filter(it => it.kind is not :comment | :space)
-  if parts is [only] and only.kind is :quote and only.text.has('<') {
-    return first_id(brackets.tokens(only.text[1..only.text.size - 1]))
-  }
-
-  is_bare = field.has('@') and parts.all(it => it.kind is :text | :quote)
-  if is_bare { bare_id(tokens) } else { first_id(tokens) }
-}
-
-// Parentheses may be all that tells two identifiers apart. So they only make a comment at either
-// end, and with whitespace beside them or within.
-fn bare_id(tokens: [Token]) -> MessageId? {
-  var first = try tokens.find_where(it => it.kind is :text | :quote)
-  var last = try tokens.find_last_where(it => it.kind is :text | :quote)
-  while first > 0 and not has_space(tokens[first - 1]) { first -= 1 }
-  while last + 1 < tokens.size and not has_space(tokens[last + 1]) { last += 1 }
-  to_id(brackets.spell_id(concat(tokens[first..=last].map(it => it.text))))
-}
-
-fn has_space(token: Token) -> Bool { token.text.any(byte => byte.is_space()) }
-
-// A comment that was cut short may hold a relay's address, which many mails would share.
-fn first_id(tokens: [Token]) -> MessageId? {
-  items = tokens.split_where(it => it.kind is :unclosed_comment)[0].filter(it => it.kind is :item)
-  items.filter_map(it => to_id(brackets.inside_of(it.text))).first()
+fn usable_ids(items: [Item]) -> List<MessageId> {
+  items.filter_map(item => message_id.parse(item.inside))
 }
 
 // The last chain ends at the mail's parent. Only a reply to several messages has any others.
@@ -154,11 +101,11 @@ fn parse_chains(items: [Item], in_reply_to: [Item], own_id: MessageId) -> List<C
   var references = List<Reference>(), chain = 0
   for i, item in items {
     may_be_address = i > 0 and item.follows_word
-    if not may_be_address and to_id(item.inside) is some(id) and id != own_id {
+    if not may_be_address and message_id.parse(item.inside) is some(id) and id != own_id {
       references.push(Reference { id, chain })
     }
 
-    if ends.has(escape_non_ascii(item.inside)) { chain += 1 }
+    if ends.has(message_id.spell(item.inside)) { chain += 1 }
   }
 
   is_listed = references.last() is some(last) and usable_ids(in_reply_to).has(last.id)
@@ -180,7 +127,7 @@ data Reference { id: MessageId, chain: Int }
 
 // If In-Reply-To lists several messages, each ends a chain, even if it's too long to be used.
 fn chain_ends(in_reply_to: [Item], own_id: MessageId) -> Set<Text> {
-  names = in_reply_to.map(item => escape_non_ascii(item.inside))
+  names = in_reply_to.map(item => message_id.spell(item.inside))
   listed = Set.of(names.filter(name => not name.is_empty() and name != own_id))
   if listed.size > 1 and not is_worded(in_reply_to) { listed } else { Set() }
 }
@@ -195,7 +142,9 @@ fn parse_parent(in_reply_to: [Item]) -> MessageId? {
 
   // What leads up to the first may be a sender's name all the same, as in `bo@x <bo@x> <id>`.
   first = try in_reply_to.first()
-  to_id(if first.lead.is_empty() { first.inside } else { (try in_reply_to.last()).inside })
+  message_id.parse(
+    if first.lead.is_empty() { first.inside } else { (try in_reply_to.last()).inside }
+  )
 }
 
 fn parse_old_wording(in_reply_to: [Item]) -> MessageId? {
@@ -203,9 +152,9 @@ fn parse_old_wording(in_reply_to: [Item]) -> MessageId? {
   opening = first.lead.lower_ascii()
   middle = second.lead.lower_ascii()
   if opening is "" | "your message" and begins_with(middle.trim_prefix(";").trim(), "from") {
-    to_id(first.inside)
+    message_id.parse(first.inside)
   } else if begins_with(opening, "message from") or begins_with(middle, "'s message") {
-    to_id(second.inside)
+    message_id.parse(second.inside)
   } else {
     none
   }

@@ -136,8 +136,10 @@ test "an identifier keeps every byte, whatever field it's in and whatever the ch
   sent = bracketed_id_from(bytes)
   end = "\nContent-Type: text/plain; charset={each("utf-8", "iso-8859-1", "koi8-r")}\n\n"
   id = parse(concat(["Message-ID: ", sent, end]))?.id else panic("it has an identifier")
-  expect "<{id}>" == escape_non_ascii(sent)
-  expect parse_bracketed_id("<{id}>") == id
+  escaped =
+    sent.map(byte => if byte < 0x80 { "{Char(byte)}" } else { "%{byte.hex(2).upper_ascii()}" })
+  expect "<{id}>" == escaped.join("")
+  expect message_id.parse_word("<{id}>") == id
 
   for field in ["References", "In-Reply-To"] {
     expect parse(concat(["Message-ID: <me>\n{field}: ", sent, end]))?.references == [id]
@@ -176,8 +178,8 @@ test "a Message-ID without brackets keeps all but the comments around it" (seed:
 }
 
 test "staff can name a message as its header does, or as the broker shows it" {
-  expect parse_bracketed_id(each("<é@x>", "<%C3%A9@x>")) == parse("Message-ID: <é@x>\n\n")?.id
-  expect parse_bracketed_id(each("a@x", "<a@x", "<>", "<a><b>")) is none
+  expect message_id.parse_word(each("<é@x>", "<%C3%A9@x>")) == parse("Message-ID: <é@x>\n\n")?.id
+  expect message_id.parse_word(each("a@x", "<a@x", "<>", "<a><b>")) is none
 }
 
 test "In-Reply-To names the parent" {

@@ -2,7 +2,8 @@
 import server/store
 import ./conversations { Conversations, Label }
 import ./customer { Customer }
-import ./mail { MessageId, Summary }
+import ./mail { Summary }
+import ./message_id { MessageId }
 
 pub data Message {
   arrival: Int,  // It counts the messages from 1, in the order that they were published.

@@ -3,7 +3,7 @@
 import server/store
 import ./access { Person }
 import ./follows { Follow, Scope }
-import ./mail { MessageId }
+import ./message_id { MessageId }
 
 pub type Reason =
   | new       // The message has just arrived.

@@ -4,7 +4,7 @@ import ./access { Person }
 import ./conversations { Label }
 import ./feed
 import ./follows { Follow, Target }
-import ./mail { MessageId }
+import ./message_id { MessageId }
 import ./rejection { Rejection }
 import ./replies
 import ./search

@@ -1,7 +1,7 @@
 // Parses a line into a request. README.md lists the commands.
 import ./customer { Customer }
 import ./follows { Follow, Target }
-import ./mail { MessageId }
+import ./message_id { MessageId }
 import ./rejection { Rejection }
 
 pub const max_line_size = 2_048
@@ -61,6 +61,6 @@ pub fn parse_staff_request(line: [u8]) -> StaffRequest {
   }
 }
 
-fn parse_id(word: Str) -> MessageId { mail.parse_bracketed_id(word) else fail Rejection.args }
+fn parse_id(word: Str) -> MessageId { message_id.parse_word(word) else fail Rejection.args }
 
 fn parse_customer(word: Str) -> Customer { customer.parse(word) else fail Rejection.args }

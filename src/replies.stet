@@ -2,7 +2,8 @@
 import json
 import ./access { Person }
 import ./follows { Follow }
-import ./mail { MessageId, Summary }
+import ./mail { Summary }
+import ./message_id { MessageId }
 import ./messages { Messages }
 import ./notices { Notice }
 import ./search { Coverage, Match }

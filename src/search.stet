@@ -7,7 +7,7 @@ import ./access { Person }
 import ./conversations { Conversations, Label }
 import ./follows { Follow, Follows }
 import ./forest { Forest }
-import ./mail { MessageId }
+import ./message_id { MessageId }
 import ./messages { Message, Messages }
 import ./state { followed_as_filed, State }
 

@@ -10,7 +10,8 @@ import ./conversations { Conversations, Label }
 import ./customer { Customer }
 import ./follows { Follow, Follows, Target }
 import ./forest { Forest }
-import ./mail { Mail, MessageId }
+import ./mail { Mail }
+import ./message_id { MessageId }
 import ./messages { Message, Messages }
 import ./notices { Notices, Reason }
 import ./rejection { Rejection }
