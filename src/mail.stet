@@ -1,14 +1,11 @@
 // Reads the header of one mail. Anyone can send mail to the inbox, so nothing in it is trusted.
-import extra/mime
-import ./brackets { Item, Token }
+import ./brackets { Item }
 import ./customer { Customer }
 import ./encoded_words
+import ./header { Header }
 import ./message_id { MessageId }
 
 const max_references = 100
-const max_text_size = 256
-const byte_order_mark = "\u{feff}"
-const blank = ascii_set(" \t")
 
 // What staff are shown of a message. None of it has a say in threading.
 pub data Summary { date: Text, from: Text, subject: Text }
@@ -31,64 +28,28 @@ pub fn Mail.named(self) -> List<MessageId> {
 }
 
 // Returns none if the header has no usable Message-ID.
-pub fn parse(header: [u8]) -> Mail? {
-  headers = mime.Headers.parse(mend_lines(header))
-  id = try message_id.parse_field(id_field(headers, "message-id"))
+pub fn parse(bytes: [u8]) -> Mail? {
+  fields = header.parse(bytes)
+  id = try message_id.parse_field(fields.raw("message-id"))
   summary = Summary {
-    date: printable_field(headers, "date"),
-    from: printable_field(headers, "from"),
-    subject: printable_field(headers, "subject"),
+    date: fields.printable("date"),
+    from: fields.printable("from"),
+    subject: fields.printable("subject"),
   }
 
-  in_reply_to = items_in(headers, "in-reply-to")
-  var other_chains = parse_chains(items_in(headers, "references"), in_reply_to, id)
+  in_reply_to = items_in(fields, "in-reply-to")
+  var other_chains = parse_chains(items_in(fields, "references"), in_reply_to, id)
   others = parse_list_of_parents(in_reply_to)
     .filter(it => it != id and not other_chains.any(chain => chain.has(it)))
   references = other_chains.pop() else []
   for other in others.first_items(max_references) { other_chains.push([other]) }
 
-  customers = customer.all_of((headers.get("from") else []).utf8_lossy())
+  customers = customer.all_of(fields.undecoded("from"))
   Mail { id, references, other_chains, summary, customers }
 }
 
-// A line that doesn't begin a field continues the one before it, if there is one. Without an
-// indent, the library may take it for the start of a body, and read no more fields. And it may take
-// a field with an odd name for part of the one before, so that's given a plain name.
-fn mend_lines(header: [u8]) -> List<u8> {
-  var mended = List<u8>()
-  for line in (header.strip_prefix(byte_order_mark) else header).split('\n') {
-    if field_name(line) is some(name) {
-      if not name.all(is_plain_name_byte) { mended.extend("X-Odd-Name: ") }
-    } else {
-      if mended.is_empty() or line.trim().is_empty() { continue }
-      if line[0] is not ' ' | '\t' { mended.push(' ') }
-    }
-
-    mended.extend(line)
-    mended.push('\n')
-  }
-
-  mended
-}
-
-// Returns none if the line doesn't begin a field, as `<a:1@example.com>` doesn't.
-fn field_name(line: [u8]) -> [u8]? {
-  name = line[..try line.find(':')].trim_chars(blank)
-  if name.is_empty() or blank.has(line[0]) or name.has('<') or name.has('>') { none } else { name }
-}
-
-fn is_plain_name_byte(byte: u8) -> Bool { byte.is_letter() or byte.is_digit() or byte == '-' }
-
-// Returns a field that holds identifiers, which is empty if it's missing. `Headers.get` would
-// convert it from the body's charset, which a reply needn't share.
-fn id_field(headers: mime.Headers, name: Str) -> List<u8> {
-  fields = headers.fields()
-  field = fields.first_where(it => it.name.equals_no_case_ascii(name)) else return []
-  field.unfolded_value()
-}
-
-fn items_in(headers: mime.Headers, name: Str) -> List<Item> {
-  brackets.find_all(encoded_words.write_out(id_field(headers, name)))
+fn items_in(fields: Header, name: Str) -> List<Item> {
+  brackets.find_all(encoded_words.write_out(fields.raw(name)))
 }
 
 fn usable_ids(items: [Item]) -> List<MessageId> {
@@ -168,15 +129,4 @@ fn begins_with(text: Str, whole_words: Str) -> Bool {
 // A reply to several messages just lists them. Among any other text, one may be an address.
 fn parse_list_of_parents(in_reply_to: [Item]) -> List<MessageId> {
   if in_reply_to.all(item => item.lead is "" | ",") { usable_ids(in_reply_to) } else { [] }
-}
-
-// An encoded word can hold a line break or a terminal's escape code, so those become spaces.
-fn printable_field(headers: mime.Headers, name: Str) -> Text {
-  decoded = headers.get_text(name) else return ""
-  var text = Text()
-  for char in decoded.first_bytes(max_text_size).chars {
-    text.push_char(if char.is_unsafe_to_print() { ' ' } else { char })
-  }
-
-  text
 }
