@@ -3,6 +3,7 @@ import ./brackets { Item }
 import ./customer { Customer }
 import ./encoded_words
 import ./header { Header }
+import ./in_reply_to { InReplyTo }
 import ./message_id { MessageId }
 
 const max_references = 100
@@ -37,10 +38,9 @@ pub fn parse(bytes: [u8]) -> Mail? {
     subject: fields.printable("subject"),
   }
 
-  in_reply_to = items_in(fields, "in-reply-to")
-  var other_chains = parse_chains(items_in(fields, "references"), in_reply_to, id)
-  others = parse_list_of_parents(in_reply_to)
-    .filter(it => it != id and not other_chains.any(chain => chain.has(it)))
+  reply = in_reply_to.parse(items_in(fields, "in-reply-to"), id)
+  var other_chains = parse_chains(items_in(fields, "references"), reply, id)
+  others = reply.answered.filter(it => not other_chains.any(chain => chain.has(it)))
   references = other_chains.pop() else []
   for other in others.first_items(max_references) { other_chains.push([other]) }
 
@@ -57,8 +57,7 @@ fn usable_ids(items: [Item]) -> List<MessageId> {
 }
 
 // The last chain ends at the mail's parent. Only a reply to several messages has any others.
-fn parse_chains(items: [Item], in_reply_to: [Item], own_id: MessageId) -> List<Chain> {
-  ends = chain_ends(in_reply_to, own_id)
+fn parse_chains(items: [Item], reply: InReplyTo, own_id: MessageId) -> List<Chain> {
   var references = List<Reference>(), chain = 0
   for i, item in items {
     may_be_address = i > 0 and item.follows_word
@@ -66,13 +65,13 @@ fn parse_chains(items: [Item], in_reply_to: [Item], own_id: MessageId) -> List<C
       references.push(Reference { id, chain })
     }
 
-    if ends.has(message_id.spell(item.inside)) { chain += 1 }
+    if reply.chain_ends.has(message_id.spell(item.inside)) { chain += 1 }
   }
 
-  is_listed = references.last() is some(last) and usable_ids(in_reply_to).has(last.id)
-  if not is_listed and parse_parent(in_reply_to) is some(parent) and parent != own_id {
+  is_listed = references.last() is some(last) and reply.mentioned.has(last.id)
+  if not is_listed and reply.parent is some(parent) {
     // If the parent's chain has ended already, what came after it is another message's.
-    if ends.has(parent) and usable_ids(items).has(parent) { chain += 1 }
+    if reply.chain_ends.has(parent) and usable_ids(items).has(parent) { chain += 1 }
     references.push(Reference { id: parent, chain })
   }
 
@@ -85,48 +84,3 @@ fn parse_chains(items: [Item], in_reply_to: [Item], own_id: MessageId) -> List<C
 }
 
 data Reference { id: MessageId, chain: Int }
-
-// If In-Reply-To lists several messages, each ends a chain, even if it's too long to be used.
-fn chain_ends(in_reply_to: [Item], own_id: MessageId) -> Set<Text> {
-  names = in_reply_to.map(item => message_id.spell(item.inside))
-  listed = Set.of(names.filter(name => not name.is_empty() and name != own_id))
-  if listed.size > 1 and not is_worded(in_reply_to) { listed } else { Set() }
-}
-
-fn is_worded(in_reply_to: [Item]) -> Bool { in_reply_to.any(item => item.follows_word) }
-
-// Old programs put the parent's sender in In-Reply-To, in angle brackets too. Taking that for the
-// parent would join all the conversations in which someone answered that sender, so among words
-// nothing is guessed.
-fn parse_parent(in_reply_to: [Item]) -> MessageId? {
-  if in_reply_to.size > 1 and is_worded(in_reply_to) { return parse_old_wording(in_reply_to) }
-
-  // What leads up to the first may be a sender's name all the same, as in `bo@x <bo@x> <id>`.
-  first = try in_reply_to.first()
-  message_id.parse(
-    if first.lead.is_empty() { first.inside } else { (try in_reply_to.last()).inside }
-  )
-}
-
-fn parse_old_wording(in_reply_to: [Item]) -> MessageId? {
-  [first, second] = in_reply_to else return none
-  opening = first.lead.lower_ascii()
-  middle = second.lead.lower_ascii()
-  if opening is "" | "your message" and begins_with(middle.trim_prefix(";").trim(), "from") {
-    message_id.parse(first.inside)
-  } else if begins_with(opening, "message from") or begins_with(middle, "'s message") {
-    message_id.parse(second.inside)
-  } else {
-    none
-  }
-}
-
-fn begins_with(text: Str, whole_words: Str) -> Bool {
-  rest = text.strip_prefix(whole_words) else return false
-  rest.is_empty() or rest[0] is ' ' | ':' | ','
-}
-
-// A reply to several messages just lists them. Among any other text, one may be an address.
-fn parse_list_of_parents(in_reply_to: [Item]) -> List<MessageId> {
-  if in_reply_to.all(item => item.lead is "" | ",") { usable_ids(in_reply_to) } else { [] }
-}

@@ -260,6 +260,16 @@ test "only an In-Reply-To that lists several messages ends a chain" {
   expect chains_of(each("<a> <a>", "<a> <me@x>", "<a> <>", "<a> from <bo@x>"), "<a> <b>") == "a b a"
 }
 
+test "only a plain list in In-Reply-To joins more than the parent" {
+  expect chains_of(each("<a> <b>", "<a>, <b>"), "") == "b, a"
+  expect chains_of(", <a> <b>", "") == "a, b"
+  expect chains_of(each("<a>; <b>", "<a>,, <b>", "<a> from <b>"), "") == "a"
+}
+
+test "a list in In-Reply-To that begins with the mail itself, or an empty item, gives no parent" {
+  expect chains_of(each("<me@x> <a>", "<> <a>"), "") == "a, "
+}
+
 test "a parent that References leaves out ends its last chain" {
   expect chains_of("<b2> <a2>", "<a1> <a2> <b1>") == "a1 a2, b1 b2"
 }
