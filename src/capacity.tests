@@ -5,6 +5,7 @@ import ./follows { Follow }
 import ./helpers { heard_by, id_of, mail_of }
 import ./mail { Mail }
 import ./message_id { MessageId }
+import ./references { References }
 import ./replies
 import ./state { State }
 
@@ -141,7 +142,9 @@ fn connected(mails: [Mail], id: MessageId) -> Set<MessageId> {
   loop {
     size = found.size
     for mail in mails {
-      named = mail.references + mail.other_chains.flat_map(chain => chain) + [mail.id]
+      named = mail.references.parent_chain
+        + mail.references.other_chains.flat_map(chain => chain)
+        + [mail.id]
       if named.any(other => found.has(other)) { found.extend(named) }
     }
 
@@ -168,9 +171,9 @@ test "mail is accepted just as a plain model says, whoever follows it" (seed: u6
       state.follow("{rng.below(3)}", scope.on(ids[1]))
     }
 
-    references = ids[1..5].first_items(rng.below(5)).filter(id => id != ids[0])
+    parent_chain = ids[1..5].first_items(rng.below(5)).filter(id => id != ids[0])
     other_chains = ids[5..].first_items(rng.below(3)).map(id => List.filled(1, id))
-    mail = Mail { ..mail_of(ids[0]), references, other_chains }
+    mail = Mail { ..mail_of(ids[0]), references: References { parent_chain, other_chains } }
     if accepted.any(earlier => earlier.id == mail.id) {
       expect state.publish(mail, limit) == :duplicate
     } else if should_accept(accepted, mail, limit) {
@@ -187,7 +190,7 @@ test "mail is accepted just as a plain model says, whoever follows it" (seed: u6
 
 fn State.publish_or_attach(edit self, mail: Mail, limit: Int) {
   if @messages.has(mail.id) {
-    @attach(mail.id, mail.references[0], limit)
+    @attach(mail.id, mail.references.parent_chain[0], limit)
   } else {
     published = @publish(mail, limit)
     expect published == :new

@@ -4,8 +4,8 @@ part forest_proofs
 
 import server/store
 import ./conversations { Conversations }
-import ./mail { Chain }
 import ./message_id { MessageId }
+import ./references { Chain }
 
 // This bounds the work of a walk. Honest mail seldom needs more than one.
 const max_also_above = 4

@@ -3,7 +3,7 @@ import ./helpers { id_of, mail_of }
 fn forest_of(mails: [Str]) -> Forest {
   var forest = Forest.new()
   for mail in mails.map(mail_of) {
-    _ = forest.thread(mail.id, mail.references, mail.other_chains)
+    _ = forest.thread(mail.id, mail.references.parent_chain, mail.references.other_chains)
   }
 
   forest

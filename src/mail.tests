@@ -5,7 +5,11 @@ fn mail_with(fields: [u8]) -> Mail {
   parse(concat(["Message-ID: <me@x>\n", fields, "\n\n"])) else panic("it has an identifier")
 }
 
-fn references_in(fields: Str) -> List<MessageId> { mail_with(fields).references }
+fn references_in(fields: Str) -> List<MessageId> { mail_with(fields).references.parent_chain }
+
+fn places_joined_by(fields: Str) -> List<MessageId> {
+  mail_with(fields).references.places_with("me@x")
+}
 
 fn draw(edit rng: random.Rng, choices: [Str]) -> Text { choices[rng.below(choices.size)] }
 
@@ -33,7 +37,7 @@ test "a real header is read, with its folded lines and encoded words" {
   ].join("\r\n")
   expect parse(header) == Mail {
     id: "c@acme.example",
-    references: ["a@acme.example", "b@shop.example"],
+    references: References { parent_chain: ["a@acme.example", "b@shop.example"] },
     summary: Summary {
       date: "Thu, 7 Jan 2027 09:00:00 +0000",
       from: "Ann <ann@acme.example>",
@@ -67,7 +71,8 @@ test "a field that's well formed is read, whatever else is in the header" (seed:
   for field in fields { header.add("{field}\nX-Noise: {draw_noise(edit rng)}\n") }
 
   mail = parse("{header}\n") else panic("it has an identifier")
-  expect (mail.id, mail.references, mail.summary.subject) == ("me@x", ["a@x", "b@x"], "Hi")
+  expect (mail.id, mail.references.parent_chain, mail.summary.subject)
+    == ("me@x", ["a@x", "b@x"], "Hi")
 }
 
 test "an unrelated field changes nothing, whatever its name and wherever it stands" (
@@ -83,7 +88,7 @@ test "an unrelated field changes nothing, whatever its name and wherever it stan
     "Subject: Hi;",
   ].map(field => concat([field, "\n"]))
   expected = parse(concat(fields.map(it => it[..])))
-  expect expected?.references == ["a@x", "b@x"]
+  expect expected?.references.parent_chain == ["a@x", "b@x"]
 
   fields.insert(each(0..=5), concat([name, ": <bo@x>\n <cy@x>\n<di@x>\n"]))
   expect parse(concat(fields.map(it => it[..]))) == expected
@@ -116,7 +121,7 @@ test "a reply finds its parent when their bodies have different charsets" {
   parent = parse(concat(["Message-ID: ", id, "iso-8859-1\n\n"]))
   reply = parse(concat(["Message-ID: <me@x>\nReferences: ", id, "utf-8\n\n"]))
   expect parent?.id == "%E9@x"
-  expect reply?.references == ["%E9@x"]
+  expect reply?.references.parent_chain == ["%E9@x"]
 }
 
 test "identifiers that differ inside parentheses stay different" {
@@ -142,7 +147,8 @@ test "an identifier keeps every byte, whatever field it's in and whatever the ch
   expect message_id.parse_word("<{id}>") == id
 
   for field in ["References", "In-Reply-To"] {
-    expect parse(concat(["Message-ID: <me>\n{field}: ", sent, end]))?.references == [id]
+    expect parse(concat(["Message-ID: <me>\n{field}: ", sent, end]))?.references.parent_chain
+      == [id]
   }
 }
 
@@ -209,8 +215,8 @@ test "however In-Reply-To is worded, it gives the parent or nothing, and never t
   )
   header = "Message-ID: <me@x>\n{each("", "References: <{id}>\n")}In-Reply-To: {wording}\n"
   mail = parse(header) else panic("it has an identifier")
-  expect mail.references.join(" ") == if usable { id } else { "" }
-  expect mail.other_chains.is_empty()
+  expect mail.references.parent_chain.join(" ") == if usable { id } else { "" }
+  expect mail.references.other_chains.is_empty()
 }
 
 test "a wording that's only like an old one gives nothing" {
@@ -221,12 +227,12 @@ test "a wording that's only like an old one gives nothing" {
     "Your message from Monday <a@x> to <bo@x>",
     "<a@x>'s sender <bo@x>",
   )
-  expect mail_with("In-Reply-To: {wording}").named() == ["me@x"]
+  expect places_joined_by("In-Reply-To: {wording}") == ["me@x"]
 }
 
 test "an address that has only itself for a name isn't a parent" {
   wording = each("<a@x> bo@x <bo@x>", "bo@x <bo@x> <a@x>")
-  expect mail_with("In-Reply-To: {wording}").named() == ["a@x", "me@x"]
+  expect places_joined_by("In-Reply-To: {wording}") == ["a@x", "me@x"]
 }
 
 test "references that are empty, unusable or to the mail itself are skipped" {
@@ -245,14 +251,17 @@ test "of more than 100 references, the first and the last 99 are kept" {
 test "a reply to many messages keeps 100 besides the first" {
   listed = List.filled_by(each(101, 102), i => "<{i}>").join(each(" ", ", "))
   mail = parse("Message-ID: <me@x>\nIn-Reply-To: {listed}\n") else panic("it has an identifier")
-  expect mail.references == ["0"]
-  expect mail.other_chains.map(chain => chain.join(" ")) == List.filled_by(100, i => "{i + 1}")
+  expect mail.references.parent_chain == ["0"]
+  expect mail.references.other_chains.map(chain => chain.join(" "))
+    == List.filled_by(100, i => "{i + 1}")
 }
 
 // The parent's chain is last.
 fn chains_of(in_reply_to: Str, references: Str) -> Text {
   mail = mail_with("In-Reply-To: {in_reply_to}\nReferences: {references}")
-  (mail.other_chains + [mail.references]).map(chain => chain.join(" ")).join(", ")
+  (mail.references.other_chains + [mail.references.parent_chain])
+    .map(chain => chain.join(" "))
+    .join(", ")
 }
 
 test "only an In-Reply-To that lists several messages ends a chain" {
@@ -291,7 +300,7 @@ test "a subject is cut short, and can't hold a line break or an escape code" {
 test "any bytes can be in a field" (value: List<u8>) {
   header = concat(["Message-ID: <me@x>\nSubject: ", value, "\nReferences: ", value, "\n\n"])
   mail = parse(header) else panic("it has an identifier")
-  expect not mail.references.has("me@x")
+  expect not mail.references.parent_chain.has("me@x")
   expect mail.summary.subject.chars.all(char => not char.is_unsafe_to_print())
 }
 
@@ -355,7 +364,7 @@ test "an In-Reply-To in an unknown wording gives its item only if it has just on
   var rng = random.new(seed)
   var follows_word = draw_flags(edit rng) + [true]
   rng.shuffle(edit follows_word)
-  expect mail_with("In-Reply-To: {draw_field(edit rng, follows_word)}").named().join(" ")
+  expect places_joined_by("In-Reply-To: {draw_field(edit rng, follows_word)}").join(" ")
     == if follows_word.size == 1 { "0@x me@x" } else { "me@x" }
 }
 
@@ -367,8 +376,8 @@ test "the three old wordings give the parent alone, whatever else they say" (see
     "Message from {rest} <bo@x> {rest} <a@x>",
     "{rest} <bo@x>'s message {rest} <a@x>",
   )
-  expect mail_with("In-Reply-To: {draw_comment(edit rng)}{wording}").named() == ["a@x", "me@x"]
-  expect mail_with("In-Reply-To: {wording} <third@x>").named() == ["me@x"]
+  expect places_joined_by("In-Reply-To: {draw_comment(edit rng)}{wording}") == ["a@x", "me@x"]
+  expect places_joined_by("In-Reply-To: {wording} <third@x>") == ["me@x"]
 }
 
 test "marks that are never closed hide no reference, and reveal nothing in a comment" (seed: u64) {
@@ -378,7 +387,7 @@ test "marks that are never closed hide no reference, and reveal nothing in a com
   }
 
   expect references_in("References: {field}") == ["0@x", "1@x", "2@x"]
-  expect mail_with("In-Reply-To: {field.trim_prefix(`"`)}").named() == ["0@x", "1@x", "2@x", "me@x"]
+  expect places_joined_by("In-Reply-To: {field.trim_prefix(`"`)}") == ["0@x", "1@x", "2@x", "me@x"]
 }
 
 // ## Encoded words

@@ -14,6 +14,7 @@ import ./mail { Mail }
 import ./message_id { MessageId }
 import ./messages { Message, Messages }
 import ./notices { Notices, Reason }
+import ./references { References }
 import ./rejection { Rejection }
 
 // These bound the work of threading one mail, during which other writes wait.
@@ -104,7 +105,7 @@ pub fn State.publish(edit self, mail: Mail, max_size: Int = max_conversation_siz
   }
 
   // A reply goes under its parent unless that would make a loop, and no later mail moves it.
-  claim if succeeds and result is :new and mail.references.last() is some(parent) {
+  claim if succeeds and result is :new and mail.references.parent_chain.last() is some(parent) {
     @forest.own_parent(mail.id) == parent or @forest.is_under(parent, mail.id)
   }
 
@@ -172,9 +173,15 @@ pub fn State.attach(
 
 // The mail that a message would have been, had it named just this parent.
 fn with_parent(id: MessageId, message: Message, parent: MessageId) -> Mail {
-  claim result.id == id and result.references == [parent] and result.other_chains.is_empty()
+  claim result.id == id and result.references.parent_chain == [parent]
+  claim result.references.other_chains.is_empty()
 
-  Mail { id, references: [parent], summary: message.summary, customers: message.customers() }
+  Mail {
+    id,
+    references: References { parent_chain: [parent] },
+    summary: message.summary,
+    customers: message.customers(),
+  }
 }
 
 // Saves a mail unless it has arrived before, puts it where its references say, and tells those who
@@ -215,7 +222,7 @@ fn State.take_in(edit self, mail: Mail, max_size: Int) {
   }
 
   claim @forest.keeps_own_parents_except(old @forest, mail.id)
-  claim if succeeds and mail.references.last() is some(parent) {
+  claim if succeeds and mail.references.parent_chain.last() is some(parent) {
     @forest.own_parent(mail.id) == parent
       or (@forest.is_under(parent, mail.id) and not (old @forest).is_free_to_link(mail.id, parent))
   }
@@ -223,7 +230,7 @@ fn State.take_in(edit self, mail: Mail, max_size: Int) {
   room = room_for(mail, @conversations, @messages, @message_counts, max_size)
   if room is :full { fail Rejection.too_many }
 
-  named = mail.named()
+  named = mail.references.places_with(mail.id)
   parts = @conversations.labels_of(named)
   prove every id: MessageId { named.has(id) == (id == mail.id or refers_to(mail, id)) }
   prove every id: MessageId {
@@ -246,9 +253,12 @@ fn State.take_in(edit self, mail: Mail, max_size: Int) {
   if room is :tight(count) { @message_counts.put(label, count) }
 
   prove if (old self).is_valid() { @forest.stays_within(@conversations) }
-  prove forest.are_with(@conversations, mail.references, mail.id)
-  prove every chain in mail.other_chains { forest.are_with(@conversations, chain, mail.id) }
-  moved = @forest.thread(mail.id, mail.references, mail.other_chains)
+  prove forest.are_with(@conversations, mail.references.parent_chain, mail.id)
+  prove every chain in mail.references.other_chains {
+    forest.are_with(@conversations, chain, mail.id)
+  }
+
+  moved = @forest.thread(mail.id, mail.references.parent_chain, mail.references.other_chains)
   var changed = Set.of(moved)
   changed.add(mail.id)
   audience.add_branch_followers(edit to_tell, @forest, @follows, label, changed)
@@ -279,7 +289,7 @@ fn room_for(
   message_counts: store.Table<Label, Int>,
   max_size: Int,
 ) -> Room {
-  parts = conversations.labels_of(mail.named())
+  parts = conversations.labels_of(mail.references.places_with(mail.id))
   sizes = parts.map(part => conversations.size(part))
   places = sizes.sum()
   if places <= max_size { return :plenty }

@@ -19,7 +19,8 @@ spec fn State.are_together(self, a: MessageId, b: MessageId) -> Bool {
 }
 
 spec fn refers_to(mail: Mail, id: MessageId) -> Bool {
-  mail.references.has(id) or any chain in mail.other_chains { chain.has(id) }
+  mail.references.parent_chain.has(id)
+    or any chain in mail.references.other_chains { chain.has(id) }
 }
 
 // Whether the mail, or a message that it refers to, is in the same conversation as `id`.
