@@ -1,6 +1,7 @@
 // Finds what a header's field has in angle brackets. `mime.parse_message_ids` won't do, since it
 // drops whatever looks like a comment inside them, and so makes different identifiers equal.
 import unicode
+import ./enclosures
 
 const spaces = ascii_set_where(byte => byte.is_space())
 const text_ends = ascii_set_where(byte => byte.is_space() or byte is '<' | '(' | '"')
@@ -43,7 +44,7 @@ pub fn inside_of(item: [u8]) -> [u8] {
   var start = 1, end = item.size - 1
   if item[item.skip(start, spaces)] != '<' { return item[start..end] }  // Most mail ends here.
 
-  ends = find_ends(item)
+  ends = enclosures.find_ends(item)
   loop {
     inner = item.skip(start, spaces)
     closed = ends.get(inner) else break
@@ -77,7 +78,8 @@ fn is_word(token: Token) -> Bool {
   text.chars.any(unicode.is_letter)
 }
 
-// A mark that's never closed is a token by itself, and so hides nothing.
+// A mark that's never closed is a token by itself, so that it can't hide a reference. From is read
+// the other way, as `sender.tokens` explains.
 pub type Kind =
   | item
   | comment
@@ -90,7 +92,7 @@ pub type Kind =
 pub data Token { kind: Kind, text: [u8] }
 
 pub fn tokens(field: [u8]) -> List<Token> {
-  ends = find_ends(field)
+  ends = enclosures.find_ends(field)
   var found = List<Token>(), at = 0
   while at < field.size {
     (kind, end) = match (field[at], ends.get(at)) {
@@ -109,36 +111,4 @@ pub fn tokens(field: [u8]) -> List<Token> {
   }
 
   found
-}
-
-// For each place where a closed item, comment or quote could begin, returns where it would end.
-// Searching forward from each would take too long on a field that's full of unclosed ones.
-pub fn find_ends(field: [u8]) -> Map<Int, Int> {
-  var ends = Map<Int, Int>(), item_ends = List<Int>(), comment_ends = List<Int>()
-  var quote_end: Int? = none
-  for at, byte in reverse field {
-    match byte {
-      '>' => item_ends.push(at + 1)
-      '<' => if item_ends.pop() is some(end) { ends[at] = end }
-      ')' => if not is_escaped(field, at) { comment_ends.push(at + 1) }
-      '(' => {
-        if comment_ends.last() is some(end) { ends[at] = end }
-        if not is_escaped(field, at) { _ = comment_ends.pop() }
-      }
-      '"' => {
-        if quote_end is some(end) { ends[at] = end }
-        if not is_escaped(field, at) { quote_end = at + 1 }
-      }
-      else => {}
-    }
-  }
-
-  ends
-}
-
-// Whether this byte would lose its meaning if it were inside a comment or a quote.
-fn is_escaped(field: [u8], at: Int) -> Bool {
-  var start = at
-  while start > 0 and field[start - 1] == '\\' { start -= 1 }
-  (at - start) % 2 == 1
 }

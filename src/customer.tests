@@ -42,6 +42,7 @@ test "a display name or a comment never counts, encoded or not" {
     "jo@acme.example <eve@evil.example>",
     "=?utf-8?Q?=3Cjo=40acme.example=3E?= <eve@evil.example>",
     "=?utf-8?Q?<jo@acme.example>?= <eve@evil.example>",
+    "=?no charset?X?<jo@acme.example>?= <eve@evil.example>",
     "Jo=?utf-8?Q?<jo@acme.example>?= <eve@evil.example>",
     "eve@evil.example (<jo@acme.example>)",
     `(a (b) \) <jo@acme.example>) eve@evil.example`,

@@ -2,12 +2,12 @@
 // do for a whole field, since it alters identifiers that hold `=?` or bytes outside ASCII.
 import codec
 import extra/mime
-import ./brackets
+import ./enclosures
 
 // An item, a quote or a comment that's written plainly stays as it is, so no encoded word in one
 // can end it early.
 pub fn write_out(field: [u8]) -> List<u8> {
-  ends = brackets.find_ends(field)
+  ends = enclosures.find_ends(field)
   var plain = List<u8>(), at = 0
   while at < field.size {
     if read_word(field[at..]) is some(word) {
@@ -16,7 +16,7 @@ pub fn write_out(field: [u8]) -> List<u8> {
       next = field[at..].trim_start()
       if read_word(next) is not none { at = field.size - next.size }  // Adjacent words are joined.
     } else {
-      end = ends.get(at) else (at + 1)
+      end = if field[at] is '<' | '(' | '"' { ends.get(at) else (at + 1) } else { at + 1 }
       plain.extend(field[at..end])
       at = end
     }
@@ -25,17 +25,28 @@ pub fn write_out(field: [u8]) -> List<u8> {
   plain
 }
 
+// The parts of `=?charset?encoding?text?=`, and the size of the whole.
+pub data Parts { charset: [u8], encoding: [u8], text: [u8], size: Int }
+
+// Returns none unless `source` begins with that shape. The parts may hold anything but a `?`.
+pub fn split_word(source: [u8]) -> Parts? {
+  (charset, after_charset) = (try source.strip_prefix("=?")).cut('?')
+  (encoding, after_encoding) = (try after_charset).cut('?')
+  (text, after_text) = (try after_encoding).cut('?')
+  rest = try (try after_text).strip_prefix("=")
+  Parts { charset, encoding, text, size: source.size - rest.size }
+}
+
 // `size` is that of its encoded form.
 data Word { text: List<u8>, size: Int }
 
-// Returns none unless `source` begins with `=?charset?encoding?text?=`.
+// Unlike in From, the shape isn't enough. What can't be decoded is left as plain text, so that it
+// can't hide a reference.
 fn read_word(source: [u8]) -> Word? {
-  (charset, after_charset) = (try source.strip_prefix("=?")).cut('?')
-  if not charset.all(is_charset_byte) { return none }
-  (encoding, after_encoding) = (try after_charset).cut('?')
-  (text, after_text) = (try after_encoding).cut('?')
-  size = source.size - (try (try after_text).strip_prefix("=")).size
-  Word { text: convert_charset(source[..size], try decode(encoding, text)), size }
+  parts = try split_word(source)
+  if not parts.charset.all(is_charset_byte) { return none }
+  bytes = try decode(parts.encoding, parts.text)
+  Word { text: convert_charset(source[..parts.size], bytes), size: parts.size }
 }
 
 fn is_charset_byte(byte: u8) -> Bool {

@@ -454,6 +454,10 @@ test "an encoded word may be in a charset that doesn't extend ASCII" {
   expect references_in("References: {field}") == ["a@x"]
 }
 
+test "square brackets don't keep an encoded reference from being read" {
+  expect references_in("References: [=?utf-8?Q?=3Ca@x=3E?=]") == ["a@x"]
+}
+
 test "what only begins like an encoded word hides nothing" {
   field = each("=?<a@x>?Q??=", "=?utf-8?Q?<a@x>", "=?utf-8?X?<a@x>?=", "=?utf-8?B?<a@x>?=")
   expect references_in("References: {field}") == ["a@x"]

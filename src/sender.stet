@@ -1,5 +1,7 @@
 // Finds the first address in a From field. `mime.parse_mailboxes_lossy` won't do, since it takes
 // one from inside a quote or a comment that isn't closed, as in a field that was cut short.
+import ./enclosures
+import ./encoded_words
 
 const marks = ascii_set("<>@,;:.")
 const word_ends = ascii_set_where(byte => byte <= ' ' or marks.has(byte) or byte is '(' | '"')
@@ -41,15 +43,21 @@ fn is_mark(token: Str) -> Bool { token.size == 1 and marks.has(token[0]) }
 
 // Splits the field into marks and words, and leaves out whitespace and comments. A quote, an
 // encoded word or a domain in square brackets is one word, whatever is in it.
+//
+// Unlike in `brackets.tokens`, what's never closed runs to the end of the field, since an address
+// in it may be part of a name. And angle brackets are only marks, since comments count between
+// them.
 fn tokens(field: Str) -> List<Str> {
+  ends = enclosures.find_ends(field)
   var found = List<Str>(), at = 0
   while at < field.size {
     rest = field[at..]
-    size = match rest[0] {
-      '(' => enclosed_size(rest, ')')
-      '"' => enclosed_size(rest, '"')
-      '[' if found.last() == "@" => enclosed_size(rest, ']')
-      else => if word_ends.has(rest[0]) { 1 } else { word_size(rest) }
+    size = if rest[0] is '(' | '"' or (rest[0] == '[' and found.last() == "@") {
+      (ends.get(at) else field.size) - at
+    } else if word_ends.has(rest[0]) {
+      1
+    } else {
+      word_size(rest)
     }
 
     if rest[0] > ' ' and rest[0] != '(' { found.push(rest[..size]) }
@@ -59,30 +67,13 @@ fn tokens(field: Str) -> List<Str> {
   found
 }
 
-// The size of what the first byte opens, which is all of the text if it's never closed.
-fn enclosed_size(text: Str, closing: u8) -> Int {
-  var depth = 1, at = 1
-  while at < text.size {
-    if text[at] == closing { depth -= 1 } else if text[at] == text[0] { depth += 1 }
-    if depth == 0 { return at + 1 }
-    at += if text[at] == '\\' { 2 } else { 1 }
-  }
-
-  text.size
-}
-
+// Anything with the shape of an encoded word is taken whole, even if it can't be decoded, so that a
+// badly encoded name can't supply the sender.
 fn word_size(text: [u8]) -> Int {
   var at = 0
   while at < text.size and not word_ends.has(text[at]) {
-    at += encoded_word_size(text[at..]) else 1
+    at += encoded_words.split_word(text[at..])?.size else 1
   }
 
   at
-}
-
-// Returns none unless the text begins with `=?charset?encoding?text?=`.
-fn encoded_word_size(text: [u8]) -> Int? {
-  var rest = try text.strip_prefix("=?")
-  for _ in 0..3 { rest = try rest.cut('?').1 }
-  text.size - (try rest.strip_prefix("=")).size
 }
