@@ -79,8 +79,8 @@ fn conversation_followers(
     }
   }
 
-  for (person, writer) in follows.of_customers(mail.customers) {
-    if not followers.has(person) { followers[person] = :customer(writer) }
+  for (person, customer) in follows.of_customers(mail.customers) {
+    if not followers.has(person) { followers[person] = :customer(customer) }
   }
 
   (followers, followed)

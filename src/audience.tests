@@ -218,7 +218,7 @@ test "a reply to several messages shows each one's chain, and nothing across the
   var state = State.new()
   header = "Message-ID: <10>\nIn-Reply-To: {bracketed(answered)}\nReferences: {bracketed(listed)}\n"
   _ = state.publish(mail.parse(header) else panic("it has an identifier"))
-  expect state.forest.stated_parent("10") == numbered(parent)
+  expect state.forest.own_parent_of("10") == numbered(parent)
   expect state.conversations.places(state.conversations.label_of("10")).sorted()
     == Set.of(listed + answered + [10]).map(numbered).sorted()
 

@@ -110,7 +110,9 @@ pub spec fn covers_merge(
   mail: Mail,
 ) -> Bool {
   follows_one_of(follows, person, follow, parts)
-    or (follow is :customer(writer) and mail.customers.has(writer) and follows.has(person, follow))
+    or (follow is :customer(customer)
+      and mail.customers.has(customer)
+      and follows.has(person, follow))
 }
 
 pub spec fn follows_merge(follows: Follows, person: Person, parts: [Label], mail: Mail) -> Bool {

@@ -7,7 +7,7 @@ import ./access { Person }
 import ./conversations { Conversations, Label }
 import ./customer { Customer }
 import ./message_id { MessageId }
-import ./messages { Messages }
+import ./messages { conversations_of, customers_in, has_written, Messages }
 import ./rejection { Rejection }
 
 const max_follows_per_person = 1_000
@@ -67,12 +67,13 @@ pub fn Follows.of_person(self, person: Person) -> List<Follow> {
 }
 
 // Everyone's follows of these customers.
-pub fn Follows.of_customers(self, writers: [Customer]) -> List<(Person, Customer)> {
-  claim every person: Person, writer: Customer {
-    result.has((person, writer)) == (writers.has(writer) and @has(person, :customer(writer)))
+pub fn Follows.of_customers(self, customers: [Customer]) -> List<(Person, Customer)> {
+  claim every person: Person, customer: Customer {
+    result.has((person, customer))
+      == (customers.has(customer) and @has(person, :customer(customer)))
   }
 
-  writers.flat_map(writer => @customers.all_with_key(it => it.customer, writer).keys())
+  customers.flat_map(customer => @customers.all_with_key(it => it.customer, customer).keys())
 }
 
 pub fn Follows.in_conversation(self, label: Label) -> List<(Person, Follow)> {
@@ -87,13 +88,13 @@ pub fn Follows.in_conversation(self, label: Label) -> List<(Person, Follow)> {
   rows = @entries.all_with_key(it => it.label, label).to_list()
   on_messages = rows.map((((person, id), entry)) => (person, entry.scope.on(id)))
   reached = @reach.all().under(label).to_list()
-  on_messages + reached.map((((_, person), writer)) => (person, Follow.customer(writer)))
+  on_messages + reached.map((((_, person), customer)) => (person, Follow.customer(customer)))
 }
 
 pub fn Follows.has_follow_on(self, person: Person, target: Target) -> Bool {
   match target {
     :message(id) => @entries.has((person, id))
-    :customer(writer) => @customers.has((person, writer))
+    :customer(customer) => @customers.has((person, customer))
   }
 }
 
@@ -111,11 +112,11 @@ pub fn Follows.add(edit self, person: Person, scope: Scope, id: MessageId, label
 }
 
 // `labels` are the conversations that the customer has written in.
-pub fn Follows.add_customer(edit self, person: Person, writer: Customer, labels: [Label]) {
+pub fn Follows.add_customer(edit self, person: Person, customer: Customer, labels: [Label]) {
   claim identical(@entries, old @entries) and @is_same_for_others(old self, person)
-  claim @differs_only_at(old self, person, :customer(writer))
-  claim if (old self).has_room_for(person, :customer(writer)) {
-    succeeds and @has(person, :customer(writer))
+  claim @differs_only_at(old self, person, :customer(customer))
+  claim if (old self).has_room_for(person, :customer(customer)) {
+    succeeds and @has(person, :customer(customer))
   } else {
     fails Rejection.too_many
   }
@@ -124,38 +125,38 @@ pub fn Follows.add_customer(edit self, person: Person, writer: Customer, labels:
     every label: Label {
       @reached_by(person, label)
         == ((old self).reached_by(person, label)
-          else if labels.has(label) { some(writer) } else { none })
+          else if labels.has(label) { some(customer) } else { none })
     }
   }
 
-  @check_room(person, :customer(writer))
-  @customers.put((person, writer), CustomerEntry {})
+  @check_room(person, :customer(customer))
+  @customers.put((person, customer), CustomerEntry {})
   for at, label in labels {
     invariant every who: Person, other: Label {
       @reached_by(who, other)
         == ((old self).reached_by(who, other)
-          else if who == person and labels[..at].has(other) { some(writer) } else { none })
+          else if who == person and labels[..at].has(other) { some(customer) } else { none })
     }
 
-    @extend_reach(label, person, writer)
+    @extend_reach(label, person, customer)
   }
 }
 
 // These customers have just written in the conversation `label`, so their follows now cover it.
-pub fn Follows.add_writers(edit self, label: Label, writers: [Customer]) {
+pub fn Follows.extend_reach_of_followers(edit self, label: Label, customers: [Customer]) {
   claim identical(self, Follows { ..old self, reach: @reach })
-  claim @has_added_writers(old self, label, writers)
+  claim @has_extended_reach(old self, label, customers)
 
-  followers = @of_customers(writers)
-  for at, (person, writer) in followers {
+  followers = @of_customers(customers)
+  for at, (person, customer) in followers {
     invariant every (who, _) in followers[..at] { @reached_by(who, label) is not none }
 
-    @extend_reach(label, person, writer)
+    @extend_reach(label, person, customer)
   }
 }
 
-fn Follows.extend_reach(edit self, label: Label, person: Person, writer: Customer) {
-  if not @reach.has((label, person)) { @reach.put((label, person), writer) }
+fn Follows.extend_reach(edit self, label: Label, person: Person, customer: Customer) {
+  if not @reach.has((label, person)) { @reach.put((label, person), customer) }
 }
 
 pub fn Follows.remove(edit self, person: Person, id: MessageId) {
@@ -167,39 +168,39 @@ pub fn Follows.remove(edit self, person: Person, id: MessageId) {
 pub fn Follows.remove_customer(
   edit self,
   person: Person,
-  writer: Customer,
-  arrived: Messages,
+  customer: Customer,
+  messages: Messages,
   conversations: Conversations,
 ) {
   claim identical(@entries, old @entries) and @is_same_for_others(old self, person)
-  claim @differs_only_at(old self, person, :customer(writer))
-  claim if (old self).has(person, :customer(writer)) {
+  claim @differs_only_at(old self, person, :customer(customer))
+  claim if (old self).has(person, :customer(customer)) {
     succeeds
   } else {
     fails Rejection.not_following
   }
 
-  claim not @has(person, :customer(writer))
-  claim if (old self).has_exact_reach(arrived, conversations) {
-    @has_exact_reach(arrived, conversations)
+  claim not @has(person, :customer(customer))
+  claim if (old self).has_exact_reach(messages, conversations) {
+    @has_exact_reach(messages, conversations)
   }
 
-  if not @customers.has((person, writer)) { fail Rejection.not_following }
-  @customers.remove((person, writer))
-  labels = messages.conversations_of(arrived, conversations, writer)
+  if not @customers.has((person, customer)) { fail Rejection.not_following }
+  @customers.remove((person, customer))
+  labels = conversations_of(messages, conversations, customer)
   for at, label in labels {
     invariant every who: Person, done: Label {
-      if who == person and labels[..at].has(done) and (old self).reached_by(who, done) == writer {
-        @is_exact_at(who, done, arrived, conversations)
+      if who == person and labels[..at].has(done) and (old self).reached_by(who, done) == customer {
+        @is_exact_at(who, done, messages, conversations)
       } else {
         @reached_by(who, done) == (old self).reached_by(who, done)
       }
     }
 
-    if @reach.get((label, person)) != writer { continue }
+    if @reach.get((label, person)) != customer { continue }
     @reach.remove((label, person))
-    writers = messages.customers_in(arrived, conversations, label)
-    if writers.first_where(it => @customers.has((person, it))) is some(other) {
+    customers = customers_in(messages, conversations, label)
+    if customers.first_where(it => @customers.has((person, it))) is some(other) {
       @reach.put((label, person), other)
     }
   }
@@ -240,7 +241,7 @@ fn Follows.move_reach(edit self, from: Label, to: Label) {
   claim @has_moved_reach(old self, [from], to)
 
   rows = @reach.all().under(from).to_list()
-  for at, (key, writer) in rows {
+  for at, (key, customer) in rows {
     invariant every person: Person, label: Label {
       @reached_by(person, label)
         == if rows[..at].all(row => row.0.1 != person) or (label != from and label != to) {
@@ -253,6 +254,6 @@ fn Follows.move_reach(edit self, from: Label, to: Label) {
     }
 
     @reach.remove(key)
-    @extend_reach(to, key.1, writer)
+    @extend_reach(to, key.1, customer)
   }
 }

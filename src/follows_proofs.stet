@@ -4,7 +4,7 @@ part of follows
 pub spec fn Follow.target(self) -> Target {
   match self {
     :conversation(id) | :branch(id) => :message(id)
-    :customer(writer) => :customer(writer)
+    :customer(customer) => :customer(customer)
   }
 }
 
@@ -12,7 +12,7 @@ pub spec fn Follows.has(self, person: Person, follow: Follow) -> Bool {
   match follow {
     :conversation(id) => @entries.row((person, id))?.scope == :conversation
     :branch(id) => @entries.row((person, id))?.scope == :branch
-    :customer(writer) => @customers.row((person, writer)) is not none
+    :customer(customer) => @customers.row((person, customer)) is not none
   }
 }
 
@@ -20,7 +20,7 @@ pub spec fn Follows.has(self, person: Person, follow: Follow) -> Bool {
 pub spec fn Follows.is_filed(self, person: Person, follow: Follow, label: Label) -> Bool {
   match follow {
     :conversation(id) | :branch(id) => @has(person, follow) and @filed_under(person, id) == label
-    :customer(writer) => @reached_by(person, label) == writer
+    :customer(customer) => @reached_by(person, label) == customer
   }
 }
 
@@ -55,23 +55,27 @@ pub spec fn Follows.reached_by(self, person: Person, label: Label) -> Customer? 
 }
 
 // Whether each person's reach is just the conversations that their customers have written in.
-pub spec fn Follows.has_exact_reach(self, arrived: Messages, conversations: Conversations) -> Bool {
-  every person: Person, label: Label { @is_exact_at(person, label, arrived, conversations) }
+pub spec fn Follows.has_exact_reach(
+  self,
+  messages: Messages,
+  conversations: Conversations,
+) -> Bool {
+  every person: Person, label: Label { @is_exact_at(person, label, messages, conversations) }
 }
 
 pub spec fn Follows.is_exact_at(
   self,
   person: Person,
   label: Label,
-  arrived: Messages,
+  messages: Messages,
   conversations: Conversations,
 ) -> Bool {
-  if @reached_by(person, label) is some(writer) {
-    @has(person, :customer(writer)) and messages.has_written(arrived, conversations, writer, label)
+  if @reached_by(person, label) is some(customer) {
+    @has(person, :customer(customer)) and has_written(messages, conversations, customer, label)
   } else {
-    every writer: Customer {
-      not (@has(person, :customer(writer))
-        and messages.has_written(arrived, conversations, writer, label))
+    every customer: Customer {
+      not (@has(person, :customer(customer))
+        and has_written(messages, conversations, customer, label))
     }
   }
 }
@@ -95,22 +99,22 @@ pub spec fn Follows.has_moved_reach(self, before: Follows, from: [Label], to: La
     }
 }
 
-// Whether the followers of `writers` now reach `label`, and nothing else has changed.
-pub spec fn Follows.has_added_writers(
+// Whether the followers of `customers` now reach `label`, and nothing else has changed.
+pub spec fn Follows.has_extended_reach(
   self,
   before: Follows,
   label: Label,
-  writers: [Customer],
+  customers: [Customer],
 ) -> Bool {
   (every person: Person, other: Label {
     @reached_by(person, other) == before.reached_by(person, other)
       or (other == label
-        and @reached_by(person, other) is some(writer)
-        and writers.has(writer)
-        and before.has(person, :customer(writer)))
+        and @reached_by(person, other) is some(customer)
+        and customers.has(customer)
+        and before.has(person, :customer(customer)))
   })
-    and every person: Person, writer: Customer {
-      if writers.has(writer) and before.has(person, :customer(writer)) {
+    and every person: Person, customer: Customer {
+      if customers.has(customer) and before.has(person, :customer(customer)) {
         @reached_by(person, label) is not none
       }
     }
@@ -137,8 +141,8 @@ pub spec fn Follows.is_same_for_others(self, before: Follows, person: Person) ->
   (every other: Person, id: MessageId {
     other == person or identical(@entries.row((other, id)), before.entries.row((other, id)))
   })
-    and (every other: Person, writer: Customer {
-      other == person or @has(other, :customer(writer)) == before.has(other, :customer(writer))
+    and (every other: Person, customer: Customer {
+      other == person or @has(other, :customer(customer)) == before.has(other, :customer(customer))
     })
     and (every other: Person, label: Label {
       other == person or @reach.row((label, other)) == before.reach.row((label, other))

@@ -43,8 +43,8 @@ pub fn Forest.new() -> Forest {
 
 pub fn Forest.parent_of(self, id: MessageId) -> MessageId? { @links.read(id, link => link.parent) }
 
-// The parent of `id`, unless that's a guess.
-pub fn Forest.stated_parent(self, id: MessageId) -> MessageId? {
+// The parent that `id` has from its own header or an ATTACH, and not from a guess.
+pub fn Forest.own_parent_of(self, id: MessageId) -> MessageId? {
   claim result == @own_parent(id)
 
   link = try @links.get(id)
@@ -273,7 +273,7 @@ pub fn Forest.thread(
 }
 
 // Whether `parent` is `id`, or is below it by links that can't be replaced. It's for an `id` that
-// has no stated parent yet.
+// has no parent of its own yet.
 pub fn Forest.would_loop(self, id: MessageId, parent: MessageId) -> Bool {
   claim result == @has_own_top(parent, id)
 

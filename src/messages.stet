@@ -24,11 +24,12 @@ pub data MessageIndexes { customer: store.Index<Customer> }
 
 pub MessageIndexes is store.Indexes<MessageId, Message> {
   fn add_keys(edit self, _id: MessageId, message: Message) {
-    claim every writer: Customer {
-      @customer.has(writer) == ((old @customer).has(writer) or message.customers().has(writer))
+    claim every customer: Customer {
+      @customer.has(customer)
+        == ((old @customer).has(customer) or message.customers().has(customer))
     }
 
-    for writer in message.customers() { @customer.add(writer) }
+    for customer in message.customers() { @customer.add(customer) }
   }
 }
 
@@ -38,13 +39,13 @@ pub type Messages = store.Table<MessageId, Message, store.InMemory, MessageIndex
 pub fn conversations_of(
   messages: Messages,
   conversations: Conversations,
-  writer: Customer,
+  customer: Customer,
 ) -> List<Label> {
   claim every label: Label {
-    result.has(label) == has_written(messages, conversations, writer, label)
+    result.has(label) == has_written(messages, conversations, customer, label)
   }
 
-  conversations.labels_of(messages.all_with_key(it => it.customer, writer).keys())
+  conversations.labels_of(messages.all_with_key(it => it.customer, customer).keys())
 }
 
 pub fn customers_in(
@@ -52,31 +53,31 @@ pub fn customers_in(
   conversations: Conversations,
   label: Label,
 ) -> List<Customer> {
-  claim every writer: Customer {
-    result.has(writer) == has_written(messages, conversations, writer, label)
+  claim every customer: Customer {
+    result.has(customer) == has_written(messages, conversations, customer, label)
   }
 
   conversations.places(label).flat_map(id => messages.read(id, it => it.customers()) else [])
 }
 
 // Whether the message has arrived, and is from that customer.
-pub spec fn is_from(messages: Messages, id: MessageId, writer: Customer) -> Bool {
-  messages.row(id) is some(message) and not is_not_from(message, writer)
+pub spec fn is_from(messages: Messages, id: MessageId, customer: Customer) -> Bool {
+  messages.row(id) is some(message) and not is_not_from(message, customer)
 }
 
 // The store's rules have to have an answer even if reading a sender would run out of memory.
-spec fn is_not_from(message: Message, writer: Customer) -> Bool {
-  if message.customers() returns all { not all.has(writer) }
+spec fn is_not_from(message: Message, customer: Customer) -> Bool {
+  if message.customers() returns all { not all.has(customer) }
 }
 
 pub spec fn has_written(
   messages: Messages,
   conversations: Conversations,
-  writer: Customer,
+  customer: Customer,
   label: Label,
 ) -> Bool {
   opaque
   any id: MessageId {
-    is_from(messages, id, writer) and conversations.label_of(id) == label
+    is_from(messages, id, customer) and conversations.label_of(id) == label
   }
 }

@@ -5,8 +5,8 @@ fn State.receive(edit self, id: Str, from: Str, references: Str = "") {
   _ = @publish(mail.parse(header) else panic("it has an identifier"))
 }
 
-fn State.places_of(self, writer: Customer) -> List<List<MessageId>> {
-  labels = conversations_of(@messages, @conversations, writer)
+fn State.places_of(self, customer: Customer) -> List<List<MessageId>> {
+  labels = conversations_of(@messages, @conversations, customer)
   labels.map(label => @conversations.places(label).sorted()).sorted()
 }
 

@@ -162,7 +162,7 @@ pub fn State.attach(
   }
 
   message = @messages.get(reply) else fail Rejection.no_message
-  if @forest.stated_parent(reply) is some(stated) {
+  if @forest.own_parent_of(reply) is some(stated) {
     if stated != parent { fail Rejection.has_parent }
     return
   }
@@ -187,9 +187,9 @@ fn with_parent(id: MessageId, message: Message, parent: MessageId) -> Mail {
 // Saves a mail unless it has arrived before, puts it where its references say, and tells those who
 // should hear.
 fn State.take_in(edit self, mail: Mail, max_size: Int) {
-  proved require every writer: Customer {
+  proved require every customer: Customer {
     if @messages.row(mail.id) is not none {
-      messages.is_from(@messages, mail.id, writer) == mail.customers.has(writer)
+      messages.is_from(@messages, mail.id, customer) == mail.customers.has(customer)
     }
   }
 
@@ -249,7 +249,7 @@ fn State.take_in(edit self, mail: Mail, max_size: Int) {
   prove has_merged(@conversations, old @conversations, parts, label)
   @follows.merge(parts, label)
   spec merged = @follows
-  @follows.add_writers(label, mail.customers)
+  @follows.extend_reach_of_followers(label, mail.customers)
   if room is :tight(count) { @message_counts.put(label, count) }
 
   prove if (old self).is_valid() { @forest.stays_within(@conversations) }
@@ -295,11 +295,11 @@ fn room_for(
   if places <= max_size { return :plenty }
   if sizes.all(size => places - size > max_growth_when_full) { return :full }
 
-  arrived = parts.sum(part => {
+  old_count = parts.sum(part => {
     message_counts.get(part) else conversations.places(part).count(id => messages.has(id))
   })
 
-  count = if messages.has(mail.id) { arrived } else { arrived + 1 }
+  count = if messages.has(mail.id) { old_count } else { old_count + 1 }
   if count <= max_size { :tight(count) } else { :full }
 }
 
@@ -351,10 +351,10 @@ pub fn State.follow(edit self, person: Person, follow: Follow) {
       @follows.add(person, :branch, id, @conversations.label_of(id))
       @forest.branch(id)
     }
-    :customer(writer) => {
-      if @follows.has_follow_on(person, :customer(writer)) { return }
-      labels = messages.conversations_of(@messages, @conversations, writer)
-      @follows.add_customer(person, writer, labels)
+    :customer(customer) => {
+      if @follows.has_follow_on(person, :customer(customer)) { return }
+      labels = messages.conversations_of(@messages, @conversations, customer)
+      @follows.add_customer(person, customer, labels)
       labels.flat_map(label => @conversations.places(label))
     }
   }
@@ -377,7 +377,7 @@ pub fn State.unfollow(edit self, person: Person, target: Target) {
 
   match target {
     :message(id) => @follows.remove(person, id)
-    :customer(writer) => @follows.remove_customer(person, writer, @messages, @conversations)
+    :customer(customer) => @follows.remove_customer(person, customer, @messages, @conversations)
   }
 }
 
@@ -401,17 +401,17 @@ fn State.announce(edit self, person: Person, news: [News], reason_for: fn(Messag
     }
   }
 
-  arrived = news.flat_map(item => {
+  candidates = news.flat_map(item => {
     item.places.filter_map(id => ((try @messages.get(id)).arrival, id, item.follow))
   })
 
   prove every item in news {
     every id in item.places {
-      if @messages.row(id) is some(message) { arrived.has((message.arrival, id, item.follow)) }
+      if @messages.row(id) is some(message) { candidates.has((message.arrival, id, item.follow)) }
     }
   }
 
-  in_order = arrived.sorted_by(entry => entry.0)
+  in_order = candidates.sorted_by(entry => entry.0)
   var latest = @notices.latest_number(person)
   for at, (_, id, follow) in in_order {
     invariant latest == @notices.told.count_in(:under(person))

@@ -248,11 +248,11 @@ table Sender | address: Str {
 }
 
 // They're in byte order.
-table Client | word: Str {
-  acme       | "@acme"
-  europe     | "@eu.acme"
-  al         | "al@acme"
-  jo         | "jo@acme"
+table KnownCustomer | word: Str {
+  acme              | "@acme"
+  europe            | "@eu.acme"
+  al                | "al@acme"
+  jo                | "jo@acme"
 }
 
 type Step =
@@ -260,20 +260,20 @@ type Step =
   | attach(Name, Name)
   | follow(Who, follows.Scope, Name)
   | unfollow(Who, Name)
-  | follow_client(Who, Client)
-  | unfollow_client(Who, Client)
+  | follow_customer(Who, KnownCustomer)
+  | unfollow_customer(Who, KnownCustomer)
 
 type Model {
   mails: Map<Name, List<Name>> = Map(),  // Each message's references, in the order of arrival.
   attached: Map<Name, Name> = Map(),
   follows: Map<(Who, Name), follows.Scope> = Map(),
   senders: Map<Name, Sender> = Map(),
-  clients: Set<(Who, Client)> = Set(),
+  customers: Set<(Who, KnownCustomer)> = Set(),
   heard: Map<Who, Map<Name, Reason>> = Map(),
 }
 
 fn Name.id(self) -> MessageId { id_of(@name) }
-fn Client.customer(self) -> Customer { Customer.of(@word) else panic("it isn't a customer") }
+fn KnownCustomer.value(self) -> Customer { Customer.of(@word) else panic("it isn't a customer") }
 
 fn Model.conversation(self, name: Name) -> Set<Name> {
   var found = Set.of([name])
@@ -293,7 +293,7 @@ fn Model.conversation(self, name: Name) -> Set<Name> {
 }
 
 // The parents from ATTACH, and those that messages name themselves unless that closed a loop.
-fn Model.stated_parents(self) -> Map<Name, Name> {
+fn Model.own_parents(self) -> Map<Name, Name> {
   var parents = @attached
   for id, references in @mails {
     parent = references.last() else continue
@@ -310,7 +310,7 @@ fn root_of(name: Name, parents: Map<Name, Name>) -> Name {
 }
 
 fn Model.refusal_to_attach(self, reply: Name, parent: Name) -> Rejection? {
-  parents = @stated_parents()
+  parents = @own_parents()
   if not @mails.has(reply) { return :no_message }
   if parents.get(reply) == parent { return none }
   if parents.has(reply) { return :has_parent }
@@ -333,22 +333,24 @@ fn Model.covers(self, state: State, who: Who, followed: Name, name: Name) -> Boo
   }
 }
 
-fn Model.has_written(self, client: Client, name: Name) -> Bool {
+fn Model.has_written(self, customer: KnownCustomer, name: Name) -> Bool {
   @conversation(name).any(other => {
-    @senders.get(other) is some(sender) and sender.address.ends_with(client.word)
+    @senders.get(other) is some(sender) and sender.address.ends_with(customer.word)
   })
 }
 
 // Those of the person's follows that cover this place.
 fn Model.covering(self, state: State, who: Who, name: Name) -> List<Follow> {
   named = Name.all.filter(followed => @covers(state, who, followed, name))
-  clients = Client.all.filter(client => @clients.has((who, client)) and @has_written(client, name))
-  @follows_among(who, named, clients)
+  customers = KnownCustomer.all.filter(
+    customer => @customers.has((who, customer)) and @has_written(customer, name)
+  )
+  @follows_among(who, named, customers)
 }
 
-fn Model.follows_among(self, who: Who, names: [Name], clients: [Client]) -> List<Follow> {
+fn Model.follows_among(self, who: Who, names: [Name], customers: [KnownCustomer]) -> List<Follow> {
   names.filter_map(name => @follows.get((who, name))?.on(name.id()))
-    + clients.filter(it => @clients.has((who, it))).map(it => Follow.customer(it.customer()))
+    + customers.filter(it => @customers.has((who, it))).map(it => Follow.customer(it.value()))
 }
 
 fn take_step(edit state: State, edit model: Model, step: Step) {
@@ -384,20 +386,20 @@ fn take_step(edit state: State, edit model: Model, step: Step) {
     } else {
       state.unfollow(who.name, :message(name.id()))
     }
-    :follow_client(who, client) => {
-      state.follow(who.name, :customer(client.customer()))
-      model.clients.add((who, client))
+    :follow_customer(who, customer) => {
+      state.follow(who.name, :customer(customer.value()))
+      model.customers.add((who, customer))
     }
-    :unfollow_client(who, client) => if model.clients.swap_remove((who, client)) {
-      state.unfollow(who.name, :customer(client.customer()))
+    :unfollow_customer(who, customer) => if model.customers.swap_remove((who, customer)) {
+      state.unfollow(who.name, :customer(customer.value()))
     } else {
-      expect state.unfollow(who.name, :customer(client.customer())) fails :not_following
+      expect state.unfollow(who.name, :customer(customer.value())) fails :not_following
     }
   }
 }
 
 fn Model.check_threads(self, state: State) {
-  for name, parent in @stated_parents() { expect state.forest.parent_of(name.id()) == parent.id() }
+  for name, parent in @own_parents() { expect state.forest.parent_of(name.id()) == parent.id() }
   for name in Name.all {
     conversation = @conversation(name).map(other => other.id()).sorted()
     expect state.conversation(name.id()) == conversation
@@ -467,7 +469,8 @@ fn check_steps(steps: [Step]) {
       model.check_notices(state, who, step)
       model.check_find(state, who, [])
       model.check_find(state, who, ["@acme", "deal-a"])
-      expect state.follows.of_person(who.name) == model.follows_among(who, Name.all, Client.all)
+      expect state.follows.of_person(who.name)
+        == model.follows_among(who, Name.all, KnownCustomer.all)
     }
   }
 }
@@ -500,9 +503,9 @@ test "the model agrees when customers are followed and dropped while mail comes"
   var rng = random.new(seed), steps = List<Step>()
   for name in Name.all { steps.push(draw_mail(edit rng, name, max_references: 2)) }
   for who in Who.all {
-    for client in Client.all {
-      steps.push(:follow_client(who, client))
-      steps.push(:unfollow_client(who, client))
+    for customer in KnownCustomer.all {
+      steps.push(:follow_customer(who, customer))
+      steps.push(:unfollow_customer(who, customer))
     }
 
     steps.push(:follow(who, :branch, Name.all[rng.below(Name.all.size)]))
@@ -518,7 +521,7 @@ test "the model agrees when replies are attached among mail that's often stray" 
     name = Name.all[rng.below(Name.all.size)]
     following.push(match rng.below(4) {
       0 => :follow(who, :conversation, name)
-      1 => :follow_client(who, Client.all[rng.below(Client.all.size)])
+      1 => :follow_customer(who, KnownCustomer.all[rng.below(KnownCustomer.all.size)])
       else => :follow(who, :branch, name)
     })
   }

@@ -53,8 +53,8 @@ spec fn State.keeps_parents(self, before: State) -> Bool {
   }
 }
 
-spec fn State.has_written(self, writer: Customer, label: Label) -> Bool {
-  messages.has_written(@messages, @conversations, writer, label)
+spec fn State.has_written(self, customer: Customer, label: Label) -> Bool {
+  messages.has_written(@messages, @conversations, customer, label)
 }
 
 // Whether the place `id` is in what this follow asks for.
@@ -62,7 +62,7 @@ spec fn State.covers(self, follow: Follow, id: MessageId) -> Bool {
   match follow {
     :conversation(named) => @are_together(id, named)
     :branch(top) => @forest.is_under(id, top)
-    :customer(writer) => @has_written(writer, @conversations.label_of(id))
+    :customer(customer) => @has_written(customer, @conversations.label_of(id))
   }
 }
 
@@ -158,15 +158,15 @@ spec fn has_merged(
 spec fn State.is_after_mail(self, before: State, done: Threading) -> Bool {
   @messages.differs_only_at(before.messages, done.mail.id)
     and (before.messages.row(done.mail.id) is none or identical(@messages, before.messages))
-    and (every writer: Customer {
-      messages.is_from(@messages, done.mail.id, writer) == done.mail.customers.has(writer)
+    and (every customer: Customer {
+      messages.is_from(@messages, done.mail.id, customer) == done.mail.customers.has(customer)
     })
     and has_merged(@conversations, before.conversations, done.parts, done.label)
     and @conversations.label_of(done.mail.id) == done.label
     and @follows.has_same_follows(before.follows)
     and done.merged.has_same_follows(before.follows)
     and done.merged.has_moved_reach(before.follows, done.parts, done.label)
-    and @follows.has_added_writers(done.merged, done.label, done.mail.customers)
+    and @follows.has_extended_reach(done.merged, done.label, done.mail.customers)
     and @follows.is_filed_by(@conversations)
     and @forest.stays_within(@conversations)
     and @forest.gains_links_only_at(before.forest, done.moved)
@@ -206,26 +206,26 @@ spec fn State.is_exact_audience(self, told: Notices, to_tell: Audience) -> Bool 
     }
 }
 
-// The merged conversation has the writers of all its parts, and the mail's own.
-proof fn writers_are_merged(before: State, after: State, done: Threading) {
+// The merged conversation has the customers of all its parts, and the mail's own.
+proof fn customers_are_merged(before: State, after: State, done: Threading) {
   require after.is_after_mail(before, done)
-  claim every writer: Customer, label: Label {
+  claim every customer: Customer, label: Label {
     if label != done.label {
-      after.has_written(writer, label)
-        == (before.has_written(writer, label) and not done.parts.has(label))
+      after.has_written(customer, label)
+        == (before.has_written(customer, label) and not done.parts.has(label))
     }
   }
 
-  claim every writer: Customer {
-    after.has_written(writer, done.label)
-      == (done.mail.customers.has(writer)
-        or any part in done.parts { before.has_written(writer, part) })
+  claim every customer: Customer {
+    after.has_written(customer, done.label)
+      == (done.mail.customers.has(customer)
+        or any part in done.parts { before.has_written(customer, part) })
   }
 
-  prove every writer: Customer, id: MessageId {
-    if messages.is_from(before.messages, id, writer) {
-      messages.is_from(after.messages, id, writer)
-        and after.has_written(writer, after.conversations.label_of(id))
+  prove every customer: Customer, id: MessageId {
+    if messages.is_from(before.messages, id, customer) {
+      messages.is_from(after.messages, id, customer)
+        and after.has_written(customer, after.conversations.label_of(id))
     }
   }
 }
@@ -234,7 +234,7 @@ proof fn reach_stays_exact(before: State, after: State, done: Threading) {
   require before.is_valid(), after.is_after_mail(before, done)
   claim after.follows.has_exact_reach(after.messages, after.conversations)
 
-  writers_are_merged(before, after, done)
+  customers_are_merged(before, after, done)
 }
 
 // Whoever follows one of the merged parts has heard, or will hear, of every message in them all.
@@ -274,7 +274,7 @@ proof fn nobody_is_missed(
   require after.is_due(person, follow, id)
   claim before.notices.has_told(person, id) or audience.tells(done.to_tell, person, id)
 
-  writers_are_merged(before, after, done)
+  customers_are_merged(before, after, done)
   match follow {
     :conversation(_) | :customer(_) => if after.conversations.label_of(id) == done.label {
       prove audience.follows_merge(before.follows, person, done.parts, done.mail)
@@ -305,7 +305,7 @@ proof fn audience_is_exact(before: State, after: State, done: Threading) {
   require before.is_valid(), after.is_after_mail(before, done), after.has_audience(before, done)
   claim after.is_exact_audience(before.notices, done.to_tell)
 
-  writers_are_merged(before, after, done)
+  customers_are_merged(before, after, done)
   prove every person: Person, follow: Follow, id: MessageId {
     if after.is_due(person, follow, id) {
       before.notices.has_told(person, id) or audience.tells(done.to_tell, person, id)
