@@ -66,6 +66,18 @@ test "a conversation may have 10,000 messages, and then not even a missing one c
   expect state.tree_heading("root") == "OK 10001"
 }
 
+test "a conversation can't outgrow its limit, but its missing messages can still arrive" {
+  var state = State.new()
+  for words in ["a b c", "w x y z"] { _ = state.publish(mail_of(words), max_size: 4) }
+  expect state.publish(mail_of("c d"), max_size: 4) == :new
+  expect state.publish(mail_of("c x"), max_size: 4) fails :too_many
+  expect state.publish(mail_of("d e f g h"), max_size: 4) fails :too_many
+  expect state.publish(mail_of("a b"), max_size: 4) == :new
+  expect state.conversations.places(state.conversations.label_of("a")).sorted()
+    == ["a", "b", "c", "d"]
+  expect not state.messages.has("h")
+}
+
 test "a full deal takes an ATTACH that adds up to three places" {
   var state = stuffed_deal()
   for words in ["a", "a b c", "w", "w x y z"] { state.accept(words) }

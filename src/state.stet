@@ -6,6 +6,7 @@ import server/saved_state
 import server/store
 import ./access { Person }
 import ./audience { Audience, News }
+import ./capacity { MessageCounts }
 import ./conversations { Conversations, Label }
 import ./customer { Customer }
 import ./follows { Follow, Follows, Target }
@@ -16,10 +17,6 @@ import ./messages { Message, Messages }
 import ./notices { Notices, Reason }
 import ./references { References }
 import ./rejection { Rejection }
-
-// These bound the work of threading one mail, during which other writes wait.
-const max_conversation_size = 10_000
-const max_growth_when_full = 3
 
 // A mail is saved along with all of its notices, however many there are.
 pub const store_options: saved_state.Options = saved_state.Options {
@@ -32,10 +29,7 @@ pub type State {
   pub readonly conversations: Conversations = Conversations.new(),
   pub readonly follows: Follows = Follows.new(),
   pub readonly notices: Notices = Notices.new(),
-
-  // Only for the conversations that are over their limit on places. Without it, each mail to one
-  // would have to visit all of its places.
-  message_counts: store.Table<Label, Int> = store.Table(),
+  message_counts: MessageCounts = store.Table(),
 }
 
 pub State is store.Tables
@@ -71,7 +65,11 @@ pub State is saved_state.Stored {
 
 pub type Published = new | duplicate
 
-pub fn State.publish(edit self, mail: Mail, max_size: Int = max_conversation_size) -> Published {
+pub fn State.publish(
+  edit self,
+  mail: Mail,
+  max_size: Int = capacity.max_conversation_size,
+) -> Published {
   claim @notices.has_all_of(old @notices)
   claim @follows.has_same_follows(old @follows)
   claim if succeeds and (old self).is_valid() { @is_valid() }
@@ -79,7 +77,7 @@ pub fn State.publish(edit self, mail: Mail, max_size: Int = max_conversation_siz
 
   // Only the mail that's there can keep a new one out. Follows and notices have no say.
   claim if (old @messages).has(mail.id)
-      or room_for(mail, old @conversations, old @messages, old @message_counts, max_size) != :full {
+      or (old self).has_room_for(mail.id, mail.references, max_size) {
     succeeds
   } else {
     fails Rejection.too_many and identical(self, old self)
@@ -125,7 +123,7 @@ pub fn State.attach(
   edit self,
   reply: MessageId,
   parent: MessageId,
-  max_size: Int = max_conversation_size,
+  max_size: Int = capacity.max_conversation_size,
 ) {
   claim identical(@messages, old @messages)
   claim @notices.has_all_of(old @notices)
@@ -146,13 +144,11 @@ pub fn State.attach(
       fails Rejection.has_parent
     } else if (old @forest).has_own_top(parent, reply) {
       fails Rejection.loop
-    } else if room_for(
-      with_parent(reply, saved, parent),
-      old @conversations,
-      old @messages,
-      old @message_counts,
+    } else if not (old self).has_room_for(
+      reply,
+      with_parent(reply, saved, parent).references,
       max_size,
-    ) == :full {
+    ) {
       fails Rejection.too_many
     } else {
       succeeds and @joins_only(old self, with_parent(reply, saved, parent))
@@ -197,8 +193,7 @@ fn State.take_in(edit self, mail: Mail, max_size: Int) {
   claim @follows.has_same_follows(old @follows)
   claim if succeeds and (old self).is_valid() { @is_valid() }
   claim if succeeds and (old self).is_valid() { @adds_only_due_notices(old @notices) }
-  claim if room_for(mail, old @conversations, old @messages, old @message_counts, max_size)
-      != :full {
+  claim if (old self).has_room_for(mail.id, mail.references, max_size) {
     succeeds
   } else {
     fails Rejection.too_many
@@ -227,17 +222,24 @@ fn State.take_in(edit self, mail: Mail, max_size: Int) {
       or (@forest.is_under(parent, mail.id) and not (old @forest).is_free_to_link(mail.id, parent))
   }
 
-  room = room_for(mail, @conversations, @messages, @message_counts, max_size)
+  is_new = not @messages.has(mail.id)
+  named = mail.references.places_with(mail.id)
+  room = capacity.room_for(
+    named,
+    if is_new { 1 } else { 0 },
+    @conversations,
+    @messages,
+    @message_counts,
+    max_size,
+  )
   if room is :full { fail Rejection.too_many }
 
-  named = mail.references.places_with(mail.id)
   parts = @conversations.labels_of(named)
   prove every id: MessageId { named.has(id) == (id == mail.id or refers_to(mail, id)) }
   prove every id: MessageId {
     if parts.has(@conversations.label_of(id)) { @is_named_by(id, mail) }
   }
 
-  is_new = not @messages.has(mail.id)
   if is_new {
     arrival = @messages.size() + 1
     @messages.insert(mail.id, Message { arrival, summary: mail.summary, sent_by: mail.customers })
@@ -250,7 +252,7 @@ fn State.take_in(edit self, mail: Mail, max_size: Int) {
   @follows.merge(parts, label)
   spec merged = @follows
   @follows.extend_reach_of_followers(label, mail.customers)
-  if room is :tight(count) { @message_counts.put(label, count) }
+  capacity.record(edit @message_counts, label, room)
 
   prove if (old self).is_valid() { @forest.stays_within(@conversations) }
   prove forest.are_with(@conversations, mail.references.parent_chain, mail.id)
@@ -273,34 +275,6 @@ fn State.take_in(edit self, mail: Mail, max_size: Int) {
   }
 
   @announce_to_all(to_tell, new_id: if is_new { mail.id } else { none })
-}
-
-type Room =
-  | plenty
-  | tight(Int)  // The conversation would be over its limit on places, and have this many messages.
-  | full
-
-// Whether a mail fits in the conversation that it would make. Anyone can fill one with held places,
-// so those only slow its growth, and it takes messages to end it.
-fn room_for(
-  mail: Mail,
-  conversations: Conversations,
-  messages: Messages,
-  message_counts: store.Table<Label, Int>,
-  max_size: Int,
-) -> Room {
-  parts = conversations.labels_of(mail.references.places_with(mail.id))
-  sizes = parts.map(part => conversations.size(part))
-  places = sizes.sum()
-  if places <= max_size { return :plenty }
-  if sizes.all(size => places - size > max_growth_when_full) { return :full }
-
-  old_count = parts.sum(part => {
-    message_counts.get(part) else conversations.places(part).count(id => messages.has(id))
-  })
-
-  count = if messages.has(mail.id) { old_count } else { old_count + 1 }
-  if count <= max_size { :tight(count) } else { :full }
 }
 
 fn State.announce_to_all(edit self, to_tell: Audience, new_id: MessageId?) {

@@ -58,17 +58,6 @@ test "a conversation is shown whole even if references don't say how its trees f
   ]
 }
 
-test "a conversation can't outgrow its limit, but its missing messages can still arrive" {
-  var state = State {}
-  for words in ["a b c", "w x y z"] { _ = state.publish(mail_of(words), max_size: 4) }
-  expect state.publish(mail_of("c d"), max_size: 4) == :new
-  expect state.publish(mail_of("c x"), max_size: 4) fails :too_many
-  expect state.publish(mail_of("d e f g h"), max_size: 4) fails :too_many
-  expect state.publish(mail_of("a b"), max_size: 4) == :new
-  expect state.conversation("a") == ["a", "b", "c", "d"]
-  expect not state.messages.has("h")
-}
-
 // ## Follows
 
 fn whole(id: MessageId) -> Follow { :conversation(id) }

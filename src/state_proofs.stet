@@ -18,6 +18,14 @@ spec fn State.are_together(self, a: MessageId, b: MessageId) -> Bool {
   @conversations.label_of(a) == @conversations.label_of(b)
 }
 
+// What the test for room says of these references. A message that has arrived isn't counted again.
+spec fn State.has_room_for(self, id: MessageId, references: References, max_size: Int) -> Bool {
+  joined = references.places_with(id)
+  new_messages = if @messages.has(id) { 0 } else { 1 }
+  capacity.room_for(joined, new_messages, @conversations, @messages, @message_counts, max_size)
+    != :full
+}
+
 spec fn refers_to(mail: Mail, id: MessageId) -> Bool {
   mail.references.parent_chain.has(id)
     or any chain in mail.references.other_chains { chain.has(id) }
