@@ -1,12 +1,13 @@
-// Works out who should hear of what when a mail arrives. It only looks at what the mail changes,
-// since followers have heard of the rest. It may list a message that someone knows of already.
+// Works out who should hear of what when a mail arrives or a reply is attached. It only looks at
+// what that changes, since followers have heard of the rest. It may list a message that someone
+// knows of already.
 part audience_proofs
 
 import ./access { Person }
 import ./conversations { Conversations, Label }
+import ./customer { Customer }
 import ./follows { Follow, Follows }
 import ./forest { Branches, Forest, under_in_turn }
-import ./mail { Mail }
 import ./message_id { MessageId }
 
 // Places that a follow covers. The list is shared, since it may be long and go to many people.
@@ -14,24 +15,26 @@ pub data News { follow: Follow, places: Frozen<List<MessageId>> }
 
 pub type Audience = Map<Person, List<News>>
 
-// The mail is about to merge `parts`. Whoever follows one of those, or its sender, hears of that
-// mail, and of everything in the parts that they didn't follow.
-pub fn of_merge(
-  conversations: Conversations,
-  follows: Follows,
-  parts: [Label],
-  mail: Mail,
-) -> Audience {
-  claim is_about_merge(result, conversations, follows, parts, mail)
-  claim has_all_of_merge(result, conversations, follows, parts, parts, mail)
-  claim has_only_followers(result, follows, parts, mail)
+// Conversations that a mail or an ATTACH is about to make into one.
+pub data Merge {
+  parts: List<Label>,
+  id: MessageId,                  // The message whose references join them.
+  new_customers: List<Customer>,  // Those that it's from, if it has just arrived.
+}
 
-  (followers, followed) = conversation_followers(follows, parts, mail)
+// Whoever follows one of the parts, or a new customer, hears of the message that joins them, and of
+// everything in the parts that they didn't follow.
+pub fn of_merge(conversations: Conversations, follows: Follows, merge: Merge) -> Audience {
+  claim is_about_merge(result, conversations, follows, merge)
+  claim has_all_of_merge(result, conversations, follows, merge, merge.parts)
+  claim has_only_followers(result, follows, merge)
+
+  (followers, followed) = conversation_followers(follows, merge)
   var audience = Audience()
-  add_news(edit audience, followers, [mail.id])
-  for at, part in parts {
-    invariant is_about_merge(audience, conversations, follows, parts, mail)
-    invariant has_all_of_merge(audience, conversations, follows, parts, parts[..at], mail)
+  add_news(edit audience, followers, [merge.id])
+  for at, part in merge.parts {
+    invariant is_about_merge(audience, conversations, follows, merge)
+    invariant has_all_of_merge(audience, conversations, follows, merge, merge.parts[..at])
     invariant every person: Person {
       if audience.has(person) { followers.has(person) }
     }
@@ -45,15 +48,14 @@ pub fn of_merge(
   audience
 }
 
-// Returns each person's first follow of a whole part or of the sender, and which parts they follow.
+// Returns each person's first follow of a whole part or a new customer, and the parts they follow.
 fn conversation_followers(
   follows: Follows,
-  parts: [Label],
-  mail: Mail,
+  merge: Merge,
 ) -> (Map<Person, Follow>, Set<(Person, Label)>) {
-  claim every person, follow in result.0 { covers_merge(follows, person, follow, parts, mail) }
+  claim every person, follow in result.0 { covers_merge(follows, person, follow, merge) }
   claim every person: Person {
-    if follows_merge(follows, person, parts, mail) { result.0.has(person) }
+    if follows_merge(follows, person, merge) { result.0.has(person) }
   }
 
   claim every person: Person, part: Label {
@@ -61,11 +63,11 @@ fn conversation_followers(
   }
 
   var followers = Map<Person, Follow>(), followed = Set<(Person, Label)>()
-  for at, part in parts {
+  for at, part in merge.parts {
     listed = follows.in_conversation(part)
     for done, (person, follow) in listed {
       invariant every other: Person, their: Follow {
-        if follows_one_of(follows, other, their, parts[..at]) { followers.has(other) }
+        if follows_one_of(follows, other, their, merge.parts[..at]) { followers.has(other) }
       }
 
       invariant every (other, their) in listed[..done] {
@@ -79,7 +81,7 @@ fn conversation_followers(
     }
   }
 
-  for (person, customer) in follows.of_customers(mail.customers) {
+  for (person, customer) in follows.of_customers(merge.new_customers) {
     if not followers.has(person) { followers[person] = :customer(customer) }
   }
 
@@ -89,9 +91,9 @@ fn conversation_followers(
 // The people who follow the branch under each place.
 type BranchFollowers = Map<MessageId, List<Person>>
 
-// Adds the followers of branches in the conversation `label`. `changed` has the new mail and the
-// places that it moved, and whoever follows a branch with one of those hears of all that's below
-// it.
+// Adds the followers of branches in the conversation `label`. `changed` has the new or attached
+// message and the places that its references moved. Whoever follows a branch with one of those
+// hears of all that's below it.
 pub fn add_branch_followers(
   edit audience: Audience,
   forest: Forest,

@@ -3,6 +3,7 @@
 import random
 import ./helpers { id_of, mail_of }
 import ./state { State }
+import ./mail
 
 // Messages are numbered, and a reply's number is higher than its parent's.
 data Letter { number: Int, references: List<Int> }

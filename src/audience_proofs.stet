@@ -68,13 +68,12 @@ pub spec fn is_about_merge(
   audience: Audience,
   conversations: Conversations,
   follows: Follows,
-  parts: [Label],
-  mail: Mail,
+  merge: Merge,
 ) -> Bool {
   every person: Person, follow: Follow, place: MessageId {
     if lists(audience, person, follow, place) {
-      covers_merge(follows, person, follow, parts, mail)
-        and (place == mail.id or parts.has(conversations.label_of(place)))
+      covers_merge(follows, person, follow, merge)
+        and (place == merge.id or merge.parts.has(conversations.label_of(place)))
     }
   }
 }
@@ -102,21 +101,15 @@ pub spec fn follows_any(follows: Follows, person: Person, parts: [Label]) -> Boo
 }
 
 // Whether the follow will cover all of the conversation that the mail makes of `parts`.
-pub spec fn covers_merge(
-  follows: Follows,
-  person: Person,
-  follow: Follow,
-  parts: [Label],
-  mail: Mail,
-) -> Bool {
-  follows_one_of(follows, person, follow, parts)
+pub spec fn covers_merge(follows: Follows, person: Person, follow: Follow, merge: Merge) -> Bool {
+  follows_one_of(follows, person, follow, merge.parts)
     or (follow is :customer(customer)
-      and mail.customers.has(customer)
+      and merge.new_customers.has(customer)
       and follows.has(person, follow))
 }
 
-pub spec fn follows_merge(follows: Follows, person: Person, parts: [Label], mail: Mail) -> Bool {
-  any follow: Follow { covers_merge(follows, person, follow, parts, mail) }
+pub spec fn follows_merge(follows: Follows, person: Person, merge: Merge) -> Bool {
+  any follow: Follow { covers_merge(follows, person, follow, merge) }
 }
 
 // Whether all who follow the merge are told of the parts in `done` that they didn't follow, and of
@@ -125,13 +118,12 @@ pub spec fn has_all_of_merge(
   audience: Audience,
   conversations: Conversations,
   follows: Follows,
-  parts: [Label],
+  merge: Merge,
   done: [Label],
-  mail: Mail,
 ) -> Bool {
   every person: Person, place: MessageId {
-    if follows_merge(follows, person, parts, mail)
-        and (place == mail.id
+    if follows_merge(follows, person, merge)
+        and (place == merge.id
           or (done.has(conversations.label_of(place))
             and not follows_any(follows, person, [conversations.label_of(place)]))) {
       tells(audience, person, place)
@@ -150,14 +142,9 @@ pub spec fn follows_branch(follows: Follows, person: Person, top: MessageId, lab
   follows.is_filed(person, :branch(top), label)
 }
 
-pub spec fn has_only_followers(
-  audience: Audience,
-  follows: Follows,
-  parts: [Label],
-  mail: Mail,
-) -> Bool {
+pub spec fn has_only_followers(audience: Audience, follows: Follows, merge: Merge) -> Bool {
   every person: Person {
-    if audience.has(person) { follows_merge(follows, person, parts, mail) }
+    if audience.has(person) { follows_merge(follows, person, merge) }
   }
 }
 

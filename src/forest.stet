@@ -218,52 +218,56 @@ pub fn Forest.tree(self, top: MessageId) -> List<Place> {
 
 // ## Threading
 
-// Links a new message and its references, as far as they can be believed. Returns the places that
-// were put below another, each of which took its replies along.
+// Links a message and its references, as far as they can be believed. They come from a new mail's
+// header, or from an ATTACH, which gives just the parent. Returns the places that were put below
+// another, each of which took its replies along.
 pub fn Forest.thread(
   edit self,
   id: MessageId,
-  references: [MessageId],
+  parent_chain: [MessageId],
   other_chains: [Chain],
 ) -> List<MessageId> {
   claim if (old self).has_no_loop() { @has_no_loop() }
   claim @gains_links_only_at(old self, result)
-  claim @stays_with(old self, id, references, other_chains, result)
+  claim @stays_with(old self, id, parent_chain, other_chains, result)
   claim @keeps_own_parents_except(old self, id)
-  claim if references.last() is some(parent) { @own_parent(id) == parent or @is_under(parent, id) }
+  claim if parent_chain.last() is some(parent) {
+    @own_parent(id) == parent or @is_under(parent, id)
+  }
+
   claim if (old self).own_links_stand_alone() { @own_links_stand_alone() }
 
   // No guess can keep it from its parent.
-  claim if references.last() is some(parent) and (old self).is_free_to_link(id, parent) {
+  claim if parent_chain.last() is some(parent) and (old self).is_free_to_link(id, parent) {
     @own_parent(id) == parent
   }
 
   var moved = List<MessageId>()
   for chain in other_chains {
     invariant @gains_links_only_at(old self, moved)
-    invariant @stays_with(old self, id, references, other_chains, moved)
+    invariant @stays_with(old self, id, parent_chain, other_chains, moved)
     invariant @keeps_own_parents(old self)  // So far there are only guesses.
 
     moved.append(@guess_chain(chain))
   }
 
-  parent = references.last() else return moved
-  moved.append(@guess_chain(references))
+  parent = parent_chain.last() else return moved
+  moved.append(@guess_chain(parent_chain))
 
   guesses = @linked_above(id)
-  prove @stays_with(old self, id, references, other_chains, guesses)
+  prove @stays_with(old self, id, parent_chain, other_chains, guesses)
   proof same_own_top(old self, self, parent, id)
   if @is_in_branch(parent, id) { @drop_guesses_between(parent, id) }
-  prove @stays_with(old self, id, references, other_chains, moved)
-    and @stays_with(old self, id, references, other_chains, guesses)
+  prove @stays_with(old self, id, parent_chain, other_chains, moved)
+    and @stays_with(old self, id, parent_chain, other_chains, guesses)
   if not @try_link(id, Link { parent, is_guess: false }, parent) { return moved }
   if not guesses.has(parent) { moved.push(id) }
 
   // What was guessed to be above it is still somewhere above it.
   for earlier in guesses {
     invariant @gains_links_only_at(old self, moved)
-    invariant @stays_with(old self, id, references, other_chains, moved)
-      and @stays_with(old self, id, references, other_chains, guesses)
+    invariant @stays_with(old self, id, parent_chain, other_chains, moved)
+      and @stays_with(old self, id, parent_chain, other_chains, guesses)
     invariant @keeps_own_parents_except(old self, id) and @own_parent(id) == parent
 
     if @guess_above(earlier, id) is some(top) { moved.push(top) }

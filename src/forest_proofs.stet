@@ -50,19 +50,19 @@ pub spec fn are_with(conversations: Conversations, places: [MessageId], id: Mess
   every place in places { conversations.label_of(place) == conversations.label_of(id) }
 }
 
-// Given any conversations that the links stayed within `before`, and that have the mail `id` with
-// its references, the links still stay within them, and `places` are with that mail too.
+// Given any conversations that the links stayed within `before`, and that have the message `id`
+// with its references, the links still stay within them, and `places` are with that message too.
 pub spec fn Forest.stays_with(
   self,
   before: Forest,
   id: MessageId,
-  references: [MessageId],
+  parent_chain: [MessageId],
   other_chains: [Chain],
   places: [MessageId],
 ) -> Bool {
   every conversations: Conversations {
     if before.stays_within(conversations)
-        and are_with(conversations, references, id)
+        and are_with(conversations, parent_chain, id)
         and other_chains.all(chain => are_with(conversations, chain, id)) {
       @stays_within(conversations) and are_with(conversations, places, id)
     }

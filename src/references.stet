@@ -16,6 +16,9 @@ pub data References {
   other_chains: List<Chain> = [],  // It answers these too, but has just one place in a tree.
 }
 
+// What an ATTACH says.
+pub fn only_parent(parent: MessageId) -> References { References { parent_chain: [parent] } }
+
 // The places that they put in one conversation, if they're the references of `id`.
 pub fn References.places_with(self, id: MessageId) -> List<MessageId> {
   @parent_chain + @other_chains.flat_map(chain => chain) + [id]

@@ -5,8 +5,8 @@ import system
 import server/saved_state
 import server/store
 import ./access { Person }
-import ./audience { Audience, News }
-import ./capacity { MessageCounts }
+import ./audience { Audience, Merge, News }
+import ./capacity { MessageCounts, Room }
 import ./conversations { Conversations, Label }
 import ./customer { Customer }
 import ./follows { Follow, Follows, Target }
@@ -15,7 +15,7 @@ import ./mail { Mail }
 import ./message_id { MessageId }
 import ./messages { Message, Messages }
 import ./notices { Notices, Reason }
-import ./references { References }
+import ./references { only_parent, References }
 import ./rejection { Rejection }
 
 // A mail is saved along with all of its notices, however many there are.
@@ -98,7 +98,7 @@ pub fn State.publish(
   // A new mail joins the conversation of each of its references, in every chain.
   claim if succeeds and result is :new {
     every id: MessageId {
-      if refers_to(mail, id) { @are_together(id, mail.id) }
+      if refers_to(mail.references, id) { @are_together(id, mail.id) }
     }
   }
 
@@ -111,10 +111,18 @@ pub fn State.publish(
 
   // Nothing else joins two conversations, whatever their subjects or senders, and none is ever
   // split.
-  claim @joins_only(old self, mail)
+  claim @joins_only(old self, mail.id, mail.references)
 
   if @messages.has(mail.id) { return :duplicate }
-  @take_in(mail, max_size)
+
+  // This comes before any edit, so that a mail that's refused changes nothing.
+  room = @check_room(mail.references.places_with(mail.id), new_messages: 1, max_size: max_size)
+  arrival = @messages.size() + 1
+  @messages.insert(mail.id, Message { arrival, summary: mail.summary, sent_by: mail.customers })
+  to_tell = @merge_and_thread(mail.id, mail.references, mail.customers, room, proof_only(old self))
+
+  // This comes last, since only a message that has been saved is announced.
+  @announce_to_all(to_tell, new_id: mail.id)
   :new
 }
 
@@ -137,144 +145,113 @@ pub fn State.attach(
   claim @forest.keeps_own_parents_except(old @forest, reply)
 
   // These are its only refusals, and it joins just the two conversations.
-  claim if (old @messages).row(reply) is some(saved) {
+  claim if (old @messages).row(reply) is not none {
     if (old @forest).own_parent(reply) == parent {
       succeeds and identical(self, old self)
     } else if (old @forest).own_parent(reply) is not none {
       fails Rejection.has_parent
     } else if (old @forest).has_own_top(parent, reply) {
       fails Rejection.loop
-    } else if not (old self).has_room_for(
-      reply,
-      with_parent(reply, saved, parent).references,
-      max_size,
-    ) {
+    } else if not (old self).has_room_for(reply, only_parent(parent), max_size) {
       fails Rejection.too_many
     } else {
-      succeeds and @joins_only(old self, with_parent(reply, saved, parent))
+      succeeds and @joins_only(old self, reply, only_parent(parent))
     }
   } else {
     fails Rejection.no_message
   }
 
-  message = @messages.get(reply) else fail Rejection.no_message
-  if @forest.own_parent_of(reply) is some(stated) {
-    if stated != parent { fail Rejection.has_parent }
+  if not @messages.has(reply) { fail Rejection.no_message }
+  if @forest.own_parent_of(reply) is some(own_parent) {
+    if own_parent != parent { fail Rejection.has_parent }
     return
   }
 
   if @forest.would_loop(reply, parent) { fail Rejection.loop }
-  @take_in(with_parent(reply, message, parent), max_size)
+
+  supplied = only_parent(parent)
+  room = @check_room(supplied.places_with(reply), new_messages: 0, max_size: max_size)
+
+  // The reply's customers aren't new. They have counted in its conversation since it arrived.
+  to_tell = @merge_and_thread(reply, supplied, [], room, proof_only(old self))
+  @announce_to_all(to_tell, new_id: none)
 }
 
-// The mail that a message would have been, had it named just this parent.
-fn with_parent(id: MessageId, message: Message, parent: MessageId) -> Mail {
-  claim result.id == id and result.references.parent_chain == [parent]
-  claim result.references.other_chains.is_empty()
-
-  Mail {
-    id,
-    references: References { parent_chain: [parent] },
-    summary: message.summary,
-    customers: message.customers(),
-  }
-}
-
-// Saves a mail unless it has arrived before, puts it where its references say, and tells those who
-// should hear.
-fn State.take_in(edit self, mail: Mail, max_size: Int) {
-  proved require every customer: Customer {
-    if @messages.row(mail.id) is not none {
-      messages.is_from(@messages, mail.id, customer) == mail.customers.has(customer)
-    }
-  }
-
-  claim @notices.has_all_of(old @notices)
-  claim @follows.has_same_follows(old @follows)
-  claim if succeeds and (old self).is_valid() { @is_valid() }
-  claim if succeeds and (old self).is_valid() { @adds_only_due_notices(old @notices) }
-  claim if (old self).has_room_for(mail.id, mail.references, max_size) {
-    succeeds
-  } else {
-    fails Rejection.too_many
-  }
-
-  claim if fails { identical(self, old self) }
-  claim if fails or (old @messages).has(mail.id) {
-    identical(@messages, old @messages)
-  } else {
-    @messages.differs_only_at(old @messages, mail.id)
-      and @messages.row(mail.id) is some(message)
-      and message.summary == mail.summary
-      and message.customers() == mail.customers
-  }
-
-  claim @joins_only(old self, mail)
-  claim if succeeds {
-    every id: MessageId {
-      if refers_to(mail, id) { @are_together(id, mail.id) }
-    }
-  }
-
-  claim @forest.keeps_own_parents_except(old @forest, mail.id)
-  claim if succeeds and mail.references.parent_chain.last() is some(parent) {
-    @forest.own_parent(mail.id) == parent
-      or (@forest.is_under(parent, mail.id) and not (old @forest).is_free_to_link(mail.id, parent))
-  }
-
-  is_new = not @messages.has(mail.id)
-  named = mail.references.places_with(mail.id)
-  room = capacity.room_for(
-    named,
-    if is_new { 1 } else { 0 },
-    @conversations,
-    @messages,
-    @message_counts,
-    max_size,
-  )
+fn State.check_room(self, joined: [MessageId], new_messages: Int, max_size: Int) -> Room {
+  room =
+    capacity.room_for(joined, new_messages, @conversations, @messages, @message_counts, max_size)
   if room is :full { fail Rejection.too_many }
+  room
+}
 
-  parts = @conversations.labels_of(named)
-  prove every id: MessageId { named.has(id) == (id == mail.id or refers_to(mail, id)) }
-  prove every id: MessageId {
-    if parts.has(@conversations.label_of(id)) { @is_named_by(id, mail) }
+// Puts the saved message `id` where these references say, and returns who should hear of what.
+// `before` is the State before this change, so it lacks a message that has just arrived.
+fn State.merge_and_thread(
+  edit self,
+  id: MessageId,
+  references: References,
+  new_customers: [Customer],
+  room: Room,
+  before: ProofOnly<State>,
+) -> Audience {
+  proved require identical(self, State { ..before, messages: @messages })
+  proved require @has_saved(before, id, new_customers)
+  claim identical(@messages, old @messages) and identical(@notices, old @notices)
+  claim @follows.has_same_follows(old @follows)
+  claim if before.is_valid() { @is_consistent() and @is_exact_audience(@notices, result) }
+  claim @joins_only(old self, id, references)
+  claim every earlier: MessageId {
+    if refers_to(references, earlier) { @are_together(earlier, id) }
   }
 
-  if is_new {
-    arrival = @messages.size() + 1
-    @messages.insert(mail.id, Message { arrival, summary: mail.summary, sent_by: mail.customers })
+  claim @forest.keeps_own_parents_except(old @forest, id)
+  claim if references.parent_chain.last() is some(parent) {
+    @forest.own_parent(id) == parent
+      or (@forest.is_under(parent, id) and not (old @forest).is_free_to_link(id, parent))
   }
 
-  var to_tell = audience.of_merge(@conversations, @follows, parts, mail)
+  joined = references.places_with(id)
+  merge = Merge { parts: @conversations.labels_of(joined), id, new_customers }
+  prove every place: MessageId {
+    joined.has(place) == (place == id or refers_to(references, place))
+  }
+
+  prove every place: MessageId {
+    if merge.parts.has(@conversations.label_of(place)) { @is_named_by(place, id, references) }
+  }
+
+  // Conversations' followers are found first. After the merge, nothing shows who had which part.
+  var to_tell = audience.of_merge(@conversations, @follows, merge)
   spec of_merge = to_tell
-  label = @conversations.join(named)
-  prove has_merged(@conversations, old @conversations, parts, label)
-  @follows.merge(parts, label)
+
+  label = @conversations.join(joined)
+  prove has_merged(@conversations, old @conversations, merge.parts, label)
+  @follows.merge(merge.parts, label)
   spec merged = @follows
-  @follows.extend_reach_of_followers(label, mail.customers)
+  @follows.extend_reach_of_followers(label, new_customers)
   capacity.record(edit @message_counts, label, room)
 
-  prove if (old self).is_valid() { @forest.stays_within(@conversations) }
-  prove forest.are_with(@conversations, mail.references.parent_chain, mail.id)
-  prove every chain in mail.references.other_chains {
-    forest.are_with(@conversations, chain, mail.id)
-  }
+  // Links are made after the merge, so that none leads from one conversation to another.
+  prove if before.is_valid() { @forest.stays_within(@conversations) }
+  prove forest.are_with(@conversations, references.parent_chain, id)
+  prove every chain in references.other_chains { forest.are_with(@conversations, chain, id) }
+  moved = @forest.thread(id, references.parent_chain, references.other_chains)
 
-  moved = @forest.thread(mail.id, mail.references.parent_chain, mail.references.other_chains)
+  // Branches' followers are found last, by the new links and the follows now filed under `label`.
   var changed = Set.of(moved)
-  changed.add(mail.id)
+  changed.add(id)
   audience.add_branch_followers(edit to_tell, @forest, @follows, label, changed)
 
-  spec done = Threading { mail, parts, label, merged, moved, changed, of_merge, to_tell }
-  prove if (old self).is_valid() { @follows.has_exact_reach(@messages, @conversations) } by {
-    reach_stays_exact(old self, self, done)
+  spec done = Threading { merge, label, merged, moved, changed, of_merge, to_tell }
+  prove if before.is_valid() { @follows.has_exact_reach(@messages, @conversations) } by {
+    reach_stays_exact(before, self, done)
   }
 
-  prove if (old self).is_valid() { @is_exact_audience(old @notices, to_tell) } by {
-    audience_is_exact(old self, self, done)
+  prove if before.is_valid() { @is_exact_audience(@notices, to_tell) } by {
+    audience_is_exact(before, self, done)
   }
 
-  @announce_to_all(to_tell, new_id: if is_new { mail.id } else { none })
+  to_tell
 }
 
 fn State.announce_to_all(edit self, to_tell: Audience, new_id: MessageId?) {

@@ -2,14 +2,16 @@
 part of state
 
 // Every change is proved to keep this true.
-pub spec fn State.is_valid(self) -> Bool {
+pub spec fn State.is_valid(self) -> Bool { @is_consistent() and @has_told_all_due() }
+
+// This much holds even before a change has made its notices.
+spec fn State.is_consistent(self) -> Bool {
   @forest.has_no_loop()
     and @forest.own_links_stand_alone()
     and @forest.stays_within(@conversations)
     and @follows.is_filed_by(@conversations)
     and @follows.has_exact_reach(@messages, @conversations)
     and @notices.is_numbered()
-    and @has_told_all_due()
 }
 
 pub proof fn new_state_is_valid() { claim State.new().is_valid() }
@@ -26,25 +28,25 @@ spec fn State.has_room_for(self, id: MessageId, references: References, max_size
     != :full
 }
 
-spec fn refers_to(mail: Mail, id: MessageId) -> Bool {
-  mail.references.parent_chain.has(id)
-    or any chain in mail.references.other_chains { chain.has(id) }
+spec fn refers_to(references: References, id: MessageId) -> Bool {
+  references.parent_chain.has(id) or any chain in references.other_chains { chain.has(id) }
 }
 
-// Whether the mail, or a message that it refers to, is in the same conversation as `id`.
-spec fn State.is_named_by(self, id: MessageId, mail: Mail) -> Bool {
-  @are_together(id, mail.id)
-    or any earlier: MessageId { refers_to(mail, earlier) and @are_together(id, earlier) }
+// Whether `id`, or one of its references, is in the same conversation as `place`.
+spec fn State.is_named_by(self, place: MessageId, id: MessageId, references: References) -> Bool {
+  @are_together(place, id) or any earlier: MessageId {
+    refers_to(references, earlier) and @are_together(place, earlier)
+  }
 }
 
-// Whether no conversation has been split, and none has been joined that the mail doesn't name.
-spec fn State.joins_only(self, before: State, mail: Mail) -> Bool {
+// Whether no conversation has been split, and none joined but those of `id` and its references.
+spec fn State.joins_only(self, before: State, id: MessageId, references: References) -> Bool {
   every a: MessageId {
     every b: MessageId {
       if before.are_together(a, b) {
         @are_together(a, b)
       } else if @are_together(a, b) {
-        before.is_named_by(a, mail) and before.is_named_by(b, mail)
+        before.is_named_by(a, id, references) and before.is_named_by(b, id, references)
       } else {
         true
       }
@@ -136,12 +138,11 @@ spec fn State.is_same_for_others(self, before: State, person: Person) -> Bool {
     and @notices.is_same_for_others(before.notices, person)
 }
 
-// ## Why a mail's audience has everyone who is due a notice
+// ## Why the audience of a mail or an ATTACH has everyone who is due a notice
 
-// What `State.take_in` works out for a mail, under the names that it has there.
+// What `State.merge_and_thread` works out, under the names that it has there.
 spec data Threading {
-  mail: Mail,
-  parts: List<Label>,
+  merge: Merge,
   label: Label,
   merged: Follows,
   moved: List<MessageId>,
@@ -162,37 +163,39 @@ spec fn has_merged(
   }
 }
 
-// Whether this is `before` once the mail has been saved, merged and threaded.
-spec fn State.is_after_mail(self, before: State, done: Threading) -> Bool {
-  @messages.differs_only_at(before.messages, done.mail.id)
-    and (before.messages.row(done.mail.id) is none or identical(@messages, before.messages))
-    and (every customer: Customer {
-      messages.is_from(@messages, done.mail.id, customer) == done.mail.customers.has(customer)
-    })
-    and has_merged(@conversations, before.conversations, done.parts, done.label)
-    and @conversations.label_of(done.mail.id) == done.label
+// Whether the messages are those of `before`, and perhaps `id`, which `new_customers` have sent.
+spec fn State.has_saved(self, before: State, id: MessageId, new_customers: [Customer]) -> Bool {
+  @messages.differs_only_at(before.messages, id) and every customer: Customer {
+    messages.is_from(@messages, id, customer)
+      == (messages.is_from(before.messages, id, customer) or new_customers.has(customer))
+  }
+}
+
+// Whether this is `before` once the message has been saved, merged and threaded.
+spec fn State.is_after_threading(self, before: State, done: Threading) -> Bool {
+  @has_saved(before, done.merge.id, done.merge.new_customers)
+    and has_merged(@conversations, before.conversations, done.merge.parts, done.label)
+    and @conversations.label_of(done.merge.id) == done.label
     and @follows.has_same_follows(before.follows)
     and done.merged.has_same_follows(before.follows)
-    and done.merged.has_moved_reach(before.follows, done.parts, done.label)
-    and @follows.has_extended_reach(done.merged, done.label, done.mail.customers)
+    and done.merged.has_moved_reach(before.follows, done.merge.parts, done.label)
+    and @follows.has_extended_reach(done.merged, done.label, done.merge.new_customers)
     and @follows.is_filed_by(@conversations)
     and @forest.stays_within(@conversations)
     and @forest.gains_links_only_at(before.forest, done.moved)
-    and forest.are_with(@conversations, done.moved, done.mail.id)
+    and forest.are_with(@conversations, done.moved, done.merge.id)
     and every id: MessageId {
-      done.changed.has(id) == (id == done.mail.id or done.moved.has(id))
+      done.changed.has(id) == (id == done.merge.id or done.moved.has(id))
     }
 }
 
 // What audience.stet claims of the audience that it has worked out.
 spec fn State.has_audience(self, before: State, done: Threading) -> Bool {
-  audience.is_about_merge(
-    done.of_merge, before.conversations, before.follows, done.parts, done.mail,
-  )
+  audience.is_about_merge(done.of_merge, before.conversations, before.follows, done.merge)
     and audience.has_all_of_merge(
-      done.of_merge, before.conversations, before.follows, done.parts, done.parts, done.mail,
+      done.of_merge, before.conversations, before.follows, done.merge, done.merge.parts,
     )
-    and audience.has_only_followers(done.of_merge, before.follows, done.parts, done.mail)
+    and audience.has_only_followers(done.of_merge, before.follows, done.merge)
     and audience.adds_only_branches(done.to_tell, done.of_merge, @forest, @follows)
     and audience.has_all_of_branches(
       done.to_tell, done.of_merge, @forest, @follows, done.label, done.changed,
@@ -214,20 +217,20 @@ spec fn State.is_exact_audience(self, told: Notices, to_tell: Audience) -> Bool 
     }
 }
 
-// The merged conversation has the customers of all its parts, and the mail's own.
+// The merged conversation has the customers of all its parts, and the new ones.
 proof fn customers_are_merged(before: State, after: State, done: Threading) {
-  require after.is_after_mail(before, done)
+  require after.is_after_threading(before, done)
   claim every customer: Customer, label: Label {
     if label != done.label {
       after.has_written(customer, label)
-        == (before.has_written(customer, label) and not done.parts.has(label))
+        == (before.has_written(customer, label) and not done.merge.parts.has(label))
     }
   }
 
   claim every customer: Customer {
     after.has_written(customer, done.label)
-      == (done.mail.customers.has(customer)
-        or any part in done.parts { before.has_written(customer, part) })
+      == (done.merge.new_customers.has(customer)
+        or any part in done.merge.parts { before.has_written(customer, part) })
   }
 
   prove every customer: Customer, id: MessageId {
@@ -239,7 +242,7 @@ proof fn customers_are_merged(before: State, after: State, done: Threading) {
 }
 
 proof fn reach_stays_exact(before: State, after: State, done: Threading) {
-  require before.is_valid(), after.is_after_mail(before, done)
+  require before.is_valid(), after.is_after_threading(before, done)
   claim after.follows.has_exact_reach(after.messages, after.conversations)
 
   customers_are_merged(before, after, done)
@@ -248,21 +251,20 @@ proof fn reach_stays_exact(before: State, after: State, done: Threading) {
 // Whoever follows one of the merged parts has heard, or will hear, of every message in them all.
 proof fn merge_misses_nobody(
   before: State,
-  mail: Mail,
-  parts: [Label],
+  merge: Merge,
   of_merge: Audience,
   person: Person,
   id: MessageId,
 ) {
-  require before.is_valid(), audience.follows_merge(before.follows, person, parts, mail)
+  require before.is_valid(), audience.follows_merge(before.follows, person, merge)
   require audience.has_all_of_merge(
-    of_merge, before.conversations, before.follows, parts, parts, mail,
+    of_merge, before.conversations, before.follows, merge, merge.parts,
   )
-  require id == mail.id
-    or (before.messages.row(id) is not none and parts.has(before.conversations.label_of(id)))
+  require id == merge.id
+    or (before.messages.row(id) is not none and merge.parts.has(before.conversations.label_of(id)))
   claim before.notices.has_told(person, id) or audience.tells(of_merge, person, id)
   prove every follow: Follow {
-    if id != mail.id and audience.follows_one_of(before.follows, person, follow, [
+    if id != merge.id and audience.follows_one_of(before.follows, person, follow, [
       before.conversations.label_of(id),
     ]) {
       before.is_due(person, follow, id)
@@ -278,15 +280,17 @@ proof fn nobody_is_missed(
   follow: Follow,
   id: MessageId,
 ) {
-  require before.is_valid(), after.is_after_mail(before, done), after.has_audience(before, done)
+  require before.is_valid(),
+    after.is_after_threading(before, done),
+    after.has_audience(before, done)
   require after.is_due(person, follow, id)
   claim before.notices.has_told(person, id) or audience.tells(done.to_tell, person, id)
 
   customers_are_merged(before, after, done)
   match follow {
     :conversation(_) | :customer(_) => if after.conversations.label_of(id) == done.label {
-      prove audience.follows_merge(before.follows, person, done.parts, done.mail)
-      merge_misses_nobody(before, done.mail, done.parts, done.of_merge, person, id)
+      prove audience.follows_merge(before.follows, person, done.merge)
+      merge_misses_nobody(before, done.merge, done.of_merge, person, id)
     } else {
       prove before.is_due(person, follow, id)
     }
@@ -302,7 +306,7 @@ proof fn nobody_is_missed(
         }
 
         if done.of_merge.has(person) {
-          merge_misses_nobody(before, done.mail, done.parts, done.of_merge, person, id)
+          merge_misses_nobody(before, done.merge, done.of_merge, person, id)
         }
       }
     }
@@ -310,7 +314,9 @@ proof fn nobody_is_missed(
 }
 
 proof fn audience_is_exact(before: State, after: State, done: Threading) {
-  require before.is_valid(), after.is_after_mail(before, done), after.has_audience(before, done)
+  require before.is_valid(),
+    after.is_after_threading(before, done),
+    after.has_audience(before, done)
   claim after.is_exact_audience(before.notices, done.to_tell)
 
   customers_are_merged(before, after, done)
