@@ -305,6 +305,7 @@ proof fn nobody_is_missed(
           }
         }
 
+        // Someone who follows the whole merge is left out of the branches' audience.
         if done.of_merge.has(person) {
           merge_misses_nobody(before, done.merge, done.of_merge, person, id)
         }
