@@ -196,6 +196,8 @@ Such data opens as it is, but the build that wrote it can't open it again afterw
 - A domain outside ASCII can't be followed.
 
 ## What's proved
+The heart of the broker is proved: each person gets exactly one notice of every message in what they follow, a merge keeps everyone's follows, only references join conversations, and no message is its own ancestor. Reading headers, guessing links and surviving a crash are only tested. `stet prove --thorough` checks the proofs, and `stet test --thorough --scripts` runs the tests.
+
 The proofs take the store library's word for how its tables work, and don't cover panics, or running out of memory or time. Those about saved data hold for every change to a store that began empty. Nothing checks data that an earlier build saved.
 
 The rules below share five gaps. Each of these jobs is only tested:
@@ -246,6 +248,7 @@ Every change is also checked as it runs: it may not alter or remove a message or
 - Generated headers have to give the same identifiers in any field and charset, with their references encoded or not, and among any stray lines, unclosed marks and unrelated fields. An identifier has to keep whatever it nests. A standard header has to join just the messages that it names.
 - Among generated words, quotes and comments, References and In-Reply-To have to give just the items that the rules above allow.
 - A generated reply to several messages has to merge them all, link each one's chain, and give no message a false ancestor.
+- In generated fields, each item, comment and quote has to end where a plain search says.
 - Generated display names and comments, full of other addresses, may not change a mail's sender.
 - Honest mail in generated orders has to give the true tree. When some of it never comes, a branch's follower has to hear just what the rest shows to be in that branch, in any order of arrival, and nothing outside the true branch. That includes replies that come with no references and are attached later.
 - On generated mail with broken references, and ATTACHes among it, conversations, notices for each kind of follow, and FIND's replies are compared with a plain model. That model takes its branches from the broker's links, and checks those only against the parents that messages and ATTACHes name.
