@@ -17,7 +17,11 @@ pub data References {
 }
 
 // What an ATTACH says.
-pub fn only_parent(parent: MessageId) -> References { References { parent_chain: [parent] } }
+pub fn only_parent(parent: MessageId) -> References {
+  claim result.parent_chain == [parent] and result.other_chains.is_empty()
+
+  References { parent_chain: [parent] }
+}
 
 // The places that they put in one conversation, if they're the references of `id`.
 pub fn References.places_with(self, id: MessageId) -> List<MessageId> {
